@@ -1,0 +1,91 @@
+// Reads a CSV file as an office would export it, and says where it's wrong.
+import csv
+import time
+import unicode
+
+// Where a row came from.
+pub data Source { file: Text, line: Int }
+
+pub Source is Shown {
+  fn text(self) -> Text { "{@file}:{@line}" }
+}
+
+// Input that no report can be made from.
+pub data BadInput { source: Source, message: Text }
+
+pub type Sheet { file: Str, reader: csv.Reader, headings: List<Text> }
+
+// A heading may be in any case, and have spaces for its underscores.
+pub fn Sheet.open(file: Str, text: Str, columns: [Str]) -> Sheet {
+  var sheet = Sheet { file, reader: csv.reader(text, csv.guess_separator(text)), headings: [] }
+  if not sheet.skip_blank_rows() { fail sheet.error("the file is empty") }
+  sheet.headings = sheet.reader.row.map(cell => unicode.name_key(cell).replace(" ", "_"))
+
+  var seen = Set<Text>()
+  for heading in sheet.headings {
+    if not heading.is_empty() and not seen.add(heading) {
+      fail sheet.error("two columns are named {heading}")
+    }
+  }
+
+  for column in columns {
+    if not sheet.has_column(column) { fail sheet.error("there's no column named {column}") }
+  }
+
+  sheet
+}
+
+pub fn Sheet.has_column(self, column: Str) -> Bool { @headings.any(heading => heading == column) }
+
+fn has_content(cells: [Text]) -> Bool { cells.any(cell => not unicode.trim(cell).is_empty()) }
+
+fn Sheet.skip_blank_rows(edit self) -> Bool {
+  loop {
+    has_row = @reader.next() catch e {
+      fail BadInput { source: Source { file: @file, line: e.line }, message: "{e.kind.message()}" }
+    }
+
+    if not has_row { return false }
+    if has_content(@reader.row) { return true }
+  }
+}
+
+// Moves to the next row, or returns false at the end. A row may leave off its last cells.
+pub fn Sheet.next_row(edit self) -> Bool {
+  if not @skip_blank_rows() { return false }
+  if @reader.row.size > @headings.size and has_content(@reader.row[@headings.size..]) {
+    fail @error("this row has more cells than there are columns")
+  }
+
+  true
+}
+
+pub fn Sheet.source(self) -> Source { Source { file: @file, line: @reader.line } }
+
+pub fn Sheet.error(self, message: Str) -> BadInput { BadInput { source: @source(), message } }
+
+// Returns none for a blank cell, or if there's no such column.
+pub fn Sheet.optional(self, column: Str) -> Str? {
+  position = try @headings.find_where(heading => heading == column)
+  cell = unicode.trim(try @reader.row.get(position))
+  if cell.is_empty() { none } else { cell }
+}
+
+pub fn Sheet.required(self, column: Str) -> Str {
+  @optional(column) else fail @error("this row has no {column}")
+}
+
+pub fn Sheet.date(self, column: Str) -> time.Date {
+  cell = @required(column)
+  time.Date.parse(cell) else fail @error("{column} is \"{cell}\", not a date such as 2026-08-31")
+}
+
+pub fn Sheet.count(self, column: Str) -> u32 {
+  cell = @required(column)
+  if not cell.bytes.all(byte => byte.is_digit()) {
+    fail @error("{column} is \"{cell}\", not a count such as 25")
+  }
+
+  if cell.to_int() is some(number) and u32.of(number) is some(count) { return count }
+  fail @error("{column} is too large")
+}
