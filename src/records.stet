@@ -1,0 +1,114 @@
+// The enrollment center's records, one for each row of its files.
+import time { Date }
+import unicode
+import ./district { District, GradeId }
+import ./sheet { Sheet, Source }
+
+// Each kind of record, with the words that name it in an event column or as a file's name.
+pub table Kind | words: Str {
+  refusal      | "refusal refusals refuse refused decline declines declined"
+  expiry       | "expiry expiries expire expired"
+  offer        | "offer offers offered"
+  acceptance   | "acceptance acceptances accept accepted"
+  withdrawal   | "withdrawal withdrawals withdraw withdrawn"
+  capacity     | "capacity added_capacity"
+}
+
+pub type Event = refusal | expiry | offer(expires: Date?) | acceptance(from: GradeId?) | withdrawal
+
+// Something that happened to one child, about a place in one grade.
+pub data Record {
+  date: Date,
+  event: Event,
+  student: Text,
+  family: Text?,
+  grade: GradeId,
+  source: Source,
+}
+
+pub data AddedPlaces { date: Date, grade: GradeId, places: u32 }
+
+pub data Records { of_children: List<Record> = [], added: List<AddedPlaces> = [] }
+
+fn kind_named(name: Str) -> Kind? {
+  word = unicode.name_key(name).replace(" ", "_").replace("-", "_")
+  for kind in Kind.all {
+    if kind.words.split(' ').has(word) { return kind }
+  }
+
+  none
+}
+
+// "2026/offers.csv" holds offers.
+fn kind_of_file(file: Str) -> Kind? {
+  (before_slash, after_slash) = file.cut_last('/')
+  kind_named((after_slash else before_slash).cut('.').0)
+}
+
+fn read_kind(row: Sheet) -> Kind {
+  name = row.required("event")
+  kind_named(name) else fail row.error(
+    "event is \"{name}\", not offer, refusal, expiry, acceptance, withdrawal or capacity"
+  )
+}
+
+fn find_grade(row: Sheet, district: District, school: Str, grade: Str) -> GradeId {
+  district.find(school, grade) else fail row.error("{school} grade {grade} isn't in the seats file")
+}
+
+fn read_deadline(row: Sheet, made: Date) -> Date? {
+  _ = try row.optional("expires")
+  deadline = row.date("expires")
+  if deadline < made { fail row.error("this offer expires before it's made") }
+  deadline
+}
+
+fn read_old_grade(row: Sheet, district: District, new_grade: GradeId) -> GradeId? {
+  school = try row.optional("from_school")
+  grade = row.optional("from_grade") else row.required("grade")
+  old_grade = find_grade(row, district, school, grade)
+  if old_grade == new_grade { fail row.error("this move ends where it starts") }
+  old_grade
+}
+
+fn Records.add_row(edit self, row: Sheet, kind: Kind, district: District) {
+  date = row.date("date")
+  grade = find_grade(row, district, row.required("school"), row.required("grade"))
+  event: Event = match kind {
+    :refusal => :refusal
+    :expiry => :expiry
+    :offer => :offer(read_deadline(row, date))
+    :acceptance => :acceptance(read_old_grade(row, district, grade))
+    :withdrawal => :withdrawal
+    :capacity => return @added.push(AddedPlaces { date, grade, places: row.count("places") })
+  }
+
+  student = row.required("student")
+  family = row.optional("family")
+  @of_children.push(Record { date, event, student, family, grade, source: row.source() })
+}
+
+// A file has an event column, or else holds one kind of record and is named for it.
+pub fn Records.add_file(edit self, file: Str, text: Str, district: District) {
+  var rows = Sheet.open(file, text, ["date", "school", "grade"])
+  only_kind: Kind? = if rows.has_column("event") {
+    none
+  } else {
+    kind_of_file(file) else fail rows.error(
+      "there's no column named event, and the file's name isn't one such as offers.csv"
+    )
+  }
+
+  while rows.next_row() { @add_row(rows, only_kind else read_kind(rows), district) }
+}
+
+// The dates of the first record and the last.
+pub fn Records.period(self) -> (Date, Date)? {
+  dates = @of_children.map(record => record.date) + @added.map(added => added.date)
+  (try dates.min(), try dates.max())
+}
+
+pub fn Records.forget_after(edit self, last: Date) {
+  @of_children.retain(record => record.date <= last)
+  @added.retain(added => added.date <= last)
+}

@@ -1,0 +1,59 @@
+import ./helpers { june, records_of, small_district }
+
+fn complaint(file: Str, text: Str) -> Text {
+  var all = Records {}
+  all.add_file(file, text, small_district()) catch e { return "{e.source}: {e.message}" }
+  "accepted"
+}
+
+test "one file can hold every kind of record" {
+  all = records_of([
+    "2 offer ann Ash 9",
+    "3 Declined ann Ash",
+    "4 expired bo Ash",
+    "5 accept cy Ash Birch",
+    "6 withdraw cy Birch",
+    "1 capacity 3 Cedar",
+  ])
+  expect all.of_children.map(record => record.event)
+    == [Event.offer(june(9)), :refusal, :expiry, :acceptance(1), :withdrawal]
+  expect all.added == [AddedPlaces { date: june(1), grade: 2, places: 3 }]
+  expect all.period() == (june(1), june(6))
+}
+
+test "a file with no event column is named for its records" {
+  var all = Records {}
+  text = "date,student,school,grade\n2026-06-01,ann,Ash,1\n"
+  all.add_file("v1.2/Withdrawals.june.csv", text, small_district())
+  expect all.of_children.map(record => record.event) == [Event.withdrawal]
+  expect complaint("log.csv", text).starts_with("log.csv:1: there's no column named event")
+}
+
+test "records after a date can be left out" {
+  var all = records_of(["2 offer ann Ash", "3 accept ann Ash", "3 capacity 1 Ash"])
+  all.forget_after(june(2))
+  expect all.period() == (june(2), june(2))
+  all.forget_after(june(1))
+  expect all.period() is none
+}
+
+test "a row that can't be understood is refused" {
+  (row, message) = each(
+    ("6/1/2026,offer,ann,Ash,1", `date is "6/1/2026", not a date such as 2026-08-31`),
+    ("2026-02-30,offer,ann,Ash,1", `date is "2026-02-30", not a date such as 2026-08-31`),
+    ("2026-06-01,,ann,Ash,1", "this row has no event"),
+    (
+      "2026-06-01,move,ann,Ash,1",
+      `event is "move", not offer, refusal, expiry, acceptance, withdrawal or capacity`,
+    ),
+    ("2026-06-01,offer,,Ash,1", "this row has no student"),
+    ("2026-06-01,offer,ann,Ash,2", "Ash grade 2 isn't in the seats file"),
+    ("2026-06-02,offer,ann,Ash,1,2026-06-01", "this offer expires before it's made"),
+    ("2026-06-01,accept,ann,Ash,1,,Elm", "Elm grade 1 isn't in the seats file"),
+    ("2026-06-01,accept,ann,Ash,1,,Ash,K", "Ash grade K isn't in the seats file"),
+    ("2026-06-01,accept,ann,Ash,1,,ash", "this move ends where it starts"),
+    ("2026-06-01,capacity,,Ash,1", "this row has no places"),
+  )
+  header = "date,event,student,school,grade,expires,from_school,from_grade"
+  expect complaint("log.csv", "{header}\n{row}\n") == "log.csv:2: {message}"
+}
