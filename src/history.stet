@@ -1,0 +1,270 @@
+// Follows each child through the records. It matches offers with their answers, and acceptances
+// with the withdrawals that belong to the same move. It knows nothing about vacancies.
+import time { Date }
+import ./district { District, GradeId }
+import ./records { Record }
+import ./sheet { Source }
+
+// A position in `History.offers`. An offer that was accepted is a move.
+pub type OfferId = Size
+
+pub type Outcome = unanswered | declined | expired | accepted
+
+pub data Offer {
+  student: Text,
+  grade: GradeId,
+  made: Date,
+  outcome: Outcome,
+  ended: Date,  // For an unanswered offer, this is the report's date.
+}
+
+// A child giving up a place.
+pub data Leaving {
+  student: Text,
+  grade: GradeId,
+  date: Date,
+  arrival: OfferId?,  // the move that had brought the child here
+  move: OfferId?,     // the move that frees this place, or none if the child just left
+  source: Source,
+}
+
+// A record that contradicts the others, and what was done about it.
+pub data Doubt { source: Source, message: Text }
+
+pub data History {
+  offers: List<Offer>,  // in the order in which they were made
+  leavings: List<Leaving>,
+  families: Map<Text, Text>,  // by student
+  doubts: List<Doubt>,
+}
+
+// When an old place is free, if an acceptance names it and no withdrawal follows.
+pub type Release = on_acceptance | on_withdrawal
+
+// One child's time in one place. With no arrival, it began before the records did.
+data Stay { grade: GradeId, arrival: OfferId? = none, move: OfferId? = none, end: End? = none }
+data End { date: Date, source: Source, is_withdrawal: Bool }
+
+data Child { offers: List<OfferId> = [], stays: List<Stay> = [] }
+
+type Tracer {
+  district: read District,
+  as_of: Date,
+  release: Release,
+  offers: List<Offer> = [],
+  families: Map<Text, Text> = Map(),
+  doubts: List<Doubt> = [],
+}
+
+// No record may be dated after `as_of`.
+pub fn trace(take all: List<Record>, district: District, as_of: Date, release: Release) -> History {
+  all.sort_by(record => (record.date, record.student[..], tie_break(record)))
+
+  var tracer = Tracer { district, as_of, release }, children = Map<Text, Child>()
+  for day in all.chunks_by(record => (record.date, record.student[..])) {
+    edit child = children.get_or_insert(day[0].student, Child {})
+    for record in day.sorted_by(record => tracer.turn(child, record, day)) {
+      tracer.apply(edit child, record)
+    }
+  }
+
+  Tracer { offers, families, doubts, .. } = take tracer
+  History { offers, leavings: list_leavings(children), families, doubts }
+}
+
+fn list_leavings(children: Map<Text, Child>) -> List<Leaving> {
+  var leavings = List<Leaving>()
+  for student, child in children {
+    for Stay { grade, arrival, move, end } in child.stays {
+      End { date, source, .. } = end else continue
+      leavings.push(Leaving { student, grade, date, arrival, move, source })
+    }
+  }
+
+  leavings.sort_by(leaving => (leaving.date, leaving.student[..], leaving.grade))
+  leavings
+}
+
+// Puts a child's records for one day in an order that doesn't depend on where they were read.
+fn tie_break(record: Record) -> (Int, Int, Int, Str) {
+  (kind, detail) = match record.event {
+    :refusal => (0, 0)
+    :expiry => (1, 0)
+    :offer(expires) => (2, expires.map(date => Int(date.day_number())) else Int.max_value())
+    :acceptance(from) => (3, from.map(grade => Int(grade)) else Int.max_value())
+    :withdrawal => (4, 0)
+  }
+
+  (record.grade, kind, detail, record.family else "")
+}
+
+// Records have no time of day, so a child's are taken in the order that makes sense of them.
+fn Tracer.turn(self, child: Child, record: Record, day: [Record]) -> Int {
+  match record.event {
+    :refusal | :expiry if @offer_out(child, record) is not none => 0
+    :offer(_) => 1
+    :acceptance(from) => {
+      is_second = day.any(other => other.event is :acceptance(_) and other.grade == from)
+      if is_second { 3 } else { 2 }
+    }
+    :refusal | :expiry => 4
+    :withdrawal => 5
+  }
+}
+
+fn Tracer.apply(edit self, edit child: Child, record: Record) {
+  if record.family is some(family) {
+    known = copy @families.get_or_insert(record.student, family)
+    if known != family {
+      @doubt(record, "is in family {known}, so {family} is ignored")
+    }
+  }
+
+  match record.event {
+    :offer(expires) => @make_offer(edit child, record, expires)
+    :refusal => @end_offer(child, record, :declined)
+    :expiry => @end_offer(child, record, :expired)
+    :acceptance(from) => @accept(edit child, record, from)
+    :withdrawal => @withdraw(edit child, record)
+  }
+}
+
+fn Tracer.doubt(edit self, record: Record, message: Str) {
+  @doubts.push(Doubt { source: record.source, message: "{record.student} {message}" })
+}
+
+fn Tracer.set_aside(edit self, record: Record, reason: Str) {
+  @doubt(record, "{reason} {@district.name(record.grade)}, so this record is ignored")
+}
+
+fn Tracer.latest_offer(self, child: Child, grade: GradeId) -> OfferId? {
+  child.offers[try child.offers.find_last_where(id => @offers[id].grade == grade)]
+}
+
+// The offer that this record could answer. One can still be answered on the day that it expires.
+fn Tracer.offer_out(self, child: Child, record: Record) -> OfferId? {
+  id = try @latest_offer(child, record.grade)
+  offer = @offers[id]
+  if offer.outcome is :unanswered | :expired and record.date <= offer.ended { id } else { none }
+}
+
+// An offer starts with the ending that it will have if nobody answers it.
+fn Tracer.add_offer(edit self, edit child: Child, record: Record, expires: Date?) -> OfferId {
+  (outcome, ended) = if expires is some(deadline) and deadline <= @as_of {
+    (Outcome.expired, deadline)
+  } else {
+    (Outcome.unanswered, @as_of)
+  }
+
+  id = @offers.size
+  @offers.push(Offer {
+    student: record.student,
+    grade: record.grade,
+    made: record.date,
+    outcome,
+    ended,
+  })
+
+  child.offers.push(id)
+  id
+}
+
+fn Tracer.make_offer(edit self, edit child: Child, record: Record, expires: Date?) {
+  if @offer_out(child, record) is some(id) {
+    ends_today = @offers[id].outcome == :expired and @offers[id].ended == record.date
+    if not ends_today { return @set_aside(record, "already has an offer from") }
+  }
+
+  _ = @add_offer(edit child, record, expires)
+}
+
+fn Tracer.end_offer(edit self, child: Child, record: Record, outcome: Outcome) {
+  if @offer_out(child, record) is some(id) {
+    @offers[id].outcome = outcome
+    @offers[id].ended = record.date
+    return
+  }
+
+  // A refusal that comes after the deadline changes nothing, and isn't a mistake.
+  has_expired = @latest_offer(child, record.grade) is some(id) and @offers[id].outcome == :expired
+  if not has_expired { @set_aside(record, "has no open offer from") }
+}
+
+fn Tracer.accept(edit self, edit child: Child, record: Record, from: GradeId?) {
+  if child.stays.any(stay => stay.grade == record.grade and stay.end is none) {
+    return @set_aside(record, "already has a place at")
+  }
+
+  // With no offer on record, it counts as offered and accepted on the same day.
+  id = @offer_out(child, record) else @add_offer(edit child, record, none)
+  @offers[id].outcome = :accepted
+  @offers[id].ended = record.date
+  if from is some(grade) {
+    @leave_named_place(edit child, record, id, grade)
+  } else if child.stays.find_where(stay => stay.was_left_for(@offers[id])) is some(at) {
+    @link_early_withdrawal(edit child.stays[at], id)
+  }
+
+  child.stays.push(Stay { grade: record.grade, arrival: id })
+}
+
+fn Tracer.leave_named_place(
+  edit self,
+  edit child: Child,
+  record: Record,
+  id: OfferId,
+  from: GradeId,
+) {
+  at = child.latest_stay(from)
+  edit stay = child.stays[at]
+  if stay.move is not none {
+    @doubt(record, "had already moved out of {@district.name(from)}, so from_school is ignored")
+  } else if stay.end is none {
+    stay.move = id
+    if @release == :on_acceptance {
+      stay.end = End { date: record.date, source: record.source, is_withdrawal: false }
+    }
+  } else if stay.was_left_for(@offers[id]) {
+    @link_early_withdrawal(edit stay, id)
+  }
+}
+
+// Whether the child withdrew from here, for no other move, while this offer was out.
+fn Stay.was_left_for(self, offer: Offer) -> Bool {
+  @move is none and @grade != offer.grade and @end is some(end) and end.date >= offer.made
+}
+
+// The family had decided by the time that it withdrew, so the move counts from then.
+fn Tracer.link_early_withdrawal(edit self, edit stay: Stay, id: OfferId) {
+  stay.move = id
+  @offers[id].ended = stay.end?.date else panic("the child has withdrawn")
+}
+
+fn Tracer.withdraw(edit self, edit child: Child, record: Record) {
+  at = child.latest_stay(record.grade)
+  if child.stays[at].end is some(end) and end.is_withdrawal {
+    return @set_aside(record, "has already withdrawn from")
+  }
+
+  child.stays[at].move = child.stays[at].move else child.move_out_of(at)
+  child.stays[at].end = End { date: record.date, source: record.source, is_withdrawal: true }
+}
+
+// Returns the position of the child's latest stay in this grade. If the records have shown none,
+// the child must have been there from the start.
+fn Child.latest_stay(edit self, grade: GradeId) -> Size {
+  if @stays.find_last_where(stay => stay.grade == grade) is some(at) { return at }
+  @stays.insert(0, Stay { grade })
+  0
+}
+
+// The child's first move since this stay began that hasn't freed a place and hasn't been given up.
+fn Child.move_out_of(self, at: Size) -> OfferId? {
+  for later in @stays[at + 1..] {
+    id = later.arrival else continue
+    was_given_up = later.end is not none and later.move is none
+    if not was_given_up and not @stays.any(stay => stay.move == id) { return id }
+  }
+
+  none
+}

@@ -1,0 +1,97 @@
+import ./helpers { june, records_of, small_district }
+
+fn traced(lines: [Str], release: Release = :on_acceptance) -> History {
+  trace(records_of(lines).of_children, small_district(), june(30), release)
+}
+
+fn school(grade: GradeId) -> Text { small_district().grades[grade].school }
+
+fn offers(lines: [Str]) -> List<Text> {
+  history = traced(lines)
+  expect history.doubts == []
+  history.offers.map(offer => "{offer.made.day}-{offer.ended.day} {offer.outcome.name}")
+}
+
+fn leavings(lines: [Str], release: Release = :on_acceptance) -> List<Text> {
+  history = traced(lines, release)
+  history.leavings.map(leaving => {
+    to = leaving.move.map(id => school(history.offers[id].grade)) else "nowhere"
+    "{leaving.date.day} {school(leaving.grade)} to {to}"
+  })
+}
+
+test "an offer is matched with its answer, or ends at its deadline" {
+  expect offers(["1 offer ann Ash", "4 refusal ann Ash"]) == ["1-4 declined"]
+  expect offers(["1 offer ann Ash 9", "9 accept ann Ash"]) == ["1-9 accepted"]
+  expect offers(["1 offer ann Ash 9", "12 refusal ann Ash"]) == ["1-9 expired"]
+  expect offers(["1 offer ann Ash", "6 expiry ann Ash"]) == ["1-6 expired"]
+  expect offers(["1 offer ann Ash"]) == ["1-30 unanswered"]
+}
+
+test "an acceptance with no offer out counts as offered that day" {
+  expect offers(["3 accept ann Ash"]) == ["3-3 accepted"]
+  expect offers(["1 offer ann Ash 9", "10 accept ann Ash"]) == ["1-9 expired", "10-10 accepted"]
+}
+
+test "one day's records are taken in the order that makes sense" {
+  expect offers(["1 refusal ann Ash", "1 offer ann Ash"]) == ["1-1 declined"]
+  expect offers(["1 offer ann Ash", "4 offer ann Ash", "4 expiry ann Ash"])
+    == ["1-4 expired", "4-30 unanswered"]
+  expect offers(["1 offer ann Ash", "4 accept ann Ash", "4 expiry ann Ash"]) == ["1-4 accepted"]
+  expect traced(["1 accept ann Ash Birch", "1 accept ann Birch Cedar"]).leavings[0].arrival == 0
+}
+
+test "a withdrawal belongs to the move before it" {
+  expect leavings(["1 accept ann Ash", "8 withdraw ann Birch"]) == ["8 Birch to Ash"]
+  expect leavings(["1 accept ann Ash", "8 withdraw bo Birch"]) == ["8 Birch to nowhere"]
+  expect leavings(["1 withdraw ann Birch", "8 accept ann Ash Birch"]) == ["1 Birch to nowhere"]
+}
+
+test "a named old school is free at once, unless a withdrawal says otherwise" {
+  expect leavings(["1 accept ann Ash Birch"]) == ["1 Birch to Ash"]
+  expect leavings(["1 accept ann Ash Birch", "8 withdraw ann Birch"]) == ["8 Birch to Ash"]
+  expect leavings(["1 accept ann Ash Birch"], :on_withdrawal) == []
+}
+
+test "a withdrawal while the offer is out dates the move" {
+  lines = [
+    "1 offer ann Ash",
+    "3 withdraw ann Birch",
+    each("5 accept ann Ash", "5 accept ann Ash Birch"),
+  ]
+  expect leavings(lines) == ["3 Birch to Ash"]
+  expect offers(lines) == ["1-3 accepted"]
+}
+
+test "each move frees at most one place" {
+  expect leavings(["1 accept ann Ash", "2 withdraw ann Birch", "3 withdraw ann Cedar"])
+    == ["2 Birch to Ash", "3 Cedar to nowhere"]
+  expect leavings([
+    "1 accept ann Ash",
+    "2 accept ann Birch",
+    "3 withdraw ann Ash",
+    "4 withdraw ann Cedar",
+  ]) == ["3 Ash to Birch", "4 Cedar to Ash"]
+}
+
+test "a move that was given up frees nothing" {
+  expect leavings(["1 accept ann Ash", "2 withdraw ann Ash", "9 withdraw ann Birch"])
+    == ["2 Ash to nowhere", "9 Birch to nowhere"]
+}
+
+test "a record that contradicts the others is named" {
+  ignored = "Ash grade 1, so this record is ignored"
+  (first, second, message) = each(
+    ("1 offer ann Ash", "2 offer ann Ash", "ann already has an offer from {ignored}"),
+    ("1 accept ann Ash", "2 refusal ann Ash", "ann has no open offer from {ignored}"),
+    ("1 accept ann Ash", "2 accept ann Ash", "ann already has a place at {ignored}"),
+    ("1 withdraw ann Ash", "2 withdraw ann Ash", "ann has already withdrawn from {ignored}"),
+    (
+      "1 accept ann Birch Ash",
+      "2 accept ann Cedar Ash",
+      "ann had already moved out of Ash grade 1, so from_school is ignored",
+    ),
+  )
+  expect traced([first, second]).doubts
+    == [Doubt { source: Source { file: "log.csv", line: 3 }, message }]
+}
