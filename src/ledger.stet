@@ -1,0 +1,301 @@
+// Replays the history a day at a time, and works out which vacancy each offer was for.
+import time { Date }
+import ./district { District, GradeId }
+import ./history { History, OfferId }
+import ./pool { Pool }
+import ./records { AddedPlaces }
+import ./sheet { BadInput }
+
+// A position in `History.leavings`.
+pub type LeavingId = Size
+
+pub type Cause = empty_at_start | added_capacity | withdrawal(student: Text) | move(OfferId)
+
+// The time for which one offer kept a vacancy from everyone else.
+pub data Hold {
+  offer: OfferId,
+  since: Date,
+  until: Date,
+  was_overtaken: Bool = false,  // another child accepted the same place first
+}
+
+pub data Vacancy {
+  grade: GradeId,
+  opened: Date,
+  cause: Cause,
+  places: Int = 1,  // Places that opened together share a Vacancy until they're offered.
+  holds: List<Hold> = [],
+  filled_by: OfferId? = none,
+}
+
+pub data Replay {
+  vacancies: List<Vacancy> = [],
+  over_capacity: List<OfferId> = [],  // moves into a grade that had no vacancy
+  absorbed: List<LeavingId> = [],     // leavings that opened nothing, as the grade was overfull
+}
+
+// A waiting offer is out, but has no vacancy behind it.
+type Status = not_made | waiting | holding(number: Size) | over
+
+// One grade's vacancies and offers. `waiting` and `holders` may list offers that have moved on.
+type Desk {
+  pool: Pool,
+  offered: List<Vacancy> = [],  // by their numbers in the pool
+  never_offered: Deque<Vacancy> = Deque(),
+  waiting: Heap<OfferId> = Heap(),
+  holders: List<OfferId> = [],
+}
+
+type Ledger {
+  district: read District,
+  history: read History,
+  today: Date,
+  desks: List<Desk>,
+  statuses: List<Status>,
+  is_gone: List<Bool>,                       // by leaving
+  frees: Map<OfferId, LeavingId> = Map(),    // the old place that a move gives up
+  ends_in: Map<OfferId, LeavingId> = Map(),  // how the child leaves the new place
+  changed: Deque<GradeId> = Deque(),         // where a waiting offer may now find a vacancy
+  replay: Replay = Replay {},
+}
+
+// Within a day, places come free before they're offered.
+type Entry = capacity(AddedPlaces) | leaving(LeavingId) | answer(OfferId) | offer(OfferId)
+
+fn agenda(history: History, added: [AddedPlaces]) -> List<(Date, Entry)> {
+  var entries = List<(Date, Entry)>()
+  for each_added in added.sorted_by(it => (it.grade, it.places)) {
+    entries.push((each_added.date, :capacity(each_added)))
+  }
+
+  for id, leaving in history.leavings { entries.push((leaving.date, :leaving(id))) }
+  for id, offer in history.offers {
+    if offer.outcome != :unanswered { entries.push((offer.ended, :answer(id))) }
+  }
+
+  for id, offer in history.offers { entries.push((offer.made, :offer(id))) }
+  entries.sort_by_int(entry => entry.0.day_number())
+  entries
+}
+
+// `start` is the date of the first record.
+pub fn replay(district: District, history: History, added: [AddedPlaces], start: Date) -> Replay {
+  var ledger = Ledger {
+    district,
+    history,
+    today: start,
+    desks: district.grades.map(grade => Desk { pool: Pool.new(grade.capacity, grade.enrolled) }),
+    statuses: List.filled(history.offers.size, Status.not_made),
+    is_gone: List.filled(history.leavings.size, false),
+  }
+
+  for id, leaving in history.leavings {
+    if leaving.move is some(move) { ledger.frees[move] = id }
+    if leaving.arrival is some(arrival) { ledger.ends_in[arrival] = id }
+  }
+
+  for grade in 0..district.grades.size {
+    ledger.open(grade, :empty_at_start, ledger.desks[grade].pool.never_offered)
+  }
+
+  entries = agenda(history, added)
+  for day in entries.chunks_by(entry => entry.0) {
+    ledger.today = day[0].0
+    ledger.run_day(day.map(entry => entry.1))
+  }
+
+  var result = take ledger.replay
+  for desk in take ledger.desks {
+    result.vacancies.append(take desk.offered)
+    result.vacancies.append((take desk.never_offered).into_list())
+  }
+
+  result
+}
+
+fn Ledger.run_day(edit self, entries: [Entry]) {
+  var answered = List<OfferId>()
+  for entry in entries {
+    match entry {
+      :capacity(added) => {
+        places = @desks[added.grade].pool.add_capacity(added.places)
+        @open(added.grade, :added_capacity, places)
+      }
+      :leaving(id) => @leave_if_due(id)
+      :answer(id) => {
+        answered.push(id)
+        @answer(id)
+      }
+      :offer(id) => @wait(id)
+    }
+  }
+
+  @serve_waiting_offers()
+  @force_in(answered.filter(id => @statuses[id] == :waiting and @is_move(id)))
+
+  // What's left was made and turned down today, with no vacancy behind it.
+  for id in answered { @answer(id) }
+}
+
+fn Ledger.is_move(self, id: OfferId) -> Bool { @history.offers[id].outcome == :accepted }
+
+fn Ledger.open(edit self, grade: GradeId, take cause: Cause, places: Int) {
+  if places == 0 { return }
+  @desks[grade].never_offered.push_back(Vacancy { grade, opened: @today, cause, places })
+  @changed.push_back(grade)
+}
+
+// A child can't leave before the moves that lead to it, which may be later in the same day.
+fn Ledger.leave_if_due(edit self, id: LeavingId) {
+  leaving = @history.leavings[id]
+  if @is_gone[id] or leaving.date != @today { return }
+  if not (@is_over(leaving.arrival) and @is_over(leaving.move)) { return }
+
+  @is_gone[id] = true
+  if @desks[leaving.grade].pool.enrolled == 0 {
+    message = "{leaving.student} leaves {@district.name(leaving.grade)}, which has nobody enrolled"
+    fail BadInput { source: leaving.source, message }
+  }
+
+  if @desks[leaving.grade].pool.withdraw() {
+    cause: Cause = if leaving.move is some(move) {
+      :move(move)
+    } else {
+      :withdrawal(leaving.student)
+    }
+
+    @open(leaving.grade, cause, 1)
+  } else {
+    @replay.absorbed.push(id)
+  }
+}
+
+fn Ledger.is_over(self, offer: OfferId?) -> Bool { @statuses[offer else return true] == :over }
+
+// The oldest offer is served first. Among one day's, it's the one that's answered first, and a
+// refusal comes before an acceptance so that both can be for the same vacancy.
+fn comes_first(history: History, a: OfferId, b: OfferId) -> Bool {
+  rank(history, a) < rank(history, b)
+}
+
+fn rank(history: History, id: OfferId) -> (Date, Date, Bool, Bool, OfferId) {
+  offer = history.offers[id]
+  (offer.made, offer.ended, offer.outcome == :unanswered, offer.outcome == :accepted, id)
+}
+
+fn Ledger.wait(edit self, id: OfferId) {
+  history = @history
+  grade = history.offers[id].grade
+  @statuses[id] = :waiting
+  @desks[grade].waiting.push(id, (a, b) => comes_first(history, a, b))
+  @changed.push_back(grade)
+}
+
+// A move that's accepted today may free a place for another, so a whole chain can pass in a day.
+fn Ledger.serve_waiting_offers(edit self) {
+  history = @history
+  while @changed.pop_front() is some(grade) {
+    while copy @desks[grade].waiting.peek() is some(id) {
+      number = if @statuses[id] == :waiting {
+        some(@desks[grade].reserve() else break)
+      } else {
+        none
+      }
+
+      @desks[grade].waiting.pop((a, b) => comes_first(history, a, b))
+      if number is some(reserved) { @hold(id, reserved) }
+    }
+  }
+}
+
+// Puts the oldest free vacancy on offer, and returns its number.
+fn Desk.reserve(edit self) -> Size? {
+  number = try @pool.reserve()
+  if number == @offered.size {
+    edit oldest = @never_offered.first() else panic("the pool counts the same vacancies")
+    @offered.push(Vacancy { ..oldest, places: 1 })
+    oldest.places -= 1
+    if oldest.places == 0 { @never_offered.pop_front() }
+  }
+
+  number
+}
+
+fn Ledger.hold(edit self, id: OfferId, number: Size) {
+  offer = @history.offers[id]
+  @statuses[id] = :holding(number)
+  @desks[offer.grade].holders.push(id)
+  @desks[offer.grade].offered[number].holds.push(Hold {
+    offer: id,
+    since: @today,
+    until: offer.ended,
+  })
+
+  if offer.ended == @today and offer.outcome != :unanswered { @answer(id) }
+}
+
+// Carries out today's answer, except that an acceptance goes on waiting if it has no vacancy yet.
+fn Ledger.answer(edit self, id: OfferId) {
+  grade = @history.offers[id].grade
+  match @statuses[id] {
+    :holding(number) if @is_move(id) => {
+      @desks[grade].pool.fill(number)
+      @desks[grade].offered[number].filled_by = id
+      @finish_move(id)
+    }
+    :holding(number) => {
+      @desks[grade].pool.put_back(number)
+      @statuses[id] = :over
+      @changed.push_back(grade)
+    }
+    :waiting => if not @is_move(id) { @statuses[id] = :over }
+    :not_made | :over => {}
+  }
+}
+
+fn Ledger.finish_move(edit self, id: OfferId) {
+  @statuses[id] = :over
+  if copy @frees.get(id) is some(leaving) { @leave_if_due(leaving) }
+  if copy @ends_in.get(id) is some(leaving) { @leave_if_due(leaving) }
+}
+
+// Finds places for today's acceptances that have no vacancy. A move out of a grade goes before a
+// move into it, since that may be all that the second one needs.
+fn Ledger.force_in(edit self, stuck: [OfferId]) {
+  var leavers = Map<GradeId, List<OfferId>>()
+  for id in reverse stuck {
+    leaving = @history.leavings[@frees.get(id) else continue]
+    if leaving.date == @today { leavers.get_or_insert(leaving.grade, []).push(id) }
+  }
+
+  var pending = stuck.reversed()
+  while pending.pop() is some(id) {
+    if @statuses[id] != :waiting { continue }
+    if leavers.get_or_insert(@history.offers[id].grade, []).pop() is some(leaver) {
+      pending.extend([id, leaver])
+    } else {
+      @force_one_in(id)
+      @serve_waiting_offers()
+    }
+  }
+}
+
+// The first child to accept gets the place, even if it's on offer to another.
+fn Ledger.force_one_in(edit self, id: OfferId) {
+  grade = @history.offers[id].grade
+  if not @desks[grade].pool.has_room() {
+    @desks[grade].pool.overfill()
+    @replay.over_capacity.push(id)
+    return @finish_move(id)
+  }
+
+  loop {
+    rival = @desks[grade].holders.pop() else panic("a vacancy that isn't free is on offer")
+    :holding(number) = @statuses[rival] else continue
+    edit hold = @desks[grade].offered[number].holds.last() else panic("the rival holds it")
+    hold.until = @today
+    hold.was_overtaken = true
+    @wait(rival)
+    return @hold(id, number)
+  }
+}

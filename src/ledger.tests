@@ -1,0 +1,90 @@
+import ./helpers { june, records_of, small_district }
+
+// Each vacancy outside Spare with the offers that held it, and then whatever had no vacancy.
+fn story(lines: [Str]) -> List<Text> {
+  district = small_district()
+  all = records_of(lines)
+  past = history.trace(all.of_children, district, june(30), :on_acceptance)
+  result = replay(district, past, all.added, june(1))
+
+  var told = List<Text>()
+  for vacancy in result.vacancies {
+    school = district.grades[vacancy.grade].school
+    if school == "Spare" { continue }
+    holds = vacancy.holds.map(hold => {
+      mark = if hold.was_overtaken {
+        " lost"
+      } else if vacancy.filled_by == hold.offer {
+        " in"
+      } else {
+        ""
+      }
+
+      ", {past.offers[hold.offer].student} {hold.since.day}-{hold.until.day}{mark}"
+    })
+
+    told.push("{vacancy.places} at {school} on {vacancy.opened.day}{holds.join("")}")
+  }
+
+  told
+    + result.over_capacity.map(id => "{past.offers[id].student} overfills")
+    + result.absorbed.map(id => "{past.leavings[id].student} opens nothing")
+}
+
+test "a declined or expired offer keeps the same vacancy alive" {
+  expect story([
+    "1 withdraw zed Ash",
+    "2 offer ann Ash",
+    "3 withdraw yan Ash",
+    "4 refusal ann Ash",
+    "4 offer bo Ash 9",
+    "10 offer cy Ash",
+    "11 accept cy Ash",
+  ]) == ["1 at Ash on 1, ann 2-4, bo 4-9, cy 10-11 in", "1 at Ash on 3"]
+}
+
+test "a vacancy can be declined and accepted on the day that it opens" {
+  expect story(["1 accept ann Ash", "1 offer bo Ash", "1 refusal bo Ash", "1 withdraw zed Ash"])
+    == ["1 at Ash on 1, bo 1-1, ann 1-1 in"]
+}
+
+test "an overfull grade opens nothing until it's below capacity" {
+  expect story(["1 withdraw ann Over", "2 accept bo Spare Over", "3 withdraw cy Over"])
+    == ["1 at Over on 3", "ann opens nothing", "bo opens nothing"]
+  expect story(["1 capacity 5 Over", "2 accept ann Over"])
+    == ["1 at Over on 1, ann 2-2 in", "2 at Over on 1"]
+}
+
+test "an offer that's made early gets the next vacancy" {
+  expect story(["1 offer ann Ash", "3 withdraw zed Ash", "6 accept ann Ash"])
+    == ["1 at Ash on 3, ann 3-6 in"]
+}
+
+test "the first to accept gets a place that was promised twice" {
+  lines = ["1 withdraw zed Ash", "2 offer ann Ash", "3 offer bo Ash", "5 accept bo Ash"]
+  expect story(lines + ["8 accept ann Ash"])
+    == ["1 at Ash on 1, ann 2-5 lost, bo 5-5 in", "ann overfills"]
+  expect story(lines + ["6 withdraw yan Ash", "8 accept ann Ash"])
+    == ["1 at Ash on 1, ann 2-5 lost, bo 5-5 in", "1 at Ash on 6, ann 6-8 in"]
+}
+
+test "a whole chain can pass in one day, even if it starts over capacity" {
+  moves = ["1 accept ann Cedar Dale", "1 accept bo Birch Cedar", "1 accept cy Ash Birch"]
+  rest: List<Text> = ["1 at Birch on 1, bo 1-1 in", "1 at Cedar on 1, ann 1-1 in", "1 at Dale on 1"]
+  expect story(moves + ["1 withdraw zed Ash"]) == ["1 at Ash on 1, cy 1-1 in"] + rest
+  expect story(moves) == rest + ["cy overfills"]
+}
+
+test "a child who comes and goes in a day doesn't fill their own vacancy" {
+  expect story(["1 accept ann Ash", "1 withdraw ann Ash"]) == ["ann overfills", "ann opens nothing"]
+}
+
+test "nobody can leave an empty grade" {
+  district = District.read("seats.csv", "school,grade,capacity,enrolled\nAsh,1,5,0\n")
+  past =
+    history.trace(records_of(["1 withdraw ann Ash"]).of_children, district, june(1), :on_acceptance)
+  expect replay(district, past, [], june(1)) fails BadInput {
+    message: "ann leaves Ash grade 1, which has nobody enrolled",
+    ..,
+  }
+}
