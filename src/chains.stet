@@ -1,0 +1,214 @@
+// Links vacancies into chains: an opening, the move that filled it, the place that this freed, and
+// so on.
+import time { Date }
+import ./days
+import ./district { District, GradeId }
+import ./history { History, Leaving, Offer, OfferId }
+import ./ledger { Hold, Replay, Vacancy }
+
+pub data Place { school: Text, grade: Text }
+
+pub Place is Shown {
+  fn text(self) -> Text { "{@school} grade {@grade}" }
+}
+
+pub type Outcome = unanswered | declined | expired | accepted | overtaken
+
+// One offer of a step's place. `since` is later than `made` if the offer came before the vacancy.
+pub data Attempt {
+  student: Text,
+  made: Date,
+  since: Date,
+  until: Date,
+  outcome: Outcome,
+  idle_days_before: Int,
+  days_out: Int,
+}
+
+pub data Move {
+  student: Text,
+  family: Text?,
+  accepted: Date,
+  to: Place,
+  from: Place?,
+  left: Date?,  // when the old place was given up
+}
+
+// One place, from when it opened until the child who took it gave up their old one.
+pub data Step {
+  place: Place,
+  opened: Date,
+  offers: List<Attempt>,
+  move: Move?,  // none if the place is still open
+  idle_days: Int,
+  offer_days: Int,
+  held_twice_days: Int,
+}
+
+pub fn Step.days_lost(self) -> Int { @idle_days + @offer_days + @held_twice_days }
+
+pub type Start = empty_at_start | added_capacity | withdrawal | over_capacity
+pub type Ending = still_open | no_old_place | overfull
+
+pub data Chain {
+  start: Start,
+  started_by: Text?,  // the child who withdrew
+  moves: Int,
+  families: Int,
+  days_lost: Int,  // in the steps that were filled
+  ending: Ending,
+  steps: List<Step>,
+}
+
+pub type Linker {
+  district: read District,
+  history: read History,
+  replay: read Replay,
+  as_of: Date,
+  leavings: Map<OfferId, Size>,  // by the move that they belong to
+  freed: Map<OfferId, Size>,     // the vacancy that each move opened
+}
+
+pub fn Linker.new(district: District, history: History, replay: Replay, as_of: Date) -> Linker {
+  var leavings = Map<OfferId, Size>(), freed = Map<OfferId, Size>()
+  for at, leaving in history.leavings {
+    if leaving.move is some(move) { leavings[move] = at }
+  }
+
+  for at, vacancy in replay.vacancies {
+    if vacancy.cause is :move(move) { freed[move] = at }
+  }
+
+  Linker { district, history, replay, as_of, leavings, freed }
+}
+
+// Every opening that was ever offered, longest chain first.
+pub fn Linker.chains(self) -> List<Chain> {
+  var chains = List<Chain>()
+  for vacancy in @replay.vacancies {
+    if vacancy.holds.is_empty() { continue }
+    (start, started_by): (Start, Text?) = match vacancy.cause {
+      :empty_at_start => (:empty_at_start, none)
+      :added_capacity => (:added_capacity, none)
+      :withdrawal(student) => (:withdrawal, student)
+      :move(_) => continue
+    }
+
+    chains.push(@follow(start, started_by, @step(vacancy), vacancy.filled_by))
+  }
+
+  for id in @replay.over_capacity {
+    chains.push(@follow(:over_capacity, none, @step_over_capacity(id), id))
+  }
+
+  chains.sort_by(chain => (-chain.moves, chain.steps[0].opened))
+  chains
+}
+
+fn Linker.follow(
+  self,
+  start: Start,
+  take started_by: Text?,
+  take first: Step,
+  by: OfferId?,
+) -> Chain {
+  var steps: List<Step> = [first], last_move = by
+  while last_move is some(id) and @freed.get(id) is some(at) {
+    steps.push(@step(@replay.vacancies[at]))
+    last_move = @replay.vacancies[at].filled_by
+  }
+
+  moves = steps.filter_map(step => step.move)
+  Chain {
+    start,
+    started_by,
+    moves: moves.size,
+    families: count_families(moves),
+    days_lost: steps.sum(step => if step.move is none { 0 } else { step.days_lost() }),
+    ending: @ending(last_move),
+    steps,
+  }
+}
+
+fn Linker.ending(self, last_move: OfferId?) -> Ending {
+  id = last_move else return :still_open
+  if @leavings.has(id) { :overfull } else { :no_old_place }
+}
+
+// A child with no family on record is a family of their own.
+pub fn count_families(moves: [Move]) -> Int {
+  Set.of(moves.map(move => (move.family is none, move.family else move.student))).size
+}
+
+pub fn Linker.place(self, id: GradeId) -> Place {
+  Place { school: @district.grades[id].school, grade: @district.grades[id].grade }
+}
+
+pub fn Linker.move(self, id: OfferId) -> Move {
+  offer = @history.offers[id]
+  leaving: Leaving? = @leavings.get(id).map(at => @history.leavings[at])
+  Move {
+    student: offer.student,
+    family: @history.families.get(offer.student),
+    accepted: offer.ended,
+    to: @place(offer.grade),
+    from: leaving.map(it => @place(it.grade)),
+    left: leaving?.date,
+  }
+}
+
+fn Linker.step(self, vacancy: Vacancy) -> Step {
+  move = vacancy.filled_by.map(id => @move(id))
+  end = move?.accepted else @as_of
+  spans = vacancy.holds.map(hold => days.Span {
+    since: hold.since.day_number(),
+    until: hold.until.day_number(),
+  })
+
+  wait = days.split(vacancy.opened.day_number(), spans, end.day_number())
+
+  var offers = List<Attempt>()
+  for at, hold in vacancy.holds { offers.push(@attempt(hold, wait.shares[at])) }
+
+  Step {
+    place: @place(vacancy.grade),
+    opened: vacancy.opened,
+    offers,
+    idle_days: wait.idle,
+    offer_days: wait.on_offer,
+    held_twice_days: if move is some(it) and it.left is some(left) {
+      time.days_between(end, left)
+    } else {
+      0
+    },
+    move,
+  }
+}
+
+// The place is made by the acceptance, so it never waited.
+fn Linker.step_over_capacity(self, id: OfferId) -> Step {
+  Offer { grade, ended, .. } = @history.offers[id]
+  holds: List<Hold> = [Hold { offer: id, since: ended, until: ended }]
+  @step(Vacancy { grade, opened: ended, cause: :added_capacity, holds, filled_by: id })
+}
+
+fn Linker.attempt(self, hold: Hold, share: days.Share) -> Attempt {
+  offer = @history.offers[hold.offer]
+  outcome: Outcome = match offer.outcome {
+    _ if hold.was_overtaken => :overtaken
+    :unanswered => :unanswered
+    :declined => :declined
+    :expired => :expired
+    :accepted => :accepted
+  }
+
+  Attempt {
+    student: offer.student,
+    made: offer.made,
+    since: hold.since,
+    until: hold.until,
+    outcome,
+    idle_days_before: share.idle,
+    days_out: share.on_offer,
+  }
+}

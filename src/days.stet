@@ -1,0 +1,48 @@
+// Accounts for the days that a place waited.
+import time { DayNumber }
+
+// The time for which an offer was out. An offer that's answered on the day it's made takes 0 days.
+pub data Span { since: DayNumber, until: DayNumber }
+
+// One offer's share of the wait: the days with no offer out before it, and the days that it was
+// out.
+pub data Share { idle: Int, on_offer: Int }
+
+pub data Wait { shares: List<Share>, idle: Int, on_offer: Int }
+
+// Splits the days from when a place opened until `end`, given its offers one after another.
+pub fn split(opened: DayNumber, spans: [Span], end: DayNumber) -> Wait {
+  require opened <= end
+  require every at, span in spans {
+    opened <= span.since <= span.until <= end and (at == 0 or spans[at - 1].until <= span.since)
+  }
+
+  claim result.idle + result.on_offer == end - opened
+  claim result.on_offer == spans.sum(span => span.until - span.since)
+  claim result.idle >= 0 and result.on_offer >= 0
+  claim result.shares.size == spans.size
+  claim every at, share in result.shares {
+    share.on_offer == spans[at].until - spans[at].since
+      and share.idle == spans[at].since - (if at == 0 { opened } else { spans[at - 1].until })
+  }
+
+  var shares = List<Share>(), idle = 0, on_offer = 0, free_since = opened
+  for span in spans {
+    share = Share { idle: span.since - free_since, on_offer: span.until - span.since }
+    idle += share.idle
+    on_offer += share.on_offer
+    shares.push(share)
+    free_since = span.until
+  }
+
+  Wait { shares, idle: idle + (end - free_since), on_offer }
+}
+
+test "the days before, between and after offers are idle" {
+  expect split(10, [], 14) == Wait { shares: [], idle: 4, on_offer: 0 }
+  expect split(10, [Span { since: 12, until: 15 }, Span { since: 15, until: 15 }], 20) == Wait {
+    shares: [Share { idle: 2, on_offer: 3 }, Share { idle: 0, on_offer: 0 }],
+    idle: 7,
+    on_offer: 3,
+  }
+}
