@@ -50,9 +50,16 @@ pub fn Step.days_lost(self) -> Int { @idle_days + @offer_days + @held_twice_days
 pub type Start = empty_at_start | added_capacity | withdrawal | over_capacity
 pub type Ending = still_open | no_old_place | overfull
 
+pub data Opening {
+  date: Date,
+  place: Place,
+  cause: Start,
+  student: Text?,  // the child who withdrew
+  places: Int,     // A chain starts from just one.
+}
+
 pub data Chain {
-  start: Start,
-  started_by: Text?,  // the child who withdrew
+  opening: Opening,
   moves: Int,
   families: Int,
   days_lost: Int,  // in the steps that were filled
@@ -82,36 +89,51 @@ pub fn Linker.new(district: District, history: History, replay: Replay, as_of: D
   Linker { district, history, replay, as_of, leavings, freed }
 }
 
+// Returns none for a vacancy that a move freed, since that's in the middle of a chain.
+pub fn Linker.opening(self, vacancy: Vacancy) -> Opening? {
+  (cause, student): (Start, Text?) = match vacancy.cause {
+    :empty_at_start => (:empty_at_start, none)
+    :added_capacity => (:added_capacity, none)
+    :withdrawal(student) => (:withdrawal, student)
+    :move(_) => return none
+  }
+
+  Opening {
+    date: vacancy.opened,
+    place: @place(vacancy.grade),
+    cause,
+    student,
+    places: vacancy.places,
+  }
+}
+
 // Every opening that was ever offered, longest chain first.
 pub fn Linker.chains(self) -> List<Chain> {
   var chains = List<Chain>()
   for vacancy in @replay.vacancies {
     if vacancy.holds.is_empty() { continue }
-    (start, started_by): (Start, Text?) = match vacancy.cause {
-      :empty_at_start => (:empty_at_start, none)
-      :added_capacity => (:added_capacity, none)
-      :withdrawal(student) => (:withdrawal, student)
-      :move(_) => continue
-    }
-
-    chains.push(@follow(start, started_by, @step(vacancy), vacancy.filled_by))
+    opening = @opening(vacancy) else continue
+    chains.push(@follow(opening, @step(vacancy), vacancy.filled_by))
   }
 
   for id in @replay.over_capacity {
-    chains.push(@follow(:over_capacity, none, @step_over_capacity(id), id))
+    first = @step_over_capacity(id)
+    opening = Opening {
+      date: first.opened,
+      place: first.place,
+      cause: :over_capacity,
+      student: none,
+      places: 1,
+    }
+
+    chains.push(@follow(opening, first, id))
   }
 
-  chains.sort_by(chain => (-chain.moves, chain.steps[0].opened))
+  chains.sort_by(chain => (-chain.moves, chain.opening.date))
   chains
 }
 
-fn Linker.follow(
-  self,
-  start: Start,
-  take started_by: Text?,
-  take first: Step,
-  by: OfferId?,
-) -> Chain {
+fn Linker.follow(self, take opening: Opening, take first: Step, by: OfferId?) -> Chain {
   var steps: List<Step> = [first], last_move = by
   while last_move is some(id) and @freed.get(id) is some(at) {
     steps.push(@step(@replay.vacancies[at]))
@@ -120,8 +142,7 @@ fn Linker.follow(
 
   moves = steps.filter_map(step => step.move)
   Chain {
-    start,
-    started_by,
+    opening,
     moves: moves.size,
     families: count_families(moves),
     days_lost: steps.sum(step => if step.move is none { 0 } else { step.days_lost() }),

@@ -11,7 +11,7 @@ fn link(all: Records) -> List<Chain> {
 fn outlines(lines: [Str]) -> List<Text> {
   link(records_of(lines)).map(chain => {
     steps = chain.steps.map(step => "{step.place.school}:{step.move?.student else "-"}")
-    "{chain.start.name} {steps.join(" ")} {chain.ending.name}"
+    "{chain.opening.cause.name} {steps.join(" ")} {chain.ending.name}"
   })
 }
 
@@ -29,7 +29,7 @@ test "each step's days add up to the chain's" {
   expect chain.steps.map(step => (step.idle_days, step.offer_days, step.held_twice_days))
     == [(3, 5, 5), (1, 0, 0), (5, 10, 0)]
   expect (chain.moves, chain.families, chain.days_lost) == (2, 2, 14)
-  expect chain.started_by == "zed" and chain.ending == :still_open
+  expect chain.opening.student == "zed" and chain.ending == :still_open
 }
 
 test "each way for a chain to start and end" {

@@ -2,6 +2,7 @@
 import time { Date }
 import ./district { District }
 import ./records { Records }
+import ./report { Report, Settings }
 
 pub fn june(day: Int) -> Date { Date.of(2026, 6, day) else panic("June has no such day") }
 
@@ -39,4 +40,9 @@ pub fn records_of(lines: [Str]) -> Records {
   var all = Records {}
   all.add_file("log.csv", to_csv(lines), small_district())
   all
+}
+
+// The report as it stands on June 30.
+pub fn report_of(lines: [Str], settings: Settings = Settings { as_of: june(30) }) -> Report {
+  report.build(small_district(), records_of(lines), settings)
 }

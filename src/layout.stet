@@ -1,0 +1,127 @@
+// Lays a report out as text for a terminal. A section with nothing in it is left out.
+import printf
+import unicode { Align }
+import ./chains { Attempt, Chain, Move, Opening, Step }
+import ./report { Report }
+
+type Page { text: Text = "" }
+
+// Names come from the records, so they may hold anything.
+fn Page.line(edit self, line: Str) { @text.add("{printf.replace_control_chars(line)}\n") }
+
+fn Page.heading(edit self, title: Str) { @text.add("\n{title}\n{"-".repeat(title.size)}\n") }
+
+// `columns` has a | between headings, and a # before each one that heads numbers.
+fn Page.table(edit self, title: Str, columns: Str, take rows: List<List<Text>>) {
+  if rows.is_empty() { return }
+  @heading(title)
+  headings = columns.split('|').list()
+  rows.insert(0, headings.map(heading => copy heading.trim_prefix("#")))
+  alignments =
+    headings.map(heading => if heading.starts_with("#") { Align.right } else { Align.left })
+  @text.add(unicode.format_table(rows, alignments))
+}
+
+fn days(count: Int) -> Text { count.with_noun("day") }
+fn families(count: Int) -> Text { count.with_noun("family", "families") }
+
+pub fn to_text(report: Report) -> Text {
+  var page = Page {}
+  page.summary(report)
+  page.table("Records that don't add up", "Record|Problem", report.doubts.map(doubt => [
+    "{doubt.source}",
+    doubt.message,
+  ]))
+  page.table(
+    "Openings that were never offered",
+    "Since|Place|#Places|Cause",
+    report.never_offered.map(it => ["{it.date}", "{it.place}", it.places.with_commas(), cause(it)]),
+  )
+  page.table(
+    "Left an overfull grade, so no place opened",
+    "Date|Child|Place",
+    report.opened_nothing.map(it => ["{it.date}", it.student, "{it.place}"]),
+  )
+  for at, chain in report.chains { page.chain(at + 1, chain) }
+  page.text
+}
+
+fn Page.summary(edit self, report: Report) {
+  totals = report.totals
+  @line("Vacancy chains from {report.first_record} to {report.as_of}")
+  @line(
+    "{totals.moves.with_noun("move")} by {families(totals.families)}, in "
+      + "{report.chains.size.with_noun("chain")}, with {days(totals.days_lost)} lost."
+  )
+}
+
+fn cause(opening: Opening) -> Text {
+  match opening.cause {
+    :empty_at_start => "empty when the records began"
+    :added_capacity => "capacity was added"
+    :withdrawal => "{opening.student else panic("a withdrawal names its child")} withdrew"
+    :over_capacity => "no vacancy, so the grade went over capacity"
+  }
+}
+
+fn Page.chain(edit self, number: Int, chain: Chain) {
+  @heading(
+    "Chain {number}: {chain.moves.with_noun("move")}, {families(chain.families)} helped, "
+      + "{days(chain.days_lost)} lost"
+  )
+  @line("Starts on {chain.opening.date} at {chain.opening.place}: {cause(chain.opening)}.")
+  for at, step in chain.steps {
+    @line("{at + 1}. {step.place}: {cost(step)}")
+    for attempt in step.offers { @line("   {attempt.since}  {offer(attempt)}") }
+    if step.move is some(move) { @move(move, step.held_twice_days) }
+  }
+
+  last = chain.steps[chain.steps.size - 1]
+  @line(match chain.ending {
+    :still_open => "Ends with this place still open."
+    :no_old_place => "Ends here: {mover(last)} gave up no other place."
+    :overfull => "Ends here: {mover(last)} left an overfull grade, so no place opened."
+  })
+}
+
+fn mover(step: Step) -> Str { step.move?.student else panic("this step was filled") }
+
+fn cost(step: Step) -> Text {
+  parts = [
+    (step.idle_days, "idle"),
+    (step.offer_days, "on offer"),
+    (step.held_twice_days, "held twice"),
+  ].filter_map(((count, label)) => if count == 0 {
+    none
+  } else {
+    some("{count.with_commas()} {label}")
+  })
+
+  total = if step.move is none {
+    "open for {days(step.days_lost())}"
+  } else {
+    "{days(step.days_lost())} lost"
+  }
+
+  if parts.is_empty() { total } else { "{total} ({parts.join(", ")})" }
+}
+
+fn offer(attempt: Attempt) -> Text {
+  after = if attempt.days_out == 0 { "the same day" } else { "after {days(attempt.days_out)}" }
+  outcome = match attempt.outcome {
+    :unanswered => "no answer in {days(attempt.days_out)}"
+    :overtaken => "taken by another child {after}"
+    :declined | :expired | :accepted => "{attempt.outcome.name} {after}"
+  }
+
+  promised = if attempt.made < attempt.since { " (promised {attempt.made})" } else { "" }
+  "offered to {attempt.student}{promised}, {outcome}"
+}
+
+fn Page.move(edit self, move: Move, held_twice_days: Int) {
+  action = if move.from is some(from) { "moves from {from}" } else { "takes the place" }
+  @line("   {move.accepted}  {move.student} {action}")
+  if held_twice_days > 0 and move.left is some(left) {
+    @line("   {left}  {move.student} gives up the old place")
+  }
+}
