@@ -13,7 +13,8 @@
 - **What is a slow offer?** The spec gives no number. We allow 5 calendar days to make an offer and
   5 to answer it.
 - **What is a swap?** Children who take each other's places when there was no vacancy for them. We
-  ask that they accept within 7 days of each other.
+  ask that the other offers are out when the first is accepted, or are made within 7 days after. A
+  child who has a real vacancy on offer is part of that vacancy's chain instead.
 
 ## Rules that must always hold
 

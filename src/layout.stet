@@ -32,6 +32,7 @@ pub fn to_text(report: Report) -> Text {
     "{doubt.source}",
     doubt.message,
   ]))
+  page.table("Swaps, which needed no vacancy", "#Swap|Accepted|Child|From|To", swap_rows(report))
   page.table(
     "Openings that were never offered",
     "Since|Place|#Places|Cause",
@@ -48,11 +49,23 @@ pub fn to_text(report: Report) -> Text {
 
 fn Page.summary(edit self, report: Report) {
   totals = report.totals
+  groups = "{report.chains.size.with_noun("chain")} and {report.swaps.size.with_noun("swap")}"
   @line("Vacancy chains from {report.first_record} to {report.as_of}")
   @line(
-    "{totals.moves.with_noun("move")} by {families(totals.families)}, in "
-      + "{report.chains.size.with_noun("chain")}, with {days(totals.days_lost)} lost."
+    "{totals.moves.with_noun("move")} by {families(totals.families)}, in {groups}, with {days(totals.days_lost)} lost."
   )
+}
+
+fn swap_rows(report: Report) -> List<List<Text>> {
+  var rows = List<List<Text>>()
+  for at, swap in report.swaps {
+    for move in swap.moves {
+      from = move.from else panic("each move in a swap frees a place")
+      rows.push(["{at + 1}", "{move.accepted}", move.student, "{from}", "{move.to}"])
+    }
+  }
+
+  rows
 }
 
 fn cause(opening: Opening) -> Text {

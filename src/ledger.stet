@@ -5,6 +5,7 @@ import ./history { History, OfferId }
 import ./pool { Pool }
 import ./records { AddedPlaces }
 import ./sheet { BadInput }
+import ./swaps { Finder, Transfer }
 
 // A position in `History.leavings`.
 pub type LeavingId = Size
@@ -30,6 +31,7 @@ pub data Vacancy {
 
 pub data Replay {
   vacancies: List<Vacancy> = [],
+  swaps: List<List<OfferId>> = [],
   over_capacity: List<OfferId> = [],  // moves into a grade that had no vacancy
   absorbed: List<LeavingId> = [],     // leavings that opened nothing, as the grade was overfull
 }
@@ -51,6 +53,7 @@ type Ledger {
   history: read History,
   today: Date,
   desks: List<Desk>,
+  finder: Finder,
   statuses: List<Status>,
   is_gone: List<Bool>,                       // by leaving
   frees: Map<OfferId, LeavingId> = Map(),    // the old place that a move gives up
@@ -85,6 +88,7 @@ pub fn replay(district: District, history: History, added: [AddedPlaces], start:
     history,
     today: start,
     desks: district.grades.map(grade => Desk { pool: Pool.new(grade.capacity, grade.enrolled) }),
+    finder: Finder.new(history, district.grades.size),
     statuses: List.filled(history.offers.size, Status.not_made),
     is_gone: List.filled(history.leavings.size, false),
   }
@@ -126,12 +130,16 @@ fn Ledger.run_day(edit self, entries: [Entry]) {
         answered.push(id)
         @answer(id)
       }
-      :offer(id) => @wait(id)
+      :offer(id) => if @statuses[id] == :not_made { @wait(id) }
     }
   }
 
   @serve_waiting_offers()
-  @force_in(answered.filter(id => @statuses[id] == :waiting and @is_move(id)))
+  stuck = answered.filter(id => @statuses[id] == :waiting and @is_move(id))
+  if not stuck.is_empty() {
+    @settle_swaps(stuck)
+    @force_in(stuck)
+  }
 
   // What's left was made and turned down today, with no vacancy behind it.
   for id in answered { @answer(id) }
@@ -257,6 +265,35 @@ fn Ledger.finish_move(edit self, id: OfferId) {
   @statuses[id] = :over
   if copy @frees.get(id) is some(leaving) { @leave_if_due(leaving) }
   if copy @ends_in.get(id) is some(leaving) { @leave_if_due(leaving) }
+}
+
+// Today's acceptances that have no vacancy may be taking each other's places.
+fn Ledger.settle_swaps(edit self, stuck: [OfferId]) {
+  statuses = @statuses
+  @finder.advance(@today, id => statuses[id] == :over)
+  for id in stuck {
+    if @statuses[id] != :waiting { continue }
+    leaving = @history.leavings[@frees.get(id) else continue]
+    if not @is_over(leaving.arrival) { continue }
+    @swap(@finder.find_loop(id, leaving.grade, transfer => @can_swap(transfer)) else continue)
+  }
+
+  @serve_waiting_offers()
+}
+
+// A child who has a vacancy on offer fills that, and nobody can trade a place before they have it.
+fn Ledger.can_swap(self, transfer: Transfer) -> Bool {
+  @statuses[transfer.move] is :not_made | :waiting and @is_over(transfer.arrival)
+}
+
+// Each grade in the loop loses one child and gains one, so its pool doesn't hear of either.
+fn Ledger.swap(edit self, take moves: List<OfferId>) {
+  for id in moves {
+    @is_gone[@frees.get(id) else panic("each move in a loop frees a place")] = true
+  }
+
+  for id in moves { @finish_move(id) }
+  @replay.swaps.push(moves)
 }
 
 // Finds places for today's acceptances that have no vacancy. A move out of a grade goes before a

@@ -27,7 +27,7 @@ test "the whole report" with scenarios {
     expect run_command("{command} --as-of 2026-06-22") == CommandResult {
       stdout: """
         Vacancy chains from 2026-06-01 to 2026-06-22
-        2 moves by 2 families, in 1 chain, with 14 days lost.
+        2 moves by 2 families, in 1 chain and 0 swaps, with 14 days lost.
 
         Openings that were never offered
         --------------------------------

@@ -1,6 +1,6 @@
 // Works out everything that the command reports.
 import time { Date }
-import ./chains { Chain, Linker, Opening, Place }
+import ./chains { Chain, Linker, Move, Opening, Place }
 import ./district { District }
 import ./history { Doubt, Release }
 import ./ledger
@@ -14,6 +14,9 @@ pub data Settings {
 // A child left an overfull grade.
 pub data Absorbed { date: Date, student: Text, place: Place }
 
+// Each move is into the place that the next one leaves, and the last is into the first one's.
+pub data Swap { moves: List<Move> }
+
 pub data Totals { moves: Int, families: Int, days_lost: Int }
 
 pub data Report {
@@ -21,6 +24,7 @@ pub data Report {
   as_of: Date,
   totals: Totals,
   doubts: List<Doubt>,
+  swaps: List<Swap>,
   never_offered: List<Opening>,
   opened_nothing: List<Absorbed>,
   chains: List<Chain>,  // numbered from 1
@@ -37,8 +41,10 @@ pub fn build(district: District, take all: Records, settings: Settings) -> Repor
   replay = ledger.replay(district, past, all.added, first_record)
   linker = Linker.new(district, past, replay, as_of)
   linked = linker.chains()
+  swaps = replay.swaps.map(ids => Swap { moves: ids.map(id => linker.move(id)) })
 
   moves = linked.flat_map(chain => chain.steps.filter_map(step => step.move))
+    + swaps.flat_map(swap => swap.moves)
   if moves.size != past.offers.count(offer => offer.outcome == :accepted) {
     panic("a move was lost or counted twice")
   }
@@ -52,6 +58,7 @@ pub fn build(district: District, take all: Records, settings: Settings) -> Repor
       days_lost: linked.sum(chain => chain.days_lost),
     },
     doubts: past.doubts,
+    swaps,
     never_offered: replay.vacancies
       .filter_map(vacancy => if vacancy.holds.is_empty() { linker.opening(vacancy) } else { none })
       .sorted_by(opening => opening.date),

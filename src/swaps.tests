@@ -1,0 +1,61 @@
+import ./helpers { report_of }
+
+// The children in each swap, and then those in each chain.
+fn groups(lines: [Str]) -> List<Text> {
+  found = report_of(lines)
+  found.swaps.map(swap => "swap {swap.moves.map(move => move.student).join(" ")}")
+    + found.chains.map(chain => {
+      students = chain.steps.map(step => step.move?.student else "-")
+      "{chain.opening.cause.name} {students.join(" ")}"
+    })
+}
+
+test "two children trade places, even with an overfull grade" {
+  other = each("Birch", "Over")
+  (there, back) = ("1 accept ann {other} Ash", "1 accept bo Ash {other}")
+  expect groups([there, back]) == ["swap ann bo"]
+}
+
+test "three children go round in a loop, on different days" {
+  expect groups(["1 accept ann Birch Ash", "3 accept bo Ash Cedar", "8 accept cy Cedar Birch"])
+    == ["swap ann cy bo"]
+}
+
+test "a swap is found from withdrawals alone" {
+  expect groups([
+    "1 accept ann Birch",
+    "2 accept bo Ash",
+    "9 withdraw ann Ash",
+    "20 withdraw bo Birch",
+  ]) == ["swap ann bo"]
+}
+
+test "offers that are out together are a swap however slowly one is answered" {
+  expect groups([
+    "1 offer ann Birch",
+    "1 offer bo Ash",
+    "2 accept ann Birch Ash",
+    "25 accept bo Ash Birch",
+  ]) == ["swap ann bo"]
+}
+
+test "a move more than a week later isn't part of a swap" {
+  expect groups(["1 accept ann Birch Ash", "9 accept bo Ash Birch"]) == ["over_capacity ann bo"]
+}
+
+test "a swap leaves alone a vacancy that's on offer, and one that opens meanwhile" {
+  swap = ["3 accept ann Birch Ash", "6 accept bo Ash Birch"]
+  expect groups(swap[..] + ["1 withdraw zed Birch", "2 offer cy Birch", "9 accept cy Birch"])
+    == ["swap ann bo", "withdrawal cy"]
+  expect groups(swap[..] + ["4 withdraw zed Birch", "5 accept cy Birch"])
+    == ["swap ann bo", "withdrawal cy"]
+}
+
+test "a chain that comes back to its first school isn't a swap" {
+  expect groups(["1 withdraw zed Birch", "2 accept ann Birch Ash", "2 accept bo Ash Birch"])
+    == ["withdrawal ann bo -"]
+}
+
+test "a child can't swap with themselves" {
+  expect groups(["1 accept ann Birch Ash", "2 accept ann Ash Birch"]) == ["over_capacity ann ann"]
+}
