@@ -31,6 +31,7 @@ pub data Move {
   accepted: Date,
   to: Place,
   from: Place?,
+  still_holds: Place?,
   left: Date?,  // when the old place was given up
 }
 
@@ -48,7 +49,7 @@ pub data Step {
 pub fn Step.days_lost(self) -> Int { @idle_days + @offer_days + @held_twice_days }
 
 pub type Start = empty_at_start | added_capacity | withdrawal | over_capacity
-pub type Ending = still_open | no_old_place | overfull
+pub type Ending = still_open | no_old_place | still_held | overfull
 
 pub data Opening {
   date: Date,
@@ -73,6 +74,7 @@ pub type Linker {
   replay: read Replay,
   as_of: Date,
   leavings: Map<OfferId, Size>,  // by the move that they belong to
+  kept: Map<OfferId, GradeId>,   // another place that the mover still holds
   freed: Map<OfferId, Size>,     // the vacancy that each move opened
 }
 
@@ -86,7 +88,9 @@ pub fn Linker.new(district: District, history: History, replay: Replay, as_of: D
     if vacancy.cause is :move(move) { freed[move] = at }
   }
 
-  Linker { district, history, replay, as_of, leavings, freed }
+  ongoing = history.overlaps.filter(overlap => overlap.until is none)
+  kept = Map.of(ongoing, overlap => (overlap.move, overlap.kept))
+  Linker { district, history, replay, as_of, leavings, kept, freed }
 }
 
 // Returns none for a vacancy that a move freed, since that's in the middle of a chain.
@@ -153,7 +157,7 @@ fn Linker.follow(self, take opening: Opening, take first: Step, by: OfferId?) ->
 
 fn Linker.ending(self, last_move: OfferId?) -> Ending {
   id = last_move else return :still_open
-  if @leavings.has(id) { :overfull } else { :no_old_place }
+  if @leavings.has(id) { :overfull } else if @kept.has(id) { :still_held } else { :no_old_place }
 }
 
 // A child with no family on record is a family of their own.
@@ -175,6 +179,7 @@ pub fn Linker.move(self, id: OfferId) -> Move {
     to: @place(offer.grade),
     from: leaving.map(it => @place(it.grade)),
     left: leaving?.date,
+    still_holds: @kept.get(id).map(grade => @place(grade)),
   }
 }
 

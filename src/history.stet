@@ -28,12 +28,16 @@ pub data Leaving {
   source: Source,
 }
 
+// A child who had a new place while they still held another.
+pub data Overlap { move: OfferId, kept: GradeId, since: Date, until: Date? }
+
 // A record that contradicts the others, and what was done about it.
 pub data Doubt { source: Source, message: Text }
 
 pub data History {
   offers: List<Offer>,  // in the order in which they were made
   leavings: List<Leaving>,
+  overlaps: List<Overlap>,
   families: Map<Text, Text>,  // by student
   doubts: List<Doubt>,
 }
@@ -69,7 +73,8 @@ pub fn trace(take all: List<Record>, district: District, as_of: Date, release: R
   }
 
   Tracer { offers, families, doubts, .. } = take tracer
-  History { offers, leavings: list_leavings(children), families, doubts }
+  overlaps = list_overlaps(children, offers)
+  History { offers, leavings: list_leavings(children), overlaps, families, doubts }
 }
 
 fn list_leavings(children: Map<Text, Child>) -> List<Leaving> {
@@ -83,6 +88,31 @@ fn list_leavings(children: Map<Text, Child>) -> List<Leaving> {
 
   leavings.sort_by(leaving => (leaving.date, leaving.student[..], leaving.grade))
   leavings
+}
+
+// A move that overlaps several older places is listed once, with the one that was kept longest.
+fn list_overlaps(children: Map<Text, Child>, offers: [Offer]) -> List<Overlap> {
+  var overlaps = List<Overlap>()
+  for _, child in children {
+    for at, stay in child.stays {
+      found = child.stays[..at].filter_map(older => overlap_of(older, stay, offers))
+      overlaps.push(
+        found.max_by(overlap => (overlap.until is none, overlap.until else overlap.since))
+          else continue
+      )
+    }
+  }
+
+  overlaps.sort_by(overlap => (overlap.since, overlap.move))
+  overlaps
+}
+
+fn overlap_of(older: Stay, newer: Stay, offers: [Offer]) -> Overlap? {
+  move = try newer.arrival
+  since = max(offers[move].ended, offers[older.arrival else move].ended)
+  until = [older.end?.date, newer.end?.date].filter_map(date => date).min()
+  if older.grade == newer.grade or (until is some(date) and date <= since) { return none }
+  Overlap { move, kept: older.grade, since, until }
 }
 
 // Puts a child's records for one day in an order that doesn't depend on where they were read.

@@ -2,7 +2,7 @@
 import printf
 import unicode { Align }
 import ./chains { Attempt, Chain, Move, Opening, Step }
-import ./report { Report }
+import ./report { HeldTwice, PromisedTwice, Report }
 
 type Page { text: Text = "" }
 
@@ -32,6 +32,16 @@ pub fn to_text(report: Report) -> Text {
     "{doubt.source}",
     doubt.message,
   ]))
+  page.table(
+    "Children holding two places",
+    "Child|Kept|Took|Since|Until|#Days",
+    report.held_twice.map(held_twice_row),
+  )
+  page.table(
+    "Places promised twice",
+    "Offered|Place|To|But|Outcome",
+    report.promised_twice.map(promised_twice_row),
+  )
   page.table("Swaps, which needed no vacancy", "#Swap|Accepted|Child|From|To", swap_rows(report))
   page.table(
     "Openings that were never offered",
@@ -54,6 +64,16 @@ fn Page.summary(edit self, report: Report) {
   @line(
     "{totals.moves.with_noun("move")} by {families(totals.families)}, in {groups}, with {days(totals.days_lost)} lost."
   )
+}
+
+fn held_twice_row(held: HeldTwice) -> List<Text> {
+  until = held.until.map(date => "{date}") else "still held"
+  [held.student, "{held.kept}", "{held.taken}", "{held.since}", until, held.days.with_commas()]
+}
+
+fn promised_twice_row(promise: PromisedTwice) -> List<Text> {
+  obstacle = promise.rival.map(rival => "it was on offer to {rival}") else "the grade was full"
+  ["{promise.date}", "{promise.place}", promise.student, obstacle, promise.outcome.name]
 }
 
 fn swap_rows(report: Report) -> List<List<Text>> {
@@ -93,6 +113,10 @@ fn Page.chain(edit self, number: Int, chain: Chain) {
   @line(match chain.ending {
     :still_open => "Ends with this place still open."
     :no_old_place => "Ends here: {mover(last)} gave up no other place."
+    :still_held => {
+      place = last.move?.still_holds else panic("the ending says so")
+      "Stuck here: {mover(last)} still holds a place at {place}."
+    }
     :overfull => "Ends here: {mover(last)} left an overfull grade, so no place opened."
   })
 }

@@ -29,9 +29,13 @@ pub data Vacancy {
   filled_by: OfferId? = none,
 }
 
+// An offer that had no free place behind it when it was made. With no rival, the grade was full.
+pub data Promise { offer: OfferId, rival: OfferId? }
+
 pub data Replay {
   vacancies: List<Vacancy> = [],
   swaps: List<List<OfferId>> = [],
+  empty_promises: List<Promise> = [],
   over_capacity: List<OfferId> = [],  // moves into a grade that had no vacancy
   absorbed: List<LeavingId> = [],     // leavings that opened nothing, as the grade was overfull
 }
@@ -109,6 +113,10 @@ pub fn replay(district: District, history: History, added: [AddedPlaces], start:
   }
 
   var result = take ledger.replay
+
+  // An offer that turned out to be part of a swap had a place behind it after all.
+  swapped = Set.of(result.swaps.flat_map(moves => moves))
+  result.empty_promises.retain(promise => not swapped.has(promise.offer))
   for desk in take ledger.desks {
     result.vacancies.append(take desk.offered)
     result.vacancies.append((take desk.never_offered).into_list())
@@ -141,8 +149,25 @@ fn Ledger.run_day(edit self, entries: [Entry]) {
     @force_in(stuck)
   }
 
+  for entry in entries {
+    if entry is :offer(id) and @statuses[id] == :waiting { @note_empty_promise(id) }
+  }
+
   // What's left was made and turned down today, with no vacancy behind it.
   for id in answered { @answer(id) }
+}
+
+fn Ledger.note_empty_promise(edit self, id: OfferId) {
+  rival = @latest_holder(@history.offers[id].grade)
+  @replay.empty_promises.push(Promise { offer: id, rival })
+}
+
+fn Ledger.latest_holder(edit self, grade: GradeId) -> OfferId? {
+  loop {
+    id = copy try @desks[grade].holders.last()
+    if @statuses[id] is :holding(_) { return id }
+    @desks[grade].holders.pop()
+  }
 }
 
 fn Ledger.is_move(self, id: OfferId) -> Bool { @history.offers[id].outcome == :accepted }
@@ -320,19 +345,18 @@ fn Ledger.force_in(edit self, stuck: [OfferId]) {
 // The first child to accept gets the place, even if it's on offer to another.
 fn Ledger.force_one_in(edit self, id: OfferId) {
   grade = @history.offers[id].grade
+  if @history.offers[id].made == @today { @note_empty_promise(id) }
   if not @desks[grade].pool.has_room() {
     @desks[grade].pool.overfill()
     @replay.over_capacity.push(id)
     return @finish_move(id)
   }
 
-  loop {
-    rival = @desks[grade].holders.pop() else panic("a vacancy that isn't free is on offer")
-    :holding(number) = @statuses[rival] else continue
-    edit hold = @desks[grade].offered[number].holds.last() else panic("the rival holds it")
-    hold.until = @today
-    hold.was_overtaken = true
-    @wait(rival)
-    return @hold(id, number)
-  }
+  rival = @latest_holder(grade) else panic("a vacancy that isn't free is on offer")
+  :holding(number) = @statuses[rival] else panic("the rival holds it")
+  edit hold = @desks[grade].offered[number].holds.last() else panic("the rival holds it")
+  hold.until = @today
+  hold.was_overtaken = true
+  @wait(rival)
+  @hold(id, number)
 }

@@ -29,6 +29,11 @@ test "the whole report" with scenarios {
         Vacancy chains from 2026-06-01 to 2026-06-22
         2 moves by 2 families, in 1 chain and 0 swaps, with 14 days lost.
 
+        Children holding two places
+        ---------------------------
+        Child  Kept           Took         Since       Until       Days
+        bo     Birch grade 1  Ash grade 1  2026-06-09  2026-06-14     5
+
         Openings that were never offered
         --------------------------------
         Since       Place          Places  Cause
@@ -64,6 +69,15 @@ test "--as-of leaves later records out" with scenarios {
     expect run_command("{command} --as-of 2026-06-08").stdout.contains("bo, no answer in 1 day\n")
     expect run_command("{command} --as-of 2026-05-31")
       == CommandResult { exit_code: 2, stderr: "one-seat: there are no records up to 2026-05-31\n" }
+  })
+}
+
+test "--wait-for-withdrawal leaves a chain stuck where a child hasn't withdrawn" with scenarios {
+  with_log(season, () => {
+    output = run_command("{command} --wait-for-withdrawal").stdout
+    expect output.contains("Stuck here: cy still holds a place at Cedar grade 1.\n")
+    expect output.contains("cy     Cedar grade 1  Birch grade 1  2026-06-15  still held     5\n")
+    expect output.contains("2026-06-20  Cedar grade 1  di  the grade was full  unanswered\n")
   })
 }
 

@@ -2,8 +2,8 @@
 import time { Date }
 import ./chains { Chain, Linker, Move, Opening, Place }
 import ./district { District }
-import ./history { Doubt, Release }
-import ./ledger
+import ./history { Doubt, History, Overlap, Release }
+import ./ledger { Promise }
 import ./records { Records }
 
 pub data Settings {
@@ -17,6 +17,25 @@ pub data Absorbed { date: Date, student: Text, place: Place }
 // Each move is into the place that the next one leaves, and the last is into the first one's.
 pub data Swap { moves: List<Move> }
 
+// One child in two places. With no `until`, it's still so.
+pub data HeldTwice {
+  student: Text,
+  kept: Place,
+  taken: Place,
+  since: Date,
+  until: Date?,
+  days: Int,
+}
+
+// An offer of a place that was on offer to a rival or, with no rival, of one in a full grade.
+pub data PromisedTwice {
+  date: Date,
+  place: Place,
+  student: Text,
+  rival: Text?,
+  outcome: history.Outcome,
+}
+
 pub data Totals { moves: Int, families: Int, days_lost: Int }
 
 pub data Report {
@@ -24,6 +43,8 @@ pub data Report {
   as_of: Date,
   totals: Totals,
   doubts: List<Doubt>,
+  held_twice: List<HeldTwice>,
+  promised_twice: List<PromisedTwice>,
   swaps: List<Swap>,
   never_offered: List<Opening>,
   opened_nothing: List<Absorbed>,
@@ -58,6 +79,8 @@ pub fn build(district: District, take all: Records, settings: Settings) -> Repor
       days_lost: linked.sum(chain => chain.days_lost),
     },
     doubts: past.doubts,
+    held_twice: past.overlaps.map(overlap => held_twice(overlap, past, linker, as_of)),
+    promised_twice: replay.empty_promises.map(promise => promised_twice(promise, past, linker)),
     swaps,
     never_offered: replay.vacancies
       .filter_map(vacancy => if vacancy.holds.is_empty() { linker.opening(vacancy) } else { none })
@@ -67,5 +90,28 @@ pub fn build(district: District, take all: Records, settings: Settings) -> Repor
       Absorbed { date: leaving.date, student: leaving.student, place: linker.place(leaving.grade) }
     }),
     chains: linked,
+  }
+}
+
+fn held_twice(overlap: Overlap, past: History, linker: Linker, as_of: Date) -> HeldTwice {
+  offer = past.offers[overlap.move]
+  HeldTwice {
+    student: offer.student,
+    kept: linker.place(overlap.kept),
+    taken: linker.place(offer.grade),
+    since: overlap.since,
+    until: overlap.until,
+    days: time.days_between(overlap.since, overlap.until else as_of),
+  }
+}
+
+fn promised_twice(promise: Promise, past: History, linker: Linker) -> PromisedTwice {
+  offer = past.offers[promise.offer]
+  PromisedTwice {
+    date: offer.made,
+    place: linker.place(offer.grade),
+    student: offer.student,
+    rival: promise.rival.map(id => past.offers[id].student),
+    outcome: offer.outcome,
   }
 }

@@ -1,0 +1,37 @@
+import ./helpers { report_of }
+
+fn held(lines: [Str]) -> List<Text> {
+  report_of(lines).held_twice.map(it => {
+    "{it.kept.school} {it.taken.school} {it.days}{if it.until is none { "+" } else { "" }}"
+  })
+}
+
+fn promised(lines: [Str]) -> List<Text> {
+  report_of(lines).promised_twice.map(it => "{it.student} {it.rival else "full"}")
+}
+
+test "a child holds two places from an acceptance until either is given up" {
+  expect held(["1 accept ann Ash", "8 withdraw ann Birch"]) == ["Birch Ash 7"]
+  expect held(["1 accept ann Ash", "3 withdraw ann Ash", "8 withdraw ann Birch"]) == ["Birch Ash 2"]
+  expect held(["1 accept ann Ash", "1 withdraw ann Birch"]) == []
+  expect held(["1 accept ann Ash Birch"]) == []
+}
+
+test "a second acceptance with no withdrawal stops its chain" {
+  lines = ["1 accept ann Ash", "5 accept ann Spare"]
+  expect held(lines) == ["Ash Spare 25+"]
+  expect report_of(lines).chains.map(chain => "{chain.opening.place.school} {chain.ending.name}")
+    == ["Spare still_held", "Ash no_old_place"]
+}
+
+test "a place is promised twice if it's on offer to another, or if the grade is full" {
+  expect promised(["1 withdraw zed Ash", "2 offer ann Ash", "3 offer bo Ash"]) == ["bo ann"]
+  expect promised(["1 withdraw zed Ash", "2 offer ann Ash", "3 accept bo Ash"]) == ["bo ann"]
+  expect promised(["1 withdraw zed Over", "2 offer ann Over", "2 refusal ann Over"]) == ["ann full"]
+}
+
+test "a place isn't promised twice if it came free that day, or through a swap" {
+  expect promised(["1 withdraw zed Ash", "2 offer bo Ash 4", "4 offer ann Ash"]) == []
+  expect promised(["1 offer ann Ash", "1 accept bo Spare Ash"]) == []
+  expect promised(["1 offer ann Ash", "3 accept ann Ash Birch", "3 accept bo Birch Ash"]) == []
+}
