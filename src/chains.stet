@@ -1,6 +1,7 @@
 // Links vacancies into chains: an opening, the move that filled it, the place that this freed, and
 // so on.
 import time { Date }
+import ./blame
 import ./days
 import ./district { District, GradeId }
 import ./history { History, Leaving, Offer, OfferId }
@@ -23,12 +24,17 @@ pub data Attempt {
   outcome: Outcome,
   idle_days_before: Int,
   days_out: Int,
+  days_over: Int,  // An offer is slow if this isn't 0.
 }
+
+// A move that's pushed late would have been made by opening day, but for slow offers.
+pub type Timing = on_time | late | pushed_late
 
 pub data Move {
   student: Text,
   family: Text?,
   accepted: Date,
+  timing: Timing,
   to: Place,
   from: Place?,
   still_holds: Place?,
@@ -68,17 +74,24 @@ pub data Chain {
   steps: List<Step>,
 }
 
+pub data Calendar { as_of: Date, opening_day: Date, slow_after: u32 }
+
 pub type Linker {
   district: read District,
   history: read History,
   replay: read Replay,
-  as_of: Date,
+  calendar: Calendar,
   leavings: Map<OfferId, Size>,  // by the move that they belong to
   kept: Map<OfferId, GradeId>,   // another place that the mover still holds
   freed: Map<OfferId, Size>,     // the vacancy that each move opened
 }
 
-pub fn Linker.new(district: District, history: History, replay: Replay, as_of: Date) -> Linker {
+pub fn Linker.new(
+  district: District,
+  history: History,
+  replay: Replay,
+  calendar: Calendar,
+) -> Linker {
   var leavings = Map<OfferId, Size>(), freed = Map<OfferId, Size>()
   for at, leaving in history.leavings {
     if leaving.move is some(move) { leavings[move] = at }
@@ -90,7 +103,7 @@ pub fn Linker.new(district: District, history: History, replay: Replay, as_of: D
 
   ongoing = history.overlaps.filter(overlap => overlap.until is none)
   kept = Map.of(ongoing, overlap => (overlap.move, overlap.kept))
-  Linker { district, history, replay, as_of, leavings, kept, freed }
+  Linker { district, history, replay, calendar, leavings, kept, freed }
 }
 
 // Returns none for a vacancy that a move freed, since that's in the middle of a chain.
@@ -176,6 +189,7 @@ pub fn Linker.move(self, id: OfferId) -> Move {
     student: offer.student,
     family: @history.families.get(offer.student),
     accepted: offer.ended,
+    timing: if offer.ended > @calendar.opening_day { :late } else { :on_time },
     to: @place(offer.grade),
     from: leaving.map(it => @place(it.grade)),
     left: leaving?.date,
@@ -185,7 +199,7 @@ pub fn Linker.move(self, id: OfferId) -> Move {
 
 fn Linker.step(self, vacancy: Vacancy) -> Step {
   move = vacancy.filled_by.map(id => @move(id))
-  end = move?.accepted else @as_of
+  end = move?.accepted else @calendar.as_of
   spans = vacancy.holds.map(hold => days.Span {
     since: hold.since.day_number(),
     until: hold.until.day_number(),
@@ -236,5 +250,6 @@ fn Linker.attempt(self, hold: Hold, share: days.Share) -> Attempt {
     outcome,
     idle_days_before: share.idle,
     days_out: share.on_offer,
+    days_over: blame.days_over(share.idle, share.on_offer, @calendar.slow_after),
   }
 }

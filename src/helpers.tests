@@ -43,6 +43,9 @@ pub fn records_of(lines: [Str]) -> Records {
 }
 
 // The report as it stands on June 30.
-pub fn report_of(lines: [Str], settings: Settings = Settings { as_of: june(30) }) -> Report {
+pub fn report_of(
+  lines: [Str],
+  settings: Settings = Settings { opening_day: june(20), as_of: june(30) },
+) -> Report {
   report.build(small_district(), records_of(lines), settings)
 }

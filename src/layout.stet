@@ -3,6 +3,7 @@ import printf
 import unicode { Align }
 import ./chains { Attempt, Chain, Move, Opening, Step }
 import ./report { HeldTwice, PromisedTwice, Report }
+import ./slow { SlowOffer }
 
 type Page { text: Text = "" }
 
@@ -32,6 +33,11 @@ pub fn to_text(report: Report) -> Text {
     "{doubt.source}",
     doubt.message,
   ]))
+  page.table(
+    "Slow offers that pushed moves past opening day",
+    "#Chain|#Step|Place|Child|Outcome|#Days to offer|#Days out|#Pushed alone|#With others",
+    report.slow_offers.map(slow_offer_row),
+  )
   page.table(
     "Children holding two places",
     "Child|Kept|Took|Since|Until|#Days",
@@ -64,6 +70,24 @@ fn Page.summary(edit self, report: Report) {
   @line(
     "{totals.moves.with_noun("move")} by {families(totals.families)}, in {groups}, with {days(totals.days_lost)} lost."
   )
+  @line("{totals.late_moves.with_noun("move")} came after opening day, {report.opening_day}.")
+  if totals.late_moves > 0 {
+    slow = "offers that took over {days(report.slow_after)} to make or answer"
+    @line("{totals.pushed_moves.with_commas()} would have been on time but for {slow}.")
+  }
+}
+
+fn slow_offer_row(slow: SlowOffer) -> List<Text> {
+  offer = slow.offer
+  counts = [offer.idle_days_before, offer.days_out, slow.pushed_alone, slow.pushed_with_others]
+  names: List<Text> = [
+    "{slow.chain}",
+    "{slow.step}",
+    "{slow.place}",
+    offer.student,
+    offer.outcome.name,
+  ]
+  names + counts.map(count => count.with_commas())
 }
 
 fn held_twice_row(held: HeldTwice) -> List<Text> {
@@ -152,12 +176,19 @@ fn offer(attempt: Attempt) -> Text {
   }
 
   promised = if attempt.made < attempt.since { " (promised {attempt.made})" } else { "" }
-  "offered to {attempt.student}{promised}, {outcome}"
+  slow = if attempt.days_over > 0 { " [slow by {days(attempt.days_over)}]" } else { "" }
+  "offered to {attempt.student}{promised}, {outcome}{slow}"
 }
 
 fn Page.move(edit self, move: Move, held_twice_days: Int) {
   action = if move.from is some(from) { "moves from {from}" } else { "takes the place" }
-  @line("   {move.accepted}  {move.student} {action}")
+  timing = match move.timing {
+    :on_time => ""
+    :late => " [after opening day]"
+    :pushed_late => " [pushed past opening day]"
+  }
+
+  @line("   {move.accepted}  {move.student} {action}{timing}")
   if held_twice_days > 0 and move.left is some(left) {
     @line("   {left}  {move.student} gives up the old place")
   }

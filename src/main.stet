@@ -1,4 +1,4 @@
-// one-seat --seats FILE RECORDS...
+// one-seat --seats FILE --opening-day DATE RECORDS...
 //
 // Reads the files and prints the report. No other module reaches the outside world.
 import cli
@@ -17,6 +17,8 @@ import ./sheet { BadInput }
 data Options {
   records: RecordFiles,
   seats: cli.File,  // CSV of school, grade, capacity and enrolled, before the first record
+  opening_day: Date,  // the first day of school, as YYYY-MM-DD
+  slow_after: u32 = report.usual_slow_after,  // days allowed to make an offer, and to answer it
   as_of: Date?,  // report as of this day, and not that of the last record
   wait_for_withdrawal: Bool,  // an old place is free only once a withdrawal says so
 }
@@ -24,7 +26,11 @@ data Options {
 type RecordFiles = List<cli.File> where it.size > 0
 
 Options is cli.Cli {
-  records as "RECORDS", seats as "--seats FILE", as_of as "--as-of DATE"
+  records as "RECORDS",
+  seats as "--seats FILE",
+  opening_day as "--opening-day DATE",
+  slow_after as "--slow-after DAYS",
+  as_of as "--as-of DATE"
 }
 
 fn make_report(options: Options) -> Report {
@@ -35,6 +41,8 @@ fn make_report(options: Options) -> Report {
   }
 
   settings = Settings {
+    opening_day: options.opening_day,
+    slow_after: options.slow_after,
     as_of: options.as_of,
     release: if options.wait_for_withdrawal { :on_withdrawal } else { :on_acceptance },
   }

@@ -1,9 +1,9 @@
 // These tests run the real main on a simulated machine.
 import tasks
 import server/scenarios { CommandResult, run_command, start_command, write_file }
-import ./helpers { seats, small_district, to_csv }
+import ./helpers { june, seats, small_district, to_csv }
 
-const command = "--seats seats.csv log.csv"
+const command = "--seats seats.csv --opening-day 2026-06-14 log.csv"
 
 fn with_log(lines: [Str], scene: fn()) {
   log = to_csv(lines)
@@ -24,10 +24,17 @@ const season: List<Str> = [
 
 test "the whole report" with scenarios {
   with_log(season, () => {
-    expect run_command("{command} --as-of 2026-06-22") == CommandResult {
+    expect run_command("{command} --as-of 2026-06-22 --slow-after 2") == CommandResult {
       stdout: """
         Vacancy chains from 2026-06-01 to 2026-06-22
         2 moves by 2 families, in 1 chain and 0 swaps, with 14 days lost.
+        1 move came after opening day, 2026-06-14.
+        1 would have been on time but for offers that took over 2 days to make or answer.
+
+        Slow offers that pushed moves past opening day
+        ----------------------------------------------
+        Chain  Step  Place        Child  Outcome   Days to offer  Days out  Pushed alone  With others
+            1     1  Ash grade 1  ann    declined              2         3             1            0
 
         Children holding two places
         ---------------------------
@@ -48,15 +55,15 @@ test "the whole report" with scenarios {
         -------------------------------------------------
         Starts on 2026-06-01 at Ash grade 1: zed withdrew.
         1. Ash grade 1: 13 days lost (3 idle, 5 on offer, 5 held twice)
-           2026-06-03  offered to ann, declined after 3 days
+           2026-06-03  offered to ann, declined after 3 days [slow by 1 day]
            2026-06-07  offered to bo, accepted after 2 days
            2026-06-09  bo moves from Birch grade 1
            2026-06-14  bo gives up the old place
         2. Birch grade 1: 1 day lost (1 idle)
            2026-06-15  offered to cy, accepted the same day
-           2026-06-15  cy moves from Cedar grade 1
+           2026-06-15  cy moves from Cedar grade 1 [pushed past opening day]
         3. Cedar grade 1: open for 7 days (5 idle, 2 on offer)
-           2026-06-20  offered to di, no answer in 2 days
+           2026-06-20  offered to di, no answer in 2 days [slow by 3 days]
         Ends with this place still open.
 
         """,
@@ -97,7 +104,7 @@ test "input that can't be used gives no report, and the exit code is 2" with sce
       stderr: "one-seat: log.csv:2: Elm grade 1 isn't in the seats file\n",
     }
 
-    expect run_command("--seats seats.csv nothing.csv")
+    expect run_command("nothing.csv {command}")
       == CommandResult { exit_code: 2, stderr: "one-seat: nothing.csv: no such file or folder\n" }
     expect run_command("--seats seats.csv").exit_code == 2
   })
@@ -117,7 +124,10 @@ test "damaged records never hang or crash the program" (position: u16, new_byte:
   _ = tasks.isolated(limits: tasks.Limits { cpu: :total(1s), memory: 1 << 28 }, () => {
     var all = Records {}
     all.add_file("log.csv", input.utf8_lossy(), small_district()) catch _ { return 0 }
-    found = report.build(small_district(), all, Settings {}) catch _ { return 0 }
+    found = report.build(small_district(), all, Settings { opening_day: june(14) }) catch _ {
+      return 0
+    }
+
     layout.to_text(found).size
   })
 }

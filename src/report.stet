@@ -1,12 +1,17 @@
 // Works out everything that the command reports.
 import time { Date }
-import ./chains { Chain, Linker, Move, Opening, Place }
+import ./chains { Calendar, Chain, Linker, Move, Opening, Place }
 import ./district { District }
 import ./history { Doubt, History, Overlap, Release }
 import ./ledger { Promise }
 import ./records { Records }
+import ./slow { SlowOffer }
+
+pub const usual_slow_after: u32 = 5
 
 pub data Settings {
+  opening_day: Date,
+  slow_after: u32 = usual_slow_after,
   as_of: Date? = none,  // With none, it's the date of the last record.
   release: Release = :on_acceptance,
 }
@@ -36,13 +41,16 @@ pub data PromisedTwice {
   outcome: history.Outcome,
 }
 
-pub data Totals { moves: Int, families: Int, days_lost: Int }
+pub data Totals { moves: Int, families: Int, days_lost: Int, late_moves: Int, pushed_moves: Int }
 
 pub data Report {
   first_record: Date,
   as_of: Date,
+  opening_day: Date,
+  slow_after: u32,
   totals: Totals,
   doubts: List<Doubt>,
+  slow_offers: List<SlowOffer>,
   held_twice: List<HeldTwice>,
   promised_twice: List<PromisedTwice>,
   swaps: List<Swap>,
@@ -60,8 +68,10 @@ pub fn build(district: District, take all: Records, settings: Settings) -> Repor
 
   past = history.trace(take all.of_children, district, as_of, settings.release)
   replay = ledger.replay(district, past, all.added, first_record)
-  linker = Linker.new(district, past, replay, as_of)
-  linked = linker.chains()
+  Settings { opening_day, slow_after, .. } = settings
+  linker = Linker.new(district, past, replay, Calendar { as_of, opening_day, slow_after })
+  var linked = linker.chains()
+  slow_offers = slow.find(edit linked, opening_day)
   swaps = replay.swaps.map(ids => Swap { moves: ids.map(id => linker.move(id)) })
 
   moves = linked.flat_map(chain => chain.steps.filter_map(step => step.move))
@@ -73,12 +83,17 @@ pub fn build(district: District, take all: Records, settings: Settings) -> Repor
   Report {
     first_record,
     as_of,
+    opening_day,
+    slow_after,
     totals: Totals {
       moves: moves.size,
       families: chains.count_families(moves),
       days_lost: linked.sum(chain => chain.days_lost),
+      late_moves: moves.count(move => move.timing != :on_time),
+      pushed_moves: moves.count(move => move.timing == :pushed_late),
     },
     doubts: past.doubts,
+    slow_offers,
     held_twice: past.overlaps.map(overlap => held_twice(overlap, past, linker, as_of)),
     promised_twice: replay.empty_promises.map(promise => promised_twice(promise, past, linker)),
     swaps,

@@ -21,7 +21,7 @@ expect_text() {
 printf 'school,grade,capacity,enrolled\nAsh,1,20,20\nBirch,1,20,20\n' > seats.csv
 printf 'date,student,school,grade\n2026-06-01,zed,Ash,1\n2026-06-09,ann,Birch,1\n' > withdrawals.csv
 printf 'date,student,school,grade\n2026-06-04,ann,Ash,1\n' > acceptances.csv
-run() { "$PROGRAM" --seats seats.csv "$@"; }
+run() { "$PROGRAM" --seats seats.csv --opening-day 2026-08-31 "$@"; }
 
 expect_exit 0 run withdrawals.csv acceptances.csv
 expect_text out 'Chain 1: 1 move, 1 family helped, 8 days lost'

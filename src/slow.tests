@@ -1,0 +1,54 @@
+import ./helpers { june, report_of }
+import ./report { Settings }
+
+// Each slow offer that's blamed, and then each move's timing.
+fn verdicts(lines: [Str], opening_day: Int, slow_after: u32 = 5) -> List<Text> {
+  found = report_of(lines, Settings { opening_day: june(opening_day), slow_after })
+  found.slow_offers.map(slow => {
+    "{slow.offer.student} +{slow.offer.days_over}: {slow.pushed_alone} alone, {slow.pushed_with_others} shared"
+  })
+    + found.chains[0].steps
+      .filter_map(step => step.move)
+      .map(move => "{move.student} {move.timing.name}")
+}
+
+// ann sits on her offer for 12 days, and everyone else is prompt.
+const one_slow: List<Str> = [
+  "1 withdraw zed Ash",
+  "1 offer ann Ash",
+  "13 refusal ann Ash",
+  "14 accept bo Ash Birch",
+  "18 accept cy Birch Cedar",
+  "22 accept di Cedar",
+]
+
+test "a slow offer is blamed for the later moves that would have been on time" {
+  expect verdicts(one_slow, 15)
+    == ["ann +7: 2 alone, 0 shared", "bo on_time", "cy pushed_late", "di pushed_late"]
+}
+
+test "it isn't blamed for a move that would have been late anyway" {
+  expect verdicts(one_slow, 14)
+    == ["ann +7: 1 alone, 0 shared", "bo on_time", "cy pushed_late", "di late"]
+  expect verdicts(one_slow, 6) == ["bo late", "cy late", "di late"]
+}
+
+test "a move on opening day is on time" {
+  expect verdicts(one_slow, 22) == ["bo on_time", "cy on_time", "di on_time"]
+}
+
+test "an offer that takes just its allowance isn't slow" {
+  expect verdicts(one_slow, 21, slow_after: 12) == ["bo on_time", "cy on_time", "di late"]
+  expect verdicts(one_slow, 21, slow_after: 11)[0] == "ann +1: 1 alone, 0 shared"
+}
+
+test "a place that's slow to be offered counts, and two offers can share the blame" {
+  lines = ["1 withdraw zed Ash", "9 accept ann Ash Birch", "9 offer bo Birch", "17 accept bo Birch"]
+  expect verdicts(lines, 12)
+    == ["ann +3: 0 alone, 1 shared", "bo +3: 0 alone, 1 shared", "ann on_time", "bo pushed_late"]
+}
+
+test "a slightly slow offer doesn't share the blame with one that was enough by itself" {
+  lines = ["1 withdraw zed Ash", "7 accept ann Ash Birch", "22 accept bo Birch"]
+  expect verdicts(lines, 15) == ["bo +10: 1 alone, 0 shared", "ann on_time", "bo pushed_late"]
+}
