@@ -2,6 +2,7 @@
 import printf
 import unicode { Align }
 import ./chains { Attempt, Chain, Move, Opening, Step }
+import ./idle { IdleGrade }
 import ./report { HeldTwice, PromisedTwice, Report }
 import ./slow { SlowOffer }
 
@@ -37,6 +38,11 @@ pub fn to_text(report: Report) -> Text {
     "Slow offers that pushed moves past opening day",
     "#Chain|#Step|Place|Child|Outcome|#Days to offer|#Days out|#Pushed alone|#With others",
     report.slow_offers.map(slow_offer_row),
+  )
+  page.table(
+    "Where places sat idle, with no offer out",
+    "Place|#Filled|#Idle days|#Still open|#Idle so far|#Days on offer",
+    report.idle.map(idle_row),
   )
   page.table(
     "Children holding two places",
@@ -88,6 +94,17 @@ fn slow_offer_row(slow: SlowOffer) -> List<Text> {
     offer.outcome.name,
   ]
   names + counts.map(count => count.with_commas())
+}
+
+fn idle_row(grade: IdleGrade) -> List<Text> {
+  counts = [
+    grade.filled,
+    grade.idle_days_until_filled,
+    grade.still_open,
+    grade.idle_days_still_open,
+    grade.offer_days,
+  ]
+  ["{grade.place}"] + counts.map(count => count.with_commas())
 }
 
 fn held_twice_row(held: HeldTwice) -> List<Text> {

@@ -6,6 +6,7 @@ import io
 import system
 import time { Date }
 import ./district { District }
+import ./idle { TooManyDays }
 import ./layout
 import ./records { Records }
 import ./report { Problem, Report, Settings }
@@ -61,6 +62,7 @@ fn main() -> u8 {
     return complain(2, match e {
       io.Error(error) => "{error.unquoted()}"
       BadInput(bad) => "{bad.source}: {bad.message}"
+      TooManyDays(_) => "there are too many idle days to add up"
       Problem(:no_records) =>
         "there are no records{options.as_of.map(date => " up to {date}") else ""}"
     })

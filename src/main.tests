@@ -36,6 +36,14 @@ test "the whole report" with scenarios {
         Chain  Step  Place        Child  Outcome   Days to offer  Days out  Pushed alone  With others
             1     1  Ash grade 1  ann    declined              2         3             1            0
 
+        Where places sat idle, with no offer out
+        ----------------------------------------
+        Place          Filled  Idle days  Still open  Idle so far  Days on offer
+        Spare grade 1       0          0           2           42              0
+        Cedar grade 1       0          0           1            5              2
+        Ash grade 1         1          3           0            0              5
+        Birch grade 1       1          1           0            0              0
+
         Children holding two places
         ---------------------------
         Child  Kept           Took         Since       Until       Days

@@ -3,6 +3,7 @@ import time { Date }
 import ./chains { Calendar, Chain, Linker, Move, Opening, Place }
 import ./district { District }
 import ./history { Doubt, History, Overlap, Release }
+import ./idle { IdleGrade }
 import ./ledger { Promise }
 import ./records { Records }
 import ./slow { SlowOffer }
@@ -51,6 +52,7 @@ pub data Report {
   totals: Totals,
   doubts: List<Doubt>,
   slow_offers: List<SlowOffer>,
+  idle: List<IdleGrade>,
   held_twice: List<HeldTwice>,
   promised_twice: List<PromisedTwice>,
   swaps: List<Swap>,
@@ -72,6 +74,9 @@ pub fn build(district: District, take all: Records, settings: Settings) -> Repor
   linker = Linker.new(district, past, replay, Calendar { as_of, opening_day, slow_after })
   var linked = linker.chains()
   slow_offers = slow.find(edit linked, opening_day)
+  never_offered = replay.vacancies
+    .filter_map(vacancy => if vacancy.holds.is_empty() { linker.opening(vacancy) } else { none })
+    .sorted_by(opening => opening.date)
   swaps = replay.swaps.map(ids => Swap { moves: ids.map(id => linker.move(id)) })
 
   moves = linked.flat_map(chain => chain.steps.filter_map(step => step.move))
@@ -94,12 +99,11 @@ pub fn build(district: District, take all: Records, settings: Settings) -> Repor
     },
     doubts: past.doubts,
     slow_offers,
+    idle: idle.by_grade(linked, never_offered, as_of),
     held_twice: past.overlaps.map(overlap => held_twice(overlap, past, linker, as_of)),
     promised_twice: replay.empty_promises.map(promise => promised_twice(promise, past, linker)),
     swaps,
-    never_offered: replay.vacancies
-      .filter_map(vacancy => if vacancy.holds.is_empty() { linker.opening(vacancy) } else { none })
-      .sorted_by(opening => opening.date),
+    never_offered,
     opened_nothing: replay.absorbed.map(id => {
       leaving = past.leavings[id]
       Absorbed { date: leaving.date, student: leaving.student, place: linker.place(leaving.grade) }

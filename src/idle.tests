@@ -1,0 +1,39 @@
+import ./helpers { report_of }
+
+fn at(school: Str) -> Place { Place { school, grade: "1" } }
+
+test "idle days are added up by grade, worst first" {
+  found = report_of([
+    "1 capacity 3 Ash",
+    "3 offer ann Ash",
+    "7 accept ann Ash",
+    "20 offer bo Ash 25",
+    "28 accept cy Birch Cedar",
+  ])
+  expect found.idle == [
+    IdleGrade { place: at("Spare"), still_open: 2, idle_days_still_open: 2 * 29 },
+    IdleGrade {
+      place: at("Ash"),
+      filled: 1,
+      still_open: 2,
+      idle_days_until_filled: 2,
+      idle_days_still_open: 24 + 29,
+      offer_days: 4 + 5,
+    },
+    IdleGrade { place: at("Cedar"), still_open: 1, idle_days_still_open: 2 },
+  ]
+}
+
+test "a total that's too large to count is refused" {
+  date = Date.of(0, 1, 1) else panic("that's a date")
+  opening = Opening {
+    date,
+    place: at("Ash"),
+    cause: :added_capacity,
+    student: none,
+    places: 4_000_000_000,
+  }
+
+  as_of = Date.of(9999, 12, 31) else panic("that's a date")
+  expect by_grade([], List.filled(1000, opening), as_of) fails TooManyDays {}
+}
