@@ -1,5 +1,6 @@
 // Links vacancies into chains: an opening, the move that filled it, the place that this freed, and
 // so on.
+import json { Json }
 import time { Date }
 import ./blame
 import ./days
@@ -8,6 +9,8 @@ import ./history { History, Leaving, Offer, OfferId }
 import ./ledger { Hold, Replay, Vacancy }
 
 pub data Place { school: Text, grade: Text }
+
+pub Place is Json
 
 pub Place is Shown {
   fn text(self) -> Text { "{@school} grade {@grade}" }

@@ -3,6 +3,7 @@
 // Reads the files and prints the report. No other module reaches the outside world.
 import cli
 import io
+import json
 import system
 import time { Date }
 import ./district { District }
@@ -22,6 +23,7 @@ data Options {
   slow_after: u32 = report.usual_slow_after,  // days allowed to make an offer, and to answer it
   as_of: Date?,  // report as of this day, and not that of the last record
   wait_for_withdrawal: Bool,  // an old place is free only once a withdrawal says so
+  json: Bool,  // print the report as JSON
 }
 
 type RecordFiles = List<cli.File> where it.size > 0
@@ -68,7 +70,8 @@ fn main() -> u8 {
     })
   }
 
-  io.with_stdout(print => print(layout.to_text(found))) catch e {
+  output = if options.json { json.encode(found) + "\n" } else { layout.to_text(found) }
+  io.with_stdout(print => print(output)) catch e {
     return complain(3, "the report is incomplete: {e}")
   }
 

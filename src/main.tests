@@ -1,4 +1,5 @@
 // These tests run the real main on a simulated machine.
+import json
 import tasks
 import server/scenarios { CommandResult, run_command, start_command, write_file }
 import ./helpers { june, seats, small_district, to_csv }
@@ -76,6 +77,18 @@ test "the whole report" with scenarios {
 
         """,
     }
+  })
+}
+
+test "--json gives the same report to programs" with scenarios {
+  with_log(season, () => {
+    output = json.parse(run_command("{command} --slow-after 2 --json").stdout)
+    chain = output.at("chains").item(0)
+    expect output.at("totals").at("pushed_moves").int() == 1
+    expect chain.at("opening").at("cause").text() == "withdrawal"
+    expect chain.at("days_lost").int() == 14
+    expect chain.at("steps").item(1).at("move").at("accepted").text() == "2026-06-15"
+    expect output.at("slow_offers").item(0).at("offer").at("student").text() == "ann"
   })
 }
 

@@ -1,4 +1,5 @@
 // Works out everything that the command reports.
+import json { Json }
 import time { Date }
 import ./chains { Calendar, Chain, Linker, Move, Opening, Place }
 import ./district { District }
@@ -60,6 +61,8 @@ pub data Report {
   opened_nothing: List<Absorbed>,
   chains: List<Chain>,  // numbered from 1
 }
+
+pub Report is Json { writes_null = true }
 
 pub type Problem = no_records
 

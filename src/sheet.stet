@@ -1,10 +1,13 @@
 // Reads a CSV file as an office would export it, and says where it's wrong.
 import csv
+import json { Json }
 import time
 import unicode
 
 // Where a row came from.
 pub data Source { file: Text, line: Int }
+
+pub Source is Json
 
 pub Source is Shown {
   fn text(self) -> Text { "{@file}:{@line}" }
