@@ -1,5 +1,6 @@
 // Runs a made-up district that knows its own chains, and checks that they can be rebuilt from
 // nothing but its records. It's written from the spec, and calls none of the program's code.
+import random
 import ./helpers { report_of }
 
 table School | title: Str | empty_at_start: Int {
@@ -80,15 +81,27 @@ fn World.accept(edit self, day: Int, school: School, from: School?, is_named: Bo
   @make_room(old_school, day, seat.chain)
 }
 
-// Each day has one action. Offering is tried more often than the rest, so that chains grow.
-test "the chains of an orderly district are rebuilt exactly" (rounds: [(School, Action); 14]) {
+// Mostly picks a school that has a vacancy, and mostly accepts, so that chains grow.
+fn World.choose(self, edit rng: random.Rng) -> Action {
+  anywhere = School.all[rng.below(School.all.size)]
+  if @seats.is_empty() { return :withdraw(anywhere) }
+  seat = @seats[rng.below(@seats.size)]
+  match rng.below(12) {
+    0 => :withdraw(anywhere)
+    1 => :add_place(anywhere)
+    _ if seat.offered_to is none => :offer(seat.school)
+    2..=4 => :turn_down(seat.school, rng.below(2) == 0)
+    5 => :accept(seat.school, none, false)
+    else => :accept(seat.school, anywhere, rng.below(2) == 0)
+  }
+}
+
+test "the chains of an orderly district are rebuilt exactly" (seed: u64) {
+  var rng = random.new(seed)
   var world = World { room: School.all.map(school => min(school.empty_at_start, 0)) }
   for _ in 0..School.spare.empty_at_start { world.make_room(:spare, 1, none) }
   world.act(1, :withdraw(:ash))
-  for at, (school, action) in rounds {
-    world.act(2 * at + 2, :offer(school))
-    world.act(2 * at + 3, action)
-  }
+  for day in 2..=30 { world.act(day, world.choose(edit rng)) }
 
   found = report_of(world.lines.map(line => line[..]).reversed())
   rebuilt =

@@ -1,4 +1,5 @@
 // The rules in NOTES.md, on records that are thrown together and often contradict each other.
+import random
 import time
 import ./chains { Chain, Move }
 import ./helpers { june, records_of, report_of, small_district }
@@ -129,4 +130,25 @@ test "the rules hold for a few records" (first: Row, rest: List<Row>, release: R
 
 test "the rules hold for a crowd of records" (rows: [Row; 30], release: Release) {
   check_rules(rows, release)
+}
+
+fn random_row(edit rng: random.Rng) -> Row {
+  event: Event = match rng.below(12) {
+    0 | 1 => :offer(none)
+    2 => :offer(rng.below(8))
+    3 => :refusal
+    4 => :withdrawal
+    5 => :capacity
+    6 => :acceptance(none)
+    else => :move(School.all[rng.below(School.all.size)])
+  }
+
+  child = Child.all[rng.below(Child.all.size)]
+  Row { day: rng.below(8), child, school: School.all[rng.below(School.all.size)], event }
+}
+
+// Generated values lean toward the first case of each type, and so seldom make a swap.
+test "the rules hold for evenly drawn records" (seed: u64, release: Release) {
+  var rng = random.new(seed)
+  check_rules(List.filled_by(40, _ => random_row(edit rng)), release)
 }
