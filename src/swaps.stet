@@ -1,4 +1,5 @@
 // Looks for children who take each other's places, two or more in a loop.
+import graph
 import time { Date }
 import ./district { GradeId }
 import ./history { History, OfferId }
@@ -13,6 +14,9 @@ pub type Finder {
   history: read History,
   upcoming: Deque<Transfer>,      // in the order in which they're offered
   leavers: List<List<Transfer>>,  // by the grade that they leave
+
+  // A loop stays among grades with the same label, which saves most searches that would fail.
+  components: List<u32> = [],
 }
 
 pub fn Finder.new(history: History, grade_count: Size) -> Finder {
@@ -34,6 +38,11 @@ pub fn Finder.advance(edit self, today: Date, is_over: fn(OfferId) -> Bool) {
   }
 
   for edit transfers in @leavers { transfers.retain(transfer => not is_over(transfer.move)) }
+  routes = graph.Graph.of(@leavers, (edges, transfers) => {
+    for transfer in transfers { edges.add(transfer.to) }
+  })
+
+  @components = routes.strongly_connected_components().labels
 }
 
 // Returns the shortest loop that begins with this move out of `from`. Each move in it goes to the
@@ -45,9 +54,12 @@ pub fn Finder.find_loop(
   can_join: fn(Transfer) -> Bool,
 ) -> List<OfferId>? {
   start = @history.offers[first].grade
+  if @components[start] != @components[from] { return none }
+
   var reached_by = Map<GradeId, Transfer>(), queue = Deque.of([start])
   while queue.pop_front() is some(grade) {
     for transfer in @leavers[grade] {
+      if @components[transfer.to] != @components[from] { continue }
       if transfer.to == start or reached_by.has(transfer.to) or not can_join(transfer) { continue }
       if @history.offers[transfer.move].student == @history.offers[first].student { continue }
       reached_by[transfer.to] = transfer

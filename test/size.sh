@@ -1,0 +1,73 @@
+#!/bin/sh
+set -eu
+# Runs the built program on more records than the largest district has in a year, and on the shapes
+# that are hardest for it. Each case checks the totals and prints its time.
+
+check() {
+  start=$(date +%s)
+  "$PROGRAM" --seats seats.csv --opening-day 2026-08-24 log.csv > out
+  grep -qF -- "$2" out || { echo "$1: expected '$2', but got: $(head -n 4 out)"; exit 1; }
+  echo "$1: $(( $(wc -l < log.csv) - 1 )) records in $(( $(date +%s) - start )) s"
+}
+
+# Writes seats.csv with this many schools and grades, all full.
+seats() {
+  awk -v schools="$1" -v grades="$2" -v size="$3" 'BEGIN {
+    print "school,grade,capacity,enrolled"
+    for (s = 0; s < schools; s++) for (g = 0; g < grades; g++) print "S" s "," g "," size "," size
+  }' > seats.csv
+}
+
+# Writes log.csv by an awk program, which can call row and pick.
+log() {
+  awk '
+    function row(day, event, child, school, grade, from) {
+      printf "2026-%02d-%02d,%s,%s,S%d,%d,%s\n", 3 + int(day / 28), 1 + day % 28, event, child, school, grade, from
+    }
+    function pick(count) { return int(rand() * count) }
+    BEGIN { print "date,event,student,school,grade,from_school" }
+  '"$1" > log.csv
+}
+
+seats 1800 13 100
+log 'BEGIN {
+  for (chain = 0; chain < 50000; chain++) {
+    day = pick(120); school = pick(1800); grade = pick(13)
+    row(day, "withdrawal", "w" chain, school, grade)
+    for (step = 0; step < 4; step++) {
+      child = chain "-" step
+      row(day += pick(8), "offer", "r" child, school, grade)
+      row(day += pick(8), "refusal", "r" child, school, grade)
+      row(day += pick(3), "offer", child, school, grade)
+      row(day += pick(8), "acceptance", child, school, grade)
+      school = (school + 1 + pick(1799)) % 1800
+      row(day += pick(3), "withdrawal", child, school, grade)
+    }
+  }
+}'
+check "a large district" "200,000 moves by 200,000 families"
+
+# Where two chains cross, the older vacancy is offered, so some withdrawals are never taken up.
+[ "$(grep -c ' withdrew' out)" = 50000 ] || { echo "expected 50,000 openings"; exit 1; }
+
+seats 100001 1 20
+log 'BEGIN { for (n = 0; n < 100000; n++) row(0, "acceptance", n, n, 0, "S" n + 1) }'
+check "one long chain in a day, from over capacity" "Chain 1: 100,000 moves"
+
+seats 500 1 100000
+log 'BEGIN {
+  for (n = 0; n < 100000; n++) { to = pick(499); row(0, "acceptance", n, to, 0, "S" to + 1 + pick(499 - to)) }
+}'
+check "moves into full grades that never form a loop" "and 0 swaps"
+
+log 'BEGIN {
+  for (n = 0; n < 100000; n++) { to = pick(500); row(0, "acceptance", n, to, 0, "S" (to + 1 + pick(499)) % 500) }
+}'
+check "moves into full grades that form many loops" "100,000 moves by"
+
+log 'BEGIN {
+  for (n = 0; n < 100000; n++) {
+    row(0, "withdrawal", "w" n, 0, 0); row(1, "offer", "o" n, 0, 0); row(2, "acceptance", n, 0, 0)
+  }
+}'
+check "every place in one grade promised twice" "in 100,000 chains"
