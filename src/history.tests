@@ -95,3 +95,13 @@ test "a record that contradicts the others is named" {
   expect traced([first, second]).doubts
     == [Doubt { source: Source { file: "log.csv", line: 3 }, message }]
 }
+
+test "a child keeps the first family that's named" {
+  var all = records.Records {}
+  text =
+    "date,student,family,school,grade\n2026-06-02,ann,Sato,Ash,1\n2026-06-01,ann,Lind,Birch,1\n"
+  all.add_file("offers.csv", text, small_district())
+  history = trace(all.of_children, small_district(), june(30), :on_acceptance)
+  expect history.families.get("ann") == "Lind"
+  expect history.doubts.map(doubt => doubt.message) == ["ann is in family Lind, so Sato is ignored"]
+}
