@@ -32,5 +32,11 @@ expect_text out 'ann already has a place at Ash grade 1'
 expect_exit 2 run missing
 expect_text err 'no such file or folder'
 
+# The example in README.md.
+example=$(dirname "$0")/../example
+expect_exit 0 "$PROGRAM" --seats "$example/seats.csv" --opening-day 2026-08-24 "$example"/records/*.csv
+expect_text out '6 moves by 6 families, in 2 chains and 1 swap, with 59 days lost.'
+expect_text out '2026-08-31  Fay moves from Dunmore grade 3 [pushed past opening day]'
+
 expect_exit 0 "$PROGRAM" --help
 expect_text out usage

@@ -1,0 +1,2 @@
+date,school,grade,places
+2026-08-03,Cedar Hill,K,1
