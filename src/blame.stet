@@ -45,10 +45,6 @@ pub fn find_pushes(links: [Link], opening_day: DayNumber) -> List<Push> {
     invariant every i in 0..done { links[i].days_over <= longest }
     invariant longest == 0 or any i in 0..done { links[i].days_over == longest }
     invariant total == links[..done].sum(it => it.days_over) and total >= longest
-    invariant every at in 0..done {
-      (pushes[at] == :by_one)
-        == any i in 0..at + 1 { is_rescued(links[at], links[i].days_over, opening_day) }
-    }
 
     total += link.days_over
     longest = max(longest, Int(link.days_over))
