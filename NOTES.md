@@ -13,8 +13,9 @@
 - **What is a slow offer?** The spec gives no number. We allow 5 calendar days to make an offer and
   5 to answer it. The records don't show waiting lists, so a place that nobody had asked for also
   counts as idle, and as slow to be offered.
-- **Which vacancy does an offer belong to, when a grade has several?** The records don't say. We take
-  the oldest that's free, so a chain that reaches a school with older empty places usually ends there.
+- **Which vacancy does an offer belong to, when a grade has several?** The records don't say. We
+  take the oldest that's free, so a chain that reaches a school with older empty places usually ends
+  there.
 - **What is a swap?** Children who take each other's places when there was no vacancy for them. We
   ask that the other offers are out when the first is accepted, or are made within 7 days after. A
   child who has a real vacancy on offer is part of that vacancy's chain instead.
@@ -38,17 +39,19 @@
 - A child who takes a place and later gives it up still counts as a move, and as a family helped.
 - If a child withdraws while holding an offer that they go on to accept, the move is dated by the
   withdrawal.
-- An acceptance with no offer out, even one after the deadline, counts as offered that day. A refusal
-  after the deadline changes nothing.
+- An acceptance with no offer out, even one after the deadline, counts as offered that day. A
+  refusal after the deadline changes nothing.
 - An offer can be answered on the day that it expires, and its place can be offered again that day.
   One with no deadline stays out until it's answered.
 - Within a day, places come free before they're offered, so a whole chain can pass in one day.
 - An offer with no free place behind it gets the next vacancy. If it's accepted first, it takes a
-  place that's on offer to another child. If there's none, the grade goes over capacity, and the move
-  starts a chain of its own.
+  place that's on offer to another child. If there's none, the grade goes over capacity, and the
+  move starts a chain of its own.
 - A swap counts as done all at once, so it never makes a grade overfull, even for a few days.
 - Places that are empty in the seats file count as open from the date of the first record.
 - A chain's days lost leave out a last place that's still open, whose days are shown by themselves.
-- A move is blamed on each slow offer that was enough by itself to make it late. If none was, all the
-  slow offers that led to it share the blame. Days that a place was held twice aren't an offer's.
-- If a child leaves a grade that has nobody enrolled, the seats file is wrong, and there's no report.
+- A move is blamed on each slow offer that was enough by itself to make it late. If none was, all
+  the slow offers that led to it share the blame. Days that a place was held twice aren't an
+  offer's.
+- If a child leaves a grade that has nobody enrolled, the seats file is wrong, and there's no
+  report.

@@ -71,11 +71,10 @@ pub fn to_text(report: Report) -> Text {
 
 fn Page.summary(edit self, report: Report) {
   totals = report.totals
+  moves = "{totals.moves.with_noun("move")} by {families(totals.families)}"
   groups = "{report.chains.size.with_noun("chain")} and {report.swaps.size.with_noun("swap")}"
   @line("Vacancy chains from {report.first_record} to {report.as_of}")
-  @line(
-    "{totals.moves.with_noun("move")} by {families(totals.families)}, in {groups}, with {days(totals.days_lost)} lost."
-  )
+  @line("{moves}, in {groups}, with {days(totals.days_lost)} lost.")
   @line("{totals.late_moves.with_noun("move")} came after opening day, {report.opening_day}.")
   if totals.late_moves > 0 {
     slow = "offers that took over {days(report.slow_after)} to make or answer"
@@ -165,15 +164,14 @@ fn Page.chain(edit self, number: Int, chain: Chain) {
 fn mover(step: Step) -> Str { step.move?.student else panic("this step was filled") }
 
 fn cost(step: Step) -> Text {
-  parts = [
+  shares = [
     (step.idle_days, "idle"),
     (step.offer_days, "on offer"),
     (step.held_twice_days, "held twice"),
-  ].filter_map(((count, label)) => if count == 0 {
-    none
-  } else {
-    some("{count.with_commas()} {label}")
-  })
+  ]
+  parts = shares
+    .filter(((count, _)) => count > 0)
+    .map(((count, label)) => "{count.with_commas()} {label}")
 
   total = if step.move is none {
     "open for {days(step.days_lost())}"
