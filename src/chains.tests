@@ -1,4 +1,4 @@
-import ./helpers { june, records_of, small_district }
+import ./helpers { june, records_of, short_name, small_district }
 import ./records { Records }
 
 fn link(all: Records) -> List<Chain> {
@@ -14,7 +14,7 @@ fn link(all: Records) -> List<Chain> {
 
 fn outlines(lines: [Str]) -> List<Text> {
   link(records_of(lines)).map(chain => {
-    steps = chain.steps.map(step => "{step.place.school}:{step.move?.student else "-"}")
+    steps = chain.steps.map(step => "{short_name(step.place)}:{step.move?.student else "-"}")
     "{chain.opening.cause.name} {steps.join(" ")} {chain.ending.name}"
   })
 }
@@ -52,6 +52,38 @@ test "two vacancies in one grade make two chains, and the longer comes first" {
     "4 accept bo Ash Birch",
     "5 accept cy Birch",
   ]) == ["withdrawal Ash:bo Birch:cy no_old_place", "withdrawal Ash:ann no_old_place"]
+}
+
+test "a vacancy in one grade does nothing for the school's other grade" {
+  expect outlines(["1 withdraw zed Twin/2", "2 accept ann Twin"])
+    == ["over_capacity Twin:ann no_old_place"]
+  expect outlines(["1 withdraw zed Twin/2", "2 withdraw yan Twin", "3 offer ann Twin"])
+    == ["withdrawal Twin:- still_open"]
+}
+
+test "two chains pass through the same schools, each in its own grade" {
+  expect outlines([
+    "1 withdraw zed Twin",
+    "2 withdraw yan Twin/2",
+    "3 accept ann Twin/2 Vale/2",
+    "4 accept bo Twin Vale",
+    "5 accept cy Vale",
+  ]) == ["withdrawal Twin:bo Vale:cy no_old_place", "withdrawal Twin/2:ann overfull"]
+}
+
+test "a chain follows a child into another grade, by from_grade or by a withdrawal" {
+  ann: List<Str> = each(["2 accept ann Ash Twin/2"], ["2 accept ann Ash", "2 withdraw ann Twin/2"])
+  others: List<Str> = ["1 withdraw zed Ash", "3 accept bo Twin/2 Twin", "4 accept cy Twin Vale"]
+  expect outlines(ann + others) == ["withdrawal Ash:ann Twin/2:bo Twin:cy Vale:- still_open"]
+}
+
+test "a withdrawal from another grade of the old school isn't the place that was named" {
+  expect outlines([
+    "1 accept ann Spare Twin/2",
+    "5 withdraw ann Twin",
+    "6 accept bo Twin",
+    "7 accept cy Twin/2",
+  ]) == ["empty_at_start Spare:ann Twin/2:cy no_old_place", "withdrawal Twin:bo no_old_place"]
 }
 
 test "siblings are one family, and so is a child who moves twice" {

@@ -1,5 +1,6 @@
 // Short ways to write a district and its records.
 import time { Date }
+import ./chains { Place }
 import ./district { District }
 import ./records { Records }
 import ./report { Report, Settings }
@@ -7,6 +8,7 @@ import ./report { Report, Settings }
 pub fn june(day: Int) -> Date { Date.of(2026, 6, day) else panic("June has no such day") }
 
 // Ash, Birch, Cedar and Dale are full, Over has two children too many, and Spare has two places.
+// Twin and Vale have two grades each, which are full, except that Vale's second has one too many.
 pub const seats = """
   school,grade,capacity,enrolled
   Ash,1,20,20
@@ -15,25 +17,47 @@ pub const seats = """
   Dale,1,20,20
   Over,1,20,22
   Spare,1,20,18
+  Twin,1,20,20
+  Twin,2,20,20
+  Vale,1,20,20
+  Vale,2,20,21
   """
 
 pub fn small_district() -> District { District.read("seats.csv", seats) }
 
-// Turns lines such as "3 accept ann Ash Birch" into CSV. The number is a day in June. The fifth
-// word is an acceptance's old school or the day that an offer expires. "3 capacity 2 Ash" adds
-// places.
+// "Twin/2" is Twin's grade 2, and a school by itself stands for its grade 1.
+pub fn place(name: Str) -> Place {
+  (school, grade) = name.cut('/')
+  Place { school, grade: grade else "1" }
+}
+
+// The opposite of `place`.
+pub fn short_name(at: Place) -> Text {
+  if at.grade == "1" { at.school } else { "{at.school}/{at.grade}" }
+}
+
+// Turns lines such as "3 accept ann Ash Twin/2" into CSV. The number is a day in June. The fifth
+// word is an acceptance's old place or the day that an offer expires. "3 capacity 2 Ash" adds
+// places, and "ann@Sato" is ann of the Sato family.
 pub fn to_csv(lines: [Str]) -> Text {
-  var text = "date,event,student,places,school,grade,from_school,expires\n"
+  var text = "date,event,student,family,places,school,grade,from_school,from_grade,expires\n"
   for line in lines {
     words = line.words().list()
-    extra = words.get(4) else ""
-    who = if words[1] == "capacity" { ",{words[2]}" } else { "{words[2]}," }
-    last_cells = if extra.to_int() is some(day) { ",{june(day)}" } else { "{extra}," }
     date = june(words[0].to_int() else panic("a line starts with its day"))
-    text.add("{date},{words[1]},{who},{words[3]},1,{last_cells}\n")
+    (student, family) = words[2].cut('@')
+    who = if words[1] == "capacity" { ",,{words[2]}" } else { "{student},{family else ""}," }
+    to = place(words[3])
+    text.add("{date},{words[1]},{who},{to.school},{to.grade},{last_cells(words.get(4), to)}\n")
   }
 
   text
+}
+
+fn last_cells(extra: Str?, to: Place) -> Text {
+  word = extra else return ",,"
+  if word.to_int() is some(day) { return ",,{june(day)}" }
+  from = place(word)
+  "{from.school},{if from.grade == to.grade { "" } else { from.grade[..] }},"
 }
 
 pub fn records_of(lines: [Str]) -> Records {

@@ -1,6 +1,4 @@
-import ./helpers { report_of }
-
-fn at(school: Str) -> Place { Place { school, grade: "1" } }
+import ./helpers { place, report_of }
 
 test "idle days are added up by grade, worst first" {
   found = report_of([
@@ -11,16 +9,24 @@ test "idle days are added up by grade, worst first" {
     "28 accept cy Birch Cedar",
   ])
   expect found.idle == [
-    IdleGrade { place: at("Spare"), still_open: 2, idle_days_still_open: 2 * 29 },
+    IdleGrade { place: place("Spare"), still_open: 2, idle_days_still_open: 2 * 29 },
     IdleGrade {
-      place: at("Ash"),
+      place: place("Ash"),
       filled: 1,
       still_open: 2,
       idle_days_until_filled: 2,
       idle_days_still_open: 24 + 29,
       offer_days: 4 + 5,
     },
-    IdleGrade { place: at("Cedar"), still_open: 1, idle_days_still_open: 2 },
+    IdleGrade { place: place("Cedar"), still_open: 1, idle_days_still_open: 2 },
+  ]
+}
+
+test "a school's grades are added up separately" {
+  found = report_of(["1 withdraw zed Twin", "11 withdraw yan Twin/2", "14 accept ann Twin/2"])
+  expect found.idle.filter(grade => grade.place.school == "Twin") == [
+    IdleGrade { place: place("Twin"), still_open: 1, idle_days_still_open: 29 },
+    IdleGrade { place: place("Twin/2"), filled: 1, idle_days_until_filled: 3 },
   ]
 }
 
@@ -28,7 +34,7 @@ test "a total that's too large to count is refused" {
   date = Date.of(0, 1, 1) else panic("that's a date")
   opening = Opening {
     date,
-    place: at("Ash"),
+    place: place("Ash"),
     cause: :added_capacity,
     student: none,
     places: 4_000_000_000,

@@ -59,3 +59,8 @@ test "a chain that comes back to its first school isn't a swap" {
 test "a child can't swap with themselves" {
   expect groups(["1 accept ann Birch Ash", "2 accept ann Ash Birch"]) == ["over_capacity ann ann"]
 }
+
+test "a swap is between grades, and not just between schools" {
+  expect groups(["1 accept ann Twin/2 Twin", "1 accept bo Twin Twin/2"]) == ["swap ann bo"]
+  expect groups(["1 accept ann Twin Vale", "1 accept bo Vale Twin/2"]) == ["over_capacity ann bo -"]
+}
