@@ -92,6 +92,14 @@ test "--json gives the same report to programs" with scenarios {
   })
 }
 
+test "the files can be named in any order" with scenarios {
+  with_log(season, () => {
+    for at, name in ["a.csv", "b.csv", "c.csv"] { write_file(name, to_csv(season[3 * at..][..3])) }
+    files = each("a.csv b.csv c.csv", "c.csv b.csv a.csv", "b.csv c.csv a.csv")
+    expect run_command(command.replace("log.csv", files)) == run_command(command)
+  })
+}
+
 test "--as-of leaves later records out" with scenarios {
   with_log(season, () => {
     expect run_command("{command} --as-of 2026-06-08").stdout.contains("bo, no answer in 1 day\n")

@@ -4,40 +4,8 @@ import time
 import ./chains { Chain, Move }
 import ./helpers { june, records_of, report_of, small_district }
 import ./history { History, Release }
-import ./layout
+import ./jumble { Row }
 import ./report { Report, Settings }
-
-// With so few children, schools and days, the records keep running into each other.
-type Child = ann | bo | cy | di | ed | flo
-type School = ash | birch | cedar | over | spare
-type Day = Int where 0 <= it <= 7
-
-type Event =
-  | offer(lasts: Day?)
-  | refusal
-  | expiry
-  | acceptance(from: School?)
-  | move(from: School)
-  | withdrawal
-  | capacity
-
-data Row { day: Day, child: Child, school: School, event: Event }
-
-fn Row.line(self) -> Text {
-  day = 1 + 2 * @day
-  rest = "{@child.name} {@school.name}"
-  match @event {
-    :offer(some(days)) => "{day} offer {rest} {day + days}"
-    :offer(none) => "{day} offer {rest}"
-    :refusal => "{day} refusal {rest}"
-    :expiry => "{day} expiry {rest}"
-    :acceptance(some(from)) | :move(from) if from != @school =>
-      "{day} acceptance {rest} {from.name}"
-    :acceptance(_) | :move(_) => "{day} acceptance {rest}"
-    :withdrawal => "{day} withdrawal {rest}"
-    :capacity => "{day} capacity 1 {@school.name}"
-  }
-}
 
 fn all_moves(found: Report) -> List<Move> {
   found.chains.flat_map(chain => chain.steps.filter_map(step => step.move))
@@ -47,8 +15,8 @@ fn all_moves(found: Report) -> List<Move> {
 fn check_each_move_once(found: Report, past: History) {
   grades = small_district().grades
   accepted = past.offers.filter(offer => offer.outcome == :accepted)
-  expect all_moves(found).map(move => (move.student, move.to.school, move.accepted)).sorted()
-    == accepted.map(offer => (offer.student, grades[offer.grade].school, offer.ended)).sorted()
+  expect all_moves(found).map(move => (move.student, "{move.to}", move.accepted)).sorted()
+    == accepted.map(offer => (offer.student, grades[offer.grade].name(), offer.ended)).sorted()
 
   freeing = past.leavings.filter_map(leaving => leaving.move)
   expect Set.of(freeing).size == freeing.size
@@ -58,10 +26,10 @@ fn check_empty_places(found: Report, past: History, lines: [Str]) {
   for id, grade in small_district().grades {
     room = Int(grade.capacity)
       - Int(grade.enrolled)
-      + records_of(lines).added.count(added => added.grade == id)
+      + records_of(lines).added.filter(added => added.grade == id).sum(added => Int(added.places))
       + past.leavings.count(leaving => leaving.grade == id)
       - past.offers.count(offer => offer.grade == id and offer.outcome == :accepted)
-    open = found.idle.filter(row => row.place.school == grade.school).sum(row => row.still_open)
+    open = found.idle.filter(row => "{row.place}" == grade.name()).sum(row => row.still_open)
     expect open == max(room, 0)
   }
 }
@@ -117,11 +85,6 @@ fn check_rules(rows: [Row], release: Release) {
       expect swap.moves[(at + 1) % swap.moves.size].from == move.to
     }
   }
-
-  // Doubts name their lines, so only they may differ.
-  backward = report_of(lines.reversed(), settings)
-  expect layout.to_text(Report { ..backward, doubts: [] })
-    == layout.to_text(Report { ..found, doubts: [] })
 }
 
 test "the rules hold for a few records" (first: Row, rest: List<Row>, release: Release) {
@@ -132,23 +95,7 @@ test "the rules hold for a crowd of records" (rows: [Row; 30], release: Release)
   check_rules(rows, release)
 }
 
-fn random_row(edit rng: random.Rng) -> Row {
-  event: Event = match rng.below(12) {
-    0 | 1 => :offer(none)
-    2 => :offer(rng.below(8))
-    3 => :refusal
-    4 => :withdrawal
-    5 => :capacity
-    6 => :acceptance(none)
-    else => :move(School.all[rng.below(School.all.size)])
-  }
-
-  child = Child.all[rng.below(Child.all.size)]
-  Row { day: rng.below(8), child, school: School.all[rng.below(School.all.size)], event }
-}
-
-// Generated values lean toward the first case of each type, and so seldom make a swap.
 test "the rules hold for evenly drawn records" (seed: u64, release: Release) {
   var rng = random.new(seed)
-  check_rules(List.filled_by(40, _ => random_row(edit rng)), release)
+  check_rules(jumble.draw(edit rng), release)
 }

@@ -1,0 +1,87 @@
+// Records that are thrown together, and so often contradict each other.
+import random
+import ./chains { Place }
+import ./helpers { place }
+
+// With so few children, places and days, the records keep running into each other.
+pub type Child = ann | bo | cy | di | ed | flo
+pub type Family = lind | sato
+pub type Day = Int where 0 <= it <= 7
+
+// `room` is the capacity less the enrollment, in `helpers.seats`.
+pub table Grade | word: Str | room: Int {
+  ash           | "Ash"     | 0
+  over          | "Over"    | -2
+  spare         | "Spare"   | 2
+  twin_1        | "Twin"    | 0
+  twin_2        | "Twin/2"  | 0
+}
+
+pub fn Grade.place(self) -> Place { place(@word) }
+
+pub type Event =
+  | offer(lasts: Day?)
+  | refusal
+  | expiry
+  | acceptance(from: Grade?)
+  | move(from: Grade)
+  | withdrawal
+  | capacity
+
+pub data Row { day: Day, child: Child, family: Family?, grade: Grade, event: Event }
+
+// The day in June. Records are two days apart, so that some deadlines fall between them.
+pub fn Row.date(self) -> Int { 1 + 2 * @day }
+
+// The old place that an acceptance names.
+pub fn Row.from(self) -> Grade? {
+  match @event {
+    :acceptance(some(from)) | :move(from) if from != @grade => from
+    else => none
+  }
+}
+
+pub fn Row.line(self) -> Text {
+  day = @date()
+  rest = "{@child.name}{@family.map(family => "@{family.name}") else ""} {@grade.word}"
+  match @event {
+    :offer(some(days)) => "{day} offer {rest} {day + days}"
+    :offer(none) => "{day} offer {rest}"
+    :refusal => "{day} refusal {rest}"
+    :expiry => "{day} expiry {rest}"
+    :acceptance(_) | :move(_) => "{day} acceptance {rest} {@from().map(it => it.word) else ""}"
+    :withdrawal => "{day} withdrawal {rest}"
+    :capacity => "{day} capacity {1 + Int(@child) % 2} {@grade.word}"
+  }
+}
+
+fn any_of<T: Copy>(items: [T], edit rng: random.Rng) -> T { items[rng.below(items.size)] }
+
+fn random_row(edit rng: random.Rng, children: [Child], days: Int) -> Row {
+  event: Event = match rng.below(16) {
+    0 | 1 => :offer(none)
+    2 | 3 => :offer(rng.below(8))
+    4 => :refusal
+    5 => :expiry
+    6 | 7 => :withdrawal
+    8 => :capacity
+    9 | 10 => :acceptance(none)
+    else => :move(any_of(Grade.all, edit rng))
+  }
+
+  Row {
+    day: rng.below(days),
+    child: any_of(children, edit rng),
+    family: if rng.below(8) == 0 { any_of(Family.all, edit rng) } else { none },
+    grade: any_of(Grade.all, edit rng),
+    event,
+  }
+}
+
+// Generated values lean toward the first case of each type, and so seldom make a swap. These are
+// drawn evenly. Some draws crowd the records into a few days, or share them among a few children.
+pub fn draw(edit rng: random.Rng) -> List<Row> {
+  children = Child.all.first_items(any_of([2, 6, 6, 6], edit rng))
+  days = any_of([2, 8, 8, 8], edit rng)
+  List.filled_by(40, _ => random_row(edit rng, children, days))
+}
