@@ -36,6 +36,9 @@
 
 - A withdrawal belongs to the child's earliest move that hasn't freed a place and hasn't itself been
   given up. With no such move, the child has left, and a new chain starts.
+- A child's records for one day are taken in this order: refusals and expiries of older offers, new
+  offers, acceptances, other refusals and expiries, and withdrawals. A move out of a place comes
+  after the move into it, and a child who goes and comes back starts from the place that they held.
 - A child who takes a place and later gives it up still counts as a move, and as a family helped.
 - If a child withdraws while holding an offer that they go on to accept, the move is dated by the
   withdrawal.

@@ -67,7 +67,9 @@ pub fn trace(take all: List<Record>, district: District, as_of: Date, release: R
   var tracer = Tracer { district, as_of, release }, children = Map<Text, Child>()
   for day in all.chunks_by(record => (record.date, record.student[..])) {
     edit child = children.get_or_insert(day[0].student, Child {})
-    for record in day.sorted_by(record => tracer.turn(child, record, day)) {
+    var pending = day.sorted_by(record => tracer.turn(child, record))
+    while not pending.is_empty() {
+      record = pending.remove(child.next_of(pending))
       tracer.apply(edit child, record)
     }
   }
@@ -129,17 +131,30 @@ fn tie_break(record: Record) -> (Int, Int, Int, Str) {
 }
 
 // Records have no time of day, so a child's are taken in the order that makes sense of them.
-fn Tracer.turn(self, child: Child, record: Record, day: [Record]) -> Int {
+fn Tracer.turn(self, child: Child, record: Record) -> Int {
   match record.event {
     :refusal | :expiry if @offer_out(child, record) is not none => 0
     :offer(_) => 1
-    :acceptance(from) => {
-      is_second = day.any(other => other.event is :acceptance(_) and other.grade == from)
-      if is_second { 3 } else { 2 }
-    }
-    :refusal | :expiry => 4
-    :withdrawal => 5
+    :acceptance(_) => 2
+    :refusal | :expiry => 3
+    :withdrawal => 4
   }
+}
+
+// Returns the position of the record to take next. A move out of a place waits for a move into it
+// on the same day. If the moves go round in a loop, it starts from a place that the child holds.
+fn Child.next_of(self, pending: [Record]) -> Size {
+  moves = pending[..pending.find_where(it => it.event is not :acceptance(_)) else pending.size]
+  if moves.size < 2 { return 0 }
+
+  ahead = Set.of(moves.map(move => move.grade))
+  moves.find_where(move => not (move.event is :acceptance(some(from)) and ahead.has(from)))
+    else moves.find_where(move => move.event is :acceptance(some(from)) and @holds(from))
+    else 0
+}
+
+fn Child.holds(self, grade: GradeId) -> Bool {
+  @stays.any(stay => stay.grade == grade and stay.end is none)
 }
 
 fn Tracer.apply(edit self, edit child: Child, record: Record) {
@@ -221,9 +236,7 @@ fn Tracer.end_offer(edit self, child: Child, record: Record, outcome: Outcome) {
 }
 
 fn Tracer.accept(edit self, edit child: Child, record: Record, from: GradeId?) {
-  if child.stays.any(stay => stay.grade == record.grade and stay.end is none) {
-    return @set_aside(record, "already has a place at")
-  }
+  if child.holds(record.grade) { return @set_aside(record, "already has a place at") }
 
   // With no offer on record, it counts as offered and accepted on the same day.
   id = @offer_out(child, record) else @add_offer(edit child, record, none)

@@ -41,6 +41,22 @@ test "one day's records are taken in the order that makes sense" {
   expect traced(["1 accept ann Ash Birch", "1 accept ann Birch Cedar"]).leavings[0].arrival == 0
 }
 
+test "a child's moves in one day lead into each other, whatever the schools are called" {
+  var schools: List<Str> = ["Ash", "Birch", "Cedar", "Dale"]
+  route = List.filled_by(4, _ => schools.remove(each(0..schools.size)))
+  lines = List.filled_by(3, at => "1 accept ann {route[at + 1]} {route[at]}")
+  history = traced(lines.map(line => line[..]))
+  expect history.offers.map(offer => school(offer.grade)).join(" ") == route[1..].join(" ")
+  expect history.overlaps == [] and history.doubts == []
+}
+
+test "a child who moves and comes back in one day starts from the place that they held" {
+  (home, away) = each(("Ash", "Birch"), ("Birch", "Ash"))
+  lines = ["1 accept ann {home}", "4 accept ann {away} {home}", "4 accept ann {home} {away}"]
+  expect offers(lines.map(line => line[..])) == ["1-1 accepted", "4-4 accepted", "4-4 accepted"]
+  expect traced(lines.map(line => line[..])).overlaps == []
+}
+
 test "a withdrawal belongs to the move before it" {
   expect leavings(["1 accept ann Ash", "8 withdraw ann Birch"]) == ["8 Birch to Ash"]
   expect leavings(["1 accept ann Ash", "8 withdraw bo Birch"]) == ["8 Birch to nowhere"]
