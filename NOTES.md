@@ -42,6 +42,8 @@
 - A child who takes a place and later gives it up still counts as a move, and as a family helped.
 - If a child withdraws while holding an offer that they go on to accept, the move is dated by the
   withdrawal.
+- A child who gives up two places that they had before the first record isn't listed as holding
+  both, since no record says when that began.
 - An acceptance with no offer out, even one after the deadline, counts as offered that day. A
   refusal after the deadline changes nothing.
 - An offer can be answered on the day that it expires, and its place can be offered again that day.

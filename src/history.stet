@@ -96,8 +96,13 @@ fn list_leavings(children: Map<Text, Child>) -> List<Leaving> {
 fn list_overlaps(children: Map<Text, Child>, offers: [Offer]) -> List<Overlap> {
   var overlaps = List<Overlap>()
   for _, child in children {
-    for at, stay in child.stays {
-      found = child.stays[..at].filter_map(older => overlap_of(older, stay, offers))
+    // A move that's dated by an early withdrawal may come before one that was accepted sooner.
+    stays = child.stays.sorted_by(
+      stay => stay.arrival.map(id => Int(offers[id].ended.day_number())) else Int.min_value()
+    )
+
+    for at, stay in stays {
+      found = stays[..at].filter_map(older => overlap_of(older, stay, offers))
       overlaps.push(
         found.max_by(overlap => (overlap.until is none, overlap.until else overlap.since))
           else continue
@@ -111,7 +116,7 @@ fn list_overlaps(children: Map<Text, Child>, offers: [Offer]) -> List<Overlap> {
 
 fn overlap_of(older: Stay, newer: Stay, offers: [Offer]) -> Overlap? {
   move = try newer.arrival
-  since = max(offers[move].ended, offers[older.arrival else move].ended)
+  since = offers[move].ended
   until = [older.end?.date, newer.end?.date].filter_map(date => date).min()
   if older.grade == newer.grade or (until is some(date) and date <= since) { return none }
   Overlap { move, kept: older.grade, since, until }

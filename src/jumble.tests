@@ -41,6 +41,9 @@ pub fn Row.from(self) -> Grade? {
   }
 }
 
+// How many places a capacity record adds.
+pub fn Row.places(self) -> Int { 1 + Int(@child) % 2 }
+
 pub fn Row.line(self) -> Text {
   day = @date()
   rest = "{@child.name}{@family.map(family => "@{family.name}") else ""} {@grade.word}"
@@ -51,7 +54,7 @@ pub fn Row.line(self) -> Text {
     :expiry => "{day} expiry {rest}"
     :acceptance(_) | :move(_) => "{day} acceptance {rest} {@from().map(it => it.word) else ""}"
     :withdrawal => "{day} withdrawal {rest}"
-    :capacity => "{day} capacity {1 + Int(@child) % 2} {@grade.word}"
+    :capacity => "{day} capacity {@places()} {@grade.word}"
   }
 }
 

@@ -17,6 +17,12 @@ test "a child holds two places from an acceptance until either is given up" {
   expect held(["1 accept ann Ash Birch"]) == []
 }
 
+test "a move that's dated by an early withdrawal holds its place from then" {
+  lines = ["1 offer ann Ash", "2 withdraw ann Birch", "5 accept ann Spare", "9 accept ann Ash"]
+  expect held(lines) == ["Ash Spare 25+"]
+  expect held(lines[..] + ["7 withdraw ann Cedar"]) == ["Cedar Ash 5", "Ash Spare 25+"]
+}
+
 test "a second acceptance with no withdrawal stops its chain" {
   lines = ["1 accept ann Ash", "5 accept ann Spare"]
   expect held(lines) == ["Ash Spare 25+"]

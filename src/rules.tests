@@ -1,36 +1,104 @@
 // The rules in NOTES.md, on records that are thrown together and often contradict each other.
+// What the report should hold comes from plain.tests, and not from the program.
 import random
 import time
 import ./chains { Chain, Move }
-import ./helpers { june, records_of, report_of, small_district }
-import ./history { History, Release }
-import ./jumble { Row }
+import ./helpers { june, report_of, short_name }
+import ./history { Release }
+import ./jumble { Grade, Row }
+import ./plain { Life }
 import ./report { Report, Settings }
+
+const last_day = 18
 
 fn all_moves(found: Report) -> List<Move> {
   found.chains.flat_map(chain => chain.steps.filter_map(step => step.move))
     + found.swaps.flat_map(swap => swap.moves)
 }
 
-fn check_each_move_once(found: Report, past: History) {
-  grades = small_district().grades
-  accepted = past.offers.filter(offer => offer.outcome == :accepted)
-  expect all_moves(found).map(move => (move.student, "{move.to}", move.accepted)).sorted()
-    == accepted.map(offer => (offer.student, grades[offer.grade].name(), offer.ended)).sorted()
+fn describe(move: Move) -> Text {
+  old_place = if move.from is some(from) and move.left is some(left) {
+    "{short_name(from)} {left.day}"
+  } else {
+    "nothing"
+  }
 
-  freeing = past.leavings.filter_map(leaving => leaving.move)
-  expect Set.of(freeing).size == freeing.size
+  "{move.student} fills {short_name(move.to)} {move.accepted.day}, frees {old_place}"
 }
 
-fn check_empty_places(found: Report, past: History, lines: [Str]) {
-  for id, grade in small_district().grades {
-    room = Int(grade.capacity)
-      - Int(grade.enrolled)
-      + records_of(lines).added.filter(added => added.grade == id).sum(added => Int(added.places))
-      + past.leavings.count(leaving => leaving.grade == id)
-      - past.offers.count(offer => offer.grade == id and offer.outcome == :accepted)
-    open = found.idle.filter(row => "{row.place}" == grade.name()).sum(row => row.still_open)
-    expect open == max(room, 0)
+fn check_each_move_once(found: Report, lives: [Life]) {
+  var expected = List<Text>()
+  for life in lives {
+    for at, offer in life.offers {
+      if offer.outcome != :accepted { continue }
+      old_place = life.freed_by(at).map(seat => "{seat.grade.word} {seat.left else 0}")
+      new_place = "{offer.grade.word} {offer.ended}"
+      expected.push("{life.child.name} fills {new_place}, frees {old_place else "nothing"}")
+    }
+  }
+
+  expect all_moves(found).map(describe).sorted() == expected.sorted()
+  expect found.totals.moves == expected.size
+}
+
+// Each place that's given up opens one vacancy, or goes in a swap, or is in an overfull grade.
+fn check_each_leaving_once(found: Report, lives: [Life]) {
+  var listed = found.opened_nothing.map(it => (it.student, short_name(it.place), it.date.day))
+  for opening in found.never_offered + found.chains.map(chain => chain.opening) {
+    student = opening.student else continue
+    for _ in 0..opening.places {
+      listed.push((student, short_name(opening.place), opening.date.day))
+    }
+  }
+
+  for chain in found.chains {
+    for at, step in chain.steps[1..] {
+      student = chain.steps[at].move?.student else panic("only a move leads to another step")
+      listed.push((student, short_name(step.place), step.opened.day))
+    }
+  }
+
+  for move in found.swaps.flat_map(swap => swap.moves) {
+    (some(from), some(left)) = (move.from, move.left) else panic("a swap frees each place")
+    listed.push((move.student, short_name(from), left.day))
+  }
+
+  expected = lives.flat_map(life => life.seats.filter_map(seat => {
+    (copy life.child.name, copy seat.grade.word, try seat.left)
+  }))
+
+  expect listed.map(it => "{it}").sorted() == expected.map(it => "{it}").sorted()
+}
+
+// The capacity less the enrollment at the end of a day, if each move and leaving counts on its day.
+fn room_on(day: Int, grade: Grade, rows: [Row], lives: [Life]) -> Int {
+  added = rows.filter(row => row.event == :capacity and row.grade == grade and row.date() <= day)
+  var room = grade.room + added.sum(row => row.places())
+  for life in lives {
+    for seat in life.seats.filter(it => it.grade == grade) {
+      if seat.came_by is none { room += 1 }
+      if life.has_on(seat, day) { room -= 1 }
+    }
+  }
+
+  room
+}
+
+fn check_empty_places(found: Report, rows: [Row], lives: [Life]) {
+  for grade in Grade.all {
+    open = found.idle.filter(row => row.place == grade.place()).sum(row => row.still_open)
+    expect open == max(room_on(last_day, grade, rows, lives), 0)
+  }
+}
+
+// A child is listed on just those days when they have places in two grades, and moved to one.
+fn check_held_twice(found: Report, life: Life) {
+  listed = found.held_twice.filter(held => held.student == life.child.name)
+  for day in 1..=last_day {
+    seats = life.seats.filter(seat => life.has_on(seat, day))
+    has_two = seats.any(new => new.came_by is not none and seats.any(it => it.grade != new.grade))
+    is_listed = listed.any(held => held.since.day <= day and day < (held.until?.day else 99))
+    expect is_listed == has_two
   }
 }
 
@@ -69,12 +137,16 @@ fn check_blame(chain: Chain, number: Int, found: Report) {
 fn check_rules(rows: [Row], release: Release) {
   texts = rows.map(row => row.line())
   lines = texts.map(line => line[..])
-  settings = Settings { opening_day: june(9), slow_after: 1, as_of: june(18), release }
+  settings = Settings { opening_day: june(9), slow_after: 1, as_of: june(last_day), release }
   found = report_of(lines, settings)
-  past = history.trace(records_of(lines).of_children, small_district(), june(18), release)
+  lives = plain.lives(rows, release, last_day)
 
-  check_each_move_once(found, past)
-  check_empty_places(found, past, lines)
+  check_each_move_once(found, lives)
+  check_each_leaving_once(found, lives)
+  check_empty_places(found, rows, lives)
+  for life in lives { check_held_twice(found, life) }
+  expect found.doubts.count(doubt => not doubt.message.contains(" is in family "))
+    == lives.sum(life => life.contradictions)
   for at, chain in found.chains {
     check_links(chain, found)
     check_blame(chain, at + 1, found)

@@ -1,0 +1,180 @@
+// A plain version of the matching of records, written from NOTES.md. It follows one child through
+// the calendar, and calls none of the program's code, so it can say what the report has to hold.
+import ./chains { Outcome }
+import ./history { Release }
+import ./jumble { Child, Grade, Row }
+
+pub data Offer {
+  grade: Grade,
+  made: Int,
+  deadline: Int?,
+  outcome: Outcome = :unanswered,
+  ended: Int,
+}
+
+// The time for which the child had one place. `came_by` and `left_for` are positions in `offers`.
+pub data Seat {
+  grade: Grade,
+  came_by: Size? = none,
+  left_for: Size? = none,
+  left: Int? = none,
+  has_withdrawn: Bool = false,
+}
+
+pub data Life {
+  child: Child,
+  offers: List<Offer> = [],
+  seats: List<Seat> = [],  // oldest first
+  contradictions: Int = 0,
+}
+
+pub fn lives(rows: [Row], release: Release, as_of: Int) -> List<Life> {
+  Child.all.map(child => {
+    var life = Life { child }
+    for day in 1..=as_of {
+      life.expire(day)
+      life.live(rows.filter(row => row.child == child and row.date() == day), release)
+      life.expire(day)
+    }
+
+    for edit offer in life.offers {
+      if offer.outcome == :unanswered { offer.ended = as_of }
+    }
+
+    life
+  })
+}
+
+fn Life.expire(edit self, day: Int) {
+  for edit offer in @offers {
+    if offer.outcome == :unanswered and offer.deadline == day {
+      offer.outcome = :expired
+      offer.ended = day
+    }
+  }
+}
+
+fn Life.live(edit self, take rows: List<Row>, release: Release) {
+  // Where the rules leave the order open, it goes by the grade and then by the other cells.
+  rows.sort_by(
+    row => (
+      Int(row.grade),
+      match row.event {
+        :refusal => 0
+        :offer(some(days)) => days
+        else => row.from().map(grade => Int(grade)) else 99
+      },
+    )
+  )
+
+  refusals = rows.filter(row => row.event is :refusal | :expiry)
+  of_new_offers = refusals.filter(row => @answerable(row) is none)
+  for row in refusals.filter(it => @answerable(it) is not none) { @turn_down(row) }
+  for row in rows {
+    if row.event is :offer(lasts) { @receive(row, lasts.map(days => row.date() + days)) }
+  }
+
+  var moves = rows.filter(row => row.event is :acceptance(_) | :move(_))
+  while not moves.is_empty() {
+    first = moves.find_where(move => moves.all(other => move.from() != other.grade))
+      else moves.find_where(move => move.from() is some(from) and @holds(from))
+      else 0
+    @accept(moves.remove(first), release)
+  }
+
+  for row in of_new_offers { @turn_down(row) }
+  for row in rows {
+    if row.event == :withdrawal { @withdraw(row) }
+  }
+}
+
+fn Life.holds(self, grade: Grade) -> Bool {
+  @seats.any(seat => seat.grade == grade and seat.left is none)
+}
+
+fn Life.answerable(self, row: Row) -> Size? {
+  at = try @offers.find_last_where(offer => offer.grade == row.grade)
+  expires_today = @offers[at].outcome == :expired and @offers[at].ended == row.date()
+  if @offers[at].outcome == :unanswered or expires_today { at } else { none }
+}
+
+fn Life.receive(edit self, row: Row, deadline: Int?) {
+  if @offers.any(offer => offer.grade == row.grade and offer.outcome == :unanswered) {
+    @contradictions += 1
+  } else {
+    @offers.push(Offer { grade: row.grade, made: row.date(), deadline, ended: row.date() })
+    @expire(row.date())
+  }
+}
+
+fn Life.turn_down(edit self, row: Row) {
+  if @answerable(row) is some(at) {
+    @offers[at].outcome = if row.event == :refusal { :declined } else { :expired }
+    @offers[at].ended = row.date()
+  } else if @offers.last_where(offer => offer.grade == row.grade)?.outcome != Outcome.expired {
+    @contradictions += 1
+  }
+}
+
+// A place that the records haven't shown the child taking was theirs from the start.
+fn Life.seat_in(edit self, grade: Grade) -> Size {
+  if not @seats.any(seat => seat.grade == grade) { @seats.insert(0, Seat { grade }) }
+  @seats.find_last_where(seat => seat.grade == grade) else panic("there's one now")
+}
+
+fn Life.accept(edit self, row: Row, release: Release) {
+  if @holds(row.grade) {
+    @contradictions += 1
+    return
+  }
+
+  if @answerable(row) is none { @receive(row, none) }
+  move = @answerable(row) else panic("there's an offer now")
+  @offers[move].outcome = :accepted
+  @offers[move].ended = row.date()
+
+  named = row.from().map(grade => @seat_in(grade))
+  if named is some(at) and @seats[at].left_for is not none { @contradictions += 1 }
+  for at, edit seat in @seats {
+    if seat.left_for is not none or seat.grade == row.grade { continue }
+    if named == at and seat.left is none {
+      seat.left_for = move
+      if release == :on_acceptance { seat.left = row.date() }
+      break
+    }
+
+    if (named == at or named is none) and seat.left is some(day) and day >= @offers[move].made {
+      seat.left_for = move
+      @offers[move].ended = day
+      break
+    }
+  }
+
+  @seats.push(Seat { grade: row.grade, came_by: move })
+}
+
+fn Life.withdraw(edit self, row: Row) {
+  at = @seat_in(row.grade)
+  if @seats[at].has_withdrawn {
+    @contradictions += 1
+    return
+  }
+
+  moves_since = @seats[at + 1..]
+    .filter(seat => seat.left is none or seat.left_for is not none)
+    .filter_map(seat => seat.came_by)
+  unused = moves_since.filter(move => @seats.all(seat => seat.left_for != move))
+  if @seats[at].left_for is none { @seats[at].left_for = unused.first() }
+  @seats[at].left = row.date()
+  @seats[at].has_withdrawn = true
+}
+
+// The seat that this move gave up, if the child has left it.
+pub fn Life.freed_by(self, move: Size) -> Seat? {
+  @seats.first_where(seat => seat.left_for == move and seat.left is not none)
+}
+
+// Whether the child has this seat at the end of the day.
+pub fn Life.has_on(self, seat: Seat, day: Int) -> Bool {
+  (seat.came_by.map(move => @offers[move].ended) else 0) <= day and day < (seat.left else (day + 1))
+}
