@@ -2,7 +2,7 @@
 // What the report should hold comes from plain.tests, and not from the program.
 import random
 import time
-import ./chains { Chain, Move }
+import ./chains { Attempt, Chain, Move, Place }
 import ./helpers { june, report_of, short_name }
 import ./history { Release }
 import ./jumble { Grade, Row }
@@ -91,6 +91,113 @@ fn check_empty_places(found: Report, rows: [Row], lives: [Life]) {
   }
 }
 
+// One vacancy as the report shows it. A place that was made by going over capacity isn't one.
+data Vacancy { opened: Int, offers: List<Attempt> = [], filled: Int? = none }
+
+fn vacancies_in(place: Place, found: Report) -> List<Vacancy> {
+  steps = found.chains.flat_map(chain => {
+    copy chain.steps[if chain.opening.cause == :over_capacity { 1 } else { 0 }..]
+  })
+
+  in_chains = steps.filter(step => step.place == place).map(step => Vacancy {
+    opened: step.opened.day,
+    offers: step.offers,
+    filled: step.move.map(move => Int(move.accepted.day)),
+  })
+
+  in_chains
+    + found.never_offered
+      .filter(opening => opening.place == place)
+      .flat_map(opening => List.filled(opening.places, Vacancy { opened: opening.date.day }))
+}
+
+// These two are about the end of the day.
+fn Vacancy.is_open(self, day: Int) -> Bool { @opened <= day and day < (@filled else 99) }
+
+fn Vacancy.is_on_offer(self, day: Int) -> Bool {
+  @offers.any(it => it.since.day <= day and (day < it.until.day or it.outcome == :unanswered))
+}
+
+// Every evening, there's a vacancy for each empty place, and none is idle while an offer waits.
+fn check_each_evening(found: Report, grade: Grade, rows: [Row], lives: [Life]) {
+  vacancies = vacancies_in(grade.place(), found)
+  offers = lives.flat_map(life => life.offers.filter(offer => offer.grade == grade))
+  for day in Int(found.first_record.day)..=last_day {
+    var room = room_on(day, grade, rows, lives)
+    var offers_out =
+      offers.count(it => it.made <= day and (day < it.ended or it.outcome == :unanswered))
+
+    // A swap neither uses up a vacancy nor makes one, and its first acceptance settles all of it.
+    for swap in found.swaps.filter(it => it.moves[0].accepted.day <= day) {
+      for move in swap.moves {
+        if move.from == grade.place() and (move.left?.day else 99) <= day { room -= 1 }
+        if move.to != grade.place() { continue }
+        if move.accepted.day <= day {
+          room += 1
+        } else if day_offered(move, lives) <= day {
+          offers_out -= 1
+        }
+      }
+    }
+
+    open = vacancies.filter(vacancy => vacancy.is_open(day))
+    expect open.size == max(room, 0)
+    expect open.count(vacancy => vacancy.is_on_offer(day)) == min(offers_out, open.size)
+  }
+}
+
+fn day_offered(move: Move, lives: [Life]) -> Int {
+  offers = lives.filter(life => life.child.name == move.student).flat_map(life => life.offers)
+  accepted = offers.filter(it => it.outcome == :accepted and it.ended == move.accepted.day)
+  accepted.first_where(offer => offer.grade.place() == move.to)?.made else panic("it was accepted")
+}
+
+// A vacancy that was turned down stays open, and is offered again before any newer one.
+fn check_same_vacancy(found: Report, grade: Grade) {
+  vacancies = vacancies_in(grade.place(), found)
+  for vacancy in vacancies {
+    for at, offer in vacancy.offers {
+      is_last = at == vacancy.offers.size - 1
+      expect (offer.outcome == :accepted) == (is_last and vacancy.filled is not none)
+      expect offer.outcome != :unanswered or is_last
+
+      // An older one may have been turned down later on the same day.
+      day = Int(offer.since.day)
+      for older in vacancies.filter(it => it.opened < vacancy.opened and it.is_open(day)) {
+        expect older.is_on_offer(day) or older.offers.any(it => it.since.day == day)
+      }
+    }
+  }
+}
+
+// Each offer is shown once, as it ended, unless it had no vacancy behind it by then.
+fn check_each_offer(found: Report, lives: [Life]) {
+  var unseen = lives.flat_map(life => life.offers.map(offer => (life.child, offer)))
+  for step in found.chains.flat_map(chain => chain.steps) {
+    for shown in step.offers.filter(it => it.outcome != :overtaken) {
+      at = unseen.find_where(((child, offer)) => {
+        (child.name, offer.grade.place(), offer.outcome)
+            == (shown.student[..], step.place, shown.outcome)
+          and (june(offer.made), june(offer.ended)) == (shown.made, shown.until)
+      })
+
+      unseen.remove(at else panic("the records have no such offer: {shown.student} {shown.made}"))
+    }
+  }
+
+  for (child, offer) in unseen.filter(it => it.1.outcome != :accepted) {
+    was_promised = found.promised_twice.any(it => {
+      it.student == child.name and it.place == offer.grade.place() and it.date.day == offer.made
+    })
+
+    was_overtaken = vacancies_in(offer.grade.place(), found).flat_map(it => it.offers).any(it => {
+      it.student == child.name and it.made.day == offer.made and it.outcome == :overtaken
+    })
+
+    expect was_promised or was_overtaken
+  }
+}
+
 // A child is listed on just those days when they have places in two grades, and moved to one.
 fn check_held_twice(found: Report, life: Life) {
   listed = found.held_twice.filter(held => held.student == life.child.name)
@@ -113,6 +220,7 @@ fn check_links(chain: Chain, found: Report) {
     date = if step.move is some(move) { move.left else move.accepted } else { found.as_of }
   }
 
+  expect (chain.ending == :still_open) == (chain.steps.last()?.move is none)
   expect chain.steps.sum(step => step.days_lost()) == time.days_between(chain.opening.date, date)
 }
 
@@ -144,6 +252,12 @@ fn check_rules(rows: [Row], release: Release) {
   check_each_move_once(found, lives)
   check_each_leaving_once(found, lives)
   check_empty_places(found, rows, lives)
+  check_each_offer(found, lives)
+  for grade in Grade.all {
+    check_each_evening(found, grade, rows, lives)
+    check_same_vacancy(found, grade)
+  }
+
   for life in lives { check_held_twice(found, life) }
   expect found.doubts.count(doubt => not doubt.message.contains(" is in family "))
     == lives.sum(life => life.contradictions)
