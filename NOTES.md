@@ -13,6 +13,9 @@
 - **What is a slow offer?** The spec gives no number. We allow 5 calendar days to make an offer and
   5 to answer it. The records don't show waiting lists, so a place that nobody had asked for also
   counts as idle, and as slow to be offered.
+- **Can an offer be slow while it has no vacancy behind it?** We count its days only once it has
+  one, since until then no place is waiting. So a move in a swap, or into a grade that it takes over
+  capacity, is never called pushed, however long the family took to answer.
 - **Which vacancy does an offer belong to, when a grade has several?** The records don't say. We
   take the oldest that's free, so a chain that reaches a school with older empty places usually ends
   there.

@@ -5,16 +5,12 @@ import time
 import ./chains { Attempt, Chain, Move, Place }
 import ./helpers { june, report_of, short_name }
 import ./history { Release }
-import ./jumble { Grade, Row }
+import ./jumble { Day, Grade, Row }
 import ./plain { Life }
 import ./report { Report, Settings }
+import ./what_if { all_moves, check_blame_by_rerun }
 
 const last_day = 18
-
-fn all_moves(found: Report) -> List<Move> {
-  found.chains.flat_map(chain => chain.steps.filter_map(step => step.move))
-    + found.swaps.flat_map(swap => swap.moves)
-}
 
 fn describe(move: Move) -> Text {
   old_place = if move.from is some(from) and move.left is some(left) {
@@ -242,10 +238,21 @@ fn check_blame(chain: Chain, number: Int, found: Report) {
   }
 }
 
-fn check_rules(rows: [Row], release: Release) {
+type Allowance = u32 where it <= 3
+
+data Options { release: Release, opening_day: Day, slow_after: Allowance }
+
+fn check_rules(rows: [Row], options: Options) {
   texts = rows.map(row => row.line())
   lines = texts.map(line => line[..])
-  settings = Settings { opening_day: june(9), slow_after: 1, as_of: june(last_day), release }
+  Options { release, opening_day, slow_after } = options
+  settings = Settings {
+    opening_day: june(5 + opening_day),
+    slow_after,
+    as_of: june(last_day),
+    release,
+  }
+
   found = report_of(lines, settings)
   lives = plain.lives(rows, release, last_day)
 
@@ -266,6 +273,7 @@ fn check_rules(rows: [Row], release: Release) {
     check_blame(chain, at + 1, found)
   }
 
+  check_blame_by_rerun(found)
   for swap in found.swaps {
     for at, move in swap.moves {
       expect swap.moves[(at + 1) % swap.moves.size].from == move.to
@@ -273,15 +281,15 @@ fn check_rules(rows: [Row], release: Release) {
   }
 }
 
-test "the rules hold for a few records" (first: Row, rest: List<Row>, release: Release) {
-  check_rules([first] + rest, release)
+test "the rules hold for a few records" (first: Row, rest: List<Row>, options: Options) {
+  check_rules([first] + rest, options)
 }
 
-test "the rules hold for a crowd of records" (rows: [Row; 30], release: Release) {
-  check_rules(rows, release)
+test "the rules hold for a crowd of records" (rows: [Row; 30], options: Options) {
+  check_rules(rows, options)
 }
 
-test "the rules hold for evenly drawn records" (seed: u64, release: Release) {
+test "the rules hold for evenly drawn records" (seed: u64, options: Options) {
   var rng = random.new(seed)
-  check_rules(jumble.draw(edit rng), release)
+  check_rules(jumble.draw(edit rng), options)
 }

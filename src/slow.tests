@@ -52,3 +52,16 @@ test "a slightly slow offer doesn't share the blame with one that was enough by 
   lines = ["1 withdraw zed Ash", "7 accept ann Ash Birch", "22 accept bo Birch"]
   expect verdicts(lines, 15) == ["bo +10: 1 alone, 0 shared", "ann on_time", "bo pushed_late"]
 }
+
+test "an offer's days count only while it has a vacancy behind it" {
+  lines = ["1 offer ann Ash", "25 accept ann Ash"]
+  expect verdicts(lines, 22) == ["ann late"]
+  expect verdicts(lines[..] + ["20 withdraw zed Ash"], 22) == ["ann late"]
+  expect verdicts(lines[..] + ["17 withdraw zed Ash"], 22)
+    == ["ann +3: 1 alone, 0 shared", "ann pushed_late"]
+}
+
+test "days that a place was held twice aren't blamed on an offer" {
+  lines = ["1 accept ann Spare", "20 withdraw ann Ash", "21 accept bo Ash"]
+  expect verdicts(lines, 15) == ["ann on_time", "bo late"]
+}

@@ -1,0 +1,102 @@
+// Judges a report's blame by running each chain again with quicker offers. It reads only the
+// chain's dates, and not which offers the program called slow.
+import time { Date }
+import ./chains { Attempt, Chain, Move, Timing }
+import ./report { Report }
+
+// An offer, with the day on which its place came free for it.
+data Turn { step: Int, offer: Attempt, free_since: Date }
+
+fn turns_of(chain: Chain) -> List<Turn> {
+  var turns = List<Turn>()
+  for at, step in chain.steps {
+    var free_since = step.opened
+    for offer in step.offers {
+      turns.push(Turn { step: at + 1, offer, free_since })
+      free_since = offer.until
+    }
+  }
+
+  turns
+}
+
+// The day on which the last of these turns would have ended, if the hurried ones had taken no more
+// than the allowance. Any time between turns, when a place was held twice, stays as it was.
+fn rerun(turns: [Turn], allowance: Int, is_hurried: fn(Size) -> Bool) -> Int {
+  var day = Int(turns[0].free_since.day_number())
+  for at, turn in turns {
+    if at > 0 {
+      day += time.days_between(turns[at - 1].offer.until, turn.free_since)
+    }
+
+    to_offer = time.days_between(turn.free_since, turn.offer.since)
+    to_answer = time.days_between(turn.offer.since, turn.offer.until)
+    for days in [to_offer, to_answer] {
+      day += if is_hurried(at) { min(days, allowance) } else { days }
+    }
+  }
+
+  day
+}
+
+data Blame { chain: Int, step: Int, offer: Attempt, alone: Int = 0, with_others: Int = 0 }
+
+// Checks the timing of each move, and returns the blame that each offer deserves.
+fn judge(chain: Chain, number: Int, found: Report) -> List<Blame> {
+  turns = turns_of(chain)
+  opening_day = found.opening_day.day_number()
+  var blames = turns.map(turn => Blame { chain: number, step: turn.step, offer: turn.offer })
+  for last, turn in turns {
+    if turn.offer.outcome != :accepted { continue }
+    so_far = turns[..last + 1]
+    actual = turn.offer.until.day_number()
+    timing: Timing = if actual <= opening_day {
+      :on_time
+    } else if rerun(so_far, found.slow_after, _ => true) <= opening_day {
+      :pushed_late
+    } else {
+      :late
+    }
+
+    expect chain.steps[turn.step - 1].move?.timing == timing
+    if timing != :pushed_late { continue }
+
+    dates = List.filled_by(so_far.size, one => rerun(so_far, found.slow_after, at => at == one))
+    was_one_enough = dates.any(date => date <= opening_day)
+    for at, date in dates {
+      if date <= opening_day { blames[at].alone += 1 }
+      if date < actual and not was_one_enough { blames[at].with_others += 1 }
+    }
+  }
+
+  blames.filter(blame => blame.alone + blame.with_others > 0)
+}
+
+pub fn all_moves(found: Report) -> List<Move> {
+  found.chains.flat_map(chain => chain.steps.filter_map(step => step.move))
+    + found.swaps.flat_map(swap => swap.moves)
+}
+
+pub fn check_blame_by_rerun(found: Report) {
+  var deserved = List<Blame>()
+  for at, chain in found.chains { deserved.append(judge(chain, at + 1, found)) }
+
+  given = found.slow_offers.map(slow => Blame {
+    chain: slow.chain,
+    step: slow.step,
+    offer: slow.offer,
+    alone: slow.pushed_alone,
+    with_others: slow.pushed_with_others,
+  })
+
+  expect given == deserved.sorted_by(it => (-it.alone - it.with_others, -it.offer.days_over))
+
+  // A swap has no vacancy that could have waited, so its moves are never pushed.
+  for move in found.swaps.flat_map(swap => swap.moves) {
+    expect move.timing == if move.accepted > found.opening_day { Timing.late } else { :on_time }
+  }
+
+  moves = all_moves(found)
+  expect found.totals.late_moves == moves.count(move => move.accepted > found.opening_day)
+  expect found.totals.pushed_moves == moves.count(move => move.timing == :pushed_late)
+}
