@@ -52,6 +52,8 @@
 - An offer can be answered on the day that it expires, and its place can be offered again that day.
   One with no deadline stays out until it's answered.
 - Within a day, places come free before they're offered, so a whole chain can pass in one day.
+- Of the offers that a grade makes on one day, the one that's answered first gets the oldest
+  vacancy. On a tie, one that's turned down goes before one that's accepted.
 - An offer with no free place behind it gets the next vacancy. If it's accepted first, it takes a
   place that's on offer to another child. If there's none, the grade goes over capacity, and the
   move starts a chain of its own.

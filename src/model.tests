@@ -1,114 +1,101 @@
-// Runs a made-up district that knows its own chains, and checks that they can be rebuilt from
-// nothing but its records. It's written from the spec, and calls none of the program's code.
-import random
-import ./helpers { report_of }
+// Checks that all that the district in world.tests knows of itself can be rebuilt from nothing but
+// its records.
+import ./chains { Chain, Step }
+import ./helpers { june, place, report_of, short_name }
+import ./idle { IdleGrade }
+import ./report { Report, Settings }
+import ./what_if { check_blame_by_rerun }
+import ./world { Grade, TrueChain, TrueOffer, TrueStep, World }
 
-table School | title: Str | empty_at_start: Int {
-  ash        | "Ash"      | 0
-  birch      | "Birch"    | 0
-  over       | "Over"     | -2
-  spare      | "Spare"    | 2
-}
-
-type Action =
-  | withdraw(School)
-  | add_place(School)
-  | offer(School)
-  | turn_down(School, is_expiry: Bool)
-  | accept(School, from: School?, is_named: Bool)
-
-data Seat { school: School, chain: Size, opened: Int, offered_to: Text? = none }
-data TrueChain { movers: List<Text> = [], days_lost: Int = 0, was_offered: Bool = false }
-
-data World {
-  room: List<Int>,         // capacity less enrollment, by school
-  seats: List<Seat> = [],  // oldest first
-  chains: List<TrueChain> = [],
-  lines: List<Text> = [],
-}
-
-fn World.make_room(edit self, school: School, day: Int, chain: Size?) {
-  @room[Int(school)] += 1
-  if @room[Int(school)] <= 0 { return }
-  if chain is none { @chains.push(TrueChain {}) }
-  @seats.push(Seat { school, chain: chain else (@chains.size - 1), opened: day })
-}
-
-fn World.find_seat(self, school: School, is_on_offer: Bool) -> Size? {
-  @seats.find_where(seat => seat.school == school and (seat.offered_to is not none) == is_on_offer)
-}
-
-fn World.act(edit self, day: Int, action: Action) {
-  match action {
-    :withdraw(school) => {
-      @lines.push("{day} withdrawal left{day} {school.title}")
-      @make_room(school, day, none)
-    }
-    :add_place(school) => {
-      @lines.push("{day} capacity 1 {school.title}")
-      @make_room(school, day, none)
-    }
-    :offer(school) => {
-      at = @find_seat(school, false) else return
-      @lines.push("{day} offer child{day} {school.title}")
-      @seats[at].offered_to = "child{day}"
-      @chains[@seats[at].chain].was_offered = true
-    }
-    :turn_down(school, is_expiry) => {
-      at = @find_seat(school, true) else return
-      child = @seats[at].offered_to.take() else panic("it's on offer")
-      @lines.push("{day} {if is_expiry { "expiry" } else { "refusal" }} {child} {school.title}")
-    }
-    :accept(school, from, is_named) => if from != school { @accept(day, school, from, is_named) }
+fn as_true_step(step: Step) -> TrueStep {
+  TrueStep {
+    grade: short_name(step.place),
+    opened: step.opened.day,
+    offers: step.offers.map(offer => TrueOffer {
+      child: offer.student,
+      made: offer.made.day,
+      since: offer.since.day,
+      until: offer.until.day,
+      outcome: offer.outcome,
+    }),
+    mover: step.move?.student,
+    family: step.move?.family,
+    idle: step.idle_days,
+    on_offer: step.offer_days,
   }
 }
 
-fn World.accept(edit self, day: Int, school: School, from: School?, is_named: Bool) {
-  seat = @seats.remove(@find_seat(school, true) else return)
-  child = seat.offered_to else panic("it's on offer")
-  @room[Int(school)] -= 1
-  @chains[seat.chain].movers.push(child)
-  @chains[seat.chain].days_lost += day - seat.opened
-
-  acceptance = "{day} acceptance {child} {school.title}"
-  old_school = from else return @lines.push(acceptance)
-  if is_named {
-    @lines.push("{acceptance} {old_school.title}")
-  } else {
-    @lines.extend([acceptance, "{day} withdrawal {child} {old_school.title}"])
-  }
-
-  @make_room(old_school, day, seat.chain)
-}
-
-// Mostly picks a school that has a vacancy, and mostly accepts, so that chains grow.
-fn World.choose(self, edit rng: random.Rng) -> Action {
-  anywhere = School.all[rng.below(School.all.size)]
-  if @seats.is_empty() { return :withdraw(anywhere) }
-  seat = @seats[rng.below(@seats.size)]
-  match rng.below(12) {
-    0 => :withdraw(anywhere)
-    1 => :add_place(anywhere)
-    _ if seat.offered_to is none => :offer(seat.school)
-    2..=4 => :turn_down(seat.school, rng.below(2) == 0)
-    5 => :accept(seat.school, none, false)
-    else => :accept(seat.school, anywhere, rng.below(2) == 0)
+fn as_true_chain(chain: Chain) -> TrueChain {
+  TrueChain {
+    start: chain.opening.cause,
+    steps: chain.steps.map(as_true_step),
+    ending: chain.ending,
   }
 }
 
-test "the chains of an orderly district are rebuilt exactly" (seed: u64) {
-  var rng = random.new(seed)
-  var world = World { room: School.all.map(school => min(school.empty_at_start, 0)) }
-  for _ in 0..School.spare.empty_at_start { world.make_room(:spare, 1, none) }
-  world.act(1, :withdraw(:ash))
-  for day in 2..=30 { world.act(day, world.choose(edit rng)) }
+fn filled(steps: [TrueStep]) -> List<TrueStep> { steps.filter(step => step.mover is not none) }
 
-  found = report_of(world.lines.map(line => line[..]).reversed())
-  rebuilt =
-    found.chains.map(chain => (chain.steps.filter_map(step => step.move?.student), chain.days_lost))
-  expected =
-    world.chains.filter(chain => chain.was_offered).map(chain => (chain.movers, chain.days_lost))
-  expect rebuilt.sorted() == expected.sorted()
-  expect found.idle.sum(grade => grade.still_open) == world.seats.size
-  expect found.doubts == [] and found.swaps == [] and found.promised_twice == []
+fn days_lost(steps: [TrueStep]) -> Int { filled(steps).sum(step => step.idle + step.on_offer) }
+
+fn families(steps: [TrueStep]) -> Int {
+  Set.of(filled(steps).map(step => step.family else step.mover else "")).size
+}
+
+fn check_chains(found: Report, truth: World) {
+  offered = truth.chains.filter(chain => not chain.steps[0].offers.is_empty())
+  expect found.chains.map(chain => "{as_true_chain(chain)}").sorted()
+    == offered.map(chain => "{chain}").sorted()
+  expect found.chains.map(chain => -chain.moves).is_sorted()
+  for chain in found.chains {
+    steps = as_true_chain(chain).steps
+    expect (chain.moves, chain.families, chain.days_lost)
+      == (filled(steps).size, families(steps), days_lost(steps))
+  }
+
+  never_offered = truth.chains.filter(chain => chain.steps[0].offers.is_empty())
+  expect found.never_offered
+      .flat_map(it => List.filled(it.places, "{it.cause} {short_name(it.place)} {it.date.day}"))
+      .sorted()
+    == never_offered.map(it => "{it.start} {it.steps[0].grade} {it.steps[0].opened}").sorted()
+  expect found.opened_nothing
+      .map(it => "{it.date.day} {it.student} {short_name(it.place)}")
+      .sorted()
+    == truth.opened_nothing.sorted()
+}
+
+fn check_totals(found: Report, truth: World) {
+  steps = truth.chains.flat_map(chain => chain.steps)
+  expect (found.totals.moves, found.totals.families, found.totals.days_lost)
+    == (filled(steps).size, families(steps), days_lost(steps))
+
+  for grade in Grade.all {
+    here = steps.filter(step => step.grade == grade.word)
+    open = here.filter(step => step.mover is none)
+    expected = IdleGrade {
+      place: place(grade.word),
+      filled: filled(here).size,
+      still_open: open.size,
+      idle_days_until_filled: filled(here).sum(step => step.idle),
+      idle_days_still_open: open.sum(step => step.idle),
+      offer_days: here.sum(step => step.on_offer),
+    }
+
+    expect found.idle.filter(row => row.place == expected.place)
+      == if here.is_empty() { [] } else { [expected] }
+  }
+}
+
+type OpeningDay = Int where 5 <= it <= 25
+type Allowance = u32 where it <= 5
+
+test "a district is rebuilt exactly" (seed: u64, opening_day: OpeningDay, slow_after: Allowance) {
+  truth = world.live_through_june(seed)
+  settings = Settings { opening_day: june(opening_day), slow_after, as_of: june(world.last_day) }
+  found = report_of(truth.lines.map(line => line[..]).reversed(), settings)
+
+  check_chains(found, truth)
+  check_totals(found, truth)
+  check_blame_by_rerun(found)
+  expect found.doubts == [] and found.swaps == []
+  expect found.promised_twice == [] and found.held_twice == []
 }
