@@ -54,9 +54,9 @@
 - Within a day, places come free before they're offered, so a whole chain can pass in one day.
 - Of the offers that a grade makes on one day, the one that's answered first gets the oldest
   vacancy. On a tie, one that's turned down goes before one that's accepted.
-- An offer with no free place behind it gets the next vacancy. If it's accepted first, it takes a
-  place that's on offer to another child. If there's none, the grade goes over capacity, and the
-  move starts a chain of its own.
+- An offer with no free place behind it gets the next vacancy. If it's accepted first, it takes the
+  place that was most recently put on offer to another child. If there's none, the grade goes over
+  capacity, and the move starts a chain of its own.
 - A swap counts as done all at once, so it never makes a grade overfull, even for a few days.
 - Places that are empty in the seats file count as open from the date of the first record.
 - A chain's days lost leave out a last place that's still open, whose days are shown by themselves.

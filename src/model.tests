@@ -2,6 +2,7 @@
 // its records.
 import ./chains { Chain, Step }
 import ./helpers { june, place, report_of, short_name }
+import ./history { Release }
 import ./idle { IdleGrade }
 import ./report { Report, Settings }
 import ./what_if { check_blame_by_rerun }
@@ -22,6 +23,7 @@ fn as_true_step(step: Step) -> TrueStep {
     family: step.move?.family,
     idle: step.idle_days,
     on_offer: step.offer_days,
+    held_twice: step.held_twice_days,
   }
 }
 
@@ -35,7 +37,9 @@ fn as_true_chain(chain: Chain) -> TrueChain {
 
 fn filled(steps: [TrueStep]) -> List<TrueStep> { steps.filter(step => step.mover is not none) }
 
-fn days_lost(steps: [TrueStep]) -> Int { filled(steps).sum(step => step.idle + step.on_offer) }
+fn days_lost(steps: [TrueStep]) -> Int {
+  filled(steps).sum(step => step.idle + step.on_offer + step.held_twice)
+}
 
 fn families(steps: [TrueStep]) -> Int {
   Set.of(filled(steps).map(step => step.family else step.mover else "")).size
@@ -68,8 +72,10 @@ fn check_totals(found: Report, truth: World) {
   expect (found.totals.moves, found.totals.families, found.totals.days_lost)
     == (filled(steps).size, families(steps), days_lost(steps))
 
+  // A place that was made by going over capacity never stood empty.
+  vacancies = truth.chains.filter(it => it.start != :over_capacity).flat_map(it => it.steps)
   for grade in Grade.all {
-    here = steps.filter(step => step.grade == grade.word)
+    here = vacancies.filter(step => step.grade == grade.word)
     open = here.filter(step => step.mover is none)
     expected = IdleGrade {
       place: place(grade.word),
@@ -85,17 +91,40 @@ fn check_totals(found: Report, truth: World) {
   }
 }
 
+fn check_held_twice(found: Report, truth: World) {
+  held = found.held_twice.map(it => {
+    until = it.until.map(date => "{date.day}") else "still"
+    "{it.student} {short_name(it.kept)} {short_name(it.taken)} {it.since.day} {until}"
+  })
+
+  promised = found.promised_twice.map(it => {
+    "{it.date.day} {short_name(it.place)} {it.student} {it.rival else "full"}"
+  })
+
+  expect held.sorted() == truth.held_twice.sorted()
+  expect promised.sorted() == truth.promised_twice.sorted()
+}
+
 type OpeningDay = Int where 5 <= it <= 25
 type Allowance = u32 where it <= 5
 
-test "a district is rebuilt exactly" (seed: u64, opening_day: OpeningDay, slow_after: Allowance) {
-  truth = world.live_through_june(seed)
-  settings = Settings { opening_day: june(opening_day), slow_after, as_of: june(world.last_day) }
-  found = report_of(truth.lines.map(line => line[..]).reversed(), settings)
+data Options { release: Release, opening_day: OpeningDay, slow_after: Allowance }
 
+fn report_on(truth: World, options: Options) -> Report {
+  report_of(truth.lines.map(line => line[..]).reversed(), Settings {
+    opening_day: june(options.opening_day),
+    slow_after: options.slow_after,
+    as_of: june(world.last_day),
+    release: options.release,
+  })
+}
+
+test "a district is rebuilt exactly" (seed: u64, options: Options) {
+  truth = world.live_through_june(seed, options.release)
+  found = report_on(truth, options)
   check_chains(found, truth)
   check_totals(found, truth)
+  check_held_twice(found, truth)
   check_blame_by_rerun(found)
   expect found.doubts == [] and found.swaps == []
-  expect found.promised_twice == [] and found.held_twice == []
 }

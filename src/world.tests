@@ -3,6 +3,7 @@
 // night at a time, where the program subtracts dates.
 import random
 import ./chains { Ending, Outcome, Start }
+import ./history { Release }
 
 pub const last_day = 30
 
@@ -29,29 +30,39 @@ pub data TrueStep {
   family: Text? = none,
   idle: Int = 0,
   on_offer: Int = 0,
+  held_twice: Int = 0,
 }
 
 pub data TrueChain { start: Start, steps: List<TrueStep> = [], ending: Ending = :still_open }
 
 // An empty place, which is the last step of its chain.
-data Seat { grade: Grade, chain: Size, offer: Offer? = none }
+data Seat { grade: Grade, chain: Size, offer: Offer? = none, turn: Int = 0 }
+
+// A child who has taken a new place, and will give up the old one on a later day.
+data Lingerer { child: Text, grade: Grade, chain: Size, leaves: Int }
 
 pub data World {
   rng: random.Rng,
+  release: Release,
   today: Int = 1,
   children: Int = 0,
+  turns: Int = 0,  // how many times a seat has been put on offer
   room: List<Int>,         // by grade
   seats: List<Seat> = [],  // oldest first
+  waiting: List<Offer> = [],  // offers that have no seat behind them
+  lingerers: List<Lingerer> = [],
 
   // Records can't say which of a day's vacancies came first, so a grade has one cause a day.
   has_opening: Set<(Grade, Int)> = Set(),
   lines: List<Text> = [],
   chains: List<TrueChain> = [],
   opened_nothing: List<Text> = [],
+  held_twice: List<Text> = [],
+  promised_twice: List<Text> = [],
 }
 
-pub fn live_through_june(seed: u64) -> World {
-  var world = World { rng: random.new(seed), room: Grade.all.map(grade => min(grade.room, 0)) }
+pub fn live_through_june(seed: u64, release: Release) -> World {
+  var world = World { rng: random.new(seed), release, room: Grade.all.map(grade => min(grade.room, 0)) }
   for _ in 0..Grade.spare.room { _ = world.make_room(:spare, world.new_chain(:empty_at_start)) }
   world.has_opening.add((:spare, 1))
   world.open_places(:ash)
@@ -88,11 +99,23 @@ fn World.run_day(edit self) {
     if @one_in(3) { @open_places(@any_grade()) }
   }
 
-  @take_answers()
+  for it in @lingerers.filter(it => it.leaves == @today) { @leave(it.child, it.grade, it.chain) }
+  @lingerers.retain(it => it.leaves > @today)
+  @waiting.retain(offer => not offer.is_turned_down_on(@today))
+  @settle()
 
   var grades = copy Grade.all
   @rng.shuffle(edit grades)
   for grade in grades { @make_offers(grade) }
+
+  // By now, no more places can come free today.
+  @waiting.sort_by(offer => (offer.made, offer.child[..]))
+  for offer in @waiting.filter(it => it.ends == @today and it.outcome == :accepted) {
+    @force_in(offer)
+  }
+
+  for offer in copy @waiting { @note_promise(offer) }
+  @waiting.retain(offer => not offer.is_turned_down_on(@today))
 }
 
 fn World.pass_night(edit self) {
@@ -100,6 +123,8 @@ fn World.pass_night(edit self) {
     edit step = @last_step(seat.chain)
     if seat.offer is none { step.idle += 1 } else { step.on_offer += 1 }
   }
+
+  for lingerer in copy @lingerers { @last_step(lingerer.chain).held_twice += 1 }
 }
 
 fn World.open_places(edit self, grade: Grade) {
@@ -169,24 +194,75 @@ fn Offer.rank(self) -> (Int, Int, Bool, Bool, Str) {
   (@made, @ends, @outcome == :unanswered, @outcome == :accepted, @child[..])
 }
 
+// Now and then, a grade makes one offer more than it has places for.
 fn World.make_offers(edit self, grade: Grade) {
   free = @seats.count(seat => seat.grade == grade and seat.offer is none)
-  count = if @one_in(2) { @rng.between(0, free) } else { 0 }
-  for offer in List.filled_by(count, _ => @new_offer(grade)).sorted_by(it => it.rank()) {
+  count = if @one_in(12) { free + 1 } else if @one_in(2) { @rng.between(0, free) } else { 0 }
+  for _ in 0..count {
+    offer = @new_offer(grade)
     @file_offer(offer)
-    @put_on_offer(@free_seat(grade) else panic("there's one for each offer"), offer)
+    @waiting.push(offer)
+  }
+
+  @settle()
+}
+
+// Takes today's answers and gives free seats to offers, until there's no more of either to do.
+fn World.settle(edit self) {
+  @waiting.sort_by(offer => offer.rank())
+  loop {
     @take_answers()
+    at = @waiting.find_where(offer => @free_seat(offer.grade) is not none) else return
+    offer = @waiting.remove(at)
+    @put_on_offer(@free_seat(offer.grade) else panic("it was just found"), offer)
   }
 }
 
+// The grade's seat that was most recently put on offer.
+fn World.latest_seat(self, grade: Grade) -> Size? {
+  turn = try @seats.filter(seat => seat.grade == grade).map(seat => seat.turn).max()
+  @seats.find_where(seat => seat.turn == turn)
+}
+
+fn World.note_promise(edit self, offer: Offer) {
+  if offer.made != @today { return }
+  rival = if @latest_seat(offer.grade) is some(at) { @seats[at].offer?.child } else { none }
+  @promised_twice.push("{@today} {offer.grade.word} {offer.child} {rival else "full"}")
+}
+
+// An offer with no seat is accepted. The child is from outside, so that this can't be a swap.
+fn World.force_in(edit self, offer: Offer) {
+  @note_promise(offer)
+  @waiting.retain(it => it != offer)
+  if @latest_seat(offer.grade) is some(at) {
+    @waiting.push(@seats[at].offer.take() else panic("no seat is free"))
+    edit lost = @last_step(@seats[at].chain).offers.last() else panic("it was on offer")
+    lost.until = @today
+    lost.outcome = :overtaken
+    @put_on_offer(at, offer)
+    @accept(offer, @seats.remove(at).chain, none)
+  } else {
+    chain = @new_chain(:over_capacity)
+    offers: List<TrueOffer> = [offer.shown_from(@today)]
+    @chains[chain].steps.push(TrueStep { grade: offer.grade.word, opened: @today, offers })
+    @accept(offer, chain, none)
+  }
+}
+
+fn Offer.shown_from(self, since: Int) -> TrueOffer {
+  TrueOffer { child: @child, made: @made, since, until: @ends, outcome: @outcome }
+}
+
 fn World.put_on_offer(edit self, at: Size, take offer: Offer) {
-  Offer { child, made, ends, outcome, .. } = offer
-  shown = TrueOffer { child, made, since: @today, until: ends, outcome }
-  @last_step(@seats[at].chain).offers.push(shown)
+  @last_step(@seats[at].chain).offers.push(offer.shown_from(@today))
+  @turns += 1
+  @seats[at].turn = @turns
   @seats[at].offer = offer
 }
 
 fn Offer.ends_on(self, day: Int) -> Bool { @ends == day and @outcome != :unanswered }
+
+fn Offer.is_turned_down_on(self, day: Int) -> Bool { @ends_on(day) and @outcome != :accepted }
 
 fn World.take_answers(edit self) {
   while @seats.find_where(seat => seat.offer is some(it) and it.ends_on(@today)) is some(at) {
@@ -195,20 +271,37 @@ fn World.take_answers(edit self) {
   }
 }
 
-// The child comes from outside the district instead, if `from` won't do.
-fn World.accept(edit self, offer: Offer, chain: Size, from: Grade) {
+// The child comes from outside the district instead, if `old_grade` won't do.
+fn World.accept(edit self, offer: Offer, chain: Size, old_grade: Grade?) {
   @room[Int(offer.grade)] -= 1
   @last_step(chain).mover = offer.child
   @last_step(chain).family = offer.family
   @chains[chain].ending = :no_old_place
 
-  acceptance = "{@today} acceptance {offer.child} {offer.grade.word}"
-  if from == offer.grade or not @has_opening.add((from, @today)) { return @lines.push(acceptance) }
-  if @one_in(2) {
-    @lines.push("{acceptance} {from.word}")
-  } else {
-    @lines.extend([acceptance, "{@today} withdrawal {offer.child} {from.word}"])
+  leaves = if @one_in(3) { min(@today + @rng.between(1, 6), last_day) } else { @today }
+  from = old_grade else offer.grade
+  if from == offer.grade or not @has_opening.add((from, leaves)) {
+    return @lines.push("{@today} acceptance {offer.child} {offer.grade.word}")
   }
 
-  @leave(offer.child, from, chain)
+  both = "{offer.child} {from.word} {offer.grade.word} {@today}"
+  if @release == :on_withdrawal and @one_in(8) {
+    @lines.push("{@today} acceptance {offer.child} {offer.grade.word} {from.word}")
+    @chains[chain].ending = :still_held
+    return @held_twice.push("{both} still")
+  }
+
+  @file_move(offer, from, leaves)
+  if leaves == @today { return @leave(offer.child, from, chain) }
+  @lingerers.push(Lingerer { child: offer.child, grade: from, chain, leaves })
+  @held_twice.push("{both} {leaves}")
+}
+
+// The old place is named by the acceptance, or by a withdrawal, or by both.
+fn World.file_move(edit self, offer: Offer, from: Grade, leaves: Int) {
+  is_named = @one_in(2)
+  acceptance = "{offer.ends} acceptance {offer.child} {offer.grade.word}"
+  @lines.push(if is_named { "{acceptance} {from.word}" } else { acceptance })
+  if is_named and leaves == offer.ends and @release == :on_acceptance and @one_in(2) { return }
+  @lines.push("{leaves} withdrawal {offer.child} {from.word}")
 }
