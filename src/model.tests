@@ -1,12 +1,12 @@
 // Checks that all that the district in world.tests knows of itself can be rebuilt from nothing but
 // its records.
-import ./chains { Chain, Step }
+import ./chains { Chain, Ending, Outcome, Start, Step }
 import ./helpers { june, place, report_of, short_name }
 import ./history { Release }
 import ./idle { IdleGrade }
 import ./report { Report, Settings }
 import ./what_if { check_blame_by_rerun }
-import ./world { Grade, TrueChain, TrueOffer, TrueStep, World }
+import ./world { Grade, TrueChain, TrueOffer, TrueStep, TrueTrade, World }
 
 fn as_true_step(step: Step) -> TrueStep {
   TrueStep {
@@ -41,8 +41,9 @@ fn days_lost(steps: [TrueStep]) -> Int {
   filled(steps).sum(step => step.idle + step.on_offer + step.held_twice)
 }
 
-fn families(steps: [TrueStep]) -> Int {
-  Set.of(filled(steps).map(step => step.family else step.mover else "")).size
+fn families(steps: [TrueStep], trades: [TrueTrade] = []) -> Int {
+  in_chains = filled(steps).map(step => step.family else step.mover else "")
+  Set.of(in_chains + trades.map(trade => trade.family else trade.child)).size
 }
 
 fn check_chains(found: Report, truth: World) {
@@ -69,8 +70,9 @@ fn check_chains(found: Report, truth: World) {
 
 fn check_totals(found: Report, truth: World) {
   steps = truth.chains.flat_map(chain => chain.steps)
+  trades = truth.swaps.flat_map(swap => swap)
   expect (found.totals.moves, found.totals.families, found.totals.days_lost)
-    == (filled(steps).size, families(steps), days_lost(steps))
+    == (filled(steps).size + trades.size, families(steps, trades), days_lost(steps))
 
   // A place that was made by going over capacity never stood empty.
   vacancies = truth.chains.filter(it => it.start != :over_capacity).flat_map(it => it.steps)
@@ -105,6 +107,18 @@ fn check_held_twice(found: Report, truth: World) {
   expect promised.sorted() == truth.promised_twice.sorted()
 }
 
+fn check_swaps(found: Report, truth: World) {
+  swaps = found.swaps.map(swap => swap.moves.map(move => TrueTrade {
+    child: move.student,
+    family: move.family,
+    from: move.from.map(short_name) else "nowhere",
+    to: short_name(move.to),
+    accepted: move.accepted.day,
+  }))
+
+  expect swaps == truth.swaps
+}
+
 type OpeningDay = Int where 5 <= it <= 25
 type Allowance = u32 where it <= 5
 
@@ -125,6 +139,28 @@ test "a district is rebuilt exactly" (seed: u64, options: Options) {
   check_chains(found, truth)
   check_totals(found, truth)
   check_held_twice(found, truth)
+  check_swaps(found, truth)
   check_blame_by_rerun(found)
-  expect found.doubts == [] and found.swaps == []
+  expect found.doubts == []
+}
+
+// Otherwise the test above could go on passing while it tried very little.
+test "a few districts are enough to have every kind of thing happen" {
+  options = Options { release: :on_withdrawal, opening_day: 15, slow_after: 2 }
+  reports = List.filled_by(30, seed => {
+    report_on(world.live_through_june(u64(seed), options.release), options)
+  })
+
+  all = reports.flat_map(found => found.chains)
+  offers = all.flat_map(chain => chain.steps.flat_map(step => step.offers))
+  slow_offers = reports.flat_map(found => found.slow_offers)
+  expect Start.all.all(start => all.any(chain => chain.opening.cause == start))
+  expect Ending.all.all(ending => all.any(chain => chain.ending == ending))
+  expect Outcome.all.all(outcome => offers.any(offer => offer.outcome == outcome))
+  expect all.any(chain => chain.moves >= 5) and all.any(chain => chain.families < chain.moves)
+  expect all.any(chain => chain.moves >= 2 and chain.days_lost == 0)
+  expect all.any(chain => chain.steps.any(step => step.held_twice_days > 0))
+  expect slow_offers.any(slow => slow.pushed_alone > 0)
+  expect slow_offers.any(slow => slow.pushed_with_others > 0)
+  expect reports.any(found => found.swaps.any(swap => swap.moves.size == 3))
 }

@@ -9,12 +9,12 @@ pub const last_day = 30
 
 // `room` is the capacity less the enrollment, in `helpers.seats`.
 pub table Grade | word: Str | room: Int {
-  ash    | "Ash"    | 0
-  over   | "Over"   | -2
-  spare  | "Spare"  | 2
-  twin_1 | "Twin"   | 0
-  twin_2 | "Twin/2" | 0
-  vale_2 | "Vale/2" | -1
+  ash           | "Ash"     | 0
+  over          | "Over"    | -2
+  spare         | "Spare"   | 2
+  twin_1        | "Twin"    | 0
+  twin_2        | "Twin/2"  | 0
+  vale_2        | "Vale/2"  | -1
 }
 
 // An offer knows from the start how and when it will end.
@@ -35,6 +35,8 @@ pub data TrueStep {
 
 pub data TrueChain { start: Start, steps: List<TrueStep> = [], ending: Ending = :still_open }
 
+pub data TrueTrade { child: Text, family: Text?, from: Text, to: Text, accepted: Int }
+
 // An empty place, which is the last step of its chain.
 data Seat { grade: Grade, chain: Size, offer: Offer? = none, turn: Int = 0 }
 
@@ -46,24 +48,35 @@ pub data World {
   release: Release,
   today: Int = 1,
   children: Int = 0,
-  turns: Int = 0,  // how many times a seat has been put on offer
-  room: List<Int>,         // by grade
-  seats: List<Seat> = [],  // oldest first
+  turns: Int = 0,             // how many times a seat has been put on offer
+  room: List<Int>,            // by grade
+  seats: List<Seat> = [],     // oldest first
   waiting: List<Offer> = [],  // offers that have no seat behind them
   lingerers: List<Lingerer> = [],
 
   // Records can't say which of a day's vacancies came first, so a grade has one cause a day.
   has_opening: Set<(Grade, Int)> = Set(),
+  offered_today: Set<Grade> = Set(),
+  next_swap_day: Int = 1,
   lines: List<Text> = [],
   chains: List<TrueChain> = [],
+  swaps: List<List<TrueTrade>> = [],
   opened_nothing: List<Text> = [],
   held_twice: List<Text> = [],
   promised_twice: List<Text> = [],
 }
 
 pub fn live_through_june(seed: u64, release: Release) -> World {
-  var world = World { rng: random.new(seed), release, room: Grade.all.map(grade => min(grade.room, 0)) }
-  for _ in 0..Grade.spare.room { _ = world.make_room(:spare, world.new_chain(:empty_at_start)) }
+  var world = World {
+    rng: random.new(seed),
+    release,
+    room: Grade.all.map(grade => min(grade.room, 0)),
+  }
+
+  for _ in 0..Grade.spare.room {
+    _ = world.make_room(:spare, world.new_chain(:empty_at_start))
+  }
+
   world.has_opening.add((:spare, 1))
   world.open_places(:ash)
   for day in 1..=last_day {
@@ -116,6 +129,8 @@ fn World.run_day(edit self) {
 
   for offer in copy @waiting { @note_promise(offer) }
   @waiting.retain(offer => not offer.is_turned_down_on(@today))
+  if @today >= @next_swap_day and @one_in(4) { @swap() }
+  @offered_today = Set()
 }
 
 fn World.pass_night(edit self) {
@@ -202,6 +217,7 @@ fn World.make_offers(edit self, grade: Grade) {
     offer = @new_offer(grade)
     @file_offer(offer)
     @waiting.push(offer)
+    @offered_today.add(grade)
   }
 
   @settle()
@@ -240,12 +256,12 @@ fn World.force_in(edit self, offer: Offer) {
     lost.until = @today
     lost.outcome = :overtaken
     @put_on_offer(at, offer)
-    @accept(offer, @seats.remove(at).chain, none)
+    @accept(offer, @seats.remove(at).chain, is_from_outside: true)
   } else {
     chain = @new_chain(:over_capacity)
     offers: List<TrueOffer> = [offer.shown_from(@today)]
     @chains[chain].steps.push(TrueStep { grade: offer.grade.word, opened: @today, offers })
-    @accept(offer, chain, none)
+    @accept(offer, chain, is_from_outside: true)
   }
 }
 
@@ -267,22 +283,24 @@ fn Offer.is_turned_down_on(self, day: Int) -> Bool { @ends_on(day) and @outcome 
 fn World.take_answers(edit self) {
   while @seats.find_where(seat => seat.offer is some(it) and it.ends_on(@today)) is some(at) {
     offer = @seats[at].offer.take() else panic("it's on offer")
-    if offer.outcome == :accepted { @accept(offer, @seats.remove(at).chain, @any_grade()) }
+    if offer.outcome == :accepted {
+      @accept(offer, @seats.remove(at).chain, is_from_outside: @one_in(8))
+    }
   }
 }
 
-// The child comes from outside the district instead, if `old_grade` won't do.
-fn World.accept(edit self, offer: Offer, chain: Size, old_grade: Grade?) {
+fn World.accept(edit self, offer: Offer, chain: Size, is_from_outside: Bool) {
   @room[Int(offer.grade)] -= 1
   @last_step(chain).mover = offer.child
   @last_step(chain).family = offer.family
   @chains[chain].ending = :no_old_place
 
   leaves = if @one_in(3) { min(@today + @rng.between(1, 6), last_day) } else { @today }
-  from = old_grade else offer.grade
-  if from == offer.grade or not @has_opening.add((from, leaves)) {
-    return @lines.push("{@today} acceptance {offer.child} {offer.grade.word}")
-  }
+  choices =
+    Grade.all.filter(it => it != offer.grade and it != :ash and not @has_opening.has((it, leaves)))
+  from = (if is_from_outside { none } else { @rng.choice(choices) })
+    else return @lines.push("{@today} acceptance {offer.child} {offer.grade.word}")
+  @has_opening.add((from, leaves))
 
   both = "{offer.child} {from.word} {offer.grade.word} {@today}"
   if @release == :on_withdrawal and @one_in(8) {
@@ -304,4 +322,39 @@ fn World.file_move(edit self, offer: Offer, from: Grade, leaves: Int) {
   @lines.push(if is_named { "{acceptance} {from.word}" } else { acceptance })
   if is_named and leaves == offer.ends and @release == :on_acceptance and @one_in(2) { return }
   @lines.push("{leaves} withdrawal {offer.child} {from.word}")
+}
+
+// Whether an offer that's made here now would certainly have no vacancy, and no other offer ahead.
+fn World.is_quiet(self, grade: Grade) -> Bool {
+  @free_seat(grade) is none
+    and not @offered_today.has(grade)
+    and @waiting.all(offer => offer.grade != grade)
+}
+
+// Two or three children take each other's places, which changes no seat. So that the records can be
+// read only one way, one of them leaves Ash, which no other mover does within a week.
+fn World.swap(edit self) {
+  others = Grade.all.filter(grade => grade != :ash and @is_quiet(grade))
+  if not @is_quiet(:ash) or others.is_empty() { return }
+  grades = [Grade.ash][..] + @rng.sample(others, min(@rng.between(1, 2), others.size))
+
+  var trades = List<TrueTrade>()
+  for at, grade in grades {
+    from = grades[(at + grades.size - 1) % grades.size]
+    made = min(@today + if from == :ash { @rng.below(8) } else { 0 }, last_day)
+    ends = min(made + if at == 0 { 0 } else { @rng.below(10) }, last_day)
+    leaves = min(ends + @rng.below(2), last_day)
+    offer = Offer { ..@new_offer(grade), made, ends, outcome: :accepted }
+    @file_offer(offer)
+    @file_move(offer, from, leaves)
+    if leaves > ends {
+      @held_twice.push("{offer.child} {from.word} {grade.word} {ends} {leaves}")
+    }
+
+    Offer { child, family, .. } = offer
+    trades.push(TrueTrade { child, family, from: from.word, to: grade.word, accepted: ends })
+  }
+
+  @swaps.push(trades)
+  @next_swap_day = @today + 8
 }
