@@ -34,6 +34,7 @@ pub data Attempt {
 pub type Timing = on_time | late | pushed_late
 
 pub data Move {
+  id: OfferId = 0,  // JSON skips this, and so asks for a default.
   student: Text,
   family: Text?,
   accepted: Date,
@@ -44,16 +45,21 @@ pub data Move {
   left: Date?,  // when the old place was given up
 }
 
+pub Move is Json { skip id }
+
 // One place, from when it opened until the child who took it gave up their old one.
 pub data Step {
   place: Place,
   opened: Date,
+  freed_by: OfferId?,  // none at the start of a chain
   offers: List<Attempt>,
   move: Move?,  // none if the place is still open
   idle_days: Int,
   offer_days: Int,
   held_twice_days: Int,
 }
+
+pub Step is Json { skip freed_by }
 
 pub fn Step.days_lost(self) -> Int { @idle_days + @offer_days + @held_twice_days }
 
@@ -189,6 +195,7 @@ pub fn Linker.move(self, id: OfferId) -> Move {
   offer = @history.offers[id]
   leaving: Leaving? = @leavings.get(id).map(at => @history.leavings[at])
   Move {
+    id,
     student: offer.student,
     family: @history.families.get(offer.student),
     accepted: offer.ended,
@@ -216,6 +223,7 @@ fn Linker.step(self, vacancy: Vacancy) -> Step {
   Step {
     place: @place(vacancy.grade),
     opened: vacancy.opened,
+    freed_by: if vacancy.cause is :move(id) { id } else { none },
     offers,
     idle_days: wait.idle,
     offer_days: wait.on_offer,

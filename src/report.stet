@@ -1,11 +1,12 @@
 // Works out everything that the command reports.
 import json { Json }
 import time { Date }
+import ./audit
 import ./chains { Calendar, Chain, Linker, Move, Opening, Place }
 import ./district { District }
-import ./history { Doubt, History, Overlap, Release }
+import ./history { Doubt, History, OfferId, Overlap, Release }
 import ./idle { IdleGrade }
-import ./ledger { Promise }
+import ./ledger { Promise, Replay }
 import ./records { Records }
 import ./slow { SlowOffer }
 
@@ -19,7 +20,9 @@ pub data Settings {
 }
 
 // A child left an overfull grade.
-pub data Absorbed { date: Date, student: Text, place: Place }
+pub data Absorbed { date: Date, student: Text, place: Place, move: OfferId? }
+
+pub Absorbed is Json { skip move }
 
 // Each move is into the place that the next one leaves, and the last is into the first one's.
 pub data Swap { moves: List<Move> }
@@ -74,7 +77,40 @@ pub fn build(district: District, take all: Records, settings: Settings) -> Repor
   past = history.trace(take all.of_children, district, as_of, settings.release)
   replay = ledger.replay(district, past, all.added, first_record)
   Settings { opening_day, slow_after, .. } = settings
-  linker = Linker.new(district, past, replay, Calendar { as_of, opening_day, slow_after })
+  assemble(district, past, replay, first_record, Calendar { as_of, opening_day, slow_after })
+}
+
+// The move for each place that's shown being filled.
+fn Report.filling(self) -> List<OfferId> {
+  @chains.flat_map(chain => chain.steps.filter_map(step => step.move?.id)) + @swapping()
+}
+
+// The move for each place that's shown being given up by a mover.
+fn Report.freeing(self) -> List<OfferId> {
+  @chains.flat_map(chain => chain.steps.filter_map(step => step.freed_by))
+    + @opened_nothing.filter_map(absorbed => absorbed.move)
+    + @swapping()
+}
+
+fn Report.swapping(self) -> List<OfferId> {
+  @swaps.flat_map(swap => swap.moves.map(move => move.id))
+}
+
+fn assemble(
+  district: District,
+  past: History,
+  replay: Replay,
+  first_record: Date,
+  calendar: Calendar,
+) -> Report {
+  // These hold because of the check at the end, which panics rather than give a wrong report.
+  claim if succeeds { audit.fills_exactly_one(past.offers, result.filling()) }
+  claim if succeeds {
+    audit.frees_at_most_one(past.offers, past.leavings, result.freeing())
+  }
+
+  Calendar { as_of, opening_day, slow_after } = calendar
+  linker = Linker.new(district, past, replay, calendar)
   var linked = linker.chains()
   slow_offers = slow.find(edit linked, opening_day)
   never_offered = replay.vacancies
@@ -84,11 +120,7 @@ pub fn build(district: District, take all: Records, settings: Settings) -> Repor
 
   moves = linked.flat_map(chain => chain.steps.filter_map(step => step.move))
     + swaps.flat_map(swap => swap.moves)
-  if moves.size != past.offers.count(offer => offer.outcome == :accepted) {
-    panic("a move was lost or counted twice")
-  }
-
-  Report {
+  found = Report {
     first_record,
     as_of,
     opening_day,
@@ -109,10 +141,21 @@ pub fn build(district: District, take all: Records, settings: Settings) -> Repor
     never_offered,
     opened_nothing: replay.absorbed.map(id => {
       leaving = past.leavings[id]
-      Absorbed { date: leaving.date, student: leaving.student, place: linker.place(leaving.grade) }
+      place = linker.place(leaving.grade)
+      Absorbed { date: leaving.date, student: leaving.student, place, move: leaving.move }
     }),
     chains: linked,
   }
+
+  if not audit.check_filled(past.offers, found.filling()) {
+    panic("a move was lost or counted twice")
+  }
+
+  if not audit.check_freed(past.offers, past.leavings, found.freeing()) {
+    panic("a place that a move freed was lost or counted twice")
+  }
+
+  found
 }
 
 fn held_twice(overlap: Overlap, past: History, linker: Linker, as_of: Date) -> HeldTwice {

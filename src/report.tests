@@ -1,4 +1,6 @@
-import ./helpers { report_of }
+import sim
+import tasks
+import ./helpers { june, records_of, report_of, small_district }
 
 fn held(lines: [Str]) -> List<Text> {
   report_of(lines).held_twice.map(it => {
@@ -40,4 +42,37 @@ test "a place isn't promised twice if it came free that day, or through a swap" 
   expect promised(["1 withdraw zed Ash", "2 offer bo Ash 4", "4 offer ann Ash"]) == []
   expect promised(["1 offer ann Ash", "1 accept bo Spare Ash"]) == []
   expect promised(["1 offer ann Ash", "3 accept ann Ash Birch", "3 accept bo Birch Ash"]) == []
+}
+
+// Returns whether a report is made, after `spoil` has changed the replay of a chain and a swap.
+fn is_reported(spoil: fn(edit Replay)) -> Bool {
+  district = small_district()
+  all = records_of([
+    "1 accept ann Ash Birch",
+    "2 accept bo Birch Over",
+    "3 accept cy Cedar Dale",
+    "3 accept di Dale Cedar",
+  ])
+
+  past = history.trace(all.of_children, district, june(30), :on_acceptance)
+  var replay = ledger.replay(district, past, [], june(1))
+  spoil(edit replay)
+  calendar = Calendar { as_of: june(30), opening_day: june(20), slow_after: 5 }
+  _ = tasks.isolated(() => assemble(district, past, replay, june(1), calendar)) catch _ {
+    return false
+  }
+
+  true
+}
+
+test "no report is made from a replay that loses one move and doubles another" {
+  sim.allow_panics(1)
+  expect is_reported(_ => {})
+  expect not is_reported(replay => replay.swaps = [[2, 2]])
+}
+
+test "no report is made from a replay in which a move frees two places, or loses one" {
+  sim.allow_panics(2)
+  expect not is_reported(replay => replay.absorbed.push(0))
+  expect not is_reported(replay => replay.absorbed.clear())
 }
