@@ -60,15 +60,54 @@ type Tracer {
   doubts: List<Doubt> = [],
 }
 
+spec fn is_move_by(student: Str, move: OfferId?, offers: [Offer]) -> Bool {
+  if move is some(id) {
+    id < offers.size and offers[id].student == student and offers[id].outcome == :accepted
+  } else {
+    true
+  }
+}
+
+// The child's offers and moves are their own, and none of the moves frees two places.
+spec fn is_sound(child: Child, student: Str, offers: [Offer]) -> Bool {
+  every id in child.offers { id < offers.size and offers[id].student == student }
+    and every stay in child.stays {
+      is_move_by(student, stay.arrival, offers) and is_move_by(student, stay.move, offers)
+    }
+    and every id: OfferId { child.stays.count(stay => stay.move == id) <= 1 }
+}
+
+// No offer is dropped or changes hands, and no acceptance is undone.
+spec fn grows(before: [Offer], after: [Offer]) -> Bool {
+  before.size <= after.size and every id, offer in before {
+    after[id].student == offer.student
+      and (offer.outcome != :accepted or after[id].outcome == :accepted)
+  }
+}
+
 // No record may be dated after `as_of`.
 pub fn trace(take all: List<Record>, district: District, as_of: Date, release: Release) -> History {
+  // A move frees at most one place.
+  claim every id: OfferId { result.leavings.count(leaving => leaving.move == id) <= 1 }
+
+  // Only an accepted offer frees a place, and it's that same child's.
+  claim every leaving in result.leavings {
+    is_move_by(leaving.student, leaving.move, result.offers)
+  }
+
   all.sort_by(record => (record.date, record.student[..], tie_break(record)))
 
   var tracer = Tracer { district, as_of, release }, children = Map<Text, Child>()
   for day in all.chunks_by(record => (record.date, record.student[..])) {
+    invariant every student, child in children { is_sound(child, student, tracer.offers) }
+
     edit child = children.get_or_insert(day[0].student, Child {})
     var pending = day.sorted_by(record => tracer.turn(child, record))
+    spec before = tracer.offers
     while not pending.is_empty() {
+      invariant every record in pending { record.student == day[0].student }
+      invariant is_sound(child, day[0].student, tracer.offers) and grows(before, tracer.offers)
+
       record = pending.remove(child.next_of(pending))
       tracer.apply(edit child, record)
     }
@@ -76,13 +115,35 @@ pub fn trace(take all: List<Record>, district: District, as_of: Date, release: R
 
   Tracer { offers, families, doubts, .. } = take tracer
   overlaps = list_overlaps(children, offers)
-  History { offers, leavings: list_leavings(children), overlaps, families, doubts }
+  leavings = list_leavings(children, proof_only(offers))
+  History { offers, leavings, overlaps, families, doubts }
 }
 
-fn list_leavings(children: Map<Text, Child>) -> List<Leaving> {
+fn list_leavings(children: Map<Text, Child>, offers: ProofOnly<List<Offer>>) -> List<Leaving> {
+  proved require every student, child in children { is_sound(child, student, offers) }
+  claim every id: OfferId { result.count(leaving => leaving.move == id) <= 1 }
+  claim every leaving in result { is_move_by(leaving.student, leaving.move, offers) }
+
   var leavings = List<Leaving>()
   for student, child in children {
-    for Stay { grade, arrival, move, end } in child.stays {
+    invariant every id: OfferId { leavings.count(leaving => leaving.move == id) <= 1 }
+    invariant every leaving in leavings {
+      is_move_by(leaving.student, leaving.move, offers) and not _rest.has(leaving.student)
+    }
+
+    spec earlier = leavings
+    for done, Stay { grade, arrival, move, end } in child.stays {
+      invariant every id: OfferId {
+        leavings.count(leaving => leaving.move == id)
+          <= earlier.count(leaving => leaving.move == id)
+            + child.stays[..done].count(stay => stay.move == id)
+      }
+
+      invariant every leaving in leavings {
+        is_move_by(leaving.student, leaving.move, offers)
+          and (leaving.student == student or earlier.has(leaving))
+      }
+
       End { date, source, .. } = end else continue
       leavings.push(Leaving { student, grade, date, arrival, move, source })
     }
@@ -163,6 +224,9 @@ fn Child.holds(self, grade: GradeId) -> Bool {
 }
 
 fn Tracer.apply(edit self, edit child: Child, record: Record) {
+  proved require is_sound(child, record.student, @offers)
+  claim is_sound(child, record.student, @offers) and grows(old @offers, @offers)
+
   if record.family is some(family) {
     known = copy @families.get_or_insert(record.student, family)
     if known != family {
@@ -241,6 +305,9 @@ fn Tracer.end_offer(edit self, child: Child, record: Record, outcome: Outcome) {
 }
 
 fn Tracer.accept(edit self, edit child: Child, record: Record, from: GradeId?) {
+  proved require is_sound(child, record.student, @offers)
+  claim is_sound(child, record.student, @offers) and grows(old @offers, @offers)
+
   if child.holds(record.grade) { return @set_aside(record, "already has a place at") }
 
   // With no offer on record, it counts as offered and accepted on the same day.
@@ -263,6 +330,11 @@ fn Tracer.leave_named_place(
   id: OfferId,
   from: GradeId,
 ) {
+  proved require is_sound(child, record.student, @offers)
+    and is_move_by(record.student, id, @offers)
+  proved require every stay in child.stays { stay.move != id }
+  claim is_sound(child, record.student, @offers) and grows(old @offers, @offers)
+
   at = child.latest_stay(from)
   edit stay = child.stays[at]
   if stay.move is not none {
@@ -289,6 +361,9 @@ fn Tracer.link_early_withdrawal(edit self, edit stay: Stay, id: OfferId) {
 }
 
 fn Tracer.withdraw(edit self, edit child: Child, record: Record) {
+  proved require is_sound(child, record.student, @offers)
+  claim is_sound(child, record.student, @offers) and grows(old @offers, @offers)
+
   at = child.latest_stay(record.grade)
   if child.stays[at].end is some(end) and end.is_withdrawal {
     return @set_aside(record, "has already withdrawn from")
@@ -308,6 +383,10 @@ fn Child.latest_stay(edit self, grade: GradeId) -> Size {
 
 // The child's first move since this stay began that hasn't freed a place and hasn't been given up.
 fn Child.move_out_of(self, at: Size) -> OfferId? {
+  claim if result is some(id) {
+    @stays.any(stay => stay.arrival == id) and every stay in @stays { stay.move != id }
+  }
+
   for later in @stays[at + 1..] {
     id = later.arrival else continue
     was_given_up = later.end is not none and later.move is none
