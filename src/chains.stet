@@ -6,7 +6,8 @@ import ./blame
 import ./days
 import ./district { District, GradeId }
 import ./history { History, Leaving, Offer, OfferId }
-import ./ledger { Hold, Replay, Vacancy }
+import ./ledger { Replay }
+import ./stock { Hold, Vacancy }
 
 pub data Place { school: Text, grade: Text }
 

@@ -2,32 +2,13 @@
 import time { Date }
 import ./district { District, GradeId }
 import ./history { History, OfferId }
-import ./pool { Pool }
 import ./records { AddedPlaces }
 import ./sheet { BadInput }
+import ./stock { Cause, Hold, Stock, Vacancy }
 import ./swaps { Finder, Transfer }
 
 // A position in `History.leavings`.
 pub type LeavingId = Size
-
-pub type Cause = empty_at_start | added_capacity | withdrawal(student: Text) | move(OfferId)
-
-// The time for which one offer kept a vacancy from everyone else.
-pub data Hold {
-  offer: OfferId,
-  since: Date,
-  until: Date,
-  was_overtaken: Bool = false,  // another child accepted the same place first
-}
-
-pub data Vacancy {
-  grade: GradeId,
-  opened: Date,
-  cause: Cause,
-  places: Int = 1,  // Places that opened together share a Vacancy until they're offered.
-  holds: List<Hold> = [],
-  filled_by: OfferId? = none,
-}
 
 // An offer that had no free place behind it when it was made. With no rival, the grade was full.
 pub data Promise { offer: OfferId, rival: OfferId? }
@@ -43,19 +24,14 @@ pub data Replay {
 // A waiting offer is out, but has no vacancy behind it.
 type Status = not_made | waiting | holding(number: Size) | over
 
-// One grade's vacancies and offers. `waiting` and `holders` may list offers that have moved on.
-type Desk {
-  pool: Pool,
-  offered: List<Vacancy> = [],  // by their numbers in the pool
-  never_offered: Deque<Vacancy> = Deque(),
-  waiting: Heap<OfferId> = Heap(),
-  holders: List<OfferId> = [],
-}
+// One grade's offers. Either list may hold some that have moved on.
+type Desk { waiting: Heap<OfferId> = Heap(), holders: List<OfferId> = [] }
 
 type Ledger {
   district: read District,
   history: read History,
   today: Date,
+  stocks: List<Stock>,
   desks: List<Desk>,
   finder: Finder,
   statuses: List<Status>,
@@ -91,7 +67,8 @@ pub fn replay(district: District, history: History, added: [AddedPlaces], start:
     district,
     history,
     today: start,
-    desks: district.grades.map(grade => Desk { pool: Pool.new(grade.capacity, grade.enrolled) }),
+    stocks: List.filled_by(district.grades.size, id => Stock.new(id, district.grades[id], start)),
+    desks: district.grades.map(_ => Desk {}),
     finder: Finder.new(history, district.grades.size),
     statuses: List.filled(history.offers.size, Status.not_made),
     is_gone: List.filled(history.leavings.size, false),
@@ -103,7 +80,7 @@ pub fn replay(district: District, history: History, added: [AddedPlaces], start:
   }
 
   for grade in 0..district.grades.size {
-    ledger.open(grade, :empty_at_start, ledger.desks[grade].pool.never_offered)
+    if ledger.stocks[grade].pool.has_room() { ledger.changed.push_back(grade) }
   }
 
   entries = agenda(history, added)
@@ -117,11 +94,7 @@ pub fn replay(district: District, history: History, added: [AddedPlaces], start:
   // An offer that turned out to be part of a swap had a place behind it after all.
   swapped = Set.of(result.swaps.flat_map(moves => moves))
   result.empty_promises.retain(promise => not swapped.has(promise.offer))
-  for desk in take ledger.desks {
-    result.vacancies.append(take desk.offered)
-    result.vacancies.append((take desk.never_offered).into_list())
-  }
-
+  for each_stock in take ledger.stocks { result.vacancies.append(each_stock.into_vacancies()) }
   result
 }
 
@@ -129,9 +102,8 @@ fn Ledger.run_day(edit self, entries: [Entry]) {
   var answered = List<OfferId>()
   for entry in entries {
     match entry {
-      :capacity(added) => {
-        places = @desks[added.grade].pool.add_capacity(added.places)
-        @open(added.grade, :added_capacity, places)
+      :capacity(added) => if @stocks[added.grade].add_capacity(added.places, @today) {
+        @changed.push_back(added.grade)
       }
       :leaving(id) => @leave_if_due(id)
       :answer(id) => {
@@ -172,12 +144,6 @@ fn Ledger.latest_holder(edit self, grade: GradeId) -> OfferId? {
 
 fn Ledger.is_move(self, id: OfferId) -> Bool { @history.offers[id].outcome == :accepted }
 
-fn Ledger.open(edit self, grade: GradeId, take cause: Cause, places: Int) {
-  if places == 0 { return }
-  @desks[grade].never_offered.push_back(Vacancy { grade, opened: @today, cause, places })
-  @changed.push_back(grade)
-}
-
 // A child can't leave before the moves that lead to it, which may be later in the same day.
 fn Ledger.leave_if_due(edit self, id: LeavingId) {
   leaving = @history.leavings[id]
@@ -185,19 +151,14 @@ fn Ledger.leave_if_due(edit self, id: LeavingId) {
   if not (@is_over(leaving.arrival) and @is_over(leaving.move)) { return }
 
   @is_gone[id] = true
-  if @desks[leaving.grade].pool.enrolled == 0 {
+  if @stocks[leaving.grade].pool.enrolled == 0 {
     message = "{leaving.student} leaves {@district.name(leaving.grade)}, which has nobody enrolled"
     fail BadInput { source: leaving.source, message }
   }
 
-  if @desks[leaving.grade].pool.withdraw() {
-    cause: Cause = if leaving.move is some(move) {
-      :move(move)
-    } else {
-      :withdrawal(leaving.student)
-    }
-
-    @open(leaving.grade, cause, 1)
+  cause: Cause = if leaving.move is some(move) { :move(move) } else { :withdrawal(leaving.student) }
+  if @stocks[leaving.grade].withdraw(cause, @today) {
+    @changed.push_back(leaving.grade)
   } else {
     @replay.absorbed.push(id)
   }
@@ -230,7 +191,7 @@ fn Ledger.serve_waiting_offers(edit self) {
   while @changed.pop_front() is some(grade) {
     while copy @desks[grade].waiting.peek() is some(id) {
       number = if @statuses[id] == :waiting {
-        some(@desks[grade].reserve() else break)
+        some(@stocks[grade].reserve() else break)
       } else {
         none
       }
@@ -241,29 +202,11 @@ fn Ledger.serve_waiting_offers(edit self) {
   }
 }
 
-// Puts the oldest free vacancy on offer, and returns its number.
-fn Desk.reserve(edit self) -> Size? {
-  number = try @pool.reserve()
-  if number == @offered.size {
-    edit oldest = @never_offered.first() else panic("the pool counts the same vacancies")
-    @offered.push(Vacancy { ..oldest, places: 1 })
-    oldest.places -= 1
-    if oldest.places == 0 { @never_offered.pop_front() }
-  }
-
-  number
-}
-
 fn Ledger.hold(edit self, id: OfferId, number: Size) {
   offer = @history.offers[id]
   @statuses[id] = :holding(number)
   @desks[offer.grade].holders.push(id)
-  @desks[offer.grade].offered[number].holds.push(Hold {
-    offer: id,
-    since: @today,
-    until: offer.ended,
-  })
-
+  @stocks[offer.grade].add_hold(number, Hold { offer: id, since: @today, until: offer.ended })
   if offer.ended == @today and offer.outcome != :unanswered { @answer(id) }
 }
 
@@ -272,12 +215,11 @@ fn Ledger.answer(edit self, id: OfferId) {
   grade = @history.offers[id].grade
   match @statuses[id] {
     :holding(number) if @is_move(id) => {
-      @desks[grade].pool.fill(number)
-      @desks[grade].offered[number].filled_by = id
+      @stocks[grade].fill(number, id)
       @finish_move(id)
     }
     :holding(number) => {
-      @desks[grade].pool.put_back(number)
+      @stocks[grade].put_back(number)
       @statuses[id] = :over
       @changed.push_back(grade)
     }
@@ -346,17 +288,15 @@ fn Ledger.force_in(edit self, stuck: [OfferId]) {
 fn Ledger.force_one_in(edit self, id: OfferId) {
   grade = @history.offers[id].grade
   if @history.offers[id].made == @today { @note_empty_promise(id) }
-  if not @desks[grade].pool.has_room() {
-    @desks[grade].pool.overfill()
+  if not @stocks[grade].pool.has_room() {
+    @stocks[grade].overfill()
     @replay.over_capacity.push(id)
     return @finish_move(id)
   }
 
   rival = @latest_holder(grade) else panic("a vacancy that isn't free is on offer")
   :holding(number) = @statuses[rival] else panic("the rival holds it")
-  edit hold = @desks[grade].offered[number].holds.last() else panic("the rival holds it")
-  hold.until = @today
-  hold.was_overtaken = true
+  @stocks[grade].overtake(number, @today)
   @wait(rival)
   @hold(id, number)
 }

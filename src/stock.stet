@@ -1,0 +1,156 @@
+// One grade's vacancies, with where each came from and who was offered it. The pool does the
+// counting, and nothing else can change these lists, so they always agree with it.
+import time { Date }
+import ./district { Grade, GradeId }
+import ./history { OfferId }
+import ./pool { Pool }
+
+pub type Cause = empty_at_start | added_capacity | withdrawal(student: Text) | move(OfferId)
+
+// The time for which one offer kept a vacancy from everyone else.
+pub data Hold {
+  offer: OfferId,
+  since: Date,
+  until: Date,
+  was_overtaken: Bool = false,  // another child accepted the same place first
+}
+
+pub data Vacancy {
+  grade: GradeId,
+  opened: Date,
+  cause: Cause,
+  places: Int = 1,  // Places that opened together share a Vacancy until they're offered.
+  holds: List<Hold> = [],
+  filled_by: OfferId? = none,
+}
+
+pub type Stock {
+  grade: GradeId,
+  pub readonly pool: Pool,
+  pub readonly offered: List<Vacancy> = [],  // by their numbers in the pool
+  pub readonly never_offered: Deque<Vacancy> = Deque(),
+}
+  claim @offered.size == @pool.states.size and every number, vacancy in @offered {
+    vacancy.places == 1 and (vacancy.filled_by is none) == (@pool.states[number] != :filled)
+  }
+
+  claim @never_offered.items().sum(vacancy => vacancy.places) == @pool.never_offered
+  claim every vacancy in @never_offered.items() { vacancy.places > 0 and vacancy.filled_by is none }
+
+// How many places this move fills.
+pub spec fn fills(vacancies: [Vacancy], move: OfferId) -> Int {
+  vacancies.count(vacancy => vacancy.filled_by == move)
+}
+
+pub fn Stock.new(id: GradeId, grade: Grade, today: Date) -> Stock {
+  claim result.pool.capacity == grade.capacity and result.pool.enrolled == grade.enrolled
+  claim result.offered.is_empty()
+
+  pool = Pool.new(grade.capacity, grade.enrolled)
+  var never_offered = Deque<Vacancy>()
+  if pool.never_offered > 0 {
+    places = pool.never_offered
+    never_offered.push_back(Vacancy { grade: id, opened: today, cause: :empty_at_start, places })
+  }
+
+  Stock { grade: id, pool, never_offered }
+}
+
+// Returns whether any vacancy opens.
+pub fn Stock.add_capacity(edit self, added: u32, today: Date) -> Bool {
+  claim @pool.capacity == old @pool.capacity + added and @pool.enrolled == old @pool.enrolled
+  claim @offered == old @offered
+
+  places = @pool.add_capacity(added)
+  if places == 0 { return false }
+  @never_offered.push_back(Vacancy { grade: @grade, opened: today, cause: :added_capacity, places })
+  true
+}
+
+// Takes one child off the roll, and returns whether that opens a vacancy.
+pub fn Stock.withdraw(edit self, take cause: Cause, today: Date) -> Bool {
+  claim @pool.enrolled == old @pool.enrolled - 1 and @pool.capacity == old @pool.capacity
+  claim result == (@pool.enrolled < @pool.capacity)
+  claim @offered == old @offered
+  claim @never_offered.items()
+    == old @never_offered.items()
+      + if result { [Vacancy { grade: @grade, opened: today, cause: old cause }] } else { [] }
+
+  if not @pool.withdraw() { return false }
+  @never_offered.push_back(Vacancy { grade: @grade, opened: today, cause })
+  true
+}
+
+// Puts the oldest free vacancy on offer, and returns its number.
+pub fn Stock.reserve(edit self) -> Size? {
+  claim @pool.enrolled == old @pool.enrolled and @pool.capacity == old @pool.capacity
+  claim every move: OfferId { fills(@offered, move) == fills(old @offered, move) }
+
+  // While a vacancy that was turned down is free, no newer one is taken in its place.
+  claim if (old @pool.states).has(:free) {
+    result == (old @pool.states).find(:free) and @offered == old @offered
+  }
+
+  number = try @pool.reserve()
+  if number == @offered.size {
+    var oldest = @never_offered.pop_front() else panic("the pool counts the same vacancies")
+    @offered.push(Vacancy { ..oldest, places: 1 })
+    oldest.places -= 1
+    if oldest.places > 0 { @never_offered.push_front(oldest) }
+  }
+
+  number
+}
+
+pub fn Stock.add_hold(edit self, number: Size, hold: Hold) {
+  claim every move: OfferId { fills(@offered, move) == fills(old @offered, move) }
+
+  @offered[number].holds.push(hold)
+}
+
+// Ends a vacancy's latest hold early, because another child has accepted the place.
+pub fn Stock.overtake(edit self, number: Size, today: Date) {
+  claim every move: OfferId { fills(@offered, move) == fills(old @offered, move) }
+
+  edit hold = @offered[number].holds.last() else panic("the vacancy is on offer")
+  hold.until = today
+  hold.was_overtaken = true
+}
+
+// An offer was declined or has expired. The vacancy is free again, with the same date and cause,
+// and no other opens or closes.
+pub fn Stock.put_back(edit self, number: Size) {
+  claim @offered == old @offered and @never_offered.items() == old @never_offered.items()
+  claim @pool.states[number] == :free and @offered[number].filled_by is none
+
+  @pool.put_back(number)
+}
+
+// The move fills this vacancy, which no other move had filled.
+pub fn Stock.fill(edit self, number: Size, move: OfferId) {
+  claim @pool.enrolled == old @pool.enrolled + 1 and @pool.capacity == old @pool.capacity
+  claim every other: OfferId {
+    fills(@offered, other) == fills(old @offered, other) + if other == move { 1 } else { 0 }
+  }
+
+  @pool.fill(number)
+  @offered[number].filled_by = move
+}
+
+// A child accepted a place, though the grade has no vacancy.
+pub fn Stock.overfill(edit self) {
+  claim @pool.enrolled == old @pool.enrolled + 1 and @pool.capacity == old @pool.capacity
+  claim @offered == old @offered
+
+  @pool.overfill()
+}
+
+pub fn Stock.into_vacancies(take self) -> List<Vacancy> {
+  // There's exactly one open vacancy for each empty place.
+  claim result.sum(vacancy => if vacancy.filled_by is none { vacancy.places } else { 0 })
+    == max(old @pool.capacity - old @pool.enrolled, 0)
+  claim every move: OfferId { fills(result, move) == fills(old @offered, move) }
+
+  Stock { offered, never_offered, .. } = take self
+  offered + never_offered.into_list()
+}
