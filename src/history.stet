@@ -42,6 +42,11 @@ pub data History {
   doubts: List<Doubt>,
 }
 
+// Only an accepted offer frees a place, and the place is that same child's.
+pub spec fn History.frees_by_moves(self) -> Bool {
+  every leaving in @leavings { is_move_by(leaving.student, leaving.move, @offers) }
+}
+
 // When an old place is free, if an acceptance names it and no withdrawal follows.
 pub type Release = on_acceptance | on_withdrawal
 
@@ -89,11 +94,7 @@ spec fn grows(before: [Offer], after: [Offer]) -> Bool {
 pub fn trace(take all: List<Record>, district: District, as_of: Date, release: Release) -> History {
   // A move frees at most one place.
   claim every id: OfferId { result.leavings.count(leaving => leaving.move == id) <= 1 }
-
-  // Only an accepted offer frees a place, and it's that same child's.
-  claim every leaving in result.leavings {
-    is_move_by(leaving.student, leaving.move, result.offers)
-  }
+  claim result.frees_by_moves()
 
   all.sort_by(record => (record.date, record.student[..], tie_break(record)))
 

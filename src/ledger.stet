@@ -63,6 +63,8 @@ fn agenda(history: History, added: [AddedPlaces]) -> List<(Date, Entry)> {
 
 // `start` is the date of the first record.
 pub fn replay(district: District, history: History, added: [AddedPlaces], start: Date) -> Replay {
+  proved require history.frees_by_moves()
+
   var ledger = Ledger {
     district,
     history,
@@ -242,7 +244,8 @@ fn Ledger.settle_swaps(edit self, stuck: [OfferId]) {
     if @statuses[id] != :waiting { continue }
     leaving = @history.leavings[@frees.get(id) else continue]
     if not @is_over(leaving.arrival) { continue }
-    @swap(@finder.find_loop(id, leaving.grade, transfer => @can_swap(transfer)) else continue)
+    rest = @finder.find_loop(id, leaving.grade, transfer => @can_swap(transfer)) else continue
+    @swap([id] + rest.map(transfer => transfer.move))
   }
 
   @serve_waiting_offers()

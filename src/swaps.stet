@@ -10,16 +10,41 @@ const days_to_arrange = 7
 // A move that frees a place.
 pub data Transfer { move: OfferId, from: GradeId, to: GradeId, arrival: OfferId? }
 
+// Whether the transfer is an accepted offer, and goes where that offer does.
+pub spec fn is_real(transfer: Transfer, history: History) -> Bool {
+  transfer.move < history.offers.size
+    and history.offers[transfer.move].outcome == :accepted
+    and history.offers[transfer.move].grade == transfer.to
+}
+
+// Whether the transfers lead from `start` to `end`, without coming to any grade twice.
+pub spec fn is_route(route: [Transfer], start: GradeId, end: GradeId) -> Bool {
+  route.size > 0
+    and route[0].from == start
+    and route[route.size - 1].to == end
+    and every at in 1..route.size { route[at - 1].to == route[at].from }
+    and every at, transfer in route {
+      transfer.to != start and every earlier in 0..at { route[earlier].to != transfer.to }
+    }
+}
+
 pub type Finder {
-  history: read History,
+  pub readonly history: read History,
   upcoming: Deque<Transfer>,      // in the order in which they're offered
   leavers: List<List<Transfer>>,  // by the grade that they leave
 
   // A loop stays among grades with the same label, which saves most searches that would fail.
   components: List<u32> = [],
 }
+  claim every transfer in @upcoming.items() { is_real(transfer, @history) }
+  claim every grade, transfers in @leavers {
+    every transfer in transfers { transfer.from == grade and is_real(transfer, @history) }
+  }
 
 pub fn Finder.new(history: History, grade_count: Size) -> Finder {
+  proved require history.frees_by_moves()
+  claim identical(result.history, history)
+
   var transfers = history.leavings.filter_map(leaving => {
     move = try leaving.move
     Transfer { move, from: leaving.grade, to: history.offers[move].grade, arrival: leaving.arrival }
@@ -45,25 +70,50 @@ pub fn Finder.advance(edit self, today: Date, is_over: fn(OfferId) -> Bool) {
   @components = routes.strongly_connected_components().labels
 }
 
-// Returns the shortest loop that begins with this move out of `from`. Each move in it goes to the
-// grade that the next one leaves.
+// Returns the rest of the shortest loop that begins with this move out of `from`.
 pub fn Finder.find_loop(
   self,
   first: OfferId,
   from: GradeId,
   can_join: fn(Transfer) -> Bool,
-) -> List<OfferId>? {
+) -> List<Transfer>? {
+  // The loop closes, so each grade in it loses one child and gains one.
+  claim if result is some(rest) { is_route(rest, @history.offers[first].grade, from) }
+  claim if result is some(rest) {
+    every transfer in rest { is_real(transfer, @history) and can_join(transfer) }
+  }
+
   start = @history.offers[first].grade
   if @components[start] != @components[from] { return none }
 
   var reached_by = Map<GradeId, Transfer>(), queue = Deque.of([start])
   while queue.pop_front() is some(grade) {
+    invariant is_tree(reached_by, start)
+    invariant every each_grade in queue.items() {
+      each_grade == start or reached_by.has(each_grade)
+    }
+
+    invariant every _, each_transfer in reached_by {
+      is_real(each_transfer, @history) and can_join(each_transfer)
+    }
+
     for transfer in @leavers[grade] {
+      invariant is_tree(reached_by, start)
+      invariant every each_grade in queue.items() {
+        each_grade == start or reached_by.has(each_grade)
+      }
+
+      invariant every _, each_transfer in reached_by {
+        is_real(each_transfer, @history) and can_join(each_transfer)
+      }
+
+      invariant grade == start or reached_by.has(grade)
+
       if @components[transfer.to] != @components[from] { continue }
       if transfer.to == start or reached_by.has(transfer.to) or not can_join(transfer) { continue }
       if @history.offers[transfer.move].student == @history.offers[first].student { continue }
       reached_by[transfer.to] = transfer
-      if transfer.to == from { return [first] + route_to(from, reached_by) }
+      if transfer.to == from { return route_to(from, reached_by, proof_only(start)) }
       queue.push_back(transfer.to)
     }
   }
@@ -71,12 +121,50 @@ pub fn Finder.find_loop(
   none
 }
 
-fn route_to(end: GradeId, reached_by: Map<GradeId, Transfer>) -> List<OfferId> {
-  var moves = List<OfferId>(), grade = end
+// How many grades the search had reached before this one, or -1 if it hasn't reached it.
+spec fn rank(reached_by: Map<GradeId, Transfer>, grade: GradeId) -> Int {
+  reached_by.keys().find(grade) else -1
+}
+
+// Each grade was reached from the start, or from a grade that was reached before it.
+spec fn is_tree(reached_by: Map<GradeId, Transfer>, start: GradeId) -> Bool {
+  not reached_by.has(start) and every grade, transfer in reached_by {
+    transfer.to == grade
+      and (transfer.from == start or reached_by.has(transfer.from))
+      and rank(reached_by, transfer.from) < rank(reached_by, grade)
+  }
+}
+
+fn route_to(
+  end: GradeId,
+  reached_by: Map<GradeId, Transfer>,
+  start: ProofOnly<GradeId>,
+) -> List<Transfer> {
+  proved require is_tree(reached_by, start) and reached_by.has(end)
+  claim is_route(result, start, end)
+  claim every transfer in result { reached_by.get(transfer.to) == transfer }
+
+  var back = List<Transfer>(), grade = end
   while reached_by.get(grade) is some(transfer) {
-    moves.push(transfer.move)
+    invariant grade == start or reached_by.has(grade)
+    invariant if back.is_empty() {
+      grade == end
+    } else {
+      back[0].to == end and back[back.size - 1].from == grade
+    }
+
+    invariant every at in 1..back.size { back[at].to == back[at - 1].from }
+    invariant every it in back {
+      reached_by.get(it.to) == it and rank(reached_by, grade) < rank(reached_by, it.to)
+    }
+
+    invariant every at, it in back {
+      every earlier in 0..at { back[earlier].to != it.to }
+    }
+
+    back.push(transfer)
     grade = transfer.from
   }
 
-  moves.reversed()
+  back.reversed()
 }
