@@ -4,7 +4,7 @@ import ./district { District, GradeId }
 import ./history { History, OfferId }
 import ./records { AddedPlaces }
 import ./sheet { BadInput }
-import ./stock { Cause, Hold, Stock, Vacancy }
+import ./stock { Cause, Hold, Stock, Vacancy, fills }
 import ./swaps { Finder, Transfer }
 
 // A position in `History.leavings`.
@@ -19,6 +19,13 @@ pub data Replay {
   empty_promises: List<Promise> = [],
   over_capacity: List<OfferId> = [],  // moves into a grade that had no vacancy
   absorbed: List<LeavingId> = [],     // leavings that opened nothing, as the grade was overfull
+}
+
+// How many places this move fills: vacancies, places in a swap, and places over capacity.
+pub spec fn Replay.places_filled(self, move: OfferId) -> Int {
+  fills(@vacancies, move)
+    + @swaps.sum(moves => moves.count_of(move))
+    + @over_capacity.count_of(move)
 }
 
 // A waiting offer is out, but has no vacancy behind it.
@@ -41,6 +48,19 @@ type Ledger {
   changed: Deque<GradeId> = Deque(),         // where a waiting offer may now find a vacancy
   replay: Replay = Replay {},
 }
+  claim @statuses.size == @history.offers.size and identical(@finder.history, @history)
+
+  // An accepted offer fills one place as it's carried out, and nothing else ever fills one.
+  claim every id: OfferId {
+    @stocks.sum(each_stock => fills(each_stock.offered, id)) + @replay.places_filled(id)
+      == if id < @statuses.size
+          and @statuses[id] == :over
+          and @history.offers[id].outcome == :accepted {
+            1
+          } else {
+            0
+          }
+  }
 
 // Within a day, places come free before they're offered.
 type Entry = capacity(AddedPlaces) | leaving(LeavingId) | answer(OfferId) | offer(OfferId)
@@ -64,6 +84,9 @@ fn agenda(history: History, added: [AddedPlaces]) -> List<(Date, Entry)> {
 // `start` is the date of the first record.
 pub fn replay(district: District, history: History, added: [AddedPlaces], start: Date) -> Replay {
   proved require history.frees_by_moves()
+  claim if succeeds {
+    every id: OfferId { result.places_filled(id) <= 1 }
+  }
 
   var ledger = Ledger {
     district,
@@ -91,12 +114,23 @@ pub fn replay(district: District, history: History, added: [AddedPlaces], start:
     ledger.run_day(day.map(entry => entry.1))
   }
 
-  var result = take ledger.replay
+  Ledger { stocks, replay: found, .. } = take ledger
+  var result = found
 
   // An offer that turned out to be part of a swap had a place behind it after all.
   swapped = Set.of(result.swaps.flat_map(moves => moves))
   result.empty_promises.retain(promise => not swapped.has(promise.offer))
-  for each_stock in take ledger.stocks { result.vacancies.append(each_stock.into_vacancies()) }
+  spec all = stocks
+  spec before = result
+  for done, each_stock in take stocks {
+    invariant every id: OfferId {
+      result.places_filled(id)
+        == before.places_filled(id) + all[..done].sum(it => fills(it.offered, id))
+    }
+
+    result.vacancies.append(each_stock.into_vacancies())
+  }
+
   result
 }
 
@@ -180,6 +214,8 @@ fn rank(history: History, id: OfferId) -> (Date, Date, Bool, Bool, OfferId) {
 }
 
 fn Ledger.wait(edit self, id: OfferId) {
+  proved require id < @statuses.size and @statuses[id] != :over
+
   history = @history
   grade = history.offers[id].grade
   @statuses[id] = :waiting
@@ -205,6 +241,8 @@ fn Ledger.serve_waiting_offers(edit self) {
 }
 
 fn Ledger.hold(edit self, id: OfferId, number: Size) {
+  proved require id < @statuses.size and @statuses[id] == :waiting
+
   offer = @history.offers[id]
   @statuses[id] = :holding(number)
   @desks[offer.grade].holders.push(id)
@@ -218,7 +256,8 @@ fn Ledger.answer(edit self, id: OfferId) {
   match @statuses[id] {
     :holding(number) if @is_move(id) => {
       @stocks[grade].fill(number, id)
-      @finish_move(id)
+      @statuses[id] = :over
+      @leave_after(id)
     }
     :holding(number) => {
       @stocks[grade].put_back(number)
@@ -230,14 +269,16 @@ fn Ledger.answer(edit self, id: OfferId) {
   }
 }
 
-fn Ledger.finish_move(edit self, id: OfferId) {
-  @statuses[id] = :over
+// Carries out today's leavings that were waiting for this move.
+fn Ledger.leave_after(edit self, id: OfferId) {
   if copy @frees.get(id) is some(leaving) { @leave_if_due(leaving) }
   if copy @ends_in.get(id) is some(leaving) { @leave_if_due(leaving) }
 }
 
 // Today's acceptances that have no vacancy may be taking each other's places.
 fn Ledger.settle_swaps(edit self, stuck: [OfferId]) {
+  proved require every id in stuck { id < @statuses.size and @is_move(id) }
+
   statuses = @statuses
   @finder.advance(@today, id => statuses[id] == :over)
   for id in stuck {
@@ -257,26 +298,53 @@ fn Ledger.can_swap(self, transfer: Transfer) -> Bool {
 }
 
 // Each grade in the loop loses one child and gains one, so its pool doesn't hear of either.
-fn Ledger.swap(edit self, take moves: List<OfferId>) {
-  for id in moves {
+fn Ledger.swap(edit self, moves: [OfferId]) {
+  proved require every at, id in moves {
+    id < @statuses.size
+      and @is_move(id)
+      and @statuses[id] != :over
+      and every earlier in 0..at { moves[earlier] != id }
+  }
+
+  for done, id in moves {
+    invariant @statuses.size == (old @statuses).size
+    invariant every other, status in @statuses {
+      status == if moves[..done].has(other) { :over } else { (old @statuses)[other] }
+    }
+
+    invariant every other: OfferId { moves[..done].count_of(other) <= 1 }
+
+    @statuses[id] = :over
     @is_gone[@frees.get(id) else panic("each move in a loop frees a place")] = true
   }
 
-  for id in moves { @finish_move(id) }
   @replay.swaps.push(moves)
+  for id in moves { @leave_after(id) }
 }
 
 // Finds places for today's acceptances that have no vacancy. A move out of a grade goes before a
 // move into it, since that may be all that the second one needs.
 fn Ledger.force_in(edit self, stuck: [OfferId]) {
+  proved require every id in stuck { id < @statuses.size and @is_move(id) }
+
   var leavers = Map<GradeId, List<OfferId>>()
   for id in reverse stuck {
+    invariant every _, ids in leavers {
+      every leaver in ids { stuck.has(leaver) }
+    }
+
     leaving = @history.leavings[@frees.get(id) else continue]
     if leaving.date == @today { leavers.get_or_insert(leaving.grade, []).push(id) }
   }
 
   var pending = stuck.reversed()
   while pending.pop() is some(id) {
+    invariant every _, ids in leavers {
+      every leaver in ids { stuck.has(leaver) }
+    }
+
+    invariant every each_id in pending { stuck.has(each_id) }
+
     if @statuses[id] != :waiting { continue }
     if leavers.get_or_insert(@history.offers[id].grade, []).pop() is some(leaver) {
       pending.extend([id, leaver])
@@ -289,12 +357,15 @@ fn Ledger.force_in(edit self, stuck: [OfferId]) {
 
 // The first child to accept gets the place, even if it's on offer to another.
 fn Ledger.force_one_in(edit self, id: OfferId) {
+  proved require id < @statuses.size and @statuses[id] == :waiting and @is_move(id)
+
   grade = @history.offers[id].grade
   if @history.offers[id].made == @today { @note_empty_promise(id) }
   if not @stocks[grade].pool.has_room() {
     @stocks[grade].overfill()
     @replay.over_capacity.push(id)
-    return @finish_move(id)
+    @statuses[id] = :over
+    return @leave_after(id)
   }
 
   rival = @latest_holder(grade) else panic("a vacancy that isn't free is on offer")
