@@ -47,6 +47,18 @@ pub spec fn History.frees_by_moves(self) -> Bool {
   every leaving in @leavings { is_move_by(leaving.student, leaving.move, @offers) }
 }
 
+// No offer is accepted before it's made.
+pub spec fn History.is_in_order(self) -> Bool {
+  every offer in @offers { offer.is_in_order() }
+}
+
+// Whether the offers are in order, and none is made after this date.
+spec fn are_made_by(offers: [Offer], date: Date) -> Bool {
+  every offer in offers { offer.made <= date and offer.is_in_order() }
+}
+
+spec fn Offer.is_in_order(self) -> Bool { @outcome != :accepted or @made <= @ended }
+
 // When an old place is free, if an acceptance names it and no withdrawal follows.
 pub type Release = on_acceptance | on_withdrawal
 
@@ -90,23 +102,72 @@ spec fn grows(before: [Offer], after: [Offer]) -> Bool {
   }
 }
 
+spec fn is_by_date(all: [Record]) -> Bool {
+  every later in 0..all.size {
+    every earlier in 0..later { all[earlier].date <= all[later].date }
+  }
+}
+
+proof fn runs_are_in_order(all: [Record], runs: [List<Record>]) {
+  require is_by_date(all),
+    identical(runs.flat_map(run => run), all),
+    every run in runs { run.size > 0 }
+  decreases runs.size
+  claim every at in 1..runs.size { runs[at - 1][0].date <= runs[at][0].date }
+
+  if runs.size < 2 { return }
+  rest = runs[1..].flat_map(run => run)
+  prove identical(all, runs[0] + rest)
+  prove identical(rest, runs[1] + runs[2..].flat_map(run => run))
+  prove identical(rest, all[runs[0].size..])
+  runs_are_in_order(rest, runs[1..])
+}
+
+// Splits the records into runs that are about one child on one day.
+fn split_into_days(all: [Record]) -> List<[Record]> {
+  proved require is_by_date(all)
+  claim every day in result {
+    day.size > 0 and every record in day {
+      record.date == day[0].date and record.student == day[0].student
+    }
+  }
+
+  claim every at in 1..result.size { result[at - 1][0].date <= result[at][0].date }
+
+  days = all.chunks_by(record => (record.date, record.student[..]))
+  proof runs_are_in_order(all, days)
+  days
+}
+
 // No record may be dated after `as_of`.
 pub fn trace(take all: List<Record>, district: District, as_of: Date, release: Release) -> History {
   // A move frees at most one place.
   claim every id: OfferId { result.leavings.count(leaving => leaving.move == id) <= 1 }
-  claim result.frees_by_moves()
+  claim result.frees_by_moves() and result.is_in_order()
 
   all.sort_by(record => (record.date, record.student[..], tie_break(record)))
 
   var tracer = Tracer { district, as_of, release }, children = Map<Text, Child>()
-  for day in all.chunks_by(record => (record.date, record.student[..])) {
+  days = split_into_days(all)
+  for done, day in days {
     invariant every student, child in children { is_sound(child, student, tracer.offers) }
+    invariant if done == 0 {
+      tracer.offers.is_empty()
+    } else {
+      are_made_by(tracer.offers, days[done - 1][0].date)
+    }
 
+    prove done == 0 or days[done - 1][0].date <= day[0].date
+    prove are_made_by(tracer.offers, day[0].date)
     edit child = children.get_or_insert(day[0].student, Child {})
     var pending = day.sorted_by(record => tracer.turn(child, record))
     spec before = tracer.offers
     while not pending.is_empty() {
-      invariant every record in pending { record.student == day[0].student }
+      invariant every record in pending {
+        record.student == day[0].student and record.date == day[0].date
+      }
+
+      invariant are_made_by(tracer.offers, day[0].date)
       invariant is_sound(child, day[0].student, tracer.offers) and grows(before, tracer.offers)
 
       record = pending.remove(child.next_of(pending))
@@ -226,7 +287,9 @@ fn Child.holds(self, grade: GradeId) -> Bool {
 
 fn Tracer.apply(edit self, edit child: Child, record: Record) {
   proved require is_sound(child, record.student, @offers)
+  proved require are_made_by(@offers, record.date)
   claim is_sound(child, record.student, @offers) and grows(old @offers, @offers)
+  claim are_made_by(@offers, record.date)
 
   if record.family is some(family) {
     known = copy @families.get_or_insert(record.student, family)
@@ -307,7 +370,9 @@ fn Tracer.end_offer(edit self, child: Child, record: Record, outcome: Outcome) {
 
 fn Tracer.accept(edit self, edit child: Child, record: Record, from: GradeId?) {
   proved require is_sound(child, record.student, @offers)
+  proved require are_made_by(@offers, record.date)
   claim is_sound(child, record.student, @offers) and grows(old @offers, @offers)
+  claim are_made_by(@offers, record.date)
 
   if child.holds(record.grade) { return @set_aside(record, "already has a place at") }
 
@@ -334,7 +399,9 @@ fn Tracer.leave_named_place(
   proved require is_sound(child, record.student, @offers)
     and is_move_by(record.student, id, @offers)
   proved require every stay in child.stays { stay.move != id }
+  proved require are_made_by(@offers, record.date)
   claim is_sound(child, record.student, @offers) and grows(old @offers, @offers)
+  claim are_made_by(@offers, record.date)
 
   at = child.latest_stay(from)
   edit stay = child.stays[at]
@@ -363,7 +430,9 @@ fn Tracer.link_early_withdrawal(edit self, edit stay: Stay, id: OfferId) {
 
 fn Tracer.withdraw(edit self, edit child: Child, record: Record) {
   proved require is_sound(child, record.student, @offers)
+  proved require are_made_by(@offers, record.date)
   claim is_sound(child, record.student, @offers) and grows(old @offers, @offers)
+  claim are_made_by(@offers, record.date)
 
   at = child.latest_stay(record.grade)
   if child.stays[at].end is some(end) and end.is_withdrawal {

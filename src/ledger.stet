@@ -65,7 +65,36 @@ type Ledger {
 // Within a day, places come free before they're offered.
 type Entry = capacity(AddedPlaces) | leaving(LeavingId) | answer(OfferId) | offer(OfferId)
 
+// Whether this is a move that has to be carried out today.
+spec fn Ledger.is_due(self, id: OfferId) -> Bool {
+  @history.offers[id].outcome == :accepted and @history.offers[id].ended == @today
+}
+
+// No offer has gone back to how it was, and no move that's due has been left holding its place.
+spec fn Ledger.has_moved_on(self, before: [Status]) -> Bool {
+  before.size == @statuses.size and every id, was in before {
+    (was != :over or @statuses[id] == :over)
+      and (was == :not_made or @statuses[id] != :not_made)
+      and (was is :holding(_) or not @is_due(id) or @statuses[id] is not :holding(_))
+  }
+}
+
+spec fn is_dated(entry: Entry, date: Date, history: History) -> Bool {
+  match entry {
+    :answer(id) => id < history.offers.size and history.offers[id].ended == date
+    else => true
+  }
+}
+
 fn agenda(history: History, added: [AddedPlaces]) -> List<(Date, Entry)> {
+  claim every (date, entry) in result { is_dated(entry, date, history) }
+  claim every id, offer in history.offers {
+    result.has((offer.made, :offer(id)))
+      and (offer.outcome != :accepted or result.has((offer.ended, :answer(id))))
+  }
+
+  claim is_by_date(result)
+
   var entries = List<(Date, Entry)>()
   for each_added in added.sorted_by(it => (it.grade, it.places)) {
     entries.push((each_added.date, :capacity(each_added)))
@@ -73,19 +102,83 @@ fn agenda(history: History, added: [AddedPlaces]) -> List<(Date, Entry)> {
 
   for id, leaving in history.leavings { entries.push((leaving.date, :leaving(id))) }
   for id, offer in history.offers {
+    invariant every earlier in 0..id {
+      history.offers[earlier].outcome != :accepted
+        or entries.has((history.offers[earlier].ended, :answer(earlier)))
+    }
+
     if offer.outcome != :unanswered { entries.push((offer.ended, :answer(id))) }
   }
 
-  for id, offer in history.offers { entries.push((offer.made, :offer(id))) }
+  spec answers = entries
+  for id, offer in history.offers {
+    invariant every entry in answers { entries.has(entry) }
+    invariant every earlier in 0..id {
+      entries.has((history.offers[earlier].made, :offer(earlier)))
+    }
+
+    entries.push((offer.made, :offer(id)))
+  }
+
   entries.sort_by_int(entry => entry.0.day_number())
   entries
+}
+
+spec fn is_by_date(entries: [(Date, Entry)]) -> Bool {
+  every later in 0..entries.size {
+    every earlier in 0..later {
+      entries[earlier].0.day_number() <= entries[later].0.day_number()
+    }
+  }
+}
+
+// Whether this date comes before all but the first `done` of the days.
+spec fn is_past(date: Date, days: [List<(Date, Entry)>], done: Int) -> Bool {
+  not (0 <= done < days.size
+    and days[done].size > 0
+    and days[done][0].0.day_number() <= date.day_number())
+}
+
+proof fn days_are_in_order(entries: [(Date, Entry)]) {
+  require is_by_date(entries)
+  decreases entries.size
+
+  spec days = entries.chunks_by(entry => entry.0)
+  claim every entry in entries {
+    any day in days { day.has(entry) }
+  }
+
+  claim every day in days {
+    day.size > 0 and every entry in day { entry.0 == day[0].0 and entries.has(entry) }
+  }
+
+  claim every later in 0..days.size {
+    every earlier in 0..later {
+      days[earlier][0].0.day_number() < days[later][0].0.day_number()
+    }
+  }
+
+  if entries.size == 0 { return }
+  rest = entries[days[0].size..]
+  days_are_in_order(rest)
+  prove identical(days[1..], rest.chunks_by(entry => entry.0))
+  if rest.size == 0 { return }
+  prove rest[0].0 != entries[0].0
+  time.epoch_day_round_trip(entries[0].0)
+  time.epoch_day_round_trip(rest[0].0)
+  prove every entry in rest { entries[0].0.day_number() < entry.0.day_number() }
 }
 
 // `start` is the date of the first record.
 pub fn replay(district: District, history: History, added: [AddedPlaces], start: Date) -> Replay {
   proved require history.frees_by_moves()
+  proved require history.is_in_order()
+
+  // Each accepted move fills exactly one place, and no other offer fills any.
   claim if succeeds {
-    every id: OfferId { result.places_filled(id) <= 1 }
+    every id, offer in history.offers {
+      result.places_filled(id) == if offer.outcome == :accepted { 1 } else { 0 }
+    }
   }
 
   var ledger = Ledger {
@@ -109,7 +202,50 @@ pub fn replay(district: District, history: History, added: [AddedPlaces], start:
   }
 
   entries = agenda(history, added)
-  for day in entries.chunks_by(entry => entry.0) {
+  days = entries.chunks_by(entry => entry.0)
+  proof days_are_in_order(entries)
+  prove every offer in history.offers {
+    offer.outcome != :accepted or offer.made.day_number() <= offer.ended.day_number()
+  } by {
+    time.epoch_day_is_monotonic(offer.ended, offer.made)
+  }
+
+  for done, day in days {
+    invariant identical(ledger.history, history)
+    invariant every id, offer in history.offers {
+      if is_past(offer.made, days, done) { ledger.statuses[id] != :not_made }
+    }
+
+    invariant every id, offer in history.offers {
+      if offer.outcome == :accepted and is_past(offer.ended, days, done) {
+        ledger.statuses[id] == :over
+      }
+    }
+
+    prove every entry in entries {
+      if is_past(entry.0, days, done + 1) and not is_past(entry.0, days, done) { day.has(entry) }
+    }
+
+    spec todays = day.map(it => it.1)
+    prove every (_, entry) in day { todays.has(entry) }
+    prove every id, offer in history.offers {
+      if is_past(offer.made, days, done + 1) and not is_past(offer.made, days, done) {
+        todays.has(:offer(id))
+      }
+    } by {
+      prove day.has((offer.made, :offer(id)))
+    }
+
+    prove every id, offer in history.offers {
+      if offer.outcome == :accepted
+          and is_past(offer.ended, days, done + 1)
+          and not is_past(offer.ended, days, done) {
+        todays.has(:answer(id))
+      }
+    } by {
+      prove day.has((offer.ended, :answer(id)))
+    }
+
     ledger.today = day[0].0
     ledger.run_day(day.map(entry => entry.1))
   }
@@ -135,8 +271,28 @@ pub fn replay(district: District, history: History, added: [AddedPlaces], start:
 }
 
 fn Ledger.run_day(edit self, entries: [Entry]) {
+  proved require every entry in entries { is_dated(entry, @today, @history) }
+  claim @has_moved_on(old @statuses)
+  claim if succeeds {
+    every id, was in old @statuses {
+      is_made = was != :not_made or entries.has(:offer(id))
+      if is_made {
+        @statuses[id] != :not_made
+          and (not @is_move(id) or not entries.has(:answer(id)) or @statuses[id] == :over)
+      }
+    }
+  }
+
   var answered = List<OfferId>()
-  for entry in entries {
+  for done, entry in entries {
+    invariant @has_moved_on(old @statuses)
+    invariant every id in answered { entries.has(:answer(id)) }
+    invariant every id, status in @statuses {
+      (not entries[..done].has(:offer(id)) or status != :not_made)
+        and (not entries[..done].has(:answer(id))
+          or (answered.has(id) and (not @is_move(id) or status is not :holding(_))))
+    }
+
     match entry {
       :capacity(added) => if @stocks[added.grade].add_capacity(added.places, @today) {
         @changed.push_back(added.grade)
@@ -162,7 +318,13 @@ fn Ledger.run_day(edit self, entries: [Entry]) {
   }
 
   // What's left was made and turned down today, with no vacancy behind it.
-  for id in answered { @answer(id) }
+  spec settled = @statuses
+  prove @has_moved_on(old @statuses)
+  for id in answered {
+    invariant @has_moved_on(settled)
+
+    @answer(id)
+  }
 }
 
 fn Ledger.note_empty_promise(edit self, id: OfferId) {
@@ -215,6 +377,7 @@ fn rank(history: History, id: OfferId) -> (Date, Date, Bool, Bool, OfferId) {
 
 fn Ledger.wait(edit self, id: OfferId) {
   proved require id < @statuses.size and @statuses[id] != :over
+  claim @has_moved_on(old @statuses)
 
   history = @history
   grade = history.offers[id].grade
@@ -225,6 +388,8 @@ fn Ledger.wait(edit self, id: OfferId) {
 
 // A move that's accepted today may free a place for another, so a whole chain can pass in a day.
 fn Ledger.serve_waiting_offers(edit self) {
+  claim @has_moved_on(old @statuses)
+
   history = @history
   while @changed.pop_front() is some(grade) {
     while copy @desks[grade].waiting.peek() is some(id) {
@@ -242,6 +407,8 @@ fn Ledger.serve_waiting_offers(edit self) {
 
 fn Ledger.hold(edit self, id: OfferId, number: Size) {
   proved require id < @statuses.size and @statuses[id] == :waiting
+  claim @has_moved_on(old @statuses)
+  claim if @is_due(id) { @statuses[id] == :over }
 
   offer = @history.offers[id]
   @statuses[id] = :holding(number)
@@ -252,6 +419,9 @@ fn Ledger.hold(edit self, id: OfferId, number: Size) {
 
 // Carries out today's answer, except that an acceptance goes on waiting if it has no vacancy yet.
 fn Ledger.answer(edit self, id: OfferId) {
+  claim @has_moved_on(old @statuses)
+  claim if succeeds { @statuses[id] is not :holding(_) }
+
   grade = @history.offers[id].grade
   match @statuses[id] {
     :holding(number) if @is_move(id) => {
@@ -278,6 +448,7 @@ fn Ledger.leave_after(edit self, id: OfferId) {
 // Today's acceptances that have no vacancy may be taking each other's places.
 fn Ledger.settle_swaps(edit self, stuck: [OfferId]) {
   proved require every id in stuck { id < @statuses.size and @is_move(id) }
+  claim @has_moved_on(old @statuses)
 
   statuses = @statuses
   @finder.advance(@today, id => statuses[id] == :over)
@@ -306,6 +477,8 @@ fn Ledger.swap(edit self, moves: [OfferId]) {
       and every earlier in 0..at { moves[earlier] != id }
   }
 
+  claim @has_moved_on(old @statuses)
+
   for done, id in moves {
     invariant @statuses.size == (old @statuses).size
     invariant every other, status in @statuses {
@@ -326,6 +499,11 @@ fn Ledger.swap(edit self, moves: [OfferId]) {
 // move into it, since that may be all that the second one needs.
 fn Ledger.force_in(edit self, stuck: [OfferId]) {
   proved require every id in stuck { id < @statuses.size and @is_move(id) }
+  proved require every id in stuck { @is_due(id) and @statuses[id] is :waiting | :over }
+  claim @has_moved_on(old @statuses)
+  claim if succeeds {
+    every id in stuck { @statuses[id] == :over }
+  }
 
   var leavers = Map<GradeId, List<OfferId>>()
   for id in reverse stuck {
@@ -344,6 +522,8 @@ fn Ledger.force_in(edit self, stuck: [OfferId]) {
     }
 
     invariant every each_id in pending { stuck.has(each_id) }
+    invariant @has_moved_on(old @statuses)
+    invariant every each_id in stuck { @statuses[each_id] == :over or pending.has(each_id) }
 
     if @statuses[id] != :waiting { continue }
     if leavers.get_or_insert(@history.offers[id].grade, []).pop() is some(leaver) {
@@ -358,6 +538,9 @@ fn Ledger.force_in(edit self, stuck: [OfferId]) {
 // The first child to accept gets the place, even if it's on offer to another.
 fn Ledger.force_one_in(edit self, id: OfferId) {
   proved require id < @statuses.size and @statuses[id] == :waiting and @is_move(id)
+  proved require @is_due(id)
+  claim @has_moved_on(old @statuses)
+  claim if succeeds { @statuses[id] == :over }
 
   grade = @history.offers[id].grade
   if @history.offers[id].made == @today { @note_empty_promise(id) }
