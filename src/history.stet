@@ -47,6 +47,10 @@ pub spec fn History.frees_by_moves(self) -> Bool {
   every leaving in @leavings { is_move_by(leaving.student, leaving.move, @offers) }
 }
 
+pub spec fn History.frees_at_most_one(self) -> Bool {
+  every id: OfferId { @leavings.count(leaving => leaving.move == id) <= 1 }
+}
+
 // No offer is accepted before it's made.
 pub spec fn History.is_in_order(self) -> Bool {
   every offer in @offers { offer.is_in_order() }
@@ -141,9 +145,7 @@ fn split_into_days(all: [Record]) -> List<[Record]> {
 
 // No record may be dated after `as_of`.
 pub fn trace(take all: List<Record>, district: District, as_of: Date, release: Release) -> History {
-  // A move frees at most one place.
-  claim every id: OfferId { result.leavings.count(leaving => leaving.move == id) <= 1 }
-  claim result.frees_by_moves() and result.is_in_order()
+  claim result.frees_at_most_one() and result.frees_by_moves() and result.is_in_order()
 
   all.sort_by(record => (record.date, record.student[..], tie_break(record)))
 

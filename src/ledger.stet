@@ -1,10 +1,10 @@
 // Replays the history a day at a time, and works out which vacancy each offer was for.
 import time { Date }
 import ./district { District, GradeId }
-import ./history { History, OfferId }
+import ./history { History, Leaving, OfferId, Outcome }
 import ./records { AddedPlaces }
 import ./sheet { BadInput }
-import ./stock { Cause, Hold, Stock, Vacancy, fills }
+import ./stock { Cause, Hold, Stock, Vacancy, fills, opens }
 import ./swaps { Finder, Transfer }
 
 // A position in `History.leavings`.
@@ -28,6 +28,13 @@ pub spec fn Replay.places_filled(self, move: OfferId) -> Int {
     + @over_capacity.count_of(move)
 }
 
+// How many places this move frees: vacancies, places in a swap, and places in an overfull grade.
+pub spec fn Replay.places_freed(self, move: OfferId, history: History) -> Int {
+  opens(@vacancies, move)
+    + @swaps.sum(moves => moves.count_of(move))
+    + @absorbed.count(id => history.leavings.get(id)?.move == move)
+}
+
 // A waiting offer is out, but has no vacancy behind it.
 type Status = not_made | waiting | holding(number: Size) | over
 
@@ -43,7 +50,7 @@ type Ledger {
   finder: Finder,
   statuses: List<Status>,
   is_gone: List<Bool>,                       // by leaving
-  frees: Map<OfferId, LeavingId> = Map(),    // the old place that a move gives up
+  frees: Map<OfferId, LeavingId>,            // the old place that a move gives up
   ends_in: Map<OfferId, LeavingId> = Map(),  // how the child leaves the new place
   changed: Deque<GradeId> = Deque(),         // where a waiting offer may now find a vacancy
   replay: Replay = Replay {},
@@ -53,14 +60,46 @@ type Ledger {
   // An accepted offer fills one place as it's carried out, and nothing else ever fills one.
   claim every id: OfferId {
     @stocks.sum(each_stock => fills(each_stock.offered, id)) + @replay.places_filled(id)
-      == if id < @statuses.size
-          and @statuses[id] == :over
-          and @history.offers[id].outcome == :accepted {
-            1
-          } else {
-            0
-          }
+      == if is_carried_out(id, @statuses, @history) { 1 } else { 0 }
   }
+
+  // A move frees a place only as its one leaving is carried out, which can't happen twice.
+  claim is_index(@frees, @history.leavings)
+  claim every id: OfferId {
+    freed = @stocks.sum(each_stock => each_stock.opens(id)) + @replay.places_freed(id, @history)
+    freed == 0
+      or (freed == 1
+        and @statuses.get(id) == Status.over
+        and @frees.get(id) is some(leaving)
+        and @is_gone.get(leaving) == true)
+  }
+
+spec fn is_carried_out(id: OfferId, statuses: [Status], history: History) -> Bool {
+  statuses.get(id) == Status.over and history.offers.get(id)?.outcome == Outcome.accepted
+}
+
+spec fn is_index(frees: Map<OfferId, LeavingId>, leavings: [Leaving]) -> Bool {
+  every id, leaving in leavings {
+    if leaving.move is some(move) { frees.get(move) == id }
+  }
+}
+
+fn index_by_move(history: History) -> Map<OfferId, LeavingId> {
+  proved require history.frees_at_most_one()
+  claim is_index(result, history.leavings)
+
+  var frees = Map<OfferId, LeavingId>()
+  for id, leaving in history.leavings {
+    invariant is_index(frees, history.leavings[..id])
+
+    move = leaving.move else continue
+    prove history.leavings[..id + 1].count(it => it.move == move) <= 1
+    prove history.leavings[..id].count(it => it.move == move) == 0
+    frees[move] = id
+  }
+
+  frees
+}
 
 // Within a day, places come free before they're offered.
 type Entry = capacity(AddedPlaces) | leaving(LeavingId) | answer(OfferId) | offer(OfferId)
@@ -171,14 +210,18 @@ proof fn days_are_in_order(entries: [(Date, Entry)]) {
 
 // `start` is the date of the first record.
 pub fn replay(district: District, history: History, added: [AddedPlaces], start: Date) -> Replay {
-  proved require history.frees_by_moves()
-  proved require history.is_in_order()
+  proved require history.frees_at_most_one() and history.frees_by_moves() and history.is_in_order()
 
   // Each accepted move fills exactly one place, and no other offer fills any.
   claim if succeeds {
     every id, offer in history.offers {
       result.places_filled(id) == if offer.outcome == :accepted { 1 } else { 0 }
     }
+  }
+
+  // And it frees at most one.
+  claim if succeeds {
+    every id: OfferId { result.places_freed(id, history) <= 1 }
   }
 
   var ledger = Ledger {
@@ -190,10 +233,10 @@ pub fn replay(district: District, history: History, added: [AddedPlaces], start:
     finder: Finder.new(history, district.grades.size),
     statuses: List.filled(history.offers.size, Status.not_made),
     is_gone: List.filled(history.leavings.size, false),
+    frees: index_by_move(history),
   }
 
   for id, leaving in history.leavings {
-    if leaving.move is some(move) { ledger.frees[move] = id }
     if leaving.arrival is some(arrival) { ledger.ends_in[arrival] = id }
   }
 
@@ -262,6 +305,11 @@ pub fn replay(district: District, history: History, added: [AddedPlaces], start:
     invariant every id: OfferId {
       result.places_filled(id)
         == before.places_filled(id) + all[..done].sum(it => fills(it.offered, id))
+    }
+
+    invariant every id: OfferId {
+      result.places_freed(id, history)
+        == before.places_freed(id, history) + all[..done].sum(it => it.opens(id))
     }
 
     result.vacancies.append(each_stock.into_vacancies())
@@ -486,6 +534,12 @@ fn Ledger.swap(edit self, moves: [OfferId]) {
     }
 
     invariant every other: OfferId { moves[..done].count_of(other) <= 1 }
+
+    invariant @is_gone.size == (old @is_gone).size
+      and every at, was_gone in old @is_gone { @is_gone[at] or not was_gone }
+    invariant every other in moves[..done] {
+      @frees.get(other) is some(at) and @is_gone.get(at) == true
+    }
 
     @statuses[id] = :over
     @is_gone[@frees.get(id) else panic("each move in a loop frees a place")] = true

@@ -42,9 +42,19 @@ pub spec fn fills(vacancies: [Vacancy], move: OfferId) -> Int {
   vacancies.count(vacancy => vacancy.filled_by == move)
 }
 
+// How many vacancies this move opened.
+pub spec fn opens(vacancies: [Vacancy], move: OfferId) -> Int {
+  vacancies.sum(vacancy => if vacancy.cause == :move(move) { vacancy.places } else { 0 })
+}
+
+pub spec fn Stock.opens(self, move: OfferId) -> Int {
+  opens(@offered, move) + opens(@never_offered.items(), move)
+}
+
 pub fn Stock.new(id: GradeId, grade: Grade, today: Date) -> Stock {
   claim result.pool.capacity == grade.capacity and result.pool.enrolled == grade.enrolled
   claim result.offered.is_empty()
+  claim every move: OfferId { result.opens(move) == 0 }
 
   pool = Pool.new(grade.capacity, grade.enrolled)
   var never_offered = Deque<Vacancy>()
@@ -60,6 +70,7 @@ pub fn Stock.new(id: GradeId, grade: Grade, today: Date) -> Stock {
 pub fn Stock.add_capacity(edit self, added: u32, today: Date) -> Bool {
   claim @pool.capacity == old @pool.capacity + added and @pool.enrolled == old @pool.enrolled
   claim @offered == old @offered
+  claim every move: OfferId { @opens(move) == (old self).opens(move) }
 
   places = @pool.add_capacity(added)
   if places == 0 { return false }
@@ -75,6 +86,9 @@ pub fn Stock.withdraw(edit self, take cause: Cause, today: Date) -> Bool {
   claim @never_offered.items()
     == old @never_offered.items()
       + if result { [Vacancy { grade: @grade, opened: today, cause: old cause }] } else { [] }
+  claim every move: OfferId {
+    @opens(move) == (old self).opens(move) + if result and old cause == :move(move) { 1 } else { 0 }
+  }
 
   if not @pool.withdraw() { return false }
   @never_offered.push_back(Vacancy { grade: @grade, opened: today, cause })
@@ -85,6 +99,7 @@ pub fn Stock.withdraw(edit self, take cause: Cause, today: Date) -> Bool {
 pub fn Stock.reserve(edit self) -> Size? {
   claim @pool.enrolled == old @pool.enrolled and @pool.capacity == old @pool.capacity
   claim every move: OfferId { fills(@offered, move) == fills(old @offered, move) }
+  claim every move: OfferId { @opens(move) == (old self).opens(move) }
 
   // While a vacancy that was turned down is free, no newer one is taken in its place.
   claim if (old @pool.states).has(:free) {
@@ -104,6 +119,7 @@ pub fn Stock.reserve(edit self) -> Size? {
 
 pub fn Stock.add_hold(edit self, number: Size, hold: Hold) {
   claim every move: OfferId { fills(@offered, move) == fills(old @offered, move) }
+  claim every move: OfferId { @opens(move) == (old self).opens(move) }
 
   @offered[number].holds.push(hold)
 }
@@ -111,6 +127,7 @@ pub fn Stock.add_hold(edit self, number: Size, hold: Hold) {
 // Ends a vacancy's latest hold early, because another child has accepted the place.
 pub fn Stock.overtake(edit self, number: Size, today: Date) {
   claim every move: OfferId { fills(@offered, move) == fills(old @offered, move) }
+  claim every move: OfferId { @opens(move) == (old self).opens(move) }
 
   edit hold = @offered[number].holds.last() else panic("the vacancy is on offer")
   hold.until = today
@@ -122,6 +139,7 @@ pub fn Stock.overtake(edit self, number: Size, today: Date) {
 pub fn Stock.put_back(edit self, number: Size) {
   claim @offered == old @offered and @never_offered.items() == old @never_offered.items()
   claim @pool.states[number] == :free and @offered[number].filled_by is none
+  claim every move: OfferId { @opens(move) == (old self).opens(move) }
 
   @pool.put_back(number)
 }
@@ -133,6 +151,8 @@ pub fn Stock.fill(edit self, number: Size, move: OfferId) {
     fills(@offered, other) == fills(old @offered, other) + if other == move { 1 } else { 0 }
   }
 
+  claim every other: OfferId { @opens(other) == (old self).opens(other) }
+
   @pool.fill(number)
   @offered[number].filled_by = move
 }
@@ -141,6 +161,7 @@ pub fn Stock.fill(edit self, number: Size, move: OfferId) {
 pub fn Stock.overfill(edit self) {
   claim @pool.enrolled == old @pool.enrolled + 1 and @pool.capacity == old @pool.capacity
   claim @offered == old @offered
+  claim every move: OfferId { @opens(move) == (old self).opens(move) }
 
   @pool.overfill()
 }
@@ -150,6 +171,7 @@ pub fn Stock.into_vacancies(take self) -> List<Vacancy> {
   claim result.sum(vacancy => if vacancy.filled_by is none { vacancy.places } else { 0 })
     == max(old @pool.capacity - old @pool.enrolled, 0)
   claim every move: OfferId { fills(result, move) == fills(old @offered, move) }
+  claim every move: OfferId { opens(result, move) == (old self).opens(move) }
 
   Stock { offered, never_offered, .. } = take self
   offered + never_offered.into_list()
