@@ -7,7 +7,7 @@ import ./days
 import ./district { District, GradeId }
 import ./history { History, Leaving, Offer, OfferId }
 import ./ledger { Replay }
-import ./stock { Hold, Vacancy }
+import ./stock { Cause, Hold, Vacancy }
 
 pub data Place { school: Text, grade: Text }
 
@@ -95,6 +95,10 @@ pub type Linker {
   kept: Map<OfferId, GradeId>,   // another place that the mover still holds
   freed: Map<OfferId, Size>,     // the vacancy that each move opened
 }
+  claim every move, at in @freed { @replay.vacancies.get(at)?.cause == Cause.move(move) }
+  claim every vacancy in @replay.vacancies {
+    if vacancy.cause is :move(move) { @freed.has(move) }
+  }
 
 pub fn Linker.new(
   district: District,
@@ -161,8 +165,31 @@ pub fn Linker.chains(self) -> List<Chain> {
 }
 
 fn Linker.follow(self, take opening: Opening, take first: Step, by: OfferId?) -> Chain {
+  proved require first.move?.id == by
+
+  // Each step is the place that the move before it freed, and the chain goes on while there is one.
+  claim result.steps.size > 0 and result.steps[0] == old first
+  claim every at in 1..result.steps.size {
+    result.steps[at - 1].move is some(move) and result.steps[at].freed_by == move.id
+  }
+
+  claim if result.steps[result.steps.size - 1].move is some(move) {
+    every vacancy in @replay.vacancies { vacancy.cause != :move(move.id) }
+  }
+
+  // Only a move ends a chain, so one whose last offer was declined or expired is still open.
+  claim (result.ending == :still_open) == (result.steps[result.steps.size - 1].move is none)
+  claim result.moves == result.steps.count(step => step.move is not none)
+
   var steps: List<Step> = [first], last_move = by
   while last_move is some(id) and @freed.get(id) is some(at) {
+    invariant steps.size > 0
+      and steps[0] == old first
+      and steps[steps.size - 1].move?.id == last_move
+    invariant every later in 1..steps.size {
+      steps[later - 1].move is some(move) and steps[later].freed_by == move.id
+    }
+
     steps.push(@step(@replay.vacancies[at]))
     last_move = @replay.vacancies[at].filled_by
   }
@@ -209,6 +236,21 @@ pub fn Linker.move(self, id: OfferId) -> Move {
 }
 
 fn Linker.step(self, vacancy: Vacancy) -> Step {
+  claim result.opened == vacancy.opened and result.move?.id == vacancy.filled_by
+  claim every id: OfferId { (result.freed_by == id) == (vacancy.cause == :move(id)) }
+  claim result.offers.size == vacancy.holds.size
+
+  // Each day counts once, from when the place opened until the old place was given up.
+  claim result.idle_days >= 0 and result.offer_days == result.offers.sum(offer => offer.days_out)
+  claim result.idle_days + result.offer_days
+    == time.days_between(result.opened, result.move?.accepted else @calendar.as_of)
+  claim result.held_twice_days
+    == if result.move is some(move) and move.left is some(left) {
+      time.days_between(move.accepted, left)
+    } else {
+      0
+    }
+
   move = vacancy.filled_by.map(id => @move(id))
   end = move?.accepted else @calendar.as_of
   spans = vacancy.holds.map(hold => days.Span {
@@ -219,7 +261,13 @@ fn Linker.step(self, vacancy: Vacancy) -> Step {
   wait = days.split(vacancy.opened.day_number(), spans, end.day_number())
 
   var offers = List<Attempt>()
-  for at, hold in vacancy.holds { offers.push(@attempt(hold, wait.shares[at])) }
+  for at, hold in vacancy.holds {
+    invariant offers.size == at
+    invariant offers.sum(offer => offer.days_out)
+      == spans[..at].sum(span => span.until - span.since)
+
+    offers.push(@attempt(hold, wait.shares[at]))
+  }
 
   Step {
     place: @place(vacancy.grade),
