@@ -17,7 +17,7 @@ pub fn days_over(days_to_offer: Int, days_to_answer: Int, allowance: u32) -> Int
 
 // Whether this is a move after opening day that would have been on time, had it been `days`
 // earlier.
-spec fn is_rescued(link: Link, days: Int, opening_day: Int) -> Bool {
+pub spec fn is_rescued(link: Link, days: Int, opening_day: Int) -> Bool {
   link.is_move and link.ended - days <= opening_day < link.ended
 }
 
