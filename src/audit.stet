@@ -27,7 +27,6 @@ pub fn check_freed(offers: [Offer], leavings: [Leaving], freeing: [OfferId]) -> 
 
   var frees = List.filled(offers.size, false)
   for done, leaving in leavings {
-    invariant frees.size == offers.size
     invariant every id, it in frees { it == leavings[..done].any(each => each.move == id) }
 
     if leaving.move is some(move) { frees[move] = true }
@@ -45,7 +44,6 @@ fn has_each_once(ids: [Size], wanted: [Bool]) -> Bool {
 
   var counts = List.filled(wanted.size, 0)
   for done, id in ids {
-    invariant counts.size == wanted.size and every earlier in ids[..done] { earlier < wanted.size }
     invariant every at, count in counts { count == ids[..done].count_of(at) }
 
     if id >= wanted.size { return false }

@@ -262,7 +262,6 @@ fn Linker.step(self, vacancy: Vacancy) -> Step {
 
   var offers = List<Attempt>()
   for at, hold in vacancy.holds {
-    invariant offers.size == at
     invariant offers.sum(offer => offer.days_out)
       == spans[..at].sum(span => span.until - span.since)
 

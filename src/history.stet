@@ -121,9 +121,6 @@ proof fn runs_are_in_order(all: [Record], runs: [List<Record>]) {
 
   if runs.size < 2 { return }
   rest = runs[1..].flat_map(run => run)
-  prove identical(all, runs[0] + rest)
-  prove identical(rest, runs[1] + runs[2..].flat_map(run => run))
-  prove identical(rest, all[runs[0].size..])
   runs_are_in_order(rest, runs[1..])
 }
 
@@ -159,8 +156,6 @@ pub fn trace(take all: List<Record>, district: District, as_of: Date, release: R
       are_made_by(tracer.offers, days[done - 1][0].date)
     }
 
-    prove done == 0 or days[done - 1][0].date <= day[0].date
-    prove are_made_by(tracer.offers, day[0].date)
     edit child = children.get_or_insert(day[0].student, Child {})
     var pending = day.sorted_by(record => tracer.turn(child, record))
     spec before = tracer.offers

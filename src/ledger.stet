@@ -90,11 +90,7 @@ fn index_by_move(history: History) -> Map<OfferId, LeavingId> {
 
   var frees = Map<OfferId, LeavingId>()
   for id, leaving in history.leavings {
-    invariant is_index(frees, history.leavings[..id])
-
     move = leaving.move else continue
-    prove history.leavings[..id + 1].count(it => it.move == move) <= 1
-    prove history.leavings[..id].count(it => it.move == move) == 0
     frees[move] = id
   }
 
@@ -367,7 +363,6 @@ fn Ledger.run_day(edit self, entries: [Entry]) {
 
   // What's left was made and turned down today, with no vacancy behind it.
   spec settled = @statuses
-  prove @has_moved_on(old @statuses)
   for id in answered {
     invariant @has_moved_on(settled)
 

@@ -146,7 +146,6 @@ fn route_to(
 
   var back = List<Transfer>(), grade = end
   while reached_by.get(grade) is some(transfer) {
-    invariant grade == start or reached_by.has(grade)
     invariant if back.is_empty() {
       grade == end
     } else {
@@ -156,10 +155,6 @@ fn route_to(
     invariant every at in 1..back.size { back[at].to == back[at - 1].from }
     invariant every it in back {
       reached_by.get(it.to) == it and rank(reached_by, grade) < rank(reached_by, it.to)
-    }
-
-    invariant every at, it in back {
-      every earlier in 0..at { back[earlier].to != it.to }
     }
 
     back.push(transfer)
