@@ -7,6 +7,8 @@ import ./sheet { BadInput }
 import ./stock { Cause, Hold, Stock, Vacancy, fills, opens }
 import ./swaps { Finder, Transfer }
 
+part proofs/ledger
+
 // A position in `History.leavings`.
 pub type LeavingId = Size
 
@@ -74,16 +76,6 @@ type Ledger {
         and @is_gone.get(leaving) == true)
   }
 
-spec fn is_carried_out(id: OfferId, statuses: [Status], history: History) -> Bool {
-  statuses.get(id) == Status.over and history.offers.get(id)?.outcome == Outcome.accepted
-}
-
-spec fn is_index(frees: Map<OfferId, LeavingId>, leavings: [Leaving]) -> Bool {
-  every id, leaving in leavings {
-    if leaving.move is some(move) { frees.get(move) == id }
-  }
-}
-
 fn index_by_move(history: History) -> Map<OfferId, LeavingId> {
   proved require history.frees_at_most_one()
   claim is_index(result, history.leavings)
@@ -100,35 +92,10 @@ fn index_by_move(history: History) -> Map<OfferId, LeavingId> {
 // Within a day, places come free before they're offered.
 type Entry = capacity(AddedPlaces) | leaving(LeavingId) | answer(OfferId) | offer(OfferId)
 
-// Whether this is a move that has to be carried out today.
-spec fn Ledger.is_due(self, id: OfferId) -> Bool {
-  @history.offers[id].outcome == :accepted and @history.offers[id].ended == @today
-}
-
-// No offer has gone back to how it was, and no move that's due has been left holding its place.
-spec fn Ledger.has_moved_on(self, before: [Status]) -> Bool {
-  before.size == @statuses.size and every id, was in before {
-    (was != :over or @statuses[id] == :over)
-      and (was == :not_made or @statuses[id] != :not_made)
-      and (was is :holding(_) or not @is_due(id) or @statuses[id] is not :holding(_))
-  }
-}
-
-spec fn is_dated(entry: Entry, date: Date, history: History) -> Bool {
-  match entry {
-    :answer(id) => id < history.offers.size and history.offers[id].ended == date
-    else => true
-  }
-}
-
 fn agenda(history: History, added: [AddedPlaces]) -> List<(Date, Entry)> {
-  claim every (date, entry) in result { is_dated(entry, date, history) }
-  claim every id, offer in history.offers {
-    result.has((offer.made, :offer(id)))
-      and (offer.outcome != :accepted or result.has((offer.ended, :answer(id))))
-  }
-
   claim is_by_date(result)
+  claim every (date, entry) in result { is_dated(entry, date, history) }
+  claim has_every_offer(result, history)
 
   var entries = List<(Date, Entry)>()
   for each_added in added.sorted_by(it => (it.grade, it.places)) {
@@ -157,51 +124,6 @@ fn agenda(history: History, added: [AddedPlaces]) -> List<(Date, Entry)> {
 
   entries.sort_by_int(entry => entry.0.day_number())
   entries
-}
-
-spec fn is_by_date(entries: [(Date, Entry)]) -> Bool {
-  every later in 0..entries.size {
-    every earlier in 0..later {
-      entries[earlier].0.day_number() <= entries[later].0.day_number()
-    }
-  }
-}
-
-// Whether this date comes before all but the first `done` of the days.
-spec fn is_past(date: Date, days: [List<(Date, Entry)>], done: Int) -> Bool {
-  not (0 <= done < days.size
-    and days[done].size > 0
-    and days[done][0].0.day_number() <= date.day_number())
-}
-
-proof fn days_are_in_order(entries: [(Date, Entry)]) {
-  require is_by_date(entries)
-  decreases entries.size
-
-  spec days = entries.chunks_by(entry => entry.0)
-  claim every entry in entries {
-    any day in days { day.has(entry) }
-  }
-
-  claim every day in days {
-    day.size > 0 and every entry in day { entry.0 == day[0].0 and entries.has(entry) }
-  }
-
-  claim every later in 0..days.size {
-    every earlier in 0..later {
-      days[earlier][0].0.day_number() < days[later][0].0.day_number()
-    }
-  }
-
-  if entries.size == 0 { return }
-  rest = entries[days[0].size..]
-  days_are_in_order(rest)
-  prove identical(days[1..], rest.chunks_by(entry => entry.0))
-  if rest.size == 0 { return }
-  prove rest[0].0 != entries[0].0
-  time.epoch_day_round_trip(entries[0].0)
-  time.epoch_day_round_trip(rest[0].0)
-  prove every entry in rest { entries[0].0.day_number() < entry.0.day_number() }
 }
 
 // `start` is the date of the first record.
@@ -261,30 +183,7 @@ pub fn replay(district: District, history: History, added: [AddedPlaces], start:
       }
     }
 
-    prove every entry in entries {
-      if is_past(entry.0, days, done + 1) and not is_past(entry.0, days, done) { day.has(entry) }
-    }
-
-    spec todays = day.map(it => it.1)
-    prove every (_, entry) in day { todays.has(entry) }
-    prove every id, offer in history.offers {
-      if is_past(offer.made, days, done + 1) and not is_past(offer.made, days, done) {
-        todays.has(:offer(id))
-      }
-    } by {
-      prove day.has((offer.made, :offer(id)))
-    }
-
-    prove every id, offer in history.offers {
-      if offer.outcome == :accepted
-          and is_past(offer.ended, days, done + 1)
-          and not is_past(offer.ended, days, done) {
-        todays.has(:answer(id))
-      }
-    } by {
-      prove day.has((offer.ended, :answer(id)))
-    }
-
+    proof day_has_what_is_due(history, entries, days, done)
     ledger.today = day[0].0
     ledger.run_day(day.map(entry => entry.1))
   }
