@@ -75,6 +75,23 @@ test "a whole chain can pass in one day, even if it starts over capacity" {
   expect story(moves) == rest + ["cy overfills"]
 }
 
+test "a move whose old place is kept for now doesn't go ahead of the day's others" {
+  expect story([
+    "1 withdraw zed Ash",
+    "1 offer cy Ash",
+    "2 accept ann Birch",
+    "2 accept bo Ash",
+    "2 accept di Ash Birch",
+    "5 withdraw di Birch",
+  ])
+    == [
+      "1 at Ash on 1, cy 1-2 lost, bo 2-2 in",
+      "ann overfills",
+      "di overfills",
+      "di opens nothing",
+    ]
+}
+
 test "a child who comes and goes in a day doesn't fill their own vacancy" {
   expect story(["1 accept ann Ash", "1 withdraw ann Ash"]) == ["ann overfills", "ann opens nothing"]
 }

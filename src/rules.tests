@@ -217,6 +217,7 @@ fn check_links(chain: Chain, found: Report) {
   }
 
   expect (chain.ending == :still_open) == (chain.steps.last()?.move is none)
+  expect (chain.ending == :overfull) == (chain.steps.last()?.move?.from is not none)
   expect chain.steps.sum(step => step.days_lost()) == time.days_between(chain.opening.date, date)
 }
 
@@ -273,6 +274,7 @@ fn check_rules(rows: [Row], options: Options) {
     check_blame(chain, at + 1, found)
   }
 
+  expect found.chains.map(chain => (-chain.moves, chain.opening.date)).is_sorted()
   check_blame_by_rerun(found)
   for swap in found.swaps {
     for at, move in swap.moves {

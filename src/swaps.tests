@@ -64,3 +64,21 @@ test "a swap is between grades, and not just between schools" {
   expect groups(["1 accept ann Twin/2 Twin", "1 accept bo Twin Twin/2"]) == ["swap ann bo"]
   expect groups(["1 accept ann Twin Vale", "1 accept bo Vale Twin/2"]) == ["over_capacity ann bo -"]
 }
+
+test "nobody can trade a place before they have it" {
+  expect groups(["1 accept ann Birch Ash", "3 accept bo Birch Cedar", "4 accept bo Ash Birch"])
+    == ["over_capacity ann bo", "over_capacity bo -"]
+  expect groups(["1 accept ann Ash Cedar", "1 accept ann Birch Ash", "1 accept bo Ash Birch"])
+    .all(group => not group.starts_with("swap"))
+}
+
+test "the shortest loop is the swap" {
+  expect groups([
+    "1 accept ann Birch Ash",
+    "2 accept bo Cedar Birch",
+    "2 accept cy Dale Birch",
+    "3 accept di Ash Cedar",
+    "3 accept ed Twin Dale",
+    "4 accept flo Ash Twin",
+  ])[0] == "swap ann bo di"
+}
