@@ -58,6 +58,8 @@ test "a chain that comes back to its first school isn't a swap" {
 
 test "a child can't swap with themselves" {
   expect groups(["1 accept ann Birch Ash", "2 accept ann Ash Birch"]) == ["over_capacity ann ann"]
+  expect groups(["1 accept ann Birch Ash", "2 accept bo Cedar Birch", "2 accept ann Ash Cedar"])
+    == ["over_capacity ann ann bo"]
 }
 
 test "a swap is between grades, and not just between schools" {
