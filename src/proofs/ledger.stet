@@ -100,8 +100,6 @@ proof fn day_has_what_is_due(
     if is_past(offer.made, days, at + 1) and not is_past(offer.made, days, at) {
       todays.has(:offer(id))
     }
-  } by {
-    prove days[at].has((offer.made, :offer(id)))
   }
 
   claim every id, offer in history.offers {
@@ -115,9 +113,4 @@ proof fn day_has_what_is_due(
   }
 
   days_are_in_order(entries)
-  prove every entry in entries {
-    if is_past(entry.0, days, at + 1) and not is_past(entry.0, days, at) { days[at].has(entry) }
-  }
-
-  prove every (_, entry) in days[at] { todays.has(entry) }
 }
