@@ -121,3 +121,23 @@ test "a child keeps the first family that's named" {
   expect history.families.get("ann") == "Lind"
   expect history.doubts.map(doubt => doubt.message) == ["ann is in family Lind, so Sato is ignored"]
 }
+
+test "a child who backs out of a move doesn't leave the old school for it later" {
+  release = each(Release.all)
+  backs_out: List<Str> = ["1 accept ann Birch Ash", "2 withdraw ann Birch"]
+  expect leavings(backs_out + ["20 withdraw ann Ash"], release)
+    == ["2 Birch to nowhere", "20 Ash to nowhere"]
+
+  moves_later = backs_out + ["10 accept ann Cedar Ash", "10 withdraw ann Ash"]
+  expect leavings(moves_later, release) == ["2 Birch to nowhere", "10 Ash to Cedar"]
+  expect traced(moves_later, release).doubts == []
+}
+
+test "a move is given up once the place that it led on to is" {
+  expect leavings([
+    "1 accept ann Birch",
+    "2 accept ann Cedar Birch",
+    "3 withdraw ann Cedar",
+    "20 withdraw ann Ash",
+  ]) == ["2 Birch to Cedar", "3 Cedar to nowhere", "20 Ash to nowhere"]
+}
