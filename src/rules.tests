@@ -205,6 +205,16 @@ fn check_held_twice(found: Report, life: Life) {
   }
 }
 
+// A chain loses days to a place held twice only while its mover does hold two places.
+fn check_days_held_twice(found: Report) {
+  for move in all_moves(found) {
+    listed = found.held_twice.filter(held => held.student == move.student)
+    for day in move.accepted.day..(move.left else move.accepted).day {
+      expect listed.any(held => held.since.day <= day and day < (held.until?.day else 99))
+    }
+  }
+}
+
 // Each step starts where and when the one before it ended, so the days add up to the whole.
 fn check_links(chain: Chain, found: Report) {
   var place = some(chain.opening.place), date = chain.opening.date
@@ -267,6 +277,7 @@ fn check_rules(rows: [Row], options: Options) {
   }
 
   for life in lives { check_held_twice(found, life) }
+  check_days_held_twice(found)
   expect found.doubts.count(doubt => not doubt.message.contains(" is in family "))
     == lives.sum(life => life.contradictions)
   for at, chain in found.chains {
