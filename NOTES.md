@@ -38,7 +38,10 @@
 ## Other rules that a user would notice
 
 - A withdrawal belongs to the child's earliest move that hasn't freed a place and hasn't itself been
-  given up. With no such move, the child has left, and a new chain starts.
+  given up. With no such move, the child has left, and a new chain starts. A move is given up once
+  the child has neither its place nor any that they moved on to from there.
+- If a child gives up a move that named their old school, and a later withdrawal or acceptance shows
+  them leaving that school, they were there until then. The first move frees nothing.
 - A child's records for one day are taken in this order: refusals and expiries of older offers, new
   offers, acceptances, other refusals and expiries, and withdrawals. A move out of a place comes
   after the move into it, and a child who goes and comes back starts from the place that they held.

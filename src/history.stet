@@ -363,10 +363,11 @@ fn Tracer.leave_named_place(
   claim are_made_by(@offers, record.date)
 
   at = child.latest_stay(from)
+  is_tied = child.is_tied_to_move(at)
   edit stay = child.stays[at]
-  if stay.move is not none {
+  if is_tied {
     @doubt(record, "had already moved out of {@district.name(from)}, so from_school is ignored")
-  } else if stay.end is none {
+  } else if not stay.is_withdrawn() {
     stay.move = id
     if @release == :on_acceptance {
       stay.end = End { date: record.date, source: record.source, is_withdrawal: false }
@@ -375,6 +376,8 @@ fn Tracer.leave_named_place(
     @link_early_withdrawal(edit stay, id)
   }
 }
+
+fn Stay.is_withdrawn(self) -> Bool { @end is some(end) and end.is_withdrawal }
 
 // Whether the child withdrew from here, for no other move, while this offer was out.
 fn Stay.was_left_for(self, offer: Offer) -> Bool {
@@ -394,11 +397,9 @@ fn Tracer.withdraw(edit self, edit child: Child, record: Record) {
   claim are_made_by(@offers, record.date)
 
   at = child.latest_stay(record.grade)
-  if child.stays[at].end is some(end) and end.is_withdrawal {
-    return @set_aside(record, "has already withdrawn from")
-  }
+  if child.stays[at].is_withdrawn() { return @set_aside(record, "has already withdrawn from") }
 
-  child.stays[at].move = child.stays[at].move else child.move_out_of(at)
+  if not child.is_tied_to_move(at) { child.stays[at].move = child.move_out_of(at) }
   child.stays[at].end = End { date: record.date, source: record.source, is_withdrawal: true }
 }
 
@@ -418,9 +419,23 @@ fn Child.move_out_of(self, at: Size) -> OfferId? {
 
   for later in @stays[at + 1..] {
     id = later.arrival else continue
-    was_given_up = later.end is not none and later.move is none
-    if not was_given_up and not @stays.any(stay => stay.move == id) { return id }
+    if not @stays.any(stay => stay.move == id) and not @has_given_up(id) { return id }
   }
 
   none
+}
+
+// An acceptance that names an old place lets go of it if the child backs out before withdrawing.
+fn Child.is_tied_to_move(self, at: Size) -> Bool {
+  @stays[at].move is some(move) and (@stays[at].is_withdrawn() or not @has_given_up(move))
+}
+
+// Whether the child no longer has the place that this move took, or any that it led on to.
+fn Child.has_given_up(self, move: OfferId) -> Bool {
+  var latest = move
+  for stay in @stays {
+    if stay.arrival == latest and stay.end is not none { latest = stay.move else return true }
+  }
+
+  false
 }

@@ -134,7 +134,11 @@ fn Life.accept(edit self, row: Row, release: Release) {
   @offers[move].ended = row.date()
 
   named = row.from().map(grade => @seat_in(grade))
-  if named is some(at) and @seats[at].left_for is not none { @contradictions += 1 }
+  if named is some(at) {
+    @untie_if_backed_out(at)
+    if @seats[at].left_for is not none { @contradictions += 1 }
+  }
+
   for at, edit seat in @seats {
     if seat.left_for is not none or seat.grade == row.grade { continue }
     if named == at and seat.left is none {
@@ -160,13 +164,26 @@ fn Life.withdraw(edit self, row: Row) {
     return
   }
 
-  moves_since = @seats[at + 1..]
-    .filter(seat => seat.left is none or seat.left_for is not none)
-    .filter_map(seat => seat.came_by)
+  @untie_if_backed_out(at)
+  moves_since = @seats[at + 1..].filter_map(seat => seat.came_by).filter(move => @stands(move))
   unused = moves_since.filter(move => @seats.all(seat => seat.left_for != move))
   if @seats[at].left_for is none { @seats[at].left_for = unused.first() }
   @seats[at].left = row.date()
   @seats[at].has_withdrawn = true
+}
+
+// Whether the child still has the seat that this move took, or left it by a move that stands.
+fn Life.stands(self, move: Size) -> Bool {
+  seat = @seats.first_where(it => it.came_by == move) else return true
+  seat.left is none or (seat.left_for is some(next) and @stands(next))
+}
+
+// A record shows that the child still has this seat, so a move that fell through didn't free it.
+fn Life.untie_if_backed_out(edit self, at: Size) {
+  if not @seats[at].has_withdrawn and @seats[at].left_for is some(move) and not @stands(move) {
+    @seats[at].left_for = none
+    @seats[at].left = none
+  }
 }
 
 // The seat that this move gave up, if the child has left it.
