@@ -141,3 +141,10 @@ test "a move is given up once the place that it led on to is" {
     "20 withdraw ann Ash",
   ]) == ["2 Birch to Cedar", "3 Cedar to nowhere", "20 Ash to nowhere"]
 }
+
+test "a child who gives up two places in a day leaves the older one first" {
+  (home, away) = each(("Ash", "Birch"), ("Birch", "Ash"))
+  lines = ["1 accept ann {away}", "20 withdraw ann {away}", "20 withdraw ann {home}"]
+  expect leavings(lines.map(line => line[..])).sorted()
+    == ["20 {home} to {away}", "20 {away} to nowhere"].sorted()
+}
