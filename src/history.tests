@@ -1,3 +1,4 @@
+import random
 import ./helpers { june, records_of, small_district }
 
 fn traced(lines: [Str], release: Release = :on_acceptance) -> History {
@@ -147,4 +148,41 @@ test "a child who gives up two places in a day leaves the older one first" {
   lines = ["1 accept ann {away}", "20 withdraw ann {away}", "20 withdraw ann {home}"]
   expect leavings(lines.map(line => line[..])).sorted()
     == ["20 {home} to {away}", "20 {away} to nowhere"].sorted()
+}
+
+type Day = Int where 1 <= it <= 6
+
+// What a child does about one school. The first school is the one that they start in.
+data Visit { from: u8?, withdraws: Day? }
+
+// The child accepts the other schools on a day each, so the records say which came first. Returns
+// their leavings, with each school's number in place of its name.
+fn journey(visits: [Visit], schools: [Str], release: Release) -> List<Text> {
+  var lines = List<Text>()
+  for at, visit in visits {
+    if at > 0 {
+      from = visit.from.map(number => schools[Int(number) % at]) else ""
+      lines.push("{at} accept ann {schools[at]} {from}")
+    }
+
+    if visit.withdraws is some(day) { lines.push("{max(at, day)} withdraw ann {schools[at]}") }
+  }
+
+  var found = leavings(lines.map(line => line[..]), release)
+  for edit leaving in found {
+    for at, name in schools { leaving = leaving.replace(name, "#{at}") }
+  }
+
+  found.sorted()
+}
+
+test "the schools' names don't decide which move frees which place" (
+  visits: [Visit; 4],
+  release: Release,
+  seed: u64,
+) {
+  names: List<Str> = ["Ash", "Birch", "Cedar", "Dale"]
+  var renamed = copy names, rng = random.new(seed)
+  rng.shuffle(edit renamed)
+  expect journey(visits, renamed, release) == journey(visits, names, release)
 }
