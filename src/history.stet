@@ -230,7 +230,13 @@ fn Tracer.turn(self, child: Child, record: Record) -> Int {
 
 // Returns the position of the record to take next. A move out of a place waits for a move into it
 // on the same day. If the moves go round in a loop, it starts from a place that the child holds.
+// Withdrawals, which are last, start with the place that the child has had longest.
 fn Child.next_of(self, pending: [Record]) -> Size {
+  if pending[0].event == :withdrawal {
+    return pending.find_min_by(it => @stays.find_last_where(stay => stay.grade == it.grade) else -1)
+      else panic("there's a record")
+  }
+
   moves = pending[..pending.find_where(it => it.event is not :acceptance(_)) else pending.size]
   if moves.size < 2 { return 0 }
 

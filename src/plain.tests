@@ -83,9 +83,11 @@ fn Life.live(edit self, take rows: List<Row>, release: Release) {
   }
 
   for row in of_new_offers { @turn_down(row) }
-  for row in rows {
-    if row.event == :withdrawal { @withdraw(row) }
-  }
+
+  withdrawals = rows.filter(row => row.event == :withdrawal)
+  ages =
+    withdrawals.map(row => (@seats.find_last_where(seat => seat.grade == row.grade) else -1, row))
+  for (_, row) in ages.sorted_by(it => it.0) { @withdraw(row) }
 }
 
 fn Life.holds(self, grade: Grade) -> Bool {
