@@ -186,3 +186,13 @@ test "the schools' names don't decide which move frees which place" (
   rng.shuffle(edit renamed)
   expect journey(visits, renamed, release) == journey(visits, names, release)
 }
+
+test "a transfer that's reversed on the same day leaves the child where they were" {
+  expect leavings([
+    "1 accept ann Ash",
+    "4 accept ann Birch Ash",
+    "4 withdraw ann Ash",
+    "4 accept ann Ash Birch",
+    "4 withdraw ann Birch",
+  ]).sorted() == ["4 Ash to Birch", "4 Birch to Ash"]
+}
