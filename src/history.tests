@@ -196,3 +196,31 @@ test "a transfer that's reversed on the same day leaves the child where they wer
     "4 withdraw ann Birch",
   ]).sorted() == ["4 Ash to Birch", "4 Birch to Ash"]
 }
+
+type Skip = Int where 1 <= it <= 2
+
+// A move to one of the two other schools.
+data Hop { skip: Skip, is_next_day: Bool }
+
+test "a withdrawal that only confirms a move on its day changes nothing" (hops: [Hop; 5]) {
+  schools: List<Str> = ["Ash", "Birch", "Cedar"]
+  var moves: List<Text> = ["1 accept ann Ash"], withdrawals = List<Text>()
+  var day = 2, at = 0, moves_today = 0
+  for hop in hops {
+    // With more than two in a day, the records may not say which came first.
+    if hop.is_next_day or moves_today == 2 {
+      day += 1
+      moves_today = 0
+    }
+
+    to = (at + hop.skip) % schools.size
+    moves.push("{day} accept ann {schools[to]} {schools[at]}")
+    withdrawals.push("{day} withdraw ann {schools[at]}")
+    moves_today += 1
+    at = to
+  }
+
+  both = moves + withdrawals
+  expect leavings(both.map(line => line[..])) == leavings(moves.map(line => line[..]))
+  expect traced(both.map(line => line[..])).doubts == []
+}
