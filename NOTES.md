@@ -44,8 +44,10 @@
   them leaving that school, they were there until then. The first move frees nothing.
 - A child's records for one day are taken in this order: refusals and expiries of older offers, new
   offers, acceptances, other refusals and expiries, and withdrawals. A move out of a place comes
-  after the move into it, and a child who goes and comes back starts from the place that they held.
-  Withdrawals start with the place that the child has had longest.
+  after the move into it. Withdrawals start with the place that the child has had longest.
+- A child who goes and comes back in a day starts from the place that they held, and a withdrawal
+  from it that day is part of going. If no earlier record shows which they held, the schools' names
+  decide.
 - A child who takes a place and later gives it up still counts as a move, and as a family helped.
 - If a child withdraws while holding an offer that they go on to accept, the move is dated by the
   withdrawal.

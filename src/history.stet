@@ -385,6 +385,11 @@ fn Tracer.leave_named_place(
 
 fn Stay.is_withdrawn(self) -> Bool { @end is some(end) and end.is_withdrawal }
 
+// Whether an acceptance ended this stay on the day of this withdrawal from it.
+fn Stay.is_confirmed_by(self, withdrawal: Record) -> Bool {
+  @grade == withdrawal.grade and @end?.date == withdrawal.date and not @is_withdrawn()
+}
+
 // Whether the child withdrew from here, for no other move, while this offer was out.
 fn Stay.was_left_for(self, offer: Offer) -> Bool {
   @move is none and @grade != offer.grade and @end is some(end) and end.date >= offer.made
@@ -402,7 +407,9 @@ fn Tracer.withdraw(edit self, edit child: Child, record: Record) {
   claim is_sound(child, record.student, @offers) and grows(old @offers, @offers)
   claim are_made_by(@offers, record.date)
 
-  at = child.latest_stay(record.grade)
+  // A child who has left and come back today is withdrawing from the first of those stays.
+  at = child.stays.find_where(stay => stay.is_confirmed_by(record))
+    else child.latest_stay(record.grade)
   if child.stays[at].is_withdrawn() { return @set_aside(record, "has already withdrawn from") }
 
   if not child.is_tied_to_move(at) { child.stays[at].move = child.move_out_of(at) }

@@ -160,7 +160,9 @@ fn Life.accept(edit self, row: Row, release: Release) {
 }
 
 fn Life.withdraw(edit self, row: Row) {
-  at = @seat_in(row.grade)
+  at = @seats.find_where(
+    it => it.grade == row.grade and it.left == row.date() and not it.has_withdrawn
+  ) else @seat_in(row.grade)
   if @seats[at].has_withdrawn {
     @contradictions += 1
     return
