@@ -215,6 +215,17 @@ fn check_days_held_twice(found: Report) {
   }
 }
 
+// The offers that are made to a child who ends the day with a seat there from before.
+fn needless_offers(life: Life) -> Int {
+  var count = 0
+  for at, offer in life.offers {
+    earlier = life.seats.filter(seat => seat.grade == offer.grade and (seat.came_by else -1) < at)
+    if earlier.any(seat => life.has_on(seat, offer.made)) { count += 1 }
+  }
+
+  count
+}
+
 // Each step starts where and when the one before it ended, so the days add up to the whole.
 fn check_links(chain: Chain, found: Report) {
   var place = some(chain.opening.place), date = chain.opening.date
@@ -279,7 +290,7 @@ fn check_rules(rows: [Row], options: Options) {
   for life in lives { check_held_twice(found, life) }
   check_days_held_twice(found)
   expect found.doubts.count(doubt => not doubt.message.contains(" is in family "))
-    == lives.sum(life => life.contradictions)
+    == lives.sum(life => life.contradictions + needless_offers(life))
   for at, chain in found.chains {
     check_links(chain, found)
     check_blame(chain, at + 1, found)
