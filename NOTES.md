@@ -55,6 +55,9 @@
   both, since no record says when that began.
 - An acceptance with no offer out, even one after the deadline, counts as offered that day. A
   refusal after the deadline changes nothing.
+- An offer of a place that the child already has is listed as a problem, but still counts, since the
+  mistake may be in another record. That includes an offer that's followed by a withdrawal from the
+  same grade, with no acceptance.
 - An offer can be answered on the day that it expires, and its place can be offered again that day.
   One with no deadline stays out until it's answered.
 - Within a day, places come free before they're offered, so a whole chain can pass in one day.

@@ -18,6 +18,7 @@ pub data Offer {
   made: Date,
   outcome: Outcome,
   ended: Date,  // For an unanswered offer, this is the report's date.
+  source: Source,
 }
 
 // A child giving up a place.
@@ -137,7 +138,33 @@ pub fn trace(take all: List<Record>, district: District, as_of: Date, release: R
   Tracer { offers, families, doubts, .. } = take tracer
   overlaps = list_overlaps(children, offers)
   leavings = list_leavings(children, proof_only(offers))
-  History { offers, leavings, overlaps, families, doubts }
+  needless = list_needless_offers(children, offers, district)
+  History { offers, leavings, overlaps, families, doubts: doubts + needless }
+}
+
+// Offers of a place that the child already has, which only a later record may show. Nothing says
+// which of the records is wrong, so none is set aside.
+fn list_needless_offers(
+  children: Map<Text, Child>,
+  offers: [Offer],
+  district: District,
+) -> List<Doubt> {
+  var doubts = List<Doubt>()
+  for student, child in children {
+    for id in child.offers {
+      offer = offers[id]
+      earlier = child.stays.last_where(
+        stay => stay.grade == offer.grade and (stay.arrival else -1) < id
+      ) else continue
+      if earlier.end is some(end) and end.date <= offer.made { continue }
+
+      message = "{student} is offered {district.name(offer.grade)}, "
+        + "but other records show a place there, and all are counted"
+      doubts.push(Doubt { source: offer.source, message })
+    }
+  }
+
+  doubts
 }
 
 fn list_leavings(children: Map<Text, Child>, offers: ProofOnly<List<Offer>>) -> List<Leaving> {
@@ -306,6 +333,7 @@ fn Tracer.add_offer(edit self, edit child: Child, record: Record, expires: Date?
     made: record.date,
     outcome,
     ended,
+    source: record.source,
   })
 
   child.offers.push(id)
