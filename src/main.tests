@@ -126,6 +126,18 @@ test "records that don't add up are listed, and the exit code is 1" with scenari
   })
 }
 
+test "added places that are read twice are listed" with scenarios {
+  with_log(["1 capacity 2 Ash"], () => {
+    write_file("copy.csv", to_csv(["1 capacity 2 Ash"]))
+    second = each("log.csv", "copy.csv")
+    result = run_command("{command} {second}")
+    expect result.exit_code == 1
+    expect result.stdout.contains(
+      "{second}:2  another record adds 2 places to Ash grade 1 that day, and both are counted\n"
+    )
+  })
+}
+
 test "input that can't be used gives no report, and the exit code is 2" with scenarios {
   with_log(["1 offer ann Elm"], () => {
     expect run_command(command) == CommandResult {
