@@ -317,3 +317,27 @@ test "the rules hold for evenly drawn records" (seed: u64, options: Options) {
   var rng = random.new(seed)
   check_rules(jumble.draw(edit rng), options)
 }
+
+test "a record that's given twice is listed, or else changes nothing" (
+  seed: u64,
+  release: Release,
+) {
+  var rng = random.new(seed)
+  rows = jumble.draw(edit rng)[..8]
+  texts = rows.map(row => row.line())
+  lines = texts.map(line => line[..])
+  settings = Settings { opening_day: june(9), as_of: june(last_day), release }
+  once = report_of(lines, settings)
+  for at, row in rows {
+    // A child who comes back to a place in the same day may really leave it twice.
+    comes_back = rows.any(it => {
+      it.child == row.child
+        and it.day == row.day
+        and it.event is :acceptance(_) | :move(_)
+        and (it.grade == row.from() or (it.from() == row.grade and it != row))
+    })
+
+    twice = report_of(lines[..] + [lines[at]], settings)
+    expect comes_back or twice.doubts.size > once.doubts.size or twice == once
+  }
+}
