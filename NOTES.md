@@ -58,6 +58,8 @@
 - An offer of a place that the child already has is listed as a problem, but still counts, since the
   mistake may be in another record. That includes an offer that's followed by a withdrawal from the
   same grade, with no acceptance.
+- If two records add the same number of places to a grade on one day, both count, and the second is
+  listed as a problem. To add those places with no warning, give their total in one record.
 - An offer can be answered on the day that it expires, and its place can be offered again that day.
   One with no deadline stays out until it's answered.
 - Within a day, places come free before they're offered, so a whole chain can pass in one day.

@@ -343,7 +343,8 @@ fn Tracer.add_offer(edit self, edit child: Child, record: Record, expires: Date?
 fn Tracer.make_offer(edit self, edit child: Child, record: Record, expires: Date?) {
   if @offer_out(child, record) is some(id) {
     ends_today = @offers[id].outcome == :expired and @offers[id].ended == record.date
-    if not ends_today { return @set_aside(record, "already has an offer from") }
+    is_repeat = @offers[id].made == record.date and expires == record.date
+    if is_repeat or not ends_today { return @set_aside(record, "already has an offer from") }
   }
 
   _ = @add_offer(edit child, record, expires)

@@ -100,6 +100,7 @@ test "a record that contradicts the others is named" {
   ignored = "Ash grade 1, so this record is ignored"
   (first, second, message) = each(
     ("1 offer ann Ash", "2 offer ann Ash", "ann already has an offer from {ignored}"),
+    ("1 offer ann Ash 1", "1 offer ann Ash 1", "ann already has an offer from {ignored}"),
     ("1 accept ann Ash", "2 refusal ann Ash", "ann has no open offer from {ignored}"),
     ("1 accept ann Ash", "2 accept ann Ash", "ann already has a place at {ignored}"),
     ("1 withdraw ann Ash", "2 withdraw ann Ash", "ann has already withdrawn from {ignored}"),

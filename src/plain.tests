@@ -101,7 +101,10 @@ fn Life.answerable(self, row: Row) -> Size? {
 }
 
 fn Life.receive(edit self, row: Row, deadline: Int?) {
-  if @offers.any(offer => offer.grade == row.grade and offer.outcome == :unanswered) {
+  here = @offers.filter(offer => offer.grade == row.grade)
+  is_repeat =
+    deadline == row.date() and here.any(it => (it.made, it.deadline) == (row.date(), deadline))
+  if is_repeat or here.any(offer => offer.outcome == :unanswered) {
     @contradictions += 1
   } else {
     @offers.push(Offer { grade: row.grade, made: row.date(), deadline, ended: row.date() })

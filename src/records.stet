@@ -26,7 +26,7 @@ pub data Record {
   source: Source,
 }
 
-pub data AddedPlaces { date: Date, grade: GradeId, places: u32 }
+pub data AddedPlaces { date: Date, grade: GradeId, places: u32, source: Source }
 
 pub data Records { of_children: List<Record> = [], added: List<AddedPlaces> = [] }
 
@@ -80,7 +80,10 @@ fn Records.add_row(edit self, row: Sheet, kind: Kind, district: District) {
     :offer => :offer(read_deadline(row, date))
     :acceptance => :acceptance(read_old_grade(row, district, grade))
     :withdrawal => :withdrawal
-    :capacity => return @added.push(AddedPlaces { date, grade, places: row.count("places") })
+    :capacity => {
+      places = row.count("places")
+      return @added.push(AddedPlaces { date, grade, places, source: row.source() })
+    }
   }
 
   student = row.required("student")

@@ -7,7 +7,7 @@ import ./district { District }
 import ./history { Doubt, History, OfferId, Overlap, Release }
 import ./idle { IdleGrade }
 import ./ledger { Promise, Replay }
-import ./records { Records }
+import ./records { AddedPlaces, Records }
 import ./slow { SlowOffer }
 
 pub const usual_slow_after: u32 = 5
@@ -77,7 +77,25 @@ pub fn build(district: District, take all: Records, settings: Settings) -> Repor
   past = history.trace(take all.of_children, district, as_of, settings.release)
   replay = ledger.replay(district, past, all.added, first_record)
   Settings { opening_day, slow_after, .. } = settings
-  assemble(district, past, replay, first_record, Calendar { as_of, opening_day, slow_after })
+  calendar = Calendar { as_of, opening_day, slow_after }
+  var found = assemble(district, past, replay, first_record, calendar)
+  found.doubts.append(list_repeats(all.added, district))
+  found
+}
+
+// Two records that add the same places may be one that was read twice, or may both be real.
+fn list_repeats(added: [AddedPlaces], district: District) -> List<Doubt> {
+  in_order = added.sorted_by(it => (it.date, it.grade, it.places))
+  var doubts = List<Doubt>()
+  for same in in_order.chunks_by(it => (it.date, it.grade, it.places)) {
+    for repeat in same[1..] {
+      places = "{Int(repeat.places).with_noun("place")} to {district.name(repeat.grade)}"
+      message = "another record adds {places} that day, and both are counted"
+      doubts.push(Doubt { source: repeat.source, message })
+    }
+  }
+
+  doubts
 }
 
 // The move for each place that's shown being filled.

@@ -226,6 +226,11 @@ fn needless_offers(life: Life) -> Int {
   count
 }
 
+fn repeated_capacity(rows: [Row]) -> Int {
+  added = rows.filter(row => row.event == :capacity).map(row => row.line())
+  added.size - Set.of(added).size
+}
+
 // Each step starts where and when the one before it ended, so the days add up to the whole.
 fn check_links(chain: Chain, found: Report) {
   var place = some(chain.opening.place), date = chain.opening.date
@@ -290,7 +295,7 @@ fn check_rules(rows: [Row], options: Options) {
   for life in lives { check_held_twice(found, life) }
   check_days_held_twice(found)
   expect found.doubts.count(doubt => not doubt.message.contains(" is in family "))
-    == lives.sum(life => life.contradictions + needless_offers(life))
+    == lives.sum(life => life.contradictions + needless_offers(life)) + repeated_capacity(rows)
   for at, chain in found.chains {
     check_links(chain, found)
     check_blame(chain, at + 1, found)
