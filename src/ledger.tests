@@ -1,4 +1,4 @@
-import ./helpers { june, records_of, small_district }
+import ./helpers { june, records_of, seats, small_district }
 
 // Each vacancy outside Spare with the offers that held it, and then whatever had no vacancy.
 fn story(lines: [Str]) -> List<Text> {
@@ -101,6 +101,20 @@ test "nobody can leave an empty grade" {
   past =
     history.trace(records_of(["1 withdraw ann Ash"]).of_children, district, june(1), :on_acceptance)
   expect replay(district, past, [], june(1)) fails BadInput {
+    message: "ann leaves Ash grade 1, which has nobody enrolled",
+    ..,
+  }
+}
+
+// Replays these records in a district where Ash has this many places and children.
+fn replay_with_ash_of(size: Int, lines: [Str]) -> Replay {
+  district = District.read("seats.csv", seats.replace("Ash,1,20,20", "Ash,1,{size},{size}"))
+  past = history.trace(records_of(lines).of_children, district, june(30), :on_acceptance)
+  replay(district, past, [], june(1))
+}
+
+test "nobody can swap out of an empty grade" {
+  expect replay_with_ash_of(0, ["1 accept ann Birch Ash", "1 accept bo Ash Birch"]) fails BadInput {
     message: "ann leaves Ash grade 1, which has nobody enrolled",
     ..,
   }
