@@ -119,3 +119,23 @@ test "nobody can swap out of an empty grade" {
     ..,
   }
 }
+
+type Day = Int where 1 <= it <= 12
+
+// One child leaves Ash on the first day, and up to three others move on round to Ash.
+test "a child can leave a grade just when it has one, however they go" (
+  days: [Day?; 3],
+  is_first_by_name: Bool,
+) {
+  schools: List<Str> = ["Birch", "Cedar", "Dale"]
+  var texts: List<Text> = ["1 accept {if is_first_by_name { "ann" } else { "zed" }} Birch Ash"]
+  later = days.filter_map(day => day)
+  for at, day in later {
+    to = if at == later.size - 1 { "Ash" } else { schools[at + 1] }
+    texts.push("{day} accept child{at} {to} {schools[at]}")
+  }
+
+  lines = texts.map(line => line[..])
+  _ = replay_with_ash_of(1, lines)
+  expect replay_with_ash_of(0, lines) fails BadInput { .. }
+}
