@@ -291,16 +291,20 @@ fn Ledger.leave_if_due(edit self, id: LeavingId) {
   if not (@is_over(leaving.arrival) and @is_over(leaving.move)) { return }
 
   @is_gone[id] = true
-  if @stocks[leaving.grade].pool.enrolled == 0 {
-    message = "{leaving.student} leaves {@district.name(leaving.grade)}, which has nobody enrolled"
-    fail BadInput { source: leaving.source, message }
-  }
-
+  @check_can_leave(id)
   cause: Cause = if leaving.move is some(move) { :move(move) } else { :withdrawal(leaving.student) }
   if @stocks[leaving.grade].withdraw(cause, @today) {
     @changed.push_back(leaving.grade)
   } else {
     @replay.absorbed.push(id)
+  }
+}
+
+fn Ledger.check_can_leave(self, id: LeavingId) {
+  leaving = @history.leavings[id]
+  if @stocks[leaving.grade].pool.enrolled == 0 {
+    message = "{leaving.student} leaves {@district.name(leaving.grade)}, which has nobody enrolled"
+    fail BadInput { source: leaving.source, message }
   }
 }
 
@@ -420,6 +424,10 @@ fn Ledger.swap(edit self, moves: [OfferId]) {
   }
 
   claim @has_moved_on(old @statuses)
+
+  for id in moves {
+    @check_can_leave(@frees.get(id) else panic("each move frees a place"))
+  }
 
   for done, id in moves {
     invariant @statuses.size == (old @statuses).size
