@@ -1,11 +1,13 @@
 #!/bin/sh
 set -eu
 # Runs the built program on more records than the largest district has in a year, and on the shapes
-# that are hardest for it. Each case checks the totals and prints its time.
+# that are hardest for it. Each case checks the totals and prints its time. None needs more
+# than a few seconds, so one that uses 20 s of processor time has work that's growing too fast.
 
 check() {
   start=$(date +%s)
-  "$PROGRAM" --seats seats.csv --opening-day 2026-08-24 log.csv > out
+  (ulimit -t 20; "$PROGRAM" --seats seats.csv --opening-day 2026-08-24 log.csv > out) ||
+    { echo "$1: failed, or took too long"; exit 1; }
   grep -qF -- "$2" out || { echo "$1: expected '$2', but got: $(head -n 4 out)"; exit 1; }
   echo "$1: $(( $(wc -l < log.csv) - 1 )) records in $(( $(date +%s) - start )) s"
 }
@@ -71,3 +73,12 @@ log 'BEGIN {
   }
 }'
 check "every place in one grade promised twice" "in 100,000 chains"
+
+seats 1800 1 100000
+log 'BEGIN {
+  for (n = 0; n < 150000; n++) {
+    low = pick(1799); high = low + 1 + pick(1799 - low)
+    if (pick(20)) row(0, "acceptance", n, low, 0, "S" high); else row(0, "acceptance", n, high, 0, "S" low)
+  }
+}'
+check "moves into full grades whose few loops are soon used up" "150,000 moves by"
