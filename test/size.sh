@@ -82,3 +82,24 @@ log 'BEGIN {
   }
 }'
 check "moves into full grades whose few loops are soon used up" "150,000 moves by"
+
+# Most moves go down the order of the schools. The few that lead back often can't join a swap.
+for way_back in "has a vacancy" "follows another move" "is a mix"; do
+  log 'BEGIN {
+    way = "'"$way_back"'"
+    for (n = 0; n < 100000; n++) {
+      low = pick(1799); high = low + 1 + pick(1799 - low)
+      kind = way == "is a mix" ? pick(3) : way == "has a vacancy" ? 0 : 1
+      if (pick(20)) {
+        row(2, "acceptance", n, low, 0, "S" high)
+      } else if (kind == 0) {
+        row(0, "withdrawal", "w" n, high, 0); row(0, "offer", n, high, 0); row(20, "acceptance", n, high, 0, "S" low)
+      } else if (kind == 1) {
+        row(2, "acceptance", n, low, 0, "S" high); row(4, "acceptance", n, (low + 1 + pick(1799)) % 1800, 0, "S" low)
+      } else {
+        row(2, "acceptance", n, high, 0, "S" low)
+      }
+    }
+  }'
+  check "moves into full grades where the way back $way_back" "by 100,000 families"
+done
