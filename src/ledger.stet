@@ -402,16 +402,27 @@ fn Ledger.settle_swaps(edit self, stuck: [OfferId]) {
     if @statuses[id] != :waiting { continue }
     leaving = @history.leavings[@frees.get(id) else continue]
     if not @is_over(leaving.arrival) { continue }
-    rest = @finder.find_loop(id, leaving.grade, transfer => @can_swap(transfer)) else continue
-    @swap([id] + rest.map(transfer => transfer.move))
+
+    now = @statuses
+    rest = @finder.find_loop(id, leaving.grade, transfer => can_swap(transfer, now)) else {
+      @finder.note_dead_end(id, leaving.grade, transfer => can_swap(transfer, now))
+      continue
+    }
+
+    moves = [id] + rest.map(transfer => transfer.move)
+    @swap(moves)
+
+    // A child who has just got a place can now trade it.
+    if moves.any(move => @ends_in.has(move)) { @finder.forget_dead_ends() }
   }
 
   @serve_waiting_offers()
 }
 
 // A child who has a vacancy on offer fills that, and nobody can trade a place before they have it.
-fn Ledger.can_swap(self, transfer: Transfer) -> Bool {
-  @statuses[transfer.move] is :not_made | :waiting and @is_over(transfer.arrival)
+fn can_swap(transfer: Transfer, statuses: [Status]) -> Bool {
+  statuses[transfer.move] is :not_made | :waiting
+    and (transfer.arrival.map(id => statuses[id] == :over) else true)
 }
 
 // Each grade in the loop loses one child and gains one, so its pool doesn't hear of either.

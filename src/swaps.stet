@@ -33,8 +33,11 @@ pub type Finder {
   upcoming: Deque<Transfer>,      // in the order in which they're offered
   leavers: List<List<Transfer>>,  // by the grade that they leave
 
-  // A loop stays among grades with the same label, which saves most searches that would fail.
-  components: List<u32> = [],
+  // A loop stays among grades with the same label, which saves most searches that would fail. The
+  // labels start each day as the components, and are split up as searches do fail.
+  components: List<Int> = [],
+  labels: List<Int> = [],
+  unused_label: Int = 0,
 }
   claim every transfer in @upcoming.items() { is_real(transfer, @history) }
   claim every grade, transfers in @leavers {
@@ -67,7 +70,39 @@ pub fn Finder.advance(edit self, today: Date, is_over: fn(OfferId) -> Bool) {
     for transfer in transfers { edges.add(transfer.to) }
   })
 
-  @components = routes.strongly_connected_components().labels
+  @components = routes.strongly_connected_components().labels.map(label => Int(label))
+  @forget_dead_ends()
+}
+
+// Saves later searches from repeating one that has failed. No loop can leave the grades that this
+// move leads on to, so they get a label of their own.
+pub fn Finder.note_dead_end(
+  edit self,
+  first: OfferId,
+  from: GradeId,
+  can_join: fn(Transfer) -> Bool,
+) {
+  start = @history.offers[first].grade
+  label = @labels[start]
+  if label != @labels[from] { return }
+
+  var pending: List<GradeId> = [start]
+  @labels[start] = @unused_label
+  while pending.pop() is some(grade) {
+    for transfer in @leavers[grade] {
+      if @labels[transfer.to] != label or not can_join(transfer) { continue }
+      @labels[transfer.to] = @unused_label
+      pending.push(transfer.to)
+    }
+  }
+
+  @unused_label += 1
+}
+
+// It has to be called once a transfer that couldn't join a loop may have become able to.
+pub fn Finder.forget_dead_ends(edit self) {
+  @labels = @components
+  @unused_label = @components.size
 }
 
 // Returns the rest of the shortest loop that begins with this move out of `from`.
@@ -84,7 +119,7 @@ pub fn Finder.find_loop(
   }
 
   start = @history.offers[first].grade
-  if @components[start] != @components[from] { return none }
+  if @labels[start] != @labels[from] { return none }
 
   var reached_by = Map<GradeId, Transfer>(), queue = Deque.of([start])
   while queue.pop_front() is some(grade) {
@@ -109,7 +144,7 @@ pub fn Finder.find_loop(
 
       invariant grade == start or reached_by.has(grade)
 
-      if @components[transfer.to] != @components[from] { continue }
+      if @labels[transfer.to] != @labels[from] { continue }
       if transfer.to == start or reached_by.has(transfer.to) or not can_join(transfer) { continue }
       if @history.offers[transfer.move].student == @history.offers[first].student { continue }
       reached_by[transfer.to] = transfer

@@ -84,3 +84,12 @@ test "the shortest loop is the swap" {
     "4 accept flo Ash Twin",
   ])[0] == "swap ann bo di"
 }
+
+test "a place that came from a swap can be traded that day, even after a search for it has failed" {
+  expect groups([
+    "1 accept al Birch Cedar",
+    "1 accept bo Ash Birch",
+    "1 accept zed Birch Ash",
+    "1 accept zed Cedar Birch",
+  ]) == ["swap bo zed", "swap zed al"]
+}
