@@ -92,6 +92,13 @@ test "--json gives the same report to programs" with scenarios {
   })
 }
 
+test "--json writes null for a step that has no move" with scenarios {
+  with_log(["1 capacity 1 Ash", "2 offer ann Ash"], () => {
+    output = run_command("{command} --json").stdout
+    expect output.contains(`"move":null`) and output.contains(`"student":null`)
+  })
+}
+
 test "the files can be named in any order" with scenarios {
   with_log(season, () => {
     for at, name in ["a.csv", "b.csv", "c.csv"] { write_file(name, to_csv(season[3 * at..][..3])) }
