@@ -1,8 +1,10 @@
 // These tests run the real main on a simulated machine.
 import json
+import random
 import tasks
 import server/scenarios { CommandResult, run_command, start_command, write_file }
-import ./helpers { june, seats, small_district, to_csv }
+import ./helpers { june, report_of, seats, small_district, to_csv }
+import ./jumble
 
 const command = "--seats seats.csv --opening-day 2026-06-14 log.csv"
 
@@ -186,4 +188,26 @@ test "a reader that goes away ends the tool with 141" with scenarios {
     process.close_output()
     expect process.wait_for_exit(1m) == 141
   })
+}
+
+// Notes the names in each object, by where it is in the report, and compares them with the others'.
+fn check_names(node: json.Node, path: Str, edit seen: Map<Text, List<Text>>) {
+  if node.as_list() is some(items) {
+    for item in items { check_names(item, path, edit seen) }
+  }
+
+  var names = List<Text>()
+  for member in node.as_object() else return {
+    names.push(member.name)
+    check_names(member.value, "{path}.{member.name}", edit seen)
+  }
+
+  expect seen.get_or_insert(path, names) == names
+}
+
+test "in JSON, each kind of object always has the same fields" (seed: u64) {
+  var rng = random.new(seed), seen = Map<Text, List<Text>>()
+  texts = jumble.draw(edit rng).map(row => row.line())
+  output = json.parse(json.encode(report_of(texts.map(line => line[..]))))
+  check_names(output.root(), "", edit seen)
 }
