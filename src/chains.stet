@@ -46,7 +46,10 @@ pub data Move {
   left: Date?,  // when the old place was given up
 }
 
-pub Move is Json { skip id }
+pub Move is Json {
+  skip id
+  writes_null = true
+}
 
 // One place, from when it opened until the child who took it gave up their old one.
 pub data Step {
@@ -60,7 +63,10 @@ pub data Step {
   held_twice_days: Int,
 }
 
-pub Step is Json { skip freed_by }
+pub Step is Json {
+  skip freed_by
+  writes_null = true
+}
 
 pub fn Step.days_lost(self) -> Int { @idle_days + @offer_days + @held_twice_days }
 
@@ -74,6 +80,8 @@ pub data Opening {
   student: Text?,  // the child who withdrew
   places: Int,     // A chain starts from just one.
 }
+
+pub Opening is Json { writes_null = true }
 
 pub data Chain {
   opening: Opening,

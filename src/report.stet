@@ -37,6 +37,8 @@ pub data HeldTwice {
   days: Int,
 }
 
+pub HeldTwice is Json { writes_null = true }
+
 // An offer of a place that was on offer to a rival or, with no rival, of one in a full grade.
 pub data PromisedTwice {
   date: Date,
@@ -45,6 +47,8 @@ pub data PromisedTwice {
   rival: Text?,
   outcome: history.Outcome,
 }
+
+pub PromisedTwice is Json { writes_null = true }
 
 pub data Totals { moves: Int, families: Int, days_lost: Int, late_moves: Int, pushed_moves: Int }
 
@@ -65,7 +69,7 @@ pub data Report {
   chains: List<Chain>,  // numbered from 1
 }
 
-pub Report is Json { writes_null = true }
+pub Report is Json
 
 pub type Problem = no_records
 
