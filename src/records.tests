@@ -58,3 +58,10 @@ test "a row that can't be understood is refused" {
   header = "date,event,student,school,grade,expires,from_school,from_grade"
   expect complaint("log.csv", "{header}\n{row}\n") == "log.csv:2: {message}"
 }
+
+test "two columns can have one name if it isn't one that's read" {
+  row = "2026-06-01,ann,Ash,1,a,b\n"
+  expect complaint("offers.csv", "date,student,school,grade,Name,name\n{row}") == "accepted"
+  expect complaint("offers.csv", "date,student,school,grade,family,Family\n{row}")
+    == "offers.csv:1: two columns are named family"
+}
