@@ -1,4 +1,4 @@
-import ./helpers { june, records_of, small_district }
+import ./helpers { june, records_of, small_district, to_csv }
 
 fn complaint(file: Str, text: Str) -> Text {
   var all = Records {}
@@ -64,4 +64,19 @@ test "two columns can have one name if it isn't one that's read" {
   expect complaint("offers.csv", "date,student,school,grade,Name,name\n{row}") == "accepted"
   expect complaint("offers.csv", "date,student,school,grade,family,Family\n{row}")
     == "offers.csv:1: two columns are named family"
+}
+
+type Other = name | notes | phone
+
+test "other columns change nothing, wherever they are" (others: List<(u8, Other)>) {
+  plain = to_csv(["1 offer ann@Sato Ash 9", "2 accept ann Ash Twin/2", "3 capacity 2 Birch"])
+  var rows = plain.lines().map(line => line.split(',').list())
+  for (position, other) in others {
+    for edit row in rows { row.insert(Int(position) % (row.size + 1), other.name) }
+  }
+
+  var expected = Records {}, found = Records {}
+  expected.add_file("log.csv", plain, small_district())
+  found.add_file("log.csv", rows.map(row => row.join(",")).join("\n"), small_district())
+  expect found == expected
 }
