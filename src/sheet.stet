@@ -16,19 +16,24 @@ pub Source is Shown {
 // Input that no report can be made from.
 pub data BadInput { source: Source, message: Text }
 
-pub type Sheet { file: Str, reader: csv.Reader, headings: List<Text> }
+pub type Sheet {
+  file: Str,
+  reader: csv.Reader,
+  headings: List<Text> = [],
+  headings_line: Int = 1,
+  repeated: List<Text> = [],  // headings that name several columns
+}
 
 // A heading may be in any case, and have spaces for its underscores.
 pub fn Sheet.open(file: Str, text: Str, columns: [Str]) -> Sheet {
-  var sheet = Sheet { file, reader: csv.reader(text, csv.guess_separator(text)), headings: [] }
+  var sheet = Sheet { file, reader: csv.reader(text, csv.guess_separator(text)) }
   if not sheet.skip_blank_rows() { fail sheet.error("the file is empty") }
   sheet.headings = sheet.reader.row.map(cell => unicode.name_key(cell).replace(" ", "_"))
+  sheet.headings_line = sheet.reader.line
 
   var seen = Set<Text>()
   for heading in sheet.headings {
-    if not heading.is_empty() and not seen.add(heading) {
-      fail sheet.error("two columns are named {heading}")
-    }
+    if not seen.add(heading) { sheet.repeated.push_unique(heading) }
   }
 
   for column in columns {
@@ -38,7 +43,17 @@ pub fn Sheet.open(file: Str, text: Str, columns: [Str]) -> Sheet {
   sheet
 }
 
-pub fn Sheet.has_column(self, column: Str) -> Bool { @headings.any(heading => heading == column) }
+pub fn Sheet.has_column(self, column: Str) -> Bool { @position(column) is not none }
+
+// Columns may share a name, as long as nothing reads them.
+fn Sheet.position(self, column: Str) -> Size? {
+  if @repeated.any(heading => heading == column) {
+    source = Source { file: @file, line: @headings_line }
+    fail BadInput { source, message: "two columns are named {column}" }
+  }
+
+  @headings.find_where(heading => heading == column)
+}
 
 fn has_content(cells: [Text]) -> Bool { cells.any(cell => not unicode.trim(cell).is_empty()) }
 
@@ -69,8 +84,7 @@ pub fn Sheet.error(self, message: Str) -> BadInput { BadInput { source: @source(
 
 // Returns none for a blank cell, or if there's no such column.
 pub fn Sheet.optional(self, column: Str) -> Str? {
-  position = try @headings.find_where(heading => heading == column)
-  cell = unicode.trim(try @reader.row.get(position))
+  cell = unicode.trim(try @reader.row.get(try @position(column)))
   if cell.is_empty() { none } else { cell }
 }
 
