@@ -4,18 +4,35 @@
 
 - **What do the records look like?** The spec names five kinds and no format. We read CSV, and we
   also ask for each grade's capacity and starting enrollment, without which nobody can tell that a
-  grade is overfull.
+  grade is overfull. The program has seen only made-up records. Two slips in real ones would cut
+  chains short with no warning: a heading such as `from-school` is ignored as another column, and
+  `Ann` and `ann` are two children. We could refuse near misses instead.
 - **When is a mover's old place free?** On the day of the child's withdrawal from it. If there's no
   withdrawal, but the acceptance names the old school, we take it to be free on the day of the
-  acceptance, unless `--wait-for-withdrawal` is given.
+  acceptance, unless `--wait-for-withdrawal` is given. So if the place is refilled before a late
+  withdrawal is filed, one chain is shown as two: the first ends at an overfull grade, and the
+  second starts over capacity. We could join them instead.
+- **When did a child move, if they withdrew before accepting?** On the day of the withdrawal, if the
+  offer was out by then. So a family that withdraws on the 2nd and accepts on the 25th is shown as
+  accepting on the 2nd, and is neither slow nor late. We could keep the acceptance's own date.
 - **What is a place held twice?** It could be one child in two places, or one place promised to two
-  children. We report both.
+  children. We report both. If a child accepts two places and names the same old school for each,
+  the second is also listed as a problem, so the exit code is 1.
+- **Does a stuck chain lose days?** A step counts its days held twice only once the old place is
+  given up. Until then they're shown just in the table of children holding two places, so a chain
+  that's been stuck for months can show 0 days lost. We could count them up to the report's date.
 - **What is a slow offer?** The spec gives no number. We allow 5 calendar days to make an offer and
   5 to answer it. The records don't show waiting lists, so a place that nobody had asked for also
   counts as idle, and as slow to be offered.
 - **Can an offer be slow while it has no vacancy behind it?** We count its days only once it has
   one, since until then no place is waiting. So a move in a swap, or into a grade that it takes over
-  capacity, is never called pushed, however long the family took to answer.
+  capacity, is never called pushed, however long the family took to answer, and that offer isn't
+  blamed for the later moves in its chain. And if one place is promised to two slow families and the
+  second accepts, only the first is blamed, though the second might have been no quicker without
+  them. We could count each answer from the day of its offer.
+- **Can a withdrawal mean that an offer was turned down?** We take it that the child had a place
+  there, so it opens a vacancy and the offer stays out, and we list the offer as a problem. If the
+  center records refusals that way, they should be read as refusals.
 - **Which vacancy does an offer belong to, when a grade has several?** The records don't say. We
   take the oldest that's free, so a chain that reaches a school with older empty places usually ends
   there.
@@ -49,15 +66,12 @@
   from it that day is part of going. If no earlier record shows which they held, the schools' names
   decide.
 - A child who takes a place and later gives it up still counts as a move, and as a family helped.
-- If a child withdraws while holding an offer that they go on to accept, the move is dated by the
-  withdrawal.
 - A child who gives up two places that they had before the first record isn't listed as holding
   both, since no record says when that began.
 - An acceptance with no offer out, even one after the deadline, counts as offered that day. A
   refusal after the deadline changes nothing.
 - An offer of a place that the child already has is listed as a problem, but still counts, since the
-  mistake may be in another record. That includes an offer that's followed by a withdrawal from the
-  same grade, with no acceptance.
+  mistake may be in another record.
 - If two records add the same number of places to a grade on one day, both count, and the second is
   listed as a problem. To add those places with no warning, give their total in one record.
 - An offer can be answered on the day that it expires, and its place can be offered again that day.
