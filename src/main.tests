@@ -211,3 +211,174 @@ test "in JSON, each kind of object always has the same fields" (seed: u64) {
   output = json.parse(json.encode(report_of(texts.map(line => line[..]))))
   check_names(output.root(), "", edit seen)
 }
+
+// Runs the command on the owner's district, whose three schools have 20 places each.
+fn run_in_summer(log: Str, at_birch: Int = 20, options: Str = "") -> CommandResult {
+  schools = "school,grade,capacity,enrolled\nAsh,3,20,20\nBirch,3,20,{at_birch}\nCedar,3,20,20\n"
+  var result = CommandResult {}
+  scenarios.run(main, autostart: false, files: [("seats.csv", schools), ("log.csv", log)], () => {
+    result = run_command("--seats seats.csv --opening-day 2026-08-24 {options} log.csv")
+  })
+
+  result
+}
+
+test "a withdrawal that's filed late doesn't split a chain" with scenarios {
+  log = """
+    date,event,student,school,grade,from_school
+    2026-07-01,withdrawal,Ada,Ash,3,
+    2026-07-02,offer,Ben,Ash,3,
+    2026-07-03,acceptance,Ben,Ash,3,Birch
+    2026-07-04,offer,Cara,Birch,3,
+    2026-07-06,acceptance,Cara,Birch,3,Cedar
+    2026-07-07,offer,Dev,Cedar,3,
+    2026-07-08,acceptance,Dev,Cedar,3,
+    2026-07-30,withdrawal,Ben,Birch,3,
+    """
+  expect run_in_summer(log) == CommandResult {
+    stdout: """
+      Vacancy chains from 2026-07-01 to 2026-07-30
+      3 moves by 3 families, in 1 chain and 0 swaps, with 7 days lost.
+      0 moves came after opening day, 2026-08-24.
+
+      Where places sat idle, with no offer out
+      ----------------------------------------
+      Place          Filled  Idle days  Still open  Idle so far  Days on offer
+      Ash grade 3         1          1           0            0              1
+      Cedar grade 3       1          1           0            0              1
+      Birch grade 3       1          0           0            0              2
+
+      Children holding two places
+      ---------------------------
+      Child  Kept           Took         Since       Until       Days
+      Ben    Birch grade 3  Ash grade 3  2026-07-03  2026-07-30    27
+
+      Chain 1: 3 moves, 3 families helped, 7 days lost
+      ------------------------------------------------
+      Starts on 2026-07-01 at Ash grade 3: Ada withdrew.
+      1. Ash grade 3: 3 days lost (1 idle, 1 on offer, 1 held twice)
+         2026-07-02  offered to Ben, accepted after 1 day
+         2026-07-03  Ben moves from Birch grade 3
+         2026-07-04  Ben gives up the old place
+      2. Birch grade 3: 2 days lost (2 on offer)
+         2026-07-04  offered to Cara, accepted after 2 days
+         2026-07-06  Cara moves from Cedar grade 3
+      3. Cedar grade 3: 2 days lost (1 idle, 1 on offer)
+         2026-07-07  offered to Dev, accepted after 1 day
+         2026-07-08  Dev takes the place
+      Ends here: Dev gave up no other place.
+
+      """,
+  }
+}
+
+test "one offer frees one place, that of the child who accepted first" with scenarios {
+  log = """
+    date,event,student,school,grade,from_school
+    2026-07-01,withdrawal,Ada,Ash,3,
+    2026-07-01,withdrawal,Al,Cedar,3,
+    2026-07-02,offer,Zoe,Ash,3,
+    2026-07-02,offer,Ben,Cedar,3,
+    2026-07-03,acceptance,Zoe,Ash,3,
+    2026-07-05,acceptance,Ben,Cedar,3,
+    2026-07-08,offer,Cara,Birch,3,
+    2026-07-10,refusal,Cara,Birch,3,
+    2026-07-11,offer,Dev,Birch,3,
+    2026-07-12,acceptance,Dev,Birch,3,
+    2026-07-20,withdrawal,Ben,Birch,3,
+    2026-07-30,withdrawal,Zoe,Birch,3,
+    """
+  expect run_in_summer(log) == CommandResult {
+    stdout: """
+      Vacancy chains from 2026-07-01 to 2026-07-30
+      3 moves by 3 families, in 2 chains and 0 swaps, with 30 days lost.
+      0 moves came after opening day, 2026-08-24.
+
+      Where places sat idle, with no offer out
+      ----------------------------------------
+      Place          Filled  Idle days  Still open  Idle so far  Days on offer
+      Birch grade 3       1          1           1           10              3
+      Ash grade 3         1          1           0            0              1
+      Cedar grade 3       1          1           0            0              3
+
+      Children holding two places
+      ---------------------------
+      Child  Kept           Took           Since       Until       Days
+      Zoe    Birch grade 3  Ash grade 3    2026-07-03  2026-07-30    27
+      Ben    Birch grade 3  Cedar grade 3  2026-07-05  2026-07-20    15
+
+      Chain 1: 2 moves, 2 families helped, 11 days lost
+      -------------------------------------------------
+      Starts on 2026-07-01 at Ash grade 3: Ada withdrew.
+      1. Ash grade 3: 7 days lost (1 idle, 1 on offer, 5 held twice)
+         2026-07-02  offered to Zoe, accepted after 1 day
+         2026-07-03  Zoe moves from Birch grade 3
+         2026-07-08  Zoe gives up the old place
+      2. Birch grade 3: 4 days lost (1 idle, 3 on offer)
+         2026-07-08  offered to Cara, declined after 2 days
+         2026-07-11  offered to Dev, accepted after 1 day
+         2026-07-12  Dev takes the place
+      Ends here: Dev gave up no other place.
+
+      Chain 2: 1 move, 1 family helped, 19 days lost
+      ----------------------------------------------
+      Starts on 2026-07-01 at Cedar grade 3: Al withdrew.
+      1. Cedar grade 3: 19 days lost (1 idle, 3 on offer, 15 held twice)
+         2026-07-02  offered to Ben, accepted after 3 days
+         2026-07-05  Ben moves from Birch grade 3
+         2026-07-20  Ben gives up the old place
+      2. Birch grade 3: open for 10 days (10 idle)
+      Ends with this place still open.
+
+      """,
+  }
+}
+
+test "an offer frees no place in an overfull grade" with scenarios {
+  log = """
+    date,event,student,school,grade,from_school
+    2026-07-01,withdrawal,Ada,Ash,3,
+    2026-07-02,offer,Ben,Ash,3,
+    2026-07-03,acceptance,Ben,Ash,3,Birch
+    2026-07-04,offer,Cara,Birch,3,
+    2026-07-06,refusal,Cara,Birch,3,
+    2026-07-30,withdrawal,Ben,Birch,3,
+    """
+  expect run_in_summer(log, at_birch: 21) == CommandResult {
+    stdout: """
+      Vacancy chains from 2026-07-01 to 2026-07-30
+      1 move by 1 family, in 1 chain and 0 swaps, with 29 days lost.
+      0 moves came after opening day, 2026-08-24.
+
+      Where places sat idle, with no offer out
+      ----------------------------------------
+      Place        Filled  Idle days  Still open  Idle so far  Days on offer
+      Ash grade 3       1          1           0            0              1
+
+      Children holding two places
+      ---------------------------
+      Child  Kept           Took         Since       Until       Days
+      Ben    Birch grade 3  Ash grade 3  2026-07-03  2026-07-30    27
+
+      Places promised twice
+      ---------------------
+      Offered     Place          To    But                 Outcome
+      2026-07-04  Birch grade 3  Cara  the grade was full  declined
+
+      Left an overfull grade, so no place opened
+      ------------------------------------------
+      Date        Child  Place
+      2026-07-30  Ben    Birch grade 3
+
+      Chain 1: 1 move, 1 family helped, 29 days lost
+      ----------------------------------------------
+      Starts on 2026-07-01 at Ash grade 3: Ada withdrew.
+      1. Ash grade 3: 29 days lost (1 idle, 1 on offer, 27 held twice)
+         2026-07-02  offered to Ben, accepted after 1 day
+         2026-07-03  Ben moves from Birch grade 3
+         2026-07-30  Ben gives up the old place
+      Ends here: Ben left an overfull grade, so no place opened.
+
+      """,
+  }
+}
