@@ -164,3 +164,16 @@ test "a few districts are enough to have every kind of thing happen" {
   expect slow_offers.any(slow => slow.pushed_with_others > 0)
   expect reports.any(found => found.swaps.any(swap => swap.moves.size == 3))
 }
+
+test "in a few districts, a place is refilled before its withdrawal is filed" {
+  options = Options { release: :on_acceptance, opening_day: 15, slow_after: 2 }
+  reports = List.filled_by(30, seed => {
+    report_on(world.live_through_june(u64(seed), options.release), options)
+  })
+
+  expect reports.any(found => {
+    what_if.all_moves(found).any(move => {
+      found.held_twice.any(held => held.student == move.student and held.until != move.left)
+    })
+  })
+}

@@ -22,6 +22,42 @@ fn describe(move: Move) -> Text {
   "{move.student} fills {short_name(move.to)} {move.accepted.day}, frees {old_place}"
 }
 
+// A move whose withdrawal was filed after its acceptance. The report frees the place on `freed`.
+data Late { child: Text, grade: Grade, accepted: Int, filed: Int, freed: Int, is_swap: Bool }
+
+fn Late.rank(self) -> (Int, Int, Str) { (@accepted, @filed, @child[..]) }
+
+// Gives each late withdrawal the date that the report does, for `check_late_withdrawals` to judge.
+fn redate(edit lives: List<Life>, found: Report) -> List<Late> {
+  moves = all_moves(found)
+  swapped = found.swaps.flat_map(swap => swap.moves)
+  var lates = List<Late>()
+  for edit life in lives {
+    for edit seat in life.seats {
+      (some(by), some(filed)) = (seat.left_for, seat.left) else continue
+      offer = life.offers[by]
+      if filed == offer.ended { continue }
+      move = moves
+          .filter(it => it.student == life.child.name and it.accepted.day == offer.ended)
+          .filter(it => it.from == seat.grade.place() and it.to == offer.grade.place())
+          .max_by(it => it.left?.day else 0)
+        else panic("the report has no such move")
+      freed = Int(move.left?.day else panic("it frees a place"))
+      seat.left = freed
+      lates.push(Late {
+        child: life.child.name,
+        grade: seat.grade,
+        accepted: offer.ended,
+        filed,
+        freed,
+        is_swap: swapped.has(move),
+      })
+    }
+  }
+
+  lates
+}
+
 fn check_each_move_once(found: Report, lives: [Life]) {
   var expected = List<Text>()
   for life in lives {
@@ -114,10 +150,12 @@ fn Vacancy.is_on_offer(self, day: Int) -> Bool {
   @offers.any(it => it.since.day <= day and (day < it.until.day or it.outcome == :unanswered))
 }
 
-// Every evening, there's a vacancy for each empty place, and none is idle while an offer waits.
-fn check_each_evening(found: Report, grade: Grade, rows: [Row], lives: [Life]) {
-  vacancies = vacancies_in(grade.place(), found)
+// One grade at the end of a day, by the records.
+data Evening { day: Int, room: Int, offers_out: Int }
+
+fn evenings_of(grade: Grade, found: Report, rows: [Row], lives: [Life]) -> List<Evening> {
   offers = lives.flat_map(life => life.offers.filter(offer => offer.grade == grade))
+  var evenings = List<Evening>()
   for day in Int(found.first_record.day)..=last_day {
     var room = room_on(day, grade, rows, lives)
     var offers_out =
@@ -136,10 +174,72 @@ fn check_each_evening(found: Report, grade: Grade, rows: [Row], lives: [Life]) {
       }
     }
 
+    evenings.push(Evening { day, room, offers_out })
+  }
+
+  evenings
+}
+
+// Every evening, there's a vacancy for each empty place, and none is idle while an offer waits.
+fn check_each_evening(found: Report, grade: Grade, evenings: [Evening]) {
+  vacancies = vacancies_in(grade.place(), found)
+  for Evening { day, room, offers_out } in evenings {
     open = vacancies.filter(vacancy => vacancy.is_open(day))
     expect open.size == max(room, 0)
     expect open.count(vacancy => vacancy.is_on_offer(day)) == min(offers_out, open.size)
   }
+}
+
+// No offer goes without a place for want of a late withdrawal, and no withdrawal is brought forward
+// unless an offer needs it.
+fn check_late_withdrawals(
+  found: Report,
+  grade: Grade,
+  evenings: [Evening],
+  lates: [Late],
+  lives: [Life],
+) {
+  here = lates.filter(late => late.grade == grade and not late.is_swap)
+  vacancies = vacancies_in(grade.place(), found)
+  for at, Evening { day, room, offers_out } in evenings {
+    kept = here.filter(late => late.accepted <= day < late.freed)
+    expect kept.is_empty() or room < 0 or offers_out <= room
+
+    // That goes for the offers that have ended by the evening too.
+    if at > 0 and evenings[at - 1].room >= 0 and kept.any(late => late.accepted < day) {
+      expect room >= 0
+      expect not found.promised_twice.any(it => it.place == grade.place() and it.date.day == day)
+    }
+
+    early = here.filter(late => late.freed == day and day < late.filed)
+    if early.is_empty() { continue }
+    offered = vacancies.filter(it => it.opened == day and it.offers.first()?.since == june(day))
+    expect offered.size >= early.size
+    expect not found.opened_nothing.any(it => {
+      it.place == grade.place()
+        and early.any(late => late.child == it.student)
+        and it.date.day == day
+        and not is_passing_through(day, lives)
+    })
+
+    // A place that's taken and left in one day may come free only after it was needed.
+    if is_passing_through(day, lives) { continue }
+    expect early.all(late => kept.all(other => late.rank() < other.rank()))
+    was_turned_down =
+      offered.any(it => it.offers.any(offer => offer.until.day == day and offer.is_turned_down()))
+    expect offers_out >= room or was_turned_down
+  }
+}
+
+fn Attempt.is_turned_down(self) -> Bool { @outcome is :declined | :expired }
+
+// Whether a child takes a place on this day, and also gives it up or accepts another for it.
+fn is_passing_through(day: Int, lives: [Life]) -> Bool {
+  lives.any(life => life.seats.any(seat => {
+    seat.came_by is some(move)
+      and life.offers[move].ended == day
+      and (seat.left == day or seat.left_for.map(next => life.offers[next].ended) == day)
+  }))
 }
 
 fn day_offered(move: Move, lives: [Life]) -> Int {
@@ -281,21 +381,29 @@ fn check_rules(rows: [Row], options: Options) {
   }
 
   found = report_of(lines, settings)
-  lives = plain.lives(rows, release, last_day)
+  as_filed = plain.lives(rows, release, last_day)
+  var lives = copy as_filed
+  lates = redate(edit lives, found)
+  for late in lates {
+    expect late.accepted <= late.freed <= late.filed
+    expect late.freed == late.filed or (release == :on_acceptance and not late.is_swap)
+  }
 
   check_each_move_once(found, lives)
   check_each_leaving_once(found, lives)
   check_empty_places(found, rows, lives)
   check_each_offer(found, lives)
   for grade in Grade.all {
-    check_each_evening(found, grade, rows, lives)
+    evenings = evenings_of(grade, found, rows, lives)
+    check_each_evening(found, grade, evenings)
     check_same_vacancy(found, grade)
+    if release == :on_acceptance { check_late_withdrawals(found, grade, evenings, lates, lives) }
   }
 
-  for life in lives { check_held_twice(found, life) }
+  for life in as_filed { check_held_twice(found, life) }
   check_days_held_twice(found)
   expect found.doubts.count(doubt => not doubt.message.contains(" is in family "))
-    == lives.sum(life => life.contradictions + needless_offers(life)) + repeated_capacity(rows)
+    == as_filed.sum(life => life.contradictions + needless_offers(life)) + repeated_capacity(rows)
   for at, chain in found.chains {
     check_links(chain, found)
     check_blame(chain, at + 1, found)

@@ -40,8 +40,8 @@ pub data TrueTrade { child: Text, family: Text?, from: Text, to: Text, accepted:
 // An empty place, which is the last step of its chain.
 data Seat { grade: Grade, chain: Size, offer: Offer? = none, turn: Int = 0 }
 
-// A child who has taken a new place, and will give up the old one on a later day.
-data Lingerer { child: Text, grade: Grade, chain: Size, leaves: Int }
+// A child who has taken a new place, and will withdraw from the old one on a later day.
+data Lingerer { child: Text, grade: Grade, chain: Size, accepted: Int, leaves: Int }
 
 pub data World {
   rng: random.Rng,
@@ -57,6 +57,7 @@ pub data World {
   // Records can't say which of a day's vacancies came first, so a grade has one cause a day.
   has_opening: Set<(Grade, Int)> = Set(),
   offered_today: Set<Grade> = Set(),
+  reclaimed_today: Set<Grade> = Set(),  // Nobody else moves out of these, for the same reason.
   next_swap_day: Int = 1,
   lines: List<Text> = [],
   chains: List<TrueChain> = [],
@@ -120,6 +121,7 @@ fn World.run_day(edit self) {
   var grades = copy Grade.all
   @rng.shuffle(edit grades)
   for grade in grades { @make_offers(grade) }
+  if @release == :on_acceptance { @reclaim_places() }
 
   // By now, no more places can come free today.
   @waiting.sort_by(offer => (offer.made, offer.child[..]))
@@ -131,6 +133,22 @@ fn World.run_day(edit self) {
   @waiting.retain(offer => not offer.is_turned_down_on(@today))
   if @today >= @next_swap_day and @one_in(4) { @swap() }
   @offered_today = Set()
+  @reclaimed_today = Set()
+}
+
+// A school that's short of a seat for an offer takes back a lingerer's, unless it's overfull.
+fn World.reclaim_places(edit self) {
+  loop {
+    @lingerers.sort_by(it => (it.accepted, it.leaves, it.child[..]))
+    at = @lingerers.find_where(it => {
+      @room[Int(it.grade)] >= 0 and @waiting.any(offer => offer.grade == it.grade)
+    }) else return
+
+    Lingerer { child, grade, chain, .. } = @lingerers.remove(at)
+    @reclaimed_today.add(grade)
+    @leave(child, grade, chain)
+    @settle()
+  }
 }
 
 fn World.pass_night(edit self) {
@@ -296,8 +314,9 @@ fn World.accept(edit self, offer: Offer, chain: Size, is_from_outside: Bool) {
   @chains[chain].ending = :no_old_place
 
   leaves = if @one_in(3) { min(@today + @rng.between(1, 6), last_day) } else { @today }
-  choices =
-    Grade.all.filter(it => it != offer.grade and it != :ash and not @has_opening.has((it, leaves)))
+  choices = Grade.all
+    .filter(it => it != offer.grade and it != :ash)
+    .filter(it => not @has_opening.has((it, leaves)) and not @reclaimed_today.has(it))
   from = (if is_from_outside { none } else { @rng.choice(choices) })
     else return @lines.push("{@today} acceptance {offer.child} {offer.grade.word}")
   @has_opening.add((from, leaves))
@@ -311,7 +330,7 @@ fn World.accept(edit self, offer: Offer, chain: Size, is_from_outside: Bool) {
 
   @file_move(offer, from, leaves)
   if leaves == @today { return @leave(offer.child, from, chain) }
-  @lingerers.push(Lingerer { child: offer.child, grade: from, chain, leaves })
+  @lingerers.push(Lingerer { child: offer.child, grade: from, chain, accepted: @today, leaves })
   @held_twice.push("{both} {leaves}")
 }
 
@@ -329,6 +348,7 @@ fn World.is_quiet(self, grade: Grade) -> Bool {
   @free_seat(grade) is none
     and not @offered_today.has(grade)
     and @waiting.all(offer => offer.grade != grade)
+    and (@release == :on_withdrawal or @lingerers.all(it => it.grade != grade))
 }
 
 // Two or three children take each other's places, which changes no seat. So that the records can be
