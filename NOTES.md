@@ -7,11 +7,6 @@
   grade is overfull. The program has seen only made-up records. Two slips in real ones would cut
   chains short with no warning: a heading such as `from-school` is ignored as another column, and
   `Ann` and `ann` are two children. We could refuse near misses instead.
-- **When is a mover's old place free?** On the day of the child's withdrawal from it. If there's no
-  withdrawal, but the acceptance names the old school, we take it to be free on the day of the
-  acceptance, unless `--wait-for-withdrawal` is given. So if the place is refilled before a late
-  withdrawal is filed, one chain is shown as two: the first ends at an overfull grade, and the
-  second starts over capacity. We could join them instead.
 - **When did a child move, if they withdrew before accepting?** On the day of the withdrawal, if the
   offer was out by then. So a family that withdraws on the 2nd and accepts on the 25th is shown as
   accepting on the 2nd, and is neither slow nor late. We could keep the acceptance's own date.
@@ -46,7 +41,7 @@
    twice.
 2. A declined or expired offer keeps the same vacancy alive. It neither ends a chain nor starts one.
 3. A grade never has more vacancies than empty places, or fewer. So a withdrawal from an overfull
-   grade opens nothing until enrollment falls below capacity.
+   grade opens nothing until enrollment falls below capacity, however late it's filed.
 4. A swap neither uses up a vacancy nor makes one.
 5. Every day that a place waited is counted once, as idle or as on offer.
 6. No offer is blamed for a move that was on time, or that would have been late anyway.
@@ -54,6 +49,12 @@
 
 ## Other rules that a user would notice
 
+- A mover's old place is free on the day of their withdrawal from it. If there's no withdrawal, but
+  the acceptance names the old school, it's free on the day of the acceptance, unless
+  `--wait-for-withdrawal` is given.
+- A late withdrawal is brought forward for an offer as README.md says. Each such offer frees one
+  place: that of the child who accepted first, then who withdraws first, then by name. A child who
+  accepts elsewhere on that very day counts, and one who's in a swap doesn't.
 - A withdrawal belongs to the child's earliest move that hasn't freed a place and hasn't itself been
   given up. With no such move, the child has left, and a new chain starts. A move is given up once
   the child has neither its place nor any that they moved on to from there.

@@ -43,7 +43,7 @@ pub data Move {
   to: Place,
   from: Place?,
   still_holds: Place?,
-  left: Date?,  // when the old place was given up
+  left: Date?,  // when the old place was given up, which may be before the withdrawal
 }
 
 pub Move is Json {
@@ -230,6 +230,7 @@ pub fn Linker.place(self, id: GradeId) -> Place {
 pub fn Linker.move(self, id: OfferId) -> Move {
   offer = @history.offers[id]
   leaving: Leaving? = @leavings.get(id).map(at => @history.leavings[at])
+  reclaimed: Date? = if @leavings.get(id) is some(at) { @replay.reclaimed.get(at) } else { none }
   Move {
     id,
     student: offer.student,
@@ -238,7 +239,7 @@ pub fn Linker.move(self, id: OfferId) -> Move {
     timing: if offer.ended > @calendar.opening_day { :late } else { :on_time },
     to: @place(offer.grade),
     from: leaving.map(it => @place(it.grade)),
-    left: leaving?.date,
+    left: reclaimed else leaving?.date,
     still_holds: @kept.get(id).map(grade => @place(grade)),
   }
 }

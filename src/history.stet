@@ -38,11 +38,12 @@ pub data Overlap { move: OfferId, kept: GradeId, since: Date, until: Date? }
 pub data Doubt { source: Source, message: Text }
 
 pub data History {
-  offers: List<Offer>,  // in the order in which they were made
-  leavings: List<Leaving>,
+  offers: List<Offer>,      // in the order in which they were made
+  leavings: List<Leaving>,  // by date, and then by the child's name
   overlaps: List<Overlap>,
   families: Map<Text, Text>,  // by student
   doubts: List<Doubt>,
+  release: Release,
 }
 
 // Only an accepted offer frees a place, and the place is that same child's.
@@ -61,7 +62,8 @@ pub spec fn History.is_in_order(self) -> Bool {
 
 spec fn Offer.is_in_order(self) -> Bool { @outcome != :accepted or @made <= @ended }
 
-// When an old place is free, if an acceptance names it and no withdrawal follows.
+// Whether a mover's old place can be free before a withdrawal says so. With `on_acceptance`, it's
+// free at once if no withdrawal follows, and otherwise as soon as an offer needs it.
 pub type Release = on_acceptance | on_withdrawal
 
 // One child's time in one place. With no arrival, it began before the records did.
@@ -139,7 +141,7 @@ pub fn trace(take all: List<Record>, district: District, as_of: Date, release: R
   overlaps = list_overlaps(children, offers)
   leavings = list_leavings(children, proof_only(offers))
   needless = list_needless_offers(children, offers, district)
-  History { offers, leavings, overlaps, families, doubts: doubts + needless }
+  History { offers, leavings, overlaps, families, doubts: doubts + needless, release }
 }
 
 // Offers of a place that the child already has, which only a later record may show. Nothing says

@@ -21,6 +21,9 @@ pub data Replay {
   empty_promises: List<Promise> = [],
   over_capacity: List<OfferId> = [],  // moves into a grade that had no vacancy
   absorbed: List<LeavingId> = [],     // leavings that opened nothing, as the grade was overfull
+
+  // The withdrawals that count from before their own dates, because an offer needed the place.
+  reclaimed: Map<LeavingId, Date> = Map(),
 }
 
 // How many places this move fills: vacancies, places in a swap, and places over capacity.
@@ -40,8 +43,16 @@ pub spec fn Replay.places_freed(self, move: OfferId, history: History) -> Int {
 // A waiting offer is out, but has no vacancy behind it.
 type Status = not_made | waiting | holding(number: Size) | over
 
-// One grade's offers. Either list may hold some that have moved on.
-type Desk { waiting: Heap<OfferId> = Heap(), holders: List<OfferId> = [] }
+// One grade's offers, and its children who have moved but withdraw on a later day. Each of these
+// may hold some that have moved on.
+type Desk {
+  waiting: Heap<OfferId> = Heap(),
+  holders: List<OfferId> = [],
+  lingerers: Heap<LeavingId> = Heap(),
+}
+
+// Moves by the grade that they leave. In each list, the one that should leave first is last.
+type Leavers = Map<GradeId, List<OfferId>>
 
 type Ledger {
   district: read District,
@@ -55,6 +66,7 @@ type Ledger {
   frees: Map<OfferId, LeavingId>,            // the old place that a move gives up
   ends_in: Map<OfferId, LeavingId> = Map(),  // how the child leaves the new place
   changed: Deque<GradeId> = Deque(),         // where a waiting offer may now find a vacancy
+  to_review: Deque<GradeId> = Deque(),       // where one may now need a lingerer's place
   replay: Replay = Replay {},
 }
   claim @statuses.size == @history.offers.size and identical(@finder.history, @history)
@@ -237,8 +249,11 @@ fn Ledger.run_day(edit self, entries: [Entry]) {
     }
 
     match entry {
-      :capacity(added) => if @stocks[added.grade].add_capacity(added.places, @today) {
-        @changed.push_back(added.grade)
+      :capacity(added) => {
+        @to_review.push_back(added.grade)
+        if @stocks[added.grade].add_capacity(added.places, @today) {
+          @changed.push_back(added.grade)
+        }
       }
       :leaving(id) => @leave_if_due(id)
       :answer(id) => {
@@ -251,9 +266,17 @@ fn Ledger.run_day(edit self, entries: [Entry]) {
 
   @serve_waiting_offers()
   stuck = answered.filter(id => @statuses[id] == :waiting and @is_move(id))
+  var expected = @leavers_among(stuck)
+  @reclaim_places(edit expected)
   if not stuck.is_empty() {
-    @settle_swaps(stuck)
-    @force_in(stuck)
+    put_off = @settle_swaps(stuck, may_put_off: true)
+    @reclaim_places(edit expected)
+    if not put_off.is_empty() {
+      _ = @settle_swaps(put_off, may_put_off: false)
+      @reclaim_places(edit expected)
+    }
+
+    @force_in(stuck, edit expected)
   }
 
   for entry in entries {
@@ -285,11 +308,27 @@ fn Ledger.latest_holder(edit self, grade: GradeId) -> OfferId? {
 fn Ledger.is_move(self, id: OfferId) -> Bool { @history.offers[id].outcome == :accepted }
 
 // A child can't leave before the moves that lead to it, which may be later in the same day.
-fn Ledger.leave_if_due(edit self, id: LeavingId) {
+fn Ledger.is_ready(self, id: LeavingId) -> Bool {
   leaving = @history.leavings[id]
-  if @is_gone[id] or leaving.date != @today { return }
-  if not (@is_over(leaving.arrival) and @is_over(leaving.move)) { return }
+  not @is_gone[id] and @is_over(leaving.arrival) and @is_over(leaving.move)
+}
 
+fn Ledger.leave_if_due(edit self, id: LeavingId) {
+  history = @history
+  leaving = history.leavings[id]
+  @to_review.push_back(leaving.grade)
+  if not @is_ready(id) { return }
+  if leaving.date == @today {
+    @leave(id)
+  } else if leaving.move is not none and history.release == :on_acceptance {
+    @desks[leaving.grade].lingerers.push(id, (a, b) => leaves_first(history, a, b))
+  }
+}
+
+fn Ledger.leave(edit self, id: LeavingId) {
+  proved require @is_ready(id)
+
+  leaving = @history.leavings[id]
   @is_gone[id] = true
   @check_can_leave(id)
   cause: Cause = if leaving.move is some(move) { :move(move) } else { :withdrawal(leaving.student) }
@@ -330,6 +369,7 @@ fn Ledger.wait(edit self, id: OfferId) {
   @statuses[id] = :waiting
   @desks[grade].waiting.push(id, (a, b) => comes_first(history, a, b))
   @changed.push_back(grade)
+  @to_review.push_back(grade)
 }
 
 // A move that's accepted today may free a place for another, so a whole chain can pass in a day.
@@ -391,11 +431,92 @@ fn Ledger.leave_after(edit self, id: OfferId) {
   if copy @ends_in.get(id) is some(leaving) { @leave_if_due(leaving) }
 }
 
-// Today's acceptances that have no vacancy may be taking each other's places.
-fn Ledger.settle_swaps(edit self, stuck: [OfferId]) {
-  proved require every id in stuck { id < @statuses.size and @is_move(id) }
+fn leaves_first(history: History, a: LeavingId, b: LeavingId) -> Bool {
+  turn_to_leave(history, a) < turn_to_leave(history, b)
+}
+
+// Movers who leave on the day that they accept come first. The rest go by when they accepted, then
+// by when they withdraw and by name, which is the order of the leavings.
+fn turn_to_leave(history: History, id: LeavingId) -> (Bool, Date, LeavingId) {
+  leaving = history.leavings[id]
+  accepted = history.offers[leaving.move else panic("the child is a mover")].ended
+  if leaving.date == accepted { (false, accepted, 0) } else { (true, accepted, id) }
+}
+
+// Those of today's moves that may free a place today, once they have one themselves.
+fn Ledger.leavers_among(self, moves: [OfferId]) -> Leavers {
+  claim every _, ids in result {
+    every leaver in ids { moves.has(leaver) }
+  }
+
+  in_turn = moves.filter(id => @frees.has(id)).sorted_by(id => turn_to_leave(@history, @frees[id]))
+
+  var leavers: Leavers = Map()
+  for id in reverse in_turn {
+    leaving = @history.leavings[@frees[id]]
+    can_reclaim = @history.release == :on_acceptance and @is_over(leaving.arrival)
+    if leaving.date == @today or can_reclaim { leavers.get_or_insert(leaving.grade, []).push(id) }
+  }
+
+  leavers
+}
+
+// A school that offers a place that it doesn't have must know that a lingerer has gone. But a grade
+// first waits for any move that's still `expected` today, and whose turn to leave comes sooner.
+fn Ledger.reclaim_places(edit self, edit expected: Leavers) {
   claim @has_moved_on(old @statuses)
 
+  while @to_review.pop_front() is some(grade) {
+    lingerer = @needed_lingerer(grade) else continue
+    edit moves = expected.get_or_insert(grade, [])
+    while copy moves.last() is some(move) and @statuses[move] == :over { moves.pop() }
+    if moves.last() is some(move) and leaves_first(@history, @frees[move], lingerer) { continue }
+    @reclaim(lingerer)
+  }
+}
+
+// The lingerer whose turn it is, if the grade has an offer with no vacancy and isn't overfull.
+fn Ledger.needed_lingerer(edit self, grade: GradeId) -> LeavingId? {
+  claim if result is some(id) { @is_ready(id) }
+
+  history = @history
+  if @desks[grade].lingerers.is_empty() or @is_overfull(grade) { return none }
+  while @statuses[try @desks[grade].waiting.peek()] != :waiting {
+    @desks[grade].waiting.pop((a, b) => comes_first(history, a, b))
+  }
+
+  loop {
+    id = copy try @desks[grade].lingerers.peek()
+    if @is_ready(id) { return id }
+    @desks[grade].lingerers.pop((a, b) => leaves_first(history, a, b))
+  }
+}
+
+fn Ledger.is_overfull(self, grade: GradeId) -> Bool {
+  @stocks[grade].pool.enrolled > @stocks[grade].pool.capacity
+}
+
+// Carries out a later withdrawal today.
+fn Ledger.reclaim(edit self, id: LeavingId) {
+  proved require @is_ready(id)
+  claim @has_moved_on(old @statuses)
+
+  @replay.reclaimed[id] = @today
+  @leave(id)
+  @to_review.push_back(@history.leavings[id].grade)
+  @serve_waiting_offers()
+}
+
+// Today's acceptances that have no vacancy may be taking each other's places. Returns those that
+// are put off, since the other swaps may show that a lingerer's place is due to them.
+fn Ledger.settle_swaps(edit self, stuck: [OfferId], may_put_off: Bool) -> List<OfferId> {
+  proved require every id in stuck { id < @statuses.size and @is_move(id) }
+  claim @has_moved_on(old @statuses)
+  claim if succeeds {
+    every id in result { stuck.has(id) }
+  }
+
+  var put_off = List<OfferId>()
   statuses = @statuses
   @finder.advance(@today, id => statuses[id] == :over)
   for id in stuck {
@@ -410,6 +531,11 @@ fn Ledger.settle_swaps(edit self, stuck: [OfferId]) {
     }
 
     moves = [id] + rest.map(transfer => transfer.move)
+    if may_put_off and @passes_over_lingerer(moves) {
+      put_off.push(id)
+      continue
+    }
+
     @swap(moves)
 
     // A child who has just got a place can now trade it.
@@ -417,6 +543,17 @@ fn Ledger.settle_swaps(edit self, stuck: [OfferId]) {
   }
 
   @serve_waiting_offers()
+  put_off
+}
+
+// Whether a swap trades a place that isn't left today, in a grade that could reclaim another.
+fn Ledger.passes_over_lingerer(edit self, moves: [OfferId]) -> Bool {
+  for id in moves {
+    leaving = @history.leavings[@frees[id]]
+    if leaving.date != @today and @needed_lingerer(leaving.grade) is not none { return true }
+  }
+
+  false
 }
 
 // A child who has a vacancy on offer fills that, and nobody can trade a place before they have it.
@@ -464,7 +601,7 @@ fn Ledger.swap(edit self, moves: [OfferId]) {
 
 // Finds places for today's acceptances that have no vacancy. A move out of a grade goes before a
 // move into it, since that may be all that the second one needs.
-fn Ledger.force_in(edit self, stuck: [OfferId]) {
+fn Ledger.force_in(edit self, stuck: [OfferId], edit expected: Leavers) {
   proved require every id in stuck { id < @statuses.size and @is_move(id) }
   proved require every id in stuck { @is_due(id) and @statuses[id] is :waiting | :over }
   claim @has_moved_on(old @statuses)
@@ -472,17 +609,7 @@ fn Ledger.force_in(edit self, stuck: [OfferId]) {
     every id in stuck { @statuses[id] == :over }
   }
 
-  var leavers = Map<GradeId, List<OfferId>>()
-  for id in reverse stuck {
-    invariant every _, ids in leavers {
-      every leaver in ids { stuck.has(leaver) }
-    }
-
-    leaving = @history.leavings[@frees.get(id) else continue]
-    if leaving.date == @today { leavers.get_or_insert(leaving.grade, []).push(id) }
-  }
-
-  var pending = stuck.reversed()
+  var leavers = @leavers_among(stuck), pending = stuck.reversed()
   while pending.pop() is some(id) {
     invariant every _, ids in leavers {
       every leaver in ids { stuck.has(leaver) }
@@ -493,12 +620,21 @@ fn Ledger.force_in(edit self, stuck: [OfferId]) {
     invariant every each_id in stuck { @statuses[each_id] == :over or pending.has(each_id) }
 
     if @statuses[id] != :waiting { continue }
-    if leavers.get_or_insert(@history.offers[id].grade, []).pop() is some(leaver) {
-      pending.extend([id, leaver])
+    grade = @history.offers[id].grade
+    if leavers.get_or_insert(grade, []).pop() is some(leaver) {
+      pending.push(id)
+      leaves_today = @history.leavings[@frees[leaver]].date == @today
+      if leaves_today or not @is_overfull(grade) { pending.push(leaver) }
+    } else if @needed_lingerer(grade) is some(lingerer) {
+      // The move that this grade was waiting for has to wait for this one.
+      pending.push(id)
+      @reclaim(lingerer)
     } else {
       @force_one_in(id)
       @serve_waiting_offers()
     }
+
+    @reclaim_places(edit expected)
   }
 }
 

@@ -1,10 +1,11 @@
 import ./helpers { june, records_of, seats, small_district }
+import ./history { Release }
 
 // Each vacancy outside Spare with the offers that held it, and then whatever had no vacancy.
-fn story(lines: [Str]) -> List<Text> {
+fn story(lines: [Str], release: Release = :on_acceptance) -> List<Text> {
   district = small_district()
   all = records_of(lines)
-  past = history.trace(all.of_children, district, june(30), :on_acceptance)
+  past = history.trace(all.of_children, district, june(30), release)
   result = replay(district, past, all.added, june(1))
 
   var told = List<Text>()
@@ -75,21 +76,89 @@ test "a whole chain can pass in one day, even if it starts over capacity" {
   expect story(moves) == rest + ["cy overfills"]
 }
 
-test "a move whose old place is kept for now doesn't go ahead of the day's others" {
-  expect story([
+test "a move goes ahead of the day's others only if its old place can come free that day" {
+  lines: List<Str> = [
     "1 withdraw zed Ash",
     "1 offer cy Ash",
     "2 accept ann Birch",
     "2 accept bo Ash",
     "2 accept di Ash Birch",
     "5 withdraw di Birch",
-  ])
-    == [
-      "1 at Ash on 1, cy 1-2 lost, bo 2-2 in",
-      "ann overfills",
-      "di overfills",
-      "di opens nothing",
-    ]
+  ]
+  kept: List<Text> = [
+    "1 at Ash on 1, cy 1-2 lost, bo 2-2 in",
+    "ann overfills",
+    "di overfills",
+    "di opens nothing",
+  ]
+  expect story(lines, :on_withdrawal) == kept
+
+  overfull = lines.map(line => line.replace("Birch", "Over"))
+  expect story(overfull.map(line => line[..])) == kept
+  expect story(lines) == story(lines[..5] + ["2 withdraw di Birch"])
+}
+
+// bo moves on the 3rd, and withdraws from Ash much later.
+const lingering: List<Str> = ["3 accept bo Spare", "25 withdraw bo Ash"]
+
+test "a later withdrawal counts from the day that an offer needs the place, however that ends" {
+  expect story(lingering) == ["1 at Ash on 25"]
+  expect story(lingering + ["5 offer ann Ash"]) == ["1 at Ash on 5, ann 5-30"]
+  expect story(lingering + ["1 offer ann Ash 9"]) == ["1 at Ash on 3, ann 3-9"]
+  expect story(lingering + ["1 offer ann Ash 2"]) == ["1 at Ash on 25"]
+  expect story(lingering + ["5 offer ann Ash", "5 refusal ann Ash"]) == ["1 at Ash on 5, ann 5-5"]
+  expect story(lingering + ["5 accept ann Ash"]) == ["1 at Ash on 5, ann 5-5 in"]
+  expect story(lingering + ["5 offer ann Ash"], :on_withdrawal) == ["1 at Ash on 25, ann 25-30"]
+}
+
+test "the day's other places come free first, even one whose child goes over capacity" {
+  other: List<Str> = each(
+    ["5 withdraw zed Ash"],
+    ["5 capacity 1 Ash"],
+    ["5 accept zed Spare Ash"],
+    ["5 accept zed Over Ash"],
+    ["5 accept zed Birch Ash", "2 accept yan Spare", "9 withdraw yan Birch"],
+  )
+  offer = each("5 offer ann Ash", "5 accept ann Ash")
+  expect story(lingering + other + [offer]).has("1 at Ash on 25")
+}
+
+test "a place is reclaimed once its grade stops being overfull" {
+  lines: List<Str> = ["3 accept bo Spare", "25 withdraw bo Over", "4 offer ann Over"]
+  expect story(lines + ["6 capacity 2 Over"]) == ["1 at Over on 6, ann 6-30"]
+  expect story(lines + ["6 withdraw yan Over", "8 withdraw zed Over"])
+    == ["1 at Over on 8, ann 8-30", "yan opens nothing", "zed opens nothing"]
+}
+
+// The children whose places are reclaimed, in that order.
+fn reclaimed(lines: [Str]) -> List<Text> {
+  past = history.trace(records_of(lines).of_children, small_district(), june(30), :on_acceptance)
+  replay(small_district(), past, [], june(1)).reclaimed.map((id, _) => past.leavings[id].student)
+}
+
+test "places are reclaimed by who accepted first, then who withdraws first, then by name" {
+  // Those who accept on the 2nd may have to go over capacity first.
+  (one, other) = each(("Spare", "Over"), ("Over", "Spare"))
+  movers: List<Text> = [
+    "1 accept zed Over",
+    "25 withdraw zed Ash",
+    "2 accept yan {one}",
+    "20 withdraw yan Ash",
+    "2 accept al {other}",
+    "21 withdraw al Ash",
+    "2 accept bo {one}",
+    "21 withdraw bo Ash",
+  ]
+  event = each("offer", "accept")
+  count = each(0..5)
+  lines = movers + List.filled_by(count, at => "2 {event} ann{at} Ash")
+  expect reclaimed(lines.map(line => line[..]))
+    == ["zed", "yan", "al", "bo"].map(it => copy it)[..count]
+}
+
+test "a child who passes through a grade in a day can have a reclaimed place" {
+  expect story(lingering + ["5 accept ann Ash", "5 accept ann Spare Ash"])
+    == ["1 at Ash on 5, ann 5-5 in", "1 at Ash on 5"]
 }
 
 test "a child who comes and goes in a day doesn't fill their own vacancy" {
@@ -138,4 +207,9 @@ test "a child can leave a grade just when it has one, however they go" (
   lines = texts.map(line => line[..])
   _ = replay_with_ash_of(1, lines)
   expect replay_with_ash_of(0, lines) fails BadInput { .. }
+}
+
+test "a child's second move in a day doesn't go ahead of the first, to free a place for it" {
+  lines = ["1 accept ann Ash", "1 accept ann Birch", "2 withdraw ann Ash"]
+  expect story(lines) == story(lines, :on_withdrawal)
 }

@@ -93,3 +93,27 @@ test "a place that came from a swap can be traded that day, even after a search 
     "1 accept zed Cedar Birch",
   ]) == ["swap bo zed", "swap zed al"]
 }
+
+test "a place that a mover has left is a real vacancy, even if the withdrawal is filed later" {
+  lingering: List<Str> = ["1 accept cy Spare", "25 withdraw cy Birch"]
+  expect groups(lingering + ["3 accept ann Birch Ash", "6 accept bo Ash Birch"])
+    == ["empty_at_start cy ann bo -"]
+
+  // Here bo's place comes free on the same day, so cy's isn't needed.
+  expect groups(lingering + ["3 accept ann Birch Ash", "3 accept bo Ash Birch"])
+    == ["swap ann bo", "empty_at_start cy -"]
+}
+
+test "a place that goes in one swap doesn't keep a second child from a reclaimed one" {
+  lines: List<Str> = [
+    "1 accept cy Spare",
+    "25 withdraw cy Birch",
+    "3 accept ann Birch Ash",
+    "6 accept bo Ash Birch",
+    "3 accept di Dale Birch",
+  ]
+  expect groups(lines + ["6 accept ed Birch Dale"]) == ["swap di ed", "empty_at_start cy ann bo -"]
+
+  // With no swap for di, her place comes free that day, and so cy's isn't reclaimed.
+  expect groups(lines) == ["swap ann bo", "empty_at_start cy -", "over_capacity di -"]
+}

@@ -347,6 +347,7 @@ fn World.file_move(edit self, offer: Offer, from: Grade, leaves: Int) {
 fn World.is_quiet(self, grade: Grade) -> Bool {
   @free_seat(grade) is none
     and not @offered_today.has(grade)
+    and not @reclaimed_today.has(grade)
     and @waiting.all(offer => offer.grade != grade)
     and (@release == :on_withdrawal or @lingerers.all(it => it.grade != grade))
 }

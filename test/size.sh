@@ -56,7 +56,19 @@ seats 100001 1 20
 log 'BEGIN { for (n = 0; n < 100000; n++) row(0, "acceptance", n, n, 0, "S" n + 1) }'
 check "one long chain in a day, from over capacity" "Chain 1: 100,000 moves"
 
+log 'BEGIN {
+  for (n = 0; n < 100000; n++) { row(0, "acceptance", n, n, 0); row(9, "withdrawal", n, n + 1, 0) }
+}'
+check "one long chain in a day, with every withdrawal filed late" "Chain 1: 100,000 moves"
+
 seats 500 1 100000
+log 'BEGIN {
+  for (n = 0; n < 100000; n++) {
+    row(pick(2), "acceptance", n, 1, 0); row(9 + pick(50), "withdrawal", n, 0, 0); row(1, "acceptance", "a" n, 0, 0)
+  }
+}'
+check "every place in one grade refilled before its withdrawal" "in 100,000 chains"
+
 log 'BEGIN {
   for (n = 0; n < 100000; n++) { to = pick(499); row(0, "acceptance", n, to, 0, "S" to + 1 + pick(499 - to)) }
 }'
