@@ -382,3 +382,34 @@ test "an offer frees no place in an overfull grade" with scenarios {
       """,
   }
 }
+
+test "a slow answer in a swap is blamed" with scenarios {
+  log = """
+    date,event,student,school,grade,from_school
+    2026-07-01,offer,Gus,Ash,3,
+    2026-07-01,offer,Hana,Birch,3,
+    2026-08-30,acceptance,Gus,Ash,3,Birch
+    2026-08-31,acceptance,Hana,Birch,3,Ash
+    """
+  expect run_in_summer(log) == CommandResult {
+    stdout: """
+      Vacancy chains from 2026-07-01 to 2026-08-31
+      2 moves by 2 families, in 0 chains and 1 swap, with 0 days lost.
+      2 moves came after opening day, 2026-08-24.
+      2 would have been on time but for offers that took over 5 days to make or answer.
+
+      Slow offers that pushed moves past opening day
+      ----------------------------------------------
+       Chain  Step  Place          Child  Outcome   Days to offer  Days out  Pushed alone  With others
+      swap 1     2  Birch grade 3  Hana   accepted              0        61             1            0
+      swap 1     1  Ash grade 3    Gus    accepted              0        60             1            0
+
+      Swaps, which needed no vacancy
+      ------------------------------
+      Swap  Accepted    Child  From           To
+         1  2026-08-30  Gus    Birch grade 3  Ash grade 3
+         1  2026-08-31  Hana   Ash grade 3    Birch grade 3
+
+      """,
+  }
+}
