@@ -140,7 +140,7 @@ test "a district is rebuilt exactly" (seed: u64, options: Options) {
   check_totals(found, truth)
   check_held_twice(found, truth)
   check_swaps(found, truth)
-  check_blame_by_rerun(found)
+  check_blame_by_rerun(found, move => june(truth.offer_days[move.student]))
   expect found.doubts == []
 }
 

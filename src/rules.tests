@@ -410,7 +410,7 @@ fn check_rules(rows: [Row], options: Options) {
   }
 
   expect found.chains.map(chain => (-chain.moves, chain.opening.date)).is_sorted()
-  check_blame_by_rerun(found)
+  check_blame_by_rerun(found, move => june(day_offered(move, lives)))
   for swap in found.swaps {
     for at, move in swap.moves {
       expect swap.moves[(at + 1) % swap.moves.size].from == move.to

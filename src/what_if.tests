@@ -1,8 +1,8 @@
-// Judges a report's blame by running each chain again with quicker offers. It reads only the
-// chain's dates, and not which offers the program called slow.
+// Judges a report's blame by running each chain and swap again with quicker offers. It reads only
+// the dates, and not which offers the program called slow.
 import time { Date }
-import ./chains { Attempt, Chain, Move, Timing }
-import ./report { Report }
+import ./chains { Attempt, Chain, Move, Place, Timing }
+import ./report { Report, Swap }
 
 // An offer, with the day on which its place came free for it.
 data Turn { step: Int, offer: Attempt, free_since: Date }
@@ -39,13 +39,27 @@ fn rerun(turns: [Turn], allowance: Int, is_hurried: fn(Size) -> Bool) -> Int {
   day
 }
 
-data Blame { chain: Int, step: Int, offer: Attempt, alone: Int = 0, with_others: Int = 0 }
+data Blame {
+  chain: Int? = none,
+  swap: Int? = none,
+  step: Int,
+  place: Place,
+  offer: Attempt,
+  alone: Int = 0,
+  with_others: Int = 0,
+}
 
 // Checks the timing of each move, and returns the blame that each offer deserves.
 fn judge(chain: Chain, number: Int, found: Report) -> List<Blame> {
   turns = turns_of(chain)
   opening_day = found.opening_day.day_number()
-  var blames = turns.map(turn => Blame { chain: number, step: turn.step, offer: turn.offer })
+  var blames = turns.map(turn => Blame {
+    chain: number,
+    step: turn.step,
+    place: chain.steps[turn.step - 1].place,
+    offer: turn.offer,
+  })
+
   for last, turn in turns {
     if turn.offer.outcome != :accepted { continue }
     so_far = turns[..last + 1]
@@ -77,12 +91,56 @@ pub fn all_moves(found: Report) -> List<Move> {
     + found.swaps.flat_map(swap => swap.moves)
 }
 
-pub fn check_blame_by_rerun(found: Report) {
+// A move in a swap waits for nothing but its own answer.
+fn judge_swap(
+  swap: Swap,
+  number: Int,
+  found: Report,
+  day_offered: fn(Move) -> Date,
+) -> List<Blame> {
+  var blames = List<Blame>()
+  for at, move in swap.moves {
+    made = day_offered(move)
+    timing: Timing = if move.accepted <= found.opening_day {
+      :on_time
+    } else if made.day_number() + found.slow_after <= found.opening_day.day_number() {
+      :pushed_late
+    } else {
+      :late
+    }
+
+    expect move.timing == timing
+    if timing != :pushed_late { continue }
+
+    days_out = time.days_between(made, move.accepted)
+    offer = Attempt {
+      student: move.student,
+      made,
+      since: made,
+      until: move.accepted,
+      outcome: :accepted,
+      idle_days_before: 0,
+      days_out,
+      days_over: days_out - found.slow_after,
+    }
+
+    blames.push(Blame { swap: number, step: at + 1, place: move.to, offer, alone: 1 })
+  }
+
+  blames
+}
+
+// The report doesn't show when a swap's offers were made, so `day_offered` has to say.
+pub fn check_blame_by_rerun(found: Report, day_offered: fn(Move) -> Date) {
   var deserved = List<Blame>()
   for at, chain in found.chains { deserved.append(judge(chain, at + 1, found)) }
+  for at, swap in found.swaps {
+    deserved.append(judge_swap(swap, at + 1, found, day_offered))
+  }
 
   given = found.slow_offers.map(slow => Blame {
     chain: slow.chain,
+    place: slow.place,
     step: slow.step,
     offer: slow.offer,
     alone: slow.pushed_alone,
@@ -90,11 +148,6 @@ pub fn check_blame_by_rerun(found: Report) {
   })
 
   expect given == deserved.sorted_by(it => (-it.alone - it.with_others, -it.offer.days_over))
-
-  // A swap has no vacancy that could have waited, so its moves are never pushed.
-  for move in found.swaps.flat_map(swap => swap.moves) {
-    expect move.timing == if move.accepted > found.opening_day { Timing.late } else { :on_time }
-  }
 
   moves = all_moves(found)
   expect found.totals.late_moves == moves.count(move => move.accepted > found.opening_day)

@@ -62,6 +62,7 @@ pub data World {
   lines: List<Text> = [],
   chains: List<TrueChain> = [],
   swaps: List<List<TrueTrade>> = [],
+  offer_days: Map<Text, Int> = Map(),  // by child
   opened_nothing: List<Text> = [],
   held_twice: List<Text> = [],
   promised_twice: List<Text> = [],
@@ -217,6 +218,7 @@ fn World.file_offer(edit self, offer: Offer) {
     else => some(min(offer.ends + @rng.below(3), last_day))
   }
 
+  @offer_days[offer.child] = offer.made
   @lines.push("{offer.made} offer {who} {deadline.map(day => "{day}") else ""}")
   if offer.outcome == :declined { @lines.push("{offer.ends} refusal {who}") }
   if offer.outcome == :expired and deadline is none { @lines.push("{offer.ends} expiry {who}") }
