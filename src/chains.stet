@@ -92,6 +92,9 @@ pub data Chain {
   steps: List<Step>,
 }
 
+// Each move is into the place that the next one leaves, and the last is into the first one's.
+pub data Swap { moves: List<Move> }
+
 pub data Calendar { as_of: Date, opening_day: Date, slow_after: u32 }
 
 pub type Linker {
@@ -298,6 +301,16 @@ fn Linker.step_over_capacity(self, id: OfferId) -> Step {
   Offer { grade, ended, .. } = @history.offers[id]
   holds: List<Hold> = [Hold { offer: id, since: ended, until: ended }]
   @step(Vacancy { grade, opened: ended, cause: :added_capacity, holds, filled_by: id })
+}
+
+// A move in a swap waits for no vacancy, so all of its offer's days count, and none before them.
+pub fn Linker.attempt_in_swap(self, id: OfferId) -> Attempt {
+  claim result.idle_days_before == 0 and result.until == @history.offers[id].ended
+  claim result.days_out == time.days_between(@history.offers[id].made, result.until)
+
+  Offer { made, ended, .. } = @history.offers[id]
+  share = days.Share { idle: 0, on_offer: time.days_between(made, ended) }
+  @attempt(Hold { offer: id, since: made, until: ended }, share)
 }
 
 fn Linker.attempt(self, hold: Hold, share: days.Share) -> Attempt {

@@ -86,7 +86,7 @@ fn slow_offer_row(slow: SlowOffer) -> List<Text> {
   offer = slow.offer
   counts = [offer.idle_days_before, offer.days_out, slow.pushed_alone, slow.pushed_with_others]
   names: List<Text> = [
-    "{slow.chain}",
+    if slow.swap is some(swap) { "swap {swap}" } else { "{slow.chain else panic("it's in one")}" },
     "{slow.step}",
     "{slow.place}",
     offer.student,

@@ -101,6 +101,15 @@ test "--json writes null for a step that has no move" with scenarios {
   })
 }
 
+test "--json says which chain or swap each slow offer is in" with scenarios {
+  swap: List<Str> = ["1 offer ed Twin", "20 accept ed Twin Dale", "20 accept flo Dale Twin"]
+  with_log(season + swap, () => {
+    output = run_command("{command} --slow-after 2 --json").stdout
+    expect output.contains(`"chain":null,"swap":1,"step":1,`)
+    expect output.contains(`"chain":1,"swap":null,"step":1,`)
+  })
+}
+
 test "the files can be named in any order" with scenarios {
   with_log(season, () => {
     for at, name in ["a.csv", "b.csv", "c.csv"] { write_file(name, to_csv(season[3 * at..][..3])) }

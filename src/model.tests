@@ -162,6 +162,7 @@ test "a few districts are enough to have every kind of thing happen" {
   expect all.any(chain => chain.steps.any(step => step.held_twice_days > 0))
   expect slow_offers.any(slow => slow.pushed_alone > 0)
   expect slow_offers.any(slow => slow.pushed_with_others > 0)
+  expect slow_offers.any(slow => slow.swap is not none)
   expect reports.any(found => found.swaps.any(swap => swap.moves.size == 3))
 }
 

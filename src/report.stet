@@ -2,7 +2,7 @@
 import json { Json }
 import time { Date }
 import ./audit
-import ./chains { Calendar, Chain, Linker, Move, Opening, Place }
+import ./chains { Calendar, Chain, Linker, Move, Opening, Place, Swap }
 import ./district { District }
 import ./history { Doubt, History, OfferId, Overlap, Release }
 import ./idle { IdleGrade }
@@ -23,9 +23,6 @@ pub data Settings {
 pub data Absorbed { date: Date, student: Text, place: Place, move: OfferId? }
 
 pub Absorbed is Json { skip move }
-
-// Each move is into the place that the next one leaves, and the last is into the first one's.
-pub data Swap { moves: List<Move> }
 
 // One child in two places. With no `until`, it's still so.
 pub data HeldTwice {
@@ -134,11 +131,11 @@ fn assemble(
   Calendar { as_of, opening_day, slow_after } = calendar
   linker = Linker.new(district, past, replay, calendar)
   var linked = linker.chains()
-  slow_offers = slow.find(edit linked, opening_day)
+  var swaps = replay.swaps.map(ids => Swap { moves: ids.map(id => linker.move(id)) })
+  slow_offers = slow.find(edit linked, edit swaps, linker, opening_day)
   never_offered = replay.vacancies
     .filter_map(vacancy => if vacancy.holds.is_empty() { linker.opening(vacancy) } else { none })
     .sorted_by(opening => opening.date)
-  swaps = replay.swaps.map(ids => Swap { moves: ids.map(id => linker.move(id)) })
 
   moves = linked.flat_map(chain => chain.steps.filter_map(step => step.move))
     + swaps.flat_map(swap => swap.moves)

@@ -1,10 +1,13 @@
 // Lists the slow offers that pushed moves past opening day.
+import json { Json }
 import time { Date }
 import ./blame { Link }
-import ./chains { Attempt, Chain, Place, Step }
+import ./chains { Attempt, Chain, Linker, Place, Step, Swap }
 
+// It's in either a chain or a swap. Those and `step` count from 1.
 pub data SlowOffer {
-  chain: Int,  // This and `step` count from 1.
+  chain: Int?,
+  swap: Int?,
   step: Int,
   place: Place,
   offer: Attempt,
@@ -12,10 +15,22 @@ pub data SlowOffer {
   pushed_with_others: Int,
 }
 
+pub SlowOffer is Json { writes_null = true }
+
 // Also marks the moves that were pushed. The offers that did the most harm come first.
-pub fn find(edit all: List<Chain>, opening_day: Date) -> List<SlowOffer> {
+pub fn find(
+  edit all: List<Chain>,
+  edit swaps: List<Swap>,
+  linker: Linker,
+  opening_day: Date,
+) -> List<SlowOffer> {
   var found = List<SlowOffer>()
   for at, edit chain in all { found.append(find_in(edit chain, at + 1, opening_day)) }
+  for at, edit swap in swaps {
+    offers = swap.moves.map(move => linker.attempt_in_swap(move.id))
+    found.append(find_in_swap(edit swap, at + 1, offers, opening_day))
+  }
+
   found.sort_by(slow => (-slow.pushed_alone - slow.pushed_with_others, -slow.offer.days_over))
   found
 }
@@ -79,6 +94,7 @@ fn find_in(edit chain: Chain, number: Int, opening_day: Date) -> List<SlowOffer>
       if share.alone + share.with_others > 0 {
         found.push(SlowOffer {
           chain: number,
+          swap: none,
           step: step_at + 1,
           place: step.place,
           offer,
@@ -92,6 +108,44 @@ fn find_in(edit chain: Chain, number: Int, opening_day: Date) -> List<SlowOffer>
 
     // A step's move is its last offer.
     if edit step.move is some(move) and pushes[at - 1] != :not_pushed { move.timing = :pushed_late }
+  }
+
+  found
+}
+
+// Each move is judged alone, by its own offer.
+fn find_in_swap(
+  edit swap: Swap,
+  number: Int,
+  offers: [Attempt],
+  opening_day: Date,
+) -> List<SlowOffer> {
+  require offers.size == swap.moves.size
+  claim swap.moves.size == offers.size
+  claim every at, move in old swap.moves {
+    is_pushed = ends_pushed([link_of(offers[at])], opening_day)
+    swap.moves[at].timing == if is_pushed { :pushed_late } else { move.timing }
+  }
+
+  // No offer is blamed for a move that was on time, or that would have been late anyway.
+  claim every slow in result {
+    ended = slow.offer.until.day_number()
+    ended - slow.offer.days_over <= opening_day.day_number() < ended
+  }
+
+  var found = List<SlowOffer>()
+  for at, offer in offers {
+    if blame.find_pushes([link_of(offer)], opening_day.day_number())[0] == :not_pushed { continue }
+    swap.moves[at].timing = :pushed_late
+    found.push(SlowOffer {
+      chain: none,
+      swap: number,
+      step: at + 1,
+      place: swap.moves[at].to,
+      offer,
+      pushed_alone: 1,
+      pushed_with_others: 0,
+    })
   }
 
   found

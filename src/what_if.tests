@@ -1,8 +1,8 @@
 // Judges a report's blame by running each chain and swap again with quicker offers. It reads only
 // the dates, and not which offers the program called slow.
 import time { Date }
-import ./chains { Attempt, Chain, Move, Place, Timing }
-import ./report { Report, Swap }
+import ./chains { Attempt, Chain, Move, Place, Swap, Timing }
+import ./report { Report }
 
 // An offer, with the day on which its place came free for it.
 data Turn { step: Int, offer: Attempt, free_since: Date }
@@ -140,6 +140,7 @@ pub fn check_blame_by_rerun(found: Report, day_offered: fn(Move) -> Date) {
 
   given = found.slow_offers.map(slow => Blame {
     chain: slow.chain,
+    swap: slow.swap,
     place: slow.place,
     step: slow.step,
     offer: slow.offer,
