@@ -422,3 +422,48 @@ test "a slow answer in a swap is blamed" with scenarios {
       """,
   }
 }
+
+test "a slow answer that takes a grade over capacity is blamed" with scenarios {
+  log = """
+    date,event,student,school,grade,from_school
+    2026-07-01,offer,Gus,Ash,3,
+    2026-08-26,acceptance,Gus,Ash,3,Birch
+    2026-08-27,offer,Hana,Birch,3,
+    2026-08-28,acceptance,Hana,Birch,3,
+    """
+  expect run_in_summer(log) == CommandResult {
+    stdout: """
+      Vacancy chains from 2026-07-01 to 2026-08-28
+      2 moves by 2 families, in 1 chain and 0 swaps, with 58 days lost.
+      2 moves came after opening day, 2026-08-24.
+      2 would have been on time but for offers that took over 5 days to make or answer.
+
+      Slow offers that pushed moves past opening day
+      ----------------------------------------------
+      Chain  Step  Place        Child  Outcome   Days to offer  Days out  Pushed alone  With others
+          1     1  Ash grade 3  Gus    accepted              0        56             2            0
+
+      Where places sat idle, with no offer out
+      ----------------------------------------
+      Place          Filled  Idle days  Still open  Idle so far  Days on offer
+      Birch grade 3       1          1           0            0              1
+
+      Places promised twice
+      ---------------------
+      Offered     Place        To   But                 Outcome
+      2026-07-01  Ash grade 3  Gus  the grade was full  accepted
+
+      Chain 1: 2 moves, 2 families helped, 58 days lost
+      -------------------------------------------------
+      Starts on 2026-07-01 at Ash grade 3: no vacancy, so the grade went over capacity.
+      1. Ash grade 3: 56 days lost (56 on offer)
+         2026-07-01  offered to Gus, accepted after 56 days [slow by 51 days]
+         2026-08-26  Gus moves from Birch grade 3 [pushed past opening day]
+      2. Birch grade 3: 2 days lost (1 idle, 1 on offer)
+         2026-08-27  offered to Hana, accepted after 1 day
+         2026-08-28  Hana takes the place [pushed past opening day]
+      Ends here: Hana gave up no other place.
+
+      """,
+  }
+}
