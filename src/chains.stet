@@ -298,6 +298,11 @@ fn Linker.step(self, vacancy: Vacancy) -> Step {
 
 // The place is made by the acceptance, so it never waited.
 fn Linker.step_over_capacity(self, id: OfferId) -> Step {
+  // It loses every day from its offer to its acceptance, and they're all that offer's.
+  claim result.opened == @history.offers[id].made and result.move?.id == id
+  claim result.idle_days == 0 and result.offers.size == 1
+  claim result.offer_days == time.days_between(result.opened, @history.offers[id].ended)
+
   Offer { grade, ended, .. } = @history.offers[id]
   holds: List<Hold> = [Hold { offer: id, since: ended, until: ended }]
   @step(Vacancy { grade, opened: ended, cause: :added_capacity, holds, filled_by: id })

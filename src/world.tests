@@ -279,8 +279,13 @@ fn World.force_in(edit self, offer: Offer) {
     @accept(offer, @seats.remove(at).chain, is_from_outside: true)
   } else {
     chain = @new_chain(:over_capacity)
-    offers: List<TrueOffer> = [offer.shown_from(@today)]
-    @chains[chain].steps.push(TrueStep { grade: offer.grade.word, opened: @today, offers })
+    @chains[chain].steps.push(TrueStep {
+      grade: offer.grade.word,
+      opened: offer.made,
+      offers: [offer.shown_from(offer.made)],
+      on_offer: @today - offer.made,
+    })
+
     @accept(offer, chain, is_from_outside: true)
   }
 }
