@@ -20,9 +20,7 @@
   5 to answer it. The records don't show waiting lists, so a place that nobody had asked for also
   counts as idle, and as slow to be offered.
 - **Can an offer be slow while it has no vacancy behind it?** We count its days only once it has
-  one, since until then no place is waiting. So a move into a grade that it takes over
-  capacity is never called pushed, however long the family took to answer, and that offer isn't
-  blamed for the later moves in its chain. And if one place is promised to two slow families and the
+  one, since until then no place is waiting. So if one place is promised to two slow families and the
   second accepts, only the first is blamed, though the second might have been no quicker without
   them. We could count each answer from the day of its offer.
 - **Can a withdrawal mean that an offer was turned down?** We take it that the child had a place

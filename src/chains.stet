@@ -296,16 +296,16 @@ fn Linker.step(self, vacancy: Vacancy) -> Step {
   }
 }
 
-// The place is made by the acceptance, so it never waited.
+// The place is made for the offer, so it was never idle.
 fn Linker.step_over_capacity(self, id: OfferId) -> Step {
   // It loses every day from its offer to its acceptance, and they're all that offer's.
   claim result.opened == @history.offers[id].made and result.move?.id == id
   claim result.idle_days == 0 and result.offers.size == 1
   claim result.offer_days == time.days_between(result.opened, @history.offers[id].ended)
 
-  Offer { grade, ended, .. } = @history.offers[id]
-  holds: List<Hold> = [Hold { offer: id, since: ended, until: ended }]
-  @step(Vacancy { grade, opened: ended, cause: :added_capacity, holds, filled_by: id })
+  Offer { grade, made, ended, .. } = @history.offers[id]
+  holds: List<Hold> = [Hold { offer: id, since: made, until: ended }]
+  @step(Vacancy { grade, opened: made, cause: :added_capacity, holds, filled_by: id })
 }
 
 // A move in a swap waits for no vacancy, so all of its offer's days count, and none before them.

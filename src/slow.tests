@@ -53,9 +53,11 @@ test "a slightly slow offer doesn't share the blame with one that was enough by 
   expect verdicts(lines, 15) == ["bo +10: 1 alone, 0 shared", "ann on_time", "bo pushed_late"]
 }
 
-test "an offer's days count only while it has a vacancy behind it" {
+test "an offer's days count only while it has a vacancy behind it, unless it never gets one" {
   lines = ["1 offer ann Ash", "25 accept ann Ash"]
-  expect verdicts(lines, 22) == ["ann late"]
+  expect verdicts(lines, 22) == ["ann +19: 1 alone, 0 shared", "ann pushed_late"]
+  expect verdicts(lines, 5) == ["ann late"]
+  expect verdicts(["1 offer bo Ash", "24 refusal bo Ash", "25 accept ann Ash"], 22) == ["ann late"]
   expect verdicts(lines[..] + ["20 withdraw zed Ash"], 22) == ["ann late"]
   expect verdicts(lines[..] + ["17 withdraw zed Ash"], 22)
     == ["ann +3: 1 alone, 0 shared", "ann pushed_late"]
