@@ -467,3 +467,46 @@ test "a slow answer that takes a grade over capacity is blamed" with scenarios {
       """,
   }
 }
+
+test "a slow child who takes a place that's on offer to another gets the blame" with scenarios {
+  log = """
+    date,event,student,school,grade,from_school
+    2026-07-01,withdrawal,Ada,Ash,3,
+    2026-07-02,offer,Ben,Ash,3,
+    2026-07-03,offer,Cara,Ash,3,
+    2026-08-30,acceptance,Cara,Ash,3,
+    """
+  expect run_in_summer(log) == CommandResult {
+    stdout: """
+      Vacancy chains from 2026-07-01 to 2026-08-30
+      1 move by 1 family, in 1 chain and 0 swaps, with 60 days lost.
+      1 move came after opening day, 2026-08-24.
+      1 would have been on time but for offers that took over 5 days to make or answer.
+
+      Slow offers that pushed moves past opening day
+      ----------------------------------------------
+      Chain  Step  Place        Child  Outcome   Days to offer  Days out  Pushed alone  With others
+          1     1  Ash grade 3  Cara   accepted              0        58             1            0
+
+      Where places sat idle, with no offer out
+      ----------------------------------------
+      Place        Filled  Idle days  Still open  Idle so far  Days on offer
+      Ash grade 3       1          1           0            0             59
+
+      Places promised twice
+      ---------------------
+      Offered     Place        To    But                     Outcome
+      2026-07-03  Ash grade 3  Cara  it was on offer to Ben  accepted
+
+      Chain 1: 1 move, 1 family helped, 60 days lost
+      ----------------------------------------------
+      Starts on 2026-07-01 at Ash grade 3: Ada withdrew.
+      1. Ash grade 3: 60 days lost (1 idle, 59 on offer)
+         2026-07-02  offered to Ben, taken by another child after 1 day
+         2026-07-03  offered to Cara, accepted after 58 days [slow by 53 days]
+         2026-08-30  Cara takes the place [pushed past opening day]
+      Ends here: Cara gave up no other place.
+
+      """,
+  }
+}
