@@ -2,7 +2,7 @@
 // What the report should hold comes from plain.tests, and not from the program.
 import random
 import time
-import ./chains { Attempt, Chain, Move, Place }
+import ./chains { Attempt, Chain, Move, Outcome, Place, Step }
 import ./helpers { june, report_of, short_name }
 import ./history { Release }
 import ./jumble { Day, Grade, Row }
@@ -266,6 +266,20 @@ fn check_same_vacancy(found: Report, grade: Grade) {
   }
 }
 
+// Each day that a place waited is one offer's at most. While the child who got it and the one who
+// lost it both had offers out, it's the first child's.
+fn check_whose_days(step: Step, found: Report) {
+  for day in Int(step.opened.day)..Int((step.move?.accepted else found.as_of).day) {
+    owners = step.offers.filter(offer => offer.since.day <= day < offer.until.day)
+    expect owners.size <= 1 and owners.all(offer => offer.made.day <= day)
+    if owners.first()?.outcome == Outcome.overtaken {
+      expect day < (step.offers.last()?.made.day else panic("the place was taken"))
+    }
+  }
+
+  expect step.offer_days == step.offers.sum(offer => time.days_between(offer.since, offer.until))
+}
+
 // Each offer is shown once, as it ended, unless it had no vacancy behind it by then.
 fn check_each_offer(found: Report, lives: [Life]) {
   var unseen = lives.flat_map(life => life.offers.map(offer => (life.child, offer)))
@@ -406,6 +420,7 @@ fn check_rules(rows: [Row], options: Options) {
     == as_filed.sum(life => life.contradictions + needless_offers(life)) + repeated_capacity(rows)
   for at, chain in found.chains {
     check_links(chain, found)
+    for step in chain.steps { check_whose_days(step, found) }
     check_blame(chain, at + 1, found)
   }
 

@@ -273,9 +273,11 @@ fn World.force_in(edit self, offer: Offer) {
   if @latest_seat(offer.grade) is some(at) {
     @waiting.push(@seats[at].offer.take() else panic("no seat is free"))
     edit lost = @last_step(@seats[at].chain).offers.last() else panic("it was on offer")
-    lost.until = @today
+    var since = @today
+    while since > lost.since and since > offer.made { since -= 1 }  // a night with both offers out
+    lost.until = since
     lost.outcome = :overtaken
-    @put_on_offer(at, offer)
+    @last_step(@seats[at].chain).offers.push(offer.shown_from(since))
     @accept(offer, @seats.remove(at).chain, is_from_outside: true)
   } else {
     chain = @new_chain(:over_capacity)
