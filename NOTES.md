@@ -19,10 +19,6 @@
 - **What is a slow offer?** The spec gives no number. We allow 5 calendar days to make an offer and
   5 to answer it. The records don't show waiting lists, so a place that nobody had asked for also
   counts as idle, and as slow to be offered.
-- **Can an offer be slow while it has no vacancy behind it?** We count its days only once it has
-  one, since until then no place is waiting. So if one place is promised to two slow families and the
-  second accepts, only the first is blamed, though the second might have been no quicker without
-  them. We could count each answer from the day of its offer.
 - **Can a withdrawal mean that an offer was turned down?** We take it that the child had a place
   there, so it opens a vacancy and the offer stays out, and we list the offer as a problem. If the
   center records refusals that way, they should be read as refusals.
@@ -41,7 +37,8 @@
 3. A grade never has more vacancies than empty places, or fewer. So a withdrawal from an overfull
    grade opens nothing until enrollment falls below capacity, however late it's filed.
 4. A swap neither uses up a vacancy nor makes one.
-5. Every day that a place waited is counted once, as idle or as on offer.
+5. Every day that a place waited is counted once, as idle or as on offer, and belongs to one offer at
+   most.
 6. No offer is blamed for a move that was on time, or that would have been late anyway.
 7. The order of the files, and of the rows in them, doesn't change the chains.
 
@@ -81,6 +78,9 @@
 - An offer with no free place behind it gets the next vacancy. If it's accepted first, it takes the
   place that was most recently put on offer to another child. If there's none, the grade goes over
   capacity, and the move starts a chain of its own.
+- A child who takes a place from another's offer gets no days from before that offer had it. The
+  other offer then waits for the next vacancy. If it goes over capacity, its chain still starts on
+  the day that it was made.
 - A swap counts as done all at once, so it never makes a grade overfull, even for a few days.
 - Places that are empty in the seats file count as open from the date of the first record.
 - A chain's days lost leave out a last place that's still open, whose days are shown by themselves.

@@ -386,12 +386,12 @@ fn Ledger.serve_waiting_offers(edit self) {
       }
 
       @desks[grade].waiting.pop((a, b) => comes_first(history, a, b))
-      if number is some(reserved) { @hold(id, reserved) }
+      if number is some(reserved) { @hold(id, reserved, @today) }
     }
   }
 }
 
-fn Ledger.hold(edit self, id: OfferId, number: Size) {
+fn Ledger.hold(edit self, id: OfferId, number: Size, since: Date) {
   proved require id < @statuses.size and @statuses[id] == :waiting
   claim @has_moved_on(old @statuses)
   claim if @is_due(id) { @statuses[id] == :over }
@@ -399,7 +399,7 @@ fn Ledger.hold(edit self, id: OfferId, number: Size) {
   offer = @history.offers[id]
   @statuses[id] = :holding(number)
   @desks[offer.grade].holders.push(id)
-  @stocks[offer.grade].add_hold(number, Hold { offer: id, since: @today, until: offer.ended })
+  @stocks[offer.grade].add_hold(number, Hold { offer: id, since, until: offer.ended })
   if offer.ended == @today and offer.outcome != :unanswered { @answer(id) }
 }
 
@@ -656,7 +656,7 @@ fn Ledger.force_one_in(edit self, id: OfferId) {
 
   rival = @latest_holder(grade) else panic("a vacancy that isn't free is on offer")
   :holding(number) = @statuses[rival] else panic("the rival holds it")
-  @stocks[grade].overtake(number, @today)
+  since = @stocks[grade].overtake(number, @history.offers[id].made)
   @wait(rival)
-  @hold(id, number)
+  @hold(id, number, since)
 }

@@ -64,9 +64,16 @@ test "an offer that's made early gets the next vacancy" {
 test "the first to accept gets a place that was promised twice" {
   lines = ["1 withdraw zed Ash", "2 offer ann Ash", "3 offer bo Ash", "5 accept bo Ash"]
   expect story(lines + ["8 accept ann Ash"])
-    == ["1 at Ash on 1, ann 2-5 lost, bo 5-5 in", "ann overfills"]
+    == ["1 at Ash on 1, ann 2-3 lost, bo 3-5 in", "ann overfills"]
   expect story(lines + ["6 withdraw yan Ash", "8 accept ann Ash"])
-    == ["1 at Ash on 1, ann 2-5 lost, bo 5-5 in", "1 at Ash on 6, ann 6-8 in"]
+    == ["1 at Ash on 1, ann 2-3 lost, bo 3-5 in", "1 at Ash on 6, ann 6-8 in"]
+}
+
+test "the child who accepts gets no days from before the other's offer had the place" {
+  both: List<Str> = ["3 offer ann Ash", "4 offer bo Ash", "20 accept bo Ash"]
+  expect story(both + ["9 withdraw zed Ash"]) == ["1 at Ash on 9, ann 9-9 lost, bo 9-20 in"]
+  expect story(both + ["1 withdraw zed Ash", "2 offer cy Ash 9"])
+    == ["1 at Ash on 1, cy 2-9, ann 9-9 lost, bo 9-20 in"]
 }
 
 test "a whole chain can pass in one day, even if it starts over capacity" {

@@ -124,14 +124,16 @@ pub fn Stock.add_hold(edit self, number: Size, hold: Hold) {
   @offered[number].holds.push(hold)
 }
 
-// Ends a vacancy's latest hold early, because another child has accepted the place.
-pub fn Stock.overtake(edit self, number: Size, today: Date) {
+// Another child has accepted the place, by an offer that was made on `made`. The days with both
+// offers out are theirs, so the latest hold ends on the first of those, which is returned.
+pub fn Stock.overtake(edit self, number: Size, made: Date) -> Date {
   claim every move: OfferId { fills(@offered, move) == fills(old @offered, move) }
   claim every move: OfferId { @opens(move) == (old self).opens(move) }
 
   edit hold = @offered[number].holds.last() else panic("the vacancy is on offer")
-  hold.until = today
+  hold.until = max(hold.since, made)
   hold.was_overtaken = true
+  hold.until
 }
 
 // An offer was declined or has expired. The vacancy is free again, with the same date and cause,
