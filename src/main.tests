@@ -510,3 +510,38 @@ test "a slow child who takes a place that's on offer to another gets the blame" 
       """,
   }
 }
+
+test "a stuck chain loses days up to the report's date" with scenarios {
+  log = """
+    date,event,student,school,grade,from_school
+    2026-07-01,withdrawal,Ada,Ash,3,
+    2026-07-02,offer,Ben,Ash,3,
+    2026-07-03,acceptance,Ben,Ash,3,Birch
+    """
+  expect run_in_summer(log, options: "--wait-for-withdrawal --as-of 2026-09-01") == CommandResult {
+    stdout: """
+      Vacancy chains from 2026-07-01 to 2026-09-01
+      1 move by 1 family, in 1 chain and 0 swaps, with 62 days lost.
+      0 moves came after opening day, 2026-08-24.
+
+      Where places sat idle, with no offer out
+      ----------------------------------------
+      Place        Filled  Idle days  Still open  Idle so far  Days on offer
+      Ash grade 3       1          1           0            0              1
+
+      Children holding two places
+      ---------------------------
+      Child  Kept           Took         Since       Until       Days
+      Ben    Birch grade 3  Ash grade 3  2026-07-03  still held    60
+
+      Chain 1: 1 move, 1 family helped, 62 days lost
+      ----------------------------------------------
+      Starts on 2026-07-01 at Ash grade 3: Ada withdrew.
+      1. Ash grade 3: 62 days lost (1 idle, 1 on offer, 60 held twice)
+         2026-07-02  offered to Ben, accepted after 1 day
+         2026-07-03  Ben takes the place
+      Stuck here: Ben still holds a place at Birch grade 3.
+
+      """,
+  }
+}
