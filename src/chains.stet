@@ -252,13 +252,16 @@ fn Linker.step(self, vacancy: Vacancy) -> Step {
   claim every id: OfferId { (result.freed_by == id) == (vacancy.cause == :move(id)) }
   claim result.offers.size == vacancy.holds.size
 
-  // Each day counts once, from when the place opened until the old place was given up.
+  // Each day counts once, from when the place opened until the old place was given up, or until the
+  // report's date if it's still held.
   claim result.idle_days >= 0 and result.offer_days == result.offers.sum(offer => offer.days_out)
   claim result.idle_days + result.offer_days
     == time.days_between(result.opened, result.move?.accepted else @calendar.as_of)
   claim result.held_twice_days
     == if result.move is some(move) and move.left is some(left) {
       time.days_between(move.accepted, left)
+    } else if result.move is some(move) and move.still_holds is not none {
+      time.days_between(move.accepted, @calendar.as_of)
     } else {
       0
     }

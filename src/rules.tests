@@ -323,7 +323,8 @@ fn check_held_twice(found: Report, life: Life) {
 fn check_days_held_twice(found: Report) {
   for move in all_moves(found) {
     listed = found.held_twice.filter(held => held.student == move.student)
-    for day in move.accepted.day..(move.left else move.accepted).day {
+    until = move.left else if move.still_holds is none { move.accepted } else { found.as_of }
+    for day in move.accepted.day..until.day {
       expect listed.any(held => held.since.day <= day and day < (held.until?.day else 99))
     }
   }
@@ -358,7 +359,8 @@ fn check_links(chain: Chain, found: Report) {
 
   expect (chain.ending == :still_open) == (chain.steps.last()?.move is none)
   expect (chain.ending == :overfull) == (chain.steps.last()?.move?.from is not none)
-  expect chain.steps.sum(step => step.days_lost()) == time.days_between(chain.opening.date, date)
+  end = if chain.ending == :still_held { found.as_of } else { date }
+  expect chain.steps.sum(step => step.days_lost()) == time.days_between(chain.opening.date, end)
 }
 
 // Some slow offer answers for each move that was pushed, and none answers for any other.

@@ -159,6 +159,9 @@ fn World.pass_night(edit self) {
   }
 
   for lingerer in copy @lingerers { @last_step(lingerer.chain).held_twice += 1 }
+  for chain in 0..@chains.size {
+    if @chains[chain].ending == :still_held { @last_step(chain).held_twice += 1 }
+  }
 }
 
 fn World.open_places(edit self, grade: Grade) {
