@@ -13,9 +13,6 @@
 - **What is a place held twice?** It could be one child in two places, or one place promised to two
   children. We report both. If a child accepts two places and names the same old school for each,
   the second is also listed as a problem, so the exit code is 1.
-- **Does a stuck chain lose days?** A step counts its days held twice only once the old place is
-  given up. Until then they're shown just in the table of children holding two places, so a chain
-  that's been stuck for months can show 0 days lost. We could count them up to the report's date.
 - **What is a slow offer?** The spec gives no number. We allow 5 calendar days to make an offer and
   5 to answer it. The records don't show waiting lists, so a place that nobody had asked for also
   counts as idle, and as slow to be offered.

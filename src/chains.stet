@@ -290,8 +290,10 @@ fn Linker.step(self, vacancy: Vacancy) -> Step {
     offers,
     idle_days: wait.idle,
     offer_days: wait.on_offer,
-    held_twice_days: if move is some(it) and it.left is some(left) {
+    held_twice_days: if move?.left is some(left) {
       time.days_between(end, left)
+    } else if move?.still_holds is not none {
+      time.days_between(end, @calendar.as_of)
     } else {
       0
     },
