@@ -104,14 +104,28 @@ test "a record that contradicts the others is named" {
     ("1 accept ann Ash", "2 refusal ann Ash", "ann has no open offer from {ignored}"),
     ("1 accept ann Ash", "2 accept ann Ash", "ann already has a place at {ignored}"),
     ("1 withdraw ann Ash", "2 withdraw ann Ash", "ann has already withdrawn from {ignored}"),
-    (
-      "1 accept ann Birch Ash",
-      "2 accept ann Cedar Ash",
-      "ann had already moved out of Ash grade 1, so from_school is ignored",
-    ),
   )
   expect traced([first, second]).doubts
     == [Doubt { source: Source { file: "log.csv", line: 3 }, message }]
+}
+
+test "a child who holds one new place can name the same old school for another" {
+  release = each(Release.all)
+  both: List<Str> = ["1 accept ann Birch Ash", "3 accept ann Cedar Ash"]
+  later: List<Str> =
+    each([], ["2 withdraw ann Ash"], ["4 withdraw ann Birch", "5 accept ann Dale Ash"])
+  expect traced(both + later, release).doubts == []
+  expect leavings(both + ["4 withdraw ann Birch"]) == ["1 Ash to Birch", "4 Birch to Cedar"]
+}
+
+test "otherwise, an old school that the child has moved out of is named" {
+  earlier: List<Str> = each(
+    ["1 accept ann Birch Ash", "2 accept ann Dale Birch"],
+    ["1 accept ann Birch", "2 withdraw ann Ash"],
+  )
+  message = "ann had already moved out of Ash grade 1, so from_school is ignored"
+  expect traced(earlier + ["3 accept ann Cedar Ash"]).doubts
+    == [Doubt { source: Source { file: "log.csv", line: 4 }, message }]
 }
 
 test "a child keeps the first family that's named" {
