@@ -16,6 +16,7 @@ pub data Offer {
 pub data Seat {
   grade: Grade,
   came_by: Size? = none,
+  named: Grade? = none,  // the old place, if the acceptance gave one
   left_for: Size? = none,
   left: Int? = none,
   has_withdrawn: Bool = false,
@@ -141,7 +142,8 @@ fn Life.accept(edit self, row: Row, release: Release) {
   named = row.from().map(grade => @seat_in(grade))
   if named is some(at) {
     @untie_if_backed_out(at)
-    if @seats[at].left_for is not none { @contradictions += 1 }
+    is_second_choice = @seats.any(seat => seat.left is none and seat.named == row.from())
+    if @seats[at].left_for is not none and not is_second_choice { @contradictions += 1 }
   }
 
   for at, edit seat in @seats {
@@ -159,7 +161,7 @@ fn Life.accept(edit self, row: Row, release: Release) {
     }
   }
 
-  @seats.push(Seat { grade: row.grade, came_by: move })
+  @seats.push(Seat { grade: row.grade, came_by: move, named: row.from() })
 }
 
 fn Life.withdraw(edit self, row: Row) {
