@@ -11,8 +11,7 @@
   offer was out by then. So a family that withdraws on the 2nd and accepts on the 25th is shown as
   accepting on the 2nd, and is neither slow nor late. We could keep the acceptance's own date.
 - **What is a place held twice?** It could be one child in two places, or one place promised to two
-  children. We report both. If a child accepts two places and names the same old school for each,
-  the second is also listed as a problem, so the exit code is 1.
+  children. We report both.
 - **What is a slow offer?** The spec gives no number. We allow 5 calendar days to make an offer and
   5 to answer it. The records don't show waiting lists, so a place that nobody had asked for also
   counts as idle, and as slow to be offered.
@@ -52,6 +51,8 @@
   the child has neither its place nor any that they moved on to from there.
 - If a child gives up a move that named their old school, and a later withdrawal or acceptance shows
   them leaving that school, they were there until then. The first move frees nothing.
+- An acceptance that names an old school which the child has already moved out of doesn't free it
+  again. It's listed as a problem, unless the child still holds a place for which they named it too.
 - A child's records for one day are taken in this order: refusals and expiries of older offers, new
   offers, acceptances, other refusals and expiries, and withdrawals. A move out of a place comes
   after the move into it. Withdrawals start with the place that the child has had longest.

@@ -67,7 +67,14 @@ spec fn Offer.is_in_order(self) -> Bool { @outcome != :accepted or @made <= @end
 pub type Release = on_acceptance | on_withdrawal
 
 // One child's time in one place. With no arrival, it began before the records did.
-data Stay { grade: GradeId, arrival: OfferId? = none, move: OfferId? = none, end: End? = none }
+data Stay {
+  grade: GradeId,
+  arrival: OfferId? = none,
+  named: GradeId? = none,  // the old place, if the arrival gave one
+  move: OfferId? = none,
+  end: End? = none,
+}
+
 data End { date: Date, source: Source, is_withdrawal: Bool }
 
 data Child { offers: List<OfferId> = [], stays: List<Stay> = [] }
@@ -182,7 +189,7 @@ fn list_leavings(children: Map<Text, Child>, offers: ProofOnly<List<Offer>>) -> 
     }
 
     spec earlier = leavings
-    for done, Stay { grade, arrival, move, end } in child.stays {
+    for done, Stay { grade, arrival, named: _, move, end } in child.stays {
       invariant every id: OfferId {
         leavings.count(leaving => leaving.move == id)
           <= earlier.count(leaving => leaving.move == id)
@@ -382,7 +389,7 @@ fn Tracer.accept(edit self, edit child: Child, record: Record, from: GradeId?) {
     @link_early_withdrawal(edit child.stays[at], id)
   }
 
-  child.stays.push(Stay { grade: record.grade, arrival: id })
+  child.stays.push(Stay { grade: record.grade, arrival: id, named: from })
 }
 
 fn Tracer.leave_named_place(
@@ -401,8 +408,12 @@ fn Tracer.leave_named_place(
 
   at = child.latest_stay(from)
   is_tied = child.is_tied_to_move(at)
+
+  // A family that's holding one new place will name the same old one again for the next.
+  is_second_choice = child.stays.any(held => held.end is none and held.named == from)
   edit stay = child.stays[at]
   if is_tied {
+    if is_second_choice { return }
     @doubt(record, "had already moved out of {@district.name(from)}, so from_school is ignored")
   } else if not stay.is_withdrawn() {
     stay.move = id
