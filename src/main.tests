@@ -545,3 +545,55 @@ test "a stuck chain loses days up to the report's date" with scenarios {
       """,
   }
 }
+
+test "from-school is read, and a child can name it for two places" with scenarios {
+  log = """
+    date,event,student,school,grade,from-school
+    2026-07-01,withdrawal,Ada,Ash,3,
+    2026-07-01,withdrawal,Al,Cedar,3,
+    2026-07-02,offer,Ben,Ash,3,
+    2026-07-02,offer,Ben,Cedar,3,
+    2026-07-03,acceptance,Ben,Ash,3,Birch
+    2026-07-05,acceptance,Ben,Cedar,3,Birch
+    2026-07-20,withdrawal,Ben,Ash,3,
+    """
+  expect run_in_summer(log) == CommandResult {
+    stdout: """
+      Vacancy chains from 2026-07-01 to 2026-07-20
+      2 moves by 1 family, in 2 chains and 0 swaps, with 21 days lost.
+      0 moves came after opening day, 2026-08-24.
+
+      Where places sat idle, with no offer out
+      ----------------------------------------
+      Place          Filled  Idle days  Still open  Idle so far  Days on offer
+      Birch grade 3       0          0           1           17              0
+      Ash grade 3         1          1           1            0              1
+      Cedar grade 3       1          1           0            0              3
+
+      Children holding two places
+      ---------------------------
+      Child  Kept         Took           Since       Until       Days
+      Ben    Ash grade 3  Cedar grade 3  2026-07-05  2026-07-20    15
+
+      Chain 1: 1 move, 1 family helped, 2 days lost
+      ---------------------------------------------
+      Starts on 2026-07-01 at Ash grade 3: Ada withdrew.
+      1. Ash grade 3: 2 days lost (1 idle, 1 on offer)
+         2026-07-02  offered to Ben, accepted after 1 day
+         2026-07-03  Ben moves from Birch grade 3
+      2. Birch grade 3: open for 17 days (17 idle)
+      Ends with this place still open.
+
+      Chain 2: 1 move, 1 family helped, 19 days lost
+      ----------------------------------------------
+      Starts on 2026-07-01 at Cedar grade 3: Al withdrew.
+      1. Cedar grade 3: 19 days lost (1 idle, 3 on offer, 15 held twice)
+         2026-07-02  offered to Ben, accepted after 3 days
+         2026-07-05  Ben moves from Ash grade 3
+         2026-07-20  Ben gives up the old place
+      2. Ash grade 3: open for 0 days
+      Ends with this place still open.
+
+      """,
+  }
+}
