@@ -1,4 +1,4 @@
-import ./helpers { june, records_of, small_district, to_csv }
+import ./helpers { june, records_of, seats, small_district, to_csv }
 
 fn complaint(file: Str, text: Str) -> Text {
   var all = Records {}
@@ -79,4 +79,48 @@ test "other columns change nothing, wherever they are" (others: List<(u8, Other)
   expected.add_file("log.csv", plain, small_district())
   found.add_file("log.csv", rows.map(row => row.join(",")).join("\n"), small_district())
   expect found == expected
+}
+
+table Mark   | text: Str {
+  space      | " "
+  hyphen     | "-"
+  underscore | "_"
+}
+
+// How one letter of a heading is written.
+data Letter { is_capital: Bool, before: Mark? }
+
+// Drops the underscores, and then writes each letter in the next of these ways.
+fn respell(heading: Str, ways: [Letter]) -> Text {
+  var spelled = ""
+  for at, letter in heading.replace("_", "").char_list() {
+    Letter { is_capital, before } = ways[at % ways.size]
+    spelled.add(before?.text else "")
+    spelled.add(if is_capital { "{letter}".upper_ascii() } else { "{letter}" })
+  }
+
+  spelled
+}
+
+fn respell_headings(file: Str, ways: [Letter]) -> Text {
+  (headings, rows) = file.cut('\n')
+  "{headings.split(',').map(heading => respell(heading, ways)).join(",")}\n{rows else ""}"
+}
+
+test "every heading matches whatever its case, spaces, hyphens and underscores" (
+  ways: [Letter; 5],
+) {
+  district = District.read("seats.csv", respell_headings(seats, ways))
+  expect district.grades == small_district().grades
+
+  lines = ["1 offer ann@Sato Ash 9", "2 accept ann Ash Twin/2", "3 capacity 2 Birch"]
+  var found = Records {}
+  found.add_file("log.csv", respell_headings(to_csv(lines), ways), district)
+  expect found == records_of(lines)
+}
+
+test "two spellings of a column that's read are refused" (ways: [Letter; 5]) {
+  column = each("date", "from_school", "from_grade")
+  text = to_csv(["2 accept ann Ash Twin/2"]).replace("expires", respell(column, ways))
+  expect complaint("log.csv", text) == "log.csv:1: two columns are named {column}"
 }
