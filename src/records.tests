@@ -81,10 +81,12 @@ test "other columns change nothing, wherever they are" (others: List<(u8, Other)
   expect found == expected
 }
 
-table Mark   | text: Str {
-  space      | " "
-  hyphen     | "-"
-  underscore | "_"
+table Mark    | text: Str {
+  space       | " "
+  hard_space  | "\u{a0}"
+  hyphen      | "-"
+  hard_hyphen | "\u{2011}"
+  underscore  | "_"
 }
 
 // How one letter of a heading is written.

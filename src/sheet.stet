@@ -24,11 +24,22 @@ pub type Sheet {
   repeated: List<Text> = [],  // headings that name several columns
 }
 
-// A heading may be in any case, and have spaces for its underscores.
+// Headings match whatever their case, spaces, hyphens and underscores.
+fn heading_key(heading: Str) -> Text {
+  var key = ""
+  for char in unicode.name_key(heading).chars {
+    if not char.is_space() and char is not '_' | '-' | '\u{2010}' | '\u{2011}' {
+      key.push_char(char)
+    }
+  }
+
+  key
+}
+
 pub fn Sheet.open(file: Str, text: Str, columns: [Str]) -> Sheet {
   var sheet = Sheet { file, reader: csv.reader(text, csv.guess_separator(text)) }
   if not sheet.skip_blank_rows() { fail sheet.error("the file is empty") }
-  sheet.headings = sheet.reader.row.map(cell => unicode.name_key(cell).replace(" ", "_"))
+  sheet.headings = sheet.reader.row.map(cell => heading_key(cell))
   sheet.headings_line = sheet.reader.line
 
   var seen = Set<Text>()
@@ -47,12 +58,13 @@ pub fn Sheet.has_column(self, column: Str) -> Bool { @position(column) is not no
 
 // Columns may share a name, as long as nothing reads them.
 fn Sheet.position(self, column: Str) -> Size? {
-  if @repeated.any(heading => heading == column) {
+  key = column.replace("_", "")
+  if @repeated.has(key) {
     source = Source { file: @file, line: @headings_line }
     fail BadInput { source, message: "two columns are named {column}" }
   }
 
-  @headings.find_where(heading => heading == column)
+  @headings.find(key)
 }
 
 fn has_content(cells: [Text]) -> Bool { cells.any(cell => not unicode.trim(cell).is_empty()) }
