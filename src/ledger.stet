@@ -326,7 +326,7 @@ fn Ledger.leave_if_due(edit self, id: LeavingId) {
 }
 
 fn Ledger.leave(edit self, id: LeavingId) {
-  proved require @is_ready(id)
+  proved require @may_leave(id)
 
   leaving = @history.leavings[id]
   @is_gone[id] = true
@@ -378,7 +378,11 @@ fn Ledger.serve_waiting_offers(edit self) {
 
   history = @history
   while @changed.pop_front() is some(grade) {
+    invariant @has_moved_on(old @statuses)
+
     while copy @desks[grade].waiting.peek() is some(id) {
+      invariant @has_moved_on(old @statuses)
+
       number = if @statuses[id] == :waiting {
         some(@stocks[grade].reserve() else break)
       } else {
@@ -477,7 +481,7 @@ fn Ledger.reclaim_places(edit self, edit expected: Leavers) {
 
 // The lingerer whose turn it is, if the grade has an offer with no vacancy and isn't overfull.
 fn Ledger.needed_lingerer(edit self, grade: GradeId) -> LeavingId? {
-  claim if result is some(id) { @is_ready(id) }
+  claim if result is some(id) { @may_leave(id) }
 
   history = @history
   if @desks[grade].lingerers.is_empty() or @is_overfull(grade) { return none }
@@ -498,7 +502,7 @@ fn Ledger.is_overfull(self, grade: GradeId) -> Bool {
 
 // Carries out a later withdrawal today.
 fn Ledger.reclaim(edit self, id: LeavingId) {
-  proved require @is_ready(id)
+  proved require @may_leave(id)
   claim @has_moved_on(old @statuses)
 
   @replay.reclaimed[id] = @today

@@ -16,6 +16,17 @@ spec fn Ledger.is_due(self, id: OfferId) -> Bool {
   @history.offers[id].outcome == :accepted and @history.offers[id].ended == @today
 }
 
+// Whether this leaving has yet to be carried out, and its move, if it has one, has been.
+spec fn Ledger.may_leave(self, id: LeavingId) -> Bool {
+  @is_gone.get(id) == false
+    and id < @history.leavings.size
+    and if @history.leavings[id].move is some(move) {
+      @statuses.get(move) == Status.over
+    } else {
+      true
+    }
+}
+
 // No offer has gone back to how it was, and no move that's due has been left holding its place.
 spec fn Ledger.has_moved_on(self, before: [Status]) -> Bool {
   before.size == @statuses.size and every id, was in before {
