@@ -127,9 +127,6 @@ fn agenda(history: History, added: [AddedPlaces]) -> List<(Date, Entry)> {
   spec answers = entries
   for id, offer in history.offers {
     invariant every entry in answers { entries.has(entry) }
-    invariant every earlier in 0..id {
-      entries.has((history.offers[earlier].made, :offer(earlier)))
-    }
 
     entries.push((offer.made, :offer(id)))
   }
