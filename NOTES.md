@@ -2,28 +2,13 @@
 
 ## Open questions about the spec
 
-- **What do the records look like?** The spec names five kinds and no format. We read CSV, and we
-  also ask for each grade's capacity and starting enrollment, without which nobody can tell that a
-  grade is overfull. The program has seen only made-up records. Two slips in real ones would cut
-  chains short with no warning: a heading such as `from-school` is ignored as another column, and
-  `Ann` and `ann` are two children. We could refuse near misses instead.
-- **When did a child move, if they withdrew before accepting?** On the day of the withdrawal, if the
-  offer was out by then. So a family that withdraws on the 2nd and accepts on the 25th is shown as
-  accepting on the 2nd, and is neither slow nor late. We could keep the acceptance's own date.
-- **What is a place held twice?** It could be one child in two places, or one place promised to two
-  children. We report both.
-- **What is a slow offer?** The spec gives no number. We allow 5 calendar days to make an offer and
-  5 to answer it. The records don't show waiting lists, so a place that nobody had asked for also
-  counts as idle, and as slow to be offered.
-- **Can a withdrawal mean that an offer was turned down?** We take it that the child had a place
-  there, so it opens a vacancy and the offer stays out, and we list the offer as a problem. If the
-  center records refusals that way, they should be read as refusals.
-- **Which vacancy does an offer belong to, when a grade has several?** The records don't say. We
-  take the oldest that's free, so a chain that reaches a school with older empty places usually ends
-  there.
-- **What is a swap?** Children who take each other's places when there was no vacancy for them. We
-  ask that the other offers are out when the first is accepted, or are made within 7 days after. A
-  child who has a real vacancy on offer is part of that vacancy's chain instead.
+- **Does a late withdrawal come before a swap?** We say so, as it would if it had been filed on
+  time. So a child who could have swapped, but whose offer can have a place that a mover has left,
+  is in that mover's chain. A swap still stands if the place that it trades is left that very day.
+  We could look for swaps first.
+- **When does a chain over capacity start, if the offer first lost a place to another child?** On
+  the day of the offer, like any other. So the days for which that offer had the first place are
+  lost in both chains, once for each place. We could start it on the day that the offer lost them.
 
 ## Rules that must always hold
 
@@ -33,8 +18,8 @@
 3. A grade never has more vacancies than empty places, or fewer. So a withdrawal from an overfull
    grade opens nothing until enrollment falls below capacity, however late it's filed.
 4. A swap neither uses up a vacancy nor makes one.
-5. Every day that a place waited is counted once, as idle or as on offer, and belongs to one offer at
-   most.
+5. Every day that a place waited is counted once, as idle or as on offer, and belongs to one offer
+   at most.
 6. No offer is blamed for a move that was on time, or that would have been late anyway.
 7. The order of the files, and of the rows in them, doesn't change the chains.
 
@@ -46,6 +31,21 @@
 - A late withdrawal is brought forward for an offer as README.md says. Each such offer frees one
   place: that of the child who accepted first, then who withdraws first, then by name. A child who
   accepts elsewhere on that very day counts, and one who's in a swap doesn't.
+- A withdrawal is never a refusal. The child is taken to have had a place there, so it frees one.
+  An offer of that place stays out, and is listed as a problem.
+- A child who withdraws while an offer from elsewhere is out, and then accepts it, moved on the day
+  of the withdrawal.
+- `student` has to match exactly, so `Ann` and `ann` are two children, with no warning.
+- A place is held twice when one child has two places, or when one place is promised to two
+  children. Both are reported.
+- The days allowed to make an offer, and to answer it, are calendar days. The records don't show
+  waiting lists, so a place that nobody had asked for also counts as idle, and as slow to be
+  offered.
+- An offer takes its grade's oldest free vacancy, so a chain that reaches a school with older empty
+  places usually ends there.
+- A swap is children taking each other's places when there was no vacancy for them. The other offers
+  are out when the first is accepted, or are made within 7 days after. A child who has a real
+  vacancy on offer is part of that vacancy's chain instead.
 - A withdrawal belongs to the child's earliest move that hasn't freed a place and hasn't itself been
   given up. With no such move, the child has left, and a new chain starts. A move is given up once
   the child has neither its place nor any that they moved on to from there.
@@ -77,8 +77,7 @@
   place that was most recently put on offer to another child. If there's none, the grade goes over
   capacity, and the move starts a chain of its own.
 - A child who takes a place from another's offer gets no days from before that offer had it. The
-  other offer then waits for the next vacancy. If it goes over capacity, its chain still starts on
-  the day that it was made.
+  other offer then waits for the next vacancy.
 - A swap counts as done all at once, so it never makes a grade overfull, even for a few days.
 - Places that are empty in the seats file count as open from the date of the first record.
 - A chain's days lost leave out a last place that's still open, whose days are shown by themselves.
