@@ -2,13 +2,14 @@
 
 ## Open questions about the spec
 
-- **Does a late withdrawal come before a swap?** We say so, as it would if it had been filed on
-  time. So a child who could have swapped, but whose offer can have a place that a mover has left,
-  is in that mover's chain. A swap still stands if the place that it trades is left that very day.
-  We could look for swaps first.
-- **When does a chain over capacity start, if the offer first lost a place to another child?** On
-  the day of the offer, like any other. So the days for which that offer had the first place are
-  lost in both chains, once for each place. We could start it on the day that the offer lost them.
+- **Does a child have a place that only a later record shows?** We say so, as we do for offers. So a
+  request changes nothing if the child's first other record there is a withdrawal, or a move out, on
+  that day or later. We could go by the earlier records alone, and leave that child waiting.
+- **Has a child gone on waiting if their offer came before its place did?** For blame we say so:
+  saved days are cut to those from the request until the place came free. We could stop at the
+  offer, where the child leaves the list, and so blame less.
+- **Can a cancellation set the report's last date if no file has a request?** We say so, and the
+  text report is otherwise as it is without lists. We could leave such cancellations out.
 
 ## Rules that must always hold
 
@@ -18,10 +19,12 @@
 3. A grade never has more vacancies than empty places, or fewer. So a withdrawal from an overfull
    grade opens nothing until enrollment falls below capacity, however late it's filed.
 4. A swap neither uses up a vacancy nor makes one.
-5. Every day that a place waited is counted once, as idle or as on offer, and belongs to one offer
-   at most.
-6. No offer is blamed for a move that was on time, or that would have been late anyway.
+5. Every day that a place waited is counted once, as idle, unwanted or on offer, and belongs to one
+   offer at most. With waiting lists, a grade never has more idle places than children waiting.
+6. No offer is blamed for a move that was on time, or that would have been late anyway, such as one
+   first requested after opening day.
 7. The order of the files, and of the rows in them, doesn't change the chains.
+8. Requests and cancellations never change which moves make up a chain or a swap.
 
 ## Other rules that a user would notice
 
@@ -31,6 +34,9 @@
 - A late withdrawal is brought forward for an offer as README.md says. Each such offer frees one
   place: that of the child who accepted first, then who withdraws first, then by name. A child who
   accepts elsewhere on that very day counts, and one who's in a swap doesn't.
+- A late withdrawal is brought forward before a swap is looked for. So a child who could have
+  swapped, but whose offer can have a place that a mover has left, is in that mover's chain. A swap
+  still stands if the place that it trades is left that very day.
 - A withdrawal is never a refusal. The child is taken to have had a place there, so it frees one.
   An offer of that place stays out, and is listed as a problem.
 - A child who withdraws while an offer from elsewhere is out, and then accepts it, moved on the day
@@ -38,9 +44,8 @@
 - `student` has to match exactly, so `Ann` and `ann` are two children, with no warning.
 - A place is held twice when one child has two places, or when one place is promised to two
   children. Both are reported.
-- The days allowed to make an offer, and to answer it, are calendar days. The records don't show
-  waiting lists, so a place that nobody had asked for also counts as idle, and as slow to be
-  offered.
+- The days allowed to make an offer, and to answer it, are calendar days. If no file has a
+  request, a place that nobody had asked for also counts as idle, and as slow to be offered.
 - An offer takes its grade's oldest free vacancy, so a chain that reaches a school with older empty
   places usually ends there.
 - A swap is children taking each other's places when there was no vacancy for them. The other offers
@@ -53,9 +58,10 @@
   them leaving that school, they were there until then. The first move frees nothing.
 - An acceptance that names an old school which the child has already moved out of doesn't free it
   again. It's listed as a problem, unless the child still holds a place for which they named it too.
-- A child's records for one day are taken in this order: refusals and expiries of older offers, new
-  offers, acceptances, other refusals and expiries, and withdrawals. A move out of a place comes
-  after the move into it. Withdrawals start with the place that the child has had longest.
+- A child's records for one day are taken in this order: refusals and expiries of older offers,
+  requests, new offers, acceptances, other refusals and expiries, withdrawals, and cancellations. A
+  move out of a place comes after the move into it. Withdrawals start with the place that the child
+  has had longest.
 - A child who goes and comes back in a day starts from the place that they held, and a withdrawal
   from it that day is part of going. If no earlier record shows which they held, the schools' names
   decide.
@@ -76,13 +82,35 @@
 - An offer with no free place behind it gets the next vacancy. If it's accepted first, it takes the
   place that was most recently put on offer to another child. If there's none, the grade goes over
   capacity, and the move starts a chain of its own.
+- A chain over capacity starts on the day of its offer, even if that offer first lost a place to
+  another child. The days for which it had the first place are lost in both chains, once for each.
 - A child who takes a place from another's offer gets no days from before that offer had it. The
   other offer then waits for the next vacancy.
 - A swap counts as done all at once, so it never makes a grade overfull, even for a few days.
-- Places that are empty in the seats file count as open from the date of the first record.
+- Places that are empty in the seats file count as open from the report's first date. Requests and
+  cancellations can set its last date, but its first only if there are no other records.
 - A chain's days lost leave out a last place that's still open, whose days are shown by themselves.
 - A move is blamed on each slow offer that was enough by itself to make it late. If none was, all
-  the slow offers that led to it share the blame. Days that a place was held twice aren't an
-  offer's.
+  the slow offers that led to it share the blame, except any whose saved days were all stopped
+  before it. Days that a place was held twice aren't an offer's.
 - If a child leaves a grade that has nobody enrolled, the seats file is wrong, and there's no
   report.
+- A child waits for a grade from their request until its offer, their acceptance there, or their
+  cancellation. Accepting elsewhere doesn't end that. After a refusal or expiry they must ask again,
+  which they can do on that same day.
+- A repeated request keeps the first date, and any rank in it replaces the old. Of several ranks on
+  one day, the lowest stands.
+- A request for a place that the child has, or has on offer, changes nothing. Nor does a
+  cancellation by a child who isn't waiting. Neither is listed as a problem. A child has a place
+  until their withdrawal's own date, even if that's brought forward.
+- An offer to a child who isn't waiting has no request, and counts as asked for that day. The
+  summary counts every such offer, even one that's in no chain or that only an acceptance shows.
+- Each evening, a grade's places with no offer out are paired with its waiting children, one each.
+  First come places whose next offer goes to one of those children, even after they've asked again.
+  A child with several such places takes the oldest. Then come the rest, in the order that offers
+  would take them. A paired place is idle that day, and the others are unwanted.
+- With waiting lists, an offer's days to offer start when its child asked or when the place came
+  free for it, whichever is later.
+- Days that earlier offers could have saved don't carry past a day on which the chain's place was
+  unwanted. At an accepted offer, they're cut to the days that its child had already waited when the
+  place came free for it, and stay cut. That goes for one offer's days, and for several together.
