@@ -37,10 +37,10 @@ pub fn short_name(at: Place) -> Text {
 }
 
 // Turns lines such as "3 accept ann Ash Twin/2" into CSV. The number is a day in June. The fifth
-// word is an acceptance's old place or the day that an offer expires. "3 capacity 2 Ash" adds
-// places, and "ann@Sato" is ann of the Sato family.
+// word is an acceptance's old place, the day that an offer expires, or a rank such as "#2".
+// "3 capacity 2 Ash" adds places, and "ann@Sato" is ann of the Sato family.
 pub fn to_csv(lines: [Str]) -> Text {
-  var text = "date,event,student,family,places,school,grade,from_school,from_grade,expires\n"
+  var text = "date,event,student,family,places,school,grade,from_school,from_grade,expires,rank\n"
   for line in lines {
     words = line.words().list()
     date = june(words[0].to_int() else panic("a line starts with its day"))
@@ -54,10 +54,11 @@ pub fn to_csv(lines: [Str]) -> Text {
 }
 
 fn last_cells(extra: Str?, to: Place) -> Text {
-  word = extra else return ",,"
-  if word.to_int() is some(day) { return ",,{june(day)}" }
+  word = extra else return ",,,"
+  if word.strip_prefix("#") is some(rank) { return ",,,{rank}" }
+  if word.to_int() is some(day) { return ",,{june(day)}," }
   from = place(word)
-  "{from.school},{if from.grade == to.grade { "" } else { from.grade[..] }},"
+  "{from.school},{if from.grade == to.grade { "" } else { from.grade[..] }},,"
 }
 
 pub fn records_of(lines: [Str]) -> Records {

@@ -248,6 +248,8 @@ fn tie_break(record: Record) -> (Int, Int, Int, Str) {
     :offer(expires) => (2, expires.map(date => Int(date.day_number())) else Int.max_value())
     :acceptance(from) => (3, from.map(grade => Int(grade)) else Int.max_value())
     :withdrawal => (4, 0)
+    :request(rank) => (5, -Int(rank else 0))  // The lowest rank comes last, and so stands.
+    :cancellation => (6, 0)
   }
 
   (record.grade, kind, detail, record.family else "")
@@ -257,20 +259,24 @@ fn tie_break(record: Record) -> (Int, Int, Int, Str) {
 fn Tracer.turn(self, child: Child, record: Record) -> Int {
   match record.event {
     :refusal | :expiry if @offer_out(child, record) is not none => 0
-    :offer(_) => 1
-    :acceptance(_) => 2
-    :refusal | :expiry => 3
-    :withdrawal => 4
+    :request(_) => 1
+    :offer(_) => 2
+    :acceptance(_) => 3
+    :refusal | :expiry => 4
+    :withdrawal => 5
+    :cancellation => 6
   }
 }
 
 // Returns the position of the record to take next. A move out of a place waits for a move into it
 // on the same day. If the moves go round in a loop, it starts from a place that the child holds.
-// Withdrawals, which are last, start with the place that the child has had longest.
+// Withdrawals start with the place that the child has had longest.
 fn Child.next_of(self, pending: [Record]) -> Size {
   if pending[0].event == :withdrawal {
-    return pending.find_min_by(it => @stays.find_last_where(stay => stay.grade == it.grade) else -1)
-      else panic("there's a record")
+    withdrawals = pending[..pending.partition_point(it => it.event == :withdrawal)]
+    return withdrawals.find_min_by(
+      it => @stays.find_last_where(stay => stay.grade == it.grade) else -1
+    ) else panic("there's a record")
   }
 
   moves = pending[..pending.find_where(it => it.event is not :acceptance(_)) else pending.size]
@@ -305,6 +311,7 @@ fn Tracer.apply(edit self, edit child: Child, record: Record) {
     :expiry => @end_offer(child, record, :expired)
     :acceptance(from) => @accept(edit child, record, from)
     :withdrawal => @withdraw(edit child, record)
+    :request(_) | :cancellation => {}
   }
 }
 

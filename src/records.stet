@@ -12,9 +12,18 @@ pub table Kind | words: Str {
   acceptance   | "acceptance acceptances accept accepted"
   withdrawal   | "withdrawal withdrawals withdraw withdrawn"
   capacity     | "capacity added_capacity"
+  request      | "request requests"
+  cancellation | "cancellation cancellations"
 }
 
-pub type Event = refusal | expiry | offer(expires: Date?) | acceptance(from: GradeId?) | withdrawal
+pub type Event =
+  | refusal
+  | expiry
+  | offer(expires: Date?)
+  | acceptance(from: GradeId?)
+  | withdrawal
+  | request(rank: u32?)
+  | cancellation
 
 // Something that happened to one child, about a place in one grade.
 pub data Record {
@@ -25,6 +34,8 @@ pub data Record {
   grade: GradeId,
   source: Source,
 }
+
+pub fn Record.is_about_waiting(self) -> Bool { @event is :request(_) | :cancellation }
 
 pub data AddedPlaces { date: Date, grade: GradeId, places: u32, source: Source }
 
@@ -48,7 +59,8 @@ fn kind_of_file(file: Str) -> Kind? {
 fn read_kind(row: Sheet) -> Kind {
   name = row.required("event")
   kind_named(name) else fail row.error(
-    "event is \"{name}\", not offer, refusal, expiry, acceptance, withdrawal or capacity"
+    "event is \"{name}\", not request, cancellation, "
+      + "offer, refusal, expiry, acceptance, withdrawal or capacity"
   )
 }
 
@@ -71,6 +83,11 @@ fn read_old_grade(row: Sheet, district: District, new_grade: GradeId) -> GradeId
   old_grade
 }
 
+fn read_rank(row: Sheet) -> u32? {
+  _ = try row.optional("rank")
+  row.count("rank")
+}
+
 fn Records.add_row(edit self, row: Sheet, kind: Kind, district: District) {
   date = row.date("date")
   grade = find_grade(row, district, row.required("school"), row.required("grade"))
@@ -80,6 +97,8 @@ fn Records.add_row(edit self, row: Sheet, kind: Kind, district: District) {
     :offer => :offer(read_deadline(row, date))
     :acceptance => :acceptance(read_old_grade(row, district, grade))
     :withdrawal => :withdrawal
+    :request => :request(read_rank(row))
+    :cancellation => :cancellation
     :capacity => {
       places = row.count("places")
       return @added.push(AddedPlaces { date, grade, places, source: row.source() })
@@ -105,10 +124,12 @@ pub fn Records.add_file(edit self, file: Str, text: Str, district: District) {
   while rows.next_row() { @add_row(rows, only_kind else read_kind(rows), district) }
 }
 
-// The dates of the first record and the last.
+// The dates of the first record and the last. Empty places count as open from the first, so a
+// request or a cancellation sets that only if there's nothing else.
 pub fn Records.period(self) -> (Date, Date)? {
-  dates = @of_children.map(record => record.date) + @added.map(added => added.date)
-  (try dates.min(), try dates.max())
+  dates = @of_children.map(record => (record.is_about_waiting(), record.date))
+    + @added.map(added => (false, added.date))
+  ((try dates.min()).1, (try dates.max_by(it => it.1)).1)
 }
 
 pub fn Records.forget_after(edit self, last: Date) {

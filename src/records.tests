@@ -38,6 +38,35 @@ test "records after a date can be left out" {
   expect all.period() is none
 }
 
+test "requests and cancellations are read, by an event column or by a file's name" {
+  var all = records_of(["1 request ann Ash #0", "2 Requests bo Ash", "3 cancellation ann Ash #x"])
+  text = "date,student,school,grade,Rank\n2026-06-01,ann,Ash,1,7\n"
+  for name in ["requests.csv", "cancellations.csv"] { all.add_file(name, text, small_district()) }
+  expect all.of_children.map(record => record.event)
+    == [Event.request(0), :request(none), :cancellation, :request(7), :cancellation]
+}
+
+test "a rank has to be a count" {
+  rank = each("first", "-1", "+1", "1.5")
+  expect complaint("log.csv", to_csv(["1 request ann Ash #{rank}"]))
+    == "log.csv:2: rank is \"{rank}\", not a count such as 25"
+}
+
+test "a request or a cancellation needs a student" {
+  file = each("requests.csv", "cancellations.csv")
+  expect complaint(file, "date,school,grade\n2026-06-01,Ash,1\n")
+    == "{file}:2: this row has no student"
+}
+
+test "a request or a cancellation can set the last date, but the first only by itself" {
+  kind = each("request", "cancellation")
+  (early, late) = ("2 {kind} ann Ash", "9 {kind} bo Ash")
+  other = each("5 offer cy Ash", "5 capacity 1 Ash")
+  expect records_of([early, late]).period() == (june(2), june(9))
+  expect records_of([early, other, late]).period() == (june(5), june(9))
+  expect records_of([early, other]).period() == (june(5), june(5))
+}
+
 test "a row that can't be understood is refused" {
   (row, message) = each(
     ("6/1/2026,offer,ann,Ash,1", `date is "6/1/2026", not a date such as 2026-08-31`),
@@ -45,7 +74,7 @@ test "a row that can't be understood is refused" {
     ("2026-06-01,,ann,Ash,1", "this row has no event"),
     (
       "2026-06-01,move,ann,Ash,1",
-      `event is "move", not offer, refusal, expiry, acceptance, withdrawal or capacity`,
+      `event is "move", not request, cancellation, offer, refusal, expiry, acceptance, withdrawal or capacity`,
     ),
     ("2026-06-01,offer,,Ash,1", "this row has no student"),
     ("2026-06-01,offer,ann,Ash,2", "Ash grade 2 isn't in the seats file"),

@@ -76,3 +76,13 @@ test "no report is made from a replay in which a move frees two places, or loses
   expect not is_reported(replay => replay.absorbed.push(0))
   expect not is_reported(replay => replay.absorbed.clear())
 }
+
+test "a request or a cancellation can give a child's family" {
+  lines = [
+    "1 request ann@Sato Ash",
+    "2 accept ann Ash",
+    "3 accept bo Ash",
+    "4 cancellation bo@Sato Dale",
+  ]
+  expect report_of(lines).totals.families == 1
+}
