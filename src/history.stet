@@ -34,6 +34,9 @@ pub data Leaving {
 // A child who had a new place while they still held another.
 pub data Overlap { move: OfferId, kept: GradeId, since: Date, until: Date? }
 
+pub data Request { student: Text, grade: GradeId, date: Date, rank: u32? }
+pub data Cancellation { student: Text, grade: GradeId, date: Date }
+
 // A record that contradicts the others, and what was done about it.
 pub data Doubt { source: Source, message: Text }
 
@@ -41,6 +44,8 @@ pub data History {
   offers: List<Offer>,      // in the order in which they were made
   leavings: List<Leaving>,  // by date, and then by the child's name
   overlaps: List<Overlap>,
+  requests: List<Request>,  // by date, without those for a place that the child has or has on offer
+  cancellations: List<Cancellation>,
   families: Map<Text, Text>,  // by student
   doubts: List<Doubt>,
   release: Release,
@@ -84,6 +89,8 @@ type Tracer {
   as_of: Date,
   release: Release,
   offers: List<Offer> = [],
+  requests: List<Request> = [],
+  cancellations: List<Cancellation> = [],
   families: Map<Text, Text> = Map(),
   doubts: List<Doubt> = [],
 }
@@ -144,11 +151,41 @@ pub fn trace(take all: List<Record>, district: District, as_of: Date, release: R
     }
   }
 
-  Tracer { offers, families, doubts, .. } = take tracer
+  tracer.requests.retain(
+    request => not is_needless(request, children[request.student], tracer.offers)
+  )
+  Tracer { offers, requests, cancellations, families, doubts, .. } = take tracer
   overlaps = list_overlaps(children, offers)
   leavings = list_leavings(children, proof_only(offers))
   needless = list_needless_offers(children, offers, district)
-  History { offers, leavings, overlaps, families, doubts: doubts + needless, release }
+  History {
+    offers,
+    leavings,
+    overlaps,
+    requests,
+    cancellations,
+    families,
+    doubts: doubts + needless,
+    release,
+  }
+}
+
+// Whether the child has the place, which only a later record may show, or has it on offer. A
+// request comes after that day's refusals of older offers, and before all else.
+fn is_needless(request: Request, child: Child, offers: [Offer]) -> Bool {
+  Request { grade, date, .. } = request
+  has_place = child.stays.any(stay => {
+    stay.grade == grade
+      and (stay.arrival.map(id => offers[id].made < date) else true)
+      and date <= (stay.end?.date else date)
+  })
+
+  has_place or child.offers.any(id => {
+    offer = offers[id]
+    offer.grade == grade
+      and offer.made < date
+      and (date < offer.ended or offer.outcome == :unanswered)
+  })
 }
 
 // Offers of a place that the child already has, which only a later record may show. Nothing says
@@ -298,6 +335,11 @@ fn Tracer.apply(edit self, edit child: Child, record: Record) {
   claim is_sound(child, record.student, @offers) and grows(old @offers, @offers)
   claim are_made_by(@offers, record.date)
 
+  // A request or a cancellation changes no offer, and none of the child's places.
+  claim if record.event is :request(_) | :cancellation {
+    @offers == old @offers and child == old child
+  }
+
   if record.family is some(family) {
     known = copy @families.get_or_insert(record.student, family)
     if known != family {
@@ -311,7 +353,17 @@ fn Tracer.apply(edit self, edit child: Child, record: Record) {
     :expiry => @end_offer(child, record, :expired)
     :acceptance(from) => @accept(edit child, record, from)
     :withdrawal => @withdraw(edit child, record)
-    :request(_) | :cancellation => {}
+    :request(rank) => @requests.push(Request {
+      student: record.student,
+      grade: record.grade,
+      date: record.date,
+      rank,
+    })
+    :cancellation => @cancellations.push(Cancellation {
+      student: record.student,
+      grade: record.grade,
+      date: record.date,
+    })
   }
 }
 

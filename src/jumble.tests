@@ -88,3 +88,32 @@ pub fn draw(edit rng: random.Rng) -> List<Row> {
   days = any_of([2, 8, 8, 8], edit rng)
   List.filled_by(40, _ => random_row(edit rng, children, days))
 }
+
+pub type Rank = u32 where it <= 2
+pub type Wish = request(rank: Rank?) | cancellation
+
+// A request or a cancellation. Its day in June may fall between the other records, or after them.
+pub data Ask { date: Int, child: Child, grade: Grade, wish: Wish }
+
+pub fn Ask.line(self) -> Text {
+  rest = "{@child.name} {@grade.word}"
+  match @wish {
+    :request(some(rank)) => "{@date} request {rest} #{rank}"
+    :request(none) => "{@date} request {rest}"
+    :cancellation => "{@date} cancellation {rest}"
+  }
+}
+
+// There's always a request. Some draws leave most places unwanted, and some have long lists.
+pub fn draw_asks(edit rng: random.Rng) -> List<Ask> {
+  List.filled_by(any_of([6, 25, 60], edit rng), at => Ask {
+    date: 1 + rng.below(any_of([3, 18], edit rng)),
+    child: any_of(Child.all, edit rng),
+    grade: any_of(Grade.all, edit rng),
+    wish: match rng.below(4) {
+      0 if at > 0 => :cancellation
+      1 => :request(none)
+      else => :request(u32(rng.below(3)))
+    },
+  })
+}

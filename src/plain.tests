@@ -2,7 +2,7 @@
 // the calendar, and calls none of the program's code, so it can say what the report has to hold.
 import ./chains { Outcome }
 import ./history { Release }
-import ./jumble { Child, Grade, Row }
+import ./jumble { Ask, Child, Grade, Row }
 
 pub data Offer {
   grade: Grade,
@@ -203,4 +203,53 @@ pub fn Life.freed_by(self, move: Size) -> Seat? {
 // Whether the child has this seat at the end of the day.
 pub fn Life.has_on(self, seat: Seat, day: Int) -> Bool {
   (seat.came_by.map(move => @offers[move].ended) else 0) <= day and day < (seat.left else (day + 1))
+}
+
+// The time for which the child was on one list. `offer` is the position of the one that ended it.
+pub data Wait {
+  child: Child,
+  grade: Grade,
+  asked: Int,
+  rank: u32? = none,
+  until: Int? = none,
+  offer: Size? = none,
+}
+
+pub fn Life.waits(self, asks: [Ask]) -> List<Wait> {
+  Grade.all.flat_map(grade => {
+    @waits_for(grade, asks.filter(ask => ask.child == @child and ask.grade == grade))
+  })
+}
+
+fn Life.waits_for(self, grade: Grade, asks: [Ask]) -> List<Wait> {
+  var waits = List<Wait>(), is_waiting = false
+  for day in 1..=30 {
+    wishes = asks.filter(ask => ask.date == day).map(ask => ask.wish)
+    has_place = @seats.any(seat => seat.grade == grade and @has_on(seat, day - 1))
+    has_offer = @offers.any(it => {
+      it.grade == grade
+        and it.made < day
+        and (it.outcome == :unanswered
+          or day < it.ended
+          or (day == it.ended and it.outcome == :accepted))
+    })
+
+    if wishes.any(wish => wish != :cancellation) and not has_place and not has_offer {
+      if not is_waiting { waits.push(Wait { child: @child, grade, asked: day }) }
+      is_waiting = true
+    }
+
+    if not is_waiting { continue }
+    edit wait = waits[waits.size - 1]
+    ranks = wishes.filter_map(wish => if wish is :request(some(rank)) { u32(rank) } else { none })
+    wait.rank = ranks.min() else wait.rank
+    wait.offer = @offers.find_where(it => it.grade == grade and it.made == day)
+    accepts = @offers.any(it => it.grade == grade and it.outcome == :accepted and it.ended == day)
+    if wait.offer is not none or accepts or wishes.has(:cancellation) {
+      wait.until = day
+      is_waiting = false
+    }
+  }
+
+  waits
 }
