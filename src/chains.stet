@@ -8,6 +8,7 @@ import ./district { District, GradeId }
 import ./history { History, Leaving, Offer, OfferId }
 import ./ledger { Replay }
 import ./stock { Cause, Hold, Vacancy }
+import ./waiting { Lists }
 
 pub data Place { school: Text, grade: Text }
 
@@ -29,7 +30,10 @@ pub data Attempt {
   idle_days_before: Int,
   days_out: Int,
   days_over: Int,  // An offer is slow if this isn't 0.
+  asked: Date?,
 }
+
+pub Attempt is Json { writes_null = true }
 
 // A move that's pushed late would have been made by opening day, but for slow offers.
 pub type Timing = on_time | late | pushed_late
@@ -101,6 +105,7 @@ pub type Linker {
   district: read District,
   history: read History,
   replay: read Replay,
+  lists: read Lists?,  // none if no file has a request
   calendar: Calendar,
   leavings: Map<OfferId, Size>,  // by the move that they belong to
   kept: Map<OfferId, GradeId>,   // another place that the mover still holds
@@ -115,6 +120,7 @@ pub fn Linker.new(
   district: District,
   history: History,
   replay: Replay,
+  lists: read Lists?,
   calendar: Calendar,
 ) -> Linker {
   var leavings = Map<OfferId, Size>(), freed = Map<OfferId, Size>()
@@ -128,7 +134,7 @@ pub fn Linker.new(
 
   ongoing = history.overlaps.filter(overlap => overlap.until is none)
   kept = Map.of(ongoing, overlap => (overlap.move, overlap.kept))
-  Linker { district, history, replay, calendar, leavings, kept, freed }
+  Linker { district, history, replay, lists, calendar, leavings, kept, freed }
 }
 
 // Returns none for a vacancy that a move freed, since that's in the middle of a chain.
@@ -342,5 +348,6 @@ fn Linker.attempt(self, hold: Hold, share: days.Share) -> Attempt {
     idle_days_before: share.idle,
     days_out: share.on_offer,
     days_over: blame.days_over(share.idle, share.on_offer, @calendar.slow_after),
+    asked: @lists?.asked.get(hold.offer),
   }
 }

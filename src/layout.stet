@@ -5,8 +5,9 @@ import ./chains { Attempt, Chain, Move, Opening, Step }
 import ./idle { IdleGrade }
 import ./report { HeldTwice, PromisedTwice, Report }
 import ./slow { SlowOffer }
+import ./waiting_lists { WaitingList }
 
-type Page { text: Text = "" }
+type Page { has_lists: Bool, text: Text = "" }
 
 // Names come from the records, so they may hold anything.
 fn Page.line(edit self, line: Str) { @text.add("{printf.replace_control_chars(line)}\n") }
@@ -28,7 +29,7 @@ fn days(count: Int) -> Text { count.with_noun("day") }
 fn families(count: Int) -> Text { count.with_noun("family", "families") }
 
 pub fn to_text(report: Report) -> Text {
-  var page = Page {}
+  var page = Page { has_lists: report.has_lists() }
   page.summary(report)
   page.table("Records that don't add up", "Record|Problem", report.doubts.map(doubt => [
     "{doubt.source}",
@@ -43,6 +44,11 @@ pub fn to_text(report: Report) -> Text {
     "Where places sat idle, with no offer out",
     "Place|#Filled|#Idle days|#Still open|#Idle so far|#Days on offer",
     report.idle.map(idle_row),
+  )
+  page.table(
+    "Waiting lists",
+    "Place|#Waiting|#Free|Next|Since",
+    report.waiting_lists.map(waiting_row),
   )
   page.table(
     "Children holding two places",
@@ -80,6 +86,11 @@ fn Page.summary(edit self, report: Report) {
     slow = "offers that took over {days(report.slow_after)} to make or answer"
     @line("{totals.pushed_moves.with_commas()} would have been on time but for {slow}.")
   }
+
+  if report.offers_with_no_request is some(count) {
+    open = report.waiting_lists.sum(list => list.children.size).with_noun("request")
+    @line("Waiting lists: {open} still open, {count.with_noun("offer")} with no request.")
+  }
 }
 
 fn slow_offer_row(slow: SlowOffer) -> List<Text> {
@@ -104,6 +115,17 @@ fn idle_row(grade: IdleGrade) -> List<Text> {
     grade.offer_days,
   ]
   ["{grade.place}"] + counts.map(count => count.with_commas())
+}
+
+fn waiting_row(list: WaitingList) -> List<Text> {
+  next = list.children[0]
+  [
+    "{list.place}",
+    list.children.size.with_commas(),
+    list.free.with_commas(),
+    next.student,
+    "{next.asked}",
+  ]
 }
 
 fn held_twice_row(held: HeldTwice) -> List<Text> {
@@ -145,7 +167,7 @@ fn Page.chain(edit self, number: Int, chain: Chain) {
   @line("Starts on {chain.opening.date} at {chain.opening.place}: {cause(chain.opening)}.")
   for at, step in chain.steps {
     @line("{at + 1}. {step.place}: {cost(step)}")
-    for attempt in step.offers { @line("   {attempt.since}  {offer(attempt)}") }
+    for attempt in step.offers { @line("   {attempt.since}  {offer(attempt, @has_lists)}") }
     if step.move is some(move) { @move(move, step.held_twice_days) }
   }
 
@@ -182,7 +204,7 @@ fn cost(step: Step) -> Text {
   if parts.is_empty() { total } else { "{total} ({parts.join(", ")})" }
 }
 
-fn offer(attempt: Attempt) -> Text {
+fn offer(attempt: Attempt, has_lists: Bool) -> Text {
   after = if attempt.days_out == 0 { "the same day" } else { "after {days(attempt.days_out)}" }
   outcome = match attempt.outcome {
     :unanswered => "no answer in {days(attempt.days_out)}"
@@ -190,9 +212,14 @@ fn offer(attempt: Attempt) -> Text {
     :declined | :expired | :accepted => "{attempt.outcome.name} {after}"
   }
 
+  asked = match attempt.asked {
+    some(date) => " (asked {date})"
+    none => if has_lists { " (no request)" } else { "" }
+  }
+
   promised = if attempt.made < attempt.since { " (promised {attempt.made})" } else { "" }
   slow = if attempt.days_over > 0 { " [slow by {days(attempt.days_over)}]" } else { "" }
-  "offered to {attempt.student}{promised}, {outcome}{slow}"
+  "offered to {attempt.student}{asked}{promised}, {outcome}{slow}"
 }
 
 fn Page.move(edit self, move: Move, held_twice_days: Int) {

@@ -597,3 +597,34 @@ test "from-school is read, and a child can name it for two places" with scenario
       """,
   }
 }
+
+test "one request, even after --as-of, brings in the waiting lists" with scenarios {
+  with_log(["1 accept ann Ash", "9 request bo Ash"], () => {
+    output = run_command("{command} --as-of 2026-06-05").stdout
+    expect output.contains("\nWaiting lists: 0 requests still open, 1 offer with no request.\n")
+    expect output.contains("offered to ann (no request), accepted")
+  })
+}
+
+test "with no request, the text has nothing about lists, and JSON has them empty" with scenarios {
+  with_log(season, () => {
+    write_file("more.csv", to_csv(["4 cancellation ann Ash"]))
+    expect run_command("{command} more.csv") == run_command(command)
+    output = run_command("{command} --json").stdout
+    expect output.contains(`"days_over":0,"asked":null}`)
+    expect output.ends_with(`,"waiting_lists":[]}` + "\n")
+  })
+}
+
+test "an offer shows both when it was asked for and when it was promised" with scenarios {
+  with_log(["1 request ann Ash", "2 offer ann Ash", "3 withdraw zed Ash"], () => {
+    expect run_command(command).stdout.contains("ann (asked 2026-06-01) (promised 2026-06-02), no")
+  })
+}
+
+test "a name on a waiting list can't send commands to the terminal" with scenarios {
+  with_log(["1 request a\u{1b}[2Jb Spare"], () => {
+    expect run_command(command).stdout
+      .contains("Spare grade 1        1     2  a\u{fffd}[2Jb  2026-06-01\n")
+  })
+}

@@ -132,6 +132,8 @@ pub fn Records.period(self) -> (Date, Date)? {
   ((try dates.min()).1, (try dates.max_by(it => it.1)).1)
 }
 
+pub fn Records.has_request(self) -> Bool { @of_children.any(record => record.event is :request(_)) }
+
 pub fn Records.forget_after(edit self, last: Date) {
   @of_children.retain(record => record.date <= last)
   @added.retain(added => added.date <= last)

@@ -9,6 +9,8 @@ import ./idle { IdleGrade }
 import ./ledger { Promise, Replay }
 import ./records { AddedPlaces, Records }
 import ./slow { SlowOffer }
+import ./waiting { Lists }
+import ./waiting_lists { WaitingList }
 
 pub const usual_slow_after: u32 = 5
 
@@ -55,6 +57,7 @@ pub data Report {
   opening_day: Date,
   slow_after: u32,
   totals: Totals,
+  offers_with_no_request: Int?,  // none if no file has a request
   doubts: List<Doubt>,
   slow_offers: List<SlowOffer>,
   idle: List<IdleGrade>,
@@ -64,22 +67,27 @@ pub data Report {
   never_offered: List<Opening>,
   opened_nothing: List<Absorbed>,
   chains: List<Chain>,  // numbered from 1
+  waiting_lists: List<WaitingList>,
 }
 
-pub Report is Json
+pub Report is Json { skip offers_with_no_request }
+
+pub fn Report.has_lists(self) -> Bool { @offers_with_no_request is not none }
 
 pub type Problem = no_records
 
 pub fn build(district: District, take all: Records, settings: Settings) -> Report {
+  has_lists = all.has_request()  // A request after the report's date counts here.
   if settings.as_of is some(date) { all.forget_after(date) }
   (first_record, last_record) = all.period() else fail Problem.no_records
   as_of = settings.as_of else last_record
 
   past = history.trace(take all.of_children, district, as_of, settings.release)
   replay = ledger.replay(district, past, all.added, first_record)
+  lists: Lists? = if has_lists { waiting.follow(past) } else { none }
   Settings { opening_day, slow_after, .. } = settings
   calendar = Calendar { as_of, opening_day, slow_after }
-  var found = assemble(district, past, replay, first_record, calendar)
+  var found = assemble(district, past, replay, lists, first_record, calendar)
   found.doubts.append(list_repeats(all.added, district))
   found
 }
@@ -119,6 +127,7 @@ fn assemble(
   district: District,
   past: History,
   replay: Replay,
+  lists: Lists?,
   first_record: Date,
   calendar: Calendar,
 ) -> Report {
@@ -129,7 +138,7 @@ fn assemble(
   }
 
   Calendar { as_of, opening_day, slow_after } = calendar
-  linker = Linker.new(district, past, replay, calendar)
+  linker = Linker.new(district, past, replay, lists, calendar)
   var linked = linker.chains()
   var swaps = replay.swaps.map(ids => Swap { moves: ids.map(id => linker.move(id)) })
   slow_offers = slow.find(edit linked, edit swaps, linker, opening_day)
@@ -151,6 +160,7 @@ fn assemble(
       late_moves: moves.count(move => move.timing != :on_time),
       pushed_moves: moves.count(move => move.timing == :pushed_late),
     },
+    offers_with_no_request: lists.map(it => past.offers.size - it.asked.size),
     doubts: past.doubts,
     slow_offers,
     idle: idle.by_grade(linked, never_offered, as_of),
@@ -164,6 +174,9 @@ fn assemble(
       Absorbed { date: leaving.date, student: leaving.student, place, move: leaving.move }
     }),
     chains: linked,
+    waiting_lists: lists.map(
+      it => waiting_lists.by_grade(it.waits, replay.vacancies, past.offers, linker)
+    ) else [],
   }
 
   if not audit.check_filled(past.offers, found.filling()) {

@@ -58,7 +58,7 @@ fn is_reported(spoil: fn(edit Replay)) -> Bool {
   var replay = ledger.replay(district, past, [], june(1))
   spoil(edit replay)
   calendar = Calendar { as_of: june(30), opening_day: june(20), slow_after: 5 }
-  _ = tasks.isolated(() => assemble(district, past, replay, june(1), calendar)) catch _ {
+  _ = tasks.isolated(() => assemble(district, past, replay, none, june(1), calendar)) catch _ {
     return false
   }
 

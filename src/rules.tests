@@ -8,7 +8,7 @@ import ./history { Release }
 import ./jumble { Day, Grade, Row }
 import ./plain { Life }
 import ./report { Report, Settings }
-import ./what_if { all_moves, check_blame_by_rerun }
+import ./what_if { Offered, all_moves, check_blame_by_rerun }
 
 const last_day = 18
 
@@ -427,7 +427,7 @@ fn check_rules(rows: [Row], options: Options) {
   }
 
   expect found.chains.map(chain => (-chain.moves, chain.opening.date)).is_sorted()
-  check_blame_by_rerun(found, move => june(day_offered(move, lives)))
+  check_blame_by_rerun(found, move => Offered { made: june(day_offered(move, lives)) })
   for swap in found.swaps {
     for at, move in swap.moves {
       expect swap.moves[(at + 1) % swap.moves.size].from == move.to

@@ -91,16 +91,18 @@ pub fn all_moves(found: Report) -> List<Move> {
     + found.swaps.flat_map(swap => swap.moves)
 }
 
+pub data Offered { made: Date, asked: Date? = none }
+
 // A move in a swap waits for nothing but its own answer.
 fn judge_swap(
   swap: Swap,
   number: Int,
   found: Report,
-  day_offered: fn(Move) -> Date,
+  dates_of: fn(Move) -> Offered,
 ) -> List<Blame> {
   var blames = List<Blame>()
   for at, move in swap.moves {
-    made = day_offered(move)
+    Offered { made, asked } = dates_of(move)
     timing: Timing = if move.accepted <= found.opening_day {
       :on_time
     } else if made.day_number() + found.slow_after <= found.opening_day.day_number() {
@@ -122,6 +124,7 @@ fn judge_swap(
       idle_days_before: 0,
       days_out,
       days_over: days_out - found.slow_after,
+      asked,
     }
 
     blames.push(Blame { swap: number, step: at + 1, place: move.to, offer, alone: 1 })
@@ -130,13 +133,11 @@ fn judge_swap(
   blames
 }
 
-// The report doesn't show when a swap's offers were made, so `day_offered` has to say.
-pub fn check_blame_by_rerun(found: Report, day_offered: fn(Move) -> Date) {
+// The report doesn't show when a swap's offers were made, so `dates_of` has to say.
+pub fn check_blame_by_rerun(found: Report, dates_of: fn(Move) -> Offered) {
   var deserved = List<Blame>()
   for at, chain in found.chains { deserved.append(judge(chain, at + 1, found)) }
-  for at, swap in found.swaps {
-    deserved.append(judge_swap(swap, at + 1, found, day_offered))
-  }
+  for at, swap in found.swaps { deserved.append(judge_swap(swap, at + 1, found, dates_of)) }
 
   given = found.slow_offers.map(slow => Blame {
     chain: slow.chain,
