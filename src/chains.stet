@@ -65,6 +65,7 @@ pub data Step {
   idle_days: Int,
   offer_days: Int,
   held_twice_days: Int,
+  unwanted_days: Int,  // These aren't lost.
 }
 
 pub Step is Json {
@@ -261,7 +262,8 @@ fn Linker.step(self, vacancy: Vacancy) -> Step {
   // Each day counts once, from when the place opened until the old place was given up, or until the
   // report's date if it's still held.
   claim result.idle_days >= 0 and result.offer_days == result.offers.sum(offer => offer.days_out)
-  claim result.idle_days + result.offer_days
+  claim result.unwanted_days >= 0
+  claim result.idle_days + result.unwanted_days + result.offer_days
     == time.days_between(result.opened, result.move?.accepted else @calendar.as_of)
   claim result.held_twice_days
     == if result.move is some(move) and move.left is some(left) {
@@ -277,9 +279,10 @@ fn Linker.step(self, vacancy: Vacancy) -> Step {
   spans = vacancy.holds.map(hold => days.Span {
     since: hold.since.day_number(),
     until: hold.until.day_number(),
+    unwanted_before: hold.unwanted_before,
   })
 
-  wait = days.split(vacancy.opened.day_number(), spans, end.day_number())
+  wait = days.split(vacancy.opened.day_number(), spans, end.day_number(), vacancy.unwanted_after)
 
   var offers = List<Attempt>()
   for at, hold in vacancy.holds {
@@ -295,6 +298,7 @@ fn Linker.step(self, vacancy: Vacancy) -> Step {
     freed_by: if vacancy.cause is :move(id) { id } else { none },
     offers,
     idle_days: wait.idle,
+    unwanted_days: wait.unwanted,
     offer_days: wait.on_offer,
     held_twice_days: if move?.left is some(left) {
       time.days_between(end, left)
@@ -311,7 +315,7 @@ fn Linker.step(self, vacancy: Vacancy) -> Step {
 fn Linker.step_over_capacity(self, id: OfferId) -> Step {
   // It loses every day from its offer to its acceptance, and they're all that offer's.
   claim result.opened == @history.offers[id].made and result.move?.id == id
-  claim result.idle_days == 0 and result.offers.size == 1
+  claim result.idle_days == 0 and result.unwanted_days == 0 and result.offers.size == 1
   claim result.offer_days == time.days_between(result.opened, @history.offers[id].ended)
 
   Offer { grade, made, ended, .. } = @history.offers[id]

@@ -10,12 +10,15 @@ pub data IdleGrade {
   idle_days_until_filled: Int = 0,
   idle_days_still_open: Int = 0,
   offer_days: Int = 0,
+  unwanted_days: Int = 0,
 }
+
+pub data NeverOffered { opening: Opening, unwanted_days: Int }
 
 pub data TooManyDays {}
 
 // The grades with the most idle days come first.
-pub fn by_grade(all: [Chain], never_offered: [Opening], as_of: Date) -> List<IdleGrade> {
+pub fn by_grade(all: [Chain], never_offered: [NeverOffered], as_of: Date) -> List<IdleGrade> {
   var grades = Map<Place, IdleGrade>()
   for chain in all {
     // A place that was made by going over capacity never stood empty.
@@ -25,12 +28,13 @@ pub fn by_grade(all: [Chain], never_offered: [Opening], as_of: Date) -> List<Idl
     }
   }
 
-  for opening in never_offered {
+  for NeverOffered { opening, unwanted_days } in never_offered {
     edit grade = grades.get_or_insert(opening.place, IdleGrade { place: opening.place })
-    days = opening.places * time.days_between(opening.date, as_of)
+    days = opening.places * time.days_between(opening.date, as_of) - unwanted_days
     grade.still_open += opening.places
     grade.idle_days_still_open = grade.idle_days_still_open.checked_add(days)
       else fail TooManyDays {}
+    grade.unwanted_days = grade.unwanted_days.checked_add(unwanted_days) else fail TooManyDays {}
   }
 
   grades.values().sorted_by(
@@ -44,6 +48,7 @@ pub fn by_grade(all: [Chain], never_offered: [Opening], as_of: Date) -> List<Idl
 
 fn IdleGrade.add_step(edit self, step: Step) {
   @offer_days += step.offer_days
+  @unwanted_days += step.unwanted_days
   if step.move is none {
     @still_open += 1
     @idle_days_still_open += step.idle_days

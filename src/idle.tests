@@ -41,5 +41,10 @@ test "a total that's too large to count is refused" {
   }
 
   as_of = Date.of(9999, 12, 31) else panic("that's a date")
-  expect by_grade([], List.filled(1000, opening), as_of) fails TooManyDays {}
+  unwanted_days = each(0, opening.places * time.days_between(date, as_of))
+  expect by_grade(
+    [],
+    List.filled(1000, NeverOffered { opening, unwanted_days }),
+    as_of,
+  ) fails TooManyDays {}
 }

@@ -40,10 +40,11 @@ pub fn to_text(report: Report) -> Text {
     "#Chain|#Step|Place|Child|Outcome|#Days to offer|#Days out|#Pushed alone|#With others",
     report.slow_offers.map(slow_offer_row),
   )
+  unwanted = if report.has_lists() { "|#Unwanted" } else { "" }
   page.table(
     "Where places sat idle, with no offer out",
-    "Place|#Filled|#Idle days|#Still open|#Idle so far|#Days on offer",
-    report.idle.map(idle_row),
+    "Place|#Filled|#Idle days|#Still open|#Idle so far|#Days on offer{unwanted}",
+    report.idle.map(grade => idle_row(grade, report.has_lists())),
   )
   page.table(
     "Waiting lists",
@@ -106,14 +107,15 @@ fn slow_offer_row(slow: SlowOffer) -> List<Text> {
   names + counts.map(count => count.with_commas())
 }
 
-fn idle_row(grade: IdleGrade) -> List<Text> {
-  counts = [
+fn idle_row(grade: IdleGrade, has_lists: Bool) -> List<Text> {
+  var counts: List<Int> = [
     grade.filled,
     grade.idle_days_until_filled,
     grade.still_open,
     grade.idle_days_still_open,
     grade.offer_days,
   ]
+  if has_lists { counts.push(grade.unwanted_days) }
   ["{grade.place}"] + counts.map(count => count.with_commas())
 }
 
@@ -191,17 +193,26 @@ fn cost(step: Step) -> Text {
     (step.offer_days, "on offer"),
     (step.held_twice_days, "held twice"),
   ]
+  if step.move is none {
+    total = days(step.days_lost() + step.unwanted_days)
+    return "open for {total}{breakdown(shares[..] + [(step.unwanted_days, "unwanted")])}"
+  }
+
+  unwanted = if step.unwanted_days > 0 {
+    ", {step.unwanted_days.with_commas()} unwanted"
+  } else {
+    ""
+  }
+
+  "{days(step.days_lost())} lost{breakdown(shares)}{unwanted}"
+}
+
+fn breakdown(shares: [(Int, Str)]) -> Text {
   parts = shares
     .filter(((count, _)) => count > 0)
     .map(((count, label)) => "{count.with_commas()} {label}")
 
-  total = if step.move is none {
-    "open for {days(step.days_lost())}"
-  } else {
-    "{days(step.days_lost())} lost"
-  }
-
-  if parts.is_empty() { total } else { "{total} ({parts.join(", ")})" }
+  if parts.is_empty() { "" } else { " ({parts.join(", ")})" }
 }
 
 fn offer(attempt: Attempt, has_lists: Bool) -> Text {

@@ -224,9 +224,20 @@ test "in JSON, each kind of object always has the same fields" (seed: u64) {
 // Runs the command on the owner's district, whose three schools have 20 places each.
 fn run_in_summer(log: Str, at_birch: Int = 20, options: Str = "") -> CommandResult {
   schools = "school,grade,capacity,enrolled\nAsh,3,20,20\nBirch,3,20,{at_birch}\nCedar,3,20,20\n"
+  run_with_files([("log.csv", log)], "{options} log.csv", schools)
+}
+
+const full_schools = "school,grade,capacity,enrolled\nAsh,3,20,20\nBirch,3,20,20\nCedar,3,20,20\n"
+
+fn run_with_files(
+  files: [(Str, Str)],
+  arguments: Str,
+  schools: Str = full_schools,
+) -> CommandResult {
   var result = CommandResult {}
-  scenarios.run(main, autostart: false, files: [("seats.csv", schools), ("log.csv", log)], () => {
-    result = run_command("--seats seats.csv --opening-day 2026-08-24 {options} log.csv")
+  scenarios.run(main, autostart: false, files: [("seats.csv", schools)], () => {
+    for (name, text) in files { write_file(name, text) }
+    result = run_command("--seats seats.csv --opening-day 2026-08-24 {arguments}")
   })
 
   result
@@ -627,4 +638,113 @@ test "a name on a waiting list can't send commands to the terminal" with scenari
     expect run_command(command).stdout
       .contains("Spare grade 1        1     2  a\u{fffd}[2Jb  2026-06-01\n")
   })
+}
+
+test "a place that nobody has asked for is unwanted, and not idle" with scenarios {
+  log = """
+    date,event,student,school,grade,from_school,places
+    2026-06-01,withdrawal,Ada,Ash,3,,
+    2026-09-10,request,Ben,Ash,3,,
+    2026-09-10,offer,Ben,Ash,3,,
+    2026-09-10,acceptance,Ben,Ash,3,,
+    """
+  ash = "school,grade,capacity,enrolled\nAsh,3,20,18\n"
+  expect run_with_files([("log.csv", log)], "log.csv", ash) == CommandResult {
+    stdout: """
+      Vacancy chains from 2026-06-01 to 2026-09-10
+      1 move by 1 family, in 1 chain and 0 swaps, with 0 days lost.
+      1 move came after opening day, 2026-08-24.
+      0 would have been on time but for offers that took over 5 days to make or answer.
+      Waiting lists: 0 requests still open, 0 offers with no request.
+
+      Where places sat idle, with no offer out
+      ----------------------------------------
+      Place        Filled  Idle days  Still open  Idle so far  Days on offer  Unwanted
+      Ash grade 3       1          0           2            0              0       303
+
+      Openings that were never offered
+      --------------------------------
+      Since       Place        Places  Cause
+      2026-06-01  Ash grade 3       1  empty when the records began
+      2026-06-01  Ash grade 3       1  Ada withdrew
+
+      Chain 1: 1 move, 1 family helped, 0 days lost
+      ---------------------------------------------
+      Starts on 2026-06-01 at Ash grade 3: empty when the records began.
+      1. Ash grade 3: 0 days lost, 101 unwanted
+         2026-09-10  offered to Ben (asked 2026-09-10), accepted the same day
+         2026-09-10  Ben takes the place [after opening day]
+      Ends here: Ben gave up no other place.
+
+      """,
+  }
+}
+
+test "the waiting lists show who's next" with scenarios {
+  requests = """
+    date,student,school,grade,rank
+    2026-06-01,Ben,Ash,3,1
+    2026-06-01,Ben,Cedar,3,4
+    2026-06-01,Cara,Ash,3,
+    2026-06-02,Dev,Ash,3,7
+    2026-06-03,Eli,Ash,3,5
+    2026-06-04,Fay,Ash,3,2
+    2026-06-20,Dev,Ash,3,3
+    2026-07-05,Gus,Birch,3,
+    2026-07-20,Hana,Birch,3,1
+    """
+  cancellations = """
+    date,student,school,grade
+    2026-06-25,Fay,Ash,3
+    2026-06-25,Zoe,Ash,3
+    """
+  log = """
+    date,event,student,school,grade,from_school,places
+    2026-07-01,withdrawal,Ada,Ash,3,,
+    2026-07-02,offer,Ben,Ash,3,,
+    2026-07-03,acceptance,Ben,Ash,3,Birch,
+    """
+  expect run_with_files(
+    [("requests.csv", requests), ("cancellations.csv", cancellations), ("log.csv", log)],
+    "--as-of 2026-07-15 requests.csv cancellations.csv log.csv",
+  )
+    == CommandResult {
+      stdout: """
+        Vacancy chains from 2026-07-01 to 2026-07-15
+        1 move by 1 family, in 1 chain and 0 swaps, with 2 days lost.
+        0 moves came after opening day, 2026-08-24.
+        Waiting lists: 5 requests still open, 0 offers with no request.
+
+        Where places sat idle, with no offer out
+        ----------------------------------------
+        Place          Filled  Idle days  Still open  Idle so far  Days on offer  Unwanted
+        Birch grade 3       0          0           1           10              0         2
+        Ash grade 3         1          1           0            0              1         0
+
+        Waiting lists
+        -------------
+        Place          Waiting  Free  Next  Since
+        Birch grade 3        1     1  Gus   2026-07-05
+        Ash grade 3          3     0  Dev   2026-06-02
+        Cedar grade 3        1     0  Ben   2026-06-01
+
+        Chain 1: 1 move, 1 family helped, 2 days lost
+        ---------------------------------------------
+        Starts on 2026-07-01 at Ash grade 3: Ada withdrew.
+        1. Ash grade 3: 2 days lost (1 idle, 1 on offer)
+           2026-07-02  offered to Ben (asked 2026-06-01), accepted after 1 day
+           2026-07-03  Ben moves from Birch grade 3
+        2. Birch grade 3: open for 12 days (10 idle, 2 unwanted)
+        Ends with this place still open.
+
+        """,
+    }
+}
+
+test "a rank that isn't a count gives no report" with scenarios {
+  requests = "date,student,school,grade,rank\n2026-07-04,Cara,Ash,3,first\n"
+  expect run_with_files([("requests.csv", requests)], "requests.csv") == CommandResult {
+    exit_code: 2,
+    stderr: "one-seat: requests.csv:2: rank is \"first\", not a count such as 25\n",
+  }
 }

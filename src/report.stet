@@ -5,8 +5,9 @@ import ./audit
 import ./chains { Calendar, Chain, Linker, Move, Opening, Place, Swap }
 import ./district { District }
 import ./history { Doubt, History, OfferId, Overlap, Release }
-import ./idle { IdleGrade }
+import ./idle { IdleGrade, NeverOffered }
 import ./ledger { Promise, Replay }
+import ./pairing
 import ./records { AddedPlaces, Records }
 import ./slow { SlowOffer }
 import ./waiting { Lists }
@@ -83,8 +84,12 @@ pub fn build(district: District, take all: Records, settings: Settings) -> Repor
   as_of = settings.as_of else last_record
 
   past = history.trace(take all.of_children, district, as_of, settings.release)
-  replay = ledger.replay(district, past, all.added, first_record)
+  var replay = ledger.replay(district, past, all.added, first_record)
   lists: Lists? = if has_lists { waiting.follow(past) } else { none }
+  if lists is some(it) {
+    pairing.mark_unwanted(edit replay.vacancies, past.offers, it.waits, as_of)
+  }
+
   Settings { opening_day, slow_after, .. } = settings
   calendar = Calendar { as_of, opening_day, slow_after }
   var found = assemble(district, past, replay, lists, first_record, calendar)
@@ -143,8 +148,11 @@ fn assemble(
   var swaps = replay.swaps.map(ids => Swap { moves: ids.map(id => linker.move(id)) })
   slow_offers = slow.find(edit linked, edit swaps, linker, opening_day)
   never_offered = replay.vacancies
-    .filter_map(vacancy => if vacancy.holds.is_empty() { linker.opening(vacancy) } else { none })
-    .sorted_by(opening => opening.date)
+    .filter_map(vacancy => {
+      if not vacancy.holds.is_empty() { return none }
+      NeverOffered { opening: try linker.opening(vacancy), unwanted_days: vacancy.unwanted_after }
+    })
+    .sorted_by(it => it.opening.date)
 
   moves = linked.flat_map(chain => chain.steps.filter_map(step => step.move))
     + swaps.flat_map(swap => swap.moves)
@@ -167,7 +175,7 @@ fn assemble(
     held_twice: past.overlaps.map(overlap => held_twice(overlap, past, linker, as_of)),
     promised_twice: replay.empty_promises.map(promise => promised_twice(promise, past, linker)),
     swaps,
-    never_offered,
+    never_offered: never_offered.map(it => it.opening),
     opened_nothing: replay.absorbed.map(id => {
       leaving = past.leavings[id]
       place = linker.place(leaving.grade)

@@ -13,6 +13,7 @@ pub data Hold {
   since: Date,
   until: Date,
   was_overtaken: Bool = false,  // another child accepted the same place first
+  unwanted_before: Int = 0,     // days since the place opened, or since the hold before this one
 }
 
 pub data Vacancy {
@@ -22,6 +23,7 @@ pub data Vacancy {
   places: Int = 1,  // Places that opened together share a Vacancy until they're offered.
   holds: List<Hold> = [],
   filled_by: OfferId? = none,
+  unwanted_after: Int = 0,  // days since the last hold, if any, added up over its places
 }
 
 pub type Stock {

@@ -1,0 +1,101 @@
+import random
+import ./helpers { june, records_of, report_of, small_district }
+import ./history { Release }
+import ./jumble
+import ./plain
+import ./ledger
+
+// The idle and unwanted days of each of Ash's places that was offered, oldest first.
+fn days_at_ash(lines: [Str]) -> List<(Int, Int)> {
+  steps = report_of(lines).chains.flat_map(chain => chain.steps)
+  steps.sorted_by(step => step.opened).map(step => (step.idle_days, step.unwanted_days))
+}
+
+const two_places: List<Str> = ["1 withdraw zed Ash", "2 withdraw yan Ash"]
+const both_filled: List<Str> = ["10 accept ann Ash", "12 accept bo Ash"]
+
+test "a child is paired with the place that they'll be offered, or else with the oldest" {
+  expect days_at_ash(two_places + both_filled + ["5 request bo Ash"]) == [(0, 9), (7, 3)]
+  expect days_at_ash(two_places + both_filled + ["5 request cy Ash"]) == [(5, 4), (2, 8)]
+}
+
+test "that goes for a child who cancels, and asks again before the offer" {
+  asks: List<Str> = ["3 request bo Ash", "5 cancellation bo Ash", "11 request bo Ash"]
+  expect days_at_ash(two_places + both_filled + asks) == [(0, 9), (3, 7)]
+}
+
+test "a child who'll be offered two places is paired with only one" {
+  expect days_at_ash(
+    two_places + [
+      "3 withdraw xia Ash",
+      "3 request ann Ash",
+      "3 request bo Ash",
+      "10 offer ann Ash 11",
+      "11 accept cy Ash",
+      "12 accept ann Ash",
+      "13 accept bo Ash",
+    ]
+  ) == [(7, 2), (0, 10), (10, 0)]
+}
+
+test "places that opened together and were never offered are paired one at a time" {
+  found = report_of(["1 capacity 4000000000 Ash", "10 request ann Ash", "20 request bo Ash"])
+  expect (found.idle[0].idle_days_still_open, found.idle[0].unwanted_days)
+    == (30, 4_000_000_000 * 29 - 30)
+}
+
+// Goes through every evening, a place at a time and a child at a time.
+fn mark_plainly(edit vacancies: [Vacancy], grade: GradeId, offers: [Offer], waits: [plain.Wait]) {
+  for day in 1..20 {
+    // Each place with no offer out, and the position of its next offer.
+    var free = List<(Size, Size?)>()
+    for at, vacancy in vacancies {
+      is_filled = vacancy.filled_by is some(move) and offers[move].ended.day <= day
+      is_on_offer = vacancy.holds.any(hold => hold.since.day <= day < hold.until.day)
+      if vacancy.grade != grade or day < vacancy.opened.day or is_filled or is_on_offer { continue }
+      free.grow_by(vacancy.places, (at, vacancy.holds.find_where(hold => hold.since.day > day)))
+    }
+
+    var others = 0
+    for wait in waits.filter(it => it.asked <= day < (it.until else 99)) {
+      theirs = free.find_where(((at, next)) => {
+        next is some(hold) and offers[vacancies[at].holds[hold].offer].student == wait.child.name
+      })
+
+      if theirs is some(position) { _ = free.remove(position) } else { others += 1 }
+    }
+
+    for (at, next) in free[min(others, free.size)..] {
+      if next is some(hold) {
+        vacancies[at].holds[hold].unwanted_before += 1
+      } else {
+        vacancies[at].unwanted_after += 1
+      }
+    }
+  }
+}
+
+test "drawn records have the same unwanted days as the plain version" (
+  seed: u64,
+  release: Release,
+) {
+  var rng = random.new(seed)
+  rows = jumble.draw(edit rng)[..rng.below(41)]
+  asks = jumble.draw_asks(edit rng)
+  texts = rows.map(row => row.line()) + asks.map(ask => ask.line())
+  all = records_of(texts.map(line => line[..]))
+  district = small_district()
+  past = history.trace(all.of_children, district, june(20), release)
+
+  var found = ledger.replay(district, past, all.added, june(1)).vacancies
+  var expected = copy found
+  mark_unwanted(edit found, past.offers, waiting.follow(past).waits, june(20))
+
+  waits = plain.lives(rows, release, 20).flat_map(life => life.waits(asks))
+  for id, grade in district.grades {
+    here = waits.filter(wait => "{wait.grade.place()}" == grade.name())
+    mark_plainly(edit expected, id, past.offers, here)
+  }
+
+  expect found == expected
+}
