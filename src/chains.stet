@@ -27,13 +27,20 @@ pub data Attempt {
   since: Date,
   until: Date,
   outcome: Outcome,
-  idle_days_before: Int,
+  idle_days_before: Int,  // With waiting lists, these start no sooner than the child asked.
   days_out: Int,
   days_over: Int,  // An offer is slow if this isn't 0.
   asked: Date?,
+
+  // With waiting lists, these limit the days that earlier offers could have saved.
+  unwanted_days_before: Int = 0,
+  days_waited: Int? = none,  // by the child, when the place came free for this offer
 }
 
-pub Attempt is Json { writes_null = true }
+pub Attempt is Json {
+  skip unwanted_days_before, days_waited
+  writes_null = true
+}
 
 // A move that's pushed late would have been made by opening day, but for slow offers.
 pub type Timing = on_time | late | pushed_late
@@ -259,6 +266,20 @@ fn Linker.step(self, vacancy: Vacancy) -> Step {
   claim every id: OfferId { (result.freed_by == id) == (vacancy.cause == :move(id)) }
   claim result.offers.size == vacancy.holds.size
 
+  // With waiting lists, an offer's days start when its child asked or when the place came free for
+  // it, whichever is later. Any days from the first of those to the second are the child's wait.
+  claim every at, offer in result.offers {
+    free_since = if at == 0 { vacancy.opened } else { vacancy.holds[at - 1].until }
+    days_free = time.days_between(free_since, offer.since)
+    days_asked = time.days_between(offer.asked else offer.made, offer.since)
+    if @lists is none {
+      offer.idle_days_before == days_free and offer.days_waited is none
+    } else {
+      offer.idle_days_before == min(days_free, days_asked)
+        and offer.days_waited == max(days_asked - days_free, 0)
+    }
+  }
+
   // Each day counts once, from when the place opened until the old place was given up, or until the
   // report's date if it's still held.
   claim result.idle_days >= 0 and result.offer_days == result.offers.sum(offer => offer.days_out)
@@ -343,15 +364,22 @@ fn Linker.attempt(self, hold: Hold, share: days.Share) -> Attempt {
     :accepted => :accepted
   }
 
+  // An offer with no request counts as asked for on the day that it's made.
+  asked: Date? = @lists?.asked.get(hold.offer)
+  days_asked = @lists.map(_ => time.days_between(asked else offer.made, hold.since))
+  days_free = share.idle + hold.unwanted_before
+  days_to_offer = min(days_free, days_asked else days_free)
   Attempt {
     student: offer.student,
     made: offer.made,
     since: hold.since,
     until: hold.until,
     outcome,
-    idle_days_before: share.idle,
+    idle_days_before: days_to_offer,
     days_out: share.on_offer,
-    days_over: blame.days_over(share.idle, share.on_offer, @calendar.slow_after),
-    asked: @lists?.asked.get(hold.offer),
+    days_over: blame.days_over(days_to_offer, share.on_offer, @calendar.slow_after),
+    asked,
+    unwanted_days_before: hold.unwanted_before,
+    days_waited: days_asked.map(count => count - days_to_offer),
   }
 }

@@ -748,3 +748,241 @@ test "a rank that isn't a count gives no report" with scenarios {
     stderr: "one-seat: requests.csv:2: rank is \"first\", not a count such as 25\n",
   }
 }
+
+test "days to offer start when the child asked" with scenarios {
+  log = """
+    date,event,student,school,grade,from_school,places
+    2026-07-01,capacity,,Ash,3,,3
+    2026-07-11,request,Ann,Ash,3,,
+    2026-08-25,request,Bo,Ash,3,,
+    2026-08-25,offer,Bo,Ash,3,,
+    2026-08-26,acceptance,Bo,Ash,3,,
+    2026-08-26,offer,Ann,Ash,3,,
+    2026-08-27,acceptance,Ann,Ash,3,,
+    """
+  ash = "school,grade,capacity,enrolled\nAsh,3,20,20\n"
+  expect run_with_files([("log.csv", log)], "log.csv", ash) == CommandResult {
+    stdout: """
+      Vacancy chains from 2026-07-01 to 2026-08-27
+      2 moves by 2 families, in 2 chains and 0 swaps, with 48 days lost.
+      2 moves came after opening day, 2026-08-24.
+      1 would have been on time but for offers that took over 5 days to make or answer.
+      Waiting lists: 0 requests still open, 0 offers with no request.
+
+      Slow offers that pushed moves past opening day
+      ----------------------------------------------
+      Chain  Step  Place        Child  Outcome   Days to offer  Days out  Pushed alone  With others
+          2     1  Ash grade 3  Ann    accepted             46         1             1            0
+
+      Where places sat idle, with no offer out
+      ----------------------------------------
+      Place        Filled  Idle days  Still open  Idle so far  Days on offer  Unwanted
+      Ash grade 3       2         46           1            0              2       122
+
+      Openings that were never offered
+      --------------------------------
+      Since       Place        Places  Cause
+      2026-07-01  Ash grade 3       1  capacity was added
+
+      Chain 1: 1 move, 1 family helped, 1 day lost
+      --------------------------------------------
+      Starts on 2026-07-01 at Ash grade 3: capacity was added.
+      1. Ash grade 3: 1 day lost (1 on offer), 55 unwanted
+         2026-08-25  offered to Bo (asked 2026-08-25), accepted after 1 day
+         2026-08-26  Bo takes the place [after opening day]
+      Ends here: Bo gave up no other place.
+
+      Chain 2: 1 move, 1 family helped, 47 days lost
+      ----------------------------------------------
+      Starts on 2026-07-01 at Ash grade 3: capacity was added.
+      1. Ash grade 3: 47 days lost (46 idle, 1 on offer), 10 unwanted
+         2026-08-26  offered to Ann (asked 2026-07-11), accepted after 1 day [slow by 41 days]
+         2026-08-27  Ann takes the place [pushed past opening day]
+      Ends here: Ann gave up no other place.
+
+      """,
+  }
+}
+
+test "saved days are cut to those that the child had waited, and stay cut" with scenarios {
+  log = """
+    date,event,student,school,grade,from_school,places
+    2026-06-01,request,Ben,Ash,3,,
+    2026-06-01,request,Dev,Cedar,3,,
+    2026-07-01,withdrawal,Ada,Ash,3,,
+    2026-07-02,offer,Ben,Ash,3,,
+    2026-08-19,request,Cara,Birch,3,,
+    2026-08-22,acceptance,Ben,Ash,3,Birch,
+    2026-08-23,offer,Cara,Birch,3,,
+    2026-08-27,acceptance,Cara,Birch,3,Cedar,
+    2026-08-27,offer,Dev,Cedar,3,,
+    2026-08-28,acceptance,Dev,Cedar,3,,
+    """
+  expect run_in_summer(log) == CommandResult {
+    stdout: """
+      Vacancy chains from 2026-07-01 to 2026-08-28
+      3 moves by 3 families, in 1 chain and 0 swaps, with 58 days lost.
+      2 moves came after opening day, 2026-08-24.
+      1 would have been on time but for offers that took over 5 days to make or answer.
+      Waiting lists: 0 requests still open, 0 offers with no request.
+
+      Slow offers that pushed moves past opening day
+      ----------------------------------------------
+      Chain  Step  Place        Child  Outcome   Days to offer  Days out  Pushed alone  With others
+          1     1  Ash grade 3  Ben    accepted              1        51             1            0
+
+      Where places sat idle, with no offer out
+      ----------------------------------------
+      Place          Filled  Idle days  Still open  Idle so far  Days on offer  Unwanted
+      Ash grade 3         1          1           0            0             51         0
+      Birch grade 3       1          1           0            0              4         0
+      Cedar grade 3       1          0           0            0              1         0
+
+      Chain 1: 3 moves, 3 families helped, 58 days lost
+      -------------------------------------------------
+      Starts on 2026-07-01 at Ash grade 3: Ada withdrew.
+      1. Ash grade 3: 52 days lost (1 idle, 51 on offer)
+         2026-07-02  offered to Ben (asked 2026-06-01), accepted after 51 days [slow by 46 days]
+         2026-08-22  Ben moves from Birch grade 3
+      2. Birch grade 3: 5 days lost (1 idle, 4 on offer)
+         2026-08-23  offered to Cara (asked 2026-08-19), accepted after 4 days
+         2026-08-27  Cara moves from Cedar grade 3 [pushed past opening day]
+      3. Cedar grade 3: 1 day lost (1 on offer)
+         2026-08-27  offered to Dev (asked 2026-06-01), accepted after 1 day
+         2026-08-28  Dev takes the place [after opening day]
+      Ends here: Dev gave up no other place.
+
+      """,
+  }
+}
+
+test "no saved days carry past a day on which the place was unwanted" with scenarios {
+  log = """
+    date,event,student,school,grade,from_school,places
+    2026-06-01,request,Ben,Ash,3,,
+    2026-07-01,withdrawal,Ada,Ash,3,,
+    2026-07-02,offer,Ben,Ash,3,,
+    2026-08-10,acceptance,Ben,Ash,3,Birch,
+    2026-08-14,request,Cara,Birch,3,,
+    2026-08-14,request,Dev,Birch,3,,
+    2026-08-14,offer,Cara,Birch,3,,
+    2026-08-21,refusal,Cara,Birch,3,,
+    2026-08-21,offer,Dev,Birch,3,,
+    2026-08-28,acceptance,Dev,Birch,3,,
+    """
+  expect run_in_summer(log) == CommandResult {
+    stdout: """
+      Vacancy chains from 2026-07-01 to 2026-08-28
+      2 moves by 2 families, in 1 chain and 0 swaps, with 54 days lost.
+      1 move came after opening day, 2026-08-24.
+      1 would have been on time but for offers that took over 5 days to make or answer.
+      Waiting lists: 0 requests still open, 0 offers with no request.
+
+      Slow offers that pushed moves past opening day
+      ----------------------------------------------
+      Chain  Step  Place          Child  Outcome   Days to offer  Days out  Pushed alone  With others
+          1     2  Birch grade 3  Cara   declined              0         7             0            1
+          1     2  Birch grade 3  Dev    accepted              0         7             0            1
+
+      Where places sat idle, with no offer out
+      ----------------------------------------
+      Place          Filled  Idle days  Still open  Idle so far  Days on offer  Unwanted
+      Ash grade 3         1          1           0            0             39         0
+      Birch grade 3       1          0           0            0             14         4
+
+      Chain 1: 2 moves, 2 families helped, 54 days lost
+      -------------------------------------------------
+      Starts on 2026-07-01 at Ash grade 3: Ada withdrew.
+      1. Ash grade 3: 40 days lost (1 idle, 39 on offer)
+         2026-07-02  offered to Ben (asked 2026-06-01), accepted after 39 days [slow by 34 days]
+         2026-08-10  Ben moves from Birch grade 3
+      2. Birch grade 3: 14 days lost (14 on offer), 4 unwanted
+         2026-08-14  offered to Cara (asked 2026-08-14), declined after 7 days [slow by 2 days]
+         2026-08-21  offered to Dev (asked 2026-08-14), accepted after 7 days [slow by 2 days]
+         2026-08-28  Dev takes the place [pushed past opening day]
+      Ends here: Dev gave up no other place.
+
+      """,
+  }
+}
+
+test "an offer with no request isn't slow to be made, and a child must ask again" with scenarios {
+  log = """
+    date,event,student,school,grade,from_school,places
+    2026-07-01,withdrawal,Ada,Ash,3,,
+    2026-07-11,offer,Ben,Ash,3,,
+    2026-07-12,request,Ben,Ash,3,,
+    2026-07-13,refusal,Ben,Ash,3,,
+    2026-07-15,request,Cara,Ash,3,,
+    2026-07-16,offer,Cara,Ash,3,,
+    2026-07-18,request,Cara,Ash,3,,
+    2026-07-18,refusal,Cara,Ash,3,,
+    2026-07-22,cancellation,Cara,Ash,3,,
+    2026-07-31,request,Dev,Ash,3,,
+    """
+  expect run_in_summer(log) == CommandResult {
+    stdout: """
+      Vacancy chains from 2026-07-01 to 2026-07-31
+      0 moves by 0 families, in 1 chain and 0 swaps, with 0 days lost.
+      0 moves came after opening day, 2026-08-24.
+      Waiting lists: 1 request still open, 1 offer with no request.
+
+      Where places sat idle, with no offer out
+      ----------------------------------------
+      Place        Filled  Idle days  Still open  Idle so far  Days on offer  Unwanted
+      Ash grade 3       0          0           1            5              4        21
+
+      Waiting lists
+      -------------
+      Place        Waiting  Free  Next  Since
+      Ash grade 3        1     1  Dev   2026-07-31
+
+      Chain 1: 0 moves, 0 families helped, 0 days lost
+      ------------------------------------------------
+      Starts on 2026-07-01 at Ash grade 3: Ada withdrew.
+      1. Ash grade 3: open for 30 days (5 idle, 4 on offer, 21 unwanted)
+         2026-07-11  offered to Ben (no request), declined after 2 days
+         2026-07-16  offered to Cara (asked 2026-07-15), declined after 2 days
+      Ends with this place still open.
+
+      """,
+  }
+}
+
+test "--json has the requests, the unwanted days and the waiting lists" with scenarios {
+  requests = """
+    date,student,school,grade,rank
+    2026-07-04,Cara,Ash,3,
+    2026-07-10,Ben,Ash,3,1
+    2026-07-11,Dev,Ash,3,2
+    """
+  log = """
+    date,event,student,school,grade,from_school,places
+    2026-07-01,withdrawal,Ada,Ash,3,,
+    2026-07-12,offer,Ben,Ash,3,,
+    2026-07-13,acceptance,Ben,Ash,3,,
+    """
+  output = [
+    `{"first_record":"2026-07-01","as_of":"2026-07-13","opening_day":"2026-08-24","slow_after":5,`,
+    `"totals":{"moves":1,"families":1,"days_lost":9,"late_moves":0,"pushed_moves":0},"doubts":[],`,
+    `"slow_offers":[],"idle":[{"place":{"school":"Ash","grade":"3"},"filled":1,"still_open":0,`,
+    `"idle_days_until_filled":8,"idle_days_still_open":0,"offer_days":1,"unwanted_days":3}],`,
+    `"held_twice":[],"promised_twice":[],"swaps":[],"never_offered":[],"opened_nothing":[],`,
+    `"chains":[{"opening":{"date":"2026-07-01","place":{"school":"Ash","grade":"3"},`,
+    `"cause":"withdrawal","student":"Ada","places":1},"moves":1,"families":1,"days_lost":9,`,
+    `"ending":"no_old_place","steps":[{"place":{"school":"Ash","grade":"3"},`,
+    `"opened":"2026-07-01","offers":[{"student":"Ben","made":"2026-07-12","since":"2026-07-12",`,
+    `"until":"2026-07-13","outcome":"accepted","idle_days_before":2,"days_out":1,"days_over":0,`,
+    `"asked":"2026-07-10"}],"move":{"student":"Ben","family":null,"accepted":"2026-07-13",`,
+    `"timing":"on_time","to":{"school":"Ash","grade":"3"},"from":null,"still_holds":null,`,
+    `"left":null},"idle_days":8,"offer_days":1,"held_twice_days":0,"unwanted_days":3}]}],`,
+    `"waiting_lists":[{"place":{"school":"Ash","grade":"3"},"free":0,`,
+    `"children":[{"student":"Dev","asked":"2026-07-11","rank":2},{"student":"Cara",`,
+    `"asked":"2026-07-04","rank":null}]}]}`,
+    "\n",
+  ].join("")
+  expect run_with_files(
+    [("requests.csv", requests), ("log.csv", log)],
+    "--json requests.csv log.csv",
+  ) == CommandResult { stdout: output }
+}

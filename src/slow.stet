@@ -36,10 +36,18 @@ pub fn find(
 }
 
 fn link_of(offer: Attempt) -> Link {
+  is_move = offer.outcome == :accepted
   Link {
     ended: offer.until.day_number(),
     days_over: u32(offer.days_over),
-    is_move: offer.outcome == :accepted,
+    is_move,
+    limit: if offer.unwanted_days_before > 0 {
+      0
+    } else if is_move {
+      offer.days_waited.map(days => u32(days))
+    } else {
+      none
+    },
   }
 }
 
@@ -48,12 +56,12 @@ spec fn links_of(steps: [Step]) -> List<Link> { steps.flat_map(step => step.offe
 // Whether the last of these offers is a late move that the slow ones among them account for.
 spec fn ends_pushed(links: [Link], opening_day: Date) -> Bool {
   links.last() is some(last)
-    and blame.is_rescued(last, links.sum(link => link.days_over), opening_day.day_number())
+    and blame.is_rescued(last, blame.saved_together(links), opening_day.day_number())
 }
 
 fn find_in(edit chain: Chain, number: Int, opening_day: Date) -> List<SlowOffer> {
-  // A move is marked just when all the slow offers up to it, blamed or not, account for its
-  // lateness.
+  // A move is marked just when the days that carry to it from all the slow offers, blamed or not,
+  // account for its lateness.
   claim chain.steps.size == (old chain.steps).size
   claim every at, step in old chain.steps {
     if step.move is some(move) {

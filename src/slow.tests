@@ -67,3 +67,40 @@ test "days that a place was held twice aren't blamed on an offer" {
   lines = ["1 accept ann Spare", "20 withdraw ann Ash", "21 accept bo Ash"]
   expect verdicts(lines, 15) == ["ann on_time", "bo late"]
 }
+
+// These go with `one_slow`, where cy's place comes free on the 14th. ed keeps it from being
+// unwanted.
+const early: List<Str> = ["1 request bo Ash", "1 request ed Birch", "1 request di Cedar"]
+
+test "a move that was first requested after opening day isn't pushed, though others were waiting" {
+  expect verdicts(one_slow + early + ["15 request cy Birch"], 14)
+    == ["bo on_time", "cy late", "di late"]
+}
+
+test "saved days are cut to those that the mover had waited" {
+  expect verdicts(one_slow + early + ["11 request cy Birch"], 15)
+    == ["ann +7: 1 alone, 0 shared", "bo on_time", "cy pushed_late", "di late"]
+  expect verdicts(one_slow + early + ["12 request cy Birch"], 15)
+    == ["bo on_time", "cy late", "di late"]
+}
+
+test "a child who asks late and doesn't accept cuts no days" {
+  lines: List<Str> = ["1 request cy Birch", "15 request flo Birch", "15 offer flo Birch 15"]
+  expect verdicts(one_slow + early + lines, 15)[0] == "ann +7: 2 alone, 0 shared"
+}
+
+test "one unwanted day stops all the days that were saved before it" {
+  lines: List<Str> = [
+    "1 withdraw zed Ash", "1 offer ann Ash 13", "14 offer bo Ash 18", "14 request cy Ash",
+    "18 accept cy Ash",
+  ]
+  expect verdicts(lines + ["13 request bo Ash"], 15)
+    == ["ann +7: 1 alone, 0 shared", "cy pushed_late"]
+  expect verdicts(lines + ["14 request bo Ash"], 15) == ["cy late"]
+}
+
+test "a move over capacity is judged as before, however long its child had waited" {
+  lines = ["1 request ann Ash", "10 offer ann Ash", "25 accept ann Ash"]
+  expect verdicts(lines, 15) == ["ann +10: 1 alone, 0 shared", "ann pushed_late"]
+  expect verdicts(lines, 14) == ["ann late"]
+}

@@ -1,5 +1,5 @@
 // Judges a report's blame by running each chain and swap again with quicker offers. It reads only
-// the dates, and not which offers the program called slow.
+// the dates and the unwanted days, and not which offers the program called slow.
 import time { Date }
 import ./chains { Attempt, Chain, Move, Place, Swap, Timing }
 import ./report { Report }
@@ -22,14 +22,25 @@ fn turns_of(chain: Chain) -> List<Turn> {
 
 // The day on which the last of these turns would have ended, if the hurried ones had taken no more
 // than the allowance. Any time between turns, when a place was held twice, stays as it was.
-fn rerun(turns: [Turn], allowance: Int, is_hurried: fn(Size) -> Bool) -> Int {
+// With waiting lists, no child is offered a place before asking, so the days until then stay too.
+fn rerun(turns: [Turn], found: Report, is_hurried: fn(Size) -> Bool) -> Int {
+  allowance = Int(found.slow_after)
   var day = Int(turns[0].free_since.day_number())
   for at, turn in turns {
     if at > 0 {
       day += time.days_between(turns[at - 1].offer.until, turn.free_since)
     }
 
-    to_offer = time.days_between(turn.free_since, turn.offer.since)
+    var start = turn.free_since
+    if found.has_lists() {
+      asked = turn.offer.asked else turn.offer.made
+      if turn.offer.unwanted_days_before > 0 { day = turn.free_since.day_number() }
+      if turn.offer.outcome == :accepted { day = max(day, Int(min(asked, start).day_number())) }
+      start = max(start, asked)
+      day += time.days_between(turn.free_since, start)
+    }
+
+    to_offer = time.days_between(start, turn.offer.since)
     to_answer = time.days_between(turn.offer.since, turn.offer.until)
     for days in [to_offer, to_answer] {
       day += if is_hurried(at) { min(days, allowance) } else { days }
@@ -66,7 +77,7 @@ fn judge(chain: Chain, number: Int, found: Report) -> List<Blame> {
     actual = turn.offer.until.day_number()
     timing: Timing = if actual <= opening_day {
       :on_time
-    } else if rerun(so_far, found.slow_after, _ => true) <= opening_day {
+    } else if rerun(so_far, found, _ => true) <= opening_day {
       :pushed_late
     } else {
       :late
@@ -75,7 +86,7 @@ fn judge(chain: Chain, number: Int, found: Report) -> List<Blame> {
     expect chain.steps[turn.step - 1].move?.timing == timing
     if timing != :pushed_late { continue }
 
-    dates = List.filled_by(so_far.size, one => rerun(so_far, found.slow_after, at => at == one))
+    dates = List.filled_by(so_far.size, one => rerun(so_far, found, at => at == one))
     was_one_enough = dates.any(date => date <= opening_day)
     for at, date in dates {
       if date <= opening_day { blames[at].alone += 1 }
@@ -125,6 +136,7 @@ fn judge_swap(
       days_out,
       days_over: days_out - found.slow_after,
       asked,
+      days_waited: if found.has_lists() { time.days_between(asked else made, made) } else { none },
     }
 
     blames.push(Blame { swap: number, step: at + 1, place: move.to, offer, alone: 1 })
