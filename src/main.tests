@@ -214,9 +214,13 @@ fn check_names(node: json.Node, path: Str, edit seen: Map<Text, List<Text>>) {
   expect seen.get_or_insert(path, names) == names
 }
 
-test "in JSON, each kind of object always has the same fields" (seed: u64) {
+test "in JSON, each kind of object always has the same fields" (seed: u64, has_lists: Bool) {
   var rng = random.new(seed), seen = Map<Text, List<Text>>()
-  texts = jumble.draw(edit rng).map(row => row.line())
+  var texts = jumble.draw(edit rng).map(row => row.line())
+  if has_lists {
+    texts.append(jumble.draw_asks(edit rng).map(ask => ask.line()))
+  }
+
   output = json.parse(json.encode(report_of(texts.map(line => line[..]))))
   check_names(output.root(), "", edit seen)
 }

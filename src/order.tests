@@ -3,7 +3,7 @@ import random
 import ./district { District }
 import ./helpers { june, report_of, seats, to_csv }
 import ./history { Doubt, Release }
-import ./jumble { Row }
+import ./jumble { Ask, Row }
 import ./records { Records }
 import ./report { Report, Settings }
 import ./sheet { Source }
@@ -39,8 +39,8 @@ fn without_sources(found: Report) -> Report {
   Report { ..found, doubts: found.doubts.map(doubt => Doubt { ..doubt, source: nowhere }) }
 }
 
-fn check_any_order(rows: [Row], release: Release, edit rng: random.Rng) {
-  texts = rows.map(row => row.line())
+fn check_any_order(rows: [Row], release: Release, edit rng: random.Rng, asks: [Ask] = []) {
+  texts = rows.map(row => row.line()) + asks.map(ask => ask.line())
   lines = texts.map(line => line[..])
   settings = Settings { opening_day: june(9), slow_after: 1, as_of: june(18), release }
   expected = without_sources(report_of(lines, settings))
@@ -65,4 +65,10 @@ test "a crowd of records, in any order" (rows: [Row; 30], release: Release, seed
 test "evenly drawn records, in any order" (release: Release, seed: u64) {
   var rng = random.new(seed)
   check_any_order(jumble.draw(edit rng), release, edit rng)
+}
+
+test "records with waiting lists, in any order" (release: Release, seed: u64) {
+  var rng = random.new(seed)
+  asks = jumble.draw_asks(edit rng)
+  check_any_order(jumble.draw(edit rng), release, edit rng, asks)
 }

@@ -5,8 +5,8 @@ import time
 import ./chains { Attempt, Chain, Move, Outcome, Place, Step }
 import ./helpers { june, report_of, short_name }
 import ./history { Release }
-import ./jumble { Day, Grade, Row }
-import ./plain { Life }
+import ./jumble { Ask, Day, Grade, Row }
+import ./plain { Life, Wait }
 import ./report { Report, Settings }
 import ./what_if { Offered, all_moves, check_blame_by_rerun }
 
@@ -360,7 +360,8 @@ fn check_links(chain: Chain, found: Report) {
   expect (chain.ending == :still_open) == (chain.steps.last()?.move is none)
   expect (chain.ending == :overfull) == (chain.steps.last()?.move?.from is not none)
   end = if chain.ending == :still_held { found.as_of } else { date }
-  expect chain.steps.sum(step => step.days_lost()) == time.days_between(chain.opening.date, end)
+  expect chain.steps.sum(step => step.days_lost() + step.unwanted_days)
+    == time.days_between(chain.opening.date, end)
 }
 
 // Some slow offer answers for each move that was pushed, and none answers for any other.
@@ -371,7 +372,12 @@ fn check_blame(chain: Chain, number: Int, found: Report) {
     days_late = time.days_between(found.opening_day, move.accepted)
     days_blamed = blamed.filter(slow => slow.step <= at + 1).sum(slow => slow.offer.days_over)
     expect (move.timing == :on_time) == (days_late <= 0)
-    expect (move.timing == :pushed_late) == (0 < days_late <= days_blamed)
+    if not found.has_lists() {
+      expect (move.timing == :pushed_late) == (0 < days_late <= days_blamed)
+    } else if move.timing == :pushed_late {
+      offer = step.offers[step.offers.size - 1]
+      expect 0 < days_late <= days_blamed and (offer.asked else offer.made) <= found.opening_day
+    }
   }
 
   for slow in blamed {
@@ -381,12 +387,72 @@ fn check_blame(chain: Chain, number: Int, found: Report) {
   }
 }
 
+// Each evening, as many free places are idle as there are children waiting, and the rest unwanted.
+fn check_idle_days(found: Report, grade: Grade, waits: [Wait]) {
+  vacancies = vacancies_in(grade.place(), found)
+  var idle = 0, unwanted = 0
+  for day in Int(found.first_record.day)..=last_day {
+    free = vacancies.count(vacancy => vacancy.is_open(day) and not vacancy.is_on_offer(day))
+    children = waits.filter(it => it.grade == grade and it.asked <= day < (it.until else 99))
+    if day < last_day {
+      idle += min(free, children.size)
+      unwanted += max(free - children.size, 0)
+      continue
+    }
+
+    listed = found.waiting_lists.filter(list => list.place == grade.place())
+    expect listed.map(list => (Int(list.free), list.children.map(it => it.student).sorted()))
+      == if children.is_empty() {
+        []
+      } else {
+        [(Int(free), children.map(it => copy it.child.name).sorted())]
+      }
+  }
+
+  rows = found.idle.filter(row => row.place == grade.place())
+  expect rows.sum(row => row.idle_days_until_filled + row.idle_days_still_open) == idle
+  expect rows.sum(row => row.unwanted_days) == unwanted
+}
+
+fn date_asked(student: Str, place: Place, made: Int, waits: [Wait]) -> time.Date? {
+  waits
+    .first_where(
+      it => it.child.name == student
+        and it.grade.place() == place
+        and it.offer is not none
+        and it.until == made
+    )
+    .map(wait => june(wait.asked))
+}
+
+// Each offer shows its request. Its days to offer are all idle ones, on which its child waited.
+fn check_requests(found: Report, lives: [Life], waits: [Wait]) {
+  for step in found.chains.flat_map(chain => chain.steps) {
+    for offer in step.offers {
+      // A child's second offer of a place in one day has no request.
+      is_one_of_two = lives.any(
+        life => life.child.name == offer.student
+          and life.offers.count(it => it.grade.place() == step.place and it.made == offer.made.day)
+            > 1
+      )
+      expect offer.asked == date_asked(offer.student, step.place, offer.made.day, waits)
+        or (is_one_of_two and offer.asked is none)
+      expect offer.idle_days_before <= time.days_between(offer.asked else offer.made, offer.made)
+    }
+
+    expect step.offers.sum(offer => offer.idle_days_before) <= step.idle_days
+  }
+
+  expect found.offers_with_no_request
+    == lives.sum(life => life.offers.size) - waits.count(wait => wait.offer is not none)
+}
+
 type Allowance = u32 where it <= 3
 
 data Options { release: Release, opening_day: Day, slow_after: Allowance }
 
-fn check_rules(rows: [Row], options: Options) {
-  texts = rows.map(row => row.line())
+fn check_rules(rows: [Row], options: Options, asks: [Ask] = []) {
+  texts = rows.map(row => row.line()) + asks.map(ask => ask.line())
   lines = texts.map(line => line[..])
   Options { release, opening_day, slow_after } = options
   settings = Settings {
@@ -398,6 +464,7 @@ fn check_rules(rows: [Row], options: Options) {
 
   found = report_of(lines, settings)
   as_filed = plain.lives(rows, release, last_day)
+  waits = as_filed.flat_map(life => life.waits(asks))
   var lives = copy as_filed
   lates = redate(edit lives, found)
   for late in lates {
@@ -413,9 +480,11 @@ fn check_rules(rows: [Row], options: Options) {
     evenings = evenings_of(grade, found, rows, lives)
     check_each_evening(found, grade, evenings)
     check_same_vacancy(found, grade)
+    if not asks.is_empty() { check_idle_days(found, grade, waits) }
     if release == :on_acceptance { check_late_withdrawals(found, grade, evenings, lates, lives) }
   }
 
+  if not asks.is_empty() { check_requests(found, as_filed, waits) }
   for life in as_filed { check_held_twice(found, life) }
   check_days_held_twice(found)
   expect found.doubts.count(doubt => not doubt.message.contains(" is in family "))
@@ -427,7 +496,11 @@ fn check_rules(rows: [Row], options: Options) {
   }
 
   expect found.chains.map(chain => (-chain.moves, chain.opening.date)).is_sorted()
-  check_blame_by_rerun(found, move => Offered { made: june(day_offered(move, lives)) })
+  check_blame_by_rerun(found, move => {
+    made = day_offered(move, lives)
+    Offered { made: june(made), asked: date_asked(move.student, move.to, made, waits) }
+  })
+
   for swap in found.swaps {
     for at, move in swap.moves {
       expect swap.moves[(at + 1) % swap.moves.size].from == move.to
@@ -446,6 +519,33 @@ test "the rules hold for a crowd of records" (rows: [Row; 30], options: Options)
 test "the rules hold for evenly drawn records" (seed: u64, options: Options) {
   var rng = random.new(seed)
   check_rules(jumble.draw(edit rng), options)
+}
+
+test "the rules hold for evenly drawn records with waiting lists" (seed: u64, options: Options) {
+  var rng = random.new(seed)
+  rows = jumble.draw(edit rng)[..1 + rng.below(40)]
+  check_rules(rows, options, jumble.draw_asks(edit rng))
+}
+
+// The moves of each chain, and of each swap.
+fn groups(found: Report) -> (List<List<Text>>, List<List<Text>>) {
+  (
+    found.chains.map(chain => chain.steps.filter_map(step => step.move).map(describe)),
+    found.swaps.map(swap => swap.moves.map(describe)),
+  )
+}
+
+// With no --as-of, they may also move the report's date past some deadlines.
+test "requests and cancellations never change the moves of a chain or a swap" (
+  seed: u64,
+  release: Release,
+) {
+  var rng = random.new(seed)
+  texts = jumble.draw(edit rng).map(row => row.line())
+  more = texts + jumble.draw_asks(edit rng).map(ask => ask.line())
+  settings = Settings { opening_day: june(9), release }
+  expect groups(report_of(more.map(line => line[..]), settings))
+    == groups(report_of(texts.map(line => line[..]), settings))
 }
 
 test "a record that's given twice is listed, or else changes nothing" (
