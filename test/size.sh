@@ -52,6 +52,22 @@ check "a large district" "200,000 moves by 200,000 families"
 # Where two chains cross, the older vacancy is offered, so some withdrawals are never taken up.
 [ "$(grep -c ' withdrew' out)" = 50000 ] || { echo "expected 50,000 openings"; exit 1; }
 
+# Each child asks on the first day, or on the day of their offer, and for one other grade too.
+awk -F, -v OFS=, '{ print } $2 == "offer" {
+  $2 = "request"; if (NR % 2) $1 = "2026-03-01"; print
+  $5 = ($5 + 1) % 13; print
+}' log.csv > lists.csv
+mv lists.csv log.csv
+check "a large district with waiting lists" "400,000 requests still open, 0 offers with no request"
+
+seats 1 1 100000
+log 'BEGIN {
+  for (n = 0; n < 100000; n++) {
+    row(pick(28), "withdrawal", "w" n, 0, 0); row(pick(250), "request", n, 0, 0); row(250 + pick(28), "acceptance", n, 0, 0)
+  }
+}'
+check "every place in one grade free for months, as its list grows" "in 100,000 chains"
+
 seats 100001 1 20
 log 'BEGIN { for (n = 0; n < 100000; n++) row(0, "acceptance", n, n, 0, "S" n + 1) }'
 check "one long chain in a day, from over capacity" "Chain 1: 100,000 moves"
