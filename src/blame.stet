@@ -112,6 +112,12 @@ pub fn share_of(links: [Link], pushes: [Push], slow: Size, opening_day: DayNumbe
   var share = Share { alone: 0, with_others: 0 }, days = Int(links[slow].days_over)
   if days == 0 { return share }
   for at in slow..links.size {
+    invariant days == saved_alone(links, slow, max(at - 1, slow))
+    invariant share.alone == range_list(slow, at)
+      .count(i => is_rescued(links[i], saved_alone(links, slow, i), opening_day))
+    invariant share.with_others == range_list(slow, at)
+      .count(i => pushes[i] == :by_several and saved_alone(links, slow, i) > 0)
+
     link = links[at]
     if at > slow { days = link.cut(days) }
     if link.is_move and opening_day < link.ended <= opening_day + days { share.alone += 1 }

@@ -21,6 +21,7 @@ pub Place is Shown {
 pub type Outcome = unanswered | declined | expired | accepted | overtaken
 
 // One offer of a step's place. `since` is later than `made` if the offer came before the vacancy.
+// With waiting lists, no hurry here or earlier in the chain could have ended it before its request.
 pub data Attempt {
   student: Text,
   made: Date,
@@ -34,8 +35,10 @@ pub data Attempt {
 
   // With waiting lists, these limit the days that earlier offers could have saved.
   unwanted_days_before: Int = 0,
-  days_waited: Int? = none,  // by the child, when the place came free for this offer
+  days_waited: u32? = none,  // by the child, when the place came free for this offer
 }
+  where days_waited is none
+    or days_over + (days_waited else 0) <= time.days_between(asked else made, until)
 
 pub Attempt is Json {
   skip unwanted_days_before, days_waited
@@ -276,7 +279,8 @@ fn Linker.step(self, vacancy: Vacancy) -> Step {
       offer.idle_days_before == days_free and offer.days_waited is none
     } else {
       offer.idle_days_before == min(days_free, days_asked)
-        and offer.days_waited == max(days_asked - days_free, 0)
+        and offer.days_waited is some(waited)
+        and waited == max(days_asked - days_free, 0)
     }
   }
 
@@ -380,6 +384,6 @@ fn Linker.attempt(self, hold: Hold, share: days.Share) -> Attempt {
     days_over: blame.days_over(days_to_offer, share.on_offer, @calendar.slow_after),
     asked,
     unwanted_days_before: hold.unwanted_before,
-    days_waited: days_asked.map(count => count - days_to_offer),
+    days_waited: days_asked.map(count => u32(count - days_to_offer)),
   }
 }

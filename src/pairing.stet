@@ -6,10 +6,12 @@ import ./history { Offer }
 import ./stock { Vacancy }
 import ./waiting { Wait }
 
+type Places = Int where it > 0
+
 // A time for which a vacancy had no offer out.
 data Gap {
   vacancy: Size,
-  places: Size,
+  places: Places,
   until: DayNumber,
   hold: Size?,  // the position of the offer that ends it
   child: Str?,  // whose offer that is
@@ -18,7 +20,6 @@ data Gap {
 // Returns how many of each gap's places are paired. They're in the order that offers would take
 // them.
 fn pair(free: [Gap], waiting: Set<Str>) -> List<Int> {
-  proved require every gap in free { gap.places > 0 }
   claim result.size == free.size and every at, gap in free { 0 <= result[at] <= gap.places }
 
   // There are never more idle places than children waiting, and none is unwanted while a child is
@@ -28,6 +29,9 @@ fn pair(free: [Gap], waiting: Set<Str>) -> List<Int> {
 
   var paired = List.filled(free.size, 0), left = Int(waiting.size), served = Set<Str>()
   for at, gap in free {
+    invariant paired.size == free.size and left >= 0 and paired.sum() + left == waiting.size
+    invariant every i, count in paired { 0 <= count <= 1 and (i < at or count == 0) }
+
     if left > 0 and gap.child is some(child) and waiting.has(child) and served.add(child) {
       paired[at] = 1
       left -= 1
@@ -35,6 +39,10 @@ fn pair(free: [Gap], waiting: Set<Str>) -> List<Int> {
   }
 
   for at, gap in free {
+    invariant paired.size == free.size and left >= 0 and paired.sum() + left == waiting.size
+    invariant every i, count in paired { 0 <= count <= free[i].places }
+    invariant left == 0 or every i in 0..at { paired[i] == free[i].places }
+
     more = min(gap.places - paired[at], left)
     paired[at] += more
     left -= more
@@ -63,7 +71,7 @@ pub fn mark_unwanted(edit vacancies: [Vacancy], offers: [Offer], waits: [Wait], 
     edit diary = diaries.get_or_insert(vacancy.grade, Diary {})
     last = Gap {
       vacancy: at,
-      places: Size(vacancy.places),
+      places: vacancy.places,
       until: as_of.day_number(),
       hold: none,
       child: none,

@@ -44,7 +44,7 @@ fn link_of(offer: Attempt) -> Link {
     limit: if offer.unwanted_days_before > 0 {
       0
     } else if is_move {
-      offer.days_waited.map(days => u32(days))
+      offer.days_waited
     } else {
       none
     },
@@ -67,6 +67,15 @@ fn find_in(edit chain: Chain, number: Int, opening_day: Date) -> List<SlowOffer>
     if step.move is some(move) {
       is_pushed = ends_pushed(links_of((old chain.steps)[..at + 1]), opening_day)
       chain.steps[at].move?.timing == if is_pushed { :pushed_late } else { move.timing }
+    }
+  }
+
+  // With waiting lists, a move that was first requested after opening day is never pushed.
+  claim every at, step in old chain.steps {
+    if step.offers.last() is some(offer)
+        and offer.days_waited is not none
+        and (offer.asked else offer.made).day_number() > opening_day.day_number() {
+      chain.steps[at].move?.timing == step.move?.timing
     }
   }
 

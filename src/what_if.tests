@@ -136,7 +136,11 @@ fn judge_swap(
       days_out,
       days_over: days_out - found.slow_after,
       asked,
-      days_waited: if found.has_lists() { time.days_between(asked else made, made) } else { none },
+      days_waited: if found.has_lists() {
+        u32(time.days_between(asked else made, made))
+      } else {
+        none
+      },
     }
 
     blames.push(Blame { swap: number, step: at + 1, place: move.to, offer, alone: 1 })
