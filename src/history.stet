@@ -180,12 +180,10 @@ fn is_needless(request: Request, child: Child, offers: [Offer]) -> Bool {
       and date <= (stay.end?.date else date)
   })
 
-  has_place or child.offers.any(id => {
-    offer = offers[id]
-    offer.grade == grade
-      and offer.made < date
-      and (date < offer.ended or offer.outcome == :unanswered)
-  })
+  // Only the latest offer from a grade can still be out.
+  earlier = child.offers[..child.offers.partition_point(id => offers[id].made < date)]
+  latest = offers[earlier.last_where(id => offers[id].grade == grade) else return has_place]
+  has_place or date < latest.ended or latest.outcome == :unanswered
 }
 
 // Offers of a place that the child already has, which only a later record may show. Nothing says

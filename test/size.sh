@@ -68,6 +68,12 @@ log 'BEGIN {
 }'
 check "every place in one grade free for months, as its list grows" "in 100,000 chains"
 
+log 'BEGIN {
+  split("request offer refusal", events)
+  for (n = 0; n < 100000; n++) for (e = 1; e <= 3; e++) printf "%d-01-%02d,%s,ann,S0,0\n", 2026 + int(n / 25), 1 + n % 25, events[e]
+}'
+check "one child who asks again and again" "0 requests still open, 0 offers with no request"
+
 seats 100001 1 20
 log 'BEGIN { for (n = 0; n < 100000; n++) row(0, "acceptance", n, n, 0, "S" n + 1) }'
 check "one long chain in a day, from over capacity" "Chain 1: 100,000 moves"
