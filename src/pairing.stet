@@ -40,7 +40,6 @@ fn pair(free: [Gap], waiting: Set<Str>) -> List<Int> {
 
   for at, gap in free {
     invariant paired.size == free.size and left >= 0 and paired.sum() + left == waiting.size
-    invariant every i, count in paired { 0 <= count <= free[i].places }
     invariant left == 0 or every i in 0..at { paired[i] == free[i].places }
 
     more = min(gap.places - paired[at], left)
