@@ -117,3 +117,31 @@ pub fn draw_asks(edit rng: random.Rng) -> List<Ask> {
     },
   })
 }
+
+// The draws above seldom pass a place through several offers while its list comes and goes. These
+// keep to Spare, where most offers soon expire, and to Ash, which the children move from.
+pub fn draw_with_lists(edit rng: random.Rng) -> (List<Row>, List<Ask>) {
+  if rng.below(3) == 0 {
+    return (copy draw(edit rng)[..rng.below(41)], draw_asks(edit rng))
+  }
+
+  children = Child.all.first_items(any_of([3, 6], edit rng))
+  grades = [Grade.spare, :spare, :spare, :ash]
+  rows = List.filled_by(4 + rng.below(12), _ => {
+    day = rng.below(8)
+    event: Event = if rng.below(12) < day - 2 { :move(:ash) } else { :offer(rng.below(5)) }
+    Row {
+      day,
+      child: any_of(children, edit rng),
+      family: none,
+      grade: any_of(grades, edit rng),
+      event,
+    }
+  })
+
+  asks = draw_asks(edit rng).first_items(4 + rng.below(12)).map(ask => {
+    Ask { ..ask, child: any_of(children, edit rng), grade: any_of(grades, edit rng) }
+  })
+
+  (rows, asks)
+}

@@ -80,8 +80,7 @@ test "drawn records have the same unwanted days as the plain version" (
   release: Release,
 ) {
   var rng = random.new(seed)
-  rows = jumble.draw(edit rng)[..rng.below(41)]
-  asks = jumble.draw_asks(edit rng)
+  (rows, asks) = jumble.draw_with_lists(edit rng)
   texts = rows.map(row => row.line()) + asks.map(ask => ask.line())
   all = records_of(texts.map(line => line[..]))
   district = small_district()

@@ -521,10 +521,12 @@ test "the rules hold for evenly drawn records" (seed: u64, options: Options) {
   check_rules(jumble.draw(edit rng), options)
 }
 
-test "the rules hold for evenly drawn records with waiting lists" (seed: u64, options: Options) {
+test "the rules hold for drawn records with waiting lists" (seed: u64, options: Options) {
   var rng = random.new(seed)
-  rows = jumble.draw(edit rng)[..1 + rng.below(40)]
-  check_rules(rows, options, jumble.draw_asks(edit rng))
+  for _ in 0..5 {
+    (rows, asks) = jumble.draw_with_lists(edit rng)
+    check_rules(rows, options, asks)
+  }
 }
 
 // The moves of each chain, and of each swap.

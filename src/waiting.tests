@@ -69,8 +69,7 @@ test "a cancellation by a child who isn't waiting changes nothing" {
 
 test "drawn records give the same waits as the plain version" (seed: u64, release: Release) {
   var rng = random.new(seed)
-  rows = jumble.draw(edit rng)[..rng.below(41)]
-  asks = jumble.draw_asks(edit rng)
+  (rows, asks) = jumble.draw_with_lists(edit rng)
   texts = rows.map(row => row.line()) + asks.map(ask => ask.line())
   found = follow(traced(texts.map(line => line[..]), release)).waits.map(wait => {
     "{wait.student} {small_district().name(wait.grade)} {span(wait)}"
