@@ -2,14 +2,11 @@
 
 ## Open questions about the spec
 
-- **Does a child have a place that only a later record shows?** We say so, as we do for offers. So a
-  request changes nothing if the child's first other record there is a withdrawal, or a move out, on
-  that day or later. We could go by the earlier records alone, and leave that child waiting.
-- **Has a child gone on waiting if their offer came before its place did?** For blame we say so:
-  saved days are cut to those from the request until the place came free. We could stop at the
-  offer, where the child leaves the list, and so blame less.
-- **Can a cancellation set the report's last date if no file has a request?** We say so, and the
-  text report is otherwise as it is without lists. We could leave such cancellations out.
+- **What does a cut close when it's larger than the grade's free places?** The ticket closes only
+  places with no offer out. But a place that stayed on offer would be a vacancy with no empty place
+  behind it, against rule 3, and its refusal would then end a chain, against rule 2. So the rest of
+  the cut closes places on offer, on the cut's date, and their offers stay out with no place behind
+  them. If rules 2 and 3 were relaxed, such a place could last until its offer is answered.
 
 ## Rules that must always hold
 
@@ -25,6 +22,7 @@
    first requested after opening day.
 7. The order of the files, and of the rows in them, doesn't change the chains.
 8. Requests and cancellations never change which moves make up a chain or a swap.
+9. A closed place is never filled, and gathers no days after its cut.
 
 ## Other rules that a user would notice
 
@@ -74,6 +72,19 @@
   mistake may be in another record.
 - If two records add the same number of places to a grade on one day, both count, and the second is
   listed as a problem. To add those places with no warning, give their total in one record.
+- Two equal cuts to a grade on one day also both count, and the second is listed as a problem.
+- A cut lowers capacity from its date, and closes a place for each empty one that the grade loses.
+  Free places go first, newest first, and then places on offer, newest first. What's left of the cut
+  makes the grade overfull. Adding places later opens new ones, and reopens none.
+- A day's cuts come after its added places, and before its other records. So a place is still on
+  offer at the cut if its offer is answered, or expires, that day.
+- An offer whose place is closed stays out, and goes on as one with no free place behind it. The
+  closed place shows it as cut short. It isn't listed as promised twice, since it had a place when
+  it was made.
+- A cut that takes capacity below zero is refused, unless it's after the report's date. A grade's
+  cuts on one day are taken smallest first, and the first to go below zero is named.
+- A `places` of `-0` adds no places, as `0` does, and isn't a cut.
+- The table of cuts gives each cut's own size, even if it closed fewer places.
 - An offer can be answered on the day that it expires, and its place can be offered again that day.
   One with no deadline stays out until it's answered.
 - Within a day, places come free before they're offered, so a whole chain can pass in one day.
@@ -83,13 +94,16 @@
   place that was most recently put on offer to another child. If there's none, the grade goes over
   capacity, and the move starts a chain of its own.
 - A chain over capacity starts on the day of its offer, even if that offer first lost a place to
-  another child. The days for which it had the first place are lost in both chains, once for each.
+  another child or to a cut. The days for which it had the first place count in both chains, once
+  for each.
 - A child who takes a place from another's offer gets no days from before that offer had it. The
   other offer then waits for the next vacancy.
 - A swap counts as done all at once, so it never makes a grade overfull, even for a few days.
 - Places that are empty in the seats file count as open from the report's first date. Requests and
-  cancellations can set its last date, but its first only if there are no other records.
-- A chain's days lost leave out a last place that's still open, whose days are shown by themselves.
+  cancellations can set its last date, but its first only if there are no other records. A
+  cancellation can do so even if no file has a request.
+- A chain's days lost leave out a last place that's still open or was closed, whose days are shown
+  by themselves.
 - A move is blamed on each slow offer that was enough by itself to make it late. If none was, all
   the slow offers that led to it share the blame, except any whose saved days were all stopped
   before it. Days that a place was held twice aren't an offer's.
@@ -103,6 +117,8 @@
 - A request for a place that the child has, or has on offer, changes nothing. Nor does a
   cancellation by a child who isn't waiting. Neither is listed as a problem. A child has a place
   until their withdrawal's own date, even if that's brought forward.
+- A child has a place even if only a later record shows it. So a request changes nothing if the
+  child's first other record there is a withdrawal, or a move out, on that day or later.
 - An offer to a child who isn't waiting has no request, and counts as asked for that day. The
   summary counts every such offer, even one that's in no chain or that only an acceptance shows.
 - Each evening, a grade's places with no offer out are paired with its waiting children, one each.
@@ -114,3 +130,5 @@
 - Days that earlier offers could have saved don't carry past a day on which the chain's place was
   unwanted. At an accepted offer, they're cut to the days that its child had already waited when the
   place came free for it, and stay cut. That goes for one offer's days, and for several together.
+- For blame, a child whose offer came before its place did has gone on waiting until the place came
+  free, though they left the list at the offer.
