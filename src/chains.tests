@@ -4,7 +4,7 @@ import ./records { Records }
 fn link(all: Records) -> List<Chain> {
   district = small_district()
   past = history.trace(all.of_children, district, june(30), :on_acceptance)
-  replay = ledger.replay(district, past, all.added, june(1))
+  replay = ledger.replay(district, past, all.capacity_changes, june(1))
   Linker.new(district, past, replay, none, Calendar {
     as_of: june(30),
     opening_day: june(30),

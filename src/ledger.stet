@@ -2,7 +2,7 @@
 import time { Date }
 import ./district { District, GradeId }
 import ./history { History, Leaving, OfferId, Outcome }
-import ./records { AddedPlaces }
+import ./records { CapacityChange }
 import ./sheet { BadInput }
 import ./stock { Cause, Hold, Stock, Vacancy, fills, opens }
 import ./swaps { Finder, Transfer }
@@ -102,16 +102,16 @@ fn index_by_move(history: History) -> Map<OfferId, LeavingId> {
 }
 
 // Within a day, places come free before they're offered.
-type Entry = capacity(AddedPlaces) | leaving(LeavingId) | answer(OfferId) | offer(OfferId)
+type Entry = capacity(CapacityChange) | leaving(LeavingId) | answer(OfferId) | offer(OfferId)
 
-fn agenda(history: History, added: [AddedPlaces]) -> List<(Date, Entry)> {
+fn agenda(history: History, changes: [CapacityChange]) -> List<(Date, Entry)> {
   claim is_by_date(result)
   claim every (date, entry) in result { is_dated(entry, date, history) }
   claim has_every_offer(result, history)
 
   var entries = List<(Date, Entry)>()
-  for each_added in added.sorted_by(it => (it.grade, it.places)) {
-    entries.push((each_added.date, :capacity(each_added)))
+  for change in changes.sorted_by(it => (it.grade, it.places)) {
+    entries.push((change.date, :capacity(change)))
   }
 
   for id, leaving in history.leavings { entries.push((leaving.date, :leaving(id))) }
@@ -136,7 +136,12 @@ fn agenda(history: History, added: [AddedPlaces]) -> List<(Date, Entry)> {
 }
 
 // `start` is the date of the first record.
-pub fn replay(district: District, history: History, added: [AddedPlaces], start: Date) -> Replay {
+pub fn replay(
+  district: District,
+  history: History,
+  changes: [CapacityChange],
+  start: Date,
+) -> Replay {
   proved require history.frees_at_most_one() and history.frees_by_moves() and history.is_in_order()
 
   // Each accepted move fills exactly one place, and no other offer fills any.
@@ -171,7 +176,7 @@ pub fn replay(district: District, history: History, added: [AddedPlaces], start:
     if ledger.stocks[grade].pool.has_room() { ledger.changed.push_back(grade) }
   }
 
-  entries = agenda(history, added)
+  entries = agenda(history, changes)
   days = entries.chunks_by(entry => entry.0)
   proof days_are_in_order(entries)
   prove every offer in history.offers {

@@ -6,7 +6,7 @@ fn story(lines: [Str], release: Release = :on_acceptance) -> List<Text> {
   district = small_district()
   all = records_of(lines)
   past = history.trace(all.of_children, district, june(30), release)
-  result = replay(district, past, all.added, june(1))
+  result = replay(district, past, all.capacity_changes, june(1))
 
   var told = List<Text>()
   for vacancy in result.vacancies {

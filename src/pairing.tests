@@ -86,7 +86,7 @@ test "drawn records have the same unwanted days as the plain version" (
   district = small_district()
   past = history.trace(all.of_children, district, june(20), release)
 
-  var found = ledger.replay(district, past, all.added, june(1)).vacancies
+  var found = ledger.replay(district, past, all.capacity_changes, june(1)).vacancies
   var expected = copy found
   mark_unwanted(edit found, past.offers, waiting.follow(past).waits, june(20))
 

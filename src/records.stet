@@ -37,9 +37,9 @@ pub data Record {
 
 pub fn Record.is_about_waiting(self) -> Bool { @event is :request(_) | :cancellation }
 
-pub data AddedPlaces { date: Date, grade: GradeId, places: u32, source: Source }
+pub data CapacityChange { date: Date, grade: GradeId, places: u32, source: Source }
 
-pub data Records { of_children: List<Record> = [], added: List<AddedPlaces> = [] }
+pub data Records { of_children: List<Record> = [], capacity_changes: List<CapacityChange> = [] }
 
 fn kind_named(name: Str) -> Kind? {
   word = unicode.name_key(name).replace(" ", "_").replace("-", "_")
@@ -101,7 +101,7 @@ fn Records.add_row(edit self, row: Sheet, kind: Kind, district: District) {
     :cancellation => :cancellation
     :capacity => {
       places = row.count("places")
-      return @added.push(AddedPlaces { date, grade, places, source: row.source() })
+      return @capacity_changes.push(CapacityChange { date, grade, places, source: row.source() })
     }
   }
 
@@ -128,7 +128,7 @@ pub fn Records.add_file(edit self, file: Str, text: Str, district: District) {
 // request or a cancellation sets that only if there's nothing else.
 pub fn Records.period(self) -> (Date, Date)? {
   dates = @of_children.map(record => (record.is_about_waiting(), record.date))
-    + @added.map(added => (false, added.date))
+    + @capacity_changes.map(change => (false, change.date))
   ((try dates.min()).1, (try dates.max_by(it => it.1)).1)
 }
 
@@ -136,5 +136,5 @@ pub fn Records.has_request(self) -> Bool { @of_children.any(record => record.eve
 
 pub fn Records.forget_after(edit self, last: Date) {
   @of_children.retain(record => record.date <= last)
-  @added.retain(added => added.date <= last)
+  @capacity_changes.retain(change => change.date <= last)
 }

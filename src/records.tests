@@ -18,7 +18,7 @@ test "one file can hold every kind of record" {
   expect all.of_children.map(record => record.event)
     == [Event.offer(june(9)), :refusal, :expiry, :acceptance(1), :withdrawal]
   source = Source { file: "log.csv", line: 7 }
-  expect all.added == [AddedPlaces { date: june(1), grade: 2, places: 3, source }]
+  expect all.capacity_changes == [CapacityChange { date: june(1), grade: 2, places: 3, source }]
   expect all.period() == (june(1), june(6))
 }
 

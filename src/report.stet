@@ -8,7 +8,7 @@ import ./history { Doubt, History, OfferId, Overlap, Release }
 import ./idle { IdleGrade, NeverOffered }
 import ./ledger { Promise, Replay }
 import ./pairing
-import ./records { AddedPlaces, Records }
+import ./records { CapacityChange, Records }
 import ./slow { SlowOffer }
 import ./waiting { Lists }
 import ./waiting_lists { WaitingList }
@@ -84,7 +84,7 @@ pub fn build(district: District, take all: Records, settings: Settings) -> Repor
   as_of = settings.as_of else last_record
 
   past = history.trace(take all.of_children, district, as_of, settings.release)
-  var replay = ledger.replay(district, past, all.added, first_record)
+  var replay = ledger.replay(district, past, all.capacity_changes, first_record)
   lists: Lists? = if has_lists { waiting.follow(past) } else { none }
   if lists is some(it) {
     pairing.mark_unwanted(edit replay.vacancies, past.offers, it.waits, as_of)
@@ -93,13 +93,13 @@ pub fn build(district: District, take all: Records, settings: Settings) -> Repor
   Settings { opening_day, slow_after, .. } = settings
   calendar = Calendar { as_of, opening_day, slow_after }
   var found = assemble(district, past, replay, lists, first_record, calendar)
-  found.doubts.append(list_repeats(all.added, district))
+  found.doubts.append(list_repeats(all.capacity_changes, district))
   found
 }
 
 // Two records that add the same places may be one that was read twice, or may both be real.
-fn list_repeats(added: [AddedPlaces], district: District) -> List<Doubt> {
-  in_order = added.sorted_by(it => (it.date, it.grade, it.places))
+fn list_repeats(changes: [CapacityChange], district: District) -> List<Doubt> {
+  in_order = changes.sorted_by(it => (it.date, it.grade, it.places))
   var doubts = List<Doubt>()
   for same in in_order.chunks_by(it => (it.date, it.grade, it.places)) {
     for repeat in same[1..] {
