@@ -1,7 +1,10 @@
 // The places in one grade of one school: how many there are, how many are taken, and what has
 // become of each vacancy. Vacancies are numbered from 0 in the order in which they opened.
 
-pub type State = free | on_offer | filled
+pub type State = free | on_offer | filled | closed
+
+// What a cut closed. Those that had ever been offered go by number, and by the state they were in.
+pub data Closed { never_offered: Int, free: List<Size>, on_offer: List<Size> }
 
 pub type Pool {
   pub readonly capacity: Int,
@@ -17,7 +20,8 @@ pub type Pool {
   search_from: Size,
 }
   // There's exactly one vacancy for each empty place, and none in a full or overfull grade.
-  claim @never_offered + @states.count(state => state != :filled) == max(@capacity - @enrolled, 0)
+  claim @never_offered + @states.count_of(:free) + @states.count_of(:on_offer)
+    == max(@capacity - @enrolled, 0)
   claim @enrolled >= 0 and @never_offered >= 0
   claim @search_from <= @states.size and every at in 0..@search_from { @states[at] != :free }
 
@@ -41,6 +45,34 @@ pub fn Pool.add_capacity(edit self, places: u32) -> Int {
   @capacity += places
   @never_offered += opened
   opened
+}
+
+// Closes a vacancy for each empty place that's lost, newest first. One that's on offer goes only if
+// the free ones aren't enough.
+pub fn Pool.cut(edit self, places: Int) -> Closed {
+  require 0 <= places <= @capacity
+
+  lost = min(places, max(@capacity - @enrolled, 0))
+  never_offered = min(lost, @never_offered)
+  @capacity -= places
+  @never_offered -= never_offered
+  free = close_newest(edit @states, :free, lost - never_offered)
+  on_offer = close_newest(edit @states, :on_offer, lost - never_offered - free.size)
+  Closed { never_offered, free, on_offer }
+}
+
+// Closes up to `count` of the vacancies that are in this state, and returns their numbers.
+fn close_newest(edit states: [State], state: State, count: Int) -> List<Size> {
+  var numbers = List<Size>()
+  for number in reverse 0..states.size {
+    if numbers.size == count { break }
+    if states[number] == state {
+      states[number] = :closed
+      numbers.push(number)
+    }
+  }
+
+  numbers
 }
 
 // Takes one child off the roll, and returns whether that opens a vacancy.

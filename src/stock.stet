@@ -13,6 +13,7 @@ pub data Hold {
   since: Date,
   until: Date,
   was_overtaken: Bool = false,  // another child accepted the same place first
+  was_closed: Bool = false,     // a cut closed the place first
   unwanted_before: Int = 0,     // days since the place opened, or since the hold before this one
 }
 
@@ -23,14 +24,18 @@ pub data Vacancy {
   places: Int = 1,  // Places that opened together share a Vacancy until they're offered.
   holds: List<Hold> = [],
   filled_by: OfferId? = none,
+  closed: Date? = none,     // by a cut
   unwanted_after: Int = 0,  // days since the last hold, if any, added up over its places
 }
+
+pub fn Vacancy.is_open(self) -> Bool { @filled_by is none and @closed is none }
 
 pub type Stock {
   grade: GradeId,
   pub readonly pool: Pool,
   pub readonly offered: List<Vacancy> = [],  // by their numbers in the pool
   pub readonly never_offered: Deque<Vacancy> = Deque(),
+  closed_unoffered: List<Vacancy> = [],  // in the order in which they closed
 }
   claim @offered.size == @pool.states.size and every number, vacancy in @offered {
     vacancy.places == 1 and (vacancy.filled_by is none) == (@pool.states[number] != :filled)
@@ -78,6 +83,33 @@ pub fn Stock.add_capacity(edit self, added: u32, today: Date) -> Bool {
   if places == 0 { return false }
   @never_offered.push_back(Vacancy { grade: @grade, opened: today, cause: :added_capacity, places })
   true
+}
+
+// Returns the offers whose places it closes.
+pub fn Stock.cut(edit self, places: Int, today: Date) -> List<OfferId> {
+  closed = @pool.cut(places)
+  var left = closed.never_offered
+  while left > 0 {
+    var newest = @never_offered.pop_back() else panic("the pool counts the same vacancies")
+    count = min(newest.places, left)
+    @closed_unoffered.push(Vacancy { ..newest, places: count, closed: today })
+    left -= count
+    newest.places -= count
+    if newest.places > 0 { @never_offered.push_back(newest) }
+  }
+
+  for number in closed.free { @offered[number].closed = today }
+
+  var displaced = List<OfferId>()
+  for number in closed.on_offer {
+    @offered[number].closed = today
+    edit hold = @offered[number].holds.last() else panic("the vacancy was on offer")
+    hold.until = today
+    hold.was_closed = true
+    displaced.push(hold.offer)
+  }
+
+  displaced
 }
 
 // Takes one child off the roll, and returns whether that opens a vacancy.
@@ -170,13 +202,14 @@ pub fn Stock.overfill(edit self) {
   @pool.overfill()
 }
 
+// Of those that were ever free at the same time, the one that an offer would take comes first.
 pub fn Stock.into_vacancies(take self) -> List<Vacancy> {
   // There's exactly one open vacancy for each empty place.
-  claim result.sum(vacancy => if vacancy.filled_by is none { vacancy.places } else { 0 })
+  claim result.sum(vacancy => if vacancy.is_open() { vacancy.places } else { 0 })
     == max(old @pool.capacity - old @pool.enrolled, 0)
   claim every move: OfferId { fills(result, move) == fills(old @offered, move) }
   claim every move: OfferId { opens(result, move) == (old self).opens(move) }
 
-  Stock { offered, never_offered, .. } = take self
-  offered + never_offered.into_list()
+  Stock { offered, never_offered, closed_unoffered, .. } = take self
+  offered + never_offered.into_list() + closed_unoffered.reversed()
 }
