@@ -18,7 +18,7 @@ pub Place is Shown {
   fn text(self) -> Text { "{@school} grade {@grade}" }
 }
 
-pub type Outcome = unanswered | declined | expired | accepted | overtaken
+pub type Outcome = unanswered | declined | expired | accepted | overtaken | closed
 
 // One offer of a step's place. `since` is later than `made` if the offer came before the vacancy.
 // With waiting lists, no hurry here or earlier in the chain could have ended it before its request.
@@ -71,11 +71,12 @@ pub data Step {
   opened: Date,
   freed_by: OfferId?,  // none at the start of a chain
   offers: List<Attempt>,
-  move: Move?,  // none if the place is still open
+  move: Move?,  // none if the place is still open, or was closed
   idle_days: Int,
   offer_days: Int,
   held_twice_days: Int,
   unwanted_days: Int,  // These aren't lost.
+  closed: Date?,
 }
 
 pub Step is Json {
@@ -86,7 +87,7 @@ pub Step is Json {
 pub fn Step.days_lost(self) -> Int { @idle_days + @offer_days + @held_twice_days }
 
 pub type Start = empty_at_start | added_capacity | withdrawal | over_capacity
-pub type Ending = still_open | no_old_place | still_held | overfull
+pub type Ending = still_open | no_old_place | still_held | overfull | closed
 
 pub data Opening {
   date: Date,
@@ -228,7 +229,7 @@ fn Linker.follow(self, take opening: Opening, take first: Step, by: OfferId?) ->
     moves: moves.size,
     families: count_families(moves),
     days_lost: steps.sum(step => if step.move is none { 0 } else { step.days_lost() }),
-    ending: @ending(last_move),
+    ending: if steps[steps.size - 1].closed is none { @ending(last_move) } else { :closed },
     steps,
   }
 }
@@ -300,7 +301,7 @@ fn Linker.step(self, vacancy: Vacancy) -> Step {
     }
 
   move = vacancy.filled_by.map(id => @move(id))
-  end = move?.accepted else @calendar.as_of
+  end = move?.accepted else vacancy.closed else @calendar.as_of
   spans = vacancy.holds.map(hold => days.Span {
     since: hold.since.day_number(),
     until: hold.until.day_number(),
@@ -333,6 +334,7 @@ fn Linker.step(self, vacancy: Vacancy) -> Step {
       0
     },
     move,
+    closed: vacancy.closed,
   }
 }
 
@@ -362,6 +364,7 @@ fn Linker.attempt(self, hold: Hold, share: days.Share) -> Attempt {
   offer = @history.offers[hold.offer]
   outcome: Outcome = match offer.outcome {
     _ if hold.was_overtaken => :overtaken
+    _ if hold.was_closed => :closed
     :unanswered => :unanswered
     :declined => :declined
     :expired => :expired

@@ -38,7 +38,7 @@ pub fn short_name(at: Place) -> Text {
 
 // Turns lines such as "3 accept ann Ash Twin/2" into CSV. The number is a day in June. The fifth
 // word is an acceptance's old place, the day that an offer expires, or a rank such as "#2".
-// "3 capacity 2 Ash" adds places, and "ann@Sato" is ann of the Sato family.
+// "3 capacity 2 Ash" adds places, -2 cuts them, and "ann@Sato" is ann of the Sato family.
 pub fn to_csv(lines: [Str]) -> Text {
   var text = "date,event,student,family,places,school,grade,from_school,from_grade,expires,rank\n"
   for line in lines {

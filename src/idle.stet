@@ -7,13 +7,13 @@ pub data IdleGrade {
   place: Place,
   filled: Int = 0,
   still_open: Int = 0,
-  idle_days_until_filled: Int = 0,
+  idle_days_until_filled: Int = 0,  // or until closed
   idle_days_still_open: Int = 0,
   offer_days: Int = 0,
   unwanted_days: Int = 0,
 }
 
-pub data NeverOffered { opening: Opening, unwanted_days: Int }
+pub data NeverOffered { opening: Opening, unwanted_days: Int, closed: Date? = none }
 
 pub data TooManyDays {}
 
@@ -28,12 +28,17 @@ pub fn by_grade(all: [Chain], never_offered: [NeverOffered], as_of: Date) -> Lis
     }
   }
 
-  for NeverOffered { opening, unwanted_days } in never_offered {
+  for NeverOffered { opening, unwanted_days, closed } in never_offered {
     edit grade = grades.get_or_insert(opening.place, IdleGrade { place: opening.place })
-    days = opening.places * time.days_between(opening.date, as_of) - unwanted_days
-    grade.still_open += opening.places
-    grade.idle_days_still_open = grade.idle_days_still_open.checked_add(days)
-      else fail TooManyDays {}
+    days = opening.places * time.days_between(opening.date, closed else as_of) - unwanted_days
+    if closed is none { grade.still_open += opening.places }
+    edit idle_days = if closed is none {
+      grade.idle_days_still_open
+    } else {
+      grade.idle_days_until_filled
+    }
+
+    idle_days = idle_days.checked_add(days) else fail TooManyDays {}
     grade.unwanted_days = grade.unwanted_days.checked_add(unwanted_days) else fail TooManyDays {}
   }
 
@@ -49,11 +54,11 @@ pub fn by_grade(all: [Chain], never_offered: [NeverOffered], as_of: Date) -> Lis
 fn IdleGrade.add_step(edit self, step: Step) {
   @offer_days += step.offer_days
   @unwanted_days += step.unwanted_days
-  if step.move is none {
+  if step.move is not none { @filled += 1 }
+  if step.move is none and step.closed is none {
     @still_open += 1
     @idle_days_still_open += step.idle_days
   } else {
-    @filled += 1
     @idle_days_until_filled += step.idle_days
   }
 }

@@ -42,9 +42,17 @@ test "a total that's too large to count is refused" {
 
   as_of = Date.of(9999, 12, 31) else panic("that's a date")
   unwanted_days = each(0, opening.places * time.days_between(date, as_of))
+  closed = each(none, some(as_of))
   expect by_grade(
     [],
-    List.filled(1000, NeverOffered { opening, unwanted_days }),
+    List.filled(1000, NeverOffered { opening, unwanted_days, closed }),
     as_of,
   ) fails TooManyDays {}
+}
+
+test "a closed place is neither filled nor open, and its days stop at the cut" {
+  found = report_of(["1 capacity 3 Ash", "3 offer ann Ash 7", "11 capacity -3 Ash"])
+  expect found.idle.filter(grade => grade.place.school == "Ash")
+    == [IdleGrade { place: place("Ash"), idle_days_until_filled: 3 * 10 - 4, offer_days: 4 }]
+  expect found.never_offered.map(it => it.place) == [place("Spare")]
 }

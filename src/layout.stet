@@ -182,6 +182,7 @@ fn Page.chain(edit self, number: Int, chain: Chain) {
       "Stuck here: {mover(last)} still holds a place at {place}."
     }
     :overfull => "Ends here: {mover(last)} left an overfull grade, so no place opened."
+    :closed => "Ends here: this place was closed on {last.closed else panic("the ending says so")}."
   })
 }
 
@@ -195,7 +196,8 @@ fn cost(step: Step) -> Text {
   ]
   if step.move is none {
     total = days(step.days_lost() + step.unwanted_days)
-    return "open for {total}{breakdown(shares[..] + [(step.unwanted_days, "unwanted")])}"
+    state = if step.closed is none { "open for" } else { "closed after" }
+    return "{state} {total}{breakdown(shares[..] + [(step.unwanted_days, "unwanted")])}"
   }
 
   unwanted = if step.unwanted_days > 0 {
@@ -220,6 +222,7 @@ fn offer(attempt: Attempt, has_lists: Bool) -> Text {
   outcome = match attempt.outcome {
     :unanswered => "no answer in {days(attempt.days_out)}"
     :overtaken => "taken by another child {after}"
+    :closed => "cut short {after}"
     :declined | :expired | :accepted => "{attempt.outcome.name} {after}"
   }
 

@@ -101,8 +101,13 @@ fn index_by_move(history: History) -> Map<OfferId, LeavingId> {
   frees
 }
 
-// Within a day, places come free before they're offered.
-type Entry = capacity(CapacityChange) | leaving(LeavingId) | answer(OfferId) | offer(OfferId)
+// Within a day, capacity changes first, and places come free before they're offered.
+type Entry =
+  | capacity(CapacityChange)
+  | cuts(List<CapacityChange>)  // all of one grade's, so that its vacancies are searched once
+  | leaving(LeavingId)
+  | answer(OfferId)
+  | offer(OfferId)
 
 fn agenda(history: History, changes: [CapacityChange]) -> List<(Date, Entry)> {
   claim is_by_date(result)
@@ -110,8 +115,13 @@ fn agenda(history: History, changes: [CapacityChange]) -> List<(Date, Entry)> {
   claim has_every_offer(result, history)
 
   var entries = List<(Date, Entry)>()
-  for change in changes.sorted_by(it => (it.grade, it.places)) {
-    entries.push((change.date, :capacity(change)))
+  in_order = records.in_order(changes)
+  for added in in_order.filter(it => not it.is_cut()) {
+    entries.push((added.date, :capacity(added)))
+  }
+
+  for cuts in in_order.filter(it => it.is_cut()).chunks_by(it => (it.date, it.grade)) {
+    entries.push((cuts[0].date, :cuts(cuts)))
   }
 
   for id, leaving in history.leavings { entries.push((leaving.date, :leaving(id))) }
@@ -253,10 +263,11 @@ fn Ledger.run_day(edit self, entries: [Entry]) {
     match entry {
       :capacity(added) => {
         @to_review.push_back(added.grade)
-        if @stocks[added.grade].add_capacity(added.places, @today) {
+        if @stocks[added.grade].add_capacity(u32(added.places), @today) {
           @changed.push_back(added.grade)
         }
       }
+      :cuts(cuts) => @cut(cuts)
       :leaving(id) => @leave_if_due(id)
       :answer(id) => {
         answered.push(id)
@@ -291,6 +302,25 @@ fn Ledger.run_day(edit self, entries: [Entry]) {
     invariant @has_moved_on(settled)
 
     @answer(id)
+  }
+}
+
+// An offer whose place is closed stays out, and waits for another.
+fn Ledger.cut(edit self, cuts: [CapacityChange]) {
+  grade = cuts[0].grade
+  var places = 0
+  for cut in cuts {
+    places -= cut.places
+    capacity = @stocks[grade].pool.capacity - places
+    if capacity < 0 {
+      message = "this cut leaves {@district.name(grade)} with a capacity of {capacity}"
+      fail BadInput { source: cut.source, message }
+    }
+  }
+
+  for id in @stocks[grade].cut(places, @today) {
+    :holding(_) = @statuses[id] else panic("the offer held that place")
+    @wait(id)
   }
 }
 

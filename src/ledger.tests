@@ -24,7 +24,8 @@ fn story(lines: [Str], release: Release = :on_acceptance) -> List<Text> {
       ", {past.offers[hold.offer].student} {hold.since.day}-{hold.until.day}{mark}"
     })
 
-    told.push("{vacancy.places} at {school} on {vacancy.opened.day}{holds.join("")}")
+    closed = vacancy.closed.map(date => ", closed {date.day}") else ""
+    told.push("{vacancy.places} at {school} on {vacancy.opened.day}{holds.join("")}{closed}")
   }
 
   told
@@ -219,4 +220,51 @@ test "a child can leave a grade just when it has one, however they go" (
 test "a child's second move in a day doesn't go ahead of the first, to free a place for it" {
   lines = ["1 accept ann Ash", "1 accept ann Birch", "2 withdraw ann Ash"]
   expect story(lines) == story(lines, :on_withdrawal)
+}
+
+test "a cut comes after its day's added places, and before its withdrawals and offers" {
+  expect story([
+    "1 withdraw zed Ash",
+    "2 accept ann Ash",
+    "2 withdraw yan Ash",
+    "2 capacity -3 Ash",
+    "2 capacity 2 Ash",
+  ]) == ["1 at Ash on 2, ann 2-2 in", "1 at Ash on 1, closed 2", "2 at Ash on 2, closed 2"]
+}
+
+test "a cut passes over a place on offer, even if that's answered the same day" {
+  expect story([
+    "1 capacity 2 Ash",
+    "2 offer ann Ash 3",
+    "2 offer bo Ash 5",
+    "5 capacity -1 Ash",
+    "6 accept cy Ash",
+  ]) == ["1 at Ash on 1, ann 2-3, closed 5", "1 at Ash on 1, bo 2-5, cy 6-6 in"]
+}
+
+test "a cut to a full grade makes it overfull" {
+  expect story(["1 capacity -1 Ash", "2 withdraw zed Ash", "3 withdraw yan Ash"])
+    == ["1 at Ash on 3", "zed opens nothing"]
+}
+
+test "an offer whose place is cut goes on as one with no place behind it" {
+  cut: List<Str> = ["1 withdraw zed Ash", "2 offer ann Ash", "5 capacity -1 Ash"]
+  closed = "1 at Ash on 1, ann 2-5, closed 5"
+  expect story(cut) == [closed]
+  expect story(cut + ["{each(5, 7)} refusal ann Ash"]) == [closed]
+  expect story(cut + ["{each(5, 7)} accept ann Ash"]) == [closed, "ann overfills"]
+  expect story(cut + ["6 withdraw yan Ash", "7 accept ann Ash"])
+    == [closed, "1 at Ash on 6, ann 6-7 in"]
+
+  // It can have the place of a mover whose withdrawal is filed late.
+  expect story(cut + ["3 accept bo Spare", "9 withdraw bo Ash", "7 accept ann Ash"])
+    == [closed, "1 at Ash on 5, ann 5-7 in"]
+}
+
+test "capacity can be cut to zero, but no lower" {
+  expect story(["1 capacity -21 Ash", "1 capacity 1 Ash"]) == ["1 at Ash on 1, closed 1"]
+  expect story(["1 capacity -20 Ash", "1 capacity -2 Ash", "2 capacity 9 Ash"]) fails BadInput {
+    source: sheet.Source { file: "log.csv", line: 2 },
+    message: "this cut leaves Ash grade 1 with a capacity of -2",
+  }
 }

@@ -979,7 +979,7 @@ test "--json has the requests, the unwanted days and the waiting lists" with sce
     `"until":"2026-07-13","outcome":"accepted","idle_days_before":2,"days_out":1,"days_over":0,`,
     `"asked":"2026-07-10"}],"move":{"student":"Ben","family":null,"accepted":"2026-07-13",`,
     `"timing":"on_time","to":{"school":"Ash","grade":"3"},"from":null,"still_holds":null,`,
-    `"left":null},"idle_days":8,"offer_days":1,"held_twice_days":0,"unwanted_days":3}]}],`,
+    `"left":null},"idle_days":8,"offer_days":1,"held_twice_days":0,"unwanted_days":3,"closed":null}]}],`,
     `"waiting_lists":[{"place":{"school":"Ash","grade":"3"},"free":0,`,
     `"children":[{"student":"Dev","asked":"2026-07-11","rank":2},{"student":"Cara",`,
     `"asked":"2026-07-04","rank":null}]}]}`,

@@ -24,6 +24,7 @@ fn as_true_step(step: Step) -> TrueStep {
     idle: step.idle_days,
     on_offer: step.offer_days,
     held_twice: step.held_twice_days,
+    closed: step.closed.map(date => Int(date.day)),
   }
 }
 
@@ -57,7 +58,8 @@ fn check_chains(found: Report, truth: World) {
       == (filled(steps).size, families(steps), days_lost(steps))
   }
 
-  never_offered = truth.chains.filter(chain => chain.steps[0].offers.is_empty())
+  never_offered =
+    truth.chains.filter(chain => chain.steps[0].offers.is_empty() and chain.ending != :closed)
   expect found.never_offered
       .flat_map(it => List.filled(it.places, "{it.cause} {short_name(it.place)} {it.date.day}"))
       .sorted()
@@ -78,12 +80,13 @@ fn check_totals(found: Report, truth: World) {
   vacancies = truth.chains.filter(it => it.start != :over_capacity).flat_map(it => it.steps)
   for grade in Grade.all {
     here = vacancies.filter(step => step.grade == grade.word)
-    open = here.filter(step => step.mover is none)
+    open = here.filter(step => step.mover is none and step.closed is none)
+    closed = here.filter(step => step.closed is not none)
     expected = IdleGrade {
       place: place(grade.word),
       filled: filled(here).size,
       still_open: open.size,
-      idle_days_until_filled: filled(here).sum(step => step.idle),
+      idle_days_until_filled: (filled(here) + closed).sum(step => step.idle),
       idle_days_still_open: open.sum(step => step.idle),
       offer_days: here.sum(step => step.on_offer),
     }
@@ -134,7 +137,7 @@ fn report_on(truth: World, options: Options) -> Report {
 }
 
 test "a district is rebuilt exactly" (seed: u64, options: Options) {
-  truth = world.live_through_june(seed, options.release)
+  truth = world.live_through_june(seed, options.release, has_cuts: each(false, true))
   found = report_on(truth, options)
   check_chains(found, truth)
   check_totals(found, truth)
@@ -147,8 +150,8 @@ test "a district is rebuilt exactly" (seed: u64, options: Options) {
 // Otherwise the test above could go on passing while it tried very little.
 test "a few districts are enough to have every kind of thing happen" {
   options = Options { release: :on_withdrawal, opening_day: 15, slow_after: 2 }
-  reports = List.filled_by(30, seed => {
-    report_on(world.live_through_june(u64(seed), options.release), options)
+  reports = List.filled_by(45, seed => {
+    report_on(world.live_through_june(u64(seed), options.release, has_cuts: seed >= 30), options)
   })
 
   all = reports.flat_map(found => found.chains)

@@ -71,7 +71,7 @@ pub fn mark_unwanted(edit vacancies: [Vacancy], offers: [Offer], waits: [Wait], 
     last = Gap {
       vacancy: at,
       places: vacancy.places,
-      until: as_of.day_number(),
+      until: (vacancy.closed else as_of).day_number(),
       hold: none,
       child: none,
     }

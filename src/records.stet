@@ -37,7 +37,14 @@ pub data Record {
 
 pub fn Record.is_about_waiting(self) -> Bool { @event is :request(_) | :cancellation }
 
-pub data CapacityChange { date: Date, grade: GradeId, places: u32, source: Source }
+pub data CapacityChange { date: Date, grade: GradeId, places: Int, source: Source }
+
+pub fn CapacityChange.is_cut(self) -> Bool { @places < 0 }
+
+// A grade's added places for one day come before its cuts, and the smallest of each come first.
+pub fn in_order(changes: [CapacityChange]) -> List<CapacityChange> {
+  changes.sorted_by(it => (it.date, it.grade, it.is_cut(), it.places.abs()))
+}
 
 pub data Records { of_children: List<Record> = [], capacity_changes: List<CapacityChange> = [] }
 
@@ -100,7 +107,7 @@ fn Records.add_row(edit self, row: Sheet, kind: Kind, district: District) {
     :request => :request(read_rank(row))
     :cancellation => :cancellation
     :capacity => {
-      places = row.count("places")
+      places = row.signed_count("places")
       return @capacity_changes.push(CapacityChange { date, grade, places, source: row.source() })
     }
   }

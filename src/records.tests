@@ -52,6 +52,19 @@ test "a rank has to be a count" {
     == "log.csv:2: rank is \"{rank}\", not a count such as 25"
 }
 
+test "places can be negative" {
+  (cell, places) = each(("-2", -2), ("-0", 0), ("-4294967295", -4_294_967_295))
+  expect records_of(["1 capacity {cell} Ash"]).capacity_changes.map(it => it.places) == [places]
+  expect complaint("log.csv", to_csv(["1 capacity -4294967296 Ash"]))
+    == "log.csv:2: places is too large"
+}
+
+test "places have no other sign" {
+  cell = each("-", "--2", "+2", "-+2", "2-", "-1.5")
+  expect complaint("log.csv", to_csv(["1 capacity {cell} Ash"]))
+    == "log.csv:2: places is \"{cell}\", not a count such as 25"
+}
+
 test "a request or a cancellation needs a student" {
   file = each("requests.csv", "cancellations.csv")
   expect complaint(file, "date,school,grade\n2026-06-01,Ash,1\n")

@@ -97,14 +97,16 @@ pub fn build(district: District, take all: Records, settings: Settings) -> Repor
   found
 }
 
-// Two records that add the same places may be one that was read twice, or may both be real.
+// Two records that add or cut the same places may be one that was read twice, or may both be real.
 fn list_repeats(changes: [CapacityChange], district: District) -> List<Doubt> {
-  in_order = changes.sorted_by(it => (it.date, it.grade, it.places))
+  in_order = records.in_order(changes)
   var doubts = List<Doubt>()
   for same in in_order.chunks_by(it => (it.date, it.grade, it.places)) {
     for repeat in same[1..] {
-      places = "{Int(repeat.places).with_noun("place")} to {district.name(repeat.grade)}"
-      message = "another record adds {places} that day, and both are counted"
+      places = repeat.places.abs().with_noun("place")
+      change = if repeat.is_cut() { "cuts {places} from" } else { "adds {places} to" }
+      message =
+        "another record {change} {district.name(repeat.grade)} that day, and both are counted"
       doubts.push(Doubt { source: repeat.source, message })
     }
   }
@@ -150,7 +152,11 @@ fn assemble(
   never_offered = replay.vacancies
     .filter_map(vacancy => {
       if not vacancy.holds.is_empty() { return none }
-      NeverOffered { opening: try linker.opening(vacancy), unwanted_days: vacancy.unwanted_after }
+      NeverOffered {
+        opening: try linker.opening(vacancy),
+        unwanted_days: vacancy.unwanted_after,
+        closed: vacancy.closed,
+      }
     })
     .sorted_by(it => it.opening.date)
 
@@ -175,7 +181,7 @@ fn assemble(
     held_twice: past.overlaps.map(overlap => held_twice(overlap, past, linker, as_of)),
     promised_twice: replay.empty_promises.map(promise => promised_twice(promise, past, linker)),
     swaps,
-    never_offered: never_offered.map(it => it.opening),
+    never_offered: never_offered.filter(it => it.closed is none).map(it => it.opening),
     opened_nothing: replay.absorbed.map(id => {
       leaving = past.leavings[id]
       place = linker.place(leaving.grade)

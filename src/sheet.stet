@@ -109,12 +109,19 @@ pub fn Sheet.date(self, column: Str) -> time.Date {
   time.Date.parse(cell) else fail @error("{column} is \"{cell}\", not a date such as 2026-08-31")
 }
 
-pub fn Sheet.count(self, column: Str) -> u32 {
-  cell = @required(column)
-  if not cell.bytes.all(byte => byte.is_digit()) {
-    fail @error("{column} is \"{cell}\", not a count such as 25")
+pub fn Sheet.count(self, column: Str) -> u32 { @read_digits(column, @required(column)) }
+
+// A count that may have a minus sign before it.
+pub fn Sheet.signed_count(self, column: Str) -> Int {
+  digits = @required(column).strip_prefix("-") else return @count(column)
+  -Int(@read_digits(column, digits))
+}
+
+fn Sheet.read_digits(self, column: Str, digits: Str) -> u32 {
+  if digits.is_empty() or not digits.bytes.all(byte => byte.is_digit()) {
+    fail @error("{column} is \"{@required(column)}\", not a count such as 25")
   }
 
-  if cell.to_int() is some(number) and u32.of(number) is some(count) { return count }
+  if digits.to_int() is some(number) and u32.of(number) is some(count) { return count }
   fail @error("{column} is too large")
 }

@@ -30,7 +30,7 @@ pub fn by_grade(
 
   for vacancy in vacancies {
     is_on_offer = vacancy.holds.last() is some(hold) and offers[hold.offer].outcome == :unanswered
-    if vacancy.filled_by is none and not is_on_offer {
+    if vacancy.is_open() and not is_on_offer {
       free.get_or_insert(vacancy.grade, 0) += vacancy.places
     }
   }

@@ -36,3 +36,9 @@ test "a place is free unless it's filled, or its offer is still out" {
     each(("2 accept bo Spare", 1), ("30 offer bo Spare", 1), ("2 offer bo Spare 30", 2))
   expect lists(["1 request ann Spare", line]) == ["Spare {free}: ann"]
 }
+
+test "a closed place isn't free" {
+  expect lists(["1 request ann Spare", "2 capacity -1 Spare"]) == ["Spare 1: ann"]
+  expect lists(["1 request ann Spare", "2 offer bo Spare 3", "4 capacity -2 Spare"])
+    == ["Spare 0: ann"]
+}

@@ -31,6 +31,7 @@ pub data TrueStep {
   idle: Int = 0,
   on_offer: Int = 0,
   held_twice: Int = 0,
+  closed: Int? = none,
 }
 
 pub data TrueChain { start: Start, steps: List<TrueStep> = [], ending: Ending = :still_open }
@@ -59,6 +60,8 @@ pub data World {
   offered_today: Set<Grade> = Set(),
   reclaimed_today: Set<Grade> = Set(),  // Nobody else moves out of these, for the same reason.
   next_swap_day: Int = 1,
+  places_to_cut: Int,        // in all, which is no more than any grade has
+  cut_today: Grade? = none,  // Its places for today have already been added.
   lines: List<Text> = [],
   chains: List<TrueChain> = [],
   swaps: List<List<TrueTrade>> = [],
@@ -68,11 +71,12 @@ pub data World {
   promised_twice: List<Text> = [],
 }
 
-pub fn live_through_june(seed: u64, release: Release) -> World {
+pub fn live_through_june(seed: u64, release: Release, has_cuts: Bool = false) -> World {
   var world = World {
     rng: random.new(seed),
     release,
     room: Grade.all.map(grade => min(grade.room, 0)),
+    places_to_cut: if has_cuts { 20 } else { 0 },
   }
 
   for _ in 0..Grade.spare.room {
@@ -110,6 +114,8 @@ fn World.last_step(self, chain: Size) -> edit TrueStep {
 }
 
 fn World.run_day(edit self) {
+  @cut_today = none
+  if @places_to_cut > 0 and @today > 1 and @one_in(3) { @cut(@any_grade()) }
   for _ in 0..@rng.below(3) {
     if @one_in(3) { @open_places(@any_grade()) }
   }
@@ -166,15 +172,44 @@ fn World.pass_night(edit self) {
 
 fn World.open_places(edit self, grade: Grade) {
   if not @has_opening.add((grade, @today)) { return }
-  if @one_in(3) {
-    places = @rng.between(1, 3)
-    @lines.push("{@today} capacity {places} {grade.word}")
-    for _ in 0..places { _ = @make_room(grade, @new_chain(:added_capacity)) }
+  if @one_in(3) and @cut_today != grade {
+    @add_places(grade)
   } else {
     child = @new_child()
     @lines.push("{@today} withdrawal {child} {grade.word}")
     @leave(child, grade, @new_chain(:withdrawal))
   }
+}
+
+fn World.add_places(edit self, grade: Grade) {
+  places = @rng.between(1, 3)
+  @lines.push("{@today} capacity {places} {grade.word}")
+  for _ in 0..places { _ = @make_room(grade, @new_chain(:added_capacity)) }
+}
+
+fn World.cut(edit self, grade: Grade) {
+  places = @rng.between(1, 2)
+  if places > @places_to_cut { return }
+  if @one_in(4) and @has_opening.add((grade, @today)) { @add_places(grade) }
+  @places_to_cut -= places
+  @cut_today = grade
+  @lines.push("{@today} capacity -{places} {grade.word}")
+  for _ in 0..places {
+    @room[Int(grade)] -= 1
+    at = @seats.find_last_where(seat => seat.grade == grade and seat.offer is none)
+      else @seats.find_last_where(seat => seat.grade == grade)
+      else continue
+    @close(@seats.remove(at))
+  }
+}
+
+fn World.close(edit self, seat: Seat) {
+  @chains[seat.chain].ending = :closed
+  @last_step(seat.chain).closed = @today
+  @waiting.push(seat.offer else return)
+  edit lost = @last_step(seat.chain).offers.last() else panic("it was on offer")
+  lost.until = @today
+  lost.outcome = :closed
 }
 
 // Returns whether a vacancy opens.
