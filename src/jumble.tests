@@ -27,6 +27,7 @@ pub type Event =
   | move(from: Grade)
   | withdrawal
   | capacity
+  | cut
 
 pub data Row { day: Day, child: Child, family: Family?, grade: Grade, event: Event }
 
@@ -41,8 +42,23 @@ pub fn Row.from(self) -> Grade? {
   }
 }
 
-// How many places a capacity record adds.
-pub fn Row.places(self) -> Int { 1 + Int(@child) % 2 }
+// How many places the record adds, which is negative for a cut.
+pub fn Row.places(self) -> Int {
+  size = 1 + Int(@child) % 2
+  match @event {
+    :capacity => size
+    :cut => -size
+    else => 0
+  }
+}
+
+// Whether a day ends with some grade's capacity, which starts at 20, below zero.
+pub fn cuts_too_much(rows: [Row]) -> Bool {
+  rows.any(last => {
+    rows.filter(row => row.grade == last.grade and row.day <= last.day).sum(row => row.places())
+      < -20
+  })
+}
 
 pub fn Row.line(self) -> Text {
   day = @date()
@@ -54,7 +70,7 @@ pub fn Row.line(self) -> Text {
     :expiry => "{day} expiry {rest}"
     :acceptance(_) | :move(_) => "{day} acceptance {rest} {@from().map(it => it.word) else ""}"
     :withdrawal => "{day} withdrawal {rest}"
-    :capacity => "{day} capacity {@places()} {@grade.word}"
+    :capacity | :cut => "{day} capacity {@places()} {@grade.word}"
   }
 }
 
@@ -87,6 +103,20 @@ pub fn draw(edit rng: random.Rng) -> List<Row> {
   children = Child.all.first_items(any_of([2, 6, 6, 6], edit rng))
   days = any_of([2, 8, 8, 8], edit rng)
   List.filled_by(40, _ => random_row(edit rng, children, days))
+}
+
+// Cuts to the grades that these rows are about, with some added places so that they don't all end
+// up overfull.
+pub fn draw_cuts(rows: [Row], edit rng: random.Rng) -> List<Row> {
+  if rows.is_empty() { return [] }
+  List.filled_by(any_of([2, 5, 12], edit rng), _ => {
+    near = any_of(rows, edit rng)
+    if rng.below(3) == 0 {
+      return Row { ..near, day: rng.below(near.day + 1), event: :capacity }
+    }
+
+    Row { ..near, day: min(near.day + rng.below(3), 7), event: :cut }
+  })
 }
 
 pub type Rank = u32 where it <= 2

@@ -67,6 +67,11 @@ pub fn to_text(report: Report) -> Text {
     "Since|Place|#Places|Cause",
     report.never_offered.map(it => ["{it.date}", "{it.place}", it.places.with_commas(), cause(it)]),
   )
+  page.table("Capacity cuts", "Date|Place|#Places", report.cuts.map(it => [
+    "{it.date}",
+    "{it.place}",
+    it.places.with_commas(),
+  ]))
   page.table(
     "Left an overfull grade, so no place opened",
     "Date|Child|Place",

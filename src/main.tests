@@ -216,7 +216,9 @@ fn check_names(node: json.Node, path: Str, edit seen: Map<Text, List<Text>>) {
 
 test "in JSON, each kind of object always has the same fields" (seed: u64, has_lists: Bool) {
   var rng = random.new(seed), seen = Map<Text, List<Text>>()
-  var texts = jumble.draw(edit rng).map(row => row.line())
+  rows = jumble.draw(edit rng)
+  var texts =
+    (rows + jumble.draw_cuts(rows, edit rng).first_items(each(0, 10))).map(row => row.line())
   if has_lists {
     texts.append(jumble.draw_asks(edit rng).map(ask => ask.line()))
   }
@@ -627,7 +629,7 @@ test "with no request, the text has nothing about lists, and JSON has them empty
     expect run_command("{command} more.csv") == run_command(command)
     output = run_command("{command} --json").stdout
     expect output.contains(`"days_over":0,"asked":null}`)
-    expect output.ends_with(`,"waiting_lists":[]}` + "\n")
+    expect output.ends_with(`,"waiting_lists":[],"cuts":[]}` + "\n")
   })
 }
 
@@ -982,11 +984,351 @@ test "--json has the requests, the unwanted days and the waiting lists" with sce
     `"left":null},"idle_days":8,"offer_days":1,"held_twice_days":0,"unwanted_days":3,"closed":null}]}],`,
     `"waiting_lists":[{"place":{"school":"Ash","grade":"3"},"free":0,`,
     `"children":[{"student":"Dev","asked":"2026-07-11","rank":2},{"student":"Cara",`,
-    `"asked":"2026-07-04","rank":null}]}]}`,
+    `"asked":"2026-07-04","rank":null}]}],"cuts":[]}`,
     "\n",
   ].join("")
   expect run_with_files(
     [("requests.csv", requests), ("log.csv", log)],
     "--json requests.csv log.csv",
   ) == CommandResult { stdout: output }
+}
+
+test "a cut closes the newest places, and one after --as-of is left out" with scenarios {
+  schools = "school,grade,capacity,enrolled\nAsh,3,20,17\n"
+  log = """
+    date,event,student,school,grade,from_school,places
+    2026-07-01,withdrawal,Ada,Ash,3,,
+    2026-07-11,capacity,,Ash,3,,-2
+    2026-07-25,capacity,,Ash,3,,-1
+    """
+  expect run_with_files([("log.csv", log)], "--as-of 2026-07-21 log.csv", schools)
+    == CommandResult {
+      stdout: """
+        Vacancy chains from 2026-07-01 to 2026-07-21
+        0 moves by 0 families, in 0 chains and 0 swaps, with 0 days lost.
+        0 moves came after opening day, 2026-08-24.
+
+        Where places sat idle, with no offer out
+        ----------------------------------------
+        Place        Filled  Idle days  Still open  Idle so far  Days on offer
+        Ash grade 3       0         20           2           40              0
+
+        Openings that were never offered
+        --------------------------------
+        Since       Place        Places  Cause
+        2026-07-01  Ash grade 3       2  empty when the records began
+
+        Capacity cuts
+        -------------
+        Date        Place        Places
+        2026-07-11  Ash grade 3       2
+
+        """,
+    }
+}
+
+test "a chain that reaches a closed place ends there" with scenarios {
+  schools = "school,grade,capacity,enrolled\nAsh,3,20,20\nBirch,3,20,20\n"
+  log = """
+    date,event,student,school,grade,from_school,places
+    2026-07-01,withdrawal,Ada,Ash,3,,
+    2026-07-02,offer,Ben,Ash,3,,
+    2026-07-03,acceptance,Ben,Ash,3,Birch,
+    2026-07-05,offer,Cara,Birch,3,,
+    2026-07-08,refusal,Cara,Birch,3,,
+    2026-07-15,capacity,,Birch,3,,-1
+    """
+  expect run_with_files([("log.csv", log)], "--as-of 2026-07-31 log.csv", schools)
+    == CommandResult {
+      stdout: """
+        Vacancy chains from 2026-07-01 to 2026-07-31
+        1 move by 1 family, in 1 chain and 0 swaps, with 2 days lost.
+        0 moves came after opening day, 2026-08-24.
+
+        Where places sat idle, with no offer out
+        ----------------------------------------
+        Place          Filled  Idle days  Still open  Idle so far  Days on offer
+        Birch grade 3       0          9           0            0              3
+        Ash grade 3         1          1           0            0              1
+
+        Capacity cuts
+        -------------
+        Date        Place          Places
+        2026-07-15  Birch grade 3       1
+
+        Chain 1: 1 move, 1 family helped, 2 days lost
+        ---------------------------------------------
+        Starts on 2026-07-01 at Ash grade 3: Ada withdrew.
+        1. Ash grade 3: 2 days lost (1 idle, 1 on offer)
+           2026-07-02  offered to Ben, accepted after 1 day
+           2026-07-03  Ben moves from Birch grade 3
+        2. Birch grade 3: closed after 12 days (9 idle, 3 on offer)
+           2026-07-05  offered to Cara, declined after 3 days
+        Ends here: this place was closed on 2026-07-15.
+
+        """,
+    }
+}
+
+test "a cut comes before its day's offers" with scenarios {
+  schools = "school,grade,capacity,enrolled\nAsh,3,20,20\nBirch,3,20,20\n"
+  log = """
+    date,event,student,school,grade,from_school,places
+    2026-07-01,withdrawal,Ada,Ash,3,,
+    2026-07-02,withdrawal,Cy,Birch,3,,
+    2026-07-03,offer,Ben,Birch,3,,
+    2026-07-04,acceptance,Ben,Birch,3,Ash,
+    2026-07-07,offer,Dev,Ash,3,,
+    2026-07-07,capacity,,Ash,3,,-1
+    2026-07-08,acceptance,Dev,Ash,3,,
+    """
+  expect run_with_files([("log.csv", log)], "log.csv", schools) == CommandResult {
+    stdout: """
+      Vacancy chains from 2026-07-01 to 2026-07-08
+      2 moves by 2 families, in 2 chains and 0 swaps, with 9 days lost.
+      0 moves came after opening day, 2026-08-24.
+
+      Where places sat idle, with no offer out
+      ----------------------------------------
+      Place          Filled  Idle days  Still open  Idle so far  Days on offer
+      Ash grade 3         1          9           0            0              1
+      Birch grade 3       1          1           0            0              1
+
+      Capacity cuts
+      -------------
+      Date        Place        Places
+      2026-07-07  Ash grade 3       1
+
+      Chain 1: 1 move, 1 family helped, 7 days lost
+      ---------------------------------------------
+      Starts on 2026-07-01 at Ash grade 3: Ada withdrew.
+      1. Ash grade 3: 7 days lost (6 idle, 1 on offer)
+         2026-07-07  offered to Dev, accepted after 1 day [slow by 1 day]
+         2026-07-08  Dev takes the place
+      Ends here: Dev gave up no other place.
+
+      Chain 2: 1 move, 1 family helped, 2 days lost
+      ---------------------------------------------
+      Starts on 2026-07-02 at Birch grade 3: Cy withdrew.
+      1. Birch grade 3: 2 days lost (1 idle, 1 on offer)
+         2026-07-03  offered to Ben, accepted after 1 day
+         2026-07-04  Ben moves from Ash grade 3
+      2. Ash grade 3: closed after 3 days (3 idle)
+      Ends here: this place was closed on 2026-07-07.
+
+      """,
+  }
+}
+
+test "a cut comes after its day's added places, and before its withdrawals" with scenarios {
+  schools = "school,grade,capacity,enrolled\nAsh,3,20,20\n"
+  log = """
+    date,event,student,school,grade,from_school,places
+    2026-07-01,withdrawal,Ada,Ash,3,,
+    2026-07-10,withdrawal,Bo,Ash,3,,
+    2026-07-10,capacity,,Ash,3,,-1
+    2026-07-10,capacity,,Ash,3,,3
+    """
+  expect run_with_files([("log.csv", log)], "--as-of 2026-07-12 log.csv", schools)
+    == CommandResult {
+      stdout: """
+        Vacancy chains from 2026-07-01 to 2026-07-12
+        0 moves by 0 families, in 0 chains and 0 swaps, with 0 days lost.
+        0 moves came after opening day, 2026-08-24.
+
+        Where places sat idle, with no offer out
+        ----------------------------------------
+        Place        Filled  Idle days  Still open  Idle so far  Days on offer
+        Ash grade 3       0          0           4           17              0
+
+        Openings that were never offered
+        --------------------------------
+        Since       Place        Places  Cause
+        2026-07-01  Ash grade 3       1  Ada withdrew
+        2026-07-10  Ash grade 3       2  capacity was added
+        2026-07-10  Ash grade 3       1  Bo withdrew
+
+        Capacity cuts
+        -------------
+        Date        Place        Places
+        2026-07-10  Ash grade 3       1
+
+        """,
+    }
+}
+
+test "a closed place isn't free, and is no longer idle or unwanted" with scenarios {
+  schools = "school,grade,capacity,enrolled\nAsh,3,20,20\n"
+  log = """
+    date,event,student,school,grade,from_school,places
+    2026-07-01,capacity,,Ash,3,,2
+    2026-07-05,request,Ann,Ash,3,,
+    2026-07-11,capacity,,Ash,3,,-2
+    """
+  expect run_with_files([("log.csv", log)], "--as-of 2026-07-20 log.csv", schools)
+    == CommandResult {
+      stdout: """
+        Vacancy chains from 2026-07-01 to 2026-07-20
+        0 moves by 0 families, in 0 chains and 0 swaps, with 0 days lost.
+        0 moves came after opening day, 2026-08-24.
+        Waiting lists: 1 request still open, 0 offers with no request.
+
+        Where places sat idle, with no offer out
+        ----------------------------------------
+        Place        Filled  Idle days  Still open  Idle so far  Days on offer  Unwanted
+        Ash grade 3       0          6           0            0              0        14
+
+        Waiting lists
+        -------------
+        Place        Waiting  Free  Next  Since
+        Ash grade 3        1     0  Ann   2026-07-05
+
+        Capacity cuts
+        -------------
+        Date        Place        Places
+        2026-07-11  Ash grade 3       2
+
+        """,
+    }
+}
+
+test "--json has the closed place and the cuts" with scenarios {
+  schools = "school,grade,capacity,enrolled\nAsh,3,20,20\nBirch,3,20,20\n"
+  log = """
+    date,event,student,school,grade,from_school,places
+    2026-07-01,withdrawal,Ada,Ash,3,,
+    2026-07-02,offer,Ben,Ash,3,,
+    2026-07-03,acceptance,Ben,Ash,3,Birch,
+    2026-07-05,offer,Cara,Birch,3,,
+    2026-07-08,refusal,Cara,Birch,3,,
+    2026-07-15,capacity,,Birch,3,,-1
+    """
+  output = [
+    `{"first_record":"2026-07-01","as_of":"2026-07-15","opening_day":"2026-08-24","slow_after":5,`,
+    `"totals":{"moves":1,"families":1,"days_lost":2,"late_moves":0,"pushed_moves":0},"doubts":[],`,
+    `"slow_offers":[],"idle":[{"place":{"school":"Birch","grade":"3"},"filled":0,"still_open":0,`,
+    `"idle_days_until_filled":9,"idle_days_still_open":0,"offer_days":3,"unwanted_days":0},`,
+    `{"place":{"school":"Ash","grade":"3"},"filled":1,"still_open":0,"idle_days_until_filled":1,`,
+    `"idle_days_still_open":0,"offer_days":1,"unwanted_days":0}],"held_twice":[],`,
+    `"promised_twice":[],"swaps":[],"never_offered":[],"opened_nothing":[],`,
+    `"chains":[{"opening":{"date":"2026-07-01","place":{"school":"Ash","grade":"3"},`,
+    `"cause":"withdrawal","student":"Ada","places":1},"moves":1,"families":1,"days_lost":2,`,
+    `"ending":"closed","steps":[{"place":{"school":"Ash","grade":"3"},"opened":"2026-07-01",`,
+    `"offers":[{"student":"Ben","made":"2026-07-02","since":"2026-07-02","until":"2026-07-03",`,
+    `"outcome":"accepted","idle_days_before":1,"days_out":1,"days_over":0,"asked":null}],`,
+    `"move":{"student":"Ben","family":null,"accepted":"2026-07-03","timing":"on_time",`,
+    `"to":{"school":"Ash","grade":"3"},"from":{"school":"Birch","grade":"3"},"still_holds":null,`,
+    `"left":"2026-07-03"},"idle_days":1,"offer_days":1,"held_twice_days":0,"unwanted_days":0,`,
+    `"closed":null},{"place":{"school":"Birch","grade":"3"},"opened":"2026-07-03",`,
+    `"offers":[{"student":"Cara","made":"2026-07-05","since":"2026-07-05","until":"2026-07-08",`,
+    `"outcome":"declined","idle_days_before":2,"days_out":3,"days_over":0,"asked":null}],`,
+    `"move":null,"idle_days":9,"offer_days":3,"held_twice_days":0,"unwanted_days":0,`,
+    `"closed":"2026-07-15"}]}],"waiting_lists":[],"cuts":[{"date":"2026-07-15",`,
+    `"place":{"school":"Birch","grade":"3"},"places":1}]}`,
+    "\n",
+  ].join("")
+  expect run_with_files([("log.csv", log)], "--json log.csv", schools)
+    == CommandResult { stdout: output }
+}
+
+test "two equal cuts both count, and the second is listed" with scenarios {
+  schools = "school,grade,capacity,enrolled\nBirch,3,20,15\nAsh,3,20,18\n"
+  log = """
+    date,event,student,school,grade,from_school,places
+    2026-07-01,capacity,,Birch,3,,-2
+    2026-07-01,capacity,,Birch,3,,-2
+    2026-07-01,capacity,,Ash,3,,-1
+    """
+  expect run_with_files([("log.csv", log)], "--as-of 2026-07-04 log.csv", schools)
+    == CommandResult {
+      exit_code: 1,
+      stdout: """
+        Vacancy chains from 2026-07-01 to 2026-07-04
+        0 moves by 0 families, in 0 chains and 0 swaps, with 0 days lost.
+        0 moves came after opening day, 2026-08-24.
+
+        Records that don't add up
+        -------------------------
+        Record     Problem
+        log.csv:3  another record cuts 2 places from Birch grade 3 that day, and both are counted
+
+        Where places sat idle, with no offer out
+        ----------------------------------------
+        Place          Filled  Idle days  Still open  Idle so far  Days on offer
+        Ash grade 3         0          0           1            3              0
+        Birch grade 3       0          0           1            3              0
+
+        Openings that were never offered
+        --------------------------------
+        Since       Place          Places  Cause
+        2026-07-01  Ash grade 3         1  empty when the records began
+        2026-07-01  Birch grade 3       1  empty when the records began
+
+        Capacity cuts
+        -------------
+        Date        Place          Places
+        2026-07-01  Ash grade 3         1
+        2026-07-01  Birch grade 3       2
+        2026-07-01  Birch grade 3       2
+
+        """,
+      stderr: "one-seat: the report lists 1 problem with the records\n",
+    }
+}
+
+test "a cut that takes capacity below zero gives no report" with scenarios {
+  schools = "school,grade,capacity,enrolled\nAsh,3,2,0\n"
+  log = """
+    date,event,student,school,grade,from_school,places
+    2026-07-01,capacity,,Ash,3,,1
+    2026-07-02,capacity,,Ash,3,,-4
+    """
+  expect run_with_files([("log.csv", log)], "log.csv", schools) == CommandResult {
+    exit_code: 2,
+    stderr: "one-seat: log.csv:3: this cut leaves Ash grade 3 with a capacity of -1\n",
+  }
+}
+
+test "a place that's cut while on offer is never filled, so its child goes over capacity"
+    with scenarios {
+  log = """
+    date,event,student,school,grade,from_school,places
+    2026-07-01,withdrawal,Ada,Ash,3,,
+    2026-07-02,offer,Ben,Ash,3,,
+    2026-07-05,capacity,,Ash,3,,-1
+    2026-07-07,acceptance,Ben,Ash,3,,
+    """
+  expect run_in_summer(log) == CommandResult {
+    stdout: """
+      Vacancy chains from 2026-07-01 to 2026-07-07
+      1 move by 1 family, in 2 chains and 0 swaps, with 5 days lost.
+      0 moves came after opening day, 2026-08-24.
+
+      Where places sat idle, with no offer out
+      ----------------------------------------
+      Place        Filled  Idle days  Still open  Idle so far  Days on offer
+      Ash grade 3       0          1           0            0              3
+
+      Capacity cuts
+      -------------
+      Date        Place        Places
+      2026-07-05  Ash grade 3       1
+
+      Chain 1: 1 move, 1 family helped, 5 days lost
+      ---------------------------------------------
+      Starts on 2026-07-02 at Ash grade 3: no vacancy, so the grade went over capacity.
+      1. Ash grade 3: 5 days lost (5 on offer)
+         2026-07-02  offered to Ben, accepted after 5 days
+         2026-07-07  Ben takes the place
+      Ends here: Ben gave up no other place.
+
+      Chain 2: 0 moves, 0 families helped, 0 days lost
+      ------------------------------------------------
+      Starts on 2026-07-01 at Ash grade 3: Ada withdrew.
+      1. Ash grade 3: closed after 4 days (1 idle, 3 on offer)
+         2026-07-02  offered to Ben, cut short after 3 days
+      Ends here: this place was closed on 2026-07-05.
+
+      """,
+  }
 }

@@ -6,7 +6,7 @@ import ./history { Doubt, Release }
 import ./jumble { Ask, Row }
 import ./records { Records }
 import ./report { Report, Settings }
-import ./sheet { Source }
+import ./sheet { BadInput, Source }
 
 fn shuffled_district(edit rng: random.Rng) -> District {
   var rows = seats.lines()
@@ -43,6 +43,12 @@ fn check_any_order(rows: [Row], release: Release, edit rng: random.Rng, asks: [A
   texts = rows.map(row => row.line()) + asks.map(ask => ask.line())
   lines = texts.map(line => line[..])
   settings = Settings { opening_day: june(9), slow_after: 1, as_of: june(18), release }
+  if jumble.cuts_too_much(rows) {
+    expect report_of(lines, settings) fails BadInput { .. }
+    expect report_of(lines.reversed(), settings) fails BadInput { .. }
+    return
+  }
+
   expected = without_sources(report_of(lines, settings))
   expect without_sources(report_of(lines.reversed(), settings)) == expected
 
@@ -71,4 +77,10 @@ test "records with waiting lists, in any order" (release: Release, seed: u64) {
   var rng = random.new(seed)
   asks = jumble.draw_asks(edit rng)
   check_any_order(jumble.draw(edit rng), release, edit rng, asks)
+}
+
+test "records with cuts, in any order" (release: Release, seed: u64) {
+  var rng = random.new(seed)
+  (rows, asks) = jumble.draw_with_lists(edit rng)
+  check_any_order(rows + jumble.draw_cuts(rows, edit rng), release, edit rng, asks)
 }

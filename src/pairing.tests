@@ -52,9 +52,12 @@ fn mark_plainly(edit vacancies: [Vacancy], grade: GradeId, offers: [Offer], wait
     for at, vacancy in vacancies {
       is_filled = vacancy.filled_by is some(move) and offers[move].ended.day <= day
       is_on_offer = vacancy.holds.any(hold => hold.since.day <= day < hold.until.day)
-      if vacancy.grade != grade or day < vacancy.opened.day or is_filled or is_on_offer { continue }
+      is_there = vacancy.opened.day <= day < (vacancy.closed?.day else 99)
+      if vacancy.grade != grade or not is_there or is_filled or is_on_offer { continue }
       free.grow_by(vacancy.places, (at, vacancy.holds.find_where(hold => hold.since.day > day)))
     }
+
+    free.sort_by(((at, _)) => vacancies[at].opened)
 
     var others = 0
     for wait in waits.filter(it => it.asked <= day < (it.until else 99)) {
@@ -80,7 +83,9 @@ test "drawn records have the same unwanted days as the plain version" (
   release: Release,
 ) {
   var rng = random.new(seed)
-  (rows, asks) = jumble.draw_with_lists(edit rng)
+  (drawn, asks) = jumble.draw_with_lists(edit rng)
+  rows = drawn + if each(false, true) { jumble.draw_cuts(drawn, edit rng) } else { [] }
+  if jumble.cuts_too_much(rows) { return }
   texts = rows.map(row => row.line()) + asks.map(ask => ask.line())
   all = records_of(texts.map(line => line[..]))
   district = small_district()
@@ -97,4 +102,20 @@ test "drawn records have the same unwanted days as the plain version" (
   }
 
   expect found == expected
+}
+
+test "a place that will be closed is still paired in its turn" {
+  lines: List<Str> = [
+    "1 withdraw zed Ash",
+    "2 accept ann Birch Ash",
+    "3 accept bo Cedar Ash",
+    "3 request cy Ash",
+    "3 request di Ash",
+    "6 capacity -1 Ash",
+    "9 capacity -1 Ash",
+  ]
+  closed =
+    report_of(lines).chains.flat_map(chain => chain.steps).filter(it => it.closed is not none)
+  expect closed.map(step => (step.opened.day, step.idle_days, step.unwanted_days))
+    == [(2, 6, 1), (3, 0, 3)]
 }

@@ -50,6 +50,8 @@ pub data PromisedTwice {
 
 pub PromisedTwice is Json { writes_null = true }
 
+pub data Cut { date: Date, place: Place, places: Int }
+
 pub data Totals { moves: Int, families: Int, days_lost: Int, late_moves: Int, pushed_moves: Int }
 
 pub data Report {
@@ -69,6 +71,7 @@ pub data Report {
   opened_nothing: List<Absorbed>,
   chains: List<Chain>,  // numbered from 1
   waiting_lists: List<WaitingList>,
+  cuts: List<Cut>,
 }
 
 pub Report is Json { skip offers_with_no_request }
@@ -92,7 +95,7 @@ pub fn build(district: District, take all: Records, settings: Settings) -> Repor
 
   Settings { opening_day, slow_after, .. } = settings
   calendar = Calendar { as_of, opening_day, slow_after }
-  var found = assemble(district, past, replay, lists, first_record, calendar)
+  var found = assemble(district, past, replay, lists, all.capacity_changes, first_record, calendar)
   found.doubts.append(list_repeats(all.capacity_changes, district))
   found
 }
@@ -135,6 +138,7 @@ fn assemble(
   past: History,
   replay: Replay,
   lists: Lists?,
+  changes: [CapacityChange],
   first_record: Date,
   calendar: Calendar,
 ) -> Report {
@@ -191,6 +195,7 @@ fn assemble(
     waiting_lists: lists.map(
       it => waiting_lists.by_grade(it.waits, replay.vacancies, past.offers, linker)
     ) else [],
+    cuts: list_cuts(changes, linker),
   }
 
   if not audit.check_filled(past.offers, found.filling()) {
@@ -202,6 +207,13 @@ fn assemble(
   }
 
   found
+}
+
+fn list_cuts(changes: [CapacityChange], linker: Linker) -> List<Cut> {
+  changes
+    .filter(it => it.is_cut())
+    .map(it => Cut { date: it.date, place: linker.place(it.grade), places: -it.places })
+    .sorted_by(cut => (cut.date, cut.place.school[..], cut.place.grade[..], cut.places))
 }
 
 fn held_twice(overlap: Overlap, past: History, linker: Linker, as_of: Date) -> HeldTwice {

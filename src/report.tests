@@ -1,6 +1,6 @@
 import sim
 import tasks
-import ./helpers { june, records_of, report_of, small_district }
+import ./helpers { june, records_of, report_of, short_name, small_district }
 
 fn held(lines: [Str]) -> List<Text> {
   report_of(lines).held_twice.map(it => {
@@ -58,7 +58,7 @@ fn is_reported(spoil: fn(edit Replay)) -> Bool {
   var replay = ledger.replay(district, past, [], june(1))
   spoil(edit replay)
   calendar = Calendar { as_of: june(30), opening_day: june(20), slow_after: 5 }
-  _ = tasks.isolated(() => assemble(district, past, replay, none, june(1), calendar)) catch _ {
+  _ = tasks.isolated(() => assemble(district, past, replay, none, [], june(1), calendar)) catch _ {
     return false
   }
 
@@ -85,4 +85,18 @@ test "a request or a cancellation can give a child's family" {
     "4 cancellation bo@Sato Dale",
   ]
   expect report_of(lines).totals.families == 1
+}
+
+test "cuts are listed by date, school, grade and size, whatever they close" {
+  found = report_of([
+    "2 capacity -1 Ash",
+    "1 capacity -1 Twin/2",
+    "1 capacity -10 Twin",
+    "1 capacity -2 Twin",
+    "1 capacity 2 Twin",
+    "1 capacity -3 Over",
+  ])
+  expect found.cuts.map(cut => "{cut.date.day} {short_name(cut.place)} {cut.places}")
+    == ["1 Over 3", "1 Twin 2", "1 Twin 10", "1 Twin/2 1", "2 Ash 1"]
+  expect found.doubts == []
 }

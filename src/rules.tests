@@ -3,11 +3,13 @@
 import random
 import time
 import ./chains { Attempt, Chain, Move, Outcome, Place, Step }
-import ./helpers { june, report_of, short_name }
+import ./helpers { june, records_of, report_of, short_name, small_district }
 import ./history { Release }
 import ./jumble { Ask, Day, Grade, Row }
+import ./ledger
 import ./plain { Life, Wait }
 import ./report { Report, Settings }
+import ./sheet { BadInput }
 import ./what_if { Offered, all_moves, check_blame_by_rerun }
 
 const last_day = 18
@@ -73,14 +75,43 @@ fn check_each_move_once(found: Report, lives: [Life]) {
   expect found.totals.moves == expected.size
 }
 
+// A place that was closed before any offer, and that no move freed. The report shows only its days.
+data Unlisted { place: Place, opened: Int, closed: Int, student: Text? }
+
+fn find_unlisted(lines: [Str], found: Report, release: Release) -> List<Unlisted> {
+  district = small_district()
+  all = records_of(lines)
+  past = history.trace(all.of_children, district, found.as_of, release)
+  var unlisted = List<Unlisted>()
+  for it in ledger.replay(district, past, all.capacity_changes, found.first_record).vacancies {
+    closed = it.closed else continue
+    if not it.holds.is_empty() or it.cause is :move(_) { continue }
+    unlisted.grow_by(it.places, Unlisted {
+      place: Place {
+        school: district.grades[it.grade].school,
+        grade: district.grades[it.grade].grade,
+      },
+      opened: it.opened.day,
+      closed: closed.day,
+      student: if it.cause is :withdrawal(student) { student } else { none },
+    })
+  }
+
+  unlisted
+}
+
 // Each place that's given up opens one vacancy, or goes in a swap, or is in an overfull grade.
-fn check_each_leaving_once(found: Report, lives: [Life]) {
+fn check_each_leaving_once(found: Report, unlisted: [Unlisted], lives: [Life]) {
   var listed = found.opened_nothing.map(it => (it.student, short_name(it.place), it.date.day))
   for opening in found.never_offered + found.chains.map(chain => chain.opening) {
     student = opening.student else continue
     for _ in 0..opening.places {
       listed.push((student, short_name(opening.place), opening.date.day))
     }
+  }
+
+  for it in unlisted {
+    listed.push((it.student else continue, short_name(it.place), june(it.opened).day))
   }
 
   for chain in found.chains {
@@ -104,8 +135,8 @@ fn check_each_leaving_once(found: Report, lives: [Life]) {
 
 // The capacity less the enrollment at the end of a day, if each move and leaving counts on its day.
 fn room_on(day: Int, grade: Grade, rows: [Row], lives: [Life]) -> Int {
-  added = rows.filter(row => row.event == :capacity and row.grade == grade and row.date() <= day)
-  var room = grade.room + added.sum(row => row.places())
+  so_far = rows.filter(row => row.grade == grade and row.date() <= day)
+  var room = grade.room + so_far.sum(row => row.places())
   for life in lives {
     for seat in life.seats.filter(it => it.grade == grade) {
       if seat.came_by is none { room += 1 }
@@ -124,7 +155,7 @@ fn check_empty_places(found: Report, rows: [Row], lives: [Life]) {
 }
 
 // One vacancy as the report shows it. A place that was made by going over capacity isn't one.
-data Vacancy { opened: Int, offers: List<Attempt> = [], filled: Int? = none }
+data Vacancy { opened: Int, offers: List<Attempt> = [], filled: Int? = none, closed: Int? = none }
 
 fn vacancies_in(place: Place, found: Report) -> List<Vacancy> {
   steps = found.chains.flat_map(chain => {
@@ -135,6 +166,7 @@ fn vacancies_in(place: Place, found: Report) -> List<Vacancy> {
     opened: step.opened.day,
     offers: step.offers,
     filled: step.move.map(move => Int(move.accepted.day)),
+    closed: step.closed.map(date => Int(date.day)),
   })
 
   in_chains
@@ -144,14 +176,16 @@ fn vacancies_in(place: Place, found: Report) -> List<Vacancy> {
 }
 
 // These two are about the end of the day.
-fn Vacancy.is_open(self, day: Int) -> Bool { @opened <= day and day < (@filled else 99) }
+fn Vacancy.is_open(self, day: Int) -> Bool {
+  @opened <= day and day < (@filled else @closed else 99)
+}
 
 fn Vacancy.is_on_offer(self, day: Int) -> Bool {
   @offers.any(it => it.since.day <= day and (day < it.until.day or it.outcome == :unanswered))
 }
 
-// One grade at the end of a day, by the records.
-data Evening { day: Int, room: Int, offers_out: Int }
+// One grade at the end of a day, by the records. `change` is that day's, to its capacity.
+data Evening { day: Int, room: Int, offers_out: Int, change: Int }
 
 fn evenings_of(grade: Grade, found: Report, rows: [Row], lives: [Life]) -> List<Evening> {
   offers = lives.flat_map(life => life.offers.filter(offer => offer.grade == grade))
@@ -174,21 +208,47 @@ fn evenings_of(grade: Grade, found: Report, rows: [Row], lives: [Life]) -> List<
       }
     }
 
-    evenings.push(Evening { day, room, offers_out })
+    change = rows.filter(row => row.grade == grade and row.date() == day).sum(row => row.places())
+    evenings.push(Evening { day, room, offers_out, change })
   }
 
   evenings
 }
 
 // Every evening, there's a vacancy for each empty place, and none is idle while an offer waits.
-fn check_each_evening(found: Report, grade: Grade, evenings: [Evening]) {
-  vacancies = vacancies_in(grade.place(), found)
-  for Evening { day, room, offers_out } in evenings {
+fn check_each_evening(vacancies: [Vacancy], evenings: [Evening]) {
+  for Evening { day, room, offers_out, .. } in evenings {
     open = vacancies.filter(vacancy => vacancy.is_open(day))
     expect open.size == max(room, 0)
     expect open.count(vacancy => vacancy.is_on_offer(day)) == min(offers_out, open.size)
   }
 }
+
+// A day's cuts close the empty places that they take away: the free ones first, and the newest
+// first.
+fn check_cuts(grade: Grade, vacancies: [Vacancy], evenings: [Evening], rows: [Row]) {
+  var room_before = grade.room
+  for Evening { day, room, change, .. } in evenings {
+    cuts = rows.filter(row => row.event == :cut and row.grade == grade and row.date() == day)
+    places = -cuts.sum(row => row.places())
+    closed = vacancies.filter(it => it.closed == day)
+    expect closed.size == min(places, max(room_before + change + places, 0))
+    for kept in vacancies.filter(it => it.is_open(day - 1) and it.closed != day) {
+      expect closed.all(it => it.turn_to_close(day) >= kept.turn_to_close(day))
+    }
+
+    for it in closed {
+      expect it.filled is none and it.opened <= day
+      expect it.offers.all(offer => offer.since.day < day and offer.until.day <= day)
+      expect it.is_on_offer(day - 1) == it.offers.any(offer => offer.outcome == :closed)
+    }
+
+    room_before = room
+  }
+}
+
+// The highest goes first.
+fn Vacancy.turn_to_close(self, day: Int) -> (Bool, Int) { (not @is_on_offer(day - 1), @opened) }
 
 // No offer goes without a place for want of a late withdrawal, and no withdrawal is brought forward
 // unless an offer needs it.
@@ -201,12 +261,14 @@ fn check_late_withdrawals(
 ) {
   here = lates.filter(late => late.grade == grade and not late.is_swap)
   vacancies = vacancies_in(grade.place(), found)
-  for at, Evening { day, room, offers_out } in evenings {
+  for at, Evening { day, room, offers_out, change } in evenings {
     kept = here.filter(late => late.accepted <= day < late.freed)
     expect kept.is_empty() or room < 0 or offers_out <= room
 
     // That goes for the offers that have ended by the evening too.
-    if at > 0 and evenings[at - 1].room >= 0 and kept.any(late => late.accepted < day) {
+    if at > 0
+        and evenings[at - 1].room + min(change, 0) >= 0
+        and kept.any(late => late.accepted < day) {
       expect room >= 0
       expect not found.promised_twice.any(it => it.place == grade.place() and it.date.day == day)
     }
@@ -249,13 +311,13 @@ fn day_offered(move: Move, lives: [Life]) -> Int {
 }
 
 // A vacancy that was turned down stays open, and is offered again before any newer one.
-fn check_same_vacancy(found: Report, grade: Grade) {
-  vacancies = vacancies_in(grade.place(), found)
+fn check_same_vacancy(vacancies: [Vacancy]) {
   for vacancy in vacancies {
     for at, offer in vacancy.offers {
       is_last = at == vacancy.offers.size - 1
       expect (offer.outcome == :accepted) == (is_last and vacancy.filled is not none)
-      expect offer.outcome != :unanswered or is_last
+      expect offer.outcome != :unanswered or (is_last and vacancy.closed is none)
+      expect offer.outcome != :closed or (is_last and vacancy.closed == Int(offer.until.day))
 
       // An older one may have been turned down later on the same day.
       day = Int(offer.since.day)
@@ -280,11 +342,13 @@ fn check_whose_days(step: Step, found: Report) {
   expect step.offer_days == step.offers.sum(offer => time.days_between(offer.since, offer.until))
 }
 
+fn Attempt.lost_its_place(self) -> Bool { @outcome is :overtaken | :closed }
+
 // Each offer is shown once, as it ended, unless it had no vacancy behind it by then.
 fn check_each_offer(found: Report, lives: [Life]) {
   var unseen = lives.flat_map(life => life.offers.map(offer => (life.child, offer)))
   for step in found.chains.flat_map(chain => chain.steps) {
-    for shown in step.offers.filter(it => it.outcome != :overtaken) {
+    for shown in step.offers.filter(it => not it.lost_its_place()) {
       at = unseen.find_where(((child, offer)) => {
         (child.name, offer.grade.place(), offer.outcome)
             == (shown.student[..], step.place, shown.outcome)
@@ -300,11 +364,11 @@ fn check_each_offer(found: Report, lives: [Life]) {
       it.student == child.name and it.place == offer.grade.place() and it.date.day == offer.made
     })
 
-    was_overtaken = vacancies_in(offer.grade.place(), found).flat_map(it => it.offers).any(it => {
-      it.student == child.name and it.made.day == offer.made and it.outcome == :overtaken
+    lost_its_place = vacancies_in(offer.grade.place(), found).flat_map(it => it.offers).any(it => {
+      it.student == child.name and it.made.day == offer.made and it.lost_its_place()
     })
 
-    expect was_promised or was_overtaken
+    expect was_promised or lost_its_place
   }
 }
 
@@ -342,8 +406,8 @@ fn needless_offers(life: Life) -> Int {
 }
 
 fn repeated_capacity(rows: [Row]) -> Int {
-  added = rows.filter(row => row.event == :capacity).map(row => row.line())
-  added.size - Set.of(added).size
+  changes = rows.filter(row => row.event is :capacity | :cut).map(row => row.line())
+  changes.size - Set.of(changes).size
 }
 
 // Each step starts where and when the one before it ended, so the days add up to the whole.
@@ -354,10 +418,15 @@ fn check_links(chain: Chain, found: Report) {
     expect step.offers.count(offer => offer.outcome == :accepted)
       == if step.move is none { 0 } else { 1 }
     place = step.move?.from
-    date = if step.move is some(move) { move.left else move.accepted } else { found.as_of }
+    date = if step.move is some(move) {
+      move.left else move.accepted
+    } else {
+      step.closed else found.as_of
+    }
   }
 
-  expect (chain.ending == :still_open) == (chain.steps.last()?.move is none)
+  expect (chain.ending is :still_open | :closed) == (chain.steps.last()?.move is none)
+  expect (chain.ending == :closed) == (chain.steps.last()?.closed is not none)
   expect (chain.ending == :overfull) == (chain.steps.last()?.move?.from is not none)
   end = if chain.ending == :still_held { found.as_of } else { date }
   expect chain.steps.sum(step => step.days_lost() + step.unwanted_days)
@@ -388,8 +457,7 @@ fn check_blame(chain: Chain, number: Int, found: Report) {
 }
 
 // Each evening, as many free places are idle as there are children waiting, and the rest unwanted.
-fn check_idle_days(found: Report, grade: Grade, waits: [Wait]) {
-  vacancies = vacancies_in(grade.place(), found)
+fn check_idle_days(found: Report, grade: Grade, vacancies: [Vacancy], waits: [Wait]) {
   var idle = 0, unwanted = 0
   for day in Int(found.first_record.day)..=last_day {
     free = vacancies.count(vacancy => vacancy.is_open(day) and not vacancy.is_on_offer(day))
@@ -462,7 +530,13 @@ fn check_rules(rows: [Row], options: Options, asks: [Ask] = []) {
     release,
   }
 
+  if jumble.cuts_too_much(rows) {
+    expect report_of(lines, settings) fails BadInput { .. }
+    return
+  }
+
   found = report_of(lines, settings)
+  unlisted = find_unlisted(lines, found, release)
   as_filed = plain.lives(rows, release, last_day)
   waits = as_filed.flat_map(life => life.waits(asks))
   var lives = copy as_filed
@@ -473,14 +547,19 @@ fn check_rules(rows: [Row], options: Options, asks: [Ask] = []) {
   }
 
   check_each_move_once(found, lives)
-  check_each_leaving_once(found, lives)
+  check_each_leaving_once(found, unlisted, lives)
   check_empty_places(found, rows, lives)
   check_each_offer(found, lives)
   for grade in Grade.all {
     evenings = evenings_of(grade, found, rows, lives)
-    check_each_evening(found, grade, evenings)
-    check_same_vacancy(found, grade)
-    if not asks.is_empty() { check_idle_days(found, grade, waits) }
+    vacancies = vacancies_in(grade.place(), found)
+      + unlisted
+        .filter(it => it.place == grade.place())
+        .map(it => Vacancy { opened: it.opened, closed: it.closed })
+    check_each_evening(vacancies, evenings)
+    check_same_vacancy(vacancies)
+    check_cuts(grade, vacancies, evenings, rows)
+    if not asks.is_empty() { check_idle_days(found, grade, vacancies, waits) }
     if release == :on_acceptance { check_late_withdrawals(found, grade, evenings, lates, lives) }
   }
 
@@ -529,6 +608,17 @@ test "the rules hold for drawn records with waiting lists" (seed: u64, options: 
   }
 }
 
+test "the rules hold for drawn records with cuts" (seed: u64, options: Options) {
+  var rng = random.new(seed)
+  (rows, asks) = if each(false, true) {
+    jumble.draw_with_lists(edit rng)
+  } else {
+    (jumble.draw(edit rng), [])
+  }
+
+  check_rules(rows + jumble.draw_cuts(rows, edit rng), options, asks)
+}
+
 // The moves of each chain, and of each swap.
 fn groups(found: Report) -> (List<List<Text>>, List<List<Text>>) {
   (
@@ -541,9 +631,13 @@ fn groups(found: Report) -> (List<List<Text>>, List<List<Text>>) {
 test "requests and cancellations never change the moves of a chain or a swap" (
   seed: u64,
   release: Release,
+  has_cuts: Bool,
 ) {
   var rng = random.new(seed)
-  texts = jumble.draw(edit rng).map(row => row.line())
+  var rows = jumble.draw(edit rng)
+  if has_cuts { rows.append(jumble.draw_cuts(rows, edit rng)) }
+  if jumble.cuts_too_much(rows) { return }
+  texts = rows.map(row => row.line())
   more = texts + jumble.draw_asks(edit rng).map(ask => ask.line())
   settings = Settings { opening_day: june(9), release }
   expect groups(report_of(more.map(line => line[..]), settings))
