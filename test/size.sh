@@ -20,14 +20,15 @@ seats() {
   }' > seats.csv
 }
 
-# Writes log.csv by an awk program, which can call row and pick.
+# Writes log.csv by an awk program, which can call row, cut and pick.
 log() {
   awk '
     function row(day, event, child, school, grade, from) {
       printf "2026-%02d-%02d,%s,%s,S%d,%d,%s\n", 3 + int(day / 28), 1 + day % 28, event, child, school, grade, from
     }
+    function cut(day, school, grade, places) { row(day, "capacity", "", school, grade, "," (-places)) }
     function pick(count) { return int(rand() * count) }
-    BEGIN { print "date,event,student,school,grade,from_school" }
+    BEGIN { print "date,event,student,school,grade,from_school,places" }
   '"$1" > log.csv
 }
 
@@ -73,6 +74,19 @@ log 'BEGIN {
   for (n = 0; n < 100000; n++) for (e = 1; e <= 3; e++) printf "%d-01-%02d,%s,ann,S0,0\n", 2026 + int(n / 25), 1 + n % 25, events[e]
 }'
 check "one child who asks again and again" "0 requests still open, 0 offers with no request"
+
+# A day's cuts to a grade all differ in size, since equal ones would be listed as problems.
+seats 1 1 300000
+log 'BEGIN {
+  for (n = 0; n < 300000; n++) {
+    row(0, "withdrawal", "w" n, 0, 0)
+    if (n < 200000) row(1, "offer", n, 0, 0)
+    if (n < 100000) row(2, "refusal", n, 0, 0); else if (n < 150000) row(270, "acceptance", n, 0, 0)
+  }
+  for (day = 3; day < 253; day++) for (places = 1; places <= 15; places++) cut(day, 0, 0, 10 * places)
+}'
+check "every place in one grade cut, whether free or on offer" "50,000 moves by 50,000 families, in 250,000 chains"
+[ "$(grep -c 'cut short' out)" = 100000 ] || { echo "expected 100,000 offers to lose places"; exit 1; }
 
 seats 100001 1 20
 log 'BEGIN { for (n = 0; n < 100000; n++) row(0, "acceptance", n, n, 0, "S" n + 1) }'
