@@ -206,8 +206,10 @@ fn Linker.follow(self, take opening: Opening, take first: Step, by: OfferId?) ->
     every vacancy in @replay.vacancies { vacancy.cause != :move(move.id) }
   }
 
-  // Only a move ends a chain, so one whose last offer was declined or expired is still open.
-  claim (result.ending == :still_open) == (result.steps[result.steps.size - 1].move is none)
+  // Only a move or a cut ends a chain, so a declined or expired offer leaves it open.
+  spec last = result.steps[result.steps.size - 1]
+  claim (result.ending == :closed) == (last.closed is not none)
+  claim (result.ending == :still_open) == (last.move is none and last.closed is none)
   claim result.moves == result.steps.count(step => step.move is not none)
 
   var steps: List<Step> = [first], last_move = by
@@ -268,7 +270,7 @@ pub fn Linker.move(self, id: OfferId) -> Move {
 fn Linker.step(self, vacancy: Vacancy) -> Step {
   claim result.opened == vacancy.opened and result.move?.id == vacancy.filled_by
   claim every id: OfferId { (result.freed_by == id) == (vacancy.cause == :move(id)) }
-  claim result.offers.size == vacancy.holds.size
+  claim result.offers.size == vacancy.holds.size and result.closed == vacancy.closed
 
   // With waiting lists, an offer's days start when its child asked or when the place came free for
   // it, whichever is later. Any days from the first of those to the second are the child's wait.
@@ -286,11 +288,13 @@ fn Linker.step(self, vacancy: Vacancy) -> Step {
   }
 
   // Each day counts once, from when the place opened until the old place was given up, or until the
-  // report's date if it's still held.
+  // report's date if it's still held. A closed place's days stop at its cut.
   claim result.idle_days >= 0 and result.offer_days == result.offers.sum(offer => offer.days_out)
   claim result.unwanted_days >= 0
-  claim result.idle_days + result.unwanted_days + result.offer_days
-    == time.days_between(result.opened, result.move?.accepted else @calendar.as_of)
+  claim result.idle_days + result.unwanted_days + result.offer_days == time.days_between(
+    result.opened,
+    result.move?.accepted else result.closed else @calendar.as_of,
+  )
   claim result.held_twice_days
     == if result.move is some(move) and move.left is some(left) {
       time.days_between(move.accepted, left)

@@ -166,6 +166,11 @@ pub fn replay(
     every id: OfferId { result.places_freed(id, history) <= 1 }
   }
 
+  // A closed place is never filled.
+  claim if succeeds {
+    every vacancy in result.vacancies { vacancy.closed is none or vacancy.filled_by is none }
+  }
+
   var ledger = Ledger {
     district,
     history,
@@ -307,6 +312,8 @@ fn Ledger.run_day(edit self, entries: [Entry]) {
 
 // An offer whose place is closed stays out, and waits for another.
 fn Ledger.cut(edit self, cuts: [CapacityChange]) {
+  claim @has_moved_on(old @statuses)
+
   grade = cuts[0].grade
   var places = 0
   for cut in cuts {

@@ -22,7 +22,7 @@ pub type Pool {
   // There's exactly one vacancy for each empty place, and none in a full or overfull grade.
   claim @never_offered + @states.count_of(:free) + @states.count_of(:on_offer)
     == max(@capacity - @enrolled, 0)
-  claim @enrolled >= 0 and @never_offered >= 0
+  claim @capacity >= 0 and @enrolled >= 0 and @never_offered >= 0
   claim @search_from <= @states.size and every at in 0..@search_from { @states[at] != :free }
 
 pub fn Pool.new(capacity: u32, enrolled: u32) -> Pool {
@@ -51,6 +51,27 @@ pub fn Pool.add_capacity(edit self, places: u32) -> Int {
 // the free ones aren't enough.
 pub fn Pool.cut(edit self, places: Int) -> Closed {
   require 0 <= places <= @capacity
+  claim @capacity == old @capacity - places and @enrolled == old @enrolled
+  claim result.never_offered >= 0 and @never_offered == old @never_offered - result.never_offered
+  claim @states.size == (old @states).size and every at, state in @states {
+    state
+      == if result.free.has(at) or result.on_offer.has(at) { :closed } else { (old @states)[at] }
+  }
+
+  // No vacancy is closed while one is left that an offer would take after it.
+  claim every number in result.free {
+    (old @states).get(number) == State.free
+      and @never_offered == 0
+      and every later in number..@states.size { @states[later] != :free }
+  }
+
+  // And no offer loses its place while another is free.
+  claim every number in result.on_offer {
+    (old @states).get(number) == State.on_offer
+      and @never_offered == 0
+      and not @states.has(:free)
+      and every later in number..@states.size { @states[later] != :on_offer }
+  }
 
   lost = min(places, max(@capacity - @enrolled, 0))
   never_offered = min(lost, @never_offered)
@@ -63,8 +84,27 @@ pub fn Pool.cut(edit self, places: Int) -> Closed {
 
 // Closes up to `count` of the vacancies that are in this state, and returns their numbers.
 fn close_newest(edit states: [State], state: State, count: Int) -> List<Size> {
+  proved require state != :closed and count >= 0
+  claim result.size == min(count, (old states).count_of(state))
+  claim states.count_of(state) == (old states).count_of(state) - result.size
+  claim every other: State {
+    other == state or other == :closed or states.count_of(other) == (old states).count_of(other)
+  }
+
+  claim states.size == (old states).size and every at, it in states {
+    it == if result.has(at) { :closed } else { (old states)[at] }
+  }
+
+  claim every closed in result {
+    (old states).get(closed) == state
+      and every later in closed..states.size { states[later] != state }
+  }
+
   var numbers = List<Size>()
   for number in reverse 0..states.size {
+    invariant numbers.size <= count
+      and every later in number..states.size { states[later] != state }
+
     if numbers.size == count { break }
     if states[number] == state {
       states[number] = :closed

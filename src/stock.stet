@@ -38,11 +38,16 @@ pub type Stock {
   closed_unoffered: List<Vacancy> = [],  // in the order in which they closed
 }
   claim @offered.size == @pool.states.size and every number, vacancy in @offered {
-    vacancy.places == 1 and (vacancy.filled_by is none) == (@pool.states[number] != :filled)
+    vacancy.places == 1
+      and (vacancy.filled_by is none) == (@pool.states[number] != :filled)
+      and (vacancy.closed is none) == (@pool.states[number] != :closed)
   }
 
   claim @never_offered.items().sum(vacancy => vacancy.places) == @pool.never_offered
-  claim every vacancy in @never_offered.items() { vacancy.places > 0 and vacancy.filled_by is none }
+  claim every vacancy in @never_offered.items() { vacancy.places > 0 and vacancy.is_open() }
+  claim every vacancy in @closed_unoffered {
+    vacancy.places > 0 and vacancy.filled_by is none and vacancy.closed is not none
+  }
 
 // How many places this move fills.
 pub spec fn fills(vacancies: [Vacancy], move: OfferId) -> Int {
@@ -55,7 +60,7 @@ pub spec fn opens(vacancies: [Vacancy], move: OfferId) -> Int {
 }
 
 pub spec fn Stock.opens(self, move: OfferId) -> Int {
-  opens(@offered, move) + opens(@never_offered.items(), move)
+  opens(@offered, move) + opens(@never_offered.items(), move) + opens(@closed_unoffered, move)
 }
 
 pub fn Stock.new(id: GradeId, grade: Grade, today: Date) -> Stock {
@@ -87,9 +92,17 @@ pub fn Stock.add_capacity(edit self, added: u32, today: Date) -> Bool {
 
 // Returns the offers whose places it closes.
 pub fn Stock.cut(edit self, places: Int, today: Date) -> List<OfferId> {
+  claim @pool.capacity == old @pool.capacity - places and @pool.enrolled == old @pool.enrolled
+  claim every move: OfferId { fills(@offered, move) == fills(old @offered, move) }
+  claim every move: OfferId { @opens(move) == (old self).opens(move) }
+
   closed = @pool.cut(places)
   var left = closed.never_offered
   while left > 0 {
+    invariant left >= 0
+      and @never_offered.items().sum(it => it.places) == @pool.never_offered + left
+    invariant every move: OfferId { @opens(move) == (old self).opens(move) }
+
     var newest = @never_offered.pop_back() else panic("the pool counts the same vacancies")
     count = min(newest.places, left)
     @closed_unoffered.push(Vacancy { ..newest, places: count, closed: today })
@@ -98,11 +111,18 @@ pub fn Stock.cut(edit self, places: Int, today: Date) -> List<OfferId> {
     if newest.places > 0 { @never_offered.push_back(newest) }
   }
 
-  for number in closed.free { @offered[number].closed = today }
+  numbers = closed.free + closed.on_offer
+  for done, number in numbers {
+    invariant every at, vacancy in @offered {
+      (vacancy.closed is none)
+        == ((old @offered)[at].closed is none and not numbers[..done].has(at))
+    }
+
+    @offered[number].closed = today
+  }
 
   var displaced = List<OfferId>()
   for number in closed.on_offer {
-    @offered[number].closed = today
     edit hold = @offered[number].holds.last() else panic("the vacancy was on offer")
     hold.until = today
     hold.was_closed = true
@@ -207,8 +227,12 @@ pub fn Stock.into_vacancies(take self) -> List<Vacancy> {
   // There's exactly one open vacancy for each empty place.
   claim result.sum(vacancy => if vacancy.is_open() { vacancy.places } else { 0 })
     == max(old @pool.capacity - old @pool.enrolled, 0)
+  claim every vacancy in result { vacancy.closed is none or vacancy.filled_by is none }
   claim every move: OfferId { fills(result, move) == fills(old @offered, move) }
   claim every move: OfferId { opens(result, move) == (old self).opens(move) }
+
+  prove @offered.sum(vacancy => if vacancy.is_open() { vacancy.places } else { 0 })
+    == @pool.states.count_of(:free) + @pool.states.count_of(:on_offer)
 
   Stock { offered, never_offered, closed_unoffered, .. } = take self
   offered + never_offered.into_list() + closed_unoffered.reversed()
