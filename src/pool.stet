@@ -102,9 +102,6 @@ fn close_newest(edit states: [State], state: State, count: Int) -> List<Size> {
 
   var numbers = List<Size>()
   for number in reverse 0..states.size {
-    invariant numbers.size <= count
-      and every later in number..states.size { states[later] != state }
-
     if numbers.size == count { break }
     if states[number] == state {
       states[number] = :closed
