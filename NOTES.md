@@ -2,11 +2,7 @@
 
 ## Open questions about the spec
 
-- **What does a cut close when it's larger than the grade's free places?** The ticket closes only
-  places with no offer out. But a place that stayed on offer would be a vacancy with no empty place
-  behind it, against rule 3, and its refusal would then end a chain, against rule 2. So the rest of
-  the cut closes places on offer, on the cut's date, and their offers stay out with no place behind
-  them. If rules 2 and 3 were relaxed, such a place could last until its offer is answered.
+None.
 
 ## Rules that must always hold
 
@@ -76,6 +72,8 @@
 - A cut lowers capacity from its date, and closes a place for each empty one that the grade loses.
   Free places go first, newest first, and then places on offer, newest first. What's left of the cut
   makes the grade overfull. Adding places later opens new ones, and reopens none.
+- A cut that's larger than the grade's free places closes places on offer on the cut's own date, and
+  doesn't wait for their answers. That keeps rules 2 and 3.
 - A day's cuts come after its added places, and before its other records. So a place is still on
   offer at the cut if its offer is answered, or expires, that day.
 - An offer whose place is closed stays out, and goes on as one with no free place behind it. The
