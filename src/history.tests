@@ -250,3 +250,16 @@ test "an offer of a place that the child has is named, even if only a later reco
 test "a child can be offered a place that they've given up" {
   expect traced(["2 withdraw ann Ash", each("2 offer ann Ash", "3 offer ann Ash")]).doubts == []
 }
+
+test "a withdrawal dates the move even if from_school names a place that's long gone" {
+  lines = [
+    "1 accept ann Ash Birch",
+    "1 withdraw ann Birch",
+    "5 offer ann Cedar",
+    "7 withdraw ann Ash",
+    "8 accept ann Cedar Birch",
+  ]
+  expect leavings(lines) == ["1 Birch to Ash", "7 Ash to Cedar"]
+  expect traced(lines).doubts.map(doubt => doubt.message)
+    == ["ann had already moved out of Birch grade 1, so from_school is ignored"]
+}
