@@ -105,6 +105,27 @@ pub fn draw(edit rng: random.Rng) -> List<Row> {
   List.filled_by(40, _ => random_row(edit rng, children, days))
 }
 
+// The draw above seldom renews an offer. Here a few children get one short offer after another from
+// two grades, and withdraw from the others meanwhile.
+pub fn draw_renewals(edit rng: random.Rng) -> List<Row> {
+  children = Child.all.first_items(any_of([1, 3], edit rng))
+  List.filled_by(children.size * (4 + rng.below(10)), _ => {
+    day = rng.below(8)
+    new = any_of([Grade.ash, :ash, :ash, :spare], edit rng)
+    former = any_of([Grade.over, :spare, :twin_1, :twin_2], edit rng)
+    (grade, event): (Grade, Event) = match rng.below(14) {
+      0 => (new, :offer(none))
+      1 => (new, :refusal)
+      2 | 3 => (new, :expiry)
+      4 | 5 => (former, :withdrawal)
+      6 | 7 if day > 2 => (new, :acceptance(any_of([none, some(former)], edit rng)))
+      else => (new, :offer(any_of([0, 1, 1, 1, 2, 2, 5], edit rng)))
+    }
+
+    Row { day, child: any_of(children, edit rng), family: none, grade, event }
+  })
+}
+
 // Cuts to the grades that these rows are about, with some added places so that they don't all end
 // up overfull.
 pub fn draw_cuts(rows: [Row], edit rng: random.Rng) -> List<Row> {

@@ -84,3 +84,8 @@ test "records with cuts, in any order" (release: Release, seed: u64) {
   (rows, asks) = jumble.draw_with_lists(edit rng)
   check_any_order(rows + jumble.draw_cuts(rows, edit rng), release, edit rng, asks)
 }
+
+test "records with renewals, in any order" (release: Release, seed: u64) {
+  var rng = random.new(seed)
+  check_any_order(jumble.draw_renewals(edit rng), release, edit rng)
+}

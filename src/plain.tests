@@ -139,29 +139,61 @@ fn Life.accept(edit self, row: Row, release: Release) {
   @offers[move].outcome = :accepted
   @offers[move].ended = row.date()
 
-  named = row.from().map(grade => @seat_in(grade))
+  var named = row.from().map(grade => @seat_in(grade))
   if named is some(at) {
     @untie_if_backed_out(at)
-    is_second_choice = @seats.any(seat => seat.left is none and seat.named == row.from())
-    if @seats[at].left_for is not none and not is_second_choice { @contradictions += 1 }
-  }
-
-  for at, edit seat in @seats {
-    if seat.left_for is not none or seat.grade == row.grade { continue }
-    if named == at and seat.left is none {
-      seat.left_for = move
-      if release == :on_acceptance { seat.left = row.date() }
-      break
-    }
-
-    if (named == at or named is none) and seat.left is some(day) and day >= @offers[move].made {
-      seat.left_for = move
-      @offers[move].ended = day
-      break
+    seat = copy @seats[at]
+    is_second_choice = @seats.any(it => it.left is none and it.named == row.from())
+    if seat.left_for is not none or (seat.left is some(day) and @out_on(day, move) is none) {
+      named = none
+      if not is_second_choice { @contradictions += 1 }
     }
   }
+
+  freed = named else @seats.find_where(it => {
+    it.left_for is none
+      and it.grade != row.grade
+      and it.left is some(day)
+      and @out_on(day, move) is not none
+  })
 
   @seats.push(Seat { grade: row.grade, came_by: move, named: row.from() })
+  at = freed else return
+  @seats[at].left_for = move
+  if copy @seats[at].left is some(day) {
+    @accept_as_of(day, move)
+  } else if release == :on_acceptance {
+    @seats[at].left = row.date()
+  }
+}
+
+// The offer that was out on that day, if it's this one or was kept up by renewals until this one.
+fn Life.out_on(self, day: Int, last: Size) -> Size? {
+  offer = @offers[last]
+  if offer.made <= day { return last }
+  before = try @offers[..last].find_last_where(it => it.grade == offer.grade)
+  if @offers[before].outcome != :expired or offer.made > @offers[before].ended + 1 { return none }
+  @out_on(day, before)
+}
+
+// The child accepted the offer that was out on that day, so its renewals were never made.
+fn Life.accept_as_of(edit self, day: Int, move: Size) {
+  first = @out_on(day, move) else panic("an offer was out")
+  @offers[first].outcome = :accepted
+  @offers[first].ended = day
+  for edit seat in @seats {
+    if seat.came_by == move { seat.came_by = first }
+    if seat.left_for == move { seat.left_for = first }
+  }
+
+  for at in reverse first + 1..@offers.size {
+    if @offers[at].grade != @offers[first].grade { continue }
+    @offers.remove(at)
+    for edit seat in @seats {
+      if seat.came_by is some(later) and later > at { seat.came_by = later - 1 }
+      if seat.left_for is some(later) and later > at { seat.left_for = later - 1 }
+    }
+  }
 }
 
 fn Life.withdraw(edit self, row: Row) {

@@ -619,6 +619,48 @@ test "the rules hold for drawn records with cuts" (seed: u64, options: Options) 
   check_rules(rows + jumble.draw_cuts(rows, edit rng), options, asks)
 }
 
+test "the rules hold for drawn records with renewals" (seed: u64, options: Options) {
+  var rng = random.new(seed)
+  for at in 0..6 {
+    asks = if at % 2 == 0 { [] } else { jumble.draw_asks(edit rng) }
+    check_rules(jumble.draw_renewals(edit rng), options, asks)
+  }
+}
+
+// An offer's days until it expires, and then until it's renewed or accepted.
+data Term { lasts: Day, has_expiry_row: Bool, is_next_day: Bool }
+
+test "however an offer is renewed after a withdrawal, it's one offer that was accepted then" (
+  seed: u64,
+  release: Release,
+  terms: [Term; 3],
+  from: Grade,
+  is_named: Bool,
+) {
+  var rng = random.new(seed)
+  (rows, asks) = jumble.draw_with_lists(edit rng)
+  to = if from == :spare { "Ash" } else { "Spare" }
+  withdrawn = 2 + rng.below(terms[0].lasts + 1)
+
+  var renewed = List<Text>(), day = 2
+  for term in terms.first_items(1 + rng.below(3)) {
+    // It lasts past the withdrawal, unless it's followed up on the next day.
+    deadline = day + term.lasts + if term.is_next_day { 0 } else { 1 }
+    renewed.push("{day} offer zed {to} {deadline}")
+    if term.has_expiry_row { renewed.push("{deadline} expiry zed {to}") }
+    day += term.lasts + 1
+  }
+
+  others = rows.map(row => row.line())
+    + asks.map(ask => ask.line())
+    + ["{withdrawn} withdraw zed {from.word}"]
+  texts = others + renewed + ["{day} accept zed {to} {if is_named { from.word } else { "" }}"]
+  simple = others + ["2 offer zed {to}", "{withdrawn} accept zed {to} {from.word}"]
+  settings = Settings { opening_day: june(9), as_of: june(30), release }
+  expect report_of(texts.map(line => line[..]), settings)
+    == report_of(simple.map(line => line[..]), settings)
+}
+
 // The moves of each chain, and of each swap.
 fn groups(found: Report) -> (List<List<Text>>, List<List<Text>>) {
   (
