@@ -34,7 +34,9 @@ None.
 - A withdrawal is never a refusal. The child is taken to have had a place there, so it frees one.
   An offer of that place stays out, and is listed as a problem.
 - A child who withdraws while an offer from elsewhere is out, and then accepts it, moved on the day
-  of the withdrawal.
+  of the withdrawal. That holds if it expired, but was renewed or accepted by the next day, any number
+  of times. They accepted the offer that was out when they withdrew, or the newer if it was renewed
+  that very day. Its later renewals aren't shown or counted.
 - `student` has to match exactly, so `Ann` and `ann` are two children, with no warning.
 - A place is held twice when one child has two places, or when one place is promised to two
   children. Both are reported.
@@ -51,7 +53,8 @@ None.
 - If a child gives up a move that named their old school, and a later withdrawal or acceptance shows
   them leaving that school, they were there until then. The first move frees nothing.
 - An acceptance that names an old school which the child has already moved out of doesn't free it
-  again. It's listed as a problem, unless the child still holds a place for which they named it too.
+  again, and is read as if it named none. It's listed as a problem, unless the child still holds a
+  place for which they named it too.
 - A child's records for one day are taken in this order: refusals and expiries of older offers,
   requests, new offers, acceptances, other refusals and expiries, withdrawals, and cancellations. A
   move out of a place comes after the move into it. Withdrawals start with the place that the child

@@ -5,7 +5,7 @@ import ./district { District, GradeId }
 import ./records { Record }
 import ./sheet { Source }
 
-part proofs/history
+part renewals, proofs/history
 
 // A position in `History.offers`. An offer that was accepted is a move.
 pub type OfferId = Size
@@ -151,6 +151,7 @@ pub fn trace(take all: List<Record>, district: District, as_of: Date, release: R
     }
   }
 
+  date_moves_by_withdrawals(edit children, edit tracer.offers)
   tracer.requests.retain(
     request => not is_needless(request, children[request.student], tracer.offers)
   )
@@ -440,28 +441,30 @@ fn Tracer.accept(edit self, edit child: Child, record: Record, from: GradeId?) {
   id = @offer_out(child, record) else @add_offer(edit child, record, none)
   @offers[id].outcome = :accepted
   @offers[id].ended = record.date
-  if from is some(grade) {
-    @leave_named_place(edit child, record, id, grade)
-  } else if child.stays.find_where(stay => stay.was_left_for(@offers[id])) is some(at) {
-    @link_early_withdrawal(edit child.stays[at], id)
+  since = child.offered_since(id, @offers)
+  has_left = from is some(grade) and @leave_named_place(edit child, record, id, grade, since)
+  if not has_left
+      and child.stays.find_where(it => it.was_left_for(record.grade, since)) is some(at) {
+    child.stays[at].move = id
   }
 
   child.stays.push(Stay { grade: record.grade, arrival: id, named: from })
 }
 
+// Returns whether this move is the one that frees the place.
 fn Tracer.leave_named_place(
   edit self,
   edit child: Child,
   record: Record,
   id: OfferId,
   from: GradeId,
-) {
+  offered_since: Date,
+) -> Bool {
   proved require is_sound(child, record.student, @offers)
     and is_move_by(record.student, id, @offers)
   proved require every stay in child.stays { stay.move != id }
-  proved require are_made_by(@offers, record.date)
-  claim is_sound(child, record.student, @offers) and grows(old @offers, @offers)
-  claim are_made_by(@offers, record.date)
+  claim is_sound(child, record.student, @offers) and @offers == old @offers
+  claim result or every stay in child.stays { stay.move != id }
 
   at = child.latest_stay(from)
   is_tied = child.is_tied_to_move(at)
@@ -469,17 +472,20 @@ fn Tracer.leave_named_place(
   // A family that's holding one new place will name the same old one again for the next.
   is_second_choice = child.stays.any(held => held.end is none and held.named == from)
   edit stay = child.stays[at]
-  if is_tied {
-    if is_second_choice { return }
-    @doubt(record, "had already moved out of {@district.name(from)}, so from_school is ignored")
-  } else if not stay.is_withdrawn() {
-    stay.move = id
-    if @release == :on_acceptance {
-      stay.end = End { date: record.date, source: record.source, is_withdrawal: false }
+  if is_tied or (stay.is_withdrawn() and not stay.was_left_for(record.grade, offered_since)) {
+    if not is_second_choice {
+      @doubt(record, "had already moved out of {@district.name(from)}, so from_school is ignored")
     }
-  } else if stay.was_left_for(@offers[id]) {
-    @link_early_withdrawal(edit stay, id)
+
+    return false
   }
+
+  stay.move = id
+  if @release == :on_acceptance and not stay.is_withdrawn() {
+    stay.end = End { date: record.date, source: record.source, is_withdrawal: false }
+  }
+
+  true
 }
 
 fn Stay.is_withdrawn(self) -> Bool { @end is some(end) and end.is_withdrawal }
@@ -489,15 +495,9 @@ fn Stay.is_confirmed_by(self, withdrawal: Record) -> Bool {
   @grade == withdrawal.grade and @end?.date == withdrawal.date and not @is_withdrawn()
 }
 
-// Whether the child withdrew from here, for no other move, while this offer was out.
-fn Stay.was_left_for(self, offer: Offer) -> Bool {
-  @move is none and @grade != offer.grade and @end is some(end) and end.date >= offer.made
-}
-
-// The family had decided by the time that it withdrew, so the move counts from then.
-fn Tracer.link_early_withdrawal(edit self, edit stay: Stay, id: OfferId) {
-  stay.move = id
-  @offers[id].ended = stay.end?.date else panic("the child has withdrawn")
+// Whether the child withdrew from here, for no other move, while an offer from `grade` was out.
+fn Stay.was_left_for(self, grade: GradeId, offered_since: Date) -> Bool {
+  @move is none and @grade != grade and @end is some(end) and end.date >= offered_since
 }
 
 fn Tracer.withdraw(edit self, edit child: Child, record: Record) {
