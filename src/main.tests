@@ -1476,3 +1476,41 @@ test "an old school that no rule joins to the move is listed, and the chains sta
       """,
   }
 }
+
+test "an old offer's expiry, filed the next day, doesn't end the new offer" with scenarios {
+  log = """
+    date,event,student,school,grade,from_school,expires,places
+    2026-08-01,request,Cara,Ash,3,,,
+    2026-08-10,withdrawal,Ada,Ash,3,,,
+    2026-08-11,offer,Ben,Ash,3,,2026-08-14,
+    2026-08-15,expiry,Ben,Ash,3,,,
+    2026-08-15,offer,Ben,Ash,3,,2026-08-28,
+    """
+  expect run_in_summer(log, options: "--as-of 2026-08-22") == CommandResult {
+    stdout: """
+      Vacancy chains from 2026-08-10 to 2026-08-22
+      0 moves by 0 families, in 1 chain and 0 swaps, with 0 days lost.
+      0 moves came after opening day, 2026-08-24.
+      Waiting lists: 1 request still open, 2 offers with no request.
+
+      Where places sat idle, with no offer out
+      ----------------------------------------
+      Place        Filled  Idle days  Still open  Idle so far  Days on offer  Unwanted
+      Ash grade 3       0          0           1            2             10         0
+
+      Waiting lists
+      -------------
+      Place        Waiting  Free  Next  Since
+      Ash grade 3        1     0  Cara  2026-08-01
+
+      Chain 1: 0 moves, 0 families helped, 0 days lost
+      ------------------------------------------------
+      Starts on 2026-08-10 at Ash grade 3: Ada withdrew.
+      1. Ash grade 3: open for 12 days (2 idle, 10 on offer)
+         2026-08-11  offered to Ben (no request), expired after 3 days
+         2026-08-15  offered to Ben (no request), no answer in 7 days [slow by 2 days]
+      Ends with this place still open.
+
+      """,
+  }
+}
