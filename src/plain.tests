@@ -27,6 +27,9 @@ pub data Life {
   offers: List<Offer> = [],
   seats: List<Seat> = [],  // oldest first
   contradictions: Int = 0,
+  newest: Map<Grade, Offer> = Map(),  // each grade's latest offer, as it was made
+  owed: Set<Grade> = Set(),  // where an offer before that one still has no expiry on record
+  unfiled: Set<Grade> = Set(),  // where that one has none
 }
 
 pub fn lives(rows: [Row], release: Release, as_of: Int) -> List<Life> {
@@ -51,6 +54,7 @@ fn Life.expire(edit self, day: Int) {
     if offer.outcome == :unanswered and offer.deadline == day {
       offer.outcome = :expired
       offer.ended = day
+      @unfiled.add(offer.grade)
     }
   }
 }
@@ -70,7 +74,7 @@ fn Life.live(edit self, take rows: List<Row>, release: Release) {
 
   refusals = rows.filter(row => row.event is :refusal | :expiry)
   of_new_offers = refusals.filter(row => @answerable(row) is none)
-  for row in refusals.filter(it => @answerable(it) is not none) { @turn_down(row) }
+  @take_endings(refusals.filter(it => @answerable(it) is not none))
   for row in rows {
     if row.event is :offer(lasts) { @receive(row, lasts.map(days => row.date() + days)) }
   }
@@ -83,7 +87,7 @@ fn Life.live(edit self, take rows: List<Row>, release: Release) {
     @accept(moves.remove(first), release)
   }
 
-  for row in of_new_offers { @turn_down(row) }
+  @take_endings(of_new_offers)
 
   withdrawals = rows.filter(row => row.event == :withdrawal)
   ages =
@@ -108,9 +112,30 @@ fn Life.receive(edit self, row: Row, deadline: Int?) {
   if is_repeat or here.any(offer => offer.outcome == :unanswered) {
     @contradictions += 1
   } else {
-    @offers.push(Offer { grade: row.grade, made: row.date(), deadline, ended: row.date() })
+    offer = Offer { grade: row.grade, made: row.date(), deadline, ended: row.date() }
+    @offers.push(offer)
+    @newest[row.grade] = offer
+    if @unfiled.swap_remove(row.grade) { @owed.add(row.grade) }
     @expire(row.date())
   }
+}
+
+// A day's expiries from one grade are all the same offer's.
+fn Life.take_endings(edit self, rows: [Row]) {
+  owed = copy @owed
+  for row in rows {
+    if row.event == :expiry {
+      _ = @owed.swap_remove(row.grade)
+      if owed.has(row.grade) and @newest[row.grade].is_too_new_to_expire(row.date()) { continue }
+      _ = @unfiled.swap_remove(row.grade)
+    }
+
+    @turn_down(row)
+  }
+}
+
+fn Offer.is_too_new_to_expire(self, day: Int) -> Bool {
+  day == @made or (@deadline is some(deadline) and day < deadline)
 }
 
 fn Life.turn_down(edit self, row: Row) {

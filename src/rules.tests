@@ -661,6 +661,35 @@ test "however an offer is renewed after a withdrawal, it's one offer that was ac
     == report_of(simple.map(line => line[..]), settings)
 }
 
+test "an expiry that's filed late, while the next offer still runs, changes nothing" (
+  seed: u64,
+  release: Release,
+  lasts: [Day; 3],
+) {
+  var rng = random.new(seed)
+  (rows, asks) = jumble.draw_with_lists(edit rng)
+  var texts = rows.map(row => row.line()) + asks.map(ask => ask.line())
+  var expiries = List<Text>(), deadline = 1
+  for at, days in lasts {
+    made = deadline + 1 + rng.below(2)
+    texts.push("{made} offer zed Spare {made + days}")
+    if at > 0 and rng.below(4) > 0 {
+      expiries.push(
+        "{deadline + rng.below(max(made + days, made + 1) - deadline)} expiry zed Spare"
+      )
+    }
+
+    deadline = made + days
+  }
+
+  answer = ["refusal", "accept", "cancellation"][rng.below(3)]
+  texts.push("{deadline - rng.below(lasts[2] + 1)} {answer} zed Spare")
+  more = texts + expiries
+  settings = Settings { opening_day: june(9), as_of: june(30), release }
+  expect report_of(more.map(line => line[..]), settings)
+    == report_of(texts.map(line => line[..]), settings)
+}
+
 // The moves of each chain, and of each swap.
 fn groups(found: Report) -> (List<List<Text>>, List<List<Text>>) {
   (
