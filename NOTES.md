@@ -67,6 +67,10 @@ None.
   both, since no record says when that began.
 - An acceptance with no offer out, even one after the deadline, counts as offered that day. A
   refusal after the deadline changes nothing.
+- Once an offer has run past its deadline with no expiry on record, the child's next expiry there is
+  that offer's, if it's dated on the day of their latest offer there or before that one's deadline.
+  It changes nothing, and isn't a problem, even if it's given twice. A new offer with no deadline is
+  ended by an expiry on any later day.
 - An offer of a place that the child already has is listed as a problem, but still counts, since the
   mistake may be in another record.
 - If two records add the same number of places to a grade on one day, both count, and the second is

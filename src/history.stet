@@ -19,6 +19,7 @@ pub data Offer {
   outcome: Outcome,
   ended: Date,  // For an unanswered offer, this is the report's date.
   source: Source,
+  deadline: Date? = none,
 }
 
 // A child giving up a place.
@@ -82,7 +83,10 @@ data Stay {
 
 data End { date: Date, source: Source, is_withdrawal: Bool }
 
-data Child { offers: List<OfferId> = [], stays: List<Stay> = [] }
+// An expiry record, and the offer that it was about.
+data Expiry { date: Date, offer: OfferId }
+
+data Child { offers: List<OfferId> = [], stays: List<Stay> = [], expiries: List<Expiry> = [] }
 
 type Tracer {
   district: read District,
@@ -349,7 +353,7 @@ fn Tracer.apply(edit self, edit child: Child, record: Record) {
   match record.event {
     :offer(expires) => @make_offer(edit child, record, expires)
     :refusal => @end_offer(child, record, :declined)
-    :expiry => @end_offer(child, record, :expired)
+    :expiry => @expire(edit child, record)
     :acceptance(from) => @accept(edit child, record, from)
     :withdrawal => @withdraw(edit child, record)
     :request(rank) => @requests.push(Request {
@@ -401,6 +405,7 @@ fn Tracer.add_offer(edit self, edit child: Child, record: Record, expires: Date?
     outcome,
     ended,
     source: record.source,
+    deadline: expires,
   })
 
   child.offers.push(id)
@@ -415,6 +420,30 @@ fn Tracer.make_offer(edit self, edit child: Child, record: Record, expires: Date
   }
 
   _ = @add_offer(edit child, record, expires)
+}
+
+fn Tracer.expire(edit self, edit child: Child, record: Record) {
+  if @latest_offer(child, record.grade) is some(latest) {
+    lapsed = @lapsed_offer(child, record, latest)
+    child.expiries.push(Expiry { date: record.date, offer: lapsed else latest })
+    if lapsed is not none { return }
+  }
+
+  @end_offer(child, record, :expired)
+}
+
+// The older offer that this expiry is about, if the latest is too new to have expired, and one
+// before it ran out with no expiry on record. A day's expiries are all about the same offer.
+fn Tracer.lapsed_offer(self, child: Child, expiry: Record, latest: OfferId) -> OfferId? {
+  Offer { grade, made, deadline, .. } = @offers[latest]
+  if expiry.date != made and expiry.date >= (deadline else made) { return none }
+
+  previous =
+    child.expiries.last_where(it => it.date < expiry.date and @offers[it.offer].grade == grade)
+  first_unfiled = child.offers.partition_point(id => id <= (previous?.offer else -1))
+  child.offers[first_unfiled..].last_where(
+    id => id < latest and @offers[id].grade == grade and @offers[id].outcome == :expired
+  )
 }
 
 fn Tracer.end_offer(edit self, child: Child, record: Record, outcome: Outcome) {

@@ -289,3 +289,24 @@ test "an offer that's refused, or followed up two days after it expires, isn't r
   expect traced(lines).doubts.map(doubt => doubt.message)
     == ["ann had already moved out of Birch grade 1, so from_school is ignored"]
 }
+
+test "the next expiry after a deadline is that offer's, if the new one is too new to expire" {
+  lapsed: List<Str> = ["1 offer ann Ash 4", "6 offer ann Ash 20"]
+  expect offers(lapsed + ["{each(5, 6, 19)} expiry ann Ash"]) == ["1-4 expired", "6-20 expired"]
+  expect offers(lapsed + ["8 accept ann Ash", "9 expiry ann Ash"])
+    == ["1-4 expired", "6-8 accepted"]
+  expect offers(["1 offer ann Ash 4", "5 expiry ann Ash", "5 accept ann Ash"])
+    == ["1-4 expired", "5-5 accepted"]
+}
+
+test "only one day's expiries are the old offer's" {
+  lapsed: List<Str> = ["1 offer ann Ash 4", "6 offer ann Ash 20", "9 expiry ann Ash"]
+  expect offers(lapsed + ["9 expiry ann Ash"]) == ["1-4 expired", "6-20 expired"]
+  expect offers(lapsed + ["{each(4, 5, 6, 8)} expiry ann Ash"]) == ["1-4 expired", "6-9 expired"]
+}
+
+test "a new offer with no deadline is ended by an expiry on any later day" {
+  lapsed: List<Str> = ["1 offer ann Ash 4", "6 offer ann Ash"]
+  expect offers(lapsed + ["6 expiry ann Ash"]) == ["1-4 expired", "6-30 unanswered"]
+  expect offers(lapsed + ["7 expiry ann Ash"]) == ["1-4 expired", "6-7 expired"]
+}
