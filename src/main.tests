@@ -1514,3 +1514,59 @@ test "an old offer's expiry, filed the next day, doesn't end the new offer" with
       """,
   }
 }
+
+test "a child who's offered a real vacancy the next day isn't in a swap" with scenarios {
+  log = """
+    date,event,student,school,grade,from_school,expires,places
+    2026-07-01,withdrawal,Ada,Birch,3,,,
+    2026-08-20,acceptance,Ann,Ash,3,Birch,,
+    2026-08-21,offer,Bob,Birch,3,,,
+    2026-08-25,acceptance,Bob,Birch,3,Ash,,
+    """
+  expect run_in_summer(log) == CommandResult {
+    stdout: """
+      Vacancy chains from 2026-07-01 to 2026-08-25
+      2 moves by 2 families, in 2 chains and 0 swaps, with 55 days lost.
+      1 move came after opening day, 2026-08-24.
+      1 would have been on time but for offers that took over 5 days to make or answer.
+
+      Slow offers that pushed moves past opening day
+      ----------------------------------------------
+      Chain  Step  Place          Child  Outcome   Days to offer  Days out  Pushed alone  With others
+          1     1  Birch grade 3  Bob    accepted             51         4             1            0
+
+      Where places sat idle, with no offer out
+      ----------------------------------------
+      Place          Filled  Idle days  Still open  Idle so far  Days on offer
+      Birch grade 3       1         51           1            5              4
+
+      Places promised twice
+      ---------------------
+      Offered     Place        To   But                 Outcome
+      2026-08-20  Ash grade 3  Ann  the grade was full  accepted
+
+      Left an overfull grade, so no place opened
+      ------------------------------------------
+      Date        Child  Place
+      2026-08-25  Bob    Ash grade 3
+
+      Chain 1: 1 move, 1 family helped, 55 days lost
+      ----------------------------------------------
+      Starts on 2026-07-01 at Birch grade 3: Ada withdrew.
+      1. Birch grade 3: 55 days lost (51 idle, 4 on offer)
+         2026-08-21  offered to Bob, accepted after 4 days [slow by 46 days]
+         2026-08-25  Bob moves from Ash grade 3 [pushed past opening day]
+      Ends here: Bob left an overfull grade, so no place opened.
+
+      Chain 2: 1 move, 1 family helped, 0 days lost
+      ---------------------------------------------
+      Starts on 2026-08-20 at Ash grade 3: no vacancy, so the grade went over capacity.
+      1. Ash grade 3: 0 days lost
+         2026-08-20  offered to Ann, accepted the same day
+         2026-08-20  Ann moves from Birch grade 3
+      2. Birch grade 3: open for 5 days (5 idle)
+      Ends with this place still open.
+
+      """,
+  }
+}
