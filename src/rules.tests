@@ -293,6 +293,24 @@ fn check_late_withdrawals(
   }
 }
 
+// Nobody in a swap had a vacancy to take on the day of its first acceptance. The day's other moves
+// may free places after the swap has been judged.
+fn check_no_vacancy_for_swaps(found: Report, grade: Grade, vacancies: [Vacancy], lives: [Life]) {
+  for swap in found.swaps {
+    day = Int(swap.moves.map(move => move.accepted).min()?.day else panic("a swap has moves"))
+    if not swap.moves.any(move => move.to == grade.place()) { continue }
+    free = vacancies.filter(it => it.is_open(day) and not it.is_on_offer(day))
+    expect free.all(it => it.opened == day)
+
+    left_by_movers = lives.sum(life => {
+      has_moved = life.offers.any(offer => offer.outcome == :accepted and offer.ended <= day)
+      life.seats.count(seat => has_moved and seat.grade == grade and seat.left == day)
+    })
+
+    expect free.size <= left_by_movers
+  }
+}
+
 fn Attempt.is_turned_down(self) -> Bool { @outcome is :declined | :expired }
 
 // Whether a child takes a place on this day, and also gives it up or accepts another for it.
@@ -558,6 +576,7 @@ fn check_rules(rows: [Row], options: Options, asks: [Ask] = []) {
         .map(it => Vacancy { opened: it.opened, closed: it.closed })
     check_each_evening(vacancies, evenings)
     check_same_vacancy(vacancies)
+    check_no_vacancy_for_swaps(found, grade, vacancies, lives)
     check_cuts(grade, vacancies, evenings, rows)
     if not asks.is_empty() { check_idle_days(found, grade, vacancies, waits) }
     if release == :on_acceptance { check_late_withdrawals(found, grade, evenings, lates, lives) }
