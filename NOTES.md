@@ -2,7 +2,11 @@
 
 ## Open questions about the spec
 
-None.
+- **Does a place count against a swap if it's left that day by a move over capacity?** Say that Ann
+  and Cy both leave Birch on one day, for full schools, and Bob is offered Birch the next day, from
+  Ann's new school. Swaps are judged before anyone goes over capacity, so Cy's place isn't free yet,
+  and Ann and Bob swap. That's also the answer if Bob's offer is already out. If it did count, Ann
+  would go over capacity too, and Bob would fill one of the two places.
 
 ## Rules that must always hold
 
@@ -47,6 +51,8 @@ None.
 - A swap is children taking each other's places when there was no vacancy for them. The other offers
   are out when the first is accepted, or are made within 7 days after. A child who has a real
   vacancy on offer is part of that vacancy's chain instead.
+- A swap is judged on the day of its first acceptance. A child whose offer comes later can't be in
+  it if their new grade has a free place that day, other than the one to be traded.
 - A withdrawal belongs to the child's earliest move that hasn't freed a place and hasn't itself been
   given up. With no such move, the child has left, and a new chain starts. A move is given up once
   the child has neither its place nor any that they moved on to from there.

@@ -562,14 +562,19 @@ fn Ledger.settle_swaps(edit self, stuck: [OfferId], may_put_off: Bool) -> List<O
   var put_off = List<OfferId>()
   statuses = @statuses
   @finder.advance(@today, id => statuses[id] == :over)
+  has_free = @stocks.map(it => it.pool.has_free_place())
   for id in stuck {
     if @statuses[id] != :waiting { continue }
     leaving = @history.leavings[@frees.get(id) else continue]
     if not @is_over(leaving.arrival) { continue }
 
     now = @statuses
-    rest = @finder.find_loop(id, leaving.grade, transfer => can_swap(transfer, now)) else {
-      @finder.note_dead_end(id, leaving.grade, transfer => can_swap(transfer, now))
+    rest = @finder.find_loop(
+      id,
+      leaving.grade,
+      transfer => can_swap(transfer, now, has_free),
+    ) else {
+      @finder.note_dead_end(id, leaving.grade, transfer => can_swap(transfer, now, has_free))
       continue
     }
 
@@ -599,9 +604,11 @@ fn Ledger.passes_over_lingerer(edit self, moves: [OfferId]) -> Bool {
   false
 }
 
-// A child who has a vacancy on offer fills that, and nobody can trade a place before they have it.
-fn can_swap(transfer: Transfer, statuses: [Status]) -> Bool {
+// A child who has a vacancy on offer fills that, and so can one whose new grade has a place free
+// for a later offer. Nobody can trade a place before they have it.
+fn can_swap(transfer: Transfer, statuses: [Status], has_free_place: [Bool]) -> Bool {
   statuses[transfer.move] is :not_made | :waiting
+    and not has_free_place[transfer.to]
     and (transfer.arrival.map(id => statuses[id] == :over) else true)
 }
 

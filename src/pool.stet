@@ -34,6 +34,13 @@ pub fn Pool.new(capacity: u32, enrolled: u32) -> Pool {
 
 pub fn Pool.has_room(self) -> Bool { @enrolled < @capacity }
 
+// Whether there's a vacancy with no offer out.
+pub fn Pool.has_free_place(self) -> Bool {
+  claim result == (@never_offered > 0 or @states.has(:free))
+
+  @has_room() and (@never_offered > 0 or @states[@search_from..].has(:free))
+}
+
 // Returns how many vacancies the new places open. An overfull grade uses some of them up.
 pub fn Pool.add_capacity(edit self, places: u32) -> Int {
   claim @capacity == old @capacity + places and @enrolled == old @enrolled

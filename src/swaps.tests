@@ -117,3 +117,31 @@ test "a place that goes in one swap doesn't keep a second child from a reclaimed
   // With no swap for di, her place comes free that day, and so cy's isn't reclaimed.
   expect groups(lines) == ["swap ann bo", "empty_at_start cy -", "over_capacity di -"]
 }
+
+test "a child whose offer comes later isn't in a swap if their new grade has a free place that day" {
+  opening: List<Str> = each(
+    ["1 withdraw zed Ash"],
+    ["3 withdraw zed Ash"],
+    ["3 capacity 1 Ash"],
+    ["3 accept zed Spare Ash"],
+    ["1 withdraw zed Ash", "2 offer cy Ash 3"],
+  )
+  expect report_of(opening + ["3 accept ann Birch Ash", "4 accept bo Ash Birch"]).swaps == []
+  expect report_of(
+    opening + ["3 accept ann Birch Ash", "4 accept bo Ash Cedar", "4 accept di Cedar Birch"]
+  ).swaps == []
+}
+
+test "a place that's on offer, was cut or opens later doesn't keep that child out of a swap" {
+  other: List<Str> = each(
+    ["1 withdraw zed Ash", "3 offer cy Ash"],
+    ["1 withdraw zed Ash", "3 capacity -1 Ash"],
+    ["4 withdraw zed Ash"],
+  )
+  expect groups(other + ["3 accept ann Birch Ash", "6 accept bo Ash Birch"])[0] == "swap ann bo"
+}
+
+test "a swap is judged before anyone goes over capacity, whenever its other offer comes" {
+  lines = ["3 accept ann Birch Ash", "3 accept cy Cedar Ash", "6 accept bo Ash Birch"]
+  expect groups(lines + ["{each(3, 4)} offer bo Ash"]) == ["swap ann bo", "over_capacity cy -"]
+}
