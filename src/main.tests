@@ -1570,3 +1570,92 @@ test "a child who's offered a real vacancy the next day isn't in a swap" with sc
       """,
   }
 }
+
+test "saved days don't carry back to when the next grade was overfull" with scenarios {
+  schools = """
+    school,grade,capacity,enrolled
+    Ash,3,20,20
+    Birch,3,20,21
+    Ash,4,20,20
+    Birch,4,20,21
+    Ash,5,20,20
+    Birch,5,20,21
+    """
+  log = """
+    date,event,student,school,grade,from_school,expires,places
+    2026-07-01,withdrawal,Ada,Ash,3,,,
+    2026-09-01,capacity,,Birch,3,,,1
+    2026-09-01,offer,Ann,Ash,3,,,
+    2026-09-02,acceptance,Ann,Ash,3,Birch,,
+    2026-09-03,acceptance,Bob,Birch,3,,,
+    2026-07-02,withdrawal,Cy,Ash,4,,,
+    2026-08-24,capacity,,Birch,4,,,1
+    2026-09-01,offer,Cara,Ash,4,,,
+    2026-09-02,acceptance,Cara,Ash,4,Birch,,
+    2026-09-03,acceptance,Dev,Birch,4,,,
+    2026-07-03,withdrawal,Ed,Ash,5,,,
+    2026-08-23,capacity,,Birch,5,,,1
+    2026-09-01,offer,Eli,Ash,5,,,
+    2026-09-02,acceptance,Eli,Ash,5,Birch,,
+    2026-09-03,acceptance,Fay,Birch,5,,,
+    """
+  expect run_with_files([("log.csv", log)], "log.csv", schools) == CommandResult {
+    stdout: """
+      Vacancy chains from 2026-07-01 to 2026-09-03
+      6 moves by 6 families, in 3 chains and 0 swaps, with 189 days lost.
+      6 moves came after opening day, 2026-08-24.
+      4 would have been on time but for offers that took over 5 days to make or answer.
+
+      Slow offers that pushed moves past opening day
+      ----------------------------------------------
+      Chain  Step  Place        Child  Outcome   Days to offer  Days out  Pushed alone  With others
+          3     1  Ash grade 5  Eli    accepted             60         1             2            0
+          1     1  Ash grade 3  Ann    accepted             62         1             1            0
+          2     1  Ash grade 4  Cara   accepted             61         1             1            0
+
+      Where places sat idle, with no offer out
+      ----------------------------------------
+      Place          Filled  Idle days  Still open  Idle so far  Days on offer
+      Ash grade 3         1         62           0            0              1
+      Ash grade 4         1         61           0            0              1
+      Ash grade 5         1         60           0            0              1
+      Birch grade 3       1          1           0            0              0
+      Birch grade 4       1          1           0            0              0
+      Birch grade 5       1          1           0            0              0
+
+      Chain 1: 2 moves, 2 families helped, 64 days lost
+      -------------------------------------------------
+      Starts on 2026-07-01 at Ash grade 3: Ada withdrew.
+      1. Ash grade 3: 63 days lost (62 idle, 1 on offer)
+         2026-09-01  offered to Ann, accepted after 1 day [slow by 57 days]
+         2026-09-02  Ann moves from Birch grade 3 [pushed past opening day]
+      2. Birch grade 3: 1 day lost (1 idle)
+         2026-09-03  offered to Bob, accepted the same day
+         2026-09-03  Bob takes the place [after opening day]
+      Ends here: Bob gave up no other place.
+
+      Chain 2: 2 moves, 2 families helped, 63 days lost
+      -------------------------------------------------
+      Starts on 2026-07-02 at Ash grade 4: Cy withdrew.
+      1. Ash grade 4: 62 days lost (61 idle, 1 on offer)
+         2026-09-01  offered to Cara, accepted after 1 day [slow by 56 days]
+         2026-09-02  Cara moves from Birch grade 4 [pushed past opening day]
+      2. Birch grade 4: 1 day lost (1 idle)
+         2026-09-03  offered to Dev, accepted the same day
+         2026-09-03  Dev takes the place [after opening day]
+      Ends here: Dev gave up no other place.
+
+      Chain 3: 2 moves, 2 families helped, 62 days lost
+      -------------------------------------------------
+      Starts on 2026-07-03 at Ash grade 5: Ed withdrew.
+      1. Ash grade 5: 61 days lost (60 idle, 1 on offer)
+         2026-09-01  offered to Eli, accepted after 1 day [slow by 55 days]
+         2026-09-02  Eli moves from Birch grade 5 [pushed past opening day]
+      2. Birch grade 5: 1 day lost (1 idle)
+         2026-09-03  offered to Fay, accepted the same day
+         2026-09-03  Fay takes the place [pushed past opening day]
+      Ends here: Fay gave up no other place.
+
+      """,
+  }
+}
