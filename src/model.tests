@@ -5,7 +5,7 @@ import ./helpers { june, place, report_of, short_name }
 import ./history { Release }
 import ./idle { IdleGrade }
 import ./report { Report, Settings }
-import ./what_if { Offered, check_blame_by_rerun }
+import ./what_if { Offered, Overfull, check_blame_by_rerun }
 import ./world { Grade, TrueChain, TrueOffer, TrueStep, TrueTrade, World }
 
 fn as_true_step(step: Step) -> TrueStep {
@@ -143,7 +143,12 @@ test "a district is rebuilt exactly" (seed: u64, options: Options) {
   check_totals(found, truth)
   check_held_twice(found, truth)
   check_swaps(found, truth)
-  check_blame_by_rerun(found, move => Offered { made: june(truth.offer_days[move.student]) })
+  overfull =
+    truth.overfull.map(((grade, day)) => Overfull { place: place(grade.word), evening: june(day) })
+  check_blame_by_rerun(found, overfull, move => Offered {
+    made: june(truth.offer_days[move.student]),
+  })
+
   expect found.doubts == []
 }
 

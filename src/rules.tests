@@ -10,7 +10,7 @@ import ./ledger
 import ./plain { Life, Wait }
 import ./report { Report, Settings }
 import ./sheet { BadInput }
-import ./what_if { Offered, all_moves, check_blame_by_rerun }
+import ./what_if { Offered, Overfull, all_moves, check_blame_by_rerun }
 
 const last_day = 18
 
@@ -452,18 +452,20 @@ fn check_links(chain: Chain, found: Report) {
 }
 
 // Some slow offer answers for each move that was pushed, and none answers for any other.
-fn check_blame(chain: Chain, number: Int, found: Report) {
+fn check_blame(chain: Chain, number: Int, found: Report, overfull: [Overfull]) {
   blamed = found.slow_offers.filter(slow => slow.chain == number)
   for at, step in chain.steps {
     move = step.move else continue
     days_late = time.days_between(found.opening_day, move.accepted)
     days_blamed = blamed.filter(slow => slow.step <= at + 1).sum(slow => slow.offer.days_over)
     expect (move.timing == :on_time) == (days_late <= 0)
-    if not found.has_lists() {
+    was_overfull = chain.steps[1..at + 1].any(it => what_if.last_overfull(it, overfull) is not none)
+    if not found.has_lists() and not was_overfull {
       expect (move.timing == :pushed_late) == (0 < days_late <= days_blamed)
     } else if move.timing == :pushed_late {
       offer = step.offers[step.offers.size - 1]
-      expect 0 < days_late <= days_blamed and (offer.asked else offer.made) <= found.opening_day
+      expect 0 < days_late <= days_blamed
+      expect not found.has_lists() or (offer.asked else offer.made) <= found.opening_day
     }
   }
 
@@ -568,8 +570,15 @@ fn check_rules(rows: [Row], options: Options, asks: [Ask] = []) {
   check_each_leaving_once(found, unlisted, lives)
   check_empty_places(found, rows, lives)
   check_each_offer(found, lives)
+  var overfull = List<Overfull>()
   for grade in Grade.all {
     evenings = evenings_of(grade, found, rows, lives)
+    for it in evenings {
+      if it.room < 0 {
+        overfull.push(Overfull { place: grade.place(), evening: june(it.day) })
+      }
+    }
+
     vacancies = vacancies_in(grade.place(), found)
       + unlisted
         .filter(it => it.place == grade.place())
@@ -590,11 +599,11 @@ fn check_rules(rows: [Row], options: Options, asks: [Ask] = []) {
   for at, chain in found.chains {
     check_links(chain, found)
     for step in chain.steps { check_whose_days(step, found) }
-    check_blame(chain, at + 1, found)
+    check_blame(chain, at + 1, found, overfull)
   }
 
   expect found.chains.map(chain => (-chain.moves, chain.opening.date)).is_sorted()
-  check_blame_by_rerun(found, move => {
+  check_blame_by_rerun(found, overfull, move => {
     made = day_offered(move, lives)
     Offered { made: june(made), asked: date_asked(move.student, move.to, made, waits) }
   })

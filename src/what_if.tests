@@ -1,18 +1,36 @@
 // Judges a report's blame by running each chain and swap again with quicker offers. It reads only
-// the dates and the unwanted days, and not which offers the program called slow.
+// the dates and the unwanted days, and not which offers the program called slow. The caller says
+// when each grade was overfull.
 import time { Date }
-import ./chains { Attempt, Chain, Move, Place, Swap, Timing }
+import ./chains { Attempt, Chain, Move, Place, Step, Swap, Timing }
 import ./report { Report }
 
-// An offer, with the day on which its place came free for it.
-data Turn { step: Int, offer: Attempt, free_since: Date }
+// A day that ended with more children in a grade than places.
+pub data Overfull { place: Place, evening: Date }
 
-fn turns_of(chain: Chain) -> List<Turn> {
+// The last of those days before this step's place opened.
+pub fn last_overfull(step: Step, overfull: [Overfull]) -> Date? {
+  overfull
+    .filter(it => it.place == step.place and it.evening < step.opened)
+    .map(it => it.evening)
+    .max()
+}
+
+// An offer, with the day on which its place came free for it.
+data Turn { step: Int, offer: Attempt, free_since: Date, last_overfull: Date? }
+
+fn turns_of(chain: Chain, overfull: [Overfull]) -> List<Turn> {
   var turns = List<Turn>()
   for at, step in chain.steps {
     var free_since = step.opened
     for offer in step.offers {
-      turns.push(Turn { step: at + 1, offer, free_since })
+      turns.push(Turn {
+        step: at + 1,
+        offer,
+        free_since,
+        last_overfull: last_overfull(step, overfull),
+      })
+
       free_since = offer.until
     }
   }
@@ -30,6 +48,9 @@ fn rerun(turns: [Turn], found: Report, is_hurried: fn(Size) -> Bool) -> Int {
     if at > 0 {
       day += time.days_between(turns[at - 1].offer.until, turn.free_since)
     }
+
+    // A child who had left any sooner would have opened no place.
+    if turn.last_overfull is some(date) { day = max(day, date.day_number() + 1) }
 
     var start = turn.free_since
     if found.has_lists() {
@@ -61,8 +82,8 @@ data Blame {
 }
 
 // Checks the timing of each move, and returns the blame that each offer deserves.
-fn judge(chain: Chain, number: Int, found: Report) -> List<Blame> {
-  turns = turns_of(chain)
+fn judge(chain: Chain, number: Int, found: Report, overfull: [Overfull]) -> List<Blame> {
+  turns = turns_of(chain, overfull)
   opening_day = found.opening_day.day_number()
   var blames = turns.map(turn => Blame {
     chain: number,
@@ -150,9 +171,9 @@ fn judge_swap(
 }
 
 // The report doesn't show when a swap's offers were made, so `dates_of` has to say.
-pub fn check_blame_by_rerun(found: Report, dates_of: fn(Move) -> Offered) {
+pub fn check_blame_by_rerun(found: Report, overfull: [Overfull], dates_of: fn(Move) -> Offered) {
   var deserved = List<Blame>()
-  for at, chain in found.chains { deserved.append(judge(chain, at + 1, found)) }
+  for at, chain in found.chains { deserved.append(judge(chain, at + 1, found, overfull)) }
   for at, swap in found.swaps { deserved.append(judge_swap(swap, at + 1, found, dates_of)) }
 
   given = found.slow_offers.map(slow => Blame {

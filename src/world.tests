@@ -66,6 +66,7 @@ pub data World {
   chains: List<TrueChain> = [],
   swaps: List<List<TrueTrade>> = [],
   offer_days: Map<Text, Int> = Map(),  // by child
+  overfull: List<(Grade, Int)> = [],   // by the evening
   opened_nothing: List<Text> = [],
   held_twice: List<Text> = [],
   promised_twice: List<Text> = [],
@@ -159,6 +160,10 @@ fn World.reclaim_places(edit self) {
 }
 
 fn World.pass_night(edit self) {
+  for grade in Grade.all {
+    if @room[Int(grade)] < 0 { @overfull.push((grade, @today)) }
+  }
+
   for seat in copy @seats {
     edit step = @last_step(seat.chain)
     if seat.offer is none { step.idle += 1 } else { step.on_offer += 1 }
