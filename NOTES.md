@@ -118,6 +118,10 @@
 - A move is blamed on each slow offer that was enough by itself to make it late. If none was, all
   the slow offers that led to it share the blame, except any whose saved days were all stopped
   before it. Days that a place was held twice aren't an offer's.
+- Where a move frees a place, the days that earlier offers could have saved are cut to the days from
+  when that grade last stopped being overfull until the place opened, and stay cut. Overfull is
+  judged at the end of each earlier day. That goes with or without waiting lists, for one offer's
+  days and for several together.
 - If a child leaves a grade that has nobody enrolled, the seats file is wrong, and there's no
   report.
 - A child waits for a grade from their request until its offer, their acceptance there, or their

@@ -36,12 +36,16 @@ pub data Attempt {
   // With waiting lists, these limit the days that earlier offers could have saved.
   unwanted_days_before: Int = 0,
   days_waited: u32? = none,  // by the child, when the place came free for this offer
+
+  // This limits them at a place's first offer, with or without lists: the days from when its grade
+  // last stopped being overfull until the place opened.
+  days_since_overfull: u32? = none,
 }
   where days_waited is none
     or days_over + (days_waited else 0) <= time.days_between(asked else made, until)
 
 pub Attempt is Json {
-  skip unwanted_days_before, days_waited
+  skip unwanted_days_before, days_waited, days_since_overfull
   writes_null = true
 }
 
@@ -320,6 +324,10 @@ fn Linker.step(self, vacancy: Vacancy) -> Step {
       == spans[..at].sum(span => span.until - span.since)
 
     offers.push(@attempt(hold, wait.shares[at]))
+  }
+
+  if vacancy.overfull_until is some(date) and edit offers.first() is some(first) {
+    first.days_since_overfull = u32(time.days_between(date, vacancy.opened))
   }
 
   Step {

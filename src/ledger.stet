@@ -535,9 +535,7 @@ fn Ledger.needed_lingerer(edit self, grade: GradeId) -> LeavingId? {
   }
 }
 
-fn Ledger.is_overfull(self, grade: GradeId) -> Bool {
-  @stocks[grade].pool.enrolled > @stocks[grade].pool.capacity
-}
+fn Ledger.is_overfull(self, grade: GradeId) -> Bool { @stocks[grade].pool.is_overfull() }
 
 // Carries out a later withdrawal today.
 fn Ledger.reclaim(edit self, id: LeavingId) {
@@ -698,7 +696,7 @@ fn Ledger.force_one_in(edit self, id: OfferId) {
   grade = @history.offers[id].grade
   if @history.offers[id].made == @today { @note_empty_promise(id) }
   if not @stocks[grade].pool.has_room() {
-    @stocks[grade].overfill()
+    @stocks[grade].overfill(@today)
     @replay.over_capacity.push(id)
     @statuses[id] = :over
     return @leave_after(id)

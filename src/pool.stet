@@ -34,6 +34,8 @@ pub fn Pool.new(capacity: u32, enrolled: u32) -> Pool {
 
 pub fn Pool.has_room(self) -> Bool { @enrolled < @capacity }
 
+pub fn Pool.is_overfull(self) -> Bool { @enrolled > @capacity }
+
 // Whether there's a vacancy with no offer out.
 pub fn Pool.has_free_place(self) -> Bool {
   claim result == (@never_offered > 0 or @states.has(:free))

@@ -37,18 +37,24 @@ pub fn find(
 
 fn link_of(offer: Attempt) -> Link {
   is_move = offer.outcome == :accepted
+  by_lists: u32? = if offer.unwanted_days_before > 0 {
+    0
+  } else if is_move {
+    offer.days_waited
+  } else {
+    none
+  }
+
   Link {
     ended: offer.until.day_number(),
     days_over: u32(offer.days_over),
     is_move,
-    limit: if offer.unwanted_days_before > 0 {
-      0
-    } else if is_move {
-      offer.days_waited
-    } else {
-      none
-    },
+    limit: tighter(by_lists, offer.days_since_overfull),
   }
+}
+
+fn tighter(a: u32?, b: u32?) -> u32? {
+  if (a, b) is (some(x), some(y)) { min(x, y) } else { a else b }
 }
 
 spec fn links_of(steps: [Step]) -> List<Link> { steps.flat_map(step => step.offers.map(link_of)) }

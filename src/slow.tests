@@ -104,3 +104,41 @@ test "a move over capacity is judged as before, however long its child had waite
   expect verdicts(lines, 15) == ["ann +10: 1 alone, 0 shared", "ann pushed_late"]
   expect verdicts(lines, 14) == ["ann late"]
 }
+
+// These go with `one_slow`, where bo leaves Birch on the 14th.
+fn birch_overfull(since: Int, until: Int) -> List<Text> {
+  ["{since} capacity -1 Birch", "{until} capacity 1 Birch"]
+}
+
+fn verdicts_with(more: [Text], opening_day: Int) -> List<Text> {
+  verdicts(one_slow + more.map(line => line[..]), opening_day)
+}
+
+test "saved days are cut to those since the next grade was overfull, and stay cut" {
+  expect verdicts_with(birch_overfull(2, 7), 15) == verdicts(one_slow, 15)
+  expect verdicts_with(birch_overfull(2, 11), 15)
+    == ["ann +7: 1 alone, 0 shared", "bo on_time", "cy pushed_late", "di late"]
+  expect verdicts_with(birch_overfull(2, each(12, 14)), 15) == ["bo on_time", "cy late", "di late"]
+  expect verdicts_with(birch_overfull(2, 3) + birch_overfull(11, 12), 15)
+    == ["bo on_time", "cy late", "di late"]
+}
+
+test "a grade that's overfull only within a day, or after its place opens, cuts no days" {
+  other: List<Text> = each(
+    ["12 capacity -1 Birch", "12 withdraw yan Birch"],
+    ["14 capacity -1 Birch", "14 withdraw yan Birch"],
+    birch_overfull(19, 20),
+  )
+  expect verdicts_with(other, 15) == verdicts(one_slow, 15)
+}
+
+test "an overfull grade doesn't excuse the slow offers of the place that it opened" {
+  lines = [
+    "1 accept ann Spare",
+    "2 capacity 2 Over",
+    "2 withdraw ann Over",
+    "2 offer bo Over 14",
+    "14 accept cy Over",
+  ]
+  expect verdicts(lines, 7) == ["bo +7: 1 alone, 0 shared", "ann on_time", "cy pushed_late"]
+}

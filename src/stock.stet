@@ -26,6 +26,9 @@ pub data Vacancy {
   filled_by: OfferId? = none,
   closed: Date? = none,     // by a cut
   unwanted_after: Int = 0,  // days since the last hold, if any, added up over its places
+
+  // For a place that a child left: the day on which its grade had last stopped being overfull.
+  overfull_until: Date? = none,
 }
 
 pub fn Vacancy.is_open(self) -> Bool { @filled_by is none and @closed is none }
@@ -36,6 +39,8 @@ pub type Stock {
   pub readonly offered: List<Vacancy> = [],  // by their numbers in the pool
   pub readonly never_offered: Deque<Vacancy> = Deque(),
   closed_unoffered: List<Vacancy> = [],  // in the order in which they closed
+  today: Date,
+  pub readonly overfull_until: Date? = none,  // the day after the last one that it ended overfull
 }
   claim @offered.size == @pool.states.size and every number, vacancy in @offered {
     vacancy.places == 1
@@ -75,7 +80,14 @@ pub fn Stock.new(id: GradeId, grade: Grade, today: Date) -> Stock {
     never_offered.push_back(Vacancy { grade: id, opened: today, cause: :empty_at_start, places })
   }
 
-  Stock { grade: id, pool, never_offered }
+  Stock { grade: id, pool, never_offered, today }
+}
+
+// It has to be called before any change that can make the grade overfull, or stop it being so. At
+// the day's first such change, the grade is as it was the evening before.
+fn Stock.catch_up(edit self, today: Date) {
+  if @today < today and @pool.is_overfull() { @overfull_until = today }
+  @today = today
 }
 
 // Returns whether any vacancy opens.
@@ -84,6 +96,7 @@ pub fn Stock.add_capacity(edit self, added: u32, today: Date) -> Bool {
   claim @offered == old @offered
   claim every move: OfferId { @opens(move) == (old self).opens(move) }
 
+  @catch_up(today)
   places = @pool.add_capacity(added)
   if places == 0 { return false }
   @never_offered.push_back(Vacancy { grade: @grade, opened: today, cause: :added_capacity, places })
@@ -96,6 +109,7 @@ pub fn Stock.cut(edit self, places: Int, today: Date) -> List<OfferId> {
   claim every move: OfferId { fills(@offered, move) == fills(old @offered, move) }
   claim every move: OfferId { @opens(move) == (old self).opens(move) }
 
+  @catch_up(today)
   closed = @pool.cut(places)
   var left = closed.never_offered
   while left > 0 {
@@ -139,13 +153,32 @@ pub fn Stock.withdraw(edit self, take cause: Cause, today: Date) -> Bool {
   claim @offered == old @offered
   claim @never_offered.items()
     == old @never_offered.items()
-      + if result { [Vacancy { grade: @grade, opened: today, cause: old cause }] } else { [] }
+      + if result {
+        [
+          Vacancy {
+            grade: @grade,
+            opened: today,
+            cause: old cause,
+            overfull_until: @overfull_until,
+          },
+        ]
+      } else {
+        []
+      }
+
   claim every move: OfferId {
     @opens(move) == (old self).opens(move) + if result and old cause == :move(move) { 1 } else { 0 }
   }
 
+  @catch_up(today)
   if not @pool.withdraw() { return false }
-  @never_offered.push_back(Vacancy { grade: @grade, opened: today, cause })
+  @never_offered.push_back(Vacancy {
+    grade: @grade,
+    opened: today,
+    cause,
+    overfull_until: @overfull_until,
+  })
+
   true
 }
 
@@ -214,11 +247,12 @@ pub fn Stock.fill(edit self, number: Size, move: OfferId) {
 }
 
 // A child accepted a place, though the grade has no vacancy.
-pub fn Stock.overfill(edit self) {
+pub fn Stock.overfill(edit self, today: Date) {
   claim @pool.enrolled == old @pool.enrolled + 1 and @pool.capacity == old @pool.capacity
   claim @offered == old @offered
   claim every move: OfferId { @opens(move) == (old self).opens(move) }
 
+  @catch_up(today)
   @pool.overfill()
 }
 
