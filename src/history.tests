@@ -310,3 +310,16 @@ test "a new offer with no deadline is ended by an expiry on any later day" {
   expect offers(lapsed + ["6 expiry ann Ash"]) == ["1-4 expired", "6-30 unanswered"]
   expect offers(lapsed + ["7 expiry ann Ash"]) == ["1-4 expired", "6-7 expired"]
 }
+
+test "a repeated withdrawal doesn't end the place that the child came back to that day" {
+  lines = [
+    "4 accept ann Ash Birch",
+    "4 accept ann Birch Ash",
+    "1 accept ann Birch",
+    "4 withdraw ann Birch",
+    "4 withdraw ann Birch",
+  ]
+  expect leavings(lines).sorted() == ["4 Ash to Birch", "4 Birch to Ash"]
+  expect traced(lines).doubts.map(doubt => doubt.message)
+    == ["ann has already withdrawn from Birch grade 1, so this record is ignored"]
+}

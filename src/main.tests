@@ -1659,3 +1659,52 @@ test "saved days don't carry back to when the next grade was overfull" with scen
       """,
   }
 }
+
+test "a transfer that's reversed on its day counts once, though two files have it" with scenarios {
+  log = """
+    date,event,student,school,grade,from_school,expires,places
+    2026-07-08,withdrawal,Ada,Ash,3,,,
+    2026-07-10,acceptance,Ann,Ash,3,Birch,,
+    2026-07-10,acceptance,Ann,Birch,3,Ash,,
+    """
+  more = """
+    date,event,student,school,grade,from_school,expires,places
+    2026-07-10,acceptance,Ann,Ash,3,Birch,,
+    2026-07-10,acceptance,Ann,Birch,3,Ash,,
+    """
+  expect run_with_files([("log.csv", log), ("more.csv", more)], "log.csv more.csv")
+    == CommandResult {
+      exit_code: 1,
+      stderr: "one-seat: the report lists 2 problems with the records\n",
+      stdout: """
+        Vacancy chains from 2026-07-08 to 2026-07-10
+        2 moves by 1 family, in 1 chain and 0 swaps, with 2 days lost.
+        0 moves came after opening day, 2026-08-24.
+
+        Records that don't add up
+        -------------------------
+        Record      Problem
+        more.csv:2  Ann already has a place at Ash grade 3, so this record is ignored
+        more.csv:3  Ann already has a place at Birch grade 3, so this record is ignored
+
+        Where places sat idle, with no offer out
+        ----------------------------------------
+        Place          Filled  Idle days  Still open  Idle so far  Days on offer
+        Ash grade 3         1          2           1            0              0
+        Birch grade 3       1          0           0            0              0
+
+        Chain 1: 2 moves, 1 family helped, 2 days lost
+        ----------------------------------------------
+        Starts on 2026-07-08 at Ash grade 3: Ada withdrew.
+        1. Ash grade 3: 2 days lost (2 idle)
+           2026-07-10  offered to Ann, accepted the same day
+           2026-07-10  Ann moves from Birch grade 3
+        2. Birch grade 3: 0 days lost
+           2026-07-10  offered to Ann, accepted the same day
+           2026-07-10  Ann moves from Ash grade 3
+        3. Ash grade 3: open for 0 days
+        Ends with this place still open.
+
+        """,
+    }
+}
