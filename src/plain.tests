@@ -79,7 +79,12 @@ fn Life.live(edit self, take rows: List<Row>, release: Release) {
     if row.event is :offer(lasts) { @receive(row, lasts.map(days => row.date() + days)) }
   }
 
-  var moves = rows.filter(row => row.event is :acceptance(_) | :move(_))
+  var moves = List<Row>()
+  for row in rows.filter(it => it.event is :acceptance(_) | :move(_)) {
+    is_repeat = moves.any(it => it.grade == row.grade and it.from() == row.from())
+    if is_repeat { @contradictions += 1 } else { moves.push(row) }
+  }
+
   while not moves.is_empty() {
     first = moves.find_where(move => moves.all(other => move.from() != other.grade))
       else moves.find_where(move => move.from() is some(from) and @holds(from))
@@ -222,9 +227,8 @@ fn Life.accept_as_of(edit self, day: Int, move: Size) {
 }
 
 fn Life.withdraw(edit self, row: Row) {
-  at = @seats.find_where(
-    it => it.grade == row.grade and it.left == row.date() and not it.has_withdrawn
-  ) else @seat_in(row.grade)
+  at = @seats.find_where(it => it.grade == row.grade and it.left == row.date())
+    else @seat_in(row.grade)
   if @seats[at].has_withdrawn {
     @contradictions += 1
     return

@@ -753,16 +753,28 @@ test "a record that's given twice is listed, or else changes nothing" (
   lines = texts.map(line => line[..])
   settings = Settings { opening_day: june(9), as_of: june(last_day), release }
   once = report_of(lines, settings)
-  for at, row in rows {
-    // A child who comes back to a place in the same day may really leave it twice.
-    comes_back = rows.any(it => {
-      it.child == row.child
-        and it.day == row.day
-        and it.event is :acceptance(_) | :move(_)
-        and (it.grade == row.from() or (it.from() == row.grade and it != row))
-    })
+  for line in lines {
+    twice = report_of(lines[..] + [line], settings)
+    expect twice.doubts.size > once.doubts.size or twice == once
+  }
+}
 
-    twice = report_of(lines[..] + [lines[at]], settings)
-    expect comes_back or twice.doubts.size > once.doubts.size or twice == once
+// Capacity records are left out, since equal ones both count.
+test "exports that overlap give the same report, and each repeated acceptance is listed" (
+  seed: u64,
+  release: Release,
+) {
+  var rng = random.new(seed)
+  rows = if each(false, true) { jumble.draw(edit rng) } else { jumble.draw_renewals(edit rng) }
+  again = rows.filter(row => row.event != :capacity and rng.below(4) > 0)
+  texts = rows.map(row => row.line())
+  more = texts + again.map(row => row.line())
+  settings = Settings { opening_day: june(9), as_of: june(last_day), release }
+  once = report_of(texts.map(line => line[..]), settings)
+  twice = report_of(more.map(line => line[..]), settings)
+  expect Report { ..twice, doubts: [] } == Report { ..once, doubts: [] }
+  for at, row in again {
+    is_listed = twice.doubts.any(doubt => doubt.source.line == rows.size + at + 2)
+    expect is_listed or row.event is not :acceptance(_) | :move(_)
   }
 }
