@@ -68,6 +68,9 @@
 - A child who goes and comes back in a day starts from the place that they held, and a withdrawal
   from it that day is part of going. If no earlier record shows which they held, the schools' names
   decide.
+- An acceptance that repeats another's date, child, place and old place is ignored, and listed as a
+  problem, even if the child has moved on in between. So is a withdrawal that repeats another's date,
+  child and place.
 - A child who takes a place and later gives it up still counts as a move, and as a family helped.
 - A child who gives up two places that they had before the first record isn't listed as holding
   both, since no record says when that began.

@@ -150,8 +150,18 @@ pub fn trace(take all: List<Record>, district: District, as_of: Date, release: R
       invariant are_made_by(tracer.offers, day[0].date)
       invariant is_sound(child, day[0].student, tracer.offers) and grows(before, tracer.offers)
 
-      record = pending.remove(child.next_of(pending))
+      at = child.next_of(pending)
+      record = pending.remove(at)
       tracer.apply(edit child, record)
+
+      // Its repeats go with it, while the child still has the place, and so are set aside.
+      while pending.get(at) is some(next) and repeats_acceptance(next, record) {
+        invariant every it in pending { it.student == day[0].student and it.date == day[0].date }
+        invariant are_made_by(tracer.offers, day[0].date)
+        invariant is_sound(child, day[0].student, tracer.offers) and grows(before, tracer.offers)
+
+        tracer.apply(edit child, pending.remove(at))
+      }
     }
   }
 
@@ -326,6 +336,11 @@ fn Child.next_of(self, pending: [Record]) -> Size {
   moves.find_where(move => not (move.event is :acceptance(some(from)) and ahead.has(from)))
     else moves.find_where(move => move.event is :acceptance(some(from)) and @holds(from))
     else 0
+}
+
+// Both records are about one child on one day. `tie_break` puts such records side by side.
+fn repeats_acceptance(record: Record, first: Record) -> Bool {
+  first.event is :acceptance(_) and record.event == first.event and record.grade == first.grade
 }
 
 fn Child.holds(self, grade: GradeId) -> Bool {
@@ -519,11 +534,6 @@ fn Tracer.leave_named_place(
 
 fn Stay.is_withdrawn(self) -> Bool { @end is some(end) and end.is_withdrawal }
 
-// Whether an acceptance ended this stay on the day of this withdrawal from it.
-fn Stay.is_confirmed_by(self, withdrawal: Record) -> Bool {
-  @grade == withdrawal.grade and @end?.date == withdrawal.date and not @is_withdrawn()
-}
-
 // Whether the child withdrew from here, for no other move, while an offer from `grade` was out.
 fn Stay.was_left_for(self, grade: GradeId, offered_since: Date) -> Bool {
   @move is none and @grade != grade and @end is some(end) and end.date >= offered_since
@@ -535,8 +545,9 @@ fn Tracer.withdraw(edit self, edit child: Child, record: Record) {
   claim is_sound(child, record.student, @offers) and grows(old @offers, @offers)
   claim are_made_by(@offers, record.date)
 
-  // A child who has left and come back today is withdrawing from the first of those stays.
-  at = child.stays.find_where(stay => stay.is_confirmed_by(record))
+  // A child who has left and come back today is withdrawing from the first of those stays, however
+  // many records say so.
+  at = child.stays.find_where(stay => stay.grade == record.grade and stay.end?.date == record.date)
     else child.latest_stay(record.grade)
   if child.stays[at].is_withdrawn() { return @set_aside(record, "has already withdrawn from") }
 
