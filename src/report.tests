@@ -100,3 +100,10 @@ test "cuts are listed by date, school, grade and size, whatever they close" {
     == ["1 Over 3", "1 Twin 2", "1 Twin 10", "1 Twin/2 1", "2 Ash 1"]
   expect found.doubts == []
 }
+
+test "a chain stays stuck when its mover moves on, with no from_school either" {
+  found = report_of(["1 accept ann Ash", "5 accept ann Spare", "9 accept ann Cedar Spare"])
+  expect found.chains.map(chain => "{chain.opening.place.school} {chain.ending.name}")
+    == ["Spare still_held", "Ash no_old_place", "Cedar still_open"]
+  expect found.chains[0].steps[0].held_twice_days == 25
+}
