@@ -261,6 +261,16 @@ pub fn Life.freed_by(self, move: Size) -> Seat? {
   @seats.first_where(seat => seat.left_for == move and seat.left is not none)
 }
 
+// Whether the child has gained a place by this move, and still has one from before it.
+pub fn Life.is_stuck(self, move: Size) -> Bool {
+  at = @seats.find_where(seat => seat.came_by == move) else return false
+  turns =
+    List.filled_by(@seats.size, it => (@seats[it].came_by.map(by => @offers[by].ended) else 0, it))
+  @freed_by(move) is none
+    and @stands(move)
+    and turns.any(turn => turn < turns[at] and @seats[turn.1].left is none)
+}
+
 // Whether the child has this seat at the end of the day.
 pub fn Life.has_on(self, seat: Seat, day: Int) -> Bool {
   (seat.came_by.map(move => @offers[move].ended) else 0) <= day and day < (seat.left else (day + 1))

@@ -412,6 +412,23 @@ fn check_days_held_twice(found: Report) {
   }
 }
 
+// A chain is stuck just when its last mover has yet to give up an old place, and it names one.
+fn check_stuck(found: Report, life: Life) {
+  var shown = List<(Text, Int)>(), expected = List<(Text, Int)>()
+  for chain in found.chains.filter(it => it.ending == :still_held) {
+    move = chain.steps.last()?.move else panic("a stuck chain ends with a move")
+    if move.student != life.child.name { continue }
+    expect life.seats.any(seat => seat.left is none and seat.grade.place() == move.still_holds)
+    shown.push((short_name(move.to), move.accepted.day))
+  }
+
+  for at, offer in life.offers {
+    if life.is_stuck(at) { expected.push((offer.grade.word, offer.ended)) }
+  }
+
+  expect shown.sorted() == expected.sorted()
+}
+
 // The offers that are made to a child who ends the day with a seat there from before.
 fn needless_offers(life: Life) -> Int {
   var count = 0
@@ -592,7 +609,11 @@ fn check_rules(rows: [Row], options: Options, asks: [Ask] = []) {
   }
 
   if not asks.is_empty() { check_requests(found, as_filed, waits) }
-  for life in as_filed { check_held_twice(found, life) }
+  for life in as_filed {
+    check_held_twice(found, life)
+    check_stuck(found, life)
+  }
+
   check_days_held_twice(found)
   expect found.doubts.count(doubt => not doubt.message.contains(" is in family "))
     == as_filed.sum(life => life.contradictions + needless_offers(life)) + repeated_capacity(rows)
