@@ -72,6 +72,9 @@
   problem, even if the child has moved on in between. So is a withdrawal that repeats another's date,
   child and place.
 - A child who takes a place and later gives it up still counts as a move, and as a family helped.
+- A chain is stuck while its last move has freed no place, and the child still has one from before
+  it. That lasts when they move on from the new place, unless the move is given up. The chain then
+  names the old school that the acceptance did, or else the one that they've had longest.
 - A child who gives up two places that they had before the first record isn't listed as holding
   both, since no record says when that began.
 - An acceptance with no offer out, even one after the deadline, counts as offered that day. A

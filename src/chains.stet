@@ -124,7 +124,6 @@ pub type Linker {
   lists: read Lists?,  // none if no file has a request
   calendar: Calendar,
   leavings: Map<OfferId, Size>,  // by the move that they belong to
-  kept: Map<OfferId, GradeId>,   // another place that the mover still holds
   freed: Map<OfferId, Size>,     // the vacancy that each move opened
 }
   claim every move, at in @freed { @replay.vacancies.get(at)?.cause == Cause.move(move) }
@@ -148,9 +147,7 @@ pub fn Linker.new(
     if vacancy.cause is :move(move) { freed[move] = at }
   }
 
-  ongoing = history.overlaps.filter(overlap => overlap.until is none)
-  kept = Map.of(ongoing, overlap => (overlap.move, overlap.kept))
-  Linker { district, history, replay, lists, calendar, leavings, kept, freed }
+  Linker { district, history, replay, lists, calendar, leavings, freed }
 }
 
 // Returns none for a vacancy that a move freed, since that's in the middle of a chain.
@@ -242,7 +239,13 @@ fn Linker.follow(self, take opening: Opening, take first: Step, by: OfferId?) ->
 
 fn Linker.ending(self, last_move: OfferId?) -> Ending {
   id = last_move else return :still_open
-  if @leavings.has(id) { :overfull } else if @kept.has(id) { :still_held } else { :no_old_place }
+  if @leavings.has(id) {
+    :overfull
+  } else if @history.kept.has(id) {
+    :still_held
+  } else {
+    :no_old_place
+  }
 }
 
 // A child with no family on record is a family of their own.
@@ -267,7 +270,7 @@ pub fn Linker.move(self, id: OfferId) -> Move {
     to: @place(offer.grade),
     from: leaving.map(it => @place(it.grade)),
     left: reclaimed else leaving?.date,
-    still_holds: @kept.get(id).map(grade => @place(grade)),
+    still_holds: @history.kept.get(id).map(grade => @place(grade)),
   }
 }
 

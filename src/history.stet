@@ -45,6 +45,7 @@ pub data History {
   offers: List<Offer>,      // in the order in which they were made
   leavings: List<Leaving>,  // by date, and then by the child's name
   overlaps: List<Overlap>,
+  kept: Map<OfferId, GradeId>,  // an old place that the mover still holds
   requests: List<Request>,  // by date, without those for a place that the child has or has on offer
   cancellations: List<Cancellation>,
   families: Map<Text, Text>,  // by student
@@ -171,12 +172,14 @@ pub fn trace(take all: List<Record>, district: District, as_of: Date, release: R
   )
   Tracer { offers, requests, cancellations, families, doubts, .. } = take tracer
   overlaps = list_overlaps(children, offers)
+  kept = list_kept(children, offers)
   leavings = list_leavings(children, proof_only(offers))
   needless = list_needless_offers(children, offers, district)
   History {
     offers,
     leavings,
     overlaps,
+    kept,
     requests,
     cancellations,
     families,
@@ -260,15 +263,39 @@ fn list_leavings(children: Map<Text, Child>, offers: ProofOnly<List<Offer>>) -> 
   leavings
 }
 
+// A move that's dated by an early withdrawal may come before one that was accepted sooner.
+fn Child.stays_by_date(self, offers: [Offer]) -> List<Stay> {
+  @stays.sorted_by(
+    stay => stay.arrival.map(id => Int(offers[id].ended.day_number())) else Int.min_value()
+  )
+}
+
+// A child who moves on from a new place still owes the old one, unless that move has freed a place
+// or has been given up.
+fn list_kept(children: Map<Text, Child>, offers: [Offer]) -> Map<OfferId, GradeId> {
+  var kept = Map<OfferId, GradeId>()
+  for _, child in children {
+    stays = child.stays_by_date(offers)
+    for at, stay in stays {
+      move = stay.arrival else continue
+      oldest = stays[..at].first_where(it => it.end is none) else continue
+      if stay.end is none {
+        kept[move] = oldest.grade
+      } else if not child.has_given_up(move) {
+        owed = stays.first_where(it => it.move == move) else oldest
+        if owed.end is none { kept[move] = owed.grade }
+      }
+    }
+  }
+
+  kept
+}
+
 // A move that overlaps several older places is listed once, with the one that was kept longest.
 fn list_overlaps(children: Map<Text, Child>, offers: [Offer]) -> List<Overlap> {
   var overlaps = List<Overlap>()
   for _, child in children {
-    // A move that's dated by an early withdrawal may come before one that was accepted sooner.
-    stays = child.stays.sorted_by(
-      stay => stay.arrival.map(id => Int(offers[id].ended.day_number())) else Int.min_value()
-    )
-
+    stays = child.stays_by_date(offers)
     for at, stay in stays {
       found = stays[..at].filter_map(older => overlap_of(older, stay, offers))
       overlaps.push(

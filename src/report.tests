@@ -107,3 +107,19 @@ test "a chain stays stuck when its mover moves on, with no from_school either" {
     == ["Spare still_held", "Ash no_old_place", "Cedar still_open"]
   expect found.chains[0].steps[0].held_twice_days == 25
 }
+
+test "a chain is stuck on the school that was named, until that's left or the move is given up" {
+  settings = Settings { opening_day: june(20), as_of: june(30), release: :on_withdrawal }
+  moves_on: List<Str> = ["1 accept ann Spare Birch", "5 accept ann Cedar", "5 withdraw ann Spare"]
+  (later, ending, days): (List<Str>, chains.Ending, Int) = each(
+    ([], :still_held, 29),
+    (["7 accept ann Dale Cedar", "8 withdraw ann Cedar"], :still_held, 29),
+    (["9 withdraw ann Birch"], :still_open, 8),
+    (["9 withdraw ann Cedar"], :no_old_place, 0),
+  )
+  chain = report_of(moves_on + later, settings).chains
+      .first_where(it => it.opening.place.school == "Spare")
+    else panic("ann took that place")
+  expect (chain.ending, chain.steps[0].held_twice_days) == (ending, days)
+  expect chain.steps[0].move?.still_holds?.school == if days == 29 { some("Birch") } else { none }
+}
