@@ -141,7 +141,7 @@ pub fn trace(take all: List<Record>, district: District, as_of: Date, release: R
     }
 
     edit child = children.get_or_insert(day[0].student, Child {})
-    var pending = day.sorted_by(record => tracer.turn(child, record))
+    var pending = day.sorted_by(record => tracer.turn(child, record)), repeat: Size? = none
     spec before = tracer.offers
     while not pending.is_empty() {
       invariant every record in pending {
@@ -151,17 +151,16 @@ pub fn trace(take all: List<Record>, district: District, as_of: Date, release: R
       invariant are_made_by(tracer.offers, day[0].date)
       invariant is_sound(child, day[0].student, tracer.offers) and grows(before, tracer.offers)
 
-      at = child.next_of(pending)
+      at = repeat else child.next_of(pending)
       record = pending.remove(at)
       tracer.apply(edit child, record)
 
-      // Its repeats go with it, while the child still has the place, and so are set aside.
-      while pending.get(at) is some(next) and repeats_acceptance(next, record) {
-        invariant every it in pending { it.student == day[0].student and it.date == day[0].date }
-        invariant are_made_by(tracer.offers, day[0].date)
-        invariant is_sound(child, day[0].student, tracer.offers) and grows(before, tracer.offers)
-
-        tracer.apply(edit child, pending.remove(at))
+      // An acceptance's repeats come next, while the child still has the place, and so are set
+      // aside.
+      repeat = if pending.get(at) is some(it) and repeats_acceptance(it, record) {
+        at
+      } else {
+        none
       }
     }
   }

@@ -23,19 +23,11 @@ fn date_moves_by_withdrawals(edit children: Map<Text, Child>, edit offers: List<
   claim every student, child in children { is_sound(child, student, offers) }
   claim every offer in offers { offer.is_in_order() }
 
-  // A move takes the first offer's turn, and the renewals lose theirs.
   var turns = List.filled_by(offers.size, id => some(OfferId(id)))
   for _, child in children {
-    for stay in child.stays {
-      (some(move), some(end)) = (stay.move, stay.end) else continue
-      if offers[move].ended <= end.date { continue }
+    invariant grows(old offers, offers) and every offer in offers { offer.is_in_order() }
 
-      here = child.offers.filter(id => id <= move and offers[id].grade == offers[move].grade)
-      at = here.find_last_where(id => offers[id].made <= end.date) else panic("an offer was out")
-      offers[move] = Offer { ..offers[here[at]], outcome: :accepted, ended: end.date }
-      turns[here[at]] = move
-      for renewal in here[at + 1..] { turns[renewal] = none }
-    }
+    child.date_moves(edit offers, edit turns)
   }
 
   if turns.has(none) {
@@ -43,21 +35,67 @@ fn date_moves_by_withdrawals(edit children: Map<Text, Child>, edit offers: List<
   }
 }
 
-// Keeps these offers, which include every move, and numbers them in this order.
-fn keep_only(kept: [OfferId], edit children: Map<Text, Child>, edit offers: List<Offer>) {
-  var new_ids = List<OfferId?>.filled(offers.size, none)
-  for new_id, id in kept { new_ids[id] = new_id }
+// `turns` has the offers in the order in which they were made. A move takes the turn of the offer
+// that it's dated back to, and the renewals lose theirs.
+fn Child.date_moves(self, edit offers: [Offer], edit turns: [OfferId?]) {
+  proved require every offer in offers { offer.is_in_order() }
+  claim grows(old offers, offers) and every offer in offers { offer.is_in_order() }
 
-  offers = kept.map(id => offers[id])
-  for _, edit child in children {
-    child.offers = child.offers.filter_map(id => new_ids[id]).sorted()
-    for edit stay in child.stays {
-      stay.arrival = renumber(stay.arrival, new_ids)
-      stay.move = renumber(stay.move, new_ids)
-    }
+  for stay in @stays {
+    invariant grows(old offers, offers) and every offer in offers { offer.is_in_order() }
+
+    (some(move), some(end)) = (stay.move, stay.end) else continue
+    if offers[move].ended <= end.date { continue }
+
+    here = @offers.filter(id => id <= move and offers[id].grade == offers[move].grade)
+    at = here.find_last_where(id => offers[id].made <= end.date) else panic("an offer was out")
+    Offer { made, source, deadline, .. } = copy offers[here[at]]
+    offers[move] = Offer { ..offers[move], made, source, deadline, ended: end.date }
+    turns[here[at]] = move
+    for renewal in here[at + 1..] { turns[renewal] = none }
   }
 }
 
-fn renumber(move: OfferId?, new_ids: [OfferId?]) -> OfferId? {
+// Keeps these offers, which include every move, and numbers them in this order.
+fn keep_only(kept: [OfferId], edit children: Map<Text, Child>, edit offers: List<Offer>) {
+  proved require every student, child in children { is_sound(child, student, offers) }
+  proved require every offer in offers { offer.is_in_order() }
+  claim every student, child in children { is_sound(child, student, offers) }
+  claim every offer in offers { offer.is_in_order() }
+
+  var new_ids = List<OfferId?>.filled(offers.size, none)
+  for at, id in kept {
+    invariant is_numbering(new_ids, kept)
+
+    new_ids[id] = at
+  }
+
+  offers = kept.map(id => offers[id])
+  for student, edit child in children {
+    child.renumber(new_ids)
+    proof renumbering_is_sound(
+      (old children)[student],
+      child,
+      student,
+      old offers,
+      offers,
+      new_ids,
+      kept,
+    )
+  }
+}
+
+fn Child.renumber(edit self, new_ids: [OfferId?]) {
+  claim is_renumbered(old self, self, new_ids)
+
+  @offers = @offers.filter_map(id => new_ids[id]).sorted()
+  @stays = @stays.map(stay => Stay {
+    ..stay,
+    arrival: new_id(stay.arrival, new_ids),
+    move: new_id(stay.move, new_ids),
+  })
+}
+
+fn new_id(move: OfferId?, new_ids: [OfferId?]) -> OfferId? {
   some(new_ids[try move] else panic("every move is kept"))
 }
