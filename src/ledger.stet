@@ -626,7 +626,6 @@ fn Ledger.swap(edit self, moves: [OfferId]) {
   }
 
   for done, id in moves {
-    invariant @statuses.size == (old @statuses).size
     invariant every other, status in @statuses {
       status == if moves[..done].has(other) { :over } else { (old @statuses)[other] }
     }

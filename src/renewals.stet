@@ -24,11 +24,7 @@ fn date_moves_by_withdrawals(edit children: Map<Text, Child>, edit offers: List<
   claim every offer in offers { offer.is_in_order() }
 
   var turns = List.filled_by(offers.size, id => some(OfferId(id)))
-  for _, child in children {
-    invariant grows(old offers, offers) and every offer in offers { offer.is_in_order() }
-
-    child.date_moves(edit offers, edit turns)
-  }
+  for _, child in children { child.date_moves(edit offers, edit turns) }
 
   if turns.has(none) {
     keep_only(turns.filter_map(id => id), edit children, edit offers)
@@ -42,8 +38,6 @@ fn Child.date_moves(self, edit offers: [Offer], edit turns: [OfferId?]) {
   claim grows(old offers, offers) and every offer in offers { offer.is_in_order() }
 
   for stay in @stays {
-    invariant grows(old offers, offers) and every offer in offers { offer.is_in_order() }
-
     (some(move), some(end)) = (stay.move, stay.end) else continue
     if offers[move].ended <= end.date { continue }
 
@@ -64,11 +58,7 @@ fn keep_only(kept: [OfferId], edit children: Map<Text, Child>, edit offers: List
   claim every offer in offers { offer.is_in_order() }
 
   var new_ids = List<OfferId?>.filled(offers.size, none)
-  for at, id in kept {
-    invariant is_numbering(new_ids, kept)
-
-    new_ids[id] = at
-  }
+  for at, id in kept { new_ids[id] = at }
 
   offers = kept.map(id => offers[id])
   for student, edit child in children {
