@@ -305,6 +305,12 @@ test "only one day's expiries are the old offer's" {
   expect offers(lapsed + ["{each(4, 5, 6, 8)} expiry ann Ash"]) == ["1-4 expired", "6-9 expired"]
 }
 
+test "an offer that's answered on its deadline is owed no expiry" {
+  expect offers([
+    "1 offer ann Ash 4", "4 refusal ann Ash", "6 offer ann Ash 20", "9 expiry ann Ash",
+  ]) == ["1-4 declined", "6-9 expired"]
+}
+
 test "a new offer with no deadline is ended by an expiry on any later day" {
   lapsed: List<Str> = ["1 offer ann Ash 4", "6 offer ann Ash"]
   expect offers(lapsed + ["6 expiry ann Ash"]) == ["1-4 expired", "6-30 unanswered"]

@@ -29,7 +29,7 @@ pub data Life {
   contradictions: Int = 0,
   newest: Map<Grade, Offer> = Map(),  // each grade's latest offer, as it was made
   owed: Set<Grade> = Set(),  // where an offer before that one still has no expiry on record
-  unfiled: Set<Grade> = Set(),  // where that one has none
+  unfiled: Set<Grade> = Set(),  // where that one reached its deadline with none
 }
 
 pub fn lives(rows: [Row], release: Release, as_of: Int) -> List<Life> {
@@ -120,7 +120,10 @@ fn Life.receive(edit self, row: Row, deadline: Int?) {
     offer = Offer { grade: row.grade, made: row.date(), deadline, ended: row.date() }
     @offers.push(offer)
     @newest[row.grade] = offer
-    if @unfiled.swap_remove(row.grade) { @owed.add(row.grade) }
+    if @unfiled.swap_remove(row.grade) and here.last()?.outcome == Outcome.expired {
+      @owed.add(row.grade)
+    }
+
     @expire(row.date())
   }
 }
