@@ -118,7 +118,7 @@ test "a place that goes in one swap doesn't keep a second child from a reclaimed
   expect groups(lines) == ["swap ann bo", "empty_at_start cy -", "over_capacity di -"]
 }
 
-test "a child whose offer comes later isn't in a swap if their new grade has a free place that day" {
+test "a child whose offer comes later isn't in a swap if their new grade has a free place" {
   opening: List<Str> = each(
     ["1 withdraw zed Ash"],
     ["3 withdraw zed Ash"],

@@ -61,6 +61,22 @@ awk -F, -v OFS=, '{ print } $2 == "offer" {
 mv lists.csv log.csv
 check "a large district with waiting lists" "400,000 requests still open, 0 offers with no request"
 
+# Each offer lasts a day, and its expiry is filed with the next morning's renewal.
+awk 'BEGIN {
+  print "date,event,student,school,grade,expires"
+  for (n = 0; n < 100000; n++) {
+    school = n % 1799; grade = n % 13
+    for (day = 1; day <= 4; day++) {
+      printf "2026-07-0%d,offer,%d,S%d,%d,2026-07-0%d\n", day, n, school, grade, day
+      printf "2026-07-0%d,expiry,%d,S%d,%d,\n", day + 1, n, school, grade
+    }
+    printf "2026-07-01,withdrawal,%d,S%d,%d,\n", n, school + 1, grade
+    printf "2026-07-05,acceptance,%d,S%d,%d,\n", n, school, grade
+  }
+}' > log.csv
+check "every offer renewed after its child's withdrawal" "100,000 moves by 100,000 families"
+! grep -q expired out || { echo "expected no renewed offer to be shown"; exit 1; }
+
 seats 1 1 100000
 log 'BEGIN {
   for (n = 0; n < 100000; n++) {
