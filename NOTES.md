@@ -11,7 +11,7 @@
 ## Rules that must always hold
 
 1. Each accepted move fills exactly one place and frees at most one, so no move is lost or counted
-   twice.
+   twice, even if its record is read twice.
 2. A declined or expired offer keeps the same vacancy alive. It neither ends a chain nor starts one.
 3. A grade never has more vacancies than empty places, or fewer. So a withdrawal from an overfull
    grade opens nothing until enrollment falls below capacity, however late it's filed.
@@ -38,9 +38,9 @@
 - A withdrawal is never a refusal. The child is taken to have had a place there, so it frees one.
   An offer of that place stays out, and is listed as a problem.
 - A child who withdraws while an offer from elsewhere is out, and then accepts it, moved on the day
-  of the withdrawal. That holds if it expired, but was renewed or accepted by the next day, any number
-  of times. They accepted the offer that was out when they withdrew, or the newer if it was renewed
-  that very day. Its later renewals aren't shown or counted.
+  of the withdrawal. That holds if it expired, but was renewed or accepted by the next day, any
+  number of times. They accepted the offer that was out when they withdrew, or the newer if it was
+  renewed that very day. Its later renewals aren't shown or counted.
 - `student` has to match exactly, so `Ann` and `ann` are two children, with no warning.
 - A place is held twice when one child has two places, or when one place is promised to two
   children. Both are reported.
@@ -69,16 +69,16 @@
   from it that day is part of going. If no earlier record shows which they held, the schools' names
   decide.
 - An acceptance that repeats another's date, child, place and old place is ignored, and listed as a
-  problem, even if the child has moved on in between. So is a withdrawal that repeats another's date,
-  child and place.
+  problem, even if the child has moved on in between. So is a withdrawal that repeats another's
+  date, child and place.
 - A child who takes a place and later gives it up still counts as a move, and as a family helped.
 - A chain is stuck while its last move has freed no place, and the child still has one from before
   it. That lasts when they move on from the new place, unless the move is given up. The chain then
   names the old school that the acceptance did, or else the one that they've had longest.
 - A child who gives up two places that they had before the first record isn't listed as holding
   both, since no record says when that began.
-- An acceptance with no offer out, even one after the deadline, counts as offered that day. A
-  refusal after the deadline changes nothing.
+- An acceptance with no offer out, even one after the deadline, counts as offered that day,
+  unless a withdrawal dates it. A refusal after the deadline changes nothing.
 - Once an offer has run past its deadline with no expiry on record, the child's next expiry there is
   that offer's, if it's dated on the day of their latest offer there or before that one's deadline.
   It changes nothing, and isn't a problem, even if it's given twice. A new offer with no deadline is
