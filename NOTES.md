@@ -1,13 +1,5 @@
 # Notes
 
-## Open questions about the spec
-
-- **Does a place count against a swap if it's left that day by a move over capacity?** Say that Ann
-  and Cy both leave Birch on one day, for full schools, and Bob is offered Birch the next day, from
-  Ann's new school. Swaps are judged before anyone goes over capacity, so Cy's place isn't free yet,
-  and Ann and Bob swap. That's also the answer if Bob's offer is already out. If it did count, Ann
-  would go over capacity too, and Bob would fill one of the two places.
-
 ## Rules that must always hold
 
 1. Each accepted move fills exactly one place and frees at most one, so no move is lost or counted
@@ -36,7 +28,7 @@
   swapped, but whose offer can have a place that a mover has left, is in that mover's chain. A swap
   still stands if the place that it trades is left that very day.
 - A withdrawal is never a refusal. The child is taken to have had a place there, so it frees one.
-  An offer of that place stays out, and is listed as a problem.
+  An offer of that place stays out, and is listed as a problem unless it was made that very day.
 - A child who withdraws while an offer from elsewhere is out, and then accepts it, moved on the day
   of the withdrawal. That holds if it expired, but was renewed or accepted by the next day, any
   number of times. They accepted the offer that was out when they withdrew, or the newer if it was
@@ -52,7 +44,8 @@
   are out when the first is accepted, or are made within 7 days after. A child who has a real
   vacancy on offer is part of that vacancy's chain instead.
 - A swap is judged on the day of its first acceptance. A child whose offer comes later can't be in
-  it if their new grade has a free place that day, other than the one to be traded.
+  it if their new grade has a free place that day, other than the one to be traded. A place
+  that's left that day by a move over capacity doesn't count, since swaps are judged first.
 - A withdrawal belongs to the child's earliest move that hasn't freed a place and hasn't itself been
   given up. With no such move, the child has left, and a new chain starts. A move is given up once
   the child has neither its place nor any that they moved on to from there.
@@ -132,7 +125,7 @@
   report.
 - A child waits for a grade from their request until its offer, their acceptance there, or their
   cancellation. Accepting elsewhere doesn't end that. After a refusal or expiry they must ask again,
-  which they can do on that same day.
+  which they can do on that same day, unless the offer was made that day too.
 - A repeated request keeps the first date, and any rank in it replaces the old. Of several ranks on
   one day, the lowest stands.
 - A request for a place that the child has, or has on offer, changes nothing. Nor does a
