@@ -1756,3 +1756,378 @@ test "a chain stays stuck when its mover moves on, and still hasn't withdrawn" w
       """,
   }
 }
+
+test "two siblings' slow offers share the blame, in a chain that changes grade" with scenarios {
+  schools = """
+    school,grade,capacity,enrolled
+    Ash,3,20,20
+    Birch,3,20,20
+    Cedar,3,20,20
+    Birch,2,20,20
+    """
+  capacity = """
+    date,school,grade,places
+    2026-08-13,Ash,3,1
+    """
+  offers = """
+    date,student,family,school,grade
+    2026-08-17,Ann,Lee,Ash,3
+    2026-08-23,Bob,Lee,Birch,2
+    """
+  acceptances = """
+    date,student,school,grade,from_school,from_grade
+    2026-08-21,Ann,Ash,3,Birch,2
+    2026-08-30,Bob,Birch,2,,
+    """
+  expect run_with_files(
+    [("capacity.csv", capacity), ("offers.csv", offers), ("acceptances.csv", acceptances)],
+    "--slow-after 2 capacity.csv offers.csv acceptances.csv",
+    schools,
+  )
+    == CommandResult {
+      stdout: """
+        Vacancy chains from 2026-08-13 to 2026-08-30
+        2 moves by 1 family, in 1 chain and 0 swaps, with 17 days lost.
+        1 move came after opening day, 2026-08-24.
+        1 would have been on time but for offers that took over 2 days to make or answer.
+
+        Slow offers that pushed moves past opening day
+        ----------------------------------------------
+        Chain  Step  Place          Child  Outcome   Days to offer  Days out  Pushed alone  With others
+            1     2  Birch grade 2  Bob    accepted              2         7             0            1
+            1     1  Ash grade 3    Ann    accepted              4         4             0            1
+
+        Where places sat idle, with no offer out
+        ----------------------------------------
+        Place          Filled  Idle days  Still open  Idle so far  Days on offer
+        Ash grade 3         1          4           0            0              4
+        Birch grade 2       1          2           0            0              7
+
+        Chain 1: 2 moves, 1 family helped, 17 days lost
+        -----------------------------------------------
+        Starts on 2026-08-13 at Ash grade 3: capacity was added.
+        1. Ash grade 3: 8 days lost (4 idle, 4 on offer)
+           2026-08-17  offered to Ann, accepted after 4 days [slow by 4 days]
+           2026-08-21  Ann moves from Birch grade 2
+        2. Birch grade 2: 9 days lost (2 idle, 7 on offer)
+           2026-08-23  offered to Bob, accepted after 7 days [slow by 5 days]
+           2026-08-30  Bob takes the place [pushed past opening day]
+        Ends here: Bob gave up no other place.
+
+        """,
+    }
+}
+
+test "--json has a swap of three, and the places that were held or promised twice" with scenarios {
+  schools = """
+    school,grade,capacity,enrolled
+    Ash,3,20,20
+    Birch,3,20,20
+    Cedar,3,20,20
+    Dale,3,20,21
+    """
+  log = """
+    date,event,student,school,grade,from_school
+    2026-08-10,offer,Ann,Ash,3,
+    2026-08-10,offer,Bob,Birch,3,
+    2026-08-10,offer,Cy,Cedar,3,
+    2026-08-12,acceptance,Ann,Ash,3,Birch
+    2026-08-13,acceptance,Bob,Birch,3,Cedar
+    2026-08-17,withdrawal,Bob,Cedar,3,
+    2026-08-26,acceptance,Cy,Cedar,3,Ash
+    2026-08-14,withdrawal,Dev,Dale,3,
+    2026-08-15,offer,Eli,Dale,3,
+    2026-08-16,refusal,Eli,Dale,3,
+    """
+  output = [
+    `{"first_record":"2026-08-10","as_of":"2026-08-26","opening_day":"2026-08-24","slow_after":5,`,
+    `"totals":{"moves":3,"families":3,"days_lost":0,"late_moves":1,"pushed_moves":1},"doubts":[],`,
+    `"slow_offers":[{"chain":null,"swap":1,"step":2,"place":{"school":"Cedar","grade":"3"},`,
+    `"offer":{"student":"Cy","made":"2026-08-10","since":"2026-08-10","until":"2026-08-26",`,
+    `"outcome":"accepted","idle_days_before":0,"days_out":16,"days_over":11,"asked":null},`,
+    `"pushed_alone":1,"pushed_with_others":0}],"idle":[],"held_twice":[{"student":"Bob",`,
+    `"kept":{"school":"Cedar","grade":"3"},"taken":{"school":"Birch","grade":"3"},`,
+    `"since":"2026-08-13","until":"2026-08-17","days":4}],"promised_twice":[{"date":"2026-08-15",`,
+    `"place":{"school":"Dale","grade":"3"},"student":"Eli","rival":null,"outcome":"declined"}],`,
+    `"swaps":[{"moves":[{"student":"Ann","family":null,"accepted":"2026-08-12",`,
+    `"timing":"on_time","to":{"school":"Ash","grade":"3"},"from":{"school":"Birch","grade":"3"},`,
+    `"still_holds":null,"left":"2026-08-12"},{"student":"Cy","family":null,`,
+    `"accepted":"2026-08-26","timing":"pushed_late","to":{"school":"Cedar","grade":"3"},`,
+    `"from":{"school":"Ash","grade":"3"},"still_holds":null,"left":"2026-08-26"},`,
+    `{"student":"Bob","family":null,"accepted":"2026-08-13","timing":"on_time",`,
+    `"to":{"school":"Birch","grade":"3"},"from":{"school":"Cedar","grade":"3"},`,
+    `"still_holds":null,"left":"2026-08-17"}]}],"never_offered":[],`,
+    `"opened_nothing":[{"date":"2026-08-14","student":"Dev","place":{"school":"Dale",`,
+    `"grade":"3"}}],"chains":[],"waiting_lists":[],"cuts":[]}`,
+    "\n",
+  ].join("")
+  expect run_with_files([("log.csv", log)], "--json log.csv", schools)
+    == CommandResult { stdout: output }
+}
+
+test "a place that's left by a move over capacity doesn't count against that day's swap"
+    with scenarios {
+  log = """
+    date,event,student,school,grade,from_school
+    2026-07-10,acceptance,Ann,Ash,3,Birch
+    2026-07-10,acceptance,Cy,Cedar,3,Birch
+    2026-07-11,offer,Bob,Birch,3,
+    2026-07-13,acceptance,Bob,Birch,3,Ash
+    """
+  expect run_with_files([("log.csv", log)], "log.csv") == CommandResult {
+    stdout: """
+      Vacancy chains from 2026-07-10 to 2026-07-13
+      3 moves by 3 families, in 1 chain and 1 swap, with 0 days lost.
+      0 moves came after opening day, 2026-08-24.
+
+      Where places sat idle, with no offer out
+      ----------------------------------------
+      Place          Filled  Idle days  Still open  Idle so far  Days on offer
+      Birch grade 3       0          0           1            3              0
+
+      Places promised twice
+      ---------------------
+      Offered     Place          To  But                 Outcome
+      2026-07-10  Cedar grade 3  Cy  the grade was full  accepted
+
+      Swaps, which needed no vacancy
+      ------------------------------
+      Swap  Accepted    Child  From           To
+         1  2026-07-10  Ann    Birch grade 3  Ash grade 3
+         1  2026-07-13  Bob    Ash grade 3    Birch grade 3
+
+      Chain 1: 1 move, 1 family helped, 0 days lost
+      ---------------------------------------------
+      Starts on 2026-07-10 at Cedar grade 3: no vacancy, so the grade went over capacity.
+      1. Cedar grade 3: 0 days lost
+         2026-07-10  offered to Cy, accepted the same day
+         2026-07-10  Cy moves from Birch grade 3
+      2. Birch grade 3: open for 3 days (3 idle)
+      Ends with this place still open.
+
+      """,
+  }
+}
+
+test "each kind of contradiction is listed with its line" with scenarios {
+  log = """
+    date,event,student,family,school,grade
+    2026-07-01,withdrawal,Ada,,Ash,3
+    2026-07-02,withdrawal,Ada,,Ash,3
+    2026-07-03,offer,Ben,Lee,Ash,3
+    2026-07-04,offer,Ben,,Ash,3
+    2026-07-05,refusal,Cara,,Birch,3
+    2026-07-06,acceptance,Ben,Roy,Ash,3
+    2026-07-08,offer,Ben,,Ash,3
+    """
+  expect run_with_files([("log.csv", log)], "log.csv") == CommandResult {
+    exit_code: 1,
+    stderr: "one-seat: the report lists 5 problems with the records\n",
+    stdout: """
+      Vacancy chains from 2026-07-01 to 2026-07-08
+      1 move by 1 family, in 1 chain and 0 swaps, with 5 days lost.
+      0 moves came after opening day, 2026-08-24.
+
+      Records that don't add up
+      -------------------------
+      Record     Problem
+      log.csv:3  Ada has already withdrawn from Ash grade 3, so this record is ignored
+      log.csv:5  Ben already has an offer from Ash grade 3, so this record is ignored
+      log.csv:6  Cara has no open offer from Birch grade 3, so this record is ignored
+      log.csv:7  Ben is in family Lee, so Roy is ignored
+      log.csv:8  Ben is offered Ash grade 3, but other records show a place there, and all are counted
+
+      Where places sat idle, with no offer out
+      ----------------------------------------
+      Place        Filled  Idle days  Still open  Idle so far  Days on offer
+      Ash grade 3       1          2           0            0              3
+
+      Places promised twice
+      ---------------------
+      Offered     Place        To   But                 Outcome
+      2026-07-08  Ash grade 3  Ben  the grade was full  unanswered
+
+      Chain 1: 1 move, 1 family helped, 5 days lost
+      ---------------------------------------------
+      Starts on 2026-07-01 at Ash grade 3: Ada withdrew.
+      1. Ash grade 3: 5 days lost (2 idle, 3 on offer)
+         2026-07-03  offered to Ben, accepted after 3 days
+         2026-07-06  Ben takes the place
+      Ends here: Ben gave up no other place.
+
+      """,
+  }
+}
+
+test "a from_school that's ignored doesn't keep the real withdrawal from the move" with scenarios {
+  log = """
+    date,event,student,school,grade,from_school
+    2026-07-01,withdrawal,Cy,Cedar,3,
+    2026-07-01,withdrawal,Ada,Ash,3,
+    2026-07-03,acceptance,Ann,Ash,3,Birch
+    2026-07-03,withdrawal,Ann,Birch,3,
+    2026-07-05,offer,Ann,Cedar,3,
+    2026-07-07,withdrawal,Ann,Ash,3,
+    2026-07-08,acceptance,Ann,Cedar,3,Birch
+    2026-07-10,acceptance,Dev,Ash,3,
+    """
+  expect run_with_files([("log.csv", log)], "log.csv") == CommandResult {
+    exit_code: 1,
+    stderr: "one-seat: the report lists 1 problem with the records\n",
+    stdout: """
+      Vacancy chains from 2026-07-01 to 2026-07-10
+      3 moves by 2 families, in 2 chains and 0 swaps, with 11 days lost.
+      0 moves came after opening day, 2026-08-24.
+
+      Records that don't add up
+      -------------------------
+      Record     Problem
+      log.csv:8  Ann had already moved out of Birch grade 3, so from_school is ignored
+
+      Where places sat idle, with no offer out
+      ----------------------------------------
+      Place          Filled  Idle days  Still open  Idle so far  Days on offer
+      Birch grade 3       0          0           1            7              0
+      Ash grade 3         2          5           0            0              0
+      Cedar grade 3       1          4           0            0              2
+
+      Chain 1: 2 moves, 2 families helped, 9 days lost
+      ------------------------------------------------
+      Starts on 2026-07-01 at Cedar grade 3: Cy withdrew.
+      1. Cedar grade 3: 6 days lost (4 idle, 2 on offer)
+         2026-07-05  offered to Ann, accepted after 2 days
+         2026-07-07  Ann moves from Ash grade 3
+      2. Ash grade 3: 3 days lost (3 idle)
+         2026-07-10  offered to Dev, accepted the same day
+         2026-07-10  Dev takes the place
+      Ends here: Dev gave up no other place.
+
+      Chain 2: 1 move, 1 family helped, 2 days lost
+      ---------------------------------------------
+      Starts on 2026-07-01 at Ash grade 3: Ada withdrew.
+      1. Ash grade 3: 2 days lost (2 idle)
+         2026-07-03  offered to Ann, accepted the same day
+         2026-07-03  Ann moves from Birch grade 3
+      2. Birch grade 3: open for 7 days (7 idle)
+      Ends with this place still open.
+
+      """,
+  }
+}
+
+test "a move that's given up frees nothing, though it named the old school" with scenarios {
+  log = """
+    date,event,student,school,grade,from_school
+    2026-07-01,withdrawal,Ada,Ash,3,
+    2026-07-03,acceptance,Ann,Ash,3,Birch
+    2026-07-10,withdrawal,Ann,Ash,3,
+    2026-07-20,withdrawal,Ann,Birch,3,
+    """
+  expect run_with_files([("log.csv", log)], "log.csv") == CommandResult {
+    stdout: """
+      Vacancy chains from 2026-07-01 to 2026-07-20
+      1 move by 1 family, in 1 chain and 0 swaps, with 2 days lost.
+      0 moves came after opening day, 2026-08-24.
+
+      Where places sat idle, with no offer out
+      ----------------------------------------
+      Place          Filled  Idle days  Still open  Idle so far  Days on offer
+      Ash grade 3         1          2           1           10              0
+      Birch grade 3       0          0           1            0              0
+
+      Children holding two places
+      ---------------------------
+      Child  Kept           Took         Since       Until       Days
+      Ann    Birch grade 3  Ash grade 3  2026-07-03  2026-07-10     7
+
+      Openings that were never offered
+      --------------------------------
+      Since       Place          Places  Cause
+      2026-07-10  Ash grade 3         1  Ann withdrew
+      2026-07-20  Birch grade 3       1  Ann withdrew
+
+      Chain 1: 1 move, 1 family helped, 2 days lost
+      ---------------------------------------------
+      Starts on 2026-07-01 at Ash grade 3: Ada withdrew.
+      1. Ash grade 3: 2 days lost (2 idle)
+         2026-07-03  offered to Ann, accepted the same day
+         2026-07-03  Ann takes the place
+      Ends here: Ann gave up no other place.
+
+      """,
+  }
+}
+
+test "a repeated withdrawal opens no second place when its child goes and comes back"
+    with scenarios {
+  log = """
+    date,event,student,school,grade,from_school
+    2026-07-01,withdrawal,Ada,Birch,3,
+    2026-07-02,acceptance,Ann,Birch,3,
+    2026-07-03,withdrawal,Abe,Ash,3,
+    2026-07-06,withdrawal,Ann,Birch,3,
+    2026-07-06,acceptance,Ann,Birch,3,Ash
+    2026-07-06,acceptance,Ann,Ash,3,Birch
+    2026-07-06,withdrawal,Ann,Birch,3,
+    """
+  expect run_with_files([("log.csv", log)], "log.csv") == CommandResult {
+    exit_code: 1,
+    stderr: "one-seat: the report lists 1 problem with the records\n",
+    stdout: """
+      Vacancy chains from 2026-07-01 to 2026-07-06
+      3 moves by 1 family, in 2 chains and 0 swaps, with 4 days lost.
+      0 moves came after opening day, 2026-08-24.
+
+      Records that don't add up
+      -------------------------
+      Record     Problem
+      log.csv:8  Ann has already withdrawn from Birch grade 3, so this record is ignored
+
+      Where places sat idle, with no offer out
+      ----------------------------------------
+      Place          Filled  Idle days  Still open  Idle so far  Days on offer
+      Ash grade 3         1          3           1            0              0
+      Birch grade 3       2          1           0            0              0
+
+      Chain 1: 2 moves, 1 family helped, 3 days lost
+      ----------------------------------------------
+      Starts on 2026-07-03 at Ash grade 3: Abe withdrew.
+      1. Ash grade 3: 3 days lost (3 idle)
+         2026-07-06  offered to Ann, accepted the same day
+         2026-07-06  Ann moves from Birch grade 3
+      2. Birch grade 3: 0 days lost
+         2026-07-06  offered to Ann, accepted the same day
+         2026-07-06  Ann moves from Ash grade 3
+      3. Ash grade 3: open for 0 days
+      Ends with this place still open.
+
+      Chain 2: 1 move, 1 family helped, 1 day lost
+      --------------------------------------------
+      Starts on 2026-07-01 at Birch grade 3: Ada withdrew.
+      1. Birch grade 3: 1 day lost (1 idle)
+         2026-07-02  offered to Ann, accepted the same day
+         2026-07-02  Ann takes the place
+      Ends here: Ann gave up no other place.
+
+      """,
+  }
+}
+
+test "leaving a grade that has nobody enrolled gives no report" with scenarios {
+  schools = """
+    school,grade,capacity,enrolled
+    Ash,3,20,20
+    Birch,3,20,20
+    Cedar,3,20,20
+    Dale,3,20,1
+    """
+  log = """
+    date,event,student,school,grade,from_school
+    2026-07-01,withdrawal,Ada,Dale,3,
+    2026-07-02,acceptance,Ann,Ash,3,Dale
+    """
+  expect run_with_files([("log.csv", log)], "log.csv", schools) == CommandResult {
+    exit_code: 2,
+    stderr: "one-seat: log.csv:3: Ann leaves Dale grade 3, which has nobody enrolled\n",
+  }
+}
