@@ -241,7 +241,7 @@ fn Linker.ending(self, last_move: OfferId?) -> Ending {
   id = last_move else return :still_open
   if @leavings.has(id) {
     :overfull
-  } else if @history.kept.has(id) {
+  } else if @history.still_held.has(id) {
     :still_held
   } else {
     :no_old_place
@@ -270,7 +270,7 @@ pub fn Linker.move(self, id: OfferId) -> Move {
     to: @place(offer.grade),
     from: leaving.map(it => @place(it.grade)),
     left: reclaimed else leaving?.date,
-    still_holds: @history.kept.get(id).map(grade => @place(grade)),
+    still_holds: @history.still_held.get(id).map(grade => @place(grade)),
   }
 }
 

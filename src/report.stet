@@ -220,7 +220,7 @@ fn held_twice(overlap: Overlap, past: History, linker: Linker, as_of: Date) -> H
   offer = past.offers[overlap.move]
   HeldTwice {
     student: offer.student,
-    kept: linker.place(overlap.kept),
+    kept: linker.place(overlap.older),
     taken: linker.place(offer.grade),
     since: overlap.since,
     until: overlap.until,
