@@ -100,7 +100,7 @@ spec fn is_move_by(student: Str, move: OfferId?, offers: [Offer]) -> Bool {
 pub fn trace(take all: List<Record>, district: District, as_of: Date, release: Release) -> History {
   claim result.frees_at_most_one() and result.frees_by_moves() and result.is_in_order()
 
-  all.sort_by(record => (record.date, record.student[..], tie_break(record)))
+  all.sort_by(record => (record.date, record.student[..]))
 
   var tracer = Tracer { district, as_of, release }, children = Map<Text, Child>()
   days = split_into_days(all)
@@ -113,27 +113,18 @@ pub fn trace(take all: List<Record>, district: District, as_of: Date, release: R
     }
 
     edit child = children.get_or_insert(day[0].student, Child {})
-    var pending = day.sorted_by(record => tracer.turn(child, record)), repeat: Size? = none
+    var pending = tracer.line_up(child, day)
     spec before = tracer.offers
     while not pending.is_empty() {
-      invariant every record in pending {
-        record.student == day[0].student and record.date == day[0].date
+      invariant every it in pending {
+        it.record.student == day[0].student and it.record.date == day[0].date
       }
 
       invariant are_made_by(tracer.offers, day[0].date)
       invariant is_sound(child, day[0].student, tracer.offers) and grows(before, tracer.offers)
 
-      at = repeat else child.next_of(pending)
-      record = pending.remove(at)
-      tracer.apply(edit child, record)
-
-      // An acceptance's repeats come next, while the child still has the place, and so are set
-      // aside.
-      repeat = if pending.get(at) is some(it) and repeats_acceptance(it, record) {
-        at
-      } else {
-        none
-      }
+      next = pending.remove(child.next_of(pending))
+      tracer.apply(edit child, next.record, next.is_repeat)
     }
   }
 
@@ -157,7 +148,7 @@ pub fn trace(take all: List<Record>, district: District, as_of: Date, release: R
   }
 }
 
-fn Tracer.apply(edit self, edit child: Child, record: Record) {
+fn Tracer.apply(edit self, edit child: Child, record: Record, is_repeat: Bool) {
   proved require is_sound(child, record.student, @offers)
   proved require are_made_by(@offers, record.date)
   claim is_sound(child, record.student, @offers) and grows(old @offers, @offers)
@@ -175,6 +166,7 @@ fn Tracer.apply(edit self, edit child: Child, record: Record) {
     }
   }
 
+  if is_repeat { return @set_aside(record) }
   match record.event {
     :offer(expires) => @make_offer(edit child, record, expires)
     :refusal => @end_offer(child, record, :declined)
@@ -199,6 +191,14 @@ fn Tracer.doubt(edit self, record: Record, message: Str) {
   @doubts.push(Doubt { source: record.source, message: "{record.student} {message}" })
 }
 
-fn Tracer.set_aside(edit self, record: Record, reason: Str) {
+fn Tracer.set_aside(edit self, record: Record) {
+  reason = match record.event {
+    :offer(_) => "already has an offer from"
+    :refusal | :expiry => "has no open offer from"
+    :acceptance(_) => "already has a place at"
+    :withdrawal => "has already withdrawn from"
+    :request(_) | :cancellation => panic("these are never listed as problems")
+  }
+
   @doubt(record, "{reason} {@district.name(record.grade)}, so this record is ignored")
 }

@@ -329,3 +329,12 @@ test "a repeated withdrawal doesn't end the place that the child came back to th
   expect traced(lines).doubts.map(doubt => doubt.message)
     == ["ann has already withdrawn from Birch grade 1, so this record is ignored"]
 }
+
+test "a day's repeats are listed in the order in which its records are taken" {
+  once = ["1 offer ann Dale 1", "1 accept ann Ash Birch", "1 accept ann Birch Cedar"]
+  expect traced(once[..] + once).doubts.map(doubt => doubt.source.line) == [5, 7, 6]
+
+  // The place that the records show last counts as the one that the child has had longest.
+  withdrawals = ["1 withdraw ann Ash", "1 withdraw ann Birch"]
+  expect traced(withdrawals[..] + withdrawals).doubts.map(doubt => doubt.source.line) == [5, 4]
+}

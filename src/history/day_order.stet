@@ -1,5 +1,19 @@
-// Records have no time of day, so a child's are taken in the order that makes sense of them.
+// Records have no time of day, so a child's are taken in the order that makes sense of them. That
+// order never depends on where they were read.
 part of history
+
+// A child's day goes through these turns in order. An ending is a refusal or an expiry.
+type Turn =
+  | ending_of_older_offer
+  | request
+  | offer
+  | acceptance
+  | other_ending
+  | withdrawal
+  | cancellation
+
+// A record that has yet to be taken. A repeat is always taken after the record that it repeats.
+data Pending { record: read Record, turn: Turn, is_repeat: Bool = false }
 
 // Splits the records into runs that are about one child on one day.
 fn split_into_days(all: [Record]) -> List<[Record]> {
@@ -17,55 +31,84 @@ fn split_into_days(all: [Record]) -> List<[Record]> {
   days
 }
 
-// Puts a child's records for one day in an order that doesn't depend on where they were read.
-fn tie_break(record: Record) -> (Int, Int, Int, Str) {
-  (kind, detail) = match record.event {
-    :refusal => (0, 0)
-    :expiry => (1, 0)
-    :offer(expires) => (2, expires.map(date => Int(date.day_number())) else Int.max_value())
-    :acceptance(from) => (3, from.map(grade => Int(grade)) else Int.max_value())
-    :withdrawal => (4, 0)
-    :request(rank) => (5, -Int(rank else 0))  // The lowest rank comes last, and so stands.
-    :cancellation => (6, 0)
-  }
+// Puts one child's records for one day in order, as far as that's known at the start of the day,
+// and marks the repeats. `next_of` does the rest.
+fn Tracer.line_up(self, child: Child, day: [Record]) -> List<Pending> {
+  from day
+  claim every it in result { day.has(it.record) }
 
-  (record.grade, kind, detail, record.family else "")
+  var pending = day.map(record => Pending { record, turn: @turn_of(child, record) })
+  pending.sort_by(it => (Int(it.turn), tie_break(it.record)))
+  for at in 1..pending.size { pending[at].is_repeat = repeats_the_one_before(pending, at) }
+  pending
 }
 
-// Records have no time of day, so a child's are taken in the order that makes sense of them.
-fn Tracer.turn(self, child: Child, record: Record) -> Int {
+fn Tracer.turn_of(self, child: Child, record: Record) -> Turn {
   match record.event {
-    :refusal | :expiry if @offer_out(child, record) is not none => 0
-    :request(_) => 1
-    :offer(_) => 2
-    :acceptance(_) => 3
-    :refusal | :expiry => 4
-    :withdrawal => 5
-    :cancellation => 6
+    :refusal | :expiry if @offer_out(child, record) is not none => :ending_of_older_offer
+    :request(_) => :request
+    :offer(_) => :offer
+    :acceptance(_) => :acceptance
+    :refusal | :expiry => :other_ending
+    :withdrawal => :withdrawal
+    :cancellation => :cancellation
   }
 }
 
-// Returns the position of the record to take next. A move out of a place waits for a move into it
-// on the same day. If the moves go round in a loop, it starts from a place that the child holds.
-// Withdrawals start with the place that the child has had longest.
-fn Child.next_of(self, pending: [Record]) -> Size {
-  if pending[0].event == :withdrawal {
-    withdrawals = pending[..pending.partition_point(it => it.event == :withdrawal)]
-    return withdrawals.find_min_by(
-      it => @stays.find_last_where(stay => stay.grade == it.grade) else -1
-    ) else panic("there's a record")
+// Within a turn, records go by their cells, which puts each repeat beside its original. A refusal
+// comes before an expiry.
+fn tie_break(record: Record) -> (GradeId, Bool, Int, Str) {
+  blank = Int.max_value()
+  detail = match record.event {
+    :offer(expires) => expires.map(date => Int(date.day_number())) else blank
+    :acceptance(from) => from.map(grade => Int(grade)) else blank
+    :request(rank) => -Int(rank else 0)  // The lowest rank comes last, and so stands.
+    :refusal | :expiry | :withdrawal | :cancellation => blank
   }
 
-  moves = pending[..pending.find_where(it => it.event is not :acceptance(_)) else pending.size]
-  if moves.size < 2 { return 0 }
+  (record.grade, record.event == :expiry, detail, record.family else "")
+}
 
-  ahead = Set.of(moves.map(move => move.grade))
-  moves.find_where(move => not (move.event is :acceptance(some(from)) and ahead.has(from)))
-    else moves.find_where(move => move.event is :acceptance(some(from)) and @holds(from))
+// Only these kinds of record could count twice. A second ending finds no offer out, and a second
+// request or cancellation changes nothing.
+fn repeats_the_one_before(pending: [Pending], at: Size) -> Bool {
+  record = pending[at].record
+  record.event is :offer(_) | :acceptance(_) | :withdrawal
+    and pending.get(at - 1) is some(before)
+    and before.record.event == record.event
+    and before.record.grade == record.grade
+}
+
+// Returns the position of the record to take next. In two of the turns, that depends on what the
+// day's earlier records have done.
+fn Child.next_of(self, pending: [Pending]) -> Size {
+  turn = pending[0].turn
+  in_turn = pending[..pending.partition_point(it => it.turn == turn)]
+  match turn {
+    :acceptance if in_turn.size > 1 => @next_acceptance(in_turn)
+    :withdrawal => @next_withdrawal(in_turn)
+    else => 0
+  }
+}
+
+// A move out of a place waits for a move into it. If the moves go round in a loop, it starts from a
+// place that the child holds.
+fn Child.next_acceptance(self, moves: [Pending]) -> Size {
+  // The repeats of a move that has been made go first, so that no other move waits for them.
+  for at, move in moves {
+    if move.is_repeat and not repeats_the_one_before(moves, at) { return at }
+  }
+
+  ahead = Set.of(moves.map(it => it.record.grade))
+  moves.find_where(it => not (it.record.event is :acceptance(some(from)) and ahead.has(from)))
+    else moves.find_where(it => it.record.event is :acceptance(some(from)) and @holds(from))
     else 0
 }
 
-// Both records are about one child on one day. `tie_break` puts such records side by side.
-fn repeats_acceptance(record: Record, first: Record) -> Bool {
-  first.event is :acceptance(_) and record.event == first.event and record.grade == first.grade
+// Withdrawals start with the place that the child has had longest. One that no record has shown yet
+// was theirs from the start.
+fn Child.next_withdrawal(self, withdrawals: [Pending]) -> Size {
+  withdrawals.find_min_by(
+    it => @stays.find_last_where(stay => stay.grade == it.record.grade) else -1
+  ) else panic("there's a record")
 }

@@ -30,7 +30,7 @@ fn Tracer.accept(edit self, edit child: Child, record: Record, from: GradeId?) {
   claim is_sound(child, record.student, @offers) and grows(old @offers, @offers)
   claim are_made_by(@offers, record.date)
 
-  if child.holds(record.grade) { return @set_aside(record, "already has a place at") }
+  if child.holds(record.grade) { return @set_aside(record) }
 
   // With no offer on record, it counts as offered and accepted on the same day.
   id = @offer_out(child, record) else @add_offer(edit child, record, none)
@@ -89,11 +89,10 @@ fn Tracer.withdraw(edit self, edit child: Child, record: Record) {
   claim is_sound(child, record.student, @offers) and grows(old @offers, @offers)
   claim are_made_by(@offers, record.date)
 
-  // A child who has left and come back today is withdrawing from the first of those stays, however
-  // many records say so.
+  // A child who has left and come back today is withdrawing from the first of those stays.
   at = child.stays.find_where(stay => stay.grade == record.grade and stay.end?.date == record.date)
     else child.latest_stay(record.grade)
-  if child.stays[at].is_withdrawn() { return @set_aside(record, "has already withdrawn from") }
+  if child.stays[at].is_withdrawn() { return @set_aside(record) }
 
   if not child.is_tied_to_move(at) { child.stays[at].move = child.move_out_of(at) }
   child.stays[at].end = End { date: record.date, source: record.source, is_withdrawal: true }

@@ -4,11 +4,11 @@ part of history
 // An expiry record, and the offer that it was about.
 data Expiry { date: Date, offer: OfferId }
 
+// An offer can be renewed on the day that it expires, but no sooner.
 fn Tracer.make_offer(edit self, edit child: Child, record: Record, expires: Date?) {
   if @offer_out(child, record) is some(id) {
     ends_today = @offers[id].outcome == :expired and @offers[id].ended == record.date
-    is_repeat = @offers[id].made == record.date and expires == record.date
-    if is_repeat or not ends_today { return @set_aside(record, "already has an offer from") }
+    if not ends_today { return @set_aside(record) }
   }
 
   _ = @add_offer(edit child, record, expires)
@@ -57,7 +57,7 @@ fn Tracer.end_offer(edit self, child: Child, record: Record, outcome: Outcome) {
 
   // A refusal that comes after the deadline changes nothing, and isn't a mistake.
   has_expired = @latest_offer(child, record.grade) is some(id) and @offers[id].outcome == :expired
-  if not has_expired { @set_aside(record, "has no open offer from") }
+  if not has_expired { @set_aside(record) }
 }
 
 fn Tracer.expire(edit self, edit child: Child, record: Record) {
