@@ -3,7 +3,7 @@ import ./history { History }
 
 // Offers 0 and 1 are moves that free a place, 2 is a move that frees none, and 3 is no move.
 fn past() -> History {
-  lines = [
+  lines: List<Text> = [
     "1 accept ann Ash Birch",
     "2 accept bo Birch Cedar",
     "3 accept cy Cedar",

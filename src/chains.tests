@@ -12,7 +12,7 @@ fn link(all: Records) -> List<Chain> {
   }).chains()
 }
 
-fn outlines(lines: [Str]) -> List<Text> {
+fn outlines(lines: [Text]) -> List<Text> {
   link(records_of(lines)).map(chain => {
     steps = chain.steps.map(step => "{short_name(step.place)}:{step.move?.student else "-"}")
     "{chain.opening.cause.name} {steps.join(" ")} {chain.ending.name}"
@@ -72,8 +72,8 @@ test "two chains pass through the same schools, each in its own grade" {
 }
 
 test "a chain follows a child into another grade, by from_grade or by a withdrawal" {
-  ann: List<Str> = each(["2 accept ann Ash Twin/2"], ["2 accept ann Ash", "2 withdraw ann Twin/2"])
-  others: List<Str> = ["1 withdraw zed Ash", "3 accept bo Twin/2 Twin", "4 accept cy Twin Vale"]
+  ann: List<Text> = each(["2 accept ann Ash Twin/2"], ["2 accept ann Ash", "2 withdraw ann Twin/2"])
+  others: List<Text> = ["1 withdraw zed Ash", "3 accept bo Twin/2 Twin", "4 accept cy Twin Vale"]
   expect outlines(ann + others) == ["withdrawal Ash:ann Twin/2:bo Twin:cy Vale:- still_open"]
 }
 

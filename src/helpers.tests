@@ -39,7 +39,7 @@ pub fn short_name(at: Place) -> Text {
 // Turns lines such as "3 accept ann Ash Twin/2" into CSV. The number is a day in June. The fifth
 // word is an acceptance's old place, the day that an offer expires, or a rank such as "#2".
 // "3 capacity 2 Ash" adds places, -2 cuts them, and "ann@Sato" is ann of the Sato family.
-pub fn to_csv(lines: [Str]) -> Text {
+pub fn to_csv(lines: [Text]) -> Text {
   var text = "date,event,student,family,places,school,grade,from_school,from_grade,expires,rank\n"
   for line in lines {
     words = line.words().list()
@@ -61,7 +61,7 @@ fn last_cells(extra: Str?, to: Place) -> Text {
   "{from.school},{if from.grade == to.grade { "" } else { from.grade[..] }},,"
 }
 
-pub fn records_of(lines: [Str]) -> Records {
+pub fn records_of(lines: [Text]) -> Records {
   var all = Records {}
   all.add_file("log.csv", to_csv(lines), small_district())
   all
@@ -69,7 +69,7 @@ pub fn records_of(lines: [Str]) -> Records {
 
 // The report as it stands on June 30.
 pub fn report_of(
-  lines: [Str],
+  lines: [Text],
   settings: Settings = Settings { opening_day: june(20), as_of: june(30) },
 ) -> Report {
   report.build(small_district(), records_of(lines), settings)

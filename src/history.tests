@@ -1,19 +1,19 @@
 import random
 import ./helpers { june, records_of, small_district }
 
-fn traced(lines: [Str], release: Release = :on_acceptance) -> History {
+fn traced(lines: [Text], release: Release = :on_acceptance) -> History {
   trace(records_of(lines).of_children, small_district(), june(30), release)
 }
 
 fn school(grade: GradeId) -> Text { small_district().grades[grade].school }
 
-fn offers(lines: [Str]) -> List<Text> {
+fn offers(lines: [Text]) -> List<Text> {
   history = traced(lines)
   expect history.doubts == []
   history.offers.map(offer => "{offer.made.day}-{offer.ended.day} {offer.outcome.name}")
 }
 
-fn leavings(lines: [Str], release: Release = :on_acceptance) -> List<Text> {
+fn leavings(lines: [Text], release: Release = :on_acceptance) -> List<Text> {
   history = traced(lines, release)
   history.leavings.map(leaving => {
     to = leaving.move.map(id => school(history.offers[id].grade)) else "nowhere"
@@ -46,16 +46,20 @@ test "a child's moves in one day lead into each other, whatever the schools are 
   var schools: List<Str> = ["Ash", "Birch", "Cedar", "Dale"]
   route = List.filled_by(4, _ => schools.remove(each(0..schools.size)))
   lines = List.filled_by(3, at => "1 accept ann {route[at + 1]} {route[at]}")
-  history = traced(lines.map(line => line[..]))
+  history = traced(lines)
   expect history.offers.map(offer => school(offer.grade)).join(" ") == route[1..].join(" ")
   expect history.overlaps == [] and history.doubts == []
 }
 
 test "a child who moves and comes back in one day starts from the place that they held" {
   (home, away) = each(("Ash", "Birch"), ("Birch", "Ash"))
-  lines = ["1 accept ann {home}", "4 accept ann {away} {home}", "4 accept ann {home} {away}"]
-  expect offers(lines.map(line => line[..])) == ["1-1 accepted", "4-4 accepted", "4-4 accepted"]
-  expect traced(lines.map(line => line[..])).overlaps == []
+  lines: List<Text> = [
+    "1 accept ann {home}",
+    "4 accept ann {away} {home}",
+    "4 accept ann {home} {away}",
+  ]
+  expect offers(lines) == ["1-1 accepted", "4-4 accepted", "4-4 accepted"]
+  expect traced(lines).overlaps == []
 }
 
 test "a withdrawal belongs to the move before it" {
@@ -71,7 +75,7 @@ test "a named old school is free at once, unless a withdrawal says otherwise" {
 }
 
 test "a withdrawal while the offer is out dates the move" {
-  lines = [
+  lines: List<Text> = [
     "1 offer ann Ash",
     "3 withdraw ann Birch",
     each("5 accept ann Ash", "5 accept ann Ash Birch"),
@@ -111,15 +115,15 @@ test "a record that contradicts the others is named" {
 
 test "a child who holds one new place can name the same old school for another" {
   release = each(Release.all)
-  both: List<Str> = ["1 accept ann Birch Ash", "3 accept ann Cedar Ash"]
-  later: List<Str> =
+  both: List<Text> = ["1 accept ann Birch Ash", "3 accept ann Cedar Ash"]
+  later: List<Text> =
     each([], ["2 withdraw ann Ash"], ["4 withdraw ann Birch", "5 accept ann Dale Ash"])
   expect traced(both + later, release).doubts == []
   expect leavings(both + ["4 withdraw ann Birch"]) == ["1 Ash to Birch", "4 Birch to Cedar"]
 }
 
 test "otherwise, an old school that the child has moved out of is named" {
-  earlier: List<Str> = each(
+  earlier: List<Text> = each(
     ["1 accept ann Birch Ash", "2 accept ann Dale Birch"],
     ["1 accept ann Birch", "2 withdraw ann Ash"],
   )
@@ -140,7 +144,7 @@ test "a child keeps the first family that's named" {
 
 test "a child who backs out of a move doesn't leave the old school for it later" {
   release = each(Release.all)
-  backs_out: List<Str> = ["1 accept ann Birch Ash", "2 withdraw ann Birch"]
+  backs_out: List<Text> = ["1 accept ann Birch Ash", "2 withdraw ann Birch"]
   expect leavings(backs_out + ["20 withdraw ann Ash"], release)
     == ["2 Birch to nowhere", "20 Ash to nowhere"]
 
@@ -160,9 +164,8 @@ test "a move is given up once the place that it led on to is" {
 
 test "a child who gives up two places in a day leaves the older one first" {
   (home, away) = each(("Ash", "Birch"), ("Birch", "Ash"))
-  lines = ["1 accept ann {away}", "20 withdraw ann {away}", "20 withdraw ann {home}"]
-  expect leavings(lines.map(line => line[..])).sorted()
-    == ["20 {home} to {away}", "20 {away} to nowhere"].sorted()
+  lines: List<Text> = ["1 accept ann {away}", "20 withdraw ann {away}", "20 withdraw ann {home}"]
+  expect leavings(lines).sorted() == ["20 {home} to {away}", "20 {away} to nowhere"].sorted()
 }
 
 type Day = Int where 1 <= it <= 6
@@ -183,7 +186,7 @@ fn journey(visits: [Visit], schools: [Str], release: Release) -> List<Text> {
     if visit.withdraws is some(day) { lines.push("{max(at, day)} withdraw ann {schools[at]}") }
   }
 
-  var found = leavings(lines.map(line => line[..]), release)
+  var found = leavings(lines, release)
   for edit leaving in found {
     for at, name in schools { leaving = leaving.replace(name, "#{at}") }
   }
@@ -236,8 +239,8 @@ test "a withdrawal that only confirms a move on its day changes nothing" (hops: 
   }
 
   both = moves + withdrawals
-  expect leavings(both.map(line => line[..])) == leavings(moves.map(line => line[..]))
-  expect traced(both.map(line => line[..])).doubts == []
+  expect leavings(both) == leavings(moves)
+  expect traced(both).doubts == []
 }
 
 test "an offer of a place that the child has is named, even if only a later record shows that" {
@@ -252,7 +255,7 @@ test "a child can be offered a place that they've given up" {
 }
 
 test "a withdrawal dates the move even if from_school names a place that's long gone" {
-  lines = [
+  lines: List<Text> = [
     "1 accept ann Ash Birch",
     "1 withdraw ann Birch",
     "5 offer ann Cedar",
@@ -265,7 +268,7 @@ test "a withdrawal dates the move even if from_school names a place that's long 
 }
 
 test "a withdrawal dates the offer that was out that day, and only its renewals are dropped" {
-  lines: List<Str> = [
+  lines: List<Text> = [
     "1 offer ann Ash 3",
     "4 offer ann Ash 6",
     "5 offer ann Cedar 7",
@@ -279,7 +282,7 @@ test "a withdrawal dates the offer that was out that day, and only its renewals 
 }
 
 test "an offer that's refused, or followed up two days after it expires, isn't renewed" {
-  ending: List<Str> = each(
+  ending: List<Text> = each(
     ["6 accept ann Ash Birch"],
     ["6 offer ann Ash", "7 accept ann Ash Birch"],
     ["4 refusal ann Ash", "5 offer ann Ash", "7 accept ann Ash Birch"],
@@ -291,7 +294,7 @@ test "an offer that's refused, or followed up two days after it expires, isn't r
 }
 
 test "the next expiry after a deadline is that offer's, if the new one is too new to expire" {
-  lapsed: List<Str> = ["1 offer ann Ash 4", "6 offer ann Ash 20"]
+  lapsed: List<Text> = ["1 offer ann Ash 4", "6 offer ann Ash 20"]
   expect offers(lapsed + ["{each(5, 6, 19)} expiry ann Ash"]) == ["1-4 expired", "6-20 expired"]
   expect offers(lapsed + ["8 accept ann Ash", "9 expiry ann Ash"])
     == ["1-4 expired", "6-8 accepted"]
@@ -300,7 +303,7 @@ test "the next expiry after a deadline is that offer's, if the new one is too ne
 }
 
 test "only one day's expiries are the old offer's" {
-  lapsed: List<Str> = ["1 offer ann Ash 4", "6 offer ann Ash 20", "9 expiry ann Ash"]
+  lapsed: List<Text> = ["1 offer ann Ash 4", "6 offer ann Ash 20", "9 expiry ann Ash"]
   expect offers(lapsed + ["9 expiry ann Ash"]) == ["1-4 expired", "6-20 expired"]
   expect offers(lapsed + ["{each(4, 5, 6, 8)} expiry ann Ash"]) == ["1-4 expired", "6-9 expired"]
 }
@@ -312,13 +315,13 @@ test "an offer that's answered on its deadline is owed no expiry" {
 }
 
 test "a new offer with no deadline is ended by an expiry on any later day" {
-  lapsed: List<Str> = ["1 offer ann Ash 4", "6 offer ann Ash"]
+  lapsed: List<Text> = ["1 offer ann Ash 4", "6 offer ann Ash"]
   expect offers(lapsed + ["6 expiry ann Ash"]) == ["1-4 expired", "6-30 unanswered"]
   expect offers(lapsed + ["7 expiry ann Ash"]) == ["1-4 expired", "6-7 expired"]
 }
 
 test "a repeated withdrawal doesn't end the place that the child came back to that day" {
-  lines = [
+  lines: List<Text> = [
     "4 accept ann Ash Birch",
     "4 accept ann Birch Ash",
     "1 accept ann Birch",
@@ -331,10 +334,10 @@ test "a repeated withdrawal doesn't end the place that the child came back to th
 }
 
 test "a day's repeats are listed in the order in which its records are taken" {
-  once = ["1 offer ann Dale 1", "1 accept ann Ash Birch", "1 accept ann Birch Cedar"]
-  expect traced(once[..] + once).doubts.map(doubt => doubt.source.line) == [5, 7, 6]
+  once: List<Text> = ["1 offer ann Dale 1", "1 accept ann Ash Birch", "1 accept ann Birch Cedar"]
+  expect traced(once + once).doubts.map(doubt => doubt.source.line) == [5, 7, 6]
 
   // The place that the records show last counts as the one that the child has had longest.
-  withdrawals = ["1 withdraw ann Ash", "1 withdraw ann Birch"]
-  expect traced(withdrawals[..] + withdrawals).doubts.map(doubt => doubt.source.line) == [5, 4]
+  withdrawals: List<Text> = ["1 withdraw ann Ash", "1 withdraw ann Birch"]
+  expect traced(withdrawals + withdrawals).doubts.map(doubt => doubt.source.line) == [5, 4]
 }

@@ -60,7 +60,7 @@ pub fn cuts_too_much(rows: [Row]) -> Bool {
   })
 }
 
-pub fn Row.line(self) -> Text {
+fn Row.line(self) -> Text {
   day = @date()
   rest = "{@child.name}{@family.map(family => "@{family.name}") else ""} {@grade.word}"
   match @event {
@@ -146,13 +146,18 @@ pub type Wish = request(rank: Rank?) | cancellation
 // A request or a cancellation. Its day in June may fall between the other records, or after them.
 pub data Ask { date: Int, child: Child, grade: Grade, wish: Wish }
 
-pub fn Ask.line(self) -> Text {
+fn Ask.line(self) -> Text {
   rest = "{@child.name} {@grade.word}"
   match @wish {
     :request(some(rank)) => "{@date} request {rest} #{rank}"
     :request(none) => "{@date} request {rest}"
     :cancellation => "{@date} cancellation {rest}"
   }
+}
+
+// These records as `helpers.to_csv` takes them.
+pub fn lines(rows: [Row], asks: [Ask] = []) -> List<Text> {
+  rows.map(row => row.line()) + asks.map(ask => ask.line())
 }
 
 // There's always a request. Some draws leave most places unwanted, and some have long lists.

@@ -2,7 +2,7 @@ import ./helpers { june, records_of, seats, small_district }
 import ./history { Release }
 
 // Each vacancy outside Spare with the offers that held it, and then whatever had no vacancy.
-fn story(lines: [Str], release: Release = :on_acceptance) -> List<Text> {
+fn story(lines: [Text], release: Release = :on_acceptance) -> List<Text> {
   district = small_district()
   all = records_of(lines)
   past = history.trace(all.of_children, district, june(30), release)
@@ -63,7 +63,7 @@ test "an offer that's made early gets the next vacancy" {
 }
 
 test "the first to accept gets a place that was promised twice" {
-  lines = ["1 withdraw zed Ash", "2 offer ann Ash", "3 offer bo Ash", "5 accept bo Ash"]
+  lines: List<Text> = ["1 withdraw zed Ash", "2 offer ann Ash", "3 offer bo Ash", "5 accept bo Ash"]
   expect story(lines + ["8 accept ann Ash"])
     == ["1 at Ash on 1, ann 2-3 lost, bo 3-5 in", "ann overfills"]
   expect story(lines + ["6 withdraw yan Ash", "8 accept ann Ash"])
@@ -71,21 +71,25 @@ test "the first to accept gets a place that was promised twice" {
 }
 
 test "the child who accepts gets no days from before the other's offer had the place" {
-  both: List<Str> = ["3 offer ann Ash", "4 offer bo Ash", "20 accept bo Ash"]
+  both: List<Text> = ["3 offer ann Ash", "4 offer bo Ash", "20 accept bo Ash"]
   expect story(both + ["9 withdraw zed Ash"]) == ["1 at Ash on 9, ann 9-9 lost, bo 9-20 in"]
   expect story(both + ["1 withdraw zed Ash", "2 offer cy Ash 9"])
     == ["1 at Ash on 1, cy 2-9, ann 9-9 lost, bo 9-20 in"]
 }
 
 test "a whole chain can pass in one day, even if it starts over capacity" {
-  moves = ["1 accept ann Cedar Dale", "1 accept bo Birch Cedar", "1 accept cy Ash Birch"]
+  moves: List<Text> = [
+    "1 accept ann Cedar Dale",
+    "1 accept bo Birch Cedar",
+    "1 accept cy Ash Birch",
+  ]
   rest: List<Text> = ["1 at Birch on 1, bo 1-1 in", "1 at Cedar on 1, ann 1-1 in", "1 at Dale on 1"]
   expect story(moves + ["1 withdraw zed Ash"]) == ["1 at Ash on 1, cy 1-1 in"] + rest
   expect story(moves) == rest + ["cy overfills"]
 }
 
 test "a move goes ahead of the day's others only if its old place can come free that day" {
-  lines: List<Str> = [
+  lines: List<Text> = [
     "1 withdraw zed Ash",
     "1 offer cy Ash",
     "2 accept ann Birch",
@@ -101,13 +105,12 @@ test "a move goes ahead of the day's others only if its old place can come free 
   ]
   expect story(lines, :on_withdrawal) == kept
 
-  overfull = lines.map(line => line.replace("Birch", "Over"))
-  expect story(overfull.map(line => line[..])) == kept
+  expect story(lines.map(line => line.replace("Birch", "Over"))) == kept
   expect story(lines) == story(lines[..5] + ["2 withdraw di Birch"])
 }
 
 // bo moves on the 3rd, and withdraws from Ash much later.
-const lingering: List<Str> = ["3 accept bo Spare", "25 withdraw bo Ash"]
+const lingering: List<Text> = ["3 accept bo Spare", "25 withdraw bo Ash"]
 
 test "a later withdrawal counts from the day that an offer needs the place, however that ends" {
   expect story(lingering) == ["1 at Ash on 25"]
@@ -120,7 +123,7 @@ test "a later withdrawal counts from the day that an offer needs the place, howe
 }
 
 test "the day's other places come free first, even one whose child goes over capacity" {
-  other: List<Str> = each(
+  other: List<Text> = each(
     ["5 withdraw zed Ash"],
     ["5 capacity 1 Ash"],
     ["5 accept zed Spare Ash"],
@@ -132,14 +135,14 @@ test "the day's other places come free first, even one whose child goes over cap
 }
 
 test "a place is reclaimed once its grade stops being overfull" {
-  lines: List<Str> = ["3 accept bo Spare", "25 withdraw bo Over", "4 offer ann Over"]
+  lines: List<Text> = ["3 accept bo Spare", "25 withdraw bo Over", "4 offer ann Over"]
   expect story(lines + ["6 capacity 2 Over"]) == ["1 at Over on 6, ann 6-30"]
   expect story(lines + ["6 withdraw yan Over", "8 withdraw zed Over"])
     == ["1 at Over on 8, ann 8-30", "yan opens nothing", "zed opens nothing"]
 }
 
 // The children whose places are reclaimed, in that order.
-fn reclaimed(lines: [Str]) -> List<Text> {
+fn reclaimed(lines: [Text]) -> List<Text> {
   past = history.trace(records_of(lines).of_children, small_district(), june(30), :on_acceptance)
   replay(small_district(), past, [], june(1)).reclaimed.map((id, _) => past.leavings[id].student)
 }
@@ -160,8 +163,7 @@ test "places are reclaimed by who accepted first, then who withdraws first, then
   event = each("offer", "accept")
   count = each(0..5)
   lines = movers + List.filled_by(count, at => "2 {event} ann{at} Ash")
-  expect reclaimed(lines.map(line => line[..]))
-    == ["zed", "yan", "al", "bo"].map(it => copy it)[..count]
+  expect reclaimed(lines) == ["zed", "yan", "al", "bo"].map(it => copy it)[..count]
 }
 
 test "a child who passes through a grade in a day can have a reclaimed place" {
@@ -184,7 +186,7 @@ test "nobody can leave an empty grade" {
 }
 
 // Replays these records in a district where Ash has this many places and children.
-fn replay_with_ash_of(size: Int, lines: [Str]) -> Replay {
+fn replay_with_ash_of(size: Int, lines: [Text]) -> Replay {
   district = District.read("seats.csv", seats.replace("Ash,1,20,20", "Ash,1,{size},{size}"))
   past = history.trace(records_of(lines).of_children, district, june(30), :on_acceptance)
   replay(district, past, [], june(1))
@@ -205,20 +207,19 @@ test "a child can leave a grade just when it has one, however they go" (
   is_first_by_name: Bool,
 ) {
   schools: List<Str> = ["Birch", "Cedar", "Dale"]
-  var texts: List<Text> = ["1 accept {if is_first_by_name { "ann" } else { "zed" }} Birch Ash"]
+  var lines: List<Text> = ["1 accept {if is_first_by_name { "ann" } else { "zed" }} Birch Ash"]
   later = days.filter_map(day => day)
   for at, day in later {
     to = if at == later.size - 1 { "Ash" } else { schools[at + 1] }
-    texts.push("{day} accept child{at} {to} {schools[at]}")
+    lines.push("{day} accept child{at} {to} {schools[at]}")
   }
 
-  lines = texts.map(line => line[..])
   _ = replay_with_ash_of(1, lines)
   expect replay_with_ash_of(0, lines) fails BadInput { .. }
 }
 
 test "a child's second move in a day doesn't go ahead of the first, to free a place for it" {
-  lines = ["1 accept ann Ash", "1 accept ann Birch", "2 withdraw ann Ash"]
+  lines: List<Text> = ["1 accept ann Ash", "1 accept ann Birch", "2 withdraw ann Ash"]
   expect story(lines) == story(lines, :on_withdrawal)
 }
 
@@ -248,7 +249,7 @@ test "a cut to a full grade makes it overfull" {
 }
 
 test "an offer whose place is cut goes on as one with no place behind it" {
-  cut: List<Str> = ["1 withdraw zed Ash", "2 offer ann Ash", "5 capacity -1 Ash"]
+  cut: List<Text> = ["1 withdraw zed Ash", "2 offer ann Ash", "5 capacity -1 Ash"]
   closed = "1 at Ash on 1, ann 2-5, closed 5"
   expect story(cut) == [closed]
   expect story(cut + ["{each(5, 7)} refusal ann Ash"]) == [closed]

@@ -8,12 +8,12 @@ import ./jumble
 
 const command = "--seats seats.csv --opening-day 2026-06-14 log.csv"
 
-fn with_log(lines: [Str], scene: fn()) {
+fn with_log(lines: [Text], scene: fn()) {
   log = to_csv(lines)
   scenarios.run(main, autostart: false, files: [("seats.csv", seats), ("log.csv", log)], scene)
 }
 
-const season: List<Str> = [
+const season: List<Text> = [
   "1 withdraw zed Ash",
   "2 withdraw yan Over",
   "3 offer ann Ash",
@@ -102,7 +102,7 @@ test "--json writes null for a step that has no move" with scenarios {
 }
 
 test "--json says which chain or swap each slow offer is in" with scenarios {
-  swap: List<Str> = ["1 offer ed Twin", "20 accept ed Twin Dale", "20 accept flo Dale Twin"]
+  swap: List<Text> = ["1 offer ed Twin", "20 accept ed Twin Dale", "20 accept flo Dale Twin"]
   with_log(season + swap, () => {
     output = run_command("{command} --slow-after 2 --json").stdout
     expect output.contains(`"chain":null,"swap":1,"step":1,`)
@@ -217,13 +217,10 @@ fn check_names(node: json.Node, path: Str, edit seen: Map<Text, List<Text>>) {
 test "in JSON, each kind of object always has the same fields" (seed: u64, has_lists: Bool) {
   var rng = random.new(seed), seen = Map<Text, List<Text>>()
   rows = jumble.draw(edit rng)
-  var texts =
-    (rows + jumble.draw_cuts(rows, edit rng).first_items(each(0, 10))).map(row => row.line())
-  if has_lists {
-    texts.append(jumble.draw_asks(edit rng).map(ask => ask.line()))
-  }
-
-  output = json.parse(json.encode(report_of(texts.map(line => line[..]))))
+  cuts = jumble.draw_cuts(rows, edit rng)
+  asks = if has_lists { jumble.draw_asks(edit rng) } else { [] }
+  lines = jumble.lines(rows + cuts.first_items(each(0, 10)), asks)
+  output = json.parse(json.encode(report_of(lines)))
   check_names(output.root(), "", edit seen)
 }
 

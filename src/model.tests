@@ -128,7 +128,7 @@ type Allowance = u32 where it <= 5
 data Options { release: Release, opening_day: OpeningDay, slow_after: Allowance }
 
 fn report_on(truth: World, options: Options) -> Report {
-  report_of(truth.lines.map(line => line[..]).reversed(), Settings {
+  report_of(truth.lines.reversed(), Settings {
     opening_day: june(options.opening_day),
     slow_after: options.slow_after,
     as_of: june(world.last_day),

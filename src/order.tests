@@ -15,10 +15,10 @@ fn shuffled_district(edit rng: random.Rng) -> District {
 }
 
 // Deals the lines into two logs, and into files that are named for their kind of record.
-fn deal(take lines: List<Str>, edit rng: random.Rng) -> List<(Text, Text)> {
+fn deal(take lines: List<Text>, edit rng: random.Rng) -> List<(Text, Text)> {
   rng.shuffle(edit lines)
 
-  var piles = Map<Text, List<Str>>()
+  var piles = Map<Text, List<Text>>()
   for line in lines {
     kind = line.words().get(1) else panic("a line has a kind")
     piles.get_or_insert(["log1", "log2", kind, kind][rng.below(4)], []).push(line)
@@ -40,8 +40,7 @@ fn without_sources(found: Report) -> Report {
 }
 
 fn check_any_order(rows: [Row], release: Release, edit rng: random.Rng, asks: [Ask] = []) {
-  texts = rows.map(row => row.line()) + asks.map(ask => ask.line())
-  lines = texts.map(line => line[..])
+  lines = jumble.lines(rows, asks)
   settings = Settings { opening_day: june(9), slow_after: 1, as_of: june(18), release }
   if jumble.cuts_too_much(rows) {
     expect report_of(lines, settings) fails BadInput { .. }

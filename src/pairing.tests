@@ -6,13 +6,13 @@ import ./plain
 import ./ledger
 
 // The idle and unwanted days of each of Ash's places that was offered, oldest first.
-fn days_at_ash(lines: [Str]) -> List<(Int, Int)> {
+fn days_at_ash(lines: [Text]) -> List<(Int, Int)> {
   steps = report_of(lines).chains.flat_map(chain => chain.steps)
   steps.sorted_by(step => step.opened).map(step => (step.idle_days, step.unwanted_days))
 }
 
-const two_places: List<Str> = ["1 withdraw zed Ash", "2 withdraw yan Ash"]
-const both_filled: List<Str> = ["10 accept ann Ash", "12 accept bo Ash"]
+const two_places: List<Text> = ["1 withdraw zed Ash", "2 withdraw yan Ash"]
+const both_filled: List<Text> = ["10 accept ann Ash", "12 accept bo Ash"]
 
 test "a child is paired with the place that they'll be offered, or else with the oldest" {
   expect days_at_ash(two_places + both_filled + ["5 request bo Ash"]) == [(0, 9), (7, 3)]
@@ -20,7 +20,7 @@ test "a child is paired with the place that they'll be offered, or else with the
 }
 
 test "that goes for a child who cancels, and asks again before the offer" {
-  asks: List<Str> = ["3 request bo Ash", "5 cancellation bo Ash", "11 request bo Ash"]
+  asks: List<Text> = ["3 request bo Ash", "5 cancellation bo Ash", "11 request bo Ash"]
   expect days_at_ash(two_places + both_filled + asks) == [(0, 9), (3, 7)]
 }
 
@@ -86,8 +86,7 @@ test "drawn records have the same unwanted days as the plain version" (
   (drawn, asks) = jumble.draw_with_lists(edit rng)
   rows = drawn + if each(false, true) { jumble.draw_cuts(drawn, edit rng) } else { [] }
   if jumble.cuts_too_much(rows) { return }
-  texts = rows.map(row => row.line()) + asks.map(ask => ask.line())
-  all = records_of(texts.map(line => line[..]))
+  all = records_of(jumble.lines(rows, asks))
   district = small_district()
   past = history.trace(all.of_children, district, june(20), release)
 
@@ -105,7 +104,7 @@ test "drawn records have the same unwanted days as the plain version" (
 }
 
 test "a place that will be closed is still paired in its turn" {
-  lines: List<Str> = [
+  lines: List<Text> = [
     "1 withdraw zed Ash",
     "2 accept ann Birch Ash",
     "3 accept bo Cedar Ash",

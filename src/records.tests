@@ -157,7 +157,7 @@ test "every heading matches whatever its case, spaces, hyphens and underscores" 
   district = District.read("seats.csv", respell_headings(seats, ways))
   expect district.grades == small_district().grades
 
-  lines = ["1 offer ann@Sato Ash 9", "2 accept ann Ash Twin/2", "3 capacity 2 Birch"]
+  lines: List<Text> = ["1 offer ann@Sato Ash 9", "2 accept ann Ash Twin/2", "3 capacity 2 Birch"]
   var found = Records {}
   found.add_file("log.csv", respell_headings(to_csv(lines), ways), district)
   expect found == records_of(lines)

@@ -2,13 +2,13 @@ import sim
 import tasks
 import ./helpers { june, records_of, report_of, short_name, small_district }
 
-fn held(lines: [Str]) -> List<Text> {
+fn held(lines: [Text]) -> List<Text> {
   report_of(lines).held_twice.map(it => {
     "{it.kept.school} {it.taken.school} {it.days}{if it.until is none { "+" } else { "" }}"
   })
 }
 
-fn promised(lines: [Str]) -> List<Text> {
+fn promised(lines: [Text]) -> List<Text> {
   report_of(lines).promised_twice.map(it => "{it.student} {it.rival else "full"}")
 }
 
@@ -20,13 +20,18 @@ test "a child holds two places from an acceptance until either is given up" {
 }
 
 test "a move that's dated by an early withdrawal holds its place from then" {
-  lines = ["1 offer ann Ash", "2 withdraw ann Birch", "5 accept ann Spare", "9 accept ann Ash"]
+  lines: List<Text> = [
+    "1 offer ann Ash",
+    "2 withdraw ann Birch",
+    "5 accept ann Spare",
+    "9 accept ann Ash",
+  ]
   expect held(lines) == ["Ash Spare 25+"]
-  expect held(lines[..] + ["7 withdraw ann Cedar"]) == ["Cedar Ash 5", "Ash Spare 25+"]
+  expect held(lines + ["7 withdraw ann Cedar"]) == ["Cedar Ash 5", "Ash Spare 25+"]
 }
 
 test "a second acceptance with no withdrawal stops its chain" {
-  lines = ["1 accept ann Ash", "5 accept ann Spare"]
+  lines: List<Text> = ["1 accept ann Ash", "5 accept ann Spare"]
   expect held(lines) == ["Ash Spare 25+"]
   expect report_of(lines).chains.map(chain => "{chain.opening.place.school} {chain.ending.name}")
     == ["Spare still_held", "Ash no_old_place"]
@@ -78,7 +83,7 @@ test "no report is made from a replay in which a move frees two places, or loses
 }
 
 test "a request or a cancellation can give a child's family" {
-  lines = [
+  lines: List<Text> = [
     "1 request ann@Sato Ash",
     "2 accept ann Ash",
     "3 accept bo Ash",
@@ -110,8 +115,8 @@ test "a chain stays stuck when its mover moves on, with no from_school either" {
 
 test "a chain is stuck on the school that was named, until that's left or the move is given up" {
   settings = Settings { opening_day: june(20), as_of: june(30), release: :on_withdrawal }
-  moves_on: List<Str> = ["1 accept ann Spare Birch", "5 accept ann Cedar", "5 withdraw ann Spare"]
-  (later, ending, days): (List<Str>, chains.Ending, Int) = each(
+  moves_on: List<Text> = ["1 accept ann Spare Birch", "5 accept ann Cedar", "5 withdraw ann Spare"]
+  (later, ending, days): (List<Text>, chains.Ending, Int) = each(
     ([], :still_held, 29),
     (["7 accept ann Dale Cedar", "8 withdraw ann Cedar"], :still_held, 29),
     (["9 withdraw ann Birch"], :still_open, 8),

@@ -78,7 +78,7 @@ fn check_each_move_once(found: Report, lives: [Life]) {
 // A place that was closed before any offer, and that no move freed. The report shows only its days.
 data Unlisted { place: Place, opened: Int, closed: Int, student: Text? }
 
-fn find_unlisted(lines: [Str], found: Report, release: Release) -> List<Unlisted> {
+fn find_unlisted(lines: [Text], found: Report, release: Release) -> List<Unlisted> {
   district = small_district()
   all = records_of(lines)
   past = history.trace(all.of_children, district, found.as_of, release)
@@ -441,7 +441,7 @@ fn needless_offers(life: Life) -> Int {
 }
 
 fn repeated_capacity(rows: [Row]) -> Int {
-  changes = rows.filter(row => row.event is :capacity | :cut).map(row => row.line())
+  changes = jumble.lines(rows.filter(row => row.event is :capacity | :cut))
   changes.size - Set.of(changes).size
 }
 
@@ -557,8 +557,7 @@ type Allowance = u32 where it <= 3
 data Options { release: Release, opening_day: Day, slow_after: Allowance }
 
 fn check_rules(rows: [Row], options: Options, asks: [Ask] = []) {
-  texts = rows.map(row => row.line()) + asks.map(ask => ask.line())
-  lines = texts.map(line => line[..])
+  lines = jumble.lines(rows, asks)
   Options { release, opening_day, slow_after } = options
   settings = Settings {
     opening_day: june(5 + opening_day),
@@ -700,14 +699,11 @@ test "however an offer is renewed after a withdrawal, it's one offer that was ac
     day += term.lasts + 1
   }
 
-  others = rows.map(row => row.line())
-    + asks.map(ask => ask.line())
-    + ["{withdrawn} withdraw zed {from.word}"]
-  texts = others + renewed + ["{day} accept zed {to} {if is_named { from.word } else { "" }}"]
+  others = jumble.lines(rows, asks) + ["{withdrawn} withdraw zed {from.word}"]
+  lines = others + renewed + ["{day} accept zed {to} {if is_named { from.word } else { "" }}"]
   simple = others + ["2 offer zed {to}", "{withdrawn} accept zed {to} {from.word}"]
   settings = Settings { opening_day: june(9), as_of: june(30), release }
-  expect report_of(texts.map(line => line[..]), settings)
-    == report_of(simple.map(line => line[..]), settings)
+  expect report_of(lines, settings) == report_of(simple, settings)
 }
 
 test "an expiry that's filed late, while the next offer still runs, changes nothing" (
@@ -717,11 +713,11 @@ test "an expiry that's filed late, while the next offer still runs, changes noth
 ) {
   var rng = random.new(seed)
   (rows, asks) = jumble.draw_with_lists(edit rng)
-  var texts = rows.map(row => row.line()) + asks.map(ask => ask.line())
+  var lines = jumble.lines(rows, asks)
   var expiries = List<Text>(), deadline = 1
   for at, days in lasts {
     made = deadline + 1 + rng.below(2)
-    texts.push("{made} offer zed Spare {made + days}")
+    lines.push("{made} offer zed Spare {made + days}")
     if at > 0 and rng.below(4) > 0 {
       expiries.push(
         "{deadline + rng.below(max(made + days, made + 1) - deadline)} expiry zed Spare"
@@ -732,11 +728,9 @@ test "an expiry that's filed late, while the next offer still runs, changes noth
   }
 
   answer = ["refusal", "accept", "cancellation"][rng.below(3)]
-  texts.push("{deadline - rng.below(lasts[2] + 1)} {answer} zed Spare")
-  more = texts + expiries
+  lines.push("{deadline - rng.below(lasts[2] + 1)} {answer} zed Spare")
   settings = Settings { opening_day: june(9), as_of: june(30), release }
-  expect report_of(more.map(line => line[..]), settings)
-    == report_of(texts.map(line => line[..]), settings)
+  expect report_of(lines + expiries, settings) == report_of(lines, settings)
 }
 
 // The moves of each chain, and of each swap.
@@ -757,11 +751,10 @@ test "requests and cancellations never change the moves of a chain or a swap" (
   var rows = jumble.draw(edit rng)
   if has_cuts { rows.append(jumble.draw_cuts(rows, edit rng)) }
   if jumble.cuts_too_much(rows) { return }
-  texts = rows.map(row => row.line())
-  more = texts + jumble.draw_asks(edit rng).map(ask => ask.line())
+  asks = jumble.draw_asks(edit rng)
   settings = Settings { opening_day: june(9), release }
-  expect groups(report_of(more.map(line => line[..]), settings))
-    == groups(report_of(texts.map(line => line[..]), settings))
+  expect groups(report_of(jumble.lines(rows, asks), settings))
+    == groups(report_of(jumble.lines(rows), settings))
 }
 
 test "a record that's given twice is listed, or else changes nothing" (
@@ -770,12 +763,11 @@ test "a record that's given twice is listed, or else changes nothing" (
 ) {
   var rng = random.new(seed)
   rows = jumble.draw(edit rng)[..8]
-  texts = rows.map(row => row.line())
-  lines = texts.map(line => line[..])
+  lines = jumble.lines(rows)
   settings = Settings { opening_day: june(9), as_of: june(last_day), release }
   once = report_of(lines, settings)
   for line in lines {
-    twice = report_of(lines[..] + [line], settings)
+    twice = report_of(lines + [line], settings)
     expect twice.doubts.size > once.doubts.size or twice == once
   }
 }
@@ -788,11 +780,9 @@ test "exports that overlap give the same report, and each repeated acceptance is
   var rng = random.new(seed)
   rows = if each(false, true) { jumble.draw(edit rng) } else { jumble.draw_renewals(edit rng) }
   again = rows.filter(row => row.event != :capacity and rng.below(4) > 0)
-  texts = rows.map(row => row.line())
-  more = texts + again.map(row => row.line())
   settings = Settings { opening_day: june(9), as_of: june(last_day), release }
-  once = report_of(texts.map(line => line[..]), settings)
-  twice = report_of(more.map(line => line[..]), settings)
+  once = report_of(jumble.lines(rows), settings)
+  twice = report_of(jumble.lines(rows + again), settings)
   expect Report { ..twice, doubts: [] } == Report { ..once, doubts: [] }
   for at, row in again {
     is_listed = twice.doubts.any(doubt => doubt.source.line == rows.size + at + 2)

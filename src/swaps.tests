@@ -1,7 +1,7 @@
 import ./helpers { report_of }
 
 // The children in each swap, and then those in each chain.
-fn groups(lines: [Str]) -> List<Text> {
+fn groups(lines: [Text]) -> List<Text> {
   found = report_of(lines)
   found.swaps.map(swap => "swap {swap.moves.map(move => move.student).join(" ")}")
     + found.chains.map(chain => {
@@ -44,10 +44,10 @@ test "a move more than a week later isn't part of a swap" {
 }
 
 test "a swap leaves alone a vacancy that's on offer, and one that opens meanwhile" {
-  swap = ["3 accept ann Birch Ash", "6 accept bo Ash Birch"]
-  expect groups(swap[..] + ["1 withdraw zed Birch", "2 offer cy Birch", "9 accept cy Birch"])
+  swap: List<Text> = ["3 accept ann Birch Ash", "6 accept bo Ash Birch"]
+  expect groups(swap + ["1 withdraw zed Birch", "2 offer cy Birch", "9 accept cy Birch"])
     == ["swap ann bo", "withdrawal cy"]
-  expect groups(swap[..] + ["4 withdraw zed Birch", "5 accept cy Birch"])
+  expect groups(swap + ["4 withdraw zed Birch", "5 accept cy Birch"])
     == ["swap ann bo", "withdrawal cy"]
 }
 
@@ -95,7 +95,7 @@ test "a place that came from a swap can be traded that day, even after a search 
 }
 
 test "a place that a mover has left is a real vacancy, even if the withdrawal is filed later" {
-  lingering: List<Str> = ["1 accept cy Spare", "25 withdraw cy Birch"]
+  lingering: List<Text> = ["1 accept cy Spare", "25 withdraw cy Birch"]
   expect groups(lingering + ["3 accept ann Birch Ash", "6 accept bo Ash Birch"])
     == ["empty_at_start cy ann bo -"]
 
@@ -105,7 +105,7 @@ test "a place that a mover has left is a real vacancy, even if the withdrawal is
 }
 
 test "a place that goes in one swap doesn't keep a second child from a reclaimed one" {
-  lines: List<Str> = [
+  lines: List<Text> = [
     "1 accept cy Spare",
     "25 withdraw cy Birch",
     "3 accept ann Birch Ash",
@@ -119,7 +119,7 @@ test "a place that goes in one swap doesn't keep a second child from a reclaimed
 }
 
 test "a child whose offer comes later isn't in a swap if their new grade has a free place" {
-  opening: List<Str> = each(
+  opening: List<Text> = each(
     ["1 withdraw zed Ash"],
     ["3 withdraw zed Ash"],
     ["3 capacity 1 Ash"],
@@ -133,7 +133,7 @@ test "a child whose offer comes later isn't in a swap if their new grade has a f
 }
 
 test "a place that's on offer, was cut or opens later doesn't keep that child out of a swap" {
-  other: List<Str> = each(
+  other: List<Text> = each(
     ["1 withdraw zed Ash", "3 offer cy Ash"],
     ["1 withdraw zed Ash", "3 capacity -1 Ash"],
     ["4 withdraw zed Ash"],
@@ -142,6 +142,6 @@ test "a place that's on offer, was cut or opens later doesn't keep that child ou
 }
 
 test "a swap is judged before anyone goes over capacity, whenever its other offer comes" {
-  lines = ["3 accept ann Birch Ash", "3 accept cy Cedar Ash", "6 accept bo Ash Birch"]
+  lines: List<Text> = ["3 accept ann Birch Ash", "3 accept cy Cedar Ash", "6 accept bo Ash Birch"]
   expect groups(lines + ["{each(3, 4)} offer bo Ash"]) == ["swap ann bo", "over_capacity cy -"]
 }

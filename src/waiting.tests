@@ -4,7 +4,7 @@ import ./history { Release }
 import ./jumble { Grade }
 import ./plain
 
-fn traced(lines: [Str], release: Release = :on_acceptance) -> History {
+fn traced(lines: [Text], release: Release = :on_acceptance) -> History {
   history.trace(records_of(lines).of_children, small_district(), june(30), release)
 }
 
@@ -14,14 +14,14 @@ fn span(wait: Wait) -> Text {
   "{wait.asked.day}-{until}{wait.rank.map(rank => " #{rank}") else ""}"
 }
 
-fn waits(lines: [Str]) -> List<Text> {
+fn waits(lines: [Text]) -> List<Text> {
   past = traced(lines)
   expect past.doubts == []
   follow(past).waits.map(span)
 }
 
 // The day on which each offer was asked for.
-fn asked(lines: [Str]) -> List<Text> {
+fn asked(lines: [Text]) -> List<Text> {
   past = traced(lines)
   lists = follow(past)
   List.filled_by(past.offers.size, id => lists.asked.get(id).map(date => "{date.day}") else "none")
@@ -35,7 +35,7 @@ test "a child waits until an offer, an acceptance there or a cancellation" {
 }
 
 test "after a refusal or an expiry they must ask again, which they can do that day" {
-  offer: List<Str> = each(["3 offer ann Ash 6"], ["3 offer ann Ash", "6 refusal ann Ash"])
+  offer: List<Text> = each(["3 offer ann Ash 6"], ["3 offer ann Ash", "6 refusal ann Ash"])
   expect waits(offer + ["2 request ann Ash"]) == ["2-3"]
   expect asked(offer + ["2 request ann Ash", "8 offer ann Ash"]) == ["2", "none"]
   expect asked(offer + ["6 request ann Ash", "8 offer ann Ash"]) == ["none", "6"]
@@ -70,8 +70,7 @@ test "a cancellation by a child who isn't waiting changes nothing" {
 test "drawn records give the same waits as the plain version" (seed: u64, release: Release) {
   var rng = random.new(seed)
   (rows, asks) = jumble.draw_with_lists(edit rng)
-  texts = rows.map(row => row.line()) + asks.map(ask => ask.line())
-  found = follow(traced(texts.map(line => line[..]), release)).waits.map(wait => {
+  found = follow(traced(jumble.lines(rows, asks), release)).waits.map(wait => {
     "{wait.student} {small_district().name(wait.grade)} {span(wait)}"
   })
 

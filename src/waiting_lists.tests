@@ -1,6 +1,6 @@
 import ./helpers { report_of, short_name }
 
-fn lists(lines: [Str]) -> List<Text> {
+fn lists(lines: [Text]) -> List<Text> {
   report_of(lines).waiting_lists.map(list => {
     "{short_name(list.place)} {list.free}: {list.children.map(child => child.student).join(" ")}"
   })
