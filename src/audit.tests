@@ -1,15 +1,14 @@
-import ./helpers { june, records_of, small_district }
+import ./helpers { history_of }
 import ./history { History }
 
 // Offers 0 and 1 are moves that free a place, 2 is a move that frees none, and 3 is no move.
 fn past() -> History {
-  lines: List<Text> = [
+  history_of([
     "1 accept ann Ash Birch",
     "2 accept bo Birch Cedar",
     "3 accept cy Cedar",
     "4 offer di Ash",
-  ]
-  history.trace(records_of(lines).of_children, small_district(), june(30), :on_acceptance)
+  ])
 }
 
 test "a lost move isn't made up for by a doubled one" {

@@ -1,26 +1,20 @@
-import ./helpers { june, records_of, short_name, small_district }
-import ./records { Records }
+import ./helpers { june, replay_of, short_name, small_district }
 
-fn link(all: Records) -> List<Chain> {
-  district = small_district()
-  past = history.trace(all.of_children, district, june(30), :on_acceptance)
-  replay = ledger.replay(district, past, all.capacity_changes, june(1))
-  Linker.new(district, past, replay, none, Calendar {
-    as_of: june(30),
-    opening_day: june(30),
-    slow_after: 5,
-  }).chains()
+fn link(lines: [Text]) -> List<Chain> {
+  (past, replay) = replay_of(lines)
+  calendar = Calendar { as_of: june(30), opening_day: june(30), slow_after: 5 }
+  Linker.new(small_district(), past, replay, none, calendar).chains()
 }
 
 fn outlines(lines: [Text]) -> List<Text> {
-  link(records_of(lines)).map(chain => {
+  link(lines).map(chain => {
     steps = chain.steps.map(step => "{short_name(step.place)}:{step.move?.student else "-"}")
     "{chain.opening.cause.name} {steps.join(" ")} {chain.ending.name}"
   })
 }
 
 test "each step's days add up to the chain's" {
-  [chain] = link(records_of([
+  [chain] = link([
     "1 withdraw zed Ash",
     "3 offer ann Ash",
     "6 refusal ann Ash",
@@ -29,7 +23,7 @@ test "each step's days add up to the chain's" {
     "14 withdraw bo Birch",
     "15 accept cy Birch Cedar",
     "20 offer di Cedar",
-  ])) else panic("there's one chain")
+  ]) else panic("there's one chain")
   expect chain.steps.map(step => (step.idle_days, step.offer_days, step.held_twice_days))
     == [(3, 5, 5), (1, 0, 0), (5, 10, 0)]
   expect (chain.moves, chain.families, chain.days_lost) == (2, 2, 14)
@@ -87,14 +81,11 @@ test "a withdrawal from another grade of the old school isn't the place that was
 }
 
 test "siblings are one family, and so is a child who moves twice" {
-  var all = Records {}
-  text = """
-    date,student,family,school,grade,from_school
-    2026-06-01,ann,bo,Spare,1,Ash
-    2026-06-02,al,bo,Ash,1,Birch
-    2026-06-03,bo,,Birch,1,Cedar
-    2026-06-04,ann,,Cedar,1,Spare
-    """
-  all.add_file("acceptances.csv", text, small_district())
-  expect link(all).map(chain => (chain.moves, chain.families)) == [(4, 2)]
+  linked = link([
+    "1 accept ann@bo Spare Ash",
+    "2 accept al@bo Ash Birch",
+    "3 accept bo Birch Cedar",
+    "4 accept ann Cedar Spare",
+  ])
+  expect linked.map(chain => (chain.moves, chain.families)) == [(4, 2)]
 }

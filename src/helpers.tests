@@ -1,7 +1,10 @@
-// Short ways to write a district and its records.
+// Short ways to write a district and its records, and to take those through each of the program's
+// stages.
 import time { Date }
 import ./chains { Place }
 import ./district { District }
+import ./history { History, Release }
+import ./ledger { Replay }
 import ./records { Records }
 import ./report { Report, Settings }
 
@@ -65,6 +68,28 @@ pub fn records_of(lines: [Text]) -> Records {
   var all = Records {}
   all.add_file("log.csv", to_csv(lines), small_district())
   all
+}
+
+pub fn history_of(
+  lines: [Text],
+  release: Release = :on_acceptance,
+  as_of: Date = june(30),
+) -> History {
+  history.trace(records_of(lines).of_children, small_district(), as_of, release)
+}
+
+// Also returns the history, which the replay's ids refer to. Another `district` has to number the
+// lines' grades as `small_district` does.
+pub fn replay_of(
+  lines: [Text],
+  release: Release = :on_acceptance,
+  as_of: Date = june(30),
+  start: Date = june(1),
+  district: District = small_district(),
+) -> (History, Replay) {
+  past = history_of(lines, release, as_of)
+  replay = ledger.replay(district, past, records_of(lines).capacity_changes, start)
+  (past, replay)
 }
 
 // The report as it stands on June 30.

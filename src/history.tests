@@ -1,20 +1,16 @@
 import random
-import ./helpers { june, records_of, small_district }
-
-fn traced(lines: [Text], release: Release = :on_acceptance) -> History {
-  trace(records_of(lines).of_children, small_district(), june(30), release)
-}
+import ./helpers { history_of, small_district }
 
 fn school(grade: GradeId) -> Text { small_district().grades[grade].school }
 
 fn offers(lines: [Text]) -> List<Text> {
-  history = traced(lines)
+  history = history_of(lines)
   expect history.doubts == []
   history.offers.map(offer => "{offer.made.day}-{offer.ended.day} {offer.outcome.name}")
 }
 
 fn leavings(lines: [Text], release: Release = :on_acceptance) -> List<Text> {
-  history = traced(lines, release)
+  history = history_of(lines, release)
   history.leavings.map(leaving => {
     to = leaving.move.map(id => school(history.offers[id].grade)) else "nowhere"
     "{leaving.date.day} {school(leaving.grade)} to {to}"
@@ -39,14 +35,14 @@ test "one day's records are taken in the order that makes sense" {
   expect offers(["1 offer ann Ash", "4 offer ann Ash", "4 expiry ann Ash"])
     == ["1-4 expired", "4-30 unanswered"]
   expect offers(["1 offer ann Ash", "4 accept ann Ash", "4 expiry ann Ash"]) == ["1-4 accepted"]
-  expect traced(["1 accept ann Ash Birch", "1 accept ann Birch Cedar"]).leavings[0].arrival == 0
+  expect history_of(["1 accept ann Ash Birch", "1 accept ann Birch Cedar"]).leavings[0].arrival == 0
 }
 
 test "a child's moves in one day lead into each other, whatever the schools are called" {
   var schools: List<Str> = ["Ash", "Birch", "Cedar", "Dale"]
   route = List.filled_by(4, _ => schools.remove(each(0..schools.size)))
   lines = List.filled_by(3, at => "1 accept ann {route[at + 1]} {route[at]}")
-  history = traced(lines)
+  history = history_of(lines)
   expect history.offers.map(offer => school(offer.grade)).join(" ") == route[1..].join(" ")
   expect history.overlaps == [] and history.doubts == []
 }
@@ -59,7 +55,7 @@ test "a child who moves and comes back in one day starts from the place that the
     "4 accept ann {home} {away}",
   ]
   expect offers(lines) == ["1-1 accepted", "4-4 accepted", "4-4 accepted"]
-  expect traced(lines).overlaps == []
+  expect history_of(lines).overlaps == []
 }
 
 test "a withdrawal belongs to the move before it" {
@@ -109,7 +105,7 @@ test "a record that contradicts the others is named" {
     ("1 accept ann Ash", "2 accept ann Ash", "ann already has a place at {ignored}"),
     ("1 withdraw ann Ash", "2 withdraw ann Ash", "ann has already withdrawn from {ignored}"),
   )
-  expect traced([first, second]).doubts
+  expect history_of([first, second]).doubts
     == [Doubt { source: Source { file: "log.csv", line: 3 }, message }]
 }
 
@@ -118,7 +114,7 @@ test "a child who holds one new place can name the same old school for another" 
   both: List<Text> = ["1 accept ann Birch Ash", "3 accept ann Cedar Ash"]
   later: List<Text> =
     each([], ["2 withdraw ann Ash"], ["4 withdraw ann Birch", "5 accept ann Dale Ash"])
-  expect traced(both + later, release).doubts == []
+  expect history_of(both + later, release).doubts == []
   expect leavings(both + ["4 withdraw ann Birch"]) == ["1 Ash to Birch", "4 Birch to Cedar"]
 }
 
@@ -128,16 +124,12 @@ test "otherwise, an old school that the child has moved out of is named" {
     ["1 accept ann Birch", "2 withdraw ann Ash"],
   )
   message = "ann had already moved out of Ash grade 1, so from_school is ignored"
-  expect traced(earlier + ["3 accept ann Cedar Ash"]).doubts
+  expect history_of(earlier + ["3 accept ann Cedar Ash"]).doubts
     == [Doubt { source: Source { file: "log.csv", line: 4 }, message }]
 }
 
 test "a child keeps the first family that's named" {
-  var all = records.Records {}
-  text =
-    "date,student,family,school,grade\n2026-06-02,ann,Sato,Ash,1\n2026-06-01,ann,Lind,Birch,1\n"
-  all.add_file("offers.csv", text, small_district())
-  history = trace(all.of_children, small_district(), june(30), :on_acceptance)
+  history = history_of(["2 offer ann@Sato Ash", "1 offer ann@Lind Birch"])
   expect history.families.get("ann") == "Lind"
   expect history.doubts.map(doubt => doubt.message) == ["ann is in family Lind, so Sato is ignored"]
 }
@@ -150,7 +142,7 @@ test "a child who backs out of a move doesn't leave the old school for it later"
 
   moves_later = backs_out + ["10 accept ann Cedar Ash", "10 withdraw ann Ash"]
   expect leavings(moves_later, release) == ["2 Birch to nowhere", "10 Ash to Cedar"]
-  expect traced(moves_later, release).doubts == []
+  expect history_of(moves_later, release).doubts == []
 }
 
 test "a move is given up once the place that it led on to is" {
@@ -240,18 +232,18 @@ test "a withdrawal that only confirms a move on its day changes nothing" (hops: 
 
   both = moves + withdrawals
   expect leavings(both) == leavings(moves)
-  expect traced(both).doubts == []
+  expect history_of(both).doubts == []
 }
 
 test "an offer of a place that the child has is named, even if only a later record shows that" {
   other = each("1 accept ann Ash", "4 withdraw ann Ash", "4 accept ann Birch Ash")
   message = "ann is offered Ash grade 1, but other records show a place there, and all are counted"
-  expect traced([other, "2 offer ann Ash"]).doubts
+  expect history_of([other, "2 offer ann Ash"]).doubts
     == [Doubt { source: Source { file: "log.csv", line: 3 }, message }]
 }
 
 test "a child can be offered a place that they've given up" {
-  expect traced(["2 withdraw ann Ash", each("2 offer ann Ash", "3 offer ann Ash")]).doubts == []
+  expect history_of(["2 withdraw ann Ash", each("2 offer ann Ash", "3 offer ann Ash")]).doubts == []
 }
 
 test "a withdrawal dates the move even if from_school names a place that's long gone" {
@@ -263,7 +255,7 @@ test "a withdrawal dates the move even if from_school names a place that's long 
     "8 accept ann Cedar Birch",
   ]
   expect leavings(lines) == ["1 Birch to Ash", "7 Ash to Cedar"]
-  expect traced(lines).doubts.map(doubt => doubt.message)
+  expect history_of(lines).doubts.map(doubt => doubt.message)
     == ["ann had already moved out of Birch grade 1, so from_school is ignored"]
 }
 
@@ -289,7 +281,7 @@ test "an offer that's refused, or followed up two days after it expires, isn't r
   )
   lines = ending + ["1 offer ann Ash 4", "2 withdraw ann Birch"]
   expect leavings(lines) == ["2 Birch to nowhere"]
-  expect traced(lines).doubts.map(doubt => doubt.message)
+  expect history_of(lines).doubts.map(doubt => doubt.message)
     == ["ann had already moved out of Birch grade 1, so from_school is ignored"]
 }
 
@@ -329,15 +321,15 @@ test "a repeated withdrawal doesn't end the place that the child came back to th
     "4 withdraw ann Birch",
   ]
   expect leavings(lines).sorted() == ["4 Ash to Birch", "4 Birch to Ash"]
-  expect traced(lines).doubts.map(doubt => doubt.message)
+  expect history_of(lines).doubts.map(doubt => doubt.message)
     == ["ann has already withdrawn from Birch grade 1, so this record is ignored"]
 }
 
 test "a day's repeats are listed in the order in which its records are taken" {
   once: List<Text> = ["1 offer ann Dale 1", "1 accept ann Ash Birch", "1 accept ann Birch Cedar"]
-  expect traced(once + once).doubts.map(doubt => doubt.source.line) == [5, 7, 6]
+  expect history_of(once + once).doubts.map(doubt => doubt.source.line) == [5, 7, 6]
 
   // The place that the records show last counts as the one that the child has had longest.
   withdrawals: List<Text> = ["1 withdraw ann Ash", "1 withdraw ann Birch"]
-  expect traced(withdrawals + withdrawals).doubts.map(doubt => doubt.source.line) == [5, 4]
+  expect history_of(withdrawals + withdrawals).doubts.map(doubt => doubt.source.line) == [5, 4]
 }

@@ -1,12 +1,10 @@
-import ./helpers { june, records_of, seats, small_district }
+import ./helpers { june, replay_of, seats, small_district }
 import ./history { Release }
 
 // Each vacancy outside Spare with the offers that held it, and then whatever had no vacancy.
 fn story(lines: [Text], release: Release = :on_acceptance) -> List<Text> {
   district = small_district()
-  all = records_of(lines)
-  past = history.trace(all.of_children, district, june(30), release)
-  result = replay(district, past, all.capacity_changes, june(1))
+  (past, result) = replay_of(lines, release)
 
   var told = List<Text>()
   for vacancy in result.vacancies {
@@ -143,8 +141,8 @@ test "a place is reclaimed once its grade stops being overfull" {
 
 // The children whose places are reclaimed, in that order.
 fn reclaimed(lines: [Text]) -> List<Text> {
-  past = history.trace(records_of(lines).of_children, small_district(), june(30), :on_acceptance)
-  replay(small_district(), past, [], june(1)).reclaimed.map((id, _) => past.leavings[id].student)
+  (past, result) = replay_of(lines)
+  result.reclaimed.map((id, _) => past.leavings[id].student)
 }
 
 test "places are reclaimed by who accepted first, then who withdraws first, then by name" {
@@ -177,9 +175,7 @@ test "a child who comes and goes in a day doesn't fill their own vacancy" {
 
 test "nobody can leave an empty grade" {
   district = District.read("seats.csv", "school,grade,capacity,enrolled\nAsh,1,5,0\n")
-  past =
-    history.trace(records_of(["1 withdraw ann Ash"]).of_children, district, june(1), :on_acceptance)
-  expect replay(district, past, [], june(1)) fails BadInput {
+  expect replay_of(["1 withdraw ann Ash"], as_of: june(1), district: district) fails BadInput {
     message: "ann leaves Ash grade 1, which has nobody enrolled",
     ..,
   }
@@ -188,8 +184,7 @@ test "nobody can leave an empty grade" {
 // Replays these records in a district where Ash has this many places and children.
 fn replay_with_ash_of(size: Int, lines: [Text]) -> Replay {
   district = District.read("seats.csv", seats.replace("Ash,1,20,20", "Ash,1,{size},{size}"))
-  past = history.trace(records_of(lines).of_children, district, june(30), :on_acceptance)
-  replay(district, past, [], june(1))
+  replay_of(lines, district: district).1
 }
 
 test "nobody can swap out of an empty grade" {

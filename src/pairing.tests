@@ -1,9 +1,8 @@
 import random
-import ./helpers { june, records_of, report_of, small_district }
+import ./helpers { june, replay_of, report_of, small_district }
 import ./history { Release }
 import ./jumble
 import ./plain
-import ./ledger
 
 // The idle and unwanted days of each of Ash's places that was offered, oldest first.
 fn days_at_ash(lines: [Text]) -> List<(Int, Int)> {
@@ -86,16 +85,14 @@ test "drawn records have the same unwanted days as the plain version" (
   (drawn, asks) = jumble.draw_with_lists(edit rng)
   rows = drawn + if each(false, true) { jumble.draw_cuts(drawn, edit rng) } else { [] }
   if jumble.cuts_too_much(rows) { return }
-  all = records_of(jumble.lines(rows, asks))
-  district = small_district()
-  past = history.trace(all.of_children, district, june(20), release)
+  (past, replay) = replay_of(jumble.lines(rows, asks), release, as_of: june(20))
 
-  var found = ledger.replay(district, past, all.capacity_changes, june(1)).vacancies
+  var found = replay.vacancies
   var expected = copy found
   mark_unwanted(edit found, past.offers, waiting.follow(past).waits, june(20))
 
   waits = plain.lives(rows, release, 20).flat_map(life => life.waits(asks))
-  for id, grade in district.grades {
+  for id, grade in small_district().grades {
     here = waits.filter(wait => "{wait.grade.place()}" == grade.name())
     mark_plainly(edit expected, id, past.offers, here)
   }

@@ -1,6 +1,6 @@
 import sim
 import tasks
-import ./helpers { june, records_of, report_of, short_name, small_district }
+import ./helpers { june, replay_of, report_of, short_name, small_district }
 
 fn held(lines: [Text]) -> List<Text> {
   report_of(lines).held_twice.map(it => {
@@ -52,15 +52,14 @@ test "a place isn't promised twice if it came free that day, or through a swap" 
 // Returns whether a report is made, after `spoil` has changed the replay of a chain and a swap.
 fn is_reported(spoil: fn(edit Replay)) -> Bool {
   district = small_district()
-  all = records_of([
+  (past, unspoiled) = replay_of([
     "1 accept ann Ash Birch",
     "2 accept bo Birch Over",
     "3 accept cy Cedar Dale",
     "3 accept di Dale Cedar",
   ])
 
-  past = history.trace(all.of_children, district, june(30), :on_acceptance)
-  var replay = ledger.replay(district, past, [], june(1))
+  var replay = unspoiled
   spoil(edit replay)
   calendar = Calendar { as_of: june(30), opening_day: june(20), slow_after: 5 }
   _ = tasks.isolated(() => assemble(district, past, replay, none, [], june(1), calendar)) catch _ {

@@ -3,10 +3,9 @@
 import random
 import time
 import ./chains { Attempt, Chain, Move, Outcome, Place, Step }
-import ./helpers { june, records_of, report_of, short_name, small_district }
+import ./helpers { june, replay_of, report_of, short_name, small_district }
 import ./history { Release }
 import ./jumble { Ask, Day, Grade, Row }
-import ./ledger
 import ./plain { Life, Wait }
 import ./report { Report, Settings }
 import ./sheet { BadInput }
@@ -80,10 +79,9 @@ data Unlisted { place: Place, opened: Int, closed: Int, student: Text? }
 
 fn find_unlisted(lines: [Text], found: Report, release: Release) -> List<Unlisted> {
   district = small_district()
-  all = records_of(lines)
-  past = history.trace(all.of_children, district, found.as_of, release)
+  (_, replay) = replay_of(lines, release, found.as_of, start: found.first_record)
   var unlisted = List<Unlisted>()
-  for it in ledger.replay(district, past, all.capacity_changes, found.first_record).vacancies {
+  for it in replay.vacancies {
     closed = it.closed else continue
     if not it.holds.is_empty() or it.cause is :move(_) { continue }
     unlisted.grow_by(it.places, Unlisted {

@@ -1,12 +1,8 @@
 import random
-import ./helpers { june, records_of, short_name, small_district }
+import ./helpers { history_of, small_district }
 import ./history { Release }
 import ./jumble { Grade }
 import ./plain
-
-fn traced(lines: [Text], release: Release = :on_acceptance) -> History {
-  history.trace(records_of(lines).of_children, small_district(), june(30), release)
-}
 
 // "2-5 #1" is a wait from June 2 until June 5, with rank 1.
 fn span(wait: Wait) -> Text {
@@ -15,14 +11,14 @@ fn span(wait: Wait) -> Text {
 }
 
 fn waits(lines: [Text]) -> List<Text> {
-  past = traced(lines)
+  past = history_of(lines)
   expect past.doubts == []
   follow(past).waits.map(span)
 }
 
 // The day on which each offer was asked for.
 fn asked(lines: [Text]) -> List<Text> {
-  past = traced(lines)
+  past = history_of(lines)
   lists = follow(past)
   List.filled_by(past.offers.size, id => lists.asked.get(id).map(date => "{date.day}") else "none")
 }
@@ -70,7 +66,7 @@ test "a cancellation by a child who isn't waiting changes nothing" {
 test "drawn records give the same waits as the plain version" (seed: u64, release: Release) {
   var rng = random.new(seed)
   (rows, asks) = jumble.draw_with_lists(edit rng)
-  found = follow(traced(jumble.lines(rows, asks), release)).waits.map(wait => {
+  found = follow(history_of(jumble.lines(rows, asks), release)).waits.map(wait => {
     "{wait.student} {small_district().name(wait.grade)} {span(wait)}"
   })
 
