@@ -3,17 +3,37 @@ import json
 import random
 import tasks
 import server/scenarios { CommandResult, run_command, start_command, write_file }
-import ./helpers { june, report_of, seats, small_district, to_csv }
+import ./helpers { june, report_of, small_district, to_csv }
 import ./jumble
 
-const command = "--seats seats.csv --opening-day 2026-06-14 log.csv"
+// What the command is told besides the records.
+pub data Setup { seats: Text, opening_day: Text? }
 
-fn with_log(lines: [Text], scene: fn()) {
-  log = to_csv(lines)
-  scenarios.run(main, autostart: false, files: [("seats.csv", seats), ("log.csv", log)], scene)
+// Each grade is a row of the seats file.
+pub fn summer_with(grades: [Str]) -> Setup {
+  seats = "school,grade,capacity,enrolled\n{grades.join("\n")}\n"
+  Setup { seats, opening_day: "2026-08-24" }
 }
 
-const season: List<Text> = [
+const summer = summer_with(["Ash,3,20,20", "Birch,3,20,20", "Cedar,3,20,20"])
+
+// This one is for records that `helpers.to_csv` writes.
+pub const in_june = Setup { seats: helpers.seats, opening_day: "2026-06-14" }
+
+// Runs the real main on a simulated machine that has these files, and names them after the options.
+pub fn run_tool(files: [(Str, Str)], options: Str = "", setup: Setup = summer) -> CommandResult {
+  opening_day = setup.opening_day.map(date => "--opening-day {date}") else ""
+  names = files.map(((name, _)) => name).join(" ")
+  var result = CommandResult {}
+  scenarios.run(main, autostart: false, files: [("seats.csv", setup.seats)], () => {
+    for (name, text) in files { write_file(name, text) }
+    result = run_command("--seats seats.csv {opening_day} {options} {names}")
+  })
+
+  result
+}
+
+pub const season: List<Text> = [
   "1 withdraw zed Ash",
   "2 withdraw yan Over",
   "3 offer ann Ash",
@@ -26,8 +46,9 @@ const season: List<Text> = [
 ]
 
 test "the whole report" with scenarios {
-  with_log(season, () => {
-    expect run_command("{command} --as-of 2026-06-22 --slow-after 2") == CommandResult {
+  log = to_csv(season)
+  expect run_tool([("log.csv", log)], "--as-of 2026-06-22 --slow-after 2", in_june)
+    == CommandResult {
       stdout: """
         Vacancy chains from 2026-06-01 to 2026-06-22
         2 moves by 2 families, in 1 chain and 0 swaps, with 14 days lost.
@@ -79,100 +100,90 @@ test "the whole report" with scenarios {
 
         """,
     }
-  })
 }
 
 test "--json gives the same report to programs" with scenarios {
-  with_log(season, () => {
-    output = json.parse(run_command("{command} --slow-after 2 --json").stdout)
-    chain = output.at("chains").item(0)
-    expect output.at("totals").at("pushed_moves").int() == 1
-    expect chain.at("opening").at("cause").text() == "withdrawal"
-    expect chain.at("days_lost").int() == 14
-    expect chain.at("steps").item(1).at("move").at("accepted").text() == "2026-06-15"
-    expect output.at("slow_offers").item(0).at("offer").at("student").text() == "ann"
-  })
+  log = to_csv(season)
+  output = json.parse(run_tool([("log.csv", log)], "--slow-after 2 --json", in_june).stdout)
+  chain = output.at("chains").item(0)
+  expect output.at("totals").at("pushed_moves").int() == 1
+  expect chain.at("opening").at("cause").text() == "withdrawal"
+  expect chain.at("days_lost").int() == 14
+  expect chain.at("steps").item(1).at("move").at("accepted").text() == "2026-06-15"
+  expect output.at("slow_offers").item(0).at("offer").at("student").text() == "ann"
 }
 
 test "--json writes null for a step that has no move" with scenarios {
-  with_log(["1 capacity 1 Ash", "2 offer ann Ash"], () => {
-    output = run_command("{command} --json").stdout
-    expect output.contains(`"move":null`) and output.contains(`"student":null`)
-  })
+  log = to_csv(["1 capacity 1 Ash", "2 offer ann Ash"])
+  output = run_tool([("log.csv", log)], "--json", in_june).stdout
+  expect output.contains(`"move":null`) and output.contains(`"student":null`)
 }
 
 test "--json says which chain or swap each slow offer is in" with scenarios {
   swap: List<Text> = ["1 offer ed Twin", "20 accept ed Twin Dale", "20 accept flo Dale Twin"]
-  with_log(season + swap, () => {
-    output = run_command("{command} --slow-after 2 --json").stdout
-    expect output.contains(`"chain":null,"swap":1,"step":1,`)
-    expect output.contains(`"chain":1,"swap":null,"step":1,`)
-  })
+  log = to_csv(season + swap)
+  output = run_tool([("log.csv", log)], "--slow-after 2 --json", in_june).stdout
+  expect output.contains(`"chain":null,"swap":1,"step":1,`)
+  expect output.contains(`"chain":1,"swap":null,"step":1,`)
 }
 
 test "the files can be named in any order" with scenarios {
-  with_log(season, () => {
-    for at, name in ["a.csv", "b.csv", "c.csv"] { write_file(name, to_csv(season[3 * at..][..3])) }
-    files = each("a.csv b.csv c.csv", "c.csv b.csv a.csv", "b.csv c.csv a.csv")
-    expect run_command(command.replace("log.csv", files)) == run_command(command)
-  })
+  parts = season.chunks(3).map(lines => to_csv(lines))
+  files = [("a.csv", parts[0][..]), ("b.csv", parts[1][..]), ("c.csv", parts[2][..])]
+  order = each([0, 1, 2], [2, 1, 0], [1, 2, 0])
+  expect run_tool(order.map(at => files[at]), setup: in_june)
+    == run_tool([("log.csv", to_csv(season))], setup: in_june)
 }
 
 test "--as-of leaves later records out" with scenarios {
-  with_log(season, () => {
-    expect run_command("{command} --as-of 2026-06-08").stdout.contains("bo, no answer in 1 day\n")
-    expect run_command("{command} --as-of 2026-05-31")
-      == CommandResult { exit_code: 2, stderr: "one-seat: there are no records up to 2026-05-31\n" }
-  })
+  log = to_csv(season)
+  expect run_tool([("log.csv", log)], "--as-of 2026-06-08", in_june).stdout
+    .contains("bo, no answer in 1 day\n")
+  expect run_tool([("log.csv", log)], "--as-of 2026-05-31", in_june)
+    == CommandResult { exit_code: 2, stderr: "one-seat: there are no records up to 2026-05-31\n" }
 }
 
 test "--wait-for-withdrawal leaves a chain stuck where a child hasn't withdrawn" with scenarios {
-  with_log(season, () => {
-    output = run_command("{command} --wait-for-withdrawal").stdout
-    expect output.contains("Stuck here: cy still holds a place at Cedar grade 1.\n")
-    expect output.contains("cy     Cedar grade 1  Birch grade 1  2026-06-15  still held     5\n")
-    expect output.contains("2026-06-20  Cedar grade 1  di  the grade was full  unanswered\n")
-  })
+  log = to_csv(season)
+  output = run_tool([("log.csv", log)], "--wait-for-withdrawal", in_june).stdout
+  expect output.contains("Stuck here: cy still holds a place at Cedar grade 1.\n")
+  expect output.contains("cy     Cedar grade 1  Birch grade 1  2026-06-15  still held     5\n")
+  expect output.contains("2026-06-20  Cedar grade 1  di  the grade was full  unanswered\n")
 }
 
 test "records that don't add up are listed, and the exit code is 1" with scenarios {
-  with_log(["1 refusal ann Ash"], () => {
-    result = run_command(command)
-    expect result.exit_code == 1
-    expect result.stdout.contains("log.csv:2  ann has no open offer from Ash grade 1")
-    expect result.stderr == "one-seat: the report lists 1 problem with the records\n"
-  })
+  log = to_csv(["1 refusal ann Ash"])
+  result = run_tool([("log.csv", log)], setup: in_june)
+  expect result.exit_code == 1
+  expect result.stdout.contains("log.csv:2  ann has no open offer from Ash grade 1")
+  expect result.stderr == "one-seat: the report lists 1 problem with the records\n"
 }
 
 test "added places that are read twice are listed" with scenarios {
-  with_log(["1 capacity 2 Ash"], () => {
-    write_file("copy.csv", to_csv(["1 capacity 2 Ash"]))
-    second = each("log.csv", "copy.csv")
-    result = run_command("{command} {second}")
-    expect result.exit_code == 1
-    expect result.stdout.contains(
-      "{second}:2  another record adds 2 places to Ash grade 1 that day, and both are counted\n"
-    )
-  })
+  log = to_csv(["1 capacity 2 Ash"])
+  second = each("log.csv", "copy.csv")
+  result = run_tool([("log.csv", log), (second, log)], setup: in_june)
+  expect result.exit_code == 1
+  expect result.stdout.contains(
+    "{second}:2  another record adds 2 places to Ash grade 1 that day, and both are counted\n"
+  )
 }
 
 test "input that can't be used gives no report, and the exit code is 2" with scenarios {
-  with_log(["1 offer ann Elm"], () => {
-    expect run_command(command) == CommandResult {
-      exit_code: 2,
-      stderr: "one-seat: log.csv:2: Elm grade 1 isn't in the seats file\n",
-    }
+  log = to_csv(["1 offer ann Elm"])
+  expect run_tool([("log.csv", log)], setup: in_june) == CommandResult {
+    exit_code: 2,
+    stderr: "one-seat: log.csv:2: Elm grade 1 isn't in the seats file\n",
+  }
 
-    expect run_command("nothing.csv {command}")
-      == CommandResult { exit_code: 2, stderr: "one-seat: nothing.csv: no such file or folder\n" }
-    expect run_command("--seats seats.csv").exit_code == 2
-  })
+  expect run_tool([("log.csv", log)], "nothing.csv", in_june)
+    == CommandResult { exit_code: 2, stderr: "one-seat: nothing.csv: no such file or folder\n" }
+  expect run_tool([], setup: Setup { ..in_june, opening_day: none }).exit_code == 2
 }
 
 test "a name can't send commands to the terminal" with scenarios {
-  with_log(["1 accept a\u{1b}[2Jb Spare"], () => {
-    expect run_command(command).stdout.contains("offered to a\u{fffd}[2Jb,")
-  })
+  log = to_csv(["1 accept a\u{1b}[2Jb Spare"])
+  expect run_tool([("log.csv", log)], setup: in_june).stdout.contains("offered to a\u{fffd}[2Jb,")
 }
 
 // Changes one byte of a valid file, or cuts the file there.
@@ -191,9 +202,11 @@ test "damaged records never hang or crash the program" (position: u16, new_byte:
   })
 }
 
+// This one needs the process while it's running, which `run_tool` doesn't give.
 test "a reader that goes away ends the tool with 141" with scenarios {
-  with_log(season, () => {
-    process = start_command(command)
+  (seats, log) = (in_june.seats, to_csv(season))
+  scenarios.run(main, autostart: false, files: [("seats.csv", seats), ("log.csv", log)], () => {
+    process = start_command("--seats seats.csv --opening-day 2026-06-14 log.csv")
     process.close_output()
     expect process.wait_for_exit(1m) == 141
   })
@@ -224,28 +237,6 @@ test "in JSON, each kind of object always has the same fields" (seed: u64, has_l
   check_names(output.root(), "", edit seen)
 }
 
-// Runs the command on the owner's district, whose three schools have 20 places each.
-fn run_in_summer(log: Str, at_birch: Int = 20, options: Str = "") -> CommandResult {
-  schools = "school,grade,capacity,enrolled\nAsh,3,20,20\nBirch,3,20,{at_birch}\nCedar,3,20,20\n"
-  run_with_files([("log.csv", log)], "{options} log.csv", schools)
-}
-
-const full_schools = "school,grade,capacity,enrolled\nAsh,3,20,20\nBirch,3,20,20\nCedar,3,20,20\n"
-
-fn run_with_files(
-  files: [(Str, Str)],
-  arguments: Str,
-  schools: Str = full_schools,
-) -> CommandResult {
-  var result = CommandResult {}
-  scenarios.run(main, autostart: false, files: [("seats.csv", schools)], () => {
-    for (name, text) in files { write_file(name, text) }
-    result = run_command("--seats seats.csv --opening-day 2026-08-24 {arguments}")
-  })
-
-  result
-}
-
 test "a withdrawal that's filed late doesn't split a chain" with scenarios {
   log = """
     date,event,student,school,grade,from_school
@@ -258,7 +249,7 @@ test "a withdrawal that's filed late doesn't split a chain" with scenarios {
     2026-07-08,acceptance,Dev,Cedar,3,
     2026-07-30,withdrawal,Ben,Birch,3,
     """
-  expect run_in_summer(log) == CommandResult {
+  expect run_tool([("log.csv", log)]) == CommandResult {
     stdout: """
       Vacancy chains from 2026-07-01 to 2026-07-30
       3 moves by 3 families, in 1 chain and 0 swaps, with 7 days lost.
@@ -311,7 +302,7 @@ test "one offer frees one place, that of the child who accepted first" with scen
     2026-07-20,withdrawal,Ben,Birch,3,
     2026-07-30,withdrawal,Zoe,Birch,3,
     """
-  expect run_in_summer(log) == CommandResult {
+  expect run_tool([("log.csv", log)]) == CommandResult {
     stdout: """
       Vacancy chains from 2026-07-01 to 2026-07-30
       3 moves by 3 families, in 2 chains and 0 swaps, with 30 days lost.
@@ -367,7 +358,8 @@ test "an offer frees no place in an overfull grade" with scenarios {
     2026-07-06,refusal,Cara,Birch,3,
     2026-07-30,withdrawal,Ben,Birch,3,
     """
-  expect run_in_summer(log, at_birch: 21) == CommandResult {
+  setup = summer_with(["Ash,3,20,20", "Birch,3,20,21", "Cedar,3,20,20"])
+  expect run_tool([("log.csv", log)], setup: setup) == CommandResult {
     stdout: """
       Vacancy chains from 2026-07-01 to 2026-07-30
       1 move by 1 family, in 1 chain and 0 swaps, with 29 days lost.
@@ -414,7 +406,7 @@ test "a slow answer in a swap is blamed" with scenarios {
     2026-08-30,acceptance,Gus,Ash,3,Birch
     2026-08-31,acceptance,Hana,Birch,3,Ash
     """
-  expect run_in_summer(log) == CommandResult {
+  expect run_tool([("log.csv", log)]) == CommandResult {
     stdout: """
       Vacancy chains from 2026-07-01 to 2026-08-31
       2 moves by 2 families, in 0 chains and 1 swap, with 0 days lost.
@@ -445,7 +437,7 @@ test "a slow answer that takes a grade over capacity is blamed" with scenarios {
     2026-08-27,offer,Hana,Birch,3,
     2026-08-28,acceptance,Hana,Birch,3,
     """
-  expect run_in_summer(log) == CommandResult {
+  expect run_tool([("log.csv", log)]) == CommandResult {
     stdout: """
       Vacancy chains from 2026-07-01 to 2026-08-28
       2 moves by 2 families, in 1 chain and 0 swaps, with 58 days lost.
@@ -490,7 +482,7 @@ test "a slow child who takes a place that's on offer to another gets the blame" 
     2026-07-03,offer,Cara,Ash,3,
     2026-08-30,acceptance,Cara,Ash,3,
     """
-  expect run_in_summer(log) == CommandResult {
+  expect run_tool([("log.csv", log)]) == CommandResult {
     stdout: """
       Vacancy chains from 2026-07-01 to 2026-08-30
       1 move by 1 family, in 1 chain and 0 swaps, with 60 days lost.
@@ -532,7 +524,7 @@ test "a stuck chain loses days up to the report's date" with scenarios {
     2026-07-02,offer,Ben,Ash,3,
     2026-07-03,acceptance,Ben,Ash,3,Birch
     """
-  expect run_in_summer(log, options: "--wait-for-withdrawal --as-of 2026-09-01") == CommandResult {
+  expect run_tool([("log.csv", log)], "--wait-for-withdrawal --as-of 2026-09-01") == CommandResult {
     stdout: """
       Vacancy chains from 2026-07-01 to 2026-09-01
       1 move by 1 family, in 1 chain and 0 swaps, with 62 days lost.
@@ -571,7 +563,7 @@ test "from-school is read, and a child can name it for two places" with scenario
     2026-07-05,acceptance,Ben,Cedar,3,Birch
     2026-07-20,withdrawal,Ben,Ash,3,
     """
-  expect run_in_summer(log) == CommandResult {
+  expect run_tool([("log.csv", log)]) == CommandResult {
     stdout: """
       Vacancy chains from 2026-07-01 to 2026-07-20
       2 moves by 1 family, in 2 chains and 0 swaps, with 21 days lost.
@@ -613,34 +605,32 @@ test "from-school is read, and a child can name it for two places" with scenario
 }
 
 test "one request, even after --as-of, brings in the waiting lists" with scenarios {
-  with_log(["1 accept ann Ash", "9 request bo Ash"], () => {
-    output = run_command("{command} --as-of 2026-06-05").stdout
-    expect output.contains("\nWaiting lists: 0 requests still open, 1 offer with no request.\n")
-    expect output.contains("offered to ann (no request), accepted")
-  })
+  log = to_csv(["1 accept ann Ash", "9 request bo Ash"])
+  output = run_tool([("log.csv", log)], "--as-of 2026-06-05", in_june).stdout
+  expect output.contains("\nWaiting lists: 0 requests still open, 1 offer with no request.\n")
+  expect output.contains("offered to ann (no request), accepted")
 }
 
 test "with no request, the text has nothing about lists, and JSON has them empty" with scenarios {
-  with_log(season, () => {
-    write_file("more.csv", to_csv(["4 cancellation ann Ash"]))
-    expect run_command("{command} more.csv") == run_command(command)
-    output = run_command("{command} --json").stdout
-    expect output.contains(`"days_over":0,"asked":null}`)
-    expect output.ends_with(`,"waiting_lists":[],"cuts":[]}` + "\n")
-  })
+  log = to_csv(season)
+  more = to_csv(["4 cancellation ann Ash"])
+  expect run_tool([("log.csv", log), ("more.csv", more)], setup: in_june)
+    == run_tool([("log.csv", log)], setup: in_june)
+  output = run_tool([("log.csv", log)], "--json", in_june).stdout
+  expect output.contains(`"days_over":0,"asked":null}`)
+  expect output.ends_with(`,"waiting_lists":[],"cuts":[]}` + "\n")
 }
 
 test "an offer shows both when it was asked for and when it was promised" with scenarios {
-  with_log(["1 request ann Ash", "2 offer ann Ash", "3 withdraw zed Ash"], () => {
-    expect run_command(command).stdout.contains("ann (asked 2026-06-01) (promised 2026-06-02), no")
-  })
+  log = to_csv(["1 request ann Ash", "2 offer ann Ash", "3 withdraw zed Ash"])
+  expect run_tool([("log.csv", log)], setup: in_june).stdout
+    .contains("ann (asked 2026-06-01) (promised 2026-06-02), no")
 }
 
 test "a name on a waiting list can't send commands to the terminal" with scenarios {
-  with_log(["1 request a\u{1b}[2Jb Spare"], () => {
-    expect run_command(command).stdout
-      .contains("Spare grade 1        1     2  a\u{fffd}[2Jb  2026-06-01\n")
-  })
+  log = to_csv(["1 request a\u{1b}[2Jb Spare"])
+  expect run_tool([("log.csv", log)], setup: in_june).stdout
+    .contains("Spare grade 1        1     2  a\u{fffd}[2Jb  2026-06-01\n")
 }
 
 test "a place that nobody has asked for is unwanted, and not idle" with scenarios {
@@ -651,8 +641,8 @@ test "a place that nobody has asked for is unwanted, and not idle" with scenario
     2026-09-10,offer,Ben,Ash,3,,
     2026-09-10,acceptance,Ben,Ash,3,,
     """
-  ash = "school,grade,capacity,enrolled\nAsh,3,20,18\n"
-  expect run_with_files([("log.csv", log)], "log.csv", ash) == CommandResult {
+  setup = summer_with(["Ash,3,20,18"])
+  expect run_tool([("log.csv", log)], setup: setup) == CommandResult {
     stdout: """
       Vacancy chains from 2026-06-01 to 2026-09-10
       1 move by 1 family, in 1 chain and 0 swaps, with 0 days lost.
@@ -707,9 +697,9 @@ test "the waiting lists show who's next" with scenarios {
     2026-07-02,offer,Ben,Ash,3,,
     2026-07-03,acceptance,Ben,Ash,3,Birch,
     """
-  expect run_with_files(
+  expect run_tool(
     [("requests.csv", requests), ("cancellations.csv", cancellations), ("log.csv", log)],
-    "--as-of 2026-07-15 requests.csv cancellations.csv log.csv",
+    "--as-of 2026-07-15",
   )
     == CommandResult {
       stdout: """
@@ -746,7 +736,7 @@ test "the waiting lists show who's next" with scenarios {
 
 test "a rank that isn't a count gives no report" with scenarios {
   requests = "date,student,school,grade,rank\n2026-07-04,Cara,Ash,3,first\n"
-  expect run_with_files([("requests.csv", requests)], "requests.csv") == CommandResult {
+  expect run_tool([("requests.csv", requests)]) == CommandResult {
     exit_code: 2,
     stderr: "one-seat: requests.csv:2: rank is \"first\", not a count such as 25\n",
   }
@@ -763,8 +753,8 @@ test "days to offer start when the child asked" with scenarios {
     2026-08-26,offer,Ann,Ash,3,,
     2026-08-27,acceptance,Ann,Ash,3,,
     """
-  ash = "school,grade,capacity,enrolled\nAsh,3,20,20\n"
-  expect run_with_files([("log.csv", log)], "log.csv", ash) == CommandResult {
+  setup = summer_with(["Ash,3,20,20"])
+  expect run_tool([("log.csv", log)], setup: setup) == CommandResult {
     stdout: """
       Vacancy chains from 2026-07-01 to 2026-08-27
       2 moves by 2 families, in 2 chains and 0 swaps, with 48 days lost.
@@ -821,7 +811,7 @@ test "saved days are cut to those that the child had waited, and stay cut" with 
     2026-08-27,offer,Dev,Cedar,3,,
     2026-08-28,acceptance,Dev,Cedar,3,,
     """
-  expect run_in_summer(log) == CommandResult {
+  expect run_tool([("log.csv", log)]) == CommandResult {
     stdout: """
       Vacancy chains from 2026-07-01 to 2026-08-28
       3 moves by 3 families, in 1 chain and 0 swaps, with 58 days lost.
@@ -873,7 +863,7 @@ test "no saved days carry past a day on which the place was unwanted" with scena
     2026-08-21,offer,Dev,Birch,3,,
     2026-08-28,acceptance,Dev,Birch,3,,
     """
-  expect run_in_summer(log) == CommandResult {
+  expect run_tool([("log.csv", log)]) == CommandResult {
     stdout: """
       Vacancy chains from 2026-07-01 to 2026-08-28
       2 moves by 2 families, in 1 chain and 0 swaps, with 54 days lost.
@@ -923,7 +913,7 @@ test "an offer with no request isn't slow to be made, and a child must ask again
     2026-07-22,cancellation,Cara,Ash,3,,
     2026-07-31,request,Dev,Ash,3,,
     """
-  expect run_in_summer(log) == CommandResult {
+  expect run_tool([("log.csv", log)]) == CommandResult {
     stdout: """
       Vacancy chains from 2026-07-01 to 2026-07-31
       0 moves by 0 families, in 1 chain and 0 swaps, with 0 days lost.
@@ -984,48 +974,45 @@ test "--json has the requests, the unwanted days and the waiting lists" with sce
     `"asked":"2026-07-04","rank":null}]}],"cuts":[]}`,
     "\n",
   ].join("")
-  expect run_with_files(
-    [("requests.csv", requests), ("log.csv", log)],
-    "--json requests.csv log.csv",
-  ) == CommandResult { stdout: output }
+  expect run_tool([("requests.csv", requests), ("log.csv", log)], "--json")
+    == CommandResult { stdout: output }
 }
 
 test "a cut closes the newest places, and one after --as-of is left out" with scenarios {
-  schools = "school,grade,capacity,enrolled\nAsh,3,20,17\n"
+  setup = summer_with(["Ash,3,20,17"])
   log = """
     date,event,student,school,grade,from_school,places
     2026-07-01,withdrawal,Ada,Ash,3,,
     2026-07-11,capacity,,Ash,3,,-2
     2026-07-25,capacity,,Ash,3,,-1
     """
-  expect run_with_files([("log.csv", log)], "--as-of 2026-07-21 log.csv", schools)
-    == CommandResult {
-      stdout: """
-        Vacancy chains from 2026-07-01 to 2026-07-21
-        0 moves by 0 families, in 0 chains and 0 swaps, with 0 days lost.
-        0 moves came after opening day, 2026-08-24.
+  expect run_tool([("log.csv", log)], "--as-of 2026-07-21", setup) == CommandResult {
+    stdout: """
+      Vacancy chains from 2026-07-01 to 2026-07-21
+      0 moves by 0 families, in 0 chains and 0 swaps, with 0 days lost.
+      0 moves came after opening day, 2026-08-24.
 
-        Where places sat idle, with no offer out
-        ----------------------------------------
-        Place        Filled  Idle days  Still open  Idle so far  Days on offer
-        Ash grade 3       0         20           2           40              0
+      Where places sat idle, with no offer out
+      ----------------------------------------
+      Place        Filled  Idle days  Still open  Idle so far  Days on offer
+      Ash grade 3       0         20           2           40              0
 
-        Openings that were never offered
-        --------------------------------
-        Since       Place        Places  Cause
-        2026-07-01  Ash grade 3       2  empty when the records began
+      Openings that were never offered
+      --------------------------------
+      Since       Place        Places  Cause
+      2026-07-01  Ash grade 3       2  empty when the records began
 
-        Capacity cuts
-        -------------
-        Date        Place        Places
-        2026-07-11  Ash grade 3       2
+      Capacity cuts
+      -------------
+      Date        Place        Places
+      2026-07-11  Ash grade 3       2
 
-        """,
-    }
+      """,
+  }
 }
 
 test "a chain that reaches a closed place ends there" with scenarios {
-  schools = "school,grade,capacity,enrolled\nAsh,3,20,20\nBirch,3,20,20\n"
+  setup = summer_with(["Ash,3,20,20", "Birch,3,20,20"])
   log = """
     date,event,student,school,grade,from_school,places
     2026-07-01,withdrawal,Ada,Ash,3,,
@@ -1035,40 +1022,39 @@ test "a chain that reaches a closed place ends there" with scenarios {
     2026-07-08,refusal,Cara,Birch,3,,
     2026-07-15,capacity,,Birch,3,,-1
     """
-  expect run_with_files([("log.csv", log)], "--as-of 2026-07-31 log.csv", schools)
-    == CommandResult {
-      stdout: """
-        Vacancy chains from 2026-07-01 to 2026-07-31
-        1 move by 1 family, in 1 chain and 0 swaps, with 2 days lost.
-        0 moves came after opening day, 2026-08-24.
+  expect run_tool([("log.csv", log)], "--as-of 2026-07-31", setup) == CommandResult {
+    stdout: """
+      Vacancy chains from 2026-07-01 to 2026-07-31
+      1 move by 1 family, in 1 chain and 0 swaps, with 2 days lost.
+      0 moves came after opening day, 2026-08-24.
 
-        Where places sat idle, with no offer out
-        ----------------------------------------
-        Place          Filled  Idle days  Still open  Idle so far  Days on offer
-        Birch grade 3       0          9           0            0              3
-        Ash grade 3         1          1           0            0              1
+      Where places sat idle, with no offer out
+      ----------------------------------------
+      Place          Filled  Idle days  Still open  Idle so far  Days on offer
+      Birch grade 3       0          9           0            0              3
+      Ash grade 3         1          1           0            0              1
 
-        Capacity cuts
-        -------------
-        Date        Place          Places
-        2026-07-15  Birch grade 3       1
+      Capacity cuts
+      -------------
+      Date        Place          Places
+      2026-07-15  Birch grade 3       1
 
-        Chain 1: 1 move, 1 family helped, 2 days lost
-        ---------------------------------------------
-        Starts on 2026-07-01 at Ash grade 3: Ada withdrew.
-        1. Ash grade 3: 2 days lost (1 idle, 1 on offer)
-           2026-07-02  offered to Ben, accepted after 1 day
-           2026-07-03  Ben moves from Birch grade 3
-        2. Birch grade 3: closed after 12 days (9 idle, 3 on offer)
-           2026-07-05  offered to Cara, declined after 3 days
-        Ends here: this place was closed on 2026-07-15.
+      Chain 1: 1 move, 1 family helped, 2 days lost
+      ---------------------------------------------
+      Starts on 2026-07-01 at Ash grade 3: Ada withdrew.
+      1. Ash grade 3: 2 days lost (1 idle, 1 on offer)
+         2026-07-02  offered to Ben, accepted after 1 day
+         2026-07-03  Ben moves from Birch grade 3
+      2. Birch grade 3: closed after 12 days (9 idle, 3 on offer)
+         2026-07-05  offered to Cara, declined after 3 days
+      Ends here: this place was closed on 2026-07-15.
 
-        """,
-    }
+      """,
+  }
 }
 
 test "a cut comes before its day's offers" with scenarios {
-  schools = "school,grade,capacity,enrolled\nAsh,3,20,20\nBirch,3,20,20\n"
+  setup = summer_with(["Ash,3,20,20", "Birch,3,20,20"])
   log = """
     date,event,student,school,grade,from_school,places
     2026-07-01,withdrawal,Ada,Ash,3,,
@@ -1079,7 +1065,7 @@ test "a cut comes before its day's offers" with scenarios {
     2026-07-07,capacity,,Ash,3,,-1
     2026-07-08,acceptance,Dev,Ash,3,,
     """
-  expect run_with_files([("log.csv", log)], "log.csv", schools) == CommandResult {
+  expect run_tool([("log.csv", log)], setup: setup) == CommandResult {
     stdout: """
       Vacancy chains from 2026-07-01 to 2026-07-08
       2 moves by 2 families, in 2 chains and 0 swaps, with 9 days lost.
@@ -1118,7 +1104,7 @@ test "a cut comes before its day's offers" with scenarios {
 }
 
 test "a cut comes after its day's added places, and before its withdrawals" with scenarios {
-  schools = "school,grade,capacity,enrolled\nAsh,3,20,20\n"
+  setup = summer_with(["Ash,3,20,20"])
   log = """
     date,event,student,school,grade,from_school,places
     2026-07-01,withdrawal,Ada,Ash,3,,
@@ -1126,71 +1112,69 @@ test "a cut comes after its day's added places, and before its withdrawals" with
     2026-07-10,capacity,,Ash,3,,-1
     2026-07-10,capacity,,Ash,3,,3
     """
-  expect run_with_files([("log.csv", log)], "--as-of 2026-07-12 log.csv", schools)
-    == CommandResult {
-      stdout: """
-        Vacancy chains from 2026-07-01 to 2026-07-12
-        0 moves by 0 families, in 0 chains and 0 swaps, with 0 days lost.
-        0 moves came after opening day, 2026-08-24.
+  expect run_tool([("log.csv", log)], "--as-of 2026-07-12", setup) == CommandResult {
+    stdout: """
+      Vacancy chains from 2026-07-01 to 2026-07-12
+      0 moves by 0 families, in 0 chains and 0 swaps, with 0 days lost.
+      0 moves came after opening day, 2026-08-24.
 
-        Where places sat idle, with no offer out
-        ----------------------------------------
-        Place        Filled  Idle days  Still open  Idle so far  Days on offer
-        Ash grade 3       0          0           4           17              0
+      Where places sat idle, with no offer out
+      ----------------------------------------
+      Place        Filled  Idle days  Still open  Idle so far  Days on offer
+      Ash grade 3       0          0           4           17              0
 
-        Openings that were never offered
-        --------------------------------
-        Since       Place        Places  Cause
-        2026-07-01  Ash grade 3       1  Ada withdrew
-        2026-07-10  Ash grade 3       2  capacity was added
-        2026-07-10  Ash grade 3       1  Bo withdrew
+      Openings that were never offered
+      --------------------------------
+      Since       Place        Places  Cause
+      2026-07-01  Ash grade 3       1  Ada withdrew
+      2026-07-10  Ash grade 3       2  capacity was added
+      2026-07-10  Ash grade 3       1  Bo withdrew
 
-        Capacity cuts
-        -------------
-        Date        Place        Places
-        2026-07-10  Ash grade 3       1
+      Capacity cuts
+      -------------
+      Date        Place        Places
+      2026-07-10  Ash grade 3       1
 
-        """,
-    }
+      """,
+  }
 }
 
 test "a closed place isn't free, and is no longer idle or unwanted" with scenarios {
-  schools = "school,grade,capacity,enrolled\nAsh,3,20,20\n"
+  setup = summer_with(["Ash,3,20,20"])
   log = """
     date,event,student,school,grade,from_school,places
     2026-07-01,capacity,,Ash,3,,2
     2026-07-05,request,Ann,Ash,3,,
     2026-07-11,capacity,,Ash,3,,-2
     """
-  expect run_with_files([("log.csv", log)], "--as-of 2026-07-20 log.csv", schools)
-    == CommandResult {
-      stdout: """
-        Vacancy chains from 2026-07-01 to 2026-07-20
-        0 moves by 0 families, in 0 chains and 0 swaps, with 0 days lost.
-        0 moves came after opening day, 2026-08-24.
-        Waiting lists: 1 request still open, 0 offers with no request.
+  expect run_tool([("log.csv", log)], "--as-of 2026-07-20", setup) == CommandResult {
+    stdout: """
+      Vacancy chains from 2026-07-01 to 2026-07-20
+      0 moves by 0 families, in 0 chains and 0 swaps, with 0 days lost.
+      0 moves came after opening day, 2026-08-24.
+      Waiting lists: 1 request still open, 0 offers with no request.
 
-        Where places sat idle, with no offer out
-        ----------------------------------------
-        Place        Filled  Idle days  Still open  Idle so far  Days on offer  Unwanted
-        Ash grade 3       0          6           0            0              0        14
+      Where places sat idle, with no offer out
+      ----------------------------------------
+      Place        Filled  Idle days  Still open  Idle so far  Days on offer  Unwanted
+      Ash grade 3       0          6           0            0              0        14
 
-        Waiting lists
-        -------------
-        Place        Waiting  Free  Next  Since
-        Ash grade 3        1     0  Ann   2026-07-05
+      Waiting lists
+      -------------
+      Place        Waiting  Free  Next  Since
+      Ash grade 3        1     0  Ann   2026-07-05
 
-        Capacity cuts
-        -------------
-        Date        Place        Places
-        2026-07-11  Ash grade 3       2
+      Capacity cuts
+      -------------
+      Date        Place        Places
+      2026-07-11  Ash grade 3       2
 
-        """,
-    }
+      """,
+  }
 }
 
 test "--json has the closed place and the cuts" with scenarios {
-  schools = "school,grade,capacity,enrolled\nAsh,3,20,20\nBirch,3,20,20\n"
+  setup = summer_with(["Ash,3,20,20", "Birch,3,20,20"])
   log = """
     date,event,student,school,grade,from_school,places
     2026-07-01,withdrawal,Ada,Ash,3,,
@@ -1224,63 +1208,61 @@ test "--json has the closed place and the cuts" with scenarios {
     `"place":{"school":"Birch","grade":"3"},"places":1}]}`,
     "\n",
   ].join("")
-  expect run_with_files([("log.csv", log)], "--json log.csv", schools)
-    == CommandResult { stdout: output }
+  expect run_tool([("log.csv", log)], "--json", setup) == CommandResult { stdout: output }
 }
 
 test "two equal cuts both count, and the second is listed" with scenarios {
-  schools = "school,grade,capacity,enrolled\nBirch,3,20,15\nAsh,3,20,18\n"
+  setup = summer_with(["Birch,3,20,15", "Ash,3,20,18"])
   log = """
     date,event,student,school,grade,from_school,places
     2026-07-01,capacity,,Birch,3,,-2
     2026-07-01,capacity,,Birch,3,,-2
     2026-07-01,capacity,,Ash,3,,-1
     """
-  expect run_with_files([("log.csv", log)], "--as-of 2026-07-04 log.csv", schools)
-    == CommandResult {
-      exit_code: 1,
-      stdout: """
-        Vacancy chains from 2026-07-01 to 2026-07-04
-        0 moves by 0 families, in 0 chains and 0 swaps, with 0 days lost.
-        0 moves came after opening day, 2026-08-24.
+  expect run_tool([("log.csv", log)], "--as-of 2026-07-04", setup) == CommandResult {
+    exit_code: 1,
+    stdout: """
+      Vacancy chains from 2026-07-01 to 2026-07-04
+      0 moves by 0 families, in 0 chains and 0 swaps, with 0 days lost.
+      0 moves came after opening day, 2026-08-24.
 
-        Records that don't add up
-        -------------------------
-        Record     Problem
-        log.csv:3  another record cuts 2 places from Birch grade 3 that day, and both are counted
+      Records that don't add up
+      -------------------------
+      Record     Problem
+      log.csv:3  another record cuts 2 places from Birch grade 3 that day, and both are counted
 
-        Where places sat idle, with no offer out
-        ----------------------------------------
-        Place          Filled  Idle days  Still open  Idle so far  Days on offer
-        Ash grade 3         0          0           1            3              0
-        Birch grade 3       0          0           1            3              0
+      Where places sat idle, with no offer out
+      ----------------------------------------
+      Place          Filled  Idle days  Still open  Idle so far  Days on offer
+      Ash grade 3         0          0           1            3              0
+      Birch grade 3       0          0           1            3              0
 
-        Openings that were never offered
-        --------------------------------
-        Since       Place          Places  Cause
-        2026-07-01  Ash grade 3         1  empty when the records began
-        2026-07-01  Birch grade 3       1  empty when the records began
+      Openings that were never offered
+      --------------------------------
+      Since       Place          Places  Cause
+      2026-07-01  Ash grade 3         1  empty when the records began
+      2026-07-01  Birch grade 3       1  empty when the records began
 
-        Capacity cuts
-        -------------
-        Date        Place          Places
-        2026-07-01  Ash grade 3         1
-        2026-07-01  Birch grade 3       2
-        2026-07-01  Birch grade 3       2
+      Capacity cuts
+      -------------
+      Date        Place          Places
+      2026-07-01  Ash grade 3         1
+      2026-07-01  Birch grade 3       2
+      2026-07-01  Birch grade 3       2
 
-        """,
-      stderr: "one-seat: the report lists 1 problem with the records\n",
-    }
+      """,
+    stderr: "one-seat: the report lists 1 problem with the records\n",
+  }
 }
 
 test "a cut that takes capacity below zero gives no report" with scenarios {
-  schools = "school,grade,capacity,enrolled\nAsh,3,2,0\n"
+  setup = summer_with(["Ash,3,2,0"])
   log = """
     date,event,student,school,grade,from_school,places
     2026-07-01,capacity,,Ash,3,,1
     2026-07-02,capacity,,Ash,3,,-4
     """
-  expect run_with_files([("log.csv", log)], "log.csv", schools) == CommandResult {
+  expect run_tool([("log.csv", log)], setup: setup) == CommandResult {
     exit_code: 2,
     stderr: "one-seat: log.csv:3: this cut leaves Ash grade 3 with a capacity of -1\n",
   }
@@ -1295,7 +1277,7 @@ test "a place that's cut while on offer is never filled, so its child goes over 
     2026-07-05,capacity,,Ash,3,,-1
     2026-07-07,acceptance,Ben,Ash,3,,
     """
-  expect run_in_summer(log) == CommandResult {
+  expect run_tool([("log.csv", log)]) == CommandResult {
     stdout: """
       Vacancy chains from 2026-07-01 to 2026-07-07
       1 move by 1 family, in 2 chains and 0 swaps, with 5 days lost.
@@ -1341,7 +1323,7 @@ test "a withdrawal before an offer is renewed doesn't split a chain" with scenar
     2026-08-22,offer,Bob,Birch,3,,,
     2026-08-26,acceptance,Bob,Birch,3,,,
     """
-  expect run_in_summer(log) == CommandResult {
+  expect run_tool([("log.csv", log)]) == CommandResult {
     stdout: """
       Vacancy chains from 2026-07-01 to 2026-08-26
       2 moves by 2 families, in 1 chain and 0 swaps, with 56 days lost.
@@ -1389,7 +1371,7 @@ test "renewals after a withdrawal aren't shown or counted, with no from_school e
     2026-08-22,offer,Bob,Birch,3,,,
     2026-08-26,acceptance,Bob,Birch,3,,,
     """
-  expect run_in_summer(log) == CommandResult {
+  expect run_tool([("log.csv", log)]) == CommandResult {
     stdout: """
       Vacancy chains from 2026-07-01 to 2026-08-26
       2 moves by 2 families, in 1 chain and 0 swaps, with 56 days lost.
@@ -1434,7 +1416,7 @@ test "an old school that no rule joins to the move is listed, and the chains sta
     2026-08-22,offer,Bob,Birch,3,,,
     2026-08-26,acceptance,Bob,Birch,3,,,
     """
-  expect run_in_summer(log) == CommandResult {
+  expect run_tool([("log.csv", log)]) == CommandResult {
     exit_code: 1,
     stderr: "one-seat: the report lists 1 problem with the records\n",
     stdout: """
@@ -1483,7 +1465,7 @@ test "an old offer's expiry, filed the next day, doesn't end the new offer" with
     2026-08-15,expiry,Ben,Ash,3,,,
     2026-08-15,offer,Ben,Ash,3,,2026-08-28,
     """
-  expect run_in_summer(log, options: "--as-of 2026-08-22") == CommandResult {
+  expect run_tool([("log.csv", log)], "--as-of 2026-08-22") == CommandResult {
     stdout: """
       Vacancy chains from 2026-08-10 to 2026-08-22
       0 moves by 0 families, in 1 chain and 0 swaps, with 0 days lost.
@@ -1520,7 +1502,7 @@ test "a child who's offered a real vacancy the next day isn't in a swap" with sc
     2026-08-21,offer,Bob,Birch,3,,,
     2026-08-25,acceptance,Bob,Birch,3,Ash,,
     """
-  expect run_in_summer(log) == CommandResult {
+  expect run_tool([("log.csv", log)]) == CommandResult {
     stdout: """
       Vacancy chains from 2026-07-01 to 2026-08-25
       2 moves by 2 families, in 2 chains and 0 swaps, with 55 days lost.
@@ -1569,15 +1551,9 @@ test "a child who's offered a real vacancy the next day isn't in a swap" with sc
 }
 
 test "saved days don't carry back to when the next grade was overfull" with scenarios {
-  schools = """
-    school,grade,capacity,enrolled
-    Ash,3,20,20
-    Birch,3,20,21
-    Ash,4,20,20
-    Birch,4,20,21
-    Ash,5,20,20
-    Birch,5,20,21
-    """
+  setup = summer_with([
+    "Ash,3,20,20", "Birch,3,20,21", "Ash,4,20,20", "Birch,4,20,21", "Ash,5,20,20", "Birch,5,20,21",
+  ])
   log = """
     date,event,student,school,grade,from_school,expires,places
     2026-07-01,withdrawal,Ada,Ash,3,,,
@@ -1596,7 +1572,7 @@ test "saved days don't carry back to when the next grade was overfull" with scen
     2026-09-02,acceptance,Eli,Ash,5,Birch,,
     2026-09-03,acceptance,Fay,Birch,5,,,
     """
-  expect run_with_files([("log.csv", log)], "log.csv", schools) == CommandResult {
+  expect run_tool([("log.csv", log)], setup: setup) == CommandResult {
     stdout: """
       Vacancy chains from 2026-07-01 to 2026-09-03
       6 moves by 6 families, in 3 chains and 0 swaps, with 189 days lost.
@@ -1669,41 +1645,40 @@ test "a transfer that's reversed on its day counts once, though two files have i
     2026-07-10,acceptance,Ann,Ash,3,Birch,,
     2026-07-10,acceptance,Ann,Birch,3,Ash,,
     """
-  expect run_with_files([("log.csv", log), ("more.csv", more)], "log.csv more.csv")
-    == CommandResult {
-      exit_code: 1,
-      stderr: "one-seat: the report lists 2 problems with the records\n",
-      stdout: """
-        Vacancy chains from 2026-07-08 to 2026-07-10
-        2 moves by 1 family, in 1 chain and 0 swaps, with 2 days lost.
-        0 moves came after opening day, 2026-08-24.
+  expect run_tool([("log.csv", log), ("more.csv", more)]) == CommandResult {
+    exit_code: 1,
+    stderr: "one-seat: the report lists 2 problems with the records\n",
+    stdout: """
+      Vacancy chains from 2026-07-08 to 2026-07-10
+      2 moves by 1 family, in 1 chain and 0 swaps, with 2 days lost.
+      0 moves came after opening day, 2026-08-24.
 
-        Records that don't add up
-        -------------------------
-        Record      Problem
-        more.csv:2  Ann already has a place at Ash grade 3, so this record is ignored
-        more.csv:3  Ann already has a place at Birch grade 3, so this record is ignored
+      Records that don't add up
+      -------------------------
+      Record      Problem
+      more.csv:2  Ann already has a place at Ash grade 3, so this record is ignored
+      more.csv:3  Ann already has a place at Birch grade 3, so this record is ignored
 
-        Where places sat idle, with no offer out
-        ----------------------------------------
-        Place          Filled  Idle days  Still open  Idle so far  Days on offer
-        Ash grade 3         1          2           1            0              0
-        Birch grade 3       1          0           0            0              0
+      Where places sat idle, with no offer out
+      ----------------------------------------
+      Place          Filled  Idle days  Still open  Idle so far  Days on offer
+      Ash grade 3         1          2           1            0              0
+      Birch grade 3       1          0           0            0              0
 
-        Chain 1: 2 moves, 1 family helped, 2 days lost
-        ----------------------------------------------
-        Starts on 2026-07-08 at Ash grade 3: Ada withdrew.
-        1. Ash grade 3: 2 days lost (2 idle)
-           2026-07-10  offered to Ann, accepted the same day
-           2026-07-10  Ann moves from Birch grade 3
-        2. Birch grade 3: 0 days lost
-           2026-07-10  offered to Ann, accepted the same day
-           2026-07-10  Ann moves from Ash grade 3
-        3. Ash grade 3: open for 0 days
-        Ends with this place still open.
+      Chain 1: 2 moves, 1 family helped, 2 days lost
+      ----------------------------------------------
+      Starts on 2026-07-08 at Ash grade 3: Ada withdrew.
+      1. Ash grade 3: 2 days lost (2 idle)
+         2026-07-10  offered to Ann, accepted the same day
+         2026-07-10  Ann moves from Birch grade 3
+      2. Birch grade 3: 0 days lost
+         2026-07-10  offered to Ann, accepted the same day
+         2026-07-10  Ann moves from Ash grade 3
+      3. Ash grade 3: open for 0 days
+      Ends with this place still open.
 
-        """,
-    }
+      """,
+  }
 }
 
 test "a chain stays stuck when its mover moves on, and still hasn't withdrawn" with scenarios {
@@ -1715,7 +1690,7 @@ test "a chain stays stuck when its mover moves on, and still hasn't withdrawn" w
     2026-07-12,acceptance,Ben,Cedar,3,,,
     2026-07-12,withdrawal,Ben,Ash,3,,,
     """
-  expect run_in_summer(log, options: "--wait-for-withdrawal --as-of 2026-09-01") == CommandResult {
+  expect run_tool([("log.csv", log)], "--wait-for-withdrawal --as-of 2026-09-01") == CommandResult {
     stdout: """
       Vacancy chains from 2026-07-01 to 2026-09-01
       2 moves by 1 family, in 2 chains and 0 swaps, with 73 days lost.
@@ -1755,13 +1730,7 @@ test "a chain stays stuck when its mover moves on, and still hasn't withdrawn" w
 }
 
 test "two siblings' slow offers share the blame, in a chain that changes grade" with scenarios {
-  schools = """
-    school,grade,capacity,enrolled
-    Ash,3,20,20
-    Birch,3,20,20
-    Cedar,3,20,20
-    Birch,2,20,20
-    """
+  setup = summer_with(["Ash,3,20,20", "Birch,3,20,20", "Cedar,3,20,20", "Birch,2,20,20"])
   capacity = """
     date,school,grade,places
     2026-08-13,Ash,3,1
@@ -1776,10 +1745,10 @@ test "two siblings' slow offers share the blame, in a chain that changes grade" 
     2026-08-21,Ann,Ash,3,Birch,2
     2026-08-30,Bob,Birch,2,,
     """
-  expect run_with_files(
+  expect run_tool(
     [("capacity.csv", capacity), ("offers.csv", offers), ("acceptances.csv", acceptances)],
-    "--slow-after 2 capacity.csv offers.csv acceptances.csv",
-    schools,
+    "--slow-after 2",
+    setup,
   )
     == CommandResult {
       stdout: """
@@ -1816,13 +1785,7 @@ test "two siblings' slow offers share the blame, in a chain that changes grade" 
 }
 
 test "--json has a swap of three, and the places that were held or promised twice" with scenarios {
-  schools = """
-    school,grade,capacity,enrolled
-    Ash,3,20,20
-    Birch,3,20,20
-    Cedar,3,20,20
-    Dale,3,20,21
-    """
+  setup = summer_with(["Ash,3,20,20", "Birch,3,20,20", "Cedar,3,20,20", "Dale,3,20,21"])
   log = """
     date,event,student,school,grade,from_school
     2026-08-10,offer,Ann,Ash,3,
@@ -1858,8 +1821,7 @@ test "--json has a swap of three, and the places that were held or promised twic
     `"grade":"3"}}],"chains":[],"waiting_lists":[],"cuts":[]}`,
     "\n",
   ].join("")
-  expect run_with_files([("log.csv", log)], "--json log.csv", schools)
-    == CommandResult { stdout: output }
+  expect run_tool([("log.csv", log)], "--json", setup) == CommandResult { stdout: output }
 }
 
 test "a place that's left by a move over capacity doesn't count against that day's swap"
@@ -1871,7 +1833,7 @@ test "a place that's left by a move over capacity doesn't count against that day
     2026-07-11,offer,Bob,Birch,3,
     2026-07-13,acceptance,Bob,Birch,3,Ash
     """
-  expect run_with_files([("log.csv", log)], "log.csv") == CommandResult {
+  expect run_tool([("log.csv", log)]) == CommandResult {
     stdout: """
       Vacancy chains from 2026-07-10 to 2026-07-13
       3 moves by 3 families, in 1 chain and 1 swap, with 0 days lost.
@@ -1917,7 +1879,7 @@ test "each kind of contradiction is listed with its line" with scenarios {
     2026-07-06,acceptance,Ben,Roy,Ash,3
     2026-07-08,offer,Ben,,Ash,3
     """
-  expect run_with_files([("log.csv", log)], "log.csv") == CommandResult {
+  expect run_tool([("log.csv", log)]) == CommandResult {
     exit_code: 1,
     stderr: "one-seat: the report lists 5 problems with the records\n",
     stdout: """
@@ -1968,7 +1930,7 @@ test "a from_school that's ignored doesn't keep the real withdrawal from the mov
     2026-07-08,acceptance,Ann,Cedar,3,Birch
     2026-07-10,acceptance,Dev,Ash,3,
     """
-  expect run_with_files([("log.csv", log)], "log.csv") == CommandResult {
+  expect run_tool([("log.csv", log)]) == CommandResult {
     exit_code: 1,
     stderr: "one-seat: the report lists 1 problem with the records\n",
     stdout: """
@@ -2020,7 +1982,7 @@ test "a move that's given up frees nothing, though it named the old school" with
     2026-07-10,withdrawal,Ann,Ash,3,
     2026-07-20,withdrawal,Ann,Birch,3,
     """
-  expect run_with_files([("log.csv", log)], "log.csv") == CommandResult {
+  expect run_tool([("log.csv", log)]) == CommandResult {
     stdout: """
       Vacancy chains from 2026-07-01 to 2026-07-20
       1 move by 1 family, in 1 chain and 0 swaps, with 2 days lost.
@@ -2067,7 +2029,7 @@ test "a repeated withdrawal opens no second place when its child goes and comes 
     2026-07-06,acceptance,Ann,Ash,3,Birch
     2026-07-06,withdrawal,Ann,Birch,3,
     """
-  expect run_with_files([("log.csv", log)], "log.csv") == CommandResult {
+  expect run_tool([("log.csv", log)]) == CommandResult {
     exit_code: 1,
     stderr: "one-seat: the report lists 1 problem with the records\n",
     stdout: """
@@ -2111,19 +2073,13 @@ test "a repeated withdrawal opens no second place when its child goes and comes 
 }
 
 test "leaving a grade that has nobody enrolled gives no report" with scenarios {
-  schools = """
-    school,grade,capacity,enrolled
-    Ash,3,20,20
-    Birch,3,20,20
-    Cedar,3,20,20
-    Dale,3,20,1
-    """
+  setup = summer_with(["Ash,3,20,20", "Birch,3,20,20", "Cedar,3,20,20", "Dale,3,20,1"])
   log = """
     date,event,student,school,grade,from_school
     2026-07-01,withdrawal,Ada,Dale,3,
     2026-07-02,acceptance,Ann,Ash,3,Dale
     """
-  expect run_with_files([("log.csv", log)], "log.csv", schools) == CommandResult {
+  expect run_tool([("log.csv", log)], setup: setup) == CommandResult {
     exit_code: 2,
     stderr: "one-seat: log.csv:3: Ann leaves Dale grade 3, which has nobody enrolled\n",
   }
