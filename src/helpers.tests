@@ -1,7 +1,7 @@
 // Short ways to write a district and its records, and to take those through each of the program's
 // stages.
 import time { Date }
-import ./chains { Place }
+import ./chains { Move, Place }
 import ./district { District }
 import ./history { History, Release }
 import ./ledger { Replay }
@@ -37,6 +37,16 @@ pub fn place(name: Str) -> Place {
 // The opposite of `place`.
 pub fn short_name(at: Place) -> Text {
   if at.grade == "1" { at.school } else { "{at.school}/{at.grade}" }
+}
+
+pub fn describe(move: Move) -> Text {
+  old_place = if move.from is some(from) and move.left is some(left) {
+    "{short_name(from)} {left.day}"
+  } else {
+    "nothing"
+  }
+
+  "{move.student} fills {short_name(move.to)} {move.accepted.day}, frees {old_place}"
 }
 
 // Turns lines such as "3 accept ann Ash Twin/2" into CSV. The number is a day in June. The fifth

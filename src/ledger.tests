@@ -107,6 +107,15 @@ test "a move goes ahead of the day's others only if its old place can come free 
   expect story(lines) == story(lines[..5] + ["2 withdraw di Birch"])
 }
 
+test "a child's second move in a day doesn't go ahead of the first, to free a place for it" {
+  lines: List<Text> = ["1 accept ann Ash", "1 accept ann Birch", "2 withdraw ann Ash"]
+  expect story(lines) == story(lines, :on_withdrawal)
+}
+
+test "a child who comes and goes in a day doesn't fill their own vacancy" {
+  expect story(["1 accept ann Ash", "1 withdraw ann Ash"]) == ["ann overfills", "ann opens nothing"]
+}
+
 // bo moves on the 3rd, and withdraws from Ash much later.
 const lingering: List<Text> = ["3 accept bo Spare", "25 withdraw bo Ash"]
 
@@ -169,10 +178,6 @@ test "a child who passes through a grade in a day can have a reclaimed place" {
     == ["1 at Ash on 5, ann 5-5 in", "1 at Ash on 5"]
 }
 
-test "a child who comes and goes in a day doesn't fill their own vacancy" {
-  expect story(["1 accept ann Ash", "1 withdraw ann Ash"]) == ["ann overfills", "ann opens nothing"]
-}
-
 test "nobody can leave an empty grade" {
   district = District.read("seats.csv", "school,grade,capacity,enrolled\nAsh,1,5,0\n")
   expect replay_of(["1 withdraw ann Ash"], as_of: june(1), district: district) fails BadInput {
@@ -211,11 +216,6 @@ test "a child can leave a grade just when it has one, however they go" (
 
   _ = replay_with_ash_of(1, lines)
   expect replay_with_ash_of(0, lines) fails BadInput { .. }
-}
-
-test "a child's second move in a day doesn't go ahead of the first, to free a place for it" {
-  lines: List<Text> = ["1 accept ann Ash", "1 accept ann Birch", "2 withdraw ann Ash"]
-  expect story(lines) == story(lines, :on_withdrawal)
 }
 
 test "a cut comes after its day's added places, and before its withdrawals and offers" {

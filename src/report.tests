@@ -37,6 +37,29 @@ test "a second acceptance with no withdrawal stops its chain" {
     == ["Spare still_held", "Ash no_old_place"]
 }
 
+test "a chain stays stuck when its mover moves on, with no from_school either" {
+  found = report_of(["1 accept ann Ash", "5 accept ann Spare", "9 accept ann Cedar Spare"])
+  expect found.chains.map(chain => "{chain.opening.place.school} {chain.ending.name}")
+    == ["Spare still_held", "Ash no_old_place", "Cedar still_open"]
+  expect found.chains[0].steps[0].held_twice_days == 25
+}
+
+test "a chain is stuck on the school that was named, until that's left or the move is given up" {
+  settings = Settings { opening_day: june(20), as_of: june(30), release: :on_withdrawal }
+  moves_on: List<Text> = ["1 accept ann Spare Birch", "5 accept ann Cedar", "5 withdraw ann Spare"]
+  (later, ending, days): (List<Text>, chains.Ending, Int) = each(
+    ([], :still_held, 29),
+    (["7 accept ann Dale Cedar", "8 withdraw ann Cedar"], :still_held, 29),
+    (["9 withdraw ann Birch"], :still_open, 8),
+    (["9 withdraw ann Cedar"], :no_old_place, 0),
+  )
+  chain = report_of(moves_on + later, settings).chains
+      .first_where(it => it.opening.place.school == "Spare")
+    else panic("ann took that place")
+  expect (chain.ending, chain.steps[0].held_twice_days) == (ending, days)
+  expect chain.steps[0].move?.still_holds?.school == if days == 29 { some("Birch") } else { none }
+}
+
 test "a place is promised twice if it's on offer to another, or if the grade is full" {
   expect promised(["1 withdraw zed Ash", "2 offer ann Ash", "3 offer bo Ash"]) == ["bo ann"]
   expect promised(["1 withdraw zed Ash", "2 offer ann Ash", "3 accept bo Ash"]) == ["bo ann"]
@@ -47,6 +70,30 @@ test "a place isn't promised twice if it came free that day, or through a swap" 
   expect promised(["1 withdraw zed Ash", "2 offer bo Ash 4", "4 offer ann Ash"]) == []
   expect promised(["1 offer ann Ash", "1 accept bo Spare Ash"]) == []
   expect promised(["1 offer ann Ash", "3 accept ann Ash Birch", "3 accept bo Birch Ash"]) == []
+}
+
+test "a request or a cancellation can give a child's family" {
+  lines: List<Text> = [
+    "1 request ann@Sato Ash",
+    "2 accept ann Ash",
+    "3 accept bo Ash",
+    "4 cancellation bo@Sato Dale",
+  ]
+  expect report_of(lines).totals.families == 1
+}
+
+test "cuts are listed by date, school, grade and size, whatever they close" {
+  found = report_of([
+    "2 capacity -1 Ash",
+    "1 capacity -1 Twin/2",
+    "1 capacity -10 Twin",
+    "1 capacity -2 Twin",
+    "1 capacity 2 Twin",
+    "1 capacity -3 Over",
+  ])
+  expect found.cuts.map(cut => "{cut.date.day} {short_name(cut.place)} {cut.places}")
+    == ["1 Over 3", "1 Twin 2", "1 Twin 10", "1 Twin/2 1", "2 Ash 1"]
+  expect found.doubts == []
 }
 
 // Returns whether a report is made, after `spoil` has changed the replay of a chain and a swap.
@@ -79,51 +126,4 @@ test "no report is made from a replay in which a move frees two places, or loses
   sim.allow_panics(2)
   expect not is_reported(replay => replay.absorbed.push(0))
   expect not is_reported(replay => replay.absorbed.clear())
-}
-
-test "a request or a cancellation can give a child's family" {
-  lines: List<Text> = [
-    "1 request ann@Sato Ash",
-    "2 accept ann Ash",
-    "3 accept bo Ash",
-    "4 cancellation bo@Sato Dale",
-  ]
-  expect report_of(lines).totals.families == 1
-}
-
-test "cuts are listed by date, school, grade and size, whatever they close" {
-  found = report_of([
-    "2 capacity -1 Ash",
-    "1 capacity -1 Twin/2",
-    "1 capacity -10 Twin",
-    "1 capacity -2 Twin",
-    "1 capacity 2 Twin",
-    "1 capacity -3 Over",
-  ])
-  expect found.cuts.map(cut => "{cut.date.day} {short_name(cut.place)} {cut.places}")
-    == ["1 Over 3", "1 Twin 2", "1 Twin 10", "1 Twin/2 1", "2 Ash 1"]
-  expect found.doubts == []
-}
-
-test "a chain stays stuck when its mover moves on, with no from_school either" {
-  found = report_of(["1 accept ann Ash", "5 accept ann Spare", "9 accept ann Cedar Spare"])
-  expect found.chains.map(chain => "{chain.opening.place.school} {chain.ending.name}")
-    == ["Spare still_held", "Ash no_old_place", "Cedar still_open"]
-  expect found.chains[0].steps[0].held_twice_days == 25
-}
-
-test "a chain is stuck on the school that was named, until that's left or the move is given up" {
-  settings = Settings { opening_day: june(20), as_of: june(30), release: :on_withdrawal }
-  moves_on: List<Text> = ["1 accept ann Spare Birch", "5 accept ann Cedar", "5 withdraw ann Spare"]
-  (later, ending, days): (List<Text>, chains.Ending, Int) = each(
-    ([], :still_held, 29),
-    (["7 accept ann Dale Cedar", "8 withdraw ann Cedar"], :still_held, 29),
-    (["9 withdraw ann Birch"], :still_open, 8),
-    (["9 withdraw ann Cedar"], :no_old_place, 0),
-  )
-  chain = report_of(moves_on + later, settings).chains
-      .first_where(it => it.opening.place.school == "Spare")
-    else panic("ann took that place")
-  expect (chain.ending, chain.steps[0].held_twice_days) == (ending, days)
-  expect chain.steps[0].move?.still_holds?.school == if days == 29 { some("Birch") } else { none }
 }

@@ -104,7 +104,7 @@ test "one unwanted day stops all the days that were saved before it" {
   expect verdicts(lines + ["14 request bo Ash"], 15) == ["cy late"]
 }
 
-test "a move over capacity is judged as before, however long its child had waited" {
+test "a move over capacity is judged from its offer, however long its child had waited" {
   lines: List<Text> = ["1 request ann Ash", "10 offer ann Ash", "25 accept ann Ash"]
   expect verdicts(lines, 15) == ["ann +10: 1 alone, 0 shared", "ann pushed_late"]
   expect verdicts(lines, 14) == ["ann late"]
