@@ -40,13 +40,13 @@ pub spec fn Replay.places_freed(self, move: OfferId, history: History) -> Int {
     + @absorbed.count(id => history.leavings.get(id)?.move == move)
 }
 
-// A waiting offer is out, but has no vacancy behind it.
-type Status = not_made | waiting | holding(number: Size) | over
+// An unbacked offer is out, but has no vacancy behind it.
+type Status = not_made | unbacked | holding(number: Size) | over
 
 // One grade's offers, and its children who have moved but withdraw on a later day. Each of these
 // may hold some that have moved on.
 type Desk {
-  waiting: Heap<OfferId> = Heap(),
+  unbacked: Heap<OfferId> = Heap(),
   holders: List<OfferId> = [],
   lingerers: Heap<LeavingId> = Heap(),
 }
@@ -65,7 +65,7 @@ type Ledger {
   is_gone: List<Bool>,                       // by leaving
   frees: Map<OfferId, LeavingId>,            // the old place that a move gives up
   ends_in: Map<OfferId, LeavingId> = Map(),  // how the child leaves the new place
-  changed: Deque<GradeId> = Deque(),         // where a waiting offer may now find a vacancy
+  changed: Deque<GradeId> = Deque(),         // where an unbacked offer may now find a vacancy
   to_review: Deque<GradeId> = Deque(),       // where one may now need a lingerer's place
   replay: Replay = Replay {},
 }
@@ -103,7 +103,7 @@ fn index_by_move(history: History) -> Map<OfferId, LeavingId> {
 
 // Within a day, capacity changes first, and places come free before they're offered.
 type Entry =
-  | capacity(CapacityChange)
+  | added_places(CapacityChange)
   | cuts(List<CapacityChange>)  // all of one grade's, so that its vacancies are searched once
   | leaving(LeavingId)
   | answer(OfferId)
@@ -117,7 +117,7 @@ fn agenda(history: History, changes: [CapacityChange]) -> List<(Date, Entry)> {
   var entries = List<(Date, Entry)>()
   in_order = records.in_order(changes)
   for added in in_order.filter(it => not it.is_cut()) {
-    entries.push((added.date, :capacity(added)))
+    entries.push((added.date, :added_places(added)))
   }
 
   for cuts in in_order.filter(it => it.is_cut()).chunks_by(it => (it.date, it.grade)) {
@@ -266,7 +266,7 @@ fn Ledger.run_day(edit self, entries: [Entry]) {
     }
 
     match entry {
-      :capacity(added) => {
+      :added_places(added) => {
         @to_review.push_back(added.grade)
         if @stocks[added.grade].add_capacity(u32(added.places), @today) {
           @changed.push_back(added.grade)
@@ -278,27 +278,27 @@ fn Ledger.run_day(edit self, entries: [Entry]) {
         answered.push(id)
         @answer(id)
       }
-      :offer(id) => if @statuses[id] == :not_made { @wait(id) }
+      :offer(id) => if @statuses[id] == :not_made { @queue(id) }
     }
   }
 
-  @serve_waiting_offers()
-  stuck = answered.filter(id => @statuses[id] == :waiting and @is_move(id))
-  var expected = @leavers_among(stuck)
+  @serve_unbacked_offers()
+  unplaced = answered.filter(id => @statuses[id] == :unbacked and @is_move(id))
+  var expected = @leavers_among(unplaced)
   @reclaim_places(edit expected)
-  if not stuck.is_empty() {
-    put_off = @settle_swaps(stuck, may_put_off: true)
+  if not unplaced.is_empty() {
+    put_off = @settle_swaps(unplaced, may_put_off: true)
     @reclaim_places(edit expected)
     if not put_off.is_empty() {
       _ = @settle_swaps(put_off, may_put_off: false)
       @reclaim_places(edit expected)
     }
 
-    @force_in(stuck, edit expected)
+    @force_in(unplaced, edit expected)
   }
 
   for entry in entries {
-    if entry is :offer(id) and @statuses[id] == :waiting { @note_empty_promise(id) }
+    if entry is :offer(id) and @statuses[id] == :unbacked { @note_empty_promise(id) }
   }
 
   // What's left was made and turned down today, with no vacancy behind it.
@@ -310,7 +310,7 @@ fn Ledger.run_day(edit self, entries: [Entry]) {
   }
 }
 
-// An offer whose place is closed stays out, and waits for another.
+// An offer whose place is closed stays out, and queues for another.
 fn Ledger.cut(edit self, cuts: [CapacityChange]) {
   claim @has_moved_on(old @statuses)
 
@@ -327,7 +327,7 @@ fn Ledger.cut(edit self, cuts: [CapacityChange]) {
 
   for id in @stocks[grade].cut(places, @today) {
     :holding(_) = @statuses[id] else panic("the offer held that place")
-    @wait(id)
+    @queue(id)
   }
 }
 
@@ -399,43 +399,44 @@ fn rank(history: History, id: OfferId) -> (Date, Date, Bool, Bool, OfferId) {
   (offer.made, offer.ended, offer.outcome == :unanswered, offer.outcome == :accepted, id)
 }
 
-fn Ledger.wait(edit self, id: OfferId) {
+// Puts an offer in line for its grade's next free vacancy.
+fn Ledger.queue(edit self, id: OfferId) {
   proved require id < @statuses.size and @statuses[id] != :over
   claim @has_moved_on(old @statuses)
 
   history = @history
   grade = history.offers[id].grade
-  @statuses[id] = :waiting
-  @desks[grade].waiting.push(id, (a, b) => comes_first(history, a, b))
+  @statuses[id] = :unbacked
+  @desks[grade].unbacked.push(id, (a, b) => comes_first(history, a, b))
   @changed.push_back(grade)
   @to_review.push_back(grade)
 }
 
 // A move that's accepted today may free a place for another, so a whole chain can pass in a day.
-fn Ledger.serve_waiting_offers(edit self) {
+fn Ledger.serve_unbacked_offers(edit self) {
   claim @has_moved_on(old @statuses)
 
   history = @history
   while @changed.pop_front() is some(grade) {
     invariant @has_moved_on(old @statuses)
 
-    while copy @desks[grade].waiting.peek() is some(id) {
+    while copy @desks[grade].unbacked.peek() is some(id) {
       invariant @has_moved_on(old @statuses)
 
-      number = if @statuses[id] == :waiting {
+      number = if @statuses[id] == :unbacked {
         some(@stocks[grade].reserve() else break)
       } else {
         none
       }
 
-      @desks[grade].waiting.pop((a, b) => comes_first(history, a, b))
+      @desks[grade].unbacked.pop((a, b) => comes_first(history, a, b))
       if number is some(reserved) { @hold(id, reserved, @today) }
     }
   }
 }
 
 fn Ledger.hold(edit self, id: OfferId, number: Size, since: Date) {
-  proved require id < @statuses.size and @statuses[id] == :waiting
+  proved require id < @statuses.size and @statuses[id] == :unbacked
   claim @has_moved_on(old @statuses)
   claim if @is_due(id) { @statuses[id] == :over }
 
@@ -446,7 +447,7 @@ fn Ledger.hold(edit self, id: OfferId, number: Size, since: Date) {
   if offer.ended == @today and offer.outcome != :unanswered { @answer(id) }
 }
 
-// Carries out today's answer, except that an acceptance goes on waiting if it has no vacancy yet.
+// Carries out today's answer, except that an acceptance stays unbacked if it has no vacancy yet.
 fn Ledger.answer(edit self, id: OfferId) {
   claim @has_moved_on(old @statuses)
   claim if succeeds { @statuses[id] is not :holding(_) }
@@ -463,12 +464,12 @@ fn Ledger.answer(edit self, id: OfferId) {
       @statuses[id] = :over
       @changed.push_back(grade)
     }
-    :waiting => if not @is_move(id) { @statuses[id] = :over }
+    :unbacked => if not @is_move(id) { @statuses[id] = :over }
     :not_made | :over => {}
   }
 }
 
-// Carries out today's leavings that were waiting for this move.
+// Carries out today's leavings that had to follow this move.
 fn Ledger.leave_after(edit self, id: OfferId) {
   if copy @frees.get(id) is some(leaving) { @leave_if_due(leaving) }
   if copy @ends_in.get(id) is some(leaving) { @leave_if_due(leaving) }
@@ -478,12 +479,15 @@ fn leaves_first(history: History, a: LeavingId, b: LeavingId) -> Bool {
   turn_to_leave(history, a) < turn_to_leave(history, b)
 }
 
-// Movers who leave on the day that they accept come first. The rest go by when they accepted, then
-// by when they withdraw and by name, which is the order of the leavings.
-fn turn_to_leave(history: History, id: LeavingId) -> (Bool, Date, LeavingId) {
+// Movers who leave on the day that they accept come first, in the order of their offers. The rest
+// go by when they accepted, then by when they withdraw and by name, which is the order of the
+// leavings.
+fn turn_to_leave(history: History, id: LeavingId) -> (Bool, Date, Size) {
   leaving = history.leavings[id]
-  accepted = history.offers[leaving.move else panic("the child is a mover")].ended
-  if leaving.date == accepted { (false, accepted, 0) } else { (true, accepted, id) }
+  move = leaving.move else panic("the child is a mover")
+  accepted = history.offers[move].ended
+  lingers = leaving.date != accepted
+  (lingers, accepted, if lingers { id } else { move })
 }
 
 // Those of today's moves that may free a place today, once they have one themselves.
@@ -524,8 +528,8 @@ fn Ledger.needed_lingerer(edit self, grade: GradeId) -> LeavingId? {
 
   history = @history
   if @desks[grade].lingerers.is_empty() or @is_overfull(grade) { return none }
-  while @statuses[try @desks[grade].waiting.peek()] != :waiting {
-    @desks[grade].waiting.pop((a, b) => comes_first(history, a, b))
+  while @statuses[try @desks[grade].unbacked.peek()] != :unbacked {
+    @desks[grade].unbacked.pop((a, b) => comes_first(history, a, b))
   }
 
   loop {
@@ -545,24 +549,24 @@ fn Ledger.reclaim(edit self, id: LeavingId) {
   @replay.reclaimed[id] = @today
   @leave(id)
   @to_review.push_back(@history.leavings[id].grade)
-  @serve_waiting_offers()
+  @serve_unbacked_offers()
 }
 
 // Today's acceptances that have no vacancy may be taking each other's places. Returns those that
 // are put off, since the other swaps may show that a lingerer's place is due to them.
-fn Ledger.settle_swaps(edit self, stuck: [OfferId], may_put_off: Bool) -> List<OfferId> {
-  proved require every id in stuck { id < @statuses.size and @is_move(id) }
+fn Ledger.settle_swaps(edit self, unplaced: [OfferId], may_put_off: Bool) -> List<OfferId> {
+  proved require every id in unplaced { id < @statuses.size and @is_move(id) }
   claim @has_moved_on(old @statuses)
   claim if succeeds {
-    every id in result { stuck.has(id) }
+    every id in result { unplaced.has(id) }
   }
 
   var put_off = List<OfferId>()
   statuses = @statuses
   @finder.advance(@today, id => statuses[id] == :over)
   has_free = @stocks.map(it => it.pool.has_free_place())
-  for id in stuck {
-    if @statuses[id] != :waiting { continue }
+  for id in unplaced {
+    if @statuses[id] != :unbacked { continue }
     leaving = @history.leavings[@frees.get(id) else continue]
     if not @is_over(leaving.arrival) { continue }
 
@@ -588,7 +592,7 @@ fn Ledger.settle_swaps(edit self, stuck: [OfferId], may_put_off: Bool) -> List<O
     if moves.any(move => @ends_in.has(move)) { @finder.forget_dead_ends() }
   }
 
-  @serve_waiting_offers()
+  @serve_unbacked_offers()
   put_off
 }
 
@@ -605,7 +609,7 @@ fn Ledger.passes_over_lingerer(edit self, moves: [OfferId]) -> Bool {
 // A child who has a vacancy on offer fills that, and so can one whose new grade has a place free
 // for a later offer. Nobody can trade a place before they have it.
 fn can_swap(transfer: Transfer, statuses: [Status], has_free_place: [Bool]) -> Bool {
-  statuses[transfer.move] is :not_made | :waiting
+  statuses[transfer.move] is :not_made | :unbacked
     and not has_free_place[transfer.to]
     and (transfer.arrival.map(id => statuses[id] == :over) else true)
 }
@@ -648,25 +652,25 @@ fn Ledger.swap(edit self, moves: [OfferId]) {
 
 // Finds places for today's acceptances that have no vacancy. A move out of a grade goes before a
 // move into it, since that may be all that the second one needs.
-fn Ledger.force_in(edit self, stuck: [OfferId], edit expected: Leavers) {
-  proved require every id in stuck { id < @statuses.size and @is_move(id) }
-  proved require every id in stuck { @is_due(id) and @statuses[id] is :waiting | :over }
+fn Ledger.force_in(edit self, unplaced: [OfferId], edit expected: Leavers) {
+  proved require every id in unplaced { id < @statuses.size and @is_move(id) }
+  proved require every id in unplaced { @is_due(id) and @statuses[id] is :unbacked | :over }
   claim @has_moved_on(old @statuses)
   claim if succeeds {
-    every id in stuck { @statuses[id] == :over }
+    every id in unplaced { @statuses[id] == :over }
   }
 
-  var leavers = @leavers_among(stuck), pending = stuck.reversed()
+  var leavers = @leavers_among(unplaced), pending = unplaced.reversed()
   while pending.pop() is some(id) {
     invariant every _, ids in leavers {
-      every leaver in ids { stuck.has(leaver) }
+      every leaver in ids { unplaced.has(leaver) }
     }
 
-    invariant every each_id in pending { stuck.has(each_id) }
+    invariant every each_id in pending { unplaced.has(each_id) }
     invariant @has_moved_on(old @statuses)
-    invariant every each_id in stuck { @statuses[each_id] == :over or pending.has(each_id) }
+    invariant every each_id in unplaced { @statuses[each_id] == :over or pending.has(each_id) }
 
-    if @statuses[id] != :waiting { continue }
+    if @statuses[id] != :unbacked { continue }
     grade = @history.offers[id].grade
     if leavers.get_or_insert(grade, []).pop() is some(leaver) {
       pending.push(id)
@@ -678,7 +682,7 @@ fn Ledger.force_in(edit self, stuck: [OfferId], edit expected: Leavers) {
       @reclaim(lingerer)
     } else {
       @force_one_in(id)
-      @serve_waiting_offers()
+      @serve_unbacked_offers()
     }
 
     @reclaim_places(edit expected)
@@ -687,7 +691,7 @@ fn Ledger.force_in(edit self, stuck: [OfferId], edit expected: Leavers) {
 
 // The first child to accept gets the place, even if it's on offer to another.
 fn Ledger.force_one_in(edit self, id: OfferId) {
-  proved require id < @statuses.size and @statuses[id] == :waiting and @is_move(id)
+  proved require id < @statuses.size and @statuses[id] == :unbacked and @is_move(id)
   proved require @is_due(id)
   claim @has_moved_on(old @statuses)
   claim if succeeds { @statuses[id] == :over }
@@ -704,6 +708,6 @@ fn Ledger.force_one_in(edit self, id: OfferId) {
   rival = @latest_holder(grade) else panic("a vacancy that isn't free is on offer")
   :holding(number) = @statuses[rival] else panic("the rival holds it")
   since = @stocks[grade].overtake(number, @history.offers[id].made)
-  @wait(rival)
+  @queue(rival)
   @hold(id, number, since)
 }
