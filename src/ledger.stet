@@ -67,6 +67,7 @@ type Ledger {
   ends_in: Map<OfferId, LeavingId> = Map(),  // how the child leaves the new place
   changed: Deque<GradeId> = Deque(),         // where an unbacked offer may now find a vacancy
   to_review: Deque<GradeId> = Deque(),       // where one may now need a lingerer's place
+  expected: Leavers = Map(),                 // today's unplaced moves that may yet free a place
   replay: Replay = Replay {},
 }
   claim @statuses.size == @history.offers.size and identical(@finder.history, @history)
@@ -242,6 +243,8 @@ pub fn replay(
   result
 }
 
+// Finds a place for each of the day's offers, trying the plainest explanation first. An acceptance
+// is unplaced until one of them fits, and the last always does.
 fn Ledger.run_day(edit self, entries: [Entry]) {
   proved require every entry in entries { is_dated(entry, @today, @history) }
   claim @has_moved_on(old @statuses)
@@ -252,6 +255,43 @@ fn Ledger.run_day(edit self, entries: [Entry]) {
         @statuses[id] != :not_made
           and (not @is_move(id) or not entries.has(:answer(id)) or @statuses[id] == :over)
       }
+    }
+  }
+
+  // 1. The vacancies that the records themselves show.
+  answered = @enter(entries)
+  @serve_unbacked_offers()
+
+  // 2. The places of movers who withdraw later. These are real vacancies, so they come before
+  // swaps.
+  unplaced = answered.filter(id => @statuses[id] == :unbacked and @is_move(id))
+  @expected = @leavers_among(unplaced)
+  @reclaim_places()
+
+  // 3. Swaps. One that might have had a lingerer's place is put off until the others are settled,
+  // since only then is it known whether an expected move frees a place first.
+  put_off = @settle_clear_swaps(unplaced)
+  @settle_put_off_swaps(put_off)
+
+  // 4. Another offer's place, or one over capacity. Doing this any sooner would break up the swaps.
+  @force_in(unplaced)
+
+  @close_day(entries, answered)
+}
+
+// Applies each entry, and returns the offers that are answered today.
+fn Ledger.enter(edit self, entries: [Entry]) -> List<OfferId> {
+  proved require every entry in entries { is_dated(entry, @today, @history) }
+  claim @has_moved_on(old @statuses)
+  claim if succeeds {
+    every id in result { entries.has(:answer(id)) }
+  }
+
+  claim if succeeds {
+    every id, status in @statuses {
+      (not entries.has(:offer(id)) or status != :not_made)
+        and (not entries.has(:answer(id))
+          or (result.has(id) and (not @is_move(id) or status is not :holding(_))))
     }
   }
 
@@ -282,29 +322,19 @@ fn Ledger.run_day(edit self, entries: [Entry]) {
     }
   }
 
-  @serve_unbacked_offers()
-  unplaced = answered.filter(id => @statuses[id] == :unbacked and @is_move(id))
-  var expected = @leavers_among(unplaced)
-  @reclaim_places(edit expected)
-  if not unplaced.is_empty() {
-    put_off = @settle_swaps(unplaced, may_put_off: true)
-    @reclaim_places(edit expected)
-    if not put_off.is_empty() {
-      _ = @settle_swaps(put_off, may_put_off: false)
-      @reclaim_places(edit expected)
-    }
+  answered
+}
 
-    @force_in(unplaced, edit expected)
-  }
+// Notes today's offers that got no place, and ends those that were also turned down today.
+fn Ledger.close_day(edit self, entries: [Entry], answered: [OfferId]) {
+  claim @has_moved_on(old @statuses)
 
   for entry in entries {
     if entry is :offer(id) and @statuses[id] == :unbacked { @note_empty_promise(id) }
   }
 
-  // What's left was made and turned down today, with no vacancy behind it.
-  spec settled = @statuses
   for id in answered {
-    invariant @has_moved_on(settled)
+    invariant @has_moved_on(old @statuses)
 
     @answer(id)
   }
@@ -509,13 +539,13 @@ fn Ledger.leavers_among(self, moves: [OfferId]) -> Leavers {
 }
 
 // A school that offers a place that it doesn't have must know that a lingerer has gone. But a grade
-// first waits for any move that's still `expected` today, and whose turn to leave comes sooner.
-fn Ledger.reclaim_places(edit self, edit expected: Leavers) {
+// first waits for any move that's still expected today, and whose turn to leave comes sooner.
+fn Ledger.reclaim_places(edit self) {
   claim @has_moved_on(old @statuses)
 
   while @to_review.pop_front() is some(grade) {
     lingerer = @needed_lingerer(grade) else continue
-    edit moves = expected.get_or_insert(grade, [])
+    edit moves = @expected.get_or_insert(grade, [])
     while copy moves.last() is some(move) and @statuses[move] == :over { moves.pop() }
     if moves.last() is some(move) and leaves_first(@history, @frees[move], lingerer) { continue }
     @reclaim(lingerer)
@@ -552,48 +582,73 @@ fn Ledger.reclaim(edit self, id: LeavingId) {
   @serve_unbacked_offers()
 }
 
-// Today's acceptances that have no vacancy may be taking each other's places. Returns those that
-// are put off, since the other swaps may show that a lingerer's place is due to them.
-fn Ledger.settle_swaps(edit self, unplaced: [OfferId], may_put_off: Bool) -> List<OfferId> {
+// A swap or a forced move can free places, and leave a grade with one less move to expect. So after
+// either, the first two steps of `run_day` get another turn.
+fn Ledger.pass_on_places(edit self) {
+  claim @has_moved_on(old @statuses)
+
+  @serve_unbacked_offers()
+  @reclaim_places()
+}
+
+// Carries out the swaps that pass over no lingerer, and returns the first move of each other one.
+fn Ledger.settle_clear_swaps(edit self, unplaced: [OfferId]) -> List<OfferId> {
   proved require every id in unplaced { id < @statuses.size and @is_move(id) }
   claim @has_moved_on(old @statuses)
   claim if succeeds {
     every id in result { unplaced.has(id) }
   }
 
+  if unplaced.is_empty() { return [] }
+
   var put_off = List<OfferId>()
-  statuses = @statuses
-  @finder.advance(@today, id => statuses[id] == :over)
-  has_free = @stocks.map(it => it.pool.has_free_place())
+  has_free_place = @start_searches()
   for id in unplaced {
-    if @statuses[id] != :unbacked { continue }
-    leaving = @history.leavings[@frees.get(id) else continue]
-    if not @is_over(leaving.arrival) { continue }
-
-    now = @statuses
-    rest = @finder.find_loop(
-      id,
-      leaving.grade,
-      transfer => can_swap(transfer, now, has_free),
-    ) else {
-      @finder.note_dead_end(id, leaving.grade, transfer => can_swap(transfer, now, has_free))
-      continue
-    }
-
-    moves = [id] + rest.map(transfer => transfer.move)
-    if may_put_off and @passes_over_lingerer(moves) {
-      put_off.push(id)
-      continue
-    }
-
-    @swap(moves)
-
-    // A child who has just got a place can now trade it.
-    if moves.any(move => @ends_in.has(move)) { @finder.forget_dead_ends() }
+    moves = @find_swap(id, has_free_place) else continue
+    if @passes_over_lingerer(moves) { put_off.push(id) } else { @swap(moves) }
   }
 
-  @serve_unbacked_offers()
+  @pass_on_places()
   put_off
+}
+
+// Any of these that no lingerer's place has gone to by now is a swap after all.
+fn Ledger.settle_put_off_swaps(edit self, put_off: [OfferId]) {
+  proved require every id in put_off { id < @statuses.size and @is_move(id) }
+  claim @has_moved_on(old @statuses)
+
+  if put_off.is_empty() { return }
+  has_free_place = @start_searches()
+  for id in put_off {
+    if @find_swap(id, has_free_place) is some(moves) { @swap(moves) }
+  }
+
+  @pass_on_places()
+}
+
+// Readies the finder for a round of searches, and returns whether each grade has a free place.
+fn Ledger.start_searches(edit self) -> List<Bool> {
+  statuses = @statuses
+  @finder.advance(@today, id => statuses[id] == :over)
+  @stocks.map(it => it.pool.has_free_place())
+}
+
+// The moves of the shortest swap that begins with this one, if it's still unplaced.
+fn Ledger.find_swap(edit self, id: OfferId, has_free_place: [Bool]) -> List<OfferId>? {
+  proved require id < @statuses.size and @is_move(id)
+  claim if result is some(moves) { @may_swap(moves) }
+
+  if @statuses[id] != :unbacked { return none }
+  leaving = @history.leavings[try @frees.get(id)]
+  if not @is_over(leaving.arrival) { return none }
+
+  now = @statuses
+  rest = @finder.find_loop(id, leaving.grade, it => can_swap(it, now, has_free_place)) else {
+    @finder.note_dead_end(id, leaving.grade, it => can_swap(it, now, has_free_place))
+    return none
+  }
+
+  [id] + rest.map(transfer => transfer.move)
 }
 
 // Whether a swap trades a place that isn't left today, in a grade that could reclaim another.
@@ -616,13 +671,7 @@ fn can_swap(transfer: Transfer, statuses: [Status], has_free_place: [Bool]) -> B
 
 // Each grade in the loop loses one child and gains one, so its pool doesn't hear of either.
 fn Ledger.swap(edit self, moves: [OfferId]) {
-  proved require every at, id in moves {
-    id < @statuses.size
-      and @is_move(id)
-      and @statuses[id] != :over
-      and every earlier in 0..at { moves[earlier] != id }
-  }
-
+  proved require @may_swap(moves)
   claim @has_moved_on(old @statuses)
 
   for id in moves {
@@ -648,11 +697,14 @@ fn Ledger.swap(edit self, moves: [OfferId]) {
 
   @replay.swaps.push(moves)
   for id in moves { @leave_after(id) }
+
+  // A child who has just got a place can now trade it.
+  if moves.any(move => @ends_in.has(move)) { @finder.forget_dead_ends() }
 }
 
 // Finds places for today's acceptances that have no vacancy. A move out of a grade goes before a
 // move into it, since that may be all that the second one needs.
-fn Ledger.force_in(edit self, unplaced: [OfferId], edit expected: Leavers) {
+fn Ledger.force_in(edit self, unplaced: [OfferId]) {
   proved require every id in unplaced { id < @statuses.size and @is_move(id) }
   proved require every id in unplaced { @is_due(id) and @statuses[id] is :unbacked | :over }
   claim @has_moved_on(old @statuses)
@@ -660,9 +712,11 @@ fn Ledger.force_in(edit self, unplaced: [OfferId], edit expected: Leavers) {
     every id in unplaced { @statuses[id] == :over }
   }
 
-  var leavers = @leavers_among(unplaced), pending = unplaced.reversed()
+  // This isn't `@expected`. A move leaves this list once it's tried, which ends any loop, but is
+  // expected until it has a place. And a child who has arrived since then may now be a leaver.
+  var untried = @leavers_among(unplaced), pending = unplaced.reversed()
   while pending.pop() is some(id) {
-    invariant every _, ids in leavers {
+    invariant every _, ids in untried {
       every leaver in ids { unplaced.has(leaver) }
     }
 
@@ -672,7 +726,7 @@ fn Ledger.force_in(edit self, unplaced: [OfferId], edit expected: Leavers) {
 
     if @statuses[id] != :unbacked { continue }
     grade = @history.offers[id].grade
-    if leavers.get_or_insert(grade, []).pop() is some(leaver) {
+    if untried.get_or_insert(grade, []).pop() is some(leaver) {
       pending.push(id)
       leaves_today = @history.leavings[@frees[leaver]].date == @today
       if leaves_today or not @is_overfull(grade) { pending.push(leaver) }
@@ -682,10 +736,9 @@ fn Ledger.force_in(edit self, unplaced: [OfferId], edit expected: Leavers) {
       @reclaim(lingerer)
     } else {
       @force_one_in(id)
-      @serve_unbacked_offers()
     }
 
-    @reclaim_places(edit expected)
+    @pass_on_places()
   }
 }
 

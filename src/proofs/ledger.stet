@@ -27,6 +27,16 @@ spec fn Ledger.may_leave(self, id: LeavingId) -> Bool {
     }
 }
 
+// Whether these are different moves, and none has been carried out.
+spec fn Ledger.may_swap(self, moves: [OfferId]) -> Bool {
+  every at, id in moves {
+    id < @statuses.size
+      and @is_move(id)
+      and @statuses[id] != :over
+      and every earlier in 0..at { moves[earlier] != id }
+  }
+}
+
 // No offer has gone back to how it was, and no move that's due has been left holding its place.
 spec fn Ledger.has_moved_on(self, before: [Status]) -> Bool {
   before.size == @statuses.size and every id, was in before {
