@@ -4,7 +4,8 @@
 import time { DayNumber }
 
 // One offer in a chain: the day that it ended, and how much longer it took than it should have.
-// Of the days that earlier offers could have saved, no more than `limit` carry on to it.
+// Of the days that earlier offers could have saved, no more than `limit` carry on to it. That
+// comes from `carry.Limit`.
 pub data Link { ended: DayNumber, days_over: u32, is_move: Bool, limit: u32? }
 
 // Making an offer and answering it each have their own allowance.
@@ -50,7 +51,8 @@ spec fn saved_alone(links: [Link], slow: Int, at: Int) -> Int {
   }
 }
 
-fn Link.cut(self, days: Int) -> Int { min(days, Int(@limit else return days)) }
+// How many of the days that earlier offers could have saved carry on to this one.
+fn Link.carry(self, days: Int) -> Int { min(days, Int(@limit else return days)) }
 
 // What made a move late: one slow offer that was enough by itself, or only several together.
 pub type Push = not_pushed | by_one | by_several
@@ -76,8 +78,8 @@ pub fn find_pushes(links: [Link], opening_day: DayNumber) -> List<Push> {
     invariant longest == 0 or any i in 0..done { saved_alone(links, i, done - 1) == longest }
     invariant total == saved_together(links[..done]) and total >= longest
 
-    total = link.cut(total) + link.days_over
-    longest = max(link.cut(longest), Int(link.days_over))
+    total = link.carry(total) + link.days_over
+    longest = max(link.carry(longest), Int(link.days_over))
     days_late = link.ended - opening_day
     pushes.push(
       if not link.is_move or days_late <= 0 or days_late > total {
@@ -119,7 +121,7 @@ pub fn share_of(links: [Link], pushes: [Push], slow: Size, opening_day: DayNumbe
       .count(i => pushes[i] == :by_several and saved_alone(links, slow, i) > 0)
 
     link = links[at]
-    if at > slow { days = link.cut(days) }
+    if at > slow { days = link.carry(days) }
     if link.is_move and opening_day < link.ended <= opening_day + days { share.alone += 1 }
     if pushes[at] == :by_several and days > 0 { share.with_others += 1 }
   }

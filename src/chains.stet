@@ -3,6 +3,7 @@
 import json { Json }
 import time { Date }
 import ./blame
+import ./carry
 import ./days
 import ./district { District, GradeId }
 import ./history { History, Leaving, Offer, OfferId }
@@ -32,20 +33,13 @@ pub data Attempt {
   days_out: Int,
   days_over: Int,  // An offer is slow if this isn't 0.
   asked: Date?,
-
-  // With waiting lists, these limit the days that earlier offers could have saved.
-  unwanted_days_before: Int = 0,
-  days_waited: u32? = none,  // by the child, when the place came free for this offer
-
-  // This limits them at a place's first offer, with or without lists: the days from when its grade
-  // last stopped being overfull until the place opened.
-  days_since_overfull: u32? = none,
+  limit: carry.Limit = carry.Limit {},  // on the days that earlier offers could have saved
 }
-  where days_waited is none
-    or days_over + (days_waited else 0) <= time.days_between(asked else made, until)
+  where limit.days_waited is none
+    or days_over + (limit.days_waited else 0) <= time.days_between(asked else made, until)
 
 pub Attempt is Json {
-  skip unwanted_days_before, days_waited, days_since_overfull
+  skip limit
   writes_null = true
 }
 
@@ -286,10 +280,10 @@ fn Linker.step(self, vacancy: Vacancy) -> Step {
     days_free = time.days_between(free_since, offer.since)
     days_asked = time.days_between(offer.asked else offer.made, offer.since)
     if @lists is none {
-      offer.idle_days_before == days_free and offer.days_waited is none
+      offer.idle_days_before == days_free and offer.limit.days_waited is none
     } else {
       offer.idle_days_before == min(days_free, days_asked)
-        and offer.days_waited is some(waited)
+        and offer.limit.days_waited is some(waited)
         and waited == max(days_asked - days_free, 0)
     }
   }
@@ -326,11 +320,8 @@ fn Linker.step(self, vacancy: Vacancy) -> Step {
     invariant offers.sum(offer => offer.days_out)
       == spans[..at].sum(span => span.until - span.since)
 
-    offers.push(@attempt(hold, wait.shares[at]))
-  }
-
-  if vacancy.overfull_until is some(date) and edit offers.first() is some(first) {
-    first.days_since_overfull = u32(time.days_between(date, vacancy.opened))
+    days_since_overfull = if at == 0 { vacancy.days_since_overfull() } else { none }
+    offers.push(@attempt(hold, wait.shares[at], days_since_overfull))
   }
 
   Step {
@@ -359,7 +350,11 @@ fn Linker.step_over_capacity(self, id: OfferId) -> Step {
   claim result.opened == @history.offers[id].made and result.move?.id == id
   claim result.idle_days == 0 and result.unwanted_days == 0 and result.offers.size == 1
   claim result.offer_days == time.days_between(result.opened, @history.offers[id].ended)
+  claim result.freed_by is none
 
+  // There was no vacancy, so this one is made up for `step`, and nothing else sees it. Any cause
+  // but a move would do, since `step` asks only which move freed the place. It's `chains` that
+  // gives the chain its real cause.
   Offer { grade, made, ended, .. } = @history.offers[id]
   holds: List<Hold> = [Hold { offer: id, since: made, until: ended }]
   @step(Vacancy { grade, opened: made, cause: :added_capacity, holds, filled_by: id })
@@ -372,10 +367,10 @@ pub fn Linker.attempt_in_swap(self, id: OfferId) -> Attempt {
 
   Offer { made, ended, .. } = @history.offers[id]
   share = days.Share { idle: 0, on_offer: time.days_between(made, ended) }
-  @attempt(Hold { offer: id, since: made, until: ended }, share)
+  @attempt(Hold { offer: id, since: made, until: ended }, share, days_since_overfull: none)
 }
 
-fn Linker.attempt(self, hold: Hold, share: days.Share) -> Attempt {
+fn Linker.attempt(self, hold: Hold, share: days.Share, days_since_overfull: u32?) -> Attempt {
   offer = @history.offers[hold.offer]
   outcome: Outcome = match offer.outcome {
     _ if hold.was_overtaken => :overtaken
@@ -401,7 +396,10 @@ fn Linker.attempt(self, hold: Hold, share: days.Share) -> Attempt {
     days_out: share.on_offer,
     days_over: blame.days_over(days_to_offer, share.on_offer, @calendar.slow_after),
     asked,
-    unwanted_days_before: hold.unwanted_before,
-    days_waited: days_asked.map(count => u32(count - days_to_offer)),
+    limit: carry.Limit {
+      was_unwanted: hold.unwanted_before > 0,
+      days_waited: days_asked.map(count => u32(count - days_to_offer)),
+      days_since_overfull,
+    },
   }
 }

@@ -37,24 +37,12 @@ pub fn find(
 
 fn link_of(offer: Attempt) -> Link {
   is_move = offer.outcome == :accepted
-  by_lists: u32? = if offer.unwanted_days_before > 0 {
-    0
-  } else if is_move {
-    offer.days_waited
-  } else {
-    none
-  }
-
   Link {
     ended: offer.until.day_number(),
     days_over: u32(offer.days_over),
     is_move,
-    limit: tighter(by_lists, offer.days_since_overfull),
+    limit: offer.limit.days(is_move),
   }
-}
-
-fn tighter(a: u32?, b: u32?) -> u32? {
-  if (a, b) is (some(x), some(y)) { min(x, y) } else { a else b }
 }
 
 spec fn links_of(steps: [Step]) -> List<Link> { steps.flat_map(step => step.offers.map(link_of)) }
@@ -79,7 +67,7 @@ fn find_in(edit chain: Chain, number: Int, opening_day: Date) -> List<SlowOffer>
   // With waiting lists, a move that was first requested after opening day is never pushed.
   claim every at, step in old chain.steps {
     if step.offers.last() is some(offer)
-        and offer.days_waited is not none
+        and offer.limit.days_waited is not none
         and (offer.asked else offer.made).day_number() > opening_day.day_number() {
       chain.steps[at].move?.timing == step.move?.timing
     }

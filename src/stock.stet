@@ -33,13 +33,18 @@ pub data Vacancy {
 
 pub fn Vacancy.is_open(self) -> Bool { @filled_by is none and @closed is none }
 
+// The days from when its grade last stopped being overfull until it opened.
+pub fn Vacancy.days_since_overfull(self) -> u32? {
+  u32(time.days_between(try @overfull_until, @opened))
+}
+
 pub type Stock {
   grade: GradeId,
   pub readonly pool: Pool,
   pub readonly offered: List<Vacancy> = [],  // by their numbers in the pool
   pub readonly never_offered: Deque<Vacancy> = Deque(),
   closed_unoffered: List<Vacancy> = [],  // in the order in which they closed
-  today: Date,
+  last_changed: Date,  // the day of the latest change that `note_if_overfull` was called for
   pub readonly overfull_until: Date? = none,  // the day after the last one that it ended overfull
 }
   claim @offered.size == @pool.states.size and every number, vacancy in @offered {
@@ -80,14 +85,15 @@ pub fn Stock.new(id: GradeId, grade: Grade, today: Date) -> Stock {
     never_offered.push_back(Vacancy { grade: id, opened: today, cause: :empty_at_start, places })
   }
 
-  Stock { grade: id, pool, never_offered, today }
+  Stock { grade: id, pool, never_offered, last_changed: today }
 }
 
-// It has to be called before any change that can make the grade overfull, or stop it being so. At
-// the day's first such change, the grade is as it was the evening before.
-fn Stock.catch_up(edit self, today: Date) {
-  if @today < today and @pool.is_overfull() { @overfull_until = today }
-  @today = today
+// Records that the grade was overfull until today, if it ended yesterday so. It has to be called
+// before any change that can make the grade overfull, or stop it being so. At the day's first such
+// change, the grade is still as it was the evening before.
+fn Stock.note_if_overfull(edit self, today: Date) {
+  if @last_changed < today and @pool.is_overfull() { @overfull_until = today }
+  @last_changed = today
 }
 
 // Returns whether any vacancy opens.
@@ -96,7 +102,7 @@ pub fn Stock.add_capacity(edit self, added: u32, today: Date) -> Bool {
   claim @offered == old @offered
   claim every move: OfferId { @opens(move) == (old self).opens(move) }
 
-  @catch_up(today)
+  @note_if_overfull(today)
   places = @pool.add_capacity(added)
   if places == 0 { return false }
   @never_offered.push_back(Vacancy { grade: @grade, opened: today, cause: :added_capacity, places })
@@ -109,7 +115,7 @@ pub fn Stock.cut(edit self, places: Int, today: Date) -> List<OfferId> {
   claim every move: OfferId { fills(@offered, move) == fills(old @offered, move) }
   claim every move: OfferId { @opens(move) == (old self).opens(move) }
 
-  @catch_up(today)
+  @note_if_overfull(today)
   closed = @pool.cut(places)
   var left = closed.never_offered
   while left > 0 {
@@ -170,7 +176,7 @@ pub fn Stock.withdraw(edit self, take cause: Cause, today: Date) -> Bool {
     @opens(move) == (old self).opens(move) + if result and old cause == :move(move) { 1 } else { 0 }
   }
 
-  @catch_up(today)
+  @note_if_overfull(today)
   if not @pool.withdraw() { return false }
   @never_offered.push_back(Vacancy {
     grade: @grade,
@@ -252,7 +258,7 @@ pub fn Stock.overfill(edit self, today: Date) {
   claim @offered == old @offered
   claim every move: OfferId { @opens(move) == (old self).opens(move) }
 
-  @catch_up(today)
+  @note_if_overfull(today)
   @pool.overfill()
 }
 

@@ -2,6 +2,7 @@
 // the dates and the unwanted days, and not which offers the program called slow. The caller says
 // when each grade was overfull.
 import time { Date }
+import ./carry
 import ./chains { Attempt, Chain, Move, Place, Step, Swap, Timing }
 import ./report { Report }
 
@@ -55,7 +56,7 @@ fn rerun(turns: [Turn], found: Report, is_hurried: fn(Size) -> Bool) -> Int {
     var start = turn.free_since
     if found.has_lists() {
       asked = turn.offer.asked else turn.offer.made
-      if turn.offer.unwanted_days_before > 0 { day = turn.free_since.day_number() }
+      if turn.offer.limit.was_unwanted { day = turn.free_since.day_number() }
       if turn.offer.outcome == :accepted { day = max(day, Int(min(asked, start).day_number())) }
       start = max(start, asked)
       day += time.days_between(turn.free_since, start)
@@ -147,6 +148,7 @@ fn judge_swap(
     if timing != :pushed_late { continue }
 
     days_out = time.days_between(made, move.accepted)
+    days_waited = u32(time.days_between(asked else made, made))
     offer = Attempt {
       student: move.student,
       made,
@@ -157,11 +159,7 @@ fn judge_swap(
       days_out,
       days_over: days_out - found.slow_after,
       asked,
-      days_waited: if found.has_lists() {
-        u32(time.days_between(asked else made, made))
-      } else {
-        none
-      },
+      limit: carry.Limit { days_waited: if found.has_lists() { days_waited } else { none } },
     }
 
     blames.push(Blame { swap: number, step: at + 1, place: move.to, offer, alone: 1 })
