@@ -313,7 +313,7 @@ fn Linker.step(self, vacancy: Vacancy) -> Step {
     unwanted_before: hold.unwanted_before,
   })
 
-  wait = days.split(vacancy.opened.day_number(), spans, end.day_number(), vacancy.unwanted_after)
+  counted = days.split(vacancy.opened.day_number(), spans, end.day_number(), vacancy.unwanted_after)
 
   var offers = List<Attempt>()
   for at, hold in vacancy.holds {
@@ -321,7 +321,7 @@ fn Linker.step(self, vacancy: Vacancy) -> Step {
       == spans[..at].sum(span => span.until - span.since)
 
     days_since_overfull = if at == 0 { vacancy.days_since_overfull() } else { none }
-    offers.push(@attempt(hold, wait.shares[at], days_since_overfull))
+    offers.push(@attempt(hold, counted.by_offer[at], days_since_overfull))
   }
 
   Step {
@@ -329,9 +329,9 @@ fn Linker.step(self, vacancy: Vacancy) -> Step {
     opened: vacancy.opened,
     freed_by: if vacancy.cause is :move(id) { id } else { none },
     offers,
-    idle_days: wait.idle,
-    unwanted_days: wait.unwanted,
-    offer_days: wait.on_offer,
+    idle_days: counted.idle,
+    unwanted_days: counted.unwanted,
+    offer_days: counted.on_offer,
     held_twice_days: if move?.left is some(left) {
       time.days_between(end, left)
     } else if move?.still_holds is not none {
@@ -366,11 +366,16 @@ pub fn Linker.attempt_in_swap(self, id: OfferId) -> Attempt {
   claim result.days_out == time.days_between(@history.offers[id].made, result.until)
 
   Offer { made, ended, .. } = @history.offers[id]
-  share = days.Share { idle: 0, on_offer: time.days_between(made, ended) }
-  @attempt(Hold { offer: id, since: made, until: ended }, share, days_since_overfull: none)
+  own_days = days.OfferDays { idle: 0, on_offer: time.days_between(made, ended) }
+  @attempt(Hold { offer: id, since: made, until: ended }, own_days, days_since_overfull: none)
 }
 
-fn Linker.attempt(self, hold: Hold, share: days.Share, days_since_overfull: u32?) -> Attempt {
+fn Linker.attempt(
+  self,
+  hold: Hold,
+  own_days: days.OfferDays,
+  days_since_overfull: u32?,
+) -> Attempt {
   offer = @history.offers[hold.offer]
   outcome: Outcome = match offer.outcome {
     _ if hold.was_overtaken => :overtaken
@@ -384,7 +389,7 @@ fn Linker.attempt(self, hold: Hold, share: days.Share, days_since_overfull: u32?
   // An offer with no request counts as asked for on the day that it's made.
   asked: Date? = @lists?.asked.get(hold.offer)
   days_asked = @lists.map(_ => time.days_between(asked else offer.made, hold.since))
-  days_free = share.idle + hold.unwanted_before
+  days_free = own_days.idle + hold.unwanted_before
   days_to_offer = min(days_free, days_asked else days_free)
   Attempt {
     student: offer.student,
@@ -393,8 +398,8 @@ fn Linker.attempt(self, hold: Hold, share: days.Share, days_since_overfull: u32?
     until: hold.until,
     outcome,
     idle_days_before: days_to_offer,
-    days_out: share.on_offer,
-    days_over: blame.days_over(days_to_offer, share.on_offer, @calendar.slow_after),
+    days_out: own_days.on_offer,
+    days_over: blame.days_over(days_to_offer, own_days.on_offer, @calendar.slow_after),
     asked,
     limit: carry.Limit {
       was_unwanted: hold.unwanted_before > 0,

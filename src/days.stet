@@ -5,13 +5,18 @@ import time { DayNumber }
 // `unwanted_before` counts only the days since the offer before it.
 pub data Span { since: DayNumber, until: DayNumber, unwanted_before: Int = 0 }
 
-// One offer's share of the wait: the idle days before it, and the days that it was out.
-pub data Share { idle: Int, on_offer: Int }
+// One offer's part of a place's days: the idle days before it, and the days that it was out.
+pub data OfferDays { idle: Int, on_offer: Int }
 
-pub data Wait { shares: List<Share>, idle: Int, unwanted: Int, on_offer: Int }
+pub data PlaceDays { by_offer: List<OfferDays>, idle: Int, unwanted: Int, on_offer: Int }
 
 // Splits the days from when a place opened until `end`, given its offers one after another.
-pub fn split(opened: DayNumber, spans: [Span], end: DayNumber, unwanted_after: Int = 0) -> Wait {
+pub fn split(
+  opened: DayNumber,
+  spans: [Span],
+  end: DayNumber,
+  unwanted_after: Int = 0,
+) -> PlaceDays {
   require opened <= end
   require every at, span in spans {
     opened <= span.since <= span.until <= end and (at == 0 or spans[at - 1].until <= span.since)
@@ -27,41 +32,51 @@ pub fn split(opened: DayNumber, spans: [Span], end: DayNumber, unwanted_after: I
   claim result.unwanted == spans.sum(span => span.unwanted_before) + unwanted_after
   claim result.on_offer == spans.sum(span => span.until - span.since)
   claim result.idle >= 0 and result.unwanted >= 0 and result.on_offer >= 0
-  claim result.shares.size == spans.size
-  claim every at, share in result.shares {
-    share.on_offer == spans[at].until - spans[at].since
-      and share.idle + spans[at].unwanted_before
+  claim result.by_offer.size == spans.size
+  claim every at, own in result.by_offer {
+    own.on_offer == spans[at].until - spans[at].since
+      and own.idle + spans[at].unwanted_before
         == spans[at].since - (if at == 0 { opened } else { spans[at - 1].until })
   }
 
-  var shares = List<Share>(), idle = 0, unwanted = unwanted_after, on_offer = 0, free_since = opened
+  var by_offer = List<OfferDays>()
+  var idle = 0
+  var unwanted = unwanted_after
+  var on_offer = 0
+  var free_since = opened
   for span in spans {
-    share = Share {
+    own = OfferDays {
       idle: span.since - free_since - span.unwanted_before,
       on_offer: span.until - span.since,
     }
 
-    idle += share.idle
+    idle += own.idle
     unwanted += span.unwanted_before
-    on_offer += share.on_offer
-    shares.push(share)
+    on_offer += own.on_offer
+    by_offer.push(own)
     free_since = span.until
   }
 
-  Wait { shares, idle: idle + (end - free_since - unwanted_after), unwanted, on_offer }
+  PlaceDays { by_offer, idle: idle + (end - free_since - unwanted_after), unwanted, on_offer }
 }
 
 test "the days before, between and after offers are idle" {
-  expect split(10, [], 14) == Wait { shares: [], idle: 4, unwanted: 0, on_offer: 0 }
-  expect split(10, [Span { since: 12, until: 15 }, Span { since: 15, until: 15 }], 20) == Wait {
-    shares: [Share { idle: 2, on_offer: 3 }, Share { idle: 0, on_offer: 0 }],
-    idle: 7,
-    unwanted: 0,
-    on_offer: 3,
-  }
+  expect split(10, [], 14) == PlaceDays { by_offer: [], idle: 4, unwanted: 0, on_offer: 0 }
+  expect split(10, [Span { since: 12, until: 15 }, Span { since: 15, until: 15 }], 20)
+    == PlaceDays {
+      by_offer: [OfferDays { idle: 2, on_offer: 3 }, OfferDays { idle: 0, on_offer: 0 }],
+      idle: 7,
+      unwanted: 0,
+      on_offer: 3,
+    }
 }
 
 test "unwanted days aren't idle" {
   expect split(10, [Span { since: 15, until: 16, unwanted_before: 3 }], 20, unwanted_after: 4)
-    == Wait { shares: [Share { idle: 2, on_offer: 1 }], idle: 2, unwanted: 7, on_offer: 1 }
+    == PlaceDays {
+      by_offer: [OfferDays { idle: 2, on_offer: 1 }],
+      idle: 2,
+      unwanted: 7,
+      on_offer: 1,
+    }
 }
