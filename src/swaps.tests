@@ -94,6 +94,16 @@ test "a place that came from a swap can be traded that day, even after a search 
   ]) == ["swap bo zed", "swap zed al"]
 }
 
+test "a place that came from a swap can be freed that day, before anyone goes over capacity there" {
+  expect groups([
+    "1 accept al Cedar",
+    "1 accept bo Cedar Birch",
+    "1 accept cy Birch Cedar",
+    "1 accept bo Ash Cedar",
+    "2 withdraw bo Cedar",
+  ]) == ["swap bo cy", "over_capacity bo al"]
+}
+
 test "a place that a mover has left is a real vacancy, even if the withdrawal is filed later" {
   lingering: List<Text> = ["1 accept cy Spare", "25 withdraw cy Birch"]
   expect groups(lingering + ["3 accept ann Birch Ash", "6 accept bo Ash Birch"])
