@@ -109,16 +109,16 @@ pub data Chain {
 // Each move is into the place that the next one leaves, and the last is into the first one's.
 pub data Swap { moves: List<Move> }
 
-pub data Calendar { as_of: Date, opening_day: Date, slow_after: u32 }
+pub data Calendar { first_record: Date, as_of: Date, opening_day: Date, slow_after: u32 }
 
+// All that the earlier stages found, which it turns into the parts of a report.
 pub type Linker {
-  district: read District,
-  history: read History,
-  replay: read Replay,
-  lists: read Lists?,  // none if no file has a request
-  calendar: Calendar,
-  leavings: Map<OfferId, Size>,  // by the move that they belong to
-  freed: Map<OfferId, Size>,     // the vacancy that each move opened
+  pub readonly district: read District,
+  pub readonly history: read History,
+  pub readonly replay: read Replay,
+  pub readonly lists: read Lists?,  // none if no file has a request
+  pub readonly calendar: Calendar,
+  freed: Map<OfferId, Size>,  // the vacancy that each move opened
 }
   claim every move, at in @freed { @replay.vacancies.get(at)?.cause == Cause.move(move) }
   claim every vacancy in @replay.vacancies {
@@ -132,16 +132,12 @@ pub fn Linker.new(
   lists: read Lists?,
   calendar: Calendar,
 ) -> Linker {
-  var leavings = Map<OfferId, Size>(), freed = Map<OfferId, Size>()
-  for at, leaving in history.leavings {
-    if leaving.move is some(move) { leavings[move] = at }
-  }
-
+  var freed = Map<OfferId, Size>()
   for at, vacancy in replay.vacancies {
     if vacancy.cause is :move(move) { freed[move] = at }
   }
 
-  Linker { district, history, replay, lists, calendar, leavings, freed }
+  Linker { district, history, replay, lists, calendar, freed }
 }
 
 // Returns none for a vacancy that a move freed, since that's in the middle of a chain.
@@ -233,7 +229,7 @@ fn Linker.follow(self, take opening: Opening, take first: Step, by: OfferId?) ->
 
 fn Linker.ending(self, last_move: OfferId?) -> Ending {
   id = last_move else return :still_open
-  if @leavings.has(id) {
+  if @replay.frees.has(id) {
     :overfull
   } else if @history.still_held.has(id) {
     :still_held
@@ -253,8 +249,13 @@ pub fn Linker.place(self, id: GradeId) -> Place {
 
 pub fn Linker.move(self, id: OfferId) -> Move {
   offer = @history.offers[id]
-  leaving: Leaving? = @leavings.get(id).map(at => @history.leavings[at])
-  reclaimed: Date? = if @leavings.get(id) is some(at) { @replay.reclaimed.get(at) } else { none }
+  leaving: Leaving? = @replay.frees.get(id).map(at => @history.leavings[at])
+  reclaimed: Date? = if @replay.frees.get(id) is some(at) {
+    @replay.reclaimed.get(at)
+  } else {
+    none
+  }
+
   Move {
     id,
     student: offer.student,

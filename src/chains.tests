@@ -2,7 +2,13 @@ import ./helpers { june, replay_of, short_name, small_district }
 
 fn link(lines: [Text]) -> List<Chain> {
   (past, replay) = replay_of(lines)
-  calendar = Calendar { as_of: june(30), opening_day: june(30), slow_after: 5 }
+  calendar = Calendar {
+    first_record: june(1),
+    as_of: june(30),
+    opening_day: june(30),
+    slow_after: 5,
+  }
+
   Linker.new(small_district(), past, replay, none, calendar).chains()
 }
 

@@ -29,7 +29,7 @@ fn days(count: Int) -> Text { count.with_noun("day") }
 fn families(count: Int) -> Text { count.with_noun("family", "families") }
 
 pub fn to_text(report: Report) -> Text {
-  var page = Page { has_lists: report.has_lists() }
+  var page = Page { has_lists: report.has_lists }
   page.summary(report)
   page.table("Records that don't add up", "Record|Problem", report.doubts.map(doubt => [
     "{doubt.source}",
@@ -40,11 +40,11 @@ pub fn to_text(report: Report) -> Text {
     "#Chain|#Step|Place|Child|Outcome|#Days to offer|#Days out|#Pushed alone|#With others",
     report.slow_offers.map(slow_offer_row),
   )
-  unwanted = if report.has_lists() { "|#Unwanted" } else { "" }
+  unwanted = if report.has_lists { "|#Unwanted" } else { "" }
   page.table(
     "Where places sat idle, with no offer out",
     "Place|#Filled|#Idle days|#Still open|#Idle so far|#Days on offer{unwanted}",
-    report.idle.map(grade => idle_row(grade, report.has_lists())),
+    report.idle.map(grade => idle_row(grade, report.has_lists)),
   )
   page.table(
     "Waiting lists",
@@ -93,9 +93,10 @@ fn Page.summary(edit self, report: Report) {
     @line("{totals.pushed_moves.with_commas()} would have been on time but for {slow}.")
   }
 
-  if report.offers_with_no_request is some(count) {
+  if report.has_lists {
     open = report.waiting_lists.sum(list => list.children.size).with_noun("request")
-    @line("Waiting lists: {open} still open, {count.with_noun("offer")} with no request.")
+    unasked = report.offers_with_no_request.with_noun("offer")
+    @line("Waiting lists: {open} still open, {unasked} with no request.")
   }
 }
 

@@ -24,6 +24,7 @@ pub data Replay {
 
   // The withdrawals that count from before their own dates, because an offer needed the place.
   reclaimed: Map<LeavingId, Date> = Map(),
+  frees: Map<OfferId, LeavingId> = Map(),  // the old place that a move gives up
 }
 
 // How many places this move fills: vacancies, places in a swap, and places over capacity.
@@ -218,8 +219,8 @@ pub fn replay(
     ledger.run_day(day.map(entry => entry.1))
   }
 
-  Ledger { stocks, replay: found, .. } = take ledger
-  var result = found
+  Ledger { stocks, frees, replay: found, .. } = take ledger
+  var result = Replay { ..found, frees }
 
   // An offer that turned out to be part of a swap had a place behind it after all.
   swapped = Set.of(result.swaps.flat_map(moves => moves))

@@ -4,9 +4,9 @@ import time { Date }
 import ./audit
 import ./chains { Calendar, Chain, Linker, Move, Opening, Place, Swap }
 import ./district { District }
-import ./history { Doubt, History, OfferId, Overlap, Release }
+import ./history { Doubt, History, Leaving, OfferId, Overlap, Release }
 import ./idle { IdleGrade, NeverOffered }
-import ./ledger { Promise, Replay }
+import ./ledger { Promise }
 import ./pairing
 import ./records { CapacityChange, Records }
 import ./slow { SlowOffer }
@@ -60,7 +60,8 @@ pub data Report {
   opening_day: Date,
   slow_after: u32,
   totals: Totals,
-  offers_with_no_request: Int?,  // none if no file has a request
+  has_lists: Bool = false,          // whether any file has a request
+  offers_with_no_request: Int = 0,  // These are only counted with lists.
   doubts: List<Doubt>,
   slow_offers: List<SlowOffer>,
   idle: List<IdleGrade>,
@@ -74,9 +75,7 @@ pub data Report {
   cuts: List<Cut>,
 }
 
-pub Report is Json { skip offers_with_no_request }
-
-pub fn Report.has_lists(self) -> Bool { @offers_with_no_request is not none }
+pub Report is Json { skip has_lists, offers_with_no_request }
 
 pub type Problem = no_records
 
@@ -94,10 +93,85 @@ pub fn build(district: District, take all: Records, settings: Settings) -> Repor
   }
 
   Settings { opening_day, slow_after, .. } = settings
-  calendar = Calendar { as_of, opening_day, slow_after }
-  var found = assemble(district, past, replay, lists, all.capacity_changes, first_record, calendar)
-  found.doubts.append(list_repeats(all.capacity_changes, district))
+  calendar = Calendar { first_record, as_of, opening_day, slow_after }
+  assemble(Linker.new(district, past, replay, lists, calendar), all.capacity_changes)
+}
+
+fn assemble(linker: Linker, changes: [CapacityChange]) -> Report {
+  // These hold because of `check_moves`, which panics rather than give a wrong report.
+  claim if succeeds {
+    audit.fills_exactly_one(linker.history.offers, result.filling())
+  }
+
+  claim if succeeds {
+    audit.frees_at_most_one(linker.history.offers, linker.history.leavings, result.freeing())
+  }
+
+  found = tabulate(link(linker), linker, changes)
+  found.check_moves(linker.history)
   found
+}
+
+// Every move in its chain or swap, with the blame worked out.
+data Linked { chains: List<Chain>, swaps: List<Swap>, slow_offers: List<SlowOffer> }
+
+fn link(linker: Linker) -> Linked {
+  var all = linker.chains()
+  var swaps = linker.replay.swaps.map(ids => Swap { moves: ids.map(id => linker.move(id)) })
+  slow_offers = slow.find(edit all, edit swaps, linker)
+  Linked { chains: all, swaps, slow_offers }
+}
+
+fn Linked.totals(self) -> Totals {
+  moves = @chains.flat_map(chain => chain.steps.filter_map(step => step.move))
+    + @swaps.flat_map(swap => swap.moves)
+  Totals {
+    moves: moves.size,
+    families: chains.count_families(moves),
+    days_lost: @chains.sum(chain => chain.days_lost),
+    late_moves: moves.count(move => move.timing != :on_time),
+    pushed_moves: moves.count(move => move.timing == :pushed_late),
+  }
+}
+
+fn tabulate(take linked: Linked, linker: Linker, changes: [CapacityChange]) -> Report {
+  Calendar { first_record, as_of, opening_day, slow_after } = linker.calendar
+  past = linker.history
+  replay = linker.replay
+  never_offered = list_never_offered(linker)
+  Report {
+    first_record,
+    as_of,
+    opening_day,
+    slow_after,
+    totals: linked.totals(),
+    has_lists: linker.lists is not none,
+    offers_with_no_request: linker.lists.map(it => past.offers.size - it.asked.size) else 0,
+    doubts: past.doubts + list_repeats(changes, linker.district),
+    idle: idle.by_grade(linked.chains, never_offered, as_of),
+    held_twice: past.overlaps.map(overlap => held_twice(overlap, linker)),
+    promised_twice: replay.empty_promises.map(promise => promised_twice(promise, linker)),
+    never_offered: never_offered.filter(it => it.closed is none).map(it => it.opening),
+    opened_nothing: replay.absorbed.map(id => absorbed(past.leavings[id], linker)),
+    waiting_lists: linker.lists.map(it => waiting_lists.by_grade(it.waits, linker)) else [],
+    cuts: list_cuts(changes, linker),
+    slow_offers: take linked.slow_offers,
+    swaps: take linked.swaps,
+    chains: take linked.chains,
+  }
+}
+
+fn list_never_offered(linker: Linker) -> List<NeverOffered> {
+  linker.replay.vacancies
+    .filter_map(vacancy => {
+      if not vacancy.holds.is_empty() { return none }
+      NeverOffered {
+        opening: try linker.opening(vacancy),
+        unwanted_days: vacancy.unwanted_after,
+        closed: vacancy.closed,
+      }
+    })
+    .sorted_by(it => it.opening.date)
 }
 
 // Two records that add or cut the same places may be one that was read twice, or may both be real.
@@ -117,6 +191,51 @@ fn list_repeats(changes: [CapacityChange], district: District) -> List<Doubt> {
   doubts
 }
 
+fn list_cuts(changes: [CapacityChange], linker: Linker) -> List<Cut> {
+  changes
+    .filter(it => it.is_cut())
+    .map(it => Cut { date: it.date, place: linker.place(it.grade), places: -it.places })
+    .sorted_by(cut => (cut.date, cut.place.school[..], cut.place.grade[..], cut.places))
+}
+
+fn held_twice(overlap: Overlap, linker: Linker) -> HeldTwice {
+  offer = linker.history.offers[overlap.move]
+  HeldTwice {
+    student: offer.student,
+    kept: linker.place(overlap.older),
+    taken: linker.place(offer.grade),
+    since: overlap.since,
+    until: overlap.until,
+    days: time.days_between(overlap.since, overlap.until else linker.calendar.as_of),
+  }
+}
+
+fn promised_twice(promise: Promise, linker: Linker) -> PromisedTwice {
+  offer = linker.history.offers[promise.offer]
+  PromisedTwice {
+    date: offer.made,
+    place: linker.place(offer.grade),
+    student: offer.student,
+    rival: promise.rival.map(id => linker.history.offers[id].student),
+    outcome: offer.outcome,
+  }
+}
+
+fn absorbed(leaving: Leaving, linker: Linker) -> Absorbed {
+  place = linker.place(leaving.grade)
+  Absorbed { date: leaving.date, student: leaving.student, place, move: leaving.move }
+}
+
+fn Report.check_moves(self, past: History) {
+  claim audit.fills_exactly_one(past.offers, @filling())
+  claim audit.frees_at_most_one(past.offers, past.leavings, @freeing())
+
+  if not audit.check_filled(past.offers, @filling()) { panic("a move was lost or counted twice") }
+  if not audit.check_freed(past.offers, past.leavings, @freeing()) {
+    panic("a place that a move freed was lost or counted twice")
+  }
+}
+
 // The move for each place that's shown being filled.
 fn Report.filling(self) -> List<OfferId> {
   @chains.flat_map(chain => chain.steps.filter_map(step => step.move?.id)) + @swapping()
@@ -131,110 +250,4 @@ fn Report.freeing(self) -> List<OfferId> {
 
 fn Report.swapping(self) -> List<OfferId> {
   @swaps.flat_map(swap => swap.moves.map(move => move.id))
-}
-
-fn assemble(
-  district: District,
-  past: History,
-  replay: Replay,
-  lists: Lists?,
-  changes: [CapacityChange],
-  first_record: Date,
-  calendar: Calendar,
-) -> Report {
-  // These hold because of the check at the end, which panics rather than give a wrong report.
-  claim if succeeds { audit.fills_exactly_one(past.offers, result.filling()) }
-  claim if succeeds {
-    audit.frees_at_most_one(past.offers, past.leavings, result.freeing())
-  }
-
-  Calendar { as_of, opening_day, slow_after } = calendar
-  linker = Linker.new(district, past, replay, lists, calendar)
-  var linked = linker.chains()
-  var swaps = replay.swaps.map(ids => Swap { moves: ids.map(id => linker.move(id)) })
-  slow_offers = slow.find(edit linked, edit swaps, linker, opening_day)
-  never_offered = replay.vacancies
-    .filter_map(vacancy => {
-      if not vacancy.holds.is_empty() { return none }
-      NeverOffered {
-        opening: try linker.opening(vacancy),
-        unwanted_days: vacancy.unwanted_after,
-        closed: vacancy.closed,
-      }
-    })
-    .sorted_by(it => it.opening.date)
-
-  moves = linked.flat_map(chain => chain.steps.filter_map(step => step.move))
-    + swaps.flat_map(swap => swap.moves)
-  found = Report {
-    first_record,
-    as_of,
-    opening_day,
-    slow_after,
-    totals: Totals {
-      moves: moves.size,
-      families: chains.count_families(moves),
-      days_lost: linked.sum(chain => chain.days_lost),
-      late_moves: moves.count(move => move.timing != :on_time),
-      pushed_moves: moves.count(move => move.timing == :pushed_late),
-    },
-    offers_with_no_request: lists.map(it => past.offers.size - it.asked.size),
-    doubts: past.doubts,
-    slow_offers,
-    idle: idle.by_grade(linked, never_offered, as_of),
-    held_twice: past.overlaps.map(overlap => held_twice(overlap, past, linker, as_of)),
-    promised_twice: replay.empty_promises.map(promise => promised_twice(promise, past, linker)),
-    swaps,
-    never_offered: never_offered.filter(it => it.closed is none).map(it => it.opening),
-    opened_nothing: replay.absorbed.map(id => {
-      leaving = past.leavings[id]
-      place = linker.place(leaving.grade)
-      Absorbed { date: leaving.date, student: leaving.student, place, move: leaving.move }
-    }),
-    chains: linked,
-    waiting_lists: lists.map(
-      it => waiting_lists.by_grade(it.waits, replay.vacancies, past.offers, linker)
-    ) else [],
-    cuts: list_cuts(changes, linker),
-  }
-
-  if not audit.check_filled(past.offers, found.filling()) {
-    panic("a move was lost or counted twice")
-  }
-
-  if not audit.check_freed(past.offers, past.leavings, found.freeing()) {
-    panic("a place that a move freed was lost or counted twice")
-  }
-
-  found
-}
-
-fn list_cuts(changes: [CapacityChange], linker: Linker) -> List<Cut> {
-  changes
-    .filter(it => it.is_cut())
-    .map(it => Cut { date: it.date, place: linker.place(it.grade), places: -it.places })
-    .sorted_by(cut => (cut.date, cut.place.school[..], cut.place.grade[..], cut.places))
-}
-
-fn held_twice(overlap: Overlap, past: History, linker: Linker, as_of: Date) -> HeldTwice {
-  offer = past.offers[overlap.move]
-  HeldTwice {
-    student: offer.student,
-    kept: linker.place(overlap.older),
-    taken: linker.place(offer.grade),
-    since: overlap.since,
-    until: overlap.until,
-    days: time.days_between(overlap.since, overlap.until else as_of),
-  }
-}
-
-fn promised_twice(promise: Promise, past: History, linker: Linker) -> PromisedTwice {
-  offer = past.offers[promise.offer]
-  PromisedTwice {
-    date: offer.made,
-    place: linker.place(offer.grade),
-    student: offer.student,
-    rival: promise.rival.map(id => past.offers[id].student),
-    outcome: offer.outcome,
-  }
 }

@@ -1,6 +1,7 @@
 import sim
 import tasks
 import ./helpers { june, replay_of, report_of, short_name, small_district }
+import ./ledger { Replay }
 
 fn held(lines: [Text]) -> List<Text> {
   report_of(lines).held_twice.map(it => {
@@ -108,8 +109,16 @@ fn is_reported(spoil: fn(edit Replay)) -> Bool {
 
   var replay = unspoiled
   spoil(edit replay)
-  calendar = Calendar { as_of: june(30), opening_day: june(20), slow_after: 5 }
-  _ = tasks.isolated(() => assemble(district, past, replay, none, [], june(1), calendar)) catch _ {
+  calendar = Calendar {
+    first_record: june(1),
+    as_of: june(30),
+    opening_day: june(20),
+    slow_after: 5,
+  }
+
+  _ = tasks.isolated(
+    () => assemble(Linker.new(district, past, replay, none, calendar), [])
+  ) catch _ {
     return false
   }
 

@@ -465,12 +465,12 @@ fn check_blame(chain: Chain, number: Int, found: Report, overfull: [Overfull]) {
     days_blamed = blamed.filter(slow => slow.step <= at + 1).sum(slow => slow.offer.days_over)
     expect (move.timing == :on_time) == (days_late <= 0)
     was_overfull = chain.steps[1..at + 1].any(it => what_if.last_overfull(it, overfull) is not none)
-    if not found.has_lists() and not was_overfull {
+    if not found.has_lists and not was_overfull {
       expect (move.timing == :pushed_late) == (0 < days_late <= days_blamed)
     } else if move.timing == :pushed_late {
       offer = step.offers[step.offers.size - 1]
       expect 0 < days_late <= days_blamed
-      expect not found.has_lists() or (offer.asked else offer.made) <= found.opening_day
+      expect not found.has_lists or (offer.asked else offer.made) <= found.opening_day
     }
   }
 
@@ -536,6 +536,7 @@ fn check_requests(found: Report, lives: [Life], waits: [Wait]) {
     expect step.offers.sum(offer => offer.idle_days_before) <= step.idle_days
   }
 
+  expect found.has_lists
   expect found.offers_with_no_request
     == lives.sum(life => life.offers.size) - waits.count(wait => wait.offer is not none)
 }

@@ -18,12 +18,8 @@ pub data SlowOffer {
 pub SlowOffer is Json { writes_null = true }
 
 // Also marks the moves that were pushed. The offers that did the most harm come first.
-pub fn find(
-  edit all: List<Chain>,
-  edit swaps: List<Swap>,
-  linker: Linker,
-  opening_day: Date,
-) -> List<SlowOffer> {
+pub fn find(edit all: List<Chain>, edit swaps: List<Swap>, linker: Linker) -> List<SlowOffer> {
+  opening_day = linker.calendar.opening_day
   var found = List<SlowOffer>()
   for at, edit chain in all { found.append(find_in(edit chain, at + 1, opening_day)) }
   for at, edit swap in swaps {

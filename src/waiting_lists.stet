@@ -3,8 +3,6 @@ import json { Json }
 import time { Date }
 import ./chains { Linker, Place }
 import ./district { GradeId }
-import ./history { Offer }
-import ./stock { Vacancy }
 import ./waiting { Wait }
 
 pub data WaitingChild { student: Text, asked: Date, rank: u32? }
@@ -15,12 +13,7 @@ pub WaitingChild is Json { writes_null = true }
 pub data WaitingList { place: Place, free: Int, children: List<WaitingChild> }
 
 // Each grade that has children waiting. Those that could make the most offers now come first.
-pub fn by_grade(
-  waits: [Wait],
-  vacancies: [Vacancy],
-  offers: [Offer],
-  linker: Linker,
-) -> List<WaitingList> {
+pub fn by_grade(waits: [Wait], linker: Linker) -> List<WaitingList> {
   var children = Map<GradeId, List<WaitingChild>>(), free = Map<GradeId, Int>()
   for Wait { student, grade, asked, rank, until } in waits {
     if until is none {
@@ -28,7 +21,8 @@ pub fn by_grade(
     }
   }
 
-  for vacancy in vacancies {
+  offers = linker.history.offers
+  for vacancy in linker.replay.vacancies {
     is_on_offer = vacancy.holds.last() is some(hold) and offers[hold.offer].outcome == :unanswered
     if vacancy.is_open() and not is_on_offer {
       free.get_or_insert(vacancy.grade, 0) += vacancy.places

@@ -54,7 +54,7 @@ fn rerun(turns: [Turn], found: Report, is_hurried: fn(Size) -> Bool) -> Int {
     if turn.last_overfull is some(date) { day = max(day, date.day_number() + 1) }
 
     var start = turn.free_since
-    if found.has_lists() {
+    if found.has_lists {
       asked = turn.offer.asked else turn.offer.made
       if turn.offer.limit.was_unwanted { day = turn.free_since.day_number() }
       if turn.offer.outcome == :accepted { day = max(day, Int(min(asked, start).day_number())) }
@@ -159,7 +159,7 @@ fn judge_swap(
       days_out,
       days_over: days_out - found.slow_after,
       asked,
-      limit: carry.Limit { days_waited: if found.has_lists() { days_waited } else { none } },
+      limit: carry.Limit { days_waited: if found.has_lists { days_waited } else { none } },
     }
 
     blames.push(Blame { swap: number, step: at + 1, place: move.to, offer, alone: 1 })
