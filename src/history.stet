@@ -113,7 +113,7 @@ pub fn trace(take all: List<Record>, district: District, as_of: Date, release: R
     }
 
     edit child = children.get_or_insert(day[0].student, Child {})
-    var pending = tracer.line_up(child, day)
+    var pending = tracer.line_up(child, day), at: Size = 0
     spec before = tracer.offers
     while not pending.is_empty() {
       invariant every it in pending {
@@ -123,7 +123,8 @@ pub fn trace(take all: List<Record>, district: District, as_of: Date, release: R
       invariant are_made_by(tracer.offers, day[0].date)
       invariant is_sound(child, day[0].student, tracer.offers) and grows(before, tracer.offers)
 
-      next = pending.remove(child.next_of(pending))
+      at = child.next_of(pending, last: at)
+      next = pending.remove(at)
       tracer.apply(edit child, next.record, next.is_repeat)
     }
   }

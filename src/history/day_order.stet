@@ -39,7 +39,10 @@ fn Tracer.line_up(self, child: Child, day: [Record]) -> List<Pending> {
 
   var pending = day.map(record => Pending { record, turn: @turn_of(child, record) })
   pending.sort_by(it => (Int(it.turn), tie_break(it.record)))
-  for at in 1..pending.size { pending[at].is_repeat = repeats_the_one_before(pending, at) }
+  for at in 1..pending.size {
+    pending[at].is_repeat = repeats(pending[at].record, pending[at - 1].record)
+  }
+
   pending
 }
 
@@ -69,20 +72,22 @@ fn tie_break(record: Record) -> (GradeId, Bool, Int, Str) {
   (record.grade, record.event == :expiry, detail, record.family else "")
 }
 
-// Only these kinds of record could count twice. A second ending finds no offer out, and a second
-// request or cancellation changes nothing.
-fn repeats_the_one_before(pending: [Pending], at: Size) -> Bool {
-  record = pending[at].record
+// Both records are about one child on one day. Only these kinds could count twice: a second ending
+// finds no offer out, and a second request or cancellation changes nothing.
+fn repeats(record: Record, earlier: Record) -> Bool {
   record.event is :offer(_) | :acceptance(_) | :withdrawal
-    and pending.get(at - 1) is some(before)
-    and before.record.event == record.event
-    and before.record.grade == record.grade
+    and record.event == earlier.event
+    and record.grade == earlier.grade
 }
 
-// Returns the position of the record to take next. In two of the turns, that depends on what the
-// day's earlier records have done.
-fn Child.next_of(self, pending: [Pending]) -> Size {
+// Returns the position of the record to take next, given where the last one was taken from. In two
+// of the turns, that depends on what the day's earlier records have done.
+fn Child.next_of(self, pending: [Pending], last: Size) -> Size {
   turn = pending[0].turn
+
+  // An acceptance's repeats follow it at once, so that no other move waits for them.
+  if turn == :acceptance and pending.get(last)?.is_repeat == true { return last }
+
   in_turn = pending[..pending.partition_point(it => it.turn == turn)]
   match turn {
     :acceptance if in_turn.size > 1 => @next_acceptance(in_turn)
@@ -94,11 +99,6 @@ fn Child.next_of(self, pending: [Pending]) -> Size {
 // A move out of a place waits for a move into it. If the moves go round in a loop, it starts from a
 // place that the child holds.
 fn Child.next_acceptance(self, moves: [Pending]) -> Size {
-  // The repeats of a move that has been made go first, so that no other move waits for them.
-  for at, move in moves {
-    if move.is_repeat and not repeats_the_one_before(moves, at) { return at }
-  }
-
   ahead = Set.of(moves.map(it => it.record.grade))
   moves.find_where(it => not (it.record.event is :acceptance(some(from)) and ahead.has(from)))
     else moves.find_where(it => it.record.event is :acceptance(some(from)) and @holds(from))
